@@ -1,0 +1,15 @@
+# Notes
+
+## Open questions about the spec
+- **What about a bit that no copy could read?** No copies agree on it, so it counts as disputed, and the search guesses it. A wide hole then uses up the budget, and is reported as a range to reread.
+- **Should each copy be tried as it stands?** "One good block among them" is taken to mean that the block can be pieced together. Trying whole copies first would break "least doubtful first", so a copy is only tried when its turn comes.
+- **How doubtful is a candidate?** A bit's margin is the weight by which its vote was won. A candidate's doubt is the sum of the margins of the votes that it overrules.
+
+## Rules that must always hold
+1. I only get a message back if it passed my check.
+2. A bit on which all of my readable copies agree is never changed.
+3. My check never sees the same candidate twice.
+4. No candidate is tried while a less doubtful one is still waiting.
+5. My check runs no more often than my budget allows. I'm told "out of budget" if candidates were left, and "exhausted" only if none were.
+6. What a copy holds in its unreadable ranges makes no difference.
+7. A copy is named as the source of a bit exactly when it read the bit that way.
