@@ -1,0 +1,78 @@
+// One damaged copy of a message, and what its owner knows about the damage.
+
+// A range of bytes, from `start` up to but not including `end`.
+pub data Span { start: Int, end: Int }
+
+// How far a copy is trusted. Weights add up, so a copy of weight 2 balances two of weight 1.
+// `per_bit` has eight weights for each byte, beginning with its most significant bit.
+pub type Weights = uniform(u16) | per_byte(List<u16>) | per_bit(List<u16>)
+
+// One copy of the message. Its unreadable ranges may overlap, and may be in any order.
+pub data Reading { bytes: List<u8>, weights: Weights = :uniform(1), unreadable: List<Span> = [] }
+
+// Why a list of readings can't be merged. `reading` is an index into that list.
+pub type InputError =
+  | no_readings
+  | wrong_size(reading: Size, size: Size, expected: Size)
+  | wrong_weight_count(reading: Size, count: Size, expected: Size)
+  | bad_span(reading: Size, span: Span)
+
+InputError is Shown {
+  fn text(self) -> Text {
+    match self {
+      :no_readings => "there are no readings to merge"
+      :wrong_size(reading, size, expected) =>
+        "reading {reading} has {size.with_noun("byte", "bytes")}, but the first has {expected}"
+      :wrong_weight_count(reading, count, expected) =>
+        "reading {reading} has {count.with_noun("weight", "weights")}, but needs {expected}"
+      :bad_span(reading, span) =>
+        "{span.start}..{span.end} isn't a range of the bytes of reading {reading}"
+    }
+  }
+}
+
+// Returns the size of the message, or fails if the readings don't describe one message.
+pub fn validate(readings: [Reading]) -> Size fails InputError {
+  first = readings.first() else fail InputError.no_readings
+  size = first.bytes.size
+  for index, reading in readings {
+    if reading.bytes.size != size { fail InputError.wrong_size(index, reading.bytes.size, size) }
+    match reading.weights {
+      :per_byte(weights) if weights.size != size =>
+        fail InputError.wrong_weight_count(index, weights.size, size)
+      :per_bit(weights) if weights.size != size * 8 =>
+        fail InputError.wrong_weight_count(index, weights.size, size * 8)
+      else => {}
+    }
+
+    if reading.unreadable.first_where(span => not span.fits(size)) is some(span) {
+      fail InputError.bad_span(index, span)
+    }
+  }
+
+  size
+}
+
+fn Span.fits(self, size: Size) -> Bool { 0 <= @start <= @end <= size }
+
+// The weight that this copy has in the vote on one bit.
+pub fn Reading.weight_at(self, position: Size) -> u16 {
+  match @weights {
+    :uniform(weight) => weight
+    :per_byte(weights) => weights[position / 8]
+    :per_bit(weights) => weights[position]
+  }
+}
+
+// Says for each byte whether it could be read.
+pub fn Reading.readable_bytes(self) -> List<Bool> {
+  var is_readable = List.filled(@bytes.size, true), marked_to = 0
+
+  // Taking the spans in order marks each byte only once, however much they overlap.
+  for span in @unreadable.sorted_by(span => span.start) {
+    for at in max(span.start, marked_to)..span.end { is_readable[at] = false }
+    marked_to = max(marked_to, span.end)
+  }
+
+  is_readable
+}

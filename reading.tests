@@ -1,0 +1,53 @@
+fn span(start: Int, end: Int) -> Span { Span { start, end } }
+
+test "readings must be of one size" {
+  expect validate([]) fails :no_readings
+  expect validate([Reading { bytes: [] }]) == 0
+  expect validate([Reading { bytes: [1, 2] }, Reading { bytes: [3, 4] }]) == 2
+  expect validate([Reading { bytes: [1, 2] }, Reading { bytes: [3] }]) fails :wrong_size(1, 1, 2)
+}
+
+test "there must be a weight for each byte or bit" {
+  expect validate([Reading { bytes: [1, 2], weights: :per_byte([5, 6]) }]) == 2
+  expect validate([Reading { bytes: [1], weights: :per_bit(List.filled(8, u16(1))) }]) == 1
+  expect validate([Reading { bytes: [1, 2], weights: :per_byte([5]) }]) fails :wrong_weight_count(
+    0,
+    1,
+    2,
+  )
+  expect validate([Reading { bytes: [1], weights: :per_bit([5]) }]) fails :wrong_weight_count(
+    0,
+    1,
+    8,
+  )
+}
+
+test "an unreadable range must lie inside its reading" {
+  expect validate([Reading { bytes: [1, 2], unreadable: [span(0, 2), span(2, 2)] }]) == 2
+  bad = each(span(-1, 1), span(1, 0), span(0, 3), span(0, Int.max_value()))
+  expect validate([Reading { bytes: [1, 2], unreadable: [bad] }]) fails :bad_span(0, _)
+}
+
+fn message_of(error: InputError) -> Text { "{error}" }
+
+test message_of {
+  :no_readings                 => "there are no readings to merge"
+  :wrong_size(2, 1, 4)         => "reading 2 has 1 byte, but the first has 4"
+  :wrong_weight_count(0, 3, 8) => "reading 0 has 3 weights, but needs 8"
+  :bad_span(1, span(5, 2))     => "5..2 isn't a range of the bytes of reading 1"
+}
+
+test "a bit takes the weight of its copy, of its byte or of its own" {
+  expect Reading { bytes: [0, 0], weights: :uniform(7) }.weight_at(15) == 7
+  by_byte = Reading { bytes: [0, 0], weights: :per_byte([3, 4]) }
+  expect by_byte.weight_at(7) == 3 and by_byte.weight_at(8) == 4
+  expect Reading { bytes: [0], weights: :per_bit([0, 1, 2, 3, 4, 5, 6, 7]) }.weight_at(5) == 5
+}
+
+type Edge = Int where 0 <= it <= 12
+
+test "unreadable ranges may overlap and be in any order" (edges: List<(Edge, Edge)>) {
+  unreadable = edges.map(((a, b)) => span(min(a, b), max(a, b)))
+  is_readable = Reading { bytes: List.filled(12, u8(0)), unreadable }.readable_bytes()
+  expect is_readable == List.filled_by(12, at => not unreadable.any(s => s.start <= at < s.end))
+}
