@@ -1,0 +1,69 @@
+import crc
+
+fn plain(text: Str) -> Reading { Reading { bytes: text.bytes } }
+fn span(start: Int, end: Int) -> Span { Span { start, end } }
+fn is_hello(message: [u8]) -> Bool { crc.crc32(0, message) == 0x3610_a686 }
+
+fn recovery_of(outcome: Outcome) -> Recovery {
+  :recovered(recovery) = outcome else panic("nothing was recovered")
+  recovery
+}
+
+test "three bad copies give a good one by the vote alone" {
+  recovery = recovery_of(merge([plain("jello"), plain("hallo"), plain("hellO")], is_hello))
+  expect recovery.message == "hello".bytes and recovery.tries == 1 and recovery.doubt == 0
+}
+
+test "a majority that's wrong is overruled" {
+  recovery = recovery_of(merge([plain("jello"), plain("hallo"), plain("hallo")], is_hello))
+  expect recovery.message == "hello".bytes and recovery.tries == 3 and recovery.doubt == 1
+}
+
+test "a byte that no copy could read is guessed" {
+  torn = Reading { bytes: "he?lo".bytes, unreadable: [span(2, 3)] }
+  expect recovery_of(merge([torn], is_hello)).message == "hello".bytes
+}
+
+test "a bit that's wrong in every copy is left alone" {
+  expect merge([plain("jello"), plain("jallo")], is_hello) is :exhausted(Advice { tries: 2, .. })
+}
+
+test "running out of budget is told apart from running out of candidates" {
+  readings = [plain("a"), plain("b")]  // They differ in two bits, so there are four candidates.
+  expect merge(readings, _ => false, 0) is :out_of_budget(Advice { tries: 0, .. })
+  expect merge(readings, _ => false, 3) is :out_of_budget(Advice { tries: 3, .. })
+  expect merge(readings, _ => false, each(4, 5)) is :exhausted(Advice { tries: 4, .. })
+}
+
+test "the last try in the budget can succeed" {
+  expect recovery_of(merge([plain("a"), plain("b")], message => message == "b".bytes, 4)).tries == 4
+}
+
+test "an empty message has to pass the check too" {
+  expect recovery_of(merge([plain("")], _ => true)).message.is_empty()
+  expect merge([plain("")], _ => false) is :exhausted(Advice { tries: 1, .. })
+}
+
+test "copies that don't fit together are refused before the check is called" {
+  var calls = 0
+  readings = [plain("ab"), plain("abc")]
+  expect merge(readings, _ => {
+    calls += 1
+    true
+  }) fails :wrong_size(1, 3, 2)
+
+  expect calls == 0
+}
+
+data Canceled {}
+
+test "a check that fails stops the search" {
+  var calls = 0
+  expect merge([plain("a"), plain("z")], _ => {
+    calls += 1
+    if calls == 2 { fail Canceled {} }
+    false
+  }) fails Canceled {}
+
+  expect calls == 2
+}
