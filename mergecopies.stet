@@ -7,10 +7,10 @@
 
 pub module
 
-import ./bits { flip }
+import ./bits { bit_at, flip }
 import ./candidates { Candidates }
 import ./reading
-import ./vote { Dispute, Panel }
+import ./vote { Dispute, Panel, Vote }
 
 pub type Reading = reading.Reading
 pub type Span = reading.Span
@@ -27,7 +27,20 @@ pub type Outcome = recovered(Recovery) | out_of_budget(Advice) | exhausted(Advic
 
 // A message that passed the check. `tries` counts the calls of the check, including the last.
 // `doubt` is the sum of the margins of the votes that were overruled.
-pub data Recovery { message: List<u8>, tries: Size, doubt: Int }
+// `disputed` is in order of position.
+pub data Recovery { message: List<u8>, tries: Size, doubt: Int, disputed: List<DisputedBit> }
+
+// A bit that the readable copies disagreed on, or that none could read, and where its value came
+// from. `sources` has the index of each reading that read that value, so it's empty if the value
+// was guessed. `margin` is the weight by which the vote was won, and `is_overruled` says that the
+// message has the value that lost.
+pub data DisputedBit {
+  position: Size,
+  value: Bool,
+  sources: List<Size>,
+  margin: Size,
+  is_overruled: Bool,
+}
 
 // What's known when no candidate passed.
 pub data Advice { tries: Size }
@@ -49,7 +62,8 @@ pub fn merge<E>(
 
     flip_all(edit message, ballot.disputes, candidate.ranks)
     if check(message) {
-      return :recovered(Recovery { message, tries, doubt: candidate.doubt })
+      disputed = trace_sources(panel, ballot, message)
+      return :recovered(Recovery { message, tries, doubt: candidate.doubt, disputed })
     }
 
     flip_all(edit message, ballot.disputes, candidate.ranks)
@@ -62,4 +76,15 @@ pub fn merge<E>(
 // check itself, independent of the message's size.
 fn flip_all(edit message: [u8], disputes: [Dispute], ranks: [Size]) {
   for rank in ranks { flip(edit message, disputes[rank].position) }
+}
+
+fn trace_sources(panel: Panel, ballot: Vote, message: [u8]) -> List<DisputedBit> {
+  var disputes = copy ballot.disputes
+  disputes.sort_by_int(dispute => dispute.position)
+  disputes.map(dispute => {
+    Dispute { position, margin } = dispute
+    value = bit_at(message, position)
+    is_overruled = value != bit_at(ballot.message, position)
+    DisputedBit { position, value, sources: panel.sources(position, value), margin, is_overruled }
+  })
 }

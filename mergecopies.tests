@@ -67,3 +67,21 @@ test "a check that fails stops the search" {
 
   expect calls == 2
 }
+
+test "each disputed bit names the copies that it came from" {
+  trusted = Reading { bytes: "hallo".bytes, weights: :uniform(2) }
+  recovery = recovery_of(merge([plain("jello"), trusted, plain("hallo")], is_hello))
+  expect recovery.disputed == [
+    DisputedBit { position: 6, value: false, sources: [1, 2], margin: 2, is_overruled: false },
+    DisputedBit { position: 13, value: true, sources: [0], margin: 2, is_overruled: true },
+  ]
+}
+
+test "a copy isn't the source of a bit that it couldn't read, even if it holds the right value" {
+  torn = Reading { bytes: "hello".bytes, unreadable: [span(1, 2)] }
+  recovery = recovery_of(merge([torn, plain("hallo"), plain("hello")], is_hello))
+  expect recovery.disputed.map(bit => (bit.position, bit.sources)) == [(13, [2])]
+
+  guessed = recovery_of(merge([torn], is_hello)).disputed
+  expect guessed.size == 8 and guessed.all(bit => bit.sources.is_empty())
+}

@@ -67,3 +67,15 @@ pub fn Panel.tally(self, position: Size) -> Tally {
   value = if lead_of_one == 0 { first == true } else { lead_of_one > 0 }
   Tally { value, margin: lead_of_one.abs() }
 }
+
+// The indexes of the readings that read this value for a bit.
+pub fn Panel.sources(self, position: Size, value: Bool) -> List<Size> {
+  var sources = List<Size>()
+  for index, reading in @readings {
+    if @is_readable[index][position / 8] and bit_at(reading.bytes, position) == value {
+      sources.push(index)
+    }
+  }
+
+  sources
+}
