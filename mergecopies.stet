@@ -10,12 +10,14 @@ pub module
 import ./bits { bit_at, flip }
 import ./candidates { Candidates }
 import ./reading
+import ./reread
 import ./vote { Dispute, Panel, Vote }
 
 pub type Reading = reading.Reading
 pub type Span = reading.Span
 pub type Weights = reading.Weights
 pub type InputError = reading.InputError
+pub type Reread = reread.Reread
 
 // This is enough for every combination of 16 disputed bits. It suits a check of 32 bits or more,
 // since a check of n bits passes about one wrong candidate in 2^n.
@@ -42,8 +44,10 @@ pub data DisputedBit {
   is_overruled: Bool,
 }
 
-// What's known when no candidate passed.
-pub data Advice { tries: Size }
+// What to do when no candidate passed. `rereads` has the range that's most worth rereading first,
+// so take as many as you can afford. Out of budget, they cover every disputed bit. Once exhausted,
+// they cover every agreed bit, since that's where the damage must be.
+pub data Advice { tries: Size, rereads: List<Reread> }
 
 // Returns the least doubtful message that passes `check`, which is called at most `budget` times.
 // If `check` fails, the search stops, and its failure is passed on.
@@ -57,7 +61,11 @@ pub fn merge<E>(
   var candidates = Candidates(ballot.disputes.map(dispute => dispute.margin))
   var message = copy ballot.message, tries: Size = 0
   while candidates.next() is some(candidate) {
-    if tries == budget { return :out_of_budget(Advice { tries }) }
+    if tries == budget {
+      rereads = reread.after_out_of_budget(panel, ballot.disputes)
+      return :out_of_budget(Advice { tries, rereads })
+    }
+
     tries += 1
 
     flip_all(edit message, ballot.disputes, candidate.ranks)
@@ -69,7 +77,7 @@ pub fn merge<E>(
     flip_all(edit message, ballot.disputes, candidate.ranks)
   }
 
-  :exhausted(Advice { tries })
+  :exhausted(Advice { tries, rereads: reread.after_exhausted(panel) })
 }
 
 // Overrules some votes, or restores them. Working in place keeps the cost of a try, apart from the

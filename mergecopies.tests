@@ -85,3 +85,12 @@ test "a copy isn't the source of a bit that it couldn't read, even if it holds t
   guessed = recovery_of(merge([torn], is_hello)).disputed
   expect guessed.size == 8 and guessed.all(bit => bit.sources.is_empty())
 }
+
+test "what to reread depends on why the search ended" {
+  readings = [plain("jello"), plain("jallo")]
+  disputed = Reread { span: span(1, 2), margin: 0, is_disputed: true }
+  expect merge(readings, is_hello, 1) == :out_of_budget(Advice { tries: 1, rereads: [disputed] })
+
+  agreed = Reread { span: span(0, 5), margin: 2, is_disputed: false }
+  expect merge(readings, is_hello) == :exhausted(Advice { tries: 2, rereads: [agreed] })
+}

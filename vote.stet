@@ -7,7 +7,7 @@ import ./reading { InputError, Reading, validate }
 pub type Panel { readings: [Reading], is_readable: List<List<Bool>>, pub readonly size: Size }
 
 // How the vote on one bit went. The margin is the weight by which `value` won.
-pub data Tally { value: Bool, margin: Size }
+data Tally { value: Bool, margin: Size }
 
 // A bit that the readable copies disagree on, or that no copy could read.
 pub data Dispute { position: Size, margin: Size }
@@ -54,7 +54,7 @@ fn Panel.compare(self, at: Size) -> (u8, u8) {
 }
 
 // A tie goes to the first copy that could read the bit, or to 0 if none could.
-pub fn Panel.tally(self, position: Size) -> Tally {
+fn Panel.tally(self, position: Size) -> Tally {
   var lead_of_one = 0, first: Bool? = none
   for index, reading in @readings {
     if not @is_readable[index][position / 8] { continue }
@@ -78,4 +78,19 @@ pub fn Panel.sources(self, position: Size, value: Bool) -> List<Size> {
   }
 
   sources
+}
+
+// A mask of the bits in one byte that are disputed.
+pub fn Panel.disputed_bits(self, at: Size) -> u8 { @compare(at).1 }
+
+// The smallest margin among some bits of one byte, or none if the mask is 0.
+pub fn Panel.narrowest_margin(self, at: Size, mask: u8) -> Size? {
+  var narrowest: Size? = none
+  for position in at * 8..at * 8 + 8 {
+    if (mask & mask_of(position)) == 0 { continue }
+    margin = @tally(position).margin
+    narrowest = min(margin, narrowest else margin)
+  }
+
+  narrowest
 }
