@@ -1,10 +1,16 @@
 // Bits are numbered as they're written, so bit 0 is the most significant bit of the first byte.
 
 pub fn bit_at(bytes: [u8], position: Size) -> Bool {
+  require position < bytes.size * 8
+
   (bytes[position / 8] & mask_of(position)) != 0
 }
 
-pub fn flip(edit bytes: [u8], position: Size) { bytes[position / 8] ^= mask_of(position) }
+pub fn flip(edit bytes: [u8], position: Size) {
+  require position < bytes.size * 8
+
+  bytes[position / 8] ^= mask_of(position)
+}
 
 // Picks a bit out of the byte that it's in.
 pub fn mask_of(position: Size) -> u8 { u8(0x80) >> (position % 8) }
