@@ -1,0 +1,217 @@
+// Compares the package with a slow model that's written from the spec, on small generated cases.
+// The model calls none of the package's code.
+
+import mergecopies { DisputedBit, Outcome, Reading, Reread, Span, Weights, merge }
+
+const size = 3
+
+// The model lists every candidate, so the cases have at most 9 disputed bits. Only these bits are
+// damaged, except that the last byte may be unreadable in every copy.
+const damageable: [[u8; size]; 2] = [[0b1001_0011, 0b0110_0001, 0b1000_0100], [0, 0b1_0000, 0xff]]
+
+type Light = u16 where it <= 3  // Small weights often tie.
+type Trust = uniform(Light) | heaviest | per_byte([Light; 3]) | per_bit([Light; 24])
+type Edge = Int where 0 <= it <= size
+type Holes = List<(Edge, Edge)> where it.size <= 2
+data Damage { noise: [u8; 3], trust: Trust, holes: Holes }
+data Case { original: [u8; 3], first: Damage, others: Others, may_lose_last_byte: Bool }
+type Others = List<Damage> where it.size <= 4
+
+fn Case.readings(self) -> List<Reading> {
+  mask = damageable[Int(@may_lose_last_byte)]
+  var readings = ([@first] + @others).map(damage => Reading {
+    bytes: List.filled_by(size, at => @original[at] ^ (damage.noise[at] & mask[at])),
+    weights: weights_of(damage.trust),
+    unreadable: damage.holes.map(((a, b)) => Span { start: min(a, b), end: max(a, b) }),
+  })
+
+  // One copy reads each of the bytes that mustn't be lost, and it isn't always the first.
+  readings[readings.size / 2].unreadable.retain(span => @may_lose_last_byte and span.start == 2)
+  readings
+}
+
+fn weights_of(trust: Trust) -> Weights {
+  match trust {
+    :uniform(weight) => :uniform(weight)
+    :heaviest => :uniform(0xffff)
+    :per_byte(weights) => :per_byte(weights.map(weight => u16(weight)))
+    :per_bit(weights) => :per_bit(weights.map(weight => u16(weight)))
+  }
+}
+
+// The model.
+
+const positions: List<Size> = List.filled_by(size * 8, position => Size(position))
+
+fn bit(bytes: [u8], position: Int) -> Bool { (bytes[position / 8] >> (7 - position % 8)) % 2 == 1 }
+
+fn readers(readings: [Reading], position: Int, value: Bool) -> List<Size> {
+  List.filled_by(readings.size, index => Size(index)).filter(index => {
+    is_lost = readings[index].unreadable.any(span => span.start * 8 <= position < span.end * 8)
+    not is_lost and bit(readings[index].bytes, position) == value
+  })
+}
+
+fn support(readings: [Reading], position: Int, value: Bool) -> Int {
+  readers(readings, position, value).sum(index => Int(match readings[index].weights {
+    :uniform(weight) => weight
+    :per_byte(weights) => weights[position / 8]
+    :per_bit(weights) => weights[position]
+  }))
+}
+
+data BitModel { position: Size, winner: Bool, margin: Size, is_disputed: Bool }
+
+fn model_bits(readings: [Reading]) -> List<BitModel> {
+  positions.map(position => {
+    first_one = readers(readings, position, true).first()
+    first_zero = readers(readings, position, false).first()
+    lead = support(readings, position, true) - support(readings, position, false)
+    wins_tie = first_one is some(index) and index < (first_zero else readings.size)
+    BitModel {
+      position,
+      winner: lead > 0 or (lead == 0 and wins_tie),
+      margin: lead.abs(),
+      is_disputed: (first_one is none) == (first_zero is none),
+    }
+  })
+}
+
+data Attempt { doubt: Int, flips: Size, flipped: List<(Size, Size)>, message: List<u8> }
+
+// Every candidate, in the order that it should be tried.
+fn model_attempts(bits: [BitModel]) -> List<Attempt> {
+  disputed = bits.filter(each_bit => each_bit.is_disputed)
+  attempts = List.filled_by(1 << disputed.size, set => {
+    var values = bits.map(each_bit => each_bit.winner), flipped = List<(Size, Size)>()
+    for index, dispute in disputed {
+      if (set >> index) % 2 == 0 { continue }
+      values[dispute.position] = not dispute.winner
+      flipped.push((dispute.margin, dispute.position))
+    }
+
+    var message = List.filled(size, u8(0))
+    for position, value in values {
+      message[position / 8] = message[position / 8] * 2 + u8(value)
+    }
+
+    Attempt {
+      doubt: flipped.sum(f => f.0),
+      flips: flipped.size,
+      flipped: flipped.sorted(),
+      message,
+    }
+  })
+
+  attempts.sorted_by(attempt => (attempt.doubt, attempt.flips, attempt.flipped))
+}
+
+// The tests.
+
+type Budget = Int where 0 <= it <= 520
+
+test "candidates are tried in the model's order, until the budget ends" (
+  case: Case,
+  budget: Budget,
+) {
+  readings = case.readings()
+  expected = model_attempts(model_bits(readings)).map(attempt => attempt.message)
+  var seen = List<List<u8>>()
+  outcome = merge(readings, message => {
+    seen.push(message)
+    false
+  }, budget)
+
+  expect seen == expected.first_items(budget)
+  expect Set.of(seen).size == seen.size
+  expect match outcome {
+    :recovered(_) => false
+    :out_of_budget(advice) => expected.size > budget and advice.tries == budget
+    :exhausted(advice) => expected.size <= budget and advice.tries == expected.size
+  }
+}
+
+test "the first message that passes is returned, with its sources" (case: Case, picks: [u16; 2]) {
+  readings = case.readings()
+  bits = model_bits(readings)
+  attempts = model_attempts(bits)
+  passing = picks.map(pick => Int(pick) % attempts.size)
+  first = min(passing[0], passing[1])
+  outcome = merge(readings, message => passing.any(index => attempts[index].message == message))
+  :recovered(recovery) = outcome else panic("nothing was recovered")
+
+  expect recovery.message == attempts[first].message
+  expect recovery.tries == first + 1 and recovery.doubt == attempts[first].doubt
+  expect recovery.disputed == bits.filter(each_bit => each_bit.is_disputed).map(dispute => {
+    BitModel { position, winner, margin, .. } = dispute
+    value = bit(recovery.message, position)
+    sources = readers(readings, position, value)
+    DisputedBit { position, value, sources, margin, is_overruled: value != winner }
+  })
+}
+
+test "the original is found unless all the copies that read a bit have it wrong" (case: Case) {
+  readings = case.readings()
+  hopeless = positions.filter(position => {
+    right = bit(case.original, position)
+    readers(readings, position, right).is_empty()
+      and not readers(readings, position, not right).is_empty()
+  })
+
+  match merge(readings, message => message == case.original) {
+    :recovered(recovery) => expect hopeless.is_empty() and recovery.message == case.original
+    :out_of_budget(_) => panic("the default budget is enough for 9 bits")
+    :exhausted(advice) => {
+      expect not hopeless.is_empty()
+      expect hopeless.all(p => advice.rereads.any(r => r.span.start <= p / 8 < r.span.end))
+    }
+  }
+}
+
+fn everything_seen(readings: [Reading]) -> (List<List<u8>>, Outcome) {
+  var seen = List<List<u8>>()
+  outcome = merge(readings, message => {
+    seen.push(message)
+    seen.size == 20
+  })
+
+  (seen, outcome)
+}
+
+test "what an unreadable range holds makes no difference" (case: Case, junk: u8) {
+  var scribbled = case.readings()
+  for edit reading in scribbled {
+    for span in reading.unreadable { reading.bytes[span.start..span.end].fill(junk) }
+  }
+
+  expect everything_seen(scribbled) == everything_seen(case.readings())
+}
+
+// The margin, whether it's agreed and the position of each byte to reread, in the order given.
+fn bytes_of(rereads: [Reread]) -> List<(Size, Bool, Int)> {
+  rereads.flat_map(r => {
+    List.filled_by(r.span.end - r.span.start, i => (r.margin, not r.is_disputed, r.span.start + i))
+  })
+}
+
+test "the bytes to reread are ranked by their weakest bit" (case: Case) {
+  readings = case.readings()
+  bits = model_bits(readings)
+  widest = bits.filter(b => b.is_disputed).map(b => b.margin).max() else -1
+  var if_cut_short = List<(Size, Bool, Int)>(), if_exhausted = List<(Size, Bool, Int)>()
+  for at in 0..size {
+    byte = bits[at * 8..at * 8 + 8]
+    if byte.map(b => b.margin).min() is some(margin) and margin <= widest {
+      if_cut_short.push((margin, byte.all(b => not b.is_disputed), at))
+    }
+
+    if byte.filter(b => not b.is_disputed).map(b => b.margin).min() is some(margin) {
+      if_exhausted.push((margin, true, at))
+    }
+  }
+
+  :out_of_budget(early) = merge(readings, _ => false, 0) else panic("no candidate was left")
+  :exhausted(late) = merge(readings, _ => false) else panic("a candidate was left")
+  expect bytes_of(early.rereads) == if_cut_short.sorted()
+  expect bytes_of(late.rereads) == if_exhausted.sorted()
+}
