@@ -76,3 +76,23 @@ pub fn Reading.readable_bytes(self) -> List<Bool> {
 
   is_readable
 }
+
+// A copy of which only some ranges were read, such as those that were worth rereading. `bytes` is
+// as long as the whole message, and what it holds outside those ranges is ignored. A range
+// that isn't inside it is the caller's mistake, and panics.
+pub fn Reading.partial(
+  take bytes: List<u8>,
+  spans: [Span],
+  take weights: Weights = :uniform(1),
+) -> Reading {
+  require spans.all(span => span.fits(bytes.size))
+
+  var unreadable = List<Span>(), start = 0
+  for span in spans.sorted_by(span => span.start) {
+    if start < span.start { unreadable.push(Span { start, end: span.start }) }
+    start = max(start, span.end)
+  }
+
+  if start < bytes.size { unreadable.push(Span { start, end: bytes.size }) }
+  Reading { bytes, weights, unreadable }
+}

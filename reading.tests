@@ -51,3 +51,10 @@ test "unreadable ranges may overlap and be in any order" (edges: List<(Edge, Edg
   is_readable = Reading { bytes: List.filled(12, u8(0)), unreadable }.readable_bytes()
   expect is_readable == List.filled_by(12, at => not unreadable.any(s => s.start <= at < s.end))
 }
+
+test "a partial reading is readable in just the ranges that were read" (edges: List<(Edge, Edge)>) {
+  spans = edges.map(((a, b)) => span(min(a, b), max(a, b)))
+  reading = Reading.partial(List.filled(12, u8(0)), spans)
+  expect validate([reading]) == 12
+  expect reading.readable_bytes() == List.filled_by(12, at => spans.any(s => s.start <= at < s.end))
+}
