@@ -1,0 +1,70 @@
+// Runs the package on large inputs, checks the answers and prints how long each took.
+
+import crc
+import mergecopies { Reading, Span, merge }
+import random
+
+const mebibyte = 1 << 20
+
+fn noise(size: Size, seed: u64) -> List<u8> {
+  var rng = random.new(seed)
+  List.filled_by(size, _ => u8(rng.below(256)))
+}
+
+// A copy with some single bits flipped. Copies with different offsets are damaged in different
+// bytes.
+fn damaged(original: [u8], errors: Size, offset: Size) -> Reading {
+  var bytes = copy original
+  for error in 0..errors { bytes[error * (original.size / errors) + offset] ^= 4 }
+  Reading { bytes }
+}
+
+fn timed(title: Str, is_right: fn() -> Bool fails mergecopies.InputError) {
+  start = Clock.monotonic()
+  if not is_right() { panic("wrong answer: {title}") }
+  Console.print("{title}: {(Clock.monotonic() - start).ms()} ms")
+}
+
+fn recovers(readings: [Reading], original: [u8], disputed: Size, budget: Size) -> Bool {
+  checksum = crc.crc32(0, original)
+  merge(readings, message => crc.crc32(0, message) == checksum, budget) is :recovered(recovery)
+    and recovery.message == original
+    and recovery.disputed.size == disputed
+}
+
+fn large_copies() {
+  original = noise(64 * mebibyte, 1)
+  readings = [damaged(original, 1000, 0), damaged(original, 1000, 1), damaged(original, 1000, 2)]
+  timed("three copies of 64 MiB, recovered", () => recovers(readings, original, 3000, 1))
+  timed("three copies of 64 MiB, out of budget", () => {
+    merge(readings, _ => false) is :out_of_budget(advice) and advice.rereads.size == 1000
+  })
+}
+
+fn long_search() {
+  // Two copies tie on 20 bits. The second is right on all of them, so it's the last candidate.
+  original = noise(512, 2)
+  readings = [damaged(original, 20, 0), Reading { bytes: original }]
+  timed("2^20 tries on 512 bytes", () => recovers(readings, original, 20, 1 << 20))
+}
+
+fn one_copy_is_junk() {
+  original = noise(mebibyte, 3)
+  junk = Reading { bytes: original.map(byte => byte ^ 0x5a) }
+  readings = [junk, Reading { bytes: original }, Reading { bytes: original }]
+  timed("2^22 disputed bits", () => recovers(readings, original, 4 * mebibyte, 1))
+}
+
+fn many_overlapping_holes() {
+  original = noise(mebibyte, 4)
+  unreadable = List.filled_by(mebibyte, start => Span { start, end: mebibyte })
+  readings = [Reading { bytes: noise(mebibyte, 5), unreadable }, Reading { bytes: original }]
+  timed("2^20 overlapping unreadable ranges", () => recovers(readings, original, 0, 1))
+}
+
+fn main() {
+  large_copies()
+  long_search()
+  one_copy_is_junk()
+  many_overlapping_holes()
+}
