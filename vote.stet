@@ -3,8 +3,17 @@
 import ./bits { bit_at, flip, mask_of }
 import ./reading { InputError, Reading, validate }
 
-// Readings that are known to describe one message of `size` bytes.
-pub type Panel { readings: [Reading], is_readable: List<List<Bool>>, pub readonly size: Size }
+// Readings that are known to describe one message of `size` bytes. A bit of `seen_one` is set if
+// some copy read a 1 there, and likewise for `seen_zero`. Weights play no part in those, so even a
+// copy of weight 0 can dispute a bit.
+pub type Panel {
+  readings: [Reading],
+  pub readonly size: Size,
+  is_readable: List<List<Bool>>,
+  seen_one: List<u8>,
+  seen_zero: List<u8>,
+  has_bit_weights: Bool,
+}
 
 // How the vote on one bit went. The margin is the weight by which `value` won.
 data Tally { value: Bool, margin: Size }
@@ -17,40 +26,47 @@ pub data Vote { message: List<u8>, disputes: List<Dispute> }
 
 pub fn Panel.new(readings: [Reading]) -> Panel fails InputError {
   size = validate(readings)
-  Panel { readings, is_readable: readings.map(reading => reading.readable_bytes()), size }
+  is_readable = readings.map(reading => reading.readable_bytes())
+  var seen_one = List.filled(size, u8(0)), seen_zero = List.filled(size, u8(0))
+  for index, reading in readings {
+    note_bits(reading.bytes, is_readable[index], edit seen_one, edit seen_zero)
+  }
+
+  has_bit_weights = readings.any(reading => reading.weights is :per_bit(_))
+  Panel { readings, size, is_readable, seen_one, seen_zero, has_bit_weights }
 }
 
+// This goes through one copy at a time, with no branches, so that it becomes vector code.
+simd fn note_bits(bytes: [u8], is_readable: [Bool], edit seen_one: [u8], edit seen_zero: [u8]) {
+  require is_readable.size == bytes.size, seen_one.size == bytes.size, seen_zero.size == bytes.size
+
+  for at, byte in bytes {
+    mask: u8 = if is_readable[at] { 0xff } else { 0 }
+    seen_one[at] |= byte & mask
+    seen_zero[at] |= ~byte & mask
+  }
+}
+
+// A mask of the bits in one byte that were read both ways, or not at all.
+pub fn Panel.disputed_bits(self, at: Size) -> u8 { ~(@seen_one[at] ^ @seen_zero[at]) }
+
 pub fn Panel.vote(self) -> Vote {
-  var message = List.filled(@size, u8(0)), disputes = List<Dispute>()
+  // The agreed bits are right already, so only the disputed ones have to be weighed.
+  var message = copy @seen_one, disputes = List<Dispute>()
   for at in 0..@size {
-    (agreed_ones, disputed) = @compare(at)
-    message[at] = agreed_ones
+    disputed = @disputed_bits(at)
     if disputed == 0 { continue }
 
     for position in at * 8..at * 8 + 8 {
       if (disputed & mask_of(position)) == 0 { continue }
       tally = @tally(position)
-      if tally.value { flip(edit message, position) }
+      if bit_at(message, position) != tally.value { flip(edit message, position) }
       disputes.push(Dispute { position, margin: tally.margin })
     }
   }
 
   disputes.sort_by_int(dispute => dispute.margin)
   Vote { message, disputes }
-}
-
-// Compares the readable copies of one byte. Returns a mask of the bits that they agree are 1, and
-// a mask of the disputed bits. Weights play no part, so even a copy of weight 0 can dispute a bit.
-fn Panel.compare(self, at: Size) -> (u8, u8) {
-  var seen_one = u8(0), seen_zero = u8(0)
-  for index, reading in @readings {
-    if @is_readable[index][at] {
-      seen_one |= reading.bytes[at]
-      seen_zero |= ~reading.bytes[at]
-    }
-  }
-
-  (seen_one & ~seen_zero, ~(seen_one ^ seen_zero))
 }
 
 // A tie goes to the first copy that could read the bit, or to 0 if none could.
@@ -80,11 +96,13 @@ pub fn Panel.sources(self, position: Size, value: Bool) -> List<Size> {
   sources
 }
 
-// A mask of the bits in one byte that are disputed.
-pub fn Panel.disputed_bits(self, at: Size) -> u8 { @compare(at).1 }
-
 // The smallest margin among some bits of one byte, or none if the mask is 0.
 pub fn Panel.narrowest_margin(self, at: Size, mask: u8) -> Size? {
+  // Most bytes are agreed on, and then their bits all have one margin unless their weights differ.
+  if mask == 0xff and @disputed_bits(at) == 0 and not @has_bit_weights {
+    return @tally(at * 8).margin
+  }
+
   var narrowest: Size? = none
   for position in at * 8..at * 8 + 8 {
     if (mask & mask_of(position)) == 0 { continue }
