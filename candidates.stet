@@ -6,35 +6,109 @@
 // parent. So it's enough to queue a set when its parent is given out, and the work and memory grow
 // with the number of sets that are asked for, and not with the number that exist.
 
+part proofs/candidates
+
 // `ranks` is in increasing order, and `doubt` is the sum of their margins.
 pub data Candidate { doubt: Int, ranks: List<Size> }
 
-pub type Candidates { margins: List<Size>, queue: Heap<Candidate> }
+// `given` has the ranks of each set that `next` has returned.
+pub type Candidates {
+  pub readonly margins: List<Size>,
+  pub readonly given: ProofOnly<List<List<Size>>>,
+  queue: Heap<Candidate>,
+}
+  claim is_rising(@margins)
+  claim is_heap(@queue.items(), comes_before)
+  claim has_true_doubts(@queue.items(), @margins)
+  claim holds_ready_sets(@queue.items(), @margins.size, @given)
+  claim every ranks in @given { is_reached(ranks, @given) }
 
 pub fn Candidates.new(take margins: List<Size>) -> Candidates {
   require margins.is_sorted()
+  claim result.margins == old margins and result.given.size == 0
 
   var queue = Heap<Candidate>()
-  queue.push(Candidate { doubt: 0, ranks: [] }, comes_before)
-  Candidates { margins, queue }
+  enqueue(edit queue, Candidate { doubt: 0, ranks: [] })
+  Candidates { margins, given: proof_only([]), queue }
 }
 
-// Returns none once every set has been given out.
 pub fn Candidates.next(edit self) -> Candidate? {
-  candidate = try @queue.pop(comes_before)
-  Candidate { doubt, ranks } = candidate
-  rank = if ranks.last() is some(highest) { highest + 1 } else { 0 }
-  if rank == @margins.size { return candidate }
+  claim @margins == old @margins
 
-  @queue.push(Candidate { doubt: doubt + @margins[rank], ranks: ranks + [rank] }, comes_before)
-  if rank > 0 {
-    var moved = copy ranks
-    moved[moved.size - 1] = rank
-    step = @margins[rank] - @margins[rank - 1]
-    @queue.push(Candidate { doubt: doubt + step, ranks: moved }, comes_before)
+  // Each set is given out once, with its true doubt.
+  claim if result is some(next) {
+    is_set(next.ranks, @margins.size)
+      and next.doubt == doubt_of(next.ranks, @margins)
+      and not (old @given).has(next.ranks)
+      and @given == old @given + [next.ranks]
+  } else {
+    @given == old @given
   }
 
+  // While any set is left, one is given out, and it's no more doubtful than that set.
+  claim every ranks: List<Size> {
+    if is_set(ranks, @margins.size) and not (old @given).has(ranks) {
+      result is some(next) and next.doubt <= doubt_of(ranks, @margins)
+    }
+  }
+
+  proof queue_covers_the_rest(@queue.items(), @margins, @given)
+  spec waiting = @queue.items()
+  candidate = try dequeue(edit @queue)
+  prove times_queued(waiting, candidate.ranks) > 0
+  prove is_ready(candidate.ranks, @margins.size, @given)
+  spec rest = @queue.items()
+  enqueue_children(edit @queue, candidate, @margins)
+  proof children_become_ready(waiting, rest, @queue.items(), candidate.ranks, @margins.size, @given)
+  @given = proof_only(@given + [candidate.ranks])
   candidate
+}
+
+fn enqueue_children(edit queue: Heap<Candidate>, parent: Candidate, margins: [Size]) {
+  proved require is_heap(queue.items(), comes_before) and has_true_doubts(queue.items(), margins)
+  proved require is_set(parent.ranks, margins.size)
+    and parent.doubt == doubt_of(parent.ranks, margins)
+  claim is_heap(queue.items(), comes_before) and has_true_doubts(queue.items(), margins)
+  claim adds_children(old queue.items(), queue.items(), parent.ranks, margins.size)
+
+  Candidate { doubt, ranks } = parent
+  rank = if ranks.last() is some(highest) { highest + 1 } else { 0 }
+  proof children_are(ranks, rank, margins.size)
+  if rank == margins.size { return }
+
+  enqueue(edit queue, Candidate { doubt: doubt + margins[rank], ranks: ranks + [rank] })
+  if rank > 0 {
+    moved = ranks[..ranks.size - 1] + [rank]
+    enqueue(edit queue, Candidate {
+      doubt: doubt + margins[rank] - margins[rank - 1],
+      ranks: moved,
+    })
+  }
+}
+
+fn enqueue(edit queue: Heap<Candidate>, take candidate: Candidate) {
+  proved require is_heap(queue.items(), comes_before)
+  claim is_heap(queue.items(), comes_before)
+  claim is_permutation(queue.items(), old queue.items() + [old candidate])
+  claim adds_one(old queue.items(), queue.items(), old candidate.ranks)
+
+  proof is_ordering(queue.items() + [candidate])
+  queue.push(candidate, comes_before)
+}
+
+fn dequeue(edit queue: Heap<Candidate>) -> Candidate? {
+  proved require is_heap(queue.items(), comes_before)
+  claim is_heap(queue.items(), comes_before)
+  claim if result is some(first) {
+    is_permutation(queue.items() + [first], old queue.items())
+      and adds_one(queue.items(), old queue.items(), first.ranks)
+      and every queued in old queue.items() { first.doubt <= queued.doubt }
+  } else {
+    old queue.size == 0 and queue.items() == old queue.items()
+  }
+
+  proof is_ordering(queue.items())
+  queue.pop(comes_before)
 }
 
 // No two sets tie, so the order doesn't depend on how the heap is implemented.
@@ -42,4 +116,15 @@ fn comes_before(a: Candidate, b: Candidate) -> Bool {
   if a.doubt != b.doubt { return a.doubt < b.doubt }
   if a.ranks.size != b.ranks.size { return a.ranks.size < b.ranks.size }
   a.ranks < b.ranks
+}
+
+// A set of the ranks below `count`, in increasing order.
+pub spec fn is_set(ranks: [Size], count: Int) -> Bool {
+  (every rank in ranks { rank < count }) and every j in 0..ranks.size {
+    every i in 0..j { ranks[i] < ranks[j] }
+  }
+}
+
+pub spec fn doubt_of(ranks: [Size], margins: [Size]) -> Int {
+  ranks.sum(rank => margins.get(rank) else 0)
 }
