@@ -1,13 +1,21 @@
 // Bits are numbered as they're written, so bit 0 is the most significant bit of the first byte.
 
+pub spec fn bit(bytes: [u8], position: Int) -> Bool {
+  0 <= position < bytes.size * 8 and (bytes[position / 8] >> (7 - position % 8)) % 2 == 1
+}
+
 pub fn bit_at(bytes: [u8], position: Size) -> Bool {
   require position < bytes.size * 8
+  claim result == bit(bytes, position)
 
   (bytes[position / 8] & mask_of(position)) != 0
 }
 
 pub fn flip(edit bytes: [u8], position: Size) {
   require position < bytes.size * 8
+  claim every other in 0..bytes.size * 8 {
+    bit(bytes, other) == (bit(old bytes, other) != (other == position))
+  }
 
   bytes[position / 8] ^= mask_of(position)
 }

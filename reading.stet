@@ -1,5 +1,7 @@
 // One damaged copy of a message, and what its owner knows about the damage.
 
+import ./bits { bit }
+
 // A range of bytes, from `start` up to but not including `end`.
 pub data Span { start: Int, end: Int }
 
@@ -33,9 +35,15 @@ InputError is Shown {
 
 // Returns the size of the message, or fails if the readings don't describe one message.
 pub fn validate(readings: [Reading]) -> Size fails InputError {
+  claim succeeds
+    == (readings.size > 0 and every reading in readings { reading.fits(readings[0].bytes.size) })
+  claim if succeeds { result == readings[0].bytes.size }
+
   first = readings.first() else fail InputError.no_readings
   size = first.bytes.size
   for index, reading in readings {
+    invariant every earlier in readings[..index] { earlier.fits(size) }
+
     if reading.bytes.size != size { fail InputError.wrong_size(index, reading.bytes.size, size) }
     match reading.weights {
       :per_byte(weights) if weights.size != size =>
@@ -57,6 +65,8 @@ fn Span.fits(self, size: Size) -> Bool { 0 <= @start <= @end <= size }
 
 // The weight that this copy has in the vote on one bit.
 pub fn Reading.weight_at(self, position: Size) -> u16 {
+  claim result == @weight(position)
+
   match @weights {
     :uniform(weight) => weight
     :per_byte(weights) => weights[position / 8]
@@ -66,11 +76,22 @@ pub fn Reading.weight_at(self, position: Size) -> u16 {
 
 // Says for each byte whether it could be read.
 pub fn Reading.readable_bytes(self) -> List<Bool> {
+  claim result.size == @bytes.size
+  claim every at in 0..@bytes.size { result[at] == @can_read(at) }
+
   var is_readable = List.filled(@bytes.size, true), marked_to = 0
 
   // Taking the spans in order marks each byte only once, however much they overlap.
-  for span in @unreadable.sorted_by(span => span.start) {
-    for at in max(span.start, marked_to)..span.end { is_readable[at] = false }
+  spans = @unreadable.sorted_by(span => span.start)
+  for index, span in spans {
+    invariant is_readable.size == @bytes.size
+    invariant every at in 0..@bytes.size { is_readable[at] == not is_inside(at, spans[..index]) }
+    invariant every later in spans[index..] {
+      every at in max(later.start, 0)..marked_to { is_inside(at, spans[..index]) }
+    }
+
+    start = max(span.start, marked_to)
+    if start < span.end { is_readable[start..span.end].fill(false) }
     marked_to = max(marked_to, span.end)
   }
 
@@ -95,4 +116,56 @@ pub fn Reading.partial(
 
   if start < bytes.size { unreadable.push(Span { start, end: bytes.size }) }
   Reading { bytes, weights, unreadable }
+}
+
+// The terms below are for claims, and are never compiled.
+
+pub spec fn Reading.fits(self, size: Int) -> Bool {
+  @bytes.size == size
+    and (every span in @unreadable { 0 <= span.start <= span.end <= size })
+    and match @weights {
+      :uniform(_) => true
+      :per_byte(weights) => weights.size == size
+      :per_bit(weights) => weights.size == size * 8
+    }
+}
+
+spec fn is_inside(at: Int, spans: [Span]) -> Bool {
+  any span in spans { span.start <= at < span.end }
+}
+
+pub spec fn Reading.can_read(self, at: Int) -> Bool { not is_inside(at, @unreadable) }
+
+pub spec fn Reading.reads(self, position: Int, value: Bool) -> Bool {
+  @can_read(position / 8) and bit(@bytes, position) == value
+}
+
+pub spec fn was_read_as(readings: [Reading], position: Int, value: Bool) -> Bool {
+  any reading in readings { reading.reads(position, value) }
+}
+
+pub spec fn Reading.weight(self, position: Int) -> Int {
+  match @weights {
+    :uniform(weight) => weight
+    :per_byte(weights) => weights.get(position / 8) else 0
+    :per_bit(weights) => weights.get(position) else 0
+  }
+}
+
+// The total weight of the copies that read this value for a bit.
+pub spec fn support(readings: [Reading], position: Int, value: Bool) -> Int {
+  readings.sum(reading => if reading.reads(position, value) { reading.weight(position) } else { 0 })
+}
+
+// Whether a bit was read both ways, or not at all.
+pub spec fn is_disputed(readings: [Reading], position: Int) -> Bool {
+  was_read_as(readings, position, true) == was_read_as(readings, position, false)
+}
+
+// Whether a message is as long as the copies, and has each bit that the readable ones agree on.
+pub spec fn keeps_agreed_bits(readings: [Reading], message: [u8]) -> Bool {
+  (every reading in readings { reading.bytes.size == message.size })
+    and every position in 0..message.size * 8 {
+      is_disputed(readings, position) or was_read_as(readings, position, bit(message, position))
+    }
 }

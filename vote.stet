@@ -1,19 +1,25 @@
 // The weighted vote on each bit of the message.
 
-import ./bits { bit_at, flip, mask_of }
-import ./reading { InputError, Reading, validate }
+import ./bits { bit, bit_at, flip, mask_of }
+import ./reading {
+  InputError, Reading, is_disputed, keeps_agreed_bits, support, validate, was_read_as,
+}
 
 // Readings that are known to describe one message of `size` bytes. A bit of `seen_one` is set if
 // some copy read a 1 there, and likewise for `seen_zero`. Weights play no part in those, so even a
 // copy of weight 0 can dispute a bit.
 pub type Panel {
-  readings: [Reading],
+  pub readonly readings: [Reading],
   pub readonly size: Size,
   is_readable: List<List<Bool>>,
   seen_one: List<u8>,
   seen_zero: List<u8>,
   has_bit_weights: Bool,
 }
+  claim @readings.size > 0 and every reading in @readings { reading.fits(@size) }
+  claim marks_readable(@is_readable, @readings, @size)
+  claim has_seen(@seen_one, @readings, @size, true)
+    and has_seen(@seen_zero, @readings, @size, false)
 
 // How the vote on one bit went. The margin is the weight by which `value` won.
 data Tally { value: Bool, margin: Size }
@@ -25,10 +31,17 @@ pub data Dispute { position: Size, margin: Size }
 pub data Vote { message: List<u8>, disputes: List<Dispute> }
 
 pub fn Panel.new(readings: [Reading]) -> Panel fails InputError {
+  claim succeeds == validate(readings) succeeds
+  claim if succeeds { result.readings == readings }
+
   size = validate(readings)
   is_readable = readings.map(reading => reading.readable_bytes())
   var seen_one = List.filled(size, u8(0)), seen_zero = List.filled(size, u8(0))
+  prove marks_readable(is_readable, readings, size)
   for index, reading in readings {
+    invariant has_seen(seen_one, readings[..index], size, true)
+    invariant has_seen(seen_zero, readings[..index], size, false)
+
     note_bits(reading.bytes, is_readable[index], edit seen_one, edit seen_zero)
   }
 
@@ -39,8 +52,31 @@ pub fn Panel.new(readings: [Reading]) -> Panel fails InputError {
 // This goes through one copy at a time, with no branches, so that it becomes vector code.
 simd fn note_bits(bytes: [u8], is_readable: [Bool], edit seen_one: [u8], edit seen_zero: [u8]) {
   require is_readable.size == bytes.size, seen_one.size == bytes.size, seen_zero.size == bytes.size
+  claim every position in 0..bytes.size * 8 {
+    bit(seen_one, position)
+      == (bit(old seen_one, position) or (is_readable[position / 8] and bit(bytes, position)))
+  }
+
+  claim every position in 0..bytes.size * 8 {
+    bit(seen_zero, position)
+      == (bit(old seen_zero, position) or (is_readable[position / 8] and not bit(bytes, position)))
+  }
 
   for at, byte in bytes {
+    invariant every i in 0..bytes.size {
+      seen_one[i]
+        == if i < at and is_readable[i] { (old seen_one)[i] | bytes[i] } else { (old seen_one)[i] }
+    }
+
+    invariant every i in 0..bytes.size {
+      seen_zero[i]
+        == if i < at and is_readable[i] {
+          (old seen_zero)[i] | ~bytes[i]
+        } else {
+          (old seen_zero)[i]
+        }
+    }
+
     mask: u8 = if is_readable[at] { 0xff } else { 0 }
     seen_one[at] |= byte & mask
     seen_zero[at] |= ~byte & mask
@@ -48,16 +84,34 @@ simd fn note_bits(bytes: [u8], is_readable: [Bool], edit seen_one: [u8], edit se
 }
 
 // A mask of the bits in one byte that were read both ways, or not at all.
-pub fn Panel.disputed_bits(self, at: Size) -> u8 { ~(@seen_one[at] ^ @seen_zero[at]) }
+pub fn Panel.disputed_bits(self, at: Size) -> u8 {
+  claim every position in at * 8..at * 8 + 8 {
+    ((result & mask_of(position)) != 0) == is_disputed(@readings, position)
+  }
+
+  ~(@seen_one[at] ^ @seen_zero[at])
+}
 
 pub fn Panel.vote(self) -> Vote {
+  claim result.message.size == @size and keeps_agreed_bits(@readings, result.message)
+  claim lists_disputes(result.disputes, @readings, @size * 8)
+  claim has_true_margins(result.disputes, @readings, result.message)
+
   // The agreed bits are right already, so only the disputed ones have to be weighed.
   var message = copy @seen_one, disputes = List<Dispute>()
   for at in 0..@size {
+    invariant message.size == @size and keeps_agreed_bits(@readings, message)
+    invariant lists_disputes(disputes, @readings, at * 8)
+    invariant has_true_margins(disputes, @readings, message)
+
     disputed = @disputed_bits(at)
     if disputed == 0 { continue }
 
     for position in at * 8..at * 8 + 8 {
+      invariant message.size == @size and keeps_agreed_bits(@readings, message)
+      invariant lists_disputes(disputes, @readings, position)
+      invariant has_true_margins(disputes, @readings, message)
+
       if (disputed & mask_of(position)) == 0 { continue }
       tally = @tally(position)
       if bit_at(message, position) != tally.value { flip(edit message, position) }
@@ -71,8 +125,14 @@ pub fn Panel.vote(self) -> Vote {
 
 // A tie goes to the first copy that could read the bit, or to 0 if none could.
 fn Panel.tally(self, position: Size) -> Tally {
+  require position < @size * 8
+  claim wins_by(@readings, position, result.value, result.margin)
+
   var lead_of_one = 0, first: Bool? = none
   for index, reading in @readings {
+    invariant lead_of_one
+      == support(@readings[..index], position, true) - support(@readings[..index], position, false)
+
     if not @is_readable[index][position / 8] { continue }
     value = bit_at(reading.bytes, position)
     weight = Int(reading.weight_at(position))
@@ -86,6 +146,10 @@ fn Panel.tally(self, position: Size) -> Tally {
 
 // The indexes of the readings that read this value for a bit.
 pub fn Panel.sources(self, position: Size, value: Bool) -> List<Size> {
+  require position < @size * 8
+  claim every index in result { index < @readings.size }
+  claim every index, reading in @readings { result.has(index) == reading.reads(position, value) }
+
   var sources = List<Size>()
   for index, reading in @readings {
     if @is_readable[index][position / 8] and bit_at(reading.bytes, position) == value {
@@ -111,4 +175,43 @@ pub fn Panel.narrowest_margin(self, at: Size, mask: u8) -> Size? {
   }
 
   narrowest
+}
+
+// Whether these are the disputed bits before `end`, with none listed twice.
+pub spec fn lists_disputes(disputes: [Dispute], readings: [Reading], end: Int) -> Bool {
+  (every dispute in disputes {
+    dispute.position < end and is_disputed(readings, dispute.position)
+  })
+    and (every position in 0..end {
+      if is_disputed(readings, position) {
+        any dispute in disputes { dispute.position == position }
+      }
+    })
+    and every j in 0..disputes.size {
+      every i in 0..j { disputes[i].position != disputes[j].position }
+    }
+}
+
+spec fn wins_by(readings: [Reading], position: Int, value: Bool, margin: Int) -> Bool {
+  support(readings, position, value) == support(readings, position, not value) + margin
+}
+
+// Whether each disputed bit of the message is on the heavier side, and by the margin that's listed.
+pub spec fn has_true_margins(disputes: [Dispute], readings: [Reading], message: [u8]) -> Bool {
+  every dispute in disputes {
+    wins_by(readings, dispute.position, bit(message, dispute.position), dispute.margin)
+  }
+}
+
+spec fn marks_readable(is_readable: [List<Bool>], readings: [Reading], size: Int) -> Bool {
+  is_readable.size == readings.size and every index, reading in readings {
+    is_readable[index].size == size
+      and every at in 0..size { is_readable[index][at] == reading.can_read(at) }
+  }
+}
+
+spec fn has_seen(seen: [u8], readings: [Reading], size: Int, value: Bool) -> Bool {
+  seen.size == size and every position in 0..size * 8 {
+    bit(seen, position) == was_read_as(readings, position, value)
+  }
 }
