@@ -7,10 +7,10 @@
 
 pub module
 
-import ./bits { bit_at, flip }
-import ./candidates { Candidates }
+import ./bits { bit_at }
 import ./reading
 import ./reread
+import ./search { Report, search }
 import ./vote { Dispute, Panel, Vote }
 
 pub type Reading = reading.Reading
@@ -58,32 +58,18 @@ pub fn merge<E>(
 ) -> Outcome fails InputError | E {
   panel = Panel(readings)
   ballot = panel.vote()
-  var candidates = Candidates(ballot.disputes.map(dispute => dispute.margin))
-  var message = copy ballot.message, tries: Size = 0
-  while candidates.next() is some(candidate) {
-    if tries == budget {
-      rereads = reread.after_out_of_budget(panel, ballot.disputes)
-      return :out_of_budget(Advice { tries, rereads })
-    }
-
-    tries += 1
-
-    flip_all(edit message, ballot.disputes, candidate.ranks)
-    if check(message) {
+  Report { ending, tries } = search(ballot, check, budget)
+  match take ending {
+    :found(message, doubt) => {
       disputed = trace_sources(panel, ballot, message)
-      return :recovered(Recovery { message, tries, doubt: candidate.doubt, disputed })
+      :recovered(Recovery { message, tries, doubt, disputed })
     }
-
-    flip_all(edit message, ballot.disputes, candidate.ranks)
+    :out_of_budget => {
+      rereads = reread.after_out_of_budget(panel, ballot.disputes)
+      :out_of_budget(Advice { tries, rereads })
+    }
+    :exhausted => :exhausted(Advice { tries, rereads: reread.after_exhausted(panel) })
   }
-
-  :exhausted(Advice { tries, rereads: reread.after_exhausted(panel) })
-}
-
-// Overrules some votes, or restores them. Working in place keeps the cost of a try, apart from the
-// check itself, independent of the message's size.
-fn flip_all(edit message: [u8], disputes: [Dispute], ranks: [Size]) {
-  for rank in ranks { flip(edit message, disputes[rank].position) }
 }
 
 fn trace_sources(panel: Panel, ballot: Vote, message: [u8]) -> List<DisputedBit> {

@@ -1,0 +1,135 @@
+// Tries candidate messages against the user's check, least doubtful first.
+
+import ./bits { bit, flip }
+import ./candidates { Candidates, doubt_of, is_set }
+import ./vote { Dispute, Vote }
+
+part proofs/search
+
+pub type Ending = found(message: List<u8>, doubt: Int) | out_of_budget | exhausted
+pub data Report { ending: Ending, tries: Size }
+
+pub fn search<E>(vote: Vote, check: fn([u8]) -> Bool fails E, budget: Size) -> Report fails E {
+  proved require is_well_formed(vote)
+
+  // The check only sees candidates, and never the same one twice.
+  claim before try_candidate(message, _) { is_candidate(vote, message) }
+  claim before try_candidate(message, _) {
+    every try_candidate(earlier, _) returned _ { earlier != message }
+  }
+
+  // A candidate is tried only after all that are less doubtful.
+  claim before try_candidate(message, _) {
+    every other: List<u8> {
+      if is_candidate(vote, other) and doubt(vote, other) < doubt(vote, message) {
+        was_refused(other)
+      }
+    }
+  }
+
+  claim try_candidate.calls.size <= budget
+  claim if succeeds { result.tries == try_candidate.calls.size }
+  claim if succeeds and result.ending is :found(message, its_doubt) {
+    is_candidate(vote, message) and its_doubt == doubt(vote, message) and has_passed(message)
+  }
+
+  claim if succeeds and result.ending is :out_of_budget {
+    result.tries == budget
+      and any other: List<u8> { is_candidate(vote, other) and not was_refused(other) }
+  }
+
+  claim if succeeds and result.ending is :exhausted {
+    every other: List<u8> {
+      if is_candidate(vote, other) { was_refused(other) }
+    }
+  }
+
+  var candidates = Candidates(vote.disputes.map(dispute => dispute.margin))
+  var message = copy vote.message, tries: Size = 0
+  loop {
+    invariant message == vote.message and tries == try_candidate.calls.size and tries <= budget
+    invariant are_margins_of(candidates.margins, vote)
+    invariant every try_candidate(earlier, _) returned _ {
+      candidates.given.has(ranks_of(vote, earlier))
+    }
+
+    invariant every other: List<u8> {
+      if is_candidate(vote, other) and candidates.given.has(ranks_of(vote, other)) {
+        was_refused(other)
+      }
+    }
+
+    proof candidates_are_sets(vote, candidates.margins)
+    candidate = candidates.next() else return Report { ending: :exhausted, tries }
+    overrule(edit message, vote, candidate.ranks)
+    proof set_names_one_candidate(vote, candidate.ranks, message)
+    if tries == budget {
+      prove is_candidate(vote, message) and not was_refused(message)
+      return Report { ending: :out_of_budget, tries }
+    }
+
+    tries += 1
+    if try_candidate(message, check) {
+      return Report { ending: :found(message, candidate.doubt), tries }
+    }
+
+    spec tried = message
+    overrule(edit message, vote, candidate.ranks)
+    proof same_bits(message, vote.message)
+  }
+}
+
+// Claims can't name the calls of a closure, so they name this function's.
+pub fn try_candidate<E>(message: [u8], check: fn([u8]) -> Bool fails E) -> Bool fails E {
+  check(message)
+}
+
+// Overrules some votes, or restores them. Working in place keeps the cost of a try, apart from the
+// check itself, independent of the message's size.
+fn overrule(edit message: [u8], vote: Vote, ranks: [Size]) {
+  proved require is_well_formed(vote) and is_set(ranks, vote.disputes.size)
+  claim differs_at(message, old message, vote, ranks)
+
+  for index, rank in ranks {
+    invariant differs_at(message, old message, vote, ranks[..index])
+
+    flip(edit message, vote.disputes[rank].position)
+  }
+}
+
+pub spec fn was_refused(message: [u8]) -> Bool {
+  any try_candidate(tried, _) returned false { tried == message }
+}
+
+pub spec fn has_passed(message: [u8]) -> Bool {
+  any try_candidate(tried, _) returned true { tried == message }
+}
+
+// Whether the disputes are different bits of the message.
+pub spec fn is_well_formed(vote: Vote) -> Bool {
+  (every dispute in vote.disputes { dispute.position < vote.message.size * 8 })
+    and every j in 0..vote.disputes.size {
+      every i in 0..j { vote.disputes[i].position != vote.disputes[j].position }
+    }
+}
+
+// Whether a message differs from the vote's only in disputed bits.
+pub spec fn is_candidate(vote: Vote, message: [u8]) -> Bool {
+  message.size == vote.message.size and every position in 0..message.size * 8 {
+    bit(message, position) == bit(vote.message, position)
+      or any dispute in vote.disputes { dispute.position == position }
+  }
+}
+
+// The sum of the margins of the votes that a message overrules.
+pub spec fn doubt(vote: Vote, message: [u8]) -> Int {
+  vote.disputes.sum(dispute => if is_overruled(vote, message, dispute) {
+    dispute.margin
+  } else {
+    0
+  })
+}
+
+spec fn is_overruled(vote: Vote, message: [u8], dispute: Dispute) -> Bool {
+  bit(message, dispute.position) != bit(vote.message, dispute.position)
+}
