@@ -7,11 +7,11 @@
 
 pub module
 
-import ./bits { bit_at }
-import ./reading
+import ./bits { bit, bit_at }
+import ./reading { is_disputed, keeps_agreed_bits }
 import ./reread
-import ./search { Report, search }
-import ./vote { Dispute, Panel, Vote }
+import ./search { Report, has_passed, is_candidate, search, try_candidate, was_refused }
+import ./vote { Dispute, Panel, Vote, lists_disputes }
 
 pub type Reading = reading.Reading
 pub type Span = reading.Span
@@ -56,8 +56,35 @@ pub fn merge<E>(
   check: fn([u8]) -> Bool fails E,
   budget: Size = default_budget,
 ) -> Outcome fails InputError | E {
+  // A message is only returned if it passed the check, and it keeps every agreed bit.
+  claim if succeeds and result is :recovered(recovery) {
+    has_passed(recovery.message) and keeps_agreed_bits(readings, recovery.message)
+  }
+
+  // It comes with each disputed bit, and just the copies that read that bit as the message has it.
+  claim if succeeds and result is :recovered(recovery) {
+    names_sources(recovery.disputed, readings, recovery.message)
+  }
+
+  // The budget is never exceeded, and running out of it means that a candidate was left.
+  claim try_candidate.calls.size <= budget
+  claim if succeeds and result is :out_of_budget(advice) {
+    advice.tries == budget and try_candidate.calls.size == budget and any message: List<u8> {
+      keeps_agreed_bits(readings, message) and not was_refused(message)
+    }
+  }
+
+  // It never says "exhausted" unless the check has refused every message that keeps the agreed
+  // bits.
+  claim if succeeds and result is :exhausted(_) {
+    every message: List<u8> {
+      if keeps_agreed_bits(readings, message) { was_refused(message) }
+    }
+  }
+
   panel = Panel(readings)
   ballot = panel.vote()
+  proof candidates_keep_agreed_bits(readings, ballot)
   Report { ending, tries } = search(ballot, check, budget)
   match take ending {
     :found(message, doubt) => {
@@ -73,6 +100,9 @@ pub fn merge<E>(
 }
 
 fn trace_sources(panel: Panel, ballot: Vote, message: [u8]) -> List<DisputedBit> {
+  proved require lists_disputes(ballot.disputes, panel.readings, message.size * 8)
+  claim names_sources(result, panel.readings, message)
+
   var disputes = copy ballot.disputes
   disputes.sort_by_int(dispute => dispute.position)
   disputes.map(dispute => {
@@ -81,4 +111,25 @@ fn trace_sources(panel: Panel, ballot: Vote, message: [u8]) -> List<DisputedBit>
     is_overruled = value != bit_at(ballot.message, position)
     DisputedBit { position, value, sources: panel.sources(position, value), margin, is_overruled }
   })
+}
+
+spec fn names_sources(disputed: [DisputedBit], readings: [Reading], message: [u8]) -> Bool {
+  (every position in 0..message.size * 8 {
+    is_disputed(readings, position) == any listed in disputed { listed.position == position }
+  })
+    and every listed in disputed {
+      listed.value == bit(message, listed.position)
+        and (every index in listed.sources { index < readings.size })
+        and every index, each_copy in readings {
+          listed.sources.has(index) == each_copy.reads(listed.position, listed.value)
+        }
+    }
+}
+
+proof fn candidates_keep_agreed_bits(readings: [Reading], ballot: Vote) {
+  require readings.size > 0 and keeps_agreed_bits(readings, ballot.message)
+  require lists_disputes(ballot.disputes, readings, ballot.message.size * 8)
+  claim every message: List<u8> {
+    is_candidate(ballot, message) == keeps_agreed_bits(readings, message)
+  }
 }
