@@ -8,10 +8,10 @@
 pub module
 
 import ./bits { bit, bit_at }
-import ./reading { is_disputed, keeps_agreed_bits }
+import ./reading { is_disputed, keeps_agreed_bits, validate }
 import ./reread
 import ./search { Report, has_passed, is_candidate, search, try_candidate, was_refused }
-import ./vote { Dispute, Panel, Vote, lists_disputes }
+import ./vote { Dispute, Panel, Vote, has_true_margins, lists_disputes }
 
 pub type Reading = reading.Reading
 pub type Span = reading.Span
@@ -56,6 +56,9 @@ pub fn merge<E>(
   check: fn([u8]) -> Bool fails E,
   budget: Size = default_budget,
 ) -> Outcome fails InputError | E {
+  // Unless the check fails, the only failure is for readings that don't fit together.
+  claim if try_candidate never failed { succeeds == validate(readings) succeeds }
+
   // A message is only returned if it passed the check, and it keeps every agreed bit.
   claim if succeeds and result is :recovered(recovery) {
     has_passed(recovery.message) and keeps_agreed_bits(readings, recovery.message)
@@ -64,6 +67,17 @@ pub fn merge<E>(
   // It comes with each disputed bit, and just the copies that read that bit as the message has it.
   claim if succeeds and result is :recovered(recovery) {
     names_sources(recovery.disputed, readings, recovery.message)
+  }
+
+  // No message is checked twice. The search claims its order in terms of the vote that it's given,
+  // so that vote has to be the true one.
+  claim before try_candidate(message, _) {
+    every try_candidate(earlier, _) returned _ { earlier != message }
+  }
+
+  claim before search(ballot, _, _) {
+    lists_disputes(ballot.disputes, readings, ballot.message.size * 8)
+      and has_true_margins(ballot.disputes, readings, ballot.message)
   }
 
   // The budget is never exceeded, and running out of it means that a candidate was left.

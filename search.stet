@@ -27,6 +27,7 @@ pub fn search<E>(vote: Vote, check: fn([u8]) -> Bool fails E, budget: Size) -> R
     }
   }
 
+  // The budget is kept, and the report says truly why the search ended.
   claim try_candidate.calls.size <= budget
   claim if succeeds { result.tries == try_candidate.calls.size }
   claim if succeeds and result.ending is :found(message, its_doubt) {
@@ -73,7 +74,6 @@ pub fn search<E>(vote: Vote, check: fn([u8]) -> Bool fails E, budget: Size) -> R
       return Report { ending: :found(message, candidate.doubt), tries }
     }
 
-    spec tried = message
     overrule(edit message, vote, candidate.ranks)
     proof same_bits(message, vote.message)
   }
@@ -81,6 +81,8 @@ pub fn search<E>(vote: Vote, check: fn([u8]) -> Bool fails E, budget: Size) -> R
 
 // Claims can't name the calls of a closure, so they name this function's.
 pub fn try_candidate<E>(message: [u8], check: fn([u8]) -> Bool fails E) -> Bool fails E {
+  claim if check(message) returns answer { succeeds and result == answer } else { fails }
+
   check(message)
 }
 
