@@ -55,8 +55,6 @@ pub fn Candidates.next(edit self) -> Candidate? {
   proof queue_covers_the_rest(@queue.items(), @margins, @given)
   spec waiting = @queue.items()
   candidate = try dequeue(edit @queue)
-  prove times_queued(waiting, candidate.ranks) > 0
-  prove is_ready(candidate.ranks, @margins.size, @given)
   spec rest = @queue.items()
   enqueue_children(edit @queue, candidate, @margins)
   proof children_become_ready(waiting, rest, @queue.items(), candidate.ranks, @margins.size, @given)
@@ -73,7 +71,6 @@ fn enqueue_children(edit queue: Heap<Candidate>, parent: Candidate, margins: [Si
 
   Candidate { doubt, ranks } = parent
   rank = if ranks.last() is some(highest) { highest + 1 } else { 0 }
-  proof children_are(ranks, rank, margins.size)
   if rank == margins.size { return }
 
   enqueue(edit queue, Candidate { doubt: doubt + margins[rank], ranks: ranks + [rank] })

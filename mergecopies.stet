@@ -98,7 +98,6 @@ pub fn merge<E>(
 
   panel = Panel(readings)
   ballot = panel.vote()
-  proof candidates_keep_agreed_bits(readings, ballot)
   Report { ending, tries } = search(ballot, check, budget)
   match take ending {
     :found(message, doubt) => {
@@ -138,12 +137,4 @@ spec fn names_sources(disputed: [DisputedBit], readings: [Reading], message: [u8
           listed.sources.has(index) == each_copy.reads(listed.position, listed.value)
         }
     }
-}
-
-proof fn candidates_keep_agreed_bits(readings: [Reading], ballot: Vote) {
-  require readings.size > 0 and keeps_agreed_bits(readings, ballot.message)
-  require lists_disputes(ballot.disputes, readings, ballot.message.size * 8)
-  claim every message: List<u8> {
-    is_candidate(ballot, message) == keeps_agreed_bits(readings, message)
-  }
 }

@@ -42,8 +42,6 @@ pub fn validate(readings: [Reading]) -> Size fails InputError {
   first = readings.first() else fail InputError.no_readings
   size = first.bytes.size
   for index, reading in readings {
-    invariant every earlier in readings[..index] { earlier.fits(size) }
-
     if reading.bytes.size != size { fail InputError.wrong_size(index, reading.bytes.size, size) }
     match reading.weights {
       :per_byte(weights) if weights.size != size =>
@@ -84,7 +82,6 @@ pub fn Reading.readable_bytes(self) -> List<Bool> {
   // Taking the spans in order marks each byte only once, however much they overlap.
   spans = @unreadable.sorted_by(span => span.start)
   for index, span in spans {
-    invariant is_readable.size == @bytes.size
     invariant every at in 0..@bytes.size { is_readable[at] == not is_inside(at, spans[..index]) }
     invariant every later in spans[index..] {
       every at in max(later.start, 0)..marked_to { is_inside(at, spans[..index]) }

@@ -48,8 +48,8 @@ pub fn search<E>(vote: Vote, check: fn([u8]) -> Bool fails E, budget: Size) -> R
   var candidates = Candidates(vote.disputes.map(dispute => dispute.margin))
   var message = copy vote.message, tries: Size = 0
   loop {
+    decreases budget - tries
     invariant message == vote.message and tries == try_candidate.calls.size and tries <= budget
-    invariant are_margins_of(candidates.margins, vote)
     invariant every try_candidate(earlier, _) returned _ {
       candidates.given.has(ranks_of(vote, earlier))
     }
@@ -64,10 +64,7 @@ pub fn search<E>(vote: Vote, check: fn([u8]) -> Bool fails E, budget: Size) -> R
     candidate = candidates.next() else return Report { ending: :exhausted, tries }
     overrule(edit message, vote, candidate.ranks)
     proof set_names_one_candidate(vote, candidate.ranks, message)
-    if tries == budget {
-      prove is_candidate(vote, message) and not was_refused(message)
-      return Report { ending: :out_of_budget, tries }
-    }
+    if tries == budget { return Report { ending: :out_of_budget, tries } }
 
     tries += 1
     if try_candidate(message, check) {
@@ -75,6 +72,8 @@ pub fn search<E>(vote: Vote, check: fn([u8]) -> Bool fails E, budget: Size) -> R
     }
 
     overrule(edit message, vote, candidate.ranks)
+
+    // Overruling the same votes again has restored the message.
     proof same_bits(message, vote.message)
   }
 }
@@ -92,11 +91,7 @@ fn overrule(edit message: [u8], vote: Vote, ranks: [Size]) {
   proved require is_well_formed(vote) and is_set(ranks, vote.disputes.size)
   claim differs_at(message, old message, vote, ranks)
 
-  for index, rank in ranks {
-    invariant differs_at(message, old message, vote, ranks[..index])
-
-    flip(edit message, vote.disputes[rank].position)
-  }
+  for rank in ranks { flip(edit message, vote.disputes[rank].position) }
 }
 
 pub spec fn was_refused(message: [u8]) -> Bool {

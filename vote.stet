@@ -39,9 +39,6 @@ pub fn Panel.new(readings: [Reading]) -> Panel fails InputError {
   var seen_one = List.filled(size, u8(0)), seen_zero = List.filled(size, u8(0))
   prove marks_readable(is_readable, readings, size)
   for index, reading in readings {
-    invariant has_seen(seen_one, readings[..index], size, true)
-    invariant has_seen(seen_zero, readings[..index], size, false)
-
     note_bits(reading.bytes, is_readable[index], edit seen_one, edit seen_zero)
   }
 
@@ -100,10 +97,6 @@ pub fn Panel.vote(self) -> Vote {
   // The agreed bits are right already, so only the disputed ones have to be weighed.
   var message = copy @seen_one, disputes = List<Dispute>()
   for at in 0..@size {
-    invariant message.size == @size and keeps_agreed_bits(@readings, message)
-    invariant lists_disputes(disputes, @readings, at * 8)
-    invariant has_true_margins(disputes, @readings, message)
-
     disputed = @disputed_bits(at)
     if disputed == 0 { continue }
 

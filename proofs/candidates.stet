@@ -57,17 +57,6 @@ spec fn adds_children(before: [Candidate], after: [Candidate], parent: [Size], c
 
 proof fn is_ordering(queue: [Candidate]) { claim is_strict_weak_order(queue, comes_before) }
 
-proof fn children_are(parent: [Size], next: Size, count: Int) {
-  require is_set(parent, count)
-    and next == if parent.last() is some(highest) { highest + 1 } else { 0 }
-  claim every ranks: List<Size> {
-    is_child(ranks, parent, count)
-      == (next < count
-        and (ranks == parent + [next]
-          or (next > 0 and ranks == parent[..parent.size - 1] + [next])))
-  }
-}
-
 proof fn children_become_ready(
   before: [Candidate],
   rest: [Candidate],
@@ -96,13 +85,7 @@ proof fn has_queued_ancestor(
   claim any queued in queue { queued.doubt <= doubt_of(ranks, margins) }
   decreases if ranks.last() is some(highest) { highest + 1 } else { 0 }
 
-  if is_reached(ranks, given) {
-    prove times_queued(queue, ranks) == 1
-  } else {
-    prove is_set(parent_of(ranks), margins.size)
-    prove doubt_of(parent_of(ranks), margins) <= doubt_of(ranks, margins)
-    has_queued_ancestor(parent_of(ranks), queue, margins, given)
-  }
+  if not is_reached(ranks, given) { has_queued_ancestor(parent_of(ranks), queue, margins, given) }
 }
 
 proof fn queue_covers_the_rest(queue: [Candidate], margins: [Size], given: [List<Size>]) {

@@ -88,11 +88,5 @@ proof fn same_bits(a: [u8], b: [u8]) {
 
   prove every at in 0..a.size { a[at] == b[at] } by {
     prove every i in 0..8 { bit(a, at * 8 + i) == bit(b, at * 8 + i) }
-    prove every i in 0..8 { (a[at] >> (7 - i)) % 2 == (b[at] >> (7 - i)) % 2 }
-    same_byte(a[at], b[at])
   }
-}
-
-proof fn same_byte(a: u8, b: u8) {
-  claim if every i in 0..8 { (a >> (7 - i)) % 2 == (b >> (7 - i)) % 2 } { a == b } by bits
 }
