@@ -13,3 +13,11 @@
 5. My check runs no more often than my budget allows. I'm told "out of budget" if candidates were left, and "exhausted" only if none were.
 6. What a copy holds in its unreadable ranges makes no difference.
 7. A copy is named as the source of a bit exactly when it read the bit that way.
+
+## Other rules that a user would notice
+- A tied vote goes to the first copy that could read the bit, or to 0 if none could.
+- Of two equally doubtful candidates, the one that overrules fewer votes is tried first. After that, the one whose narrowest vote is narrower or earlier in the message goes first, and so on through their votes.
+- A copy of weight 0 can't swing a vote that isn't tied, but it still makes a bit disputed by disagreeing.
+- A budget of 0 is allowed, and calls the check no times. A budget that just covers every candidate ends as "exhausted".
+- Neighboring bytes to reread are joined into one range if they have the same margin and are both disputed or both not. Of ranges with the same margin, disputed ones come first, and then earlier ones.
+- An empty unreadable range is allowed. One that's reversed or runs past the end is refused, and isn't trimmed.

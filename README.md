@@ -1,2 +1,67 @@
 # mergecopies
-Rebuilds a message from several damaged copies. SPEC.md says what it's to do, and NOTES.md has the rules that it keeps.
+Rebuilds a message from several damaged copies, such as three bad reads of one disk block or three receptions of one packet. The copies vote on each bit. If the result fails your integrity check, the closest votes are overruled, singly and in combination, until a message passes or the budget runs out. You get the message and the source of each disputed bit, or else the ranges that are most worth rereading.
+
+Add it to a Stet project with `stet add DIR local/mergecopies`, where DIR is this folder.
+
+```stet
+import crc
+import local/mergecopies { Reading, Span, merge }
+
+fn main() {
+  readings = [
+    Reading { bytes: "jello".bytes },
+    Reading { bytes: "hallo".bytes, weights: :uniform(2) },
+    Reading { bytes: "hal??".bytes, unreadable: [Span { start: 3, end: 5 }] },
+  ]
+
+  match merge(readings, message => crc.crc32(0, message) == 0x3610_a686, budget: 1000) {
+    :recovered(recovery) => {
+      Console.print(recovery.message.utf8_lossy())
+      for bit in recovery.disputed { Console.print("bit {bit.position} is from {bit.sources}") }
+    }
+    :out_of_budget(advice) => Console.print("raise the budget, or reread {advice.rereads}")
+    :exhausted(advice) => Console.print("nothing passes, so reread {advice.rereads}")
+  }
+}
+```
+```text
+hello
+bit 6 is from [1, 2]
+bit 13 is from [0]
+```
+demo/main.stet goes on to reread the suggested ranges and merge again.
+
+## What you pass
+- **Readings,** one for each copy, all of the same length. `merge` fails with an `InputError` if there are none, or if a size, a range or a number of weights doesn't fit.
+  - `weights` is `:uniform(w)`, `:per_byte(list)` or `:per_bit(list)`, from 0 to 65,535, and is 1 by default. Weights add up, so if a copy gets a bit wrong with probability p, give it a weight in proportion to ln((1 - p) / p).
+  - `unreadable` lists ranges of bytes, in which the copy has no say.
+  - `Reading.partial(bytes, spans)` makes a copy in which only `spans` are readable, for ranges that you've reread. It panics if a span isn't inside `bytes`.
+- **A check,** which is given each candidate. It may use ports, and if it fails, `merge` stops and passes that failure on, so it can also enforce a deadline.
+- **A budget,** which is the most times that the check is called. It's 65,536 by default.
+
+**Keep the budget far below 2^n for a check of n bits.** Each wrong candidate has about one chance in 2^n of passing, and `merge` can't tell when one does. With the default budget, a CRC-32 is fooled by about one hopeless search in 65,000, but a CRC-16 by most of them.
+
+## What you get
+A bit is *disputed* if the readable copies disagree on it, or if none could read it. Its *margin* is the weight by which its vote was won. A candidate's *doubt* is the sum of the margins of the votes that it overrules. Bit 0 is the most significant bit of the first byte.
+
+| Outcome | What it means | What it holds |
+|-|-|-|
+| `:recovered` | This is the least doubtful message that passes. | `message`, `tries`, `doubt`, and for each bit in `disputed`, its `position`, `value`, `sources`, `margin` and `is_overruled`. A bit with no sources was guessed. |
+| `:out_of_budget` | Candidates were left untried. | `tries`, and `rereads` for the disputed bytes and any others with as narrow a margin. |
+| `:exhausted` | Every candidate failed, so either the copies agree on a wrong bit or the check is wrong. | `tries`, and `rereads` for the bytes with agreed bits, which is often the whole message. |
+
+`rereads` has the narrowest margin first, so take as many as you can afford.
+
+## Cost
+On one core, three copies of 64 MiB are merged in under a second, and a try takes about 0.5 µs with a CRC-32 of 512 bytes. Memory grows by about 100 bytes for each try, and by 25 to 110 for each disputed bit, so merge a large, badly damaged file a block at a time. test/large.stet has the timed cases.
+
+## What's proved
+These hold for any readings and budget, and any check whose answer depends only on the message.
+- A message is returned only if it passed the check.
+- No candidate changes a bit on which all the readable copies agree.
+- No candidate is checked twice, or before a less doubtful one. The margins behind that order are the true weighted ones.
+- The check is called no more often than the budget allows. `:out_of_budget` means that the whole budget was used and a candidate was left. `:exhausted` means that the check refused every message that keeps the agreed bits.
+- A recovery lists every disputed bit and no others. Its sources are exactly the copies that read the bit as the message has it.
+- Unless the check fails, `merge` fails only for readings that don't fit together.
+
+**Only tested,** mostly against a slow model in tests/model.tests: the ranges to reread, how ties are broken, the other details in a recovery, that the contents of an unreadable range make no difference, and `Reading.partial`. It isn't proved that `merge` never panics, since some indexes and sums are checked at run time.
