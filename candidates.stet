@@ -63,11 +63,18 @@ pub fn Candidates.next(edit self) -> Candidate? {
 }
 
 fn enqueue_children(edit queue: Heap<Candidate>, parent: Candidate, margins: [Size]) {
-  proved require is_heap(queue.items(), comes_before) and has_true_doubts(queue.items(), margins)
-  proved require is_set(parent.ranks, margins.size)
+  spec is_sound = is_heap((old queue).items(), comes_before)
+    and has_true_doubts((old queue).items(), margins)
+    and is_set(parent.ranks, margins.size)
     and parent.doubt == doubt_of(parent.ranks, margins)
-  claim is_heap(queue.items(), comes_before) and has_true_doubts(queue.items(), margins)
-  claim adds_children(old queue.items(), queue.items(), parent.ranks, margins.size)
+
+  claim if is_sound {
+    is_heap(queue.items(), comes_before) and has_true_doubts(queue.items(), margins)
+  }
+
+  claim if is_sound {
+    adds_children(old queue.items(), queue.items(), parent.ranks, margins.size)
+  }
 
   Candidate { doubt, ranks } = parent
   rank = if ranks.last() is some(highest) { highest + 1 } else { 0 }
@@ -84,8 +91,7 @@ fn enqueue_children(edit queue: Heap<Candidate>, parent: Candidate, margins: [Si
 }
 
 fn enqueue(edit queue: Heap<Candidate>, take candidate: Candidate) {
-  proved require is_heap(queue.items(), comes_before)
-  claim is_heap(queue.items(), comes_before)
+  claim if is_heap(old queue.items(), comes_before) { is_heap(queue.items(), comes_before) }
   claim is_permutation(queue.items(), old queue.items() + [old candidate])
   claim adds_one(old queue.items(), queue.items(), old candidate.ranks)
 
@@ -94,14 +100,16 @@ fn enqueue(edit queue: Heap<Candidate>, take candidate: Candidate) {
 }
 
 fn dequeue(edit queue: Heap<Candidate>) -> Candidate? {
-  proved require is_heap(queue.items(), comes_before)
-  claim is_heap(queue.items(), comes_before)
+  claim if is_heap(old queue.items(), comes_before) { is_heap(queue.items(), comes_before) }
   claim if result is some(first) {
     is_permutation(queue.items() + [first], old queue.items())
       and adds_one(queue.items(), old queue.items(), first.ranks)
-      and every queued in old queue.items() { first.doubt <= queued.doubt }
   } else {
     old queue.size == 0 and queue.items() == old queue.items()
+  }
+
+  claim if is_heap(old queue.items(), comes_before) and result is some(first) {
+    every queued in old queue.items() { first.doubt <= queued.doubt }
   }
 
   proof is_ordering(queue.items())

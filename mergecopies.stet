@@ -113,8 +113,9 @@ pub fn merge<E>(
 }
 
 fn trace_sources(panel: Panel, ballot: Vote, message: [u8]) -> List<DisputedBit> {
-  proved require lists_disputes(ballot.disputes, panel.readings, message.size * 8)
-  claim names_sources(result, panel.readings, message)
+  claim if lists_disputes(ballot.disputes, panel.readings, message.size * 8) {
+    names_sources(result, panel.readings, message)
+  }
 
   var disputes = copy ballot.disputes
   disputes.sort_by_int(dispute => dispute.position)

@@ -10,8 +10,6 @@ pub type Ending = found(message: List<u8>, doubt: Int) | out_of_budget | exhaust
 pub data Report { ending: Ending, tries: Size }
 
 pub fn search<E>(vote: Vote, check: fn([u8]) -> Bool fails E, budget: Size) -> Report fails E {
-  proved require is_well_formed(vote)
-
   // The check only sees candidates, and never the same one twice.
   claim before try_candidate(message, _) { is_candidate(vote, message) }
   claim before try_candidate(message, _) {
@@ -88,8 +86,7 @@ pub fn try_candidate<E>(message: [u8], check: fn([u8]) -> Bool fails E) -> Bool 
 // Overrules some votes, or restores them. Working in place keeps the cost of a try, apart from the
 // check itself, independent of the message's size.
 fn overrule(edit message: [u8], vote: Vote, ranks: [Size]) {
-  proved require is_well_formed(vote) and is_set(ranks, vote.disputes.size)
-  claim differs_at(message, old message, vote, ranks)
+  claim if is_set(ranks, vote.disputes.size) { differs_at(message, old message, vote, ranks) }
 
   for rank in ranks { flip(edit message, vote.disputes[rank].position) }
 }
@@ -100,14 +97,6 @@ pub spec fn was_refused(message: [u8]) -> Bool {
 
 pub spec fn has_passed(message: [u8]) -> Bool {
   any try_candidate(tried, _) returned true { tried == message }
-}
-
-// Whether the disputes are different bits of the message.
-pub spec fn is_well_formed(vote: Vote) -> Bool {
-  (every dispute in vote.disputes { dispute.position < vote.message.size * 8 })
-    and every j in 0..vote.disputes.size {
-      every i in 0..j { vote.disputes[i].position != vote.disputes[j].position }
-    }
 }
 
 // Whether a message differs from the vote's only in disputed bits.

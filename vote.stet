@@ -28,7 +28,8 @@ data Tally { value: Bool, margin: Size }
 pub data Dispute { position: Size, margin: Size }
 
 // The disputes have the narrowest margin first, and are otherwise in order of position.
-pub data Vote { message: List<u8>, disputes: List<Dispute> }
+pub type Vote { pub readonly message: List<u8>, pub readonly disputes: List<Dispute> }
+  claim are_different_bits(@disputes, @message.size * 8)
 
 pub fn Panel.new(readings: [Reading]) -> Panel fails InputError {
   claim succeeds == validate(readings) succeeds
@@ -168,6 +169,13 @@ pub fn Panel.narrowest_margin(self, at: Size, mask: u8) -> Size? {
   }
 
   narrowest
+}
+
+// Whether no two disputes have the same position, and each is before `end`.
+spec fn are_different_bits(disputes: [Dispute], end: Int) -> Bool {
+  (every dispute in disputes { dispute.position < end }) and every j in 0..disputes.size {
+    every i in 0..j { disputes[i].position != disputes[j].position }
+  }
 }
 
 // Whether these are the disputed bits before `end`, with none listed twice.
