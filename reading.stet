@@ -62,7 +62,7 @@ pub fn validate(readings: [Reading]) -> Size fails InputError {
 fn Span.fits(self, size: Size) -> Bool { 0 <= @start <= @end <= size }
 
 // The weight that this copy has in the vote on one bit.
-pub fn Reading.weight_at(self, position: Size) -> u16 {
+internal fn Reading.weight_at(self, position: Size) -> u16 {
   claim result == @weight(position)
 
   match @weights {
@@ -73,7 +73,7 @@ pub fn Reading.weight_at(self, position: Size) -> u16 {
 }
 
 // Says for each byte whether it could be read.
-pub fn Reading.readable_bytes(self) -> List<Bool> {
+internal fn Reading.readable_bytes(self) -> List<Bool> {
   claim result.size == @bytes.size
   claim every at in 0..@bytes.size { result[at] == @can_read(at) }
 
