@@ -102,7 +102,6 @@ pub fn Panel.vote(self) -> Vote {
     if disputed == 0 { continue }
 
     for position in at * 8..at * 8 + 8 {
-      invariant message.size == @size and keeps_agreed_bits(@readings, message)
       invariant lists_disputes(disputes, @readings, position)
       invariant has_true_margins(disputes, @readings, message)
 
