@@ -39,7 +39,7 @@ demo/main.stet goes on to reread the suggested ranges and merge again.
 - **A check,** which is given each candidate. It may use ports, and if it fails, `merge` stops and passes that failure on, so it can also enforce a deadline.
 - **A budget,** which is the most times that the check is called. It's 65,536 by default.
 
-**Keep the budget far below 2^n for a check of n bits.** Each wrong candidate has about one chance in 2^n of passing, and `merge` can't tell when one does. With the default budget, a CRC-32 is fooled by about one hopeless search in 65,000, but a CRC-16 by most of them.
+**Keep the budget far below 2^n for a check of n bits.** Each wrong candidate has about one chance in 2^n of passing, and `merge` can't tell when one does. Of searches that would use up the default budget, about one in 65,000 fools a CRC-32, but most fool a CRC-16.
 
 ## What you get
 A bit is *disputed* if the readable copies disagree on it, or if none could read it. Its *margin* is the weight by which its vote was won. A candidate's *doubt* is the sum of the margins of the votes that it overrules. Bit 0 is the most significant bit of the first byte.
@@ -53,7 +53,7 @@ A bit is *disputed* if the readable copies disagree on it, or if none could read
 `rereads` has the narrowest margin first, so take as many as you can afford.
 
 ## Cost
-On one core, three copies of 64 MiB are merged in under a second, and a try takes about 0.5 µs with a CRC-32 of 512 bytes. Memory grows by about 100 bytes for each try, and by 25 to 110 for each disputed bit, so merge a large, badly damaged file a block at a time. test/large.stet has the timed cases.
+On one core, three lightly damaged copies of 64 MiB are merged in under a second, and a try takes about 0.5 µs with a CRC-32 of 512 bytes. Memory grows by about 100 bytes for each try, and by 25 to 110 for each disputed bit, so merge a large, badly damaged file a block at a time. test/large.stet has the timed cases.
 
 ## What's proved
 These hold for any readings and budget, and any check whose answer depends only on the message.

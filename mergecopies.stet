@@ -69,12 +69,13 @@ pub fn merge<E>(
     names_sources(recovery.disputed, readings, recovery.message)
   }
 
-  // No message is checked twice. The search claims its order in terms of the vote that it's given,
-  // so that vote has to be the true one.
+  // The check only sees messages that keep the agreed bits, and never the same one twice.
+  claim before try_candidate(message, _) { keeps_agreed_bits(readings, message) }
   claim before try_candidate(message, _) {
     every try_candidate(earlier, _) returned _ { earlier != message }
   }
 
+  // The search claims its order in terms of the vote that it's given, so that must be the true one.
   claim before search(ballot, _, _) {
     lists_disputes(ballot.disputes, readings, ballot.message.size * 8)
       and has_true_margins(ballot.disputes, readings, ballot.message)
