@@ -10,7 +10,9 @@ pub module
 import ./bits { bit, bit_at }
 import ./reading { is_disputed, keeps_agreed_bits, validate }
 import ./reread
-import ./search { Report, has_passed, is_candidate, search, try_candidate, was_refused }
+import ./search {
+  Report, has_passed, is_candidate, search, try_candidate, was_refused, were_all_refused,
+}
 import ./vote { Dispute, Panel, Vote, has_true_margins, lists_disputes }
 
 pub type Reading = reading.Reading
@@ -59,12 +61,28 @@ pub fn merge<E>(
   // Unless the check fails, the only failure is for readings that don't fit together.
   claim if try_candidate never failed { succeeds == validate(readings) succeeds }
 
+  // The calls of `try_candidate` that these claims name are calls of the user's check.
+  claim every try_candidate(message, _) returned is_good {
+    check(message) returns answer and answer == is_good
+  }
+
   // A message is only returned if it passed the check, and it keeps every agreed bit.
   claim if succeeds and result is :recovered(recovery) {
     has_passed(recovery.message) and keeps_agreed_bits(readings, recovery.message)
   }
 
-  // It comes with each disputed bit, and just the copies that read that bit as the message has it.
+  // A message that passes the check is returned, even on the last try that the budget allows.
+  claim if succeeds {
+    every try_candidate(message, _) returned is_good {
+      is_good == (result is :recovered(recovery) and recovery.message == message)
+    }
+  }
+
+  // Once the check has passed a message or failed, it isn't called again. If it fails, merge does.
+  claim before try_candidate(_, _) { were_all_refused() }
+  claim if succeeds { try_candidate never failed }
+
+  // A message comes with each disputed bit, and just the copies that read that bit as it has it.
   claim if succeeds and result is :recovered(recovery) {
     names_sources(recovery.disputed, readings, recovery.message)
   }

@@ -5,6 +5,7 @@
 // check that depends only on the message.
 
 import ./mergecopies { Outcome, Reading, merge }
+import ./reading { keeps_agreed_bits }
 
 pub data CheckFailed {}
 
@@ -14,6 +15,15 @@ pub fn merge_with_any_check(
   failing: [List<u8>],
   budget: Size,
 ) -> Outcome {
+  // These name the check's own answers, so merge can't meet them by asking some other check.
+  claim if succeeds and result is :recovered(recovery) {
+    passing.has(recovery.message) and not failing.has(recovery.message)
+  }
+
+  claim if succeeds and result is :exhausted(_) {
+    every message in passing { not keeps_agreed_bits(readings, message) }
+  }
+
   merge(
     readings,
     message => if failing.has(message) { fail CheckFailed {} } else { passing.has(message) },

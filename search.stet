@@ -25,6 +25,17 @@ pub fn search<E>(vote: Vote, check: fn([u8]) -> Bool fails E, budget: Size) -> R
     }
   }
 
+  // The calls that these claims name are calls of the check that was given.
+  claim every try_candidate(message, _) returned is_good {
+    check(message) returns answer and answer == is_good
+  }
+
+  // The search stops at a candidate that passes, and returns it, or at a check that fails.
+  claim before try_candidate(_, _) { were_all_refused() }
+  claim succeeds == try_candidate never failed
+  claim if succeeds and result.ending is not :found(_, _) { were_all_refused() }
+  claim if succeeds and result.ending is :found(message, _) { passed_only(message) }
+
   // The budget is kept, and the report says truly why the search ended.
   claim try_candidate.calls.size <= budget
   claim if succeeds { result.tries == try_candidate.calls.size }
@@ -48,6 +59,7 @@ pub fn search<E>(vote: Vote, check: fn([u8]) -> Bool fails E, budget: Size) -> R
   loop {
     decreases budget - tries
     invariant message == vote.message and tries == try_candidate.calls.size and tries <= budget
+    invariant were_all_refused()
     invariant every try_candidate(earlier, _) returned _ {
       candidates.given.has(ranks_of(vote, earlier))
     }
@@ -97,6 +109,14 @@ pub spec fn was_refused(message: [u8]) -> Bool {
 
 pub spec fn has_passed(message: [u8]) -> Bool {
   any try_candidate(tried, _) returned true { tried == message }
+}
+
+pub spec fn were_all_refused() -> Bool {
+  try_candidate never failed and every try_candidate(_, _) returned is_good { not is_good }
+}
+
+pub spec fn passed_only(message: [u8]) -> Bool {
+  every try_candidate(tried, _) returned is_good { is_good == (tried == message) }
 }
 
 // Whether a message differs from the vote's only in disputed bits.

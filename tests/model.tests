@@ -150,6 +150,16 @@ test "the first message that passes is returned, with its sources" (case: Case, 
   })
 }
 
+test "a message is found by a budget that just reaches it, and by no less" (case: Case, pick: u16) {
+  readings = case.readings()
+  attempts = model_attempts(model_bits(readings))
+  earlier = Int(pick) % attempts.size
+  wanted = attempts[earlier].message
+  expect merge(readings, message => message == wanted, earlier) is :out_of_budget(_)
+  expect merge(readings, message => message == wanted, earlier + 1) is :recovered(recovery)
+    and recovery.message == wanted
+}
+
 test "the original is found unless all the copies that read a bit have it wrong" (case: Case) {
   readings = case.readings()
   hopeless = positions.filter(position => {
