@@ -8,7 +8,7 @@
 pub module
 
 import ./bits { bit, bit_at }
-import ./reading { is_disputed, keeps_agreed_bits, validate }
+import ./reading { is_disputed, keeps_agreed_bits, names_first_fault, validate }
 import ./reread
 import ./search {
   Report, has_passed, is_candidate, search, try_candidate, was_refused, were_all_refused,
@@ -60,6 +60,11 @@ pub fn merge<E>(
 ) -> Outcome fails InputError | E {
   // Unless the check fails, the only failure is for readings that don't fit together.
   claim if try_candidate never failed { succeeds == validate(readings) succeeds }
+
+  // That failure names the first reading at fault, and comes before any call of the check.
+  claim if try_candidate never failed and fails InputError(error) {
+    names_first_fault(error, readings) and try_candidate never called
+  }
 
   // The calls of `try_candidate` that these claims name are calls of the user's check.
   claim every try_candidate(message, _) returned is_good {

@@ -38,6 +38,7 @@ pub fn validate(readings: [Reading]) -> Size fails InputError {
   claim succeeds
     == (readings.size > 0 and every reading in readings { reading.fits(readings[0].bytes.size) })
   claim if succeeds { result == readings[0].bytes.size }
+  claim if fails error { names_first_fault(error, readings) }
 
   first = readings.first() else fail InputError.no_readings
   size = first.bytes.size
@@ -125,6 +126,35 @@ pub spec fn Reading.fits(self, size: Int) -> Bool {
       :per_byte(weights) => weights.size == size
       :per_bit(weights) => weights.size == size * 8
     }
+}
+
+// Whether an error names the first reading that doesn't fit, and says truly what's wrong with it.
+pub spec fn names_first_fault(error: InputError, readings: [Reading]) -> Bool {
+  first = readings.first() else return error is :no_readings
+  size = first.bytes.size
+  match error {
+    :no_readings => false
+    :wrong_size(index, its_size, expected) => is_first_misfit(readings, index, size)
+      and its_size == readings[index].bytes.size
+      and expected == size
+      and its_size != expected
+    :wrong_weight_count(index, count, expected) => is_first_misfit(readings, index, size)
+      and count != expected
+      and match readings[index].weights {
+        :uniform(_) => false
+        :per_byte(weights) => count == weights.size and expected == size
+        :per_bit(weights) => count == weights.size and expected == size * 8
+      }
+    :bad_span(index, span) => is_first_misfit(readings, index, size)
+      and readings[index].unreadable.has(span)
+      and not (0 <= span.start <= span.end <= size)
+  }
+}
+
+spec fn is_first_misfit(readings: [Reading], index: Int, size: Int) -> Bool {
+  0 <= index < readings.size
+    and not readings[index].fits(size)
+    and every earlier in readings[..index] { earlier.fits(size) }
 }
 
 spec fn is_inside(at: Int, spans: [Span]) -> Bool {

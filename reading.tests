@@ -28,6 +28,18 @@ test "an unreadable range must lie inside its reading" {
   expect validate([Reading { bytes: [1, 2], unreadable: [bad] }]) fails :bad_span(0, _)
 }
 
+test "an error names the first reading that's at fault" {
+  good = Reading { bytes: [1, 2] }
+  short = Reading { bytes: [1] }
+  torn = Reading { ..good, unreadable: [span(0, 1), span(1, 3)] }
+  by_byte = Reading { ..good, weights: :per_byte([1, 1, 1]) }
+  by_bit = Reading { ..good, weights: :per_bit([1, 1]) }
+  expect validate([good, good, short, torn]) fails :wrong_size(2, 1, 2)
+  expect validate([good, good, torn, short]) fails :bad_span(2, Span { start: 1, end: 3 })
+  expect validate([good, by_byte, by_bit]) fails :wrong_weight_count(1, 3, 2)
+  expect validate([good, good, by_bit, by_byte]) fails :wrong_weight_count(2, 2, 16)
+}
+
 fn message_of(error: InputError) -> Text { "{error}" }
 
 test message_of {

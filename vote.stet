@@ -2,7 +2,8 @@
 
 import ./bits { bit, bit_at, flip, mask_of }
 import ./reading {
-  InputError, Reading, is_disputed, keeps_agreed_bits, support, validate, was_read_as,
+  InputError, Reading, is_disputed, keeps_agreed_bits, names_first_fault, support, validate,
+  was_read_as,
 }
 
 // Readings that are known to describe one message of `size` bytes. A bit of `seen_one` is set if
@@ -34,6 +35,7 @@ pub type Vote { pub readonly message: List<u8>, pub readonly disputes: List<Disp
 pub fn Panel.new(readings: [Reading]) -> Panel fails InputError {
   claim succeeds == validate(readings) succeeds
   claim if succeeds { result.readings == readings }
+  claim if fails error { names_first_fault(error, readings) }
 
   size = validate(readings)
   is_readable = readings.map(reading => reading.readable_bytes())
