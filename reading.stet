@@ -105,9 +105,28 @@ pub fn Reading.partial(
   take weights: Weights = :uniform(1),
 ) -> Reading {
   require spans.all(span => span.fits(bytes.size))
+  claim result.bytes == old bytes and result.weights == old weights
+  claim every at in 0..result.bytes.size { result.can_read(at) == is_inside(at, spans) }
+  claim every span in spans + result.unreadable { 0 <= span.start <= span.end <= result.bytes.size }
 
   var unreadable = List<Span>(), start = 0
-  for span in spans.sorted_by(span => span.start) {
+  in_order = spans.sorted_by(span => span.start)
+  for index, span in in_order {
+    invariant 0 <= start <= bytes.size
+    invariant every gap in unreadable { 0 <= gap.start <= gap.end <= start }
+    invariant every done in in_order[..index] { done.end <= start }
+    invariant every gap in unreadable {
+      every later in in_order[index..] { gap.end <= later.start }
+    }
+
+    invariant every at in 0..start {
+      is_inside(at, unreadable) != is_inside(at, in_order[..index])
+    }
+
+    invariant every later in in_order[index..] {
+      every at in later.start..start { is_inside(at, in_order[..index]) }
+    }
+
     if start < span.start { unreadable.push(Span { start, end: span.start }) }
     start = max(start, span.end)
   }

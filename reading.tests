@@ -1,3 +1,6 @@
+import sim
+import tasks
+
 fn span(start: Int, end: Int) -> Span { Span { start, end } }
 
 test "readings must be of one size" {
@@ -69,4 +72,18 @@ test "a partial reading is readable in just the ranges that were read" (edges: L
   reading = Reading.partial(List.filled(12, u8(0)), spans)
   expect validate([reading]) == 12
   expect reading.readable_bytes() == List.filled_by(12, at => spans.any(s => s.start <= at < s.end))
+}
+
+test "a partial reading keeps its bytes and its weights, which are 1 by default" {
+  weights = each(Weights.uniform(7), Weights.per_byte([3, 4]))
+  expect Reading.partial([8, 9], [span(0, 1)], weights)
+    == Reading { bytes: [8, 9], weights, unreadable: [span(1, 2)] }
+
+  expect Reading.partial([8, 9], [span(0, 2)]) == Reading { bytes: [8, 9], weights: :uniform(1) }
+}
+
+test "a partial reading panics at a range that isn't inside its bytes" {
+  sim.allow_panics(1)
+  bad = each(span(-1, 1), span(1, 0), span(0, 3), span(3, 3))
+  expect tasks.isolated(() => Reading.partial([8, 9], [span(0, 1), bad])) fails tasks.StopReport(_)
 }
