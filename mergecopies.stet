@@ -8,12 +8,18 @@
 pub module
 
 import ./bits { bit, bit_at }
-import ./reading { is_disputed, keeps_agreed_bits, names_first_fault, validate }
+import ./reading {
+  doubt_at, doubt_in, is_disputed, keeps_agreed_bits, margin_of, names_first_fault, support,
+  validate, was_read_as, winner,
+}
 import ./reread
 import ./search {
-  Report, has_passed, is_candidate, search, try_candidate, was_refused, were_all_refused,
+  Report, doubt_against, has_passed, is_candidate, search, try_candidate, was_refused,
+  were_all_refused,
 }
 import ./vote { Dispute, Panel, Vote, has_true_margins, lists_disputes }
+
+part proofs/mergecopies
 
 pub type Reading = reading.Reading
 pub type Span = reading.Span
@@ -92,16 +98,36 @@ pub fn merge<E>(
     names_sources(recovery.disputed, readings, recovery.message)
   }
 
+  // Its other details are true too.
+  claim if succeeds and result is :recovered(recovery) {
+    recovery.tries == try_candidate.calls.size
+      and recovery.doubt == doubt_in(readings, recovery.message)
+      and describes_votes(recovery.disputed, readings)
+  }
+
   // The check only sees messages that keep the agreed bits, and never the same one twice.
   claim before try_candidate(message, _) { keeps_agreed_bits(readings, message) }
   claim before try_candidate(message, _) {
     every try_candidate(earlier, _) returned _ { earlier != message }
   }
 
-  // The search claims its order in terms of the vote that it's given, so that must be the true one.
-  claim before search(ballot, _, _) {
-    lists_disputes(ballot.disputes, readings, ballot.message.size * 8)
-      and has_true_margins(ballot.disputes, readings, ballot.message)
+  // A candidate is only tried once all that are less doubtful have been refused.
+  claim before try_candidate(message, _) {
+    every other: List<u8> {
+      if keeps_agreed_bits(readings, other)
+          and doubt_in(readings, other) < doubt_in(readings, message) {
+        was_refused(other)
+      }
+    }
+  }
+
+  // So the message that's returned is the least doubtful one that passes.
+  claim if succeeds and result is :recovered(recovery) {
+    every other: List<u8> {
+      if keeps_agreed_bits(readings, other) and doubt_in(readings, other) < recovery.doubt {
+        was_refused(other)
+      }
+    }
   }
 
   // The budget is never exceeded, and running out of it means that a candidate was left.
@@ -114,14 +140,15 @@ pub fn merge<E>(
 
   // It never says "exhausted" unless the check has refused every message that keeps the agreed
   // bits.
-  claim if succeeds and result is :exhausted(_) {
-    every message: List<u8> {
+  claim if succeeds and result is :exhausted(advice) {
+    advice.tries == try_candidate.calls.size and every message: List<u8> {
       if keeps_agreed_bits(readings, message) { was_refused(message) }
     }
   }
 
   panel = Panel(readings)
   ballot = panel.vote()
+  proof doubts_are_true(ballot, readings)
   Report { ending, tries } = search(ballot, check, budget)
   match take ending {
     :found(message, doubt) => {
@@ -139,6 +166,11 @@ pub fn merge<E>(
 fn trace_sources(panel: Panel, ballot: Vote, message: [u8]) -> List<DisputedBit> {
   claim if lists_disputes(ballot.disputes, panel.readings, message.size * 8) {
     names_sources(result, panel.readings, message)
+  }
+
+  claim if lists_disputes(ballot.disputes, panel.readings, message.size * 8)
+      and has_true_margins(ballot.disputes, panel.readings, ballot.message) {
+    describes_votes(result, panel.readings)
   }
 
   var disputes = copy ballot.disputes
@@ -162,4 +194,12 @@ spec fn names_sources(disputed: [DisputedBit], readings: [Reading], message: [u8
           listed.sources.has(index) == each_copy.reads(listed.position, listed.value)
         }
     }
+}
+
+// Whether the bits are in order of position, and each says truly how its vote went.
+spec fn describes_votes(disputed: [DisputedBit], readings: [Reading]) -> Bool {
+  disputed.strictly_sorted((a, b) => a.position < b.position) and every listed in disputed {
+    listed.margin == margin_of(readings, listed.position)
+      and listed.is_overruled == (listed.value != winner(readings, listed.position))
+  }
 }

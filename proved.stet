@@ -5,7 +5,7 @@
 // check that depends only on the message.
 
 import ./mergecopies { Outcome, Reading, merge }
-import ./reading { keeps_agreed_bits }
+import ./reading { doubt_in, keeps_agreed_bits }
 
 pub data CheckFailed {}
 
@@ -18,6 +18,13 @@ pub fn merge_with_any_check(
   // These name the check's own answers, so merge can't meet them by asking some other check.
   claim if succeeds and result is :recovered(recovery) {
     passing.has(recovery.message) and not failing.has(recovery.message)
+  }
+
+  // No message that passes, and keeps the agreed bits, is less doubtful than the one returned.
+  claim if succeeds and result is :recovered(recovery) {
+    every message in passing {
+      if keeps_agreed_bits(readings, message) { recovery.doubt <= doubt_in(readings, message) }
+    }
   }
 
   claim if succeeds and result is :exhausted(_) {

@@ -203,6 +203,37 @@ pub spec fn support(readings: [Reading], position: Int, value: Bool) -> Int {
   readings.sum(reading => if reading.reads(position, value) { reading.weight(position) } else { 0 })
 }
 
+// The weight by which the vote on a bit is won.
+pub spec fn margin_of(readings: [Reading], position: Int) -> Int {
+  (support(readings, position, true) - support(readings, position, false)).abs()
+}
+
+// The value that wins the vote on a bit. A tie goes to the first copy that read it, or else to 0.
+pub spec fn winner(readings: [Reading], position: Int) -> Bool {
+  lead_of_one = support(readings, position, true) - support(readings, position, false)
+  lead_of_one > 0 or (lead_of_one == 0 and was_first_read_as_one(readings, position))
+}
+
+pub spec fn was_first_read_as_one(readings: [Reading], position: Int) -> Bool {
+  any index, reading in readings {
+    reading.reads(position, true)
+      and every earlier in 0..index { not readings[earlier].can_read(position / 8) }
+  }
+}
+
+// The sum of the margins of the votes that a message overrules.
+pub spec fn doubt_in(readings: [Reading], message: [u8]) -> Int {
+  range_list(0, message.size * 8).sum(position => doubt_at(readings, message, position))
+}
+
+pub spec fn doubt_at(readings: [Reading], message: [u8], position: Int) -> Int {
+  if bit(message, position) == winner(readings, position) {
+    0
+  } else {
+    margin_of(readings, position)
+  }
+}
+
 // Whether a bit was read both ways, or not at all.
 pub spec fn is_disputed(readings: [Reading], position: Int) -> Bool {
   was_read_as(readings, position, true) == was_read_as(readings, position, false)

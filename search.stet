@@ -19,7 +19,7 @@ pub fn search<E>(vote: Vote, check: fn([u8]) -> Bool fails E, budget: Size) -> R
   // A candidate is tried only after all that are less doubtful.
   claim before try_candidate(message, _) {
     every other: List<u8> {
-      if is_candidate(vote, other) and doubt(vote, other) < doubt(vote, message) {
+      if is_candidate(vote, other) and doubt_against(vote, other) < doubt_against(vote, message) {
         was_refused(other)
       }
     }
@@ -40,7 +40,15 @@ pub fn search<E>(vote: Vote, check: fn([u8]) -> Bool fails E, budget: Size) -> R
   claim try_candidate.calls.size <= budget
   claim if succeeds { result.tries == try_candidate.calls.size }
   claim if succeeds and result.ending is :found(message, its_doubt) {
-    is_candidate(vote, message) and its_doubt == doubt(vote, message) and has_passed(message)
+    is_candidate(vote, message)
+      and its_doubt == doubt_against(vote, message)
+      and has_passed(message)
+  }
+
+  claim if succeeds and result.ending is :found(_, its_doubt) {
+    every other: List<u8> {
+      if is_candidate(vote, other) and doubt_against(vote, other) < its_doubt { was_refused(other) }
+    }
   }
 
   claim if succeeds and result.ending is :out_of_budget {
@@ -128,7 +136,7 @@ pub spec fn is_candidate(vote: Vote, message: [u8]) -> Bool {
 }
 
 // The sum of the margins of the votes that a message overrules.
-pub spec fn doubt(vote: Vote, message: [u8]) -> Int {
+pub spec fn doubt_against(vote: Vote, message: [u8]) -> Int {
   vote.disputes.sum(dispute => if is_overruled(vote, message, dispute) {
     dispute.margin
   } else {

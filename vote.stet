@@ -2,8 +2,8 @@
 
 import ./bits { bit, bit_at, flip, mask_of }
 import ./reading {
-  InputError, Reading, is_disputed, keeps_agreed_bits, names_first_fault, support, validate,
-  was_read_as,
+  InputError, Reading, is_disputed, keeps_agreed_bits, margin_of, names_first_fault,
+  was_first_read_as_one, winner, support, validate, was_read_as,
 }
 
 // Readings that are known to describe one message of `size` bytes. A bit of `seen_one` is set if
@@ -121,12 +121,17 @@ pub fn Panel.vote(self) -> Vote {
 // A tie goes to the first copy that could read the bit, or to 0 if none could.
 fn Panel.tally(self, position: Size) -> Tally {
   require position < @size * 8
-  claim wins_by(@readings, position, result.value, result.margin)
+  claim result.value == winner(@readings, position)
+    and result.margin == margin_of(@readings, position)
 
   var lead_of_one = 0, first: Bool? = none
   for index, reading in @readings {
     invariant lead_of_one
       == support(@readings[..index], position, true) - support(@readings[..index], position, false)
+
+    invariant (first is none)
+      == every earlier in 0..index { not @readings[earlier].can_read(position / 8) }
+    invariant (first == true) == was_first_read_as_one(@readings[..index], position)
 
     if not @is_readable[index][position / 8] { continue }
     value = bit_at(reading.bytes, position)
@@ -194,14 +199,11 @@ pub spec fn lists_disputes(disputes: [Dispute], readings: [Reading], end: Int) -
     }
 }
 
-spec fn wins_by(readings: [Reading], position: Int, value: Bool, margin: Int) -> Bool {
-  support(readings, position, value) == support(readings, position, not value) + margin
-}
-
-// Whether each disputed bit of the message is on the heavier side, and by the margin that's listed.
+// Whether each disputed bit of the message has the value that won, by the margin that's listed.
 pub spec fn has_true_margins(disputes: [Dispute], readings: [Reading], message: [u8]) -> Bool {
   every dispute in disputes {
-    wins_by(readings, dispute.position, bit(message, dispute.position), dispute.margin)
+    bit(message, dispute.position) == winner(readings, dispute.position)
+      and dispute.margin == margin_of(readings, dispute.position)
   }
 }
 

@@ -58,7 +58,7 @@ proof fn candidates_are_sets(vote: Vote, margins: [Size]) {
   claim every message: List<u8> {
     is_set(ranks_of(vote, message), margins.size)
       and ranks_of(vote, message).size <= margins.size
-      and doubt_of(ranks_of(vote, message), margins) == doubt(vote, message)
+      and doubt_of(ranks_of(vote, message), margins) == doubt_against(vote, message)
   } by {
     doubts_agree(vote, margins, message, margins.size)
   }

@@ -1,0 +1,87 @@
+// The search adds up doubt over a vote's disputes, and merge's claims add it up over every bit.
+
+part of mergecopies
+
+spec fn is_listed(disputes: [Dispute], position: Int) -> Bool {
+  any dispute in disputes { dispute.position == position }
+}
+
+proof fn sum_by_position(disputes: [Dispute], readings: [Reading], message: [u8]) {
+  require every dispute in disputes { dispute.position < message.size * 8 }
+  require every j in 0..disputes.size {
+    every i in 0..j { disputes[i].position != disputes[j].position }
+  }
+
+  claim disputes.sum(dispute => doubt_at(readings, message, dispute.position))
+    == range_list(0, message.size * 8).sum(position => if is_listed(disputes, position) {
+      doubt_at(readings, message, position)
+    } else {
+      0
+    })
+
+  decreases disputes.size
+
+  if disputes.last() is some(last) {
+    rest = disputes[..disputes.size - 1]
+    sum_by_position(rest, readings, message)
+    prove not is_listed(rest, last.position)
+    prove every position in 0..message.size * 8 {
+      is_listed(disputes, position) == (is_listed(rest, position) or position == last.position)
+    }
+
+    sum_differs_at(
+      range_list(0, message.size * 8),
+      last.position,
+      position => if is_listed(disputes, position) {
+        doubt_at(readings, message, position)
+      } else {
+        0
+      },
+      position => if is_listed(rest, position) { doubt_at(readings, message, position) } else { 0 },
+    )
+  }
+}
+
+proof fn agreed_bit_wins(readings: [Reading], position: Int, value: Bool) {
+  require was_read_as(readings, position, value) and not was_read_as(readings, position, not value)
+  claim winner(readings, position) == value
+
+  prove support(readings, position, not value) == 0
+  prove support(readings, position, value) >= 0
+
+  first = readings.find_where(each_copy => each_copy.can_read(position / 8))
+  prove first is some(index) and readings[index].reads(position, value)
+}
+
+proof fn doubt_is_true(ballot: Vote, readings: [Reading], message: [u8]) {
+  require lists_disputes(ballot.disputes, readings, message.size * 8)
+  require has_true_margins(ballot.disputes, readings, ballot.message)
+  require keeps_agreed_bits(readings, message)
+  claim doubt_against(ballot, message) == doubt_in(readings, message)
+
+  sum_by_position(ballot.disputes, readings, message)
+  prove doubt_against(ballot, message)
+    == ballot.disputes.sum(dispute => doubt_at(readings, message, dispute.position))
+  prove every position in 0..message.size * 8 {
+    if not is_listed(ballot.disputes, position) { doubt_at(readings, message, position) == 0 }
+  } by {
+    agreed_bit_wins(readings, position, bit(message, position))
+  }
+}
+
+proof fn doubts_are_true(ballot: Vote, readings: [Reading]) {
+  require readings.size > 0 and keeps_agreed_bits(readings, ballot.message)
+  require lists_disputes(ballot.disputes, readings, ballot.message.size * 8)
+  require has_true_margins(ballot.disputes, readings, ballot.message)
+  claim every message: List<u8> {
+    is_candidate(ballot, message) == keeps_agreed_bits(readings, message)
+  }
+
+  claim every message: List<u8> {
+    if keeps_agreed_bits(readings, message) {
+      doubt_against(ballot, message) == doubt_in(readings, message)
+    }
+  } by {
+    doubt_is_true(ballot, readings, message)
+  }
+}
