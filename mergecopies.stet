@@ -146,6 +146,35 @@ pub fn merge<E>(
     }
   }
 
+  // Out of budget, the ranges to reread cover every disputed bit. Once exhausted, they cover every
+  // agreed bit.
+  claim if succeeds and result is :out_of_budget(advice) {
+    every position in 0..readings[0].bytes.size * 8 {
+      if is_disputed(readings, position) { reread.covers(advice.rereads, position / 8) }
+    }
+  }
+
+  claim if succeeds and result is :exhausted(advice) {
+    every position in 0..readings[0].bytes.size * 8 {
+      is_disputed(readings, position) or reread.covers(advice.rereads, position / 8)
+    }
+  }
+
+  // They have just the bytes that are worth rereading, with their true margins, narrowest first.
+  claim if succeeds and result is :out_of_budget(advice) {
+    reread.ranks_bytes(
+      advice.rereads,
+      reread.worries_if_cut_short(readings, readings[0].bytes.size),
+    )
+  }
+
+  claim if succeeds and result is :exhausted(advice) {
+    reread.ranks_bytes(
+      advice.rereads,
+      reread.worries_if_exhausted(readings, readings[0].bytes.size),
+    )
+  }
+
   panel = Panel(readings)
   ballot = panel.vote()
   proof doubts_are_true(ballot, readings)

@@ -94,3 +94,24 @@ test "what to reread depends on why the search ended" {
   agreed = Reread { span: span(0, 5), margin: 2, is_disputed: false }
   expect merge(readings, is_hello) == :exhausted(Advice { tries: 2, rereads: [agreed] })
 }
+
+test "every range to reread is listed, however many there are" {
+  // The copies differ in every other byte, so no two ranges can be joined.
+  size = 3000
+  readings = [
+    Reading { bytes: List.filled(size, u8(0)) },
+    Reading { bytes: List.filled_by(size, at => u8(at % 2)) },
+  ]
+
+  :out_of_budget(early) = merge(readings, _ => false, 1) else panic("no candidate was left")
+  expect early.rereads == List.filled_by(size / 2, i => {
+    Reread { span: span(2 * i + 1, 2 * i + 2), margin: 0, is_disputed: true }
+  })
+
+  // Each byte is trusted less than the one before it.
+  fading = Reading { ..readings[0], weights: :per_byte(List.filled_by(size, at => u16(size - at))) }
+  :exhausted(late) = merge([fading], _ => false) else panic("a candidate was left")
+  expect late.rereads == List.filled_by(size, i => {
+    Reread { span: span(size - i - 1, size - i), margin: i + 1, is_disputed: false }
+  })
+}

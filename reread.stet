@@ -1,7 +1,10 @@
 // Chooses the ranges that are most worth reading again, when no candidate has passed.
 
-import ./reading { Span }
-import ./vote { Dispute, Panel }
+import ./bits { mask_of }
+import ./reading { Reading, Span, margin_of }
+import ./vote { Dispute, Panel, lists_disputes }
+
+part proofs/reread
 
 // A run of bytes that are equally in doubt. `margin` is the weight behind the weakest of the bits
 // that may be wrong in each. `is_disputed` is false if the only worry is that the copies agree on
@@ -12,12 +15,26 @@ pub data Reread { span: Span, margin: Size, is_disputed: Bool }
 // one of the disputes. Without those, an error in a part that only one copy could read would never
 // be pointed out, however often the disputed bytes were reread.
 pub fn after_out_of_budget(panel: Panel, disputes: [Dispute]) -> List<Reread> {
+  spec worries = worries_if_cut_short(panel.readings, panel.size)
+  spec is_sound = are_true_disputes(disputes, panel.readings, panel.size)
+  claim if is_sound { ranks_bytes(result, worries) }
+
   widest = disputes.max_by(dispute => dispute.margin) else return []
+  prove if is_sound { is_widest(widest.margin, panel.readings, panel.size) }
   var rereads = List<Reread>()
   for at in 0..panel.size {
+    invariant if is_sound { is_done_up_to(rereads, worries, at) }
+
+    spec before = rereads
     margin = panel.narrowest_margin(at, 0xff) else panic("a byte has bits")
+    prove weakest(panel.readings, at * 8, at * 8 + 8, false) == margin
     if margin <= widest.margin {
       add_byte(edit rereads, at, margin, panel.disputed_bits(at) != 0)
+    }
+
+    prove if is_sound { is_done_up_to(rereads, worries, at + 1) } by {
+      worry_follows_widest(panel, at, margin, widest.margin)
+      byte_is_done(before, rereads, worries, at)
     }
   }
 
@@ -27,10 +44,22 @@ pub fn after_out_of_budget(panel: Panel, disputes: [Dispute]) -> List<Reread> {
 // For a search that tried everything. The disputed bits can't be to blame, so this ranks the bytes
 // by the bits that the copies agreed on.
 pub fn after_exhausted(panel: Panel) -> List<Reread> {
+  spec worries = worries_if_exhausted(panel.readings, panel.size)
+  claim ranks_bytes(result, worries)
+
   var rereads = List<Reread>()
   for at in 0..panel.size {
-    margin = panel.narrowest_margin(at, ~panel.disputed_bits(at)) else continue
-    add_byte(edit rereads, at, margin, false)
+    invariant is_done_up_to(rereads, worries, at)
+
+    spec before = rereads
+    proof masks_cover_a_byte(panel.disputed_bits(at), at)
+    if panel.narrowest_margin(at, ~panel.disputed_bits(at)) is some(margin) {
+      prove weakest(panel.readings, at * 8, at * 8 + 8, true) == margin
+      prove worries[at] == Worry { margin, is_disputed: false }
+      add_byte(edit rereads, at, margin, false)
+    }
+
+    proof byte_is_done(before, rereads, worries, at)
   }
 
   weakest_first(rereads)
@@ -38,6 +67,8 @@ pub fn after_exhausted(panel: Panel) -> List<Reread> {
 
 // Extends the last range if this byte follows it and is equally in doubt, or else starts a new one.
 fn add_byte(edit rereads: List<Reread>, at: Size, margin: Size, is_disputed: Bool) {
+  claim adds_byte(old rereads, rereads, at, Worry { margin, is_disputed })
+
   if edit rereads.last() is some(last)
       and (last.span.end, last.margin, last.is_disputed) == (at, margin, is_disputed) {
     last.span.end += 1
@@ -47,6 +78,94 @@ fn add_byte(edit rereads: List<Reread>, at: Size, margin: Size, is_disputed: Boo
 }
 
 fn weakest_first(take rereads: List<Reread>) -> List<Reread> {
+  claim is_permutation(result, old rereads)
+  claim if are_in_place(old rereads) { result.strictly_sorted(is_more_urgent) }
+
   rereads.sort_by(reread => (reread.margin, not reread.is_disputed))
   rereads
+}
+
+// The terms below are for claims, and are never compiled.
+
+// Why one byte is worth rereading.
+pub spec data Worry { margin: Int, is_disputed: Bool }
+
+pub spec fn worries_if_cut_short(readings: [Reading], size: Int) -> [Worry?] {
+  range_list(0, size).map(at => worry_if_cut_short(readings, size, at))
+}
+
+pub spec fn worries_if_exhausted(readings: [Reading], size: Int) -> [Worry?] {
+  range_list(0, size).map(at => worry_if_exhausted(readings, at))
+}
+
+// A byte is a worry if its weakest bit was won by no more than some disputed bit was.
+pub spec fn worry_if_cut_short(readings: [Reading], size: Int, at: Int) -> Worry? {
+  margin = try weakest(readings, at * 8, at * 8 + 8, false)
+  is_narrow = any position in 0..size * 8 {
+    reading.is_disputed(readings, position) and margin <= margin_of(readings, position)
+  }
+
+  is_disputed = any position in at * 8..at * 8 + 8 { reading.is_disputed(readings, position) }
+  if is_narrow { Worry { margin, is_disputed } } else { none }
+}
+
+// A byte is a worry if it has an agreed bit.
+pub spec fn worry_if_exhausted(readings: [Reading], at: Int) -> Worry? {
+  margin = try weakest(readings, at * 8, at * 8 + 8, true)
+  Worry { margin, is_disputed: false }
+}
+
+// The narrowest margin among some bits, or among just those of them that are agreed.
+pub spec fn weakest(readings: [Reading], start: Int, end: Int, only_agreed: Bool) -> Int? {
+  claim every position in start..end {
+    if not (only_agreed and reading.is_disputed(readings, position)) {
+      result is some(margin) and margin <= margin_of(readings, position)
+    }
+  }
+
+  claim if result is some(margin) {
+    any position in start..end {
+      not (only_agreed and reading.is_disputed(readings, position))
+        and margin == margin_of(readings, position)
+    }
+  }
+
+  decreases end - start
+
+  if end <= start { return none }
+  earlier = weakest(readings, start, end - 1, only_agreed)
+  if only_agreed and reading.is_disputed(readings, end - 1) { return earlier }
+  last = margin_of(readings, end - 1)
+  min(last, earlier else last)
+}
+
+pub spec fn covers(rereads: [Reread], at: Int) -> Bool {
+  any reread in rereads { reread.span.start <= at < reread.span.end }
+}
+
+// Whether there's one range for each run of bytes that have the same worry, in order of urgency.
+pub spec fn ranks_bytes(rereads: [Reread], worries: [Worry?]) -> Bool {
+  lists_runs(rereads, worries, worries.size) and rereads.strictly_sorted(is_more_urgent)
+}
+
+spec fn is_more_urgent(a: Reread, b: Reread) -> Bool {
+  if a.margin != b.margin { return a.margin < b.margin }
+  if a.is_disputed != b.is_disputed { return a.is_disputed }
+  a.span.start < b.span.start
+}
+
+spec fn lists_runs(rereads: [Reread], worries: [Worry?], size: Int) -> Bool {
+  0 <= size <= worries.size
+    and (every reread in rereads { is_run(reread, worries, size) })
+    and every at in 0..size { worries[at] is none or covers(rereads, at) }
+}
+
+// Whether each byte in a range has its worry, and the bytes on either side don't.
+spec fn is_run(reread: Reread, worries: [Worry?], size: Int) -> Bool {
+  Span { start, end } = reread.span
+  worry = Worry { margin: reread.margin, is_disputed: reread.is_disputed }
+  0 <= start < end <= size <= worries.size
+    and (every at in start..end { worries[at] == worry })
+    and (start == 0 or worries[start - 1] != worry)
+    and (end == size or worries[end] != worry)
 }

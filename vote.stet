@@ -6,6 +6,8 @@ import ./reading {
   was_first_read_as_one, winner, support, validate, was_read_as,
 }
 
+part proofs/vote
+
 // Readings that are known to describe one message of `size` bytes. A bit of `seen_one` is set if
 // some copy read a 1 there, and likewise for `seen_zero`. Weights play no part in those, so even a
 // copy of weight 0 can dispute a bit.
@@ -21,6 +23,7 @@ pub type Panel {
   claim marks_readable(@is_readable, @readings, @size)
   claim has_seen(@seen_one, @readings, @size, true)
     and has_seen(@seen_zero, @readings, @size, false)
+  claim @has_bit_weights == any reading in @readings { reading.weights is :per_bit(_) }
 
 // How the vote on one bit went. The margin is the weight by which `value` won.
 data Tally { value: Bool, margin: Size }
@@ -162,13 +165,43 @@ pub fn Panel.sources(self, position: Size, value: Bool) -> List<Size> {
 
 // The smallest margin among some bits of one byte, or none if the mask is 0.
 pub fn Panel.narrowest_margin(self, at: Size, mask: u8) -> Size? {
+  claim every position in at * 8..at * 8 + 8 {
+    if (mask & mask_of(position)) != 0 {
+      result is some(margin) and margin <= margin_of(@readings, position)
+    }
+  }
+
+  claim if result is some(margin) {
+    any position in at * 8..at * 8 + 8 {
+      (mask & mask_of(position)) != 0 and margin == margin_of(@readings, position)
+    }
+  }
+
   // Most bytes are agreed on, and then their bits all have one margin unless their weights differ.
   if mask == 0xff and @disputed_bits(at) == 0 and not @has_bit_weights {
+    prove every position in at * 8..at * 8 + 8 {
+      margin_of(@readings, position) == margin_of(@readings, at * 8)
+    } by {
+      agreed_bits_tie(@readings, at * 8, position)
+    }
+
     return @tally(at * 8).margin
   }
 
   var narrowest: Size? = none
   for position in at * 8..at * 8 + 8 {
+    invariant every done in at * 8..position {
+      if (mask & mask_of(done)) != 0 {
+        narrowest is some(least) and least <= margin_of(@readings, done)
+      }
+    }
+
+    invariant if narrowest is some(least) {
+      any done in at * 8..position {
+        (mask & mask_of(done)) != 0 and least == margin_of(@readings, done)
+      }
+    }
+
     if (mask & mask_of(position)) == 0 { continue }
     margin = @tally(position).margin
     narrowest = min(margin, narrowest else margin)

@@ -1,0 +1,99 @@
+// Why adding bytes one at a time gives whole runs.
+
+part of reread
+
+spec fn are_in_place(rereads: [Reread]) -> Bool {
+  every j in 0..rereads.size {
+    every i in 0..j {
+      rereads[i].span.start < rereads[i].span.end <= rereads[j].span.start
+    }
+  }
+}
+
+spec fn is_done_up_to(rereads: [Reread], worries: [Worry?], at: Int) -> Bool {
+  lists_runs(rereads, worries, at) and are_in_place(rereads)
+}
+
+spec fn worry_of(reread: Reread) -> Worry {
+  Worry { margin: reread.margin, is_disputed: reread.is_disputed }
+}
+
+spec fn adds_byte(before: [Reread], after: [Reread], at: Int, worry: Worry) -> Bool {
+  added = after.last() else return false
+  worry_of(added) == worry
+    and added.span.end == at + 1
+    and if before.last() is some(last) and last.span.end == at and worry_of(last) == worry {
+      after.size == before.size and added.span.start == last.span.start
+    } else {
+      after.size == before.size + 1 and added.span.start == at
+    }
+    and every i in 0..after.size - 1 { after[i] == before[i] }
+}
+
+proof fn byte_is_done(before: [Reread], after: [Reread], worries: [Worry?], at: Int) {
+  require is_done_up_to(before, worries, at) and at < worries.size
+  require if worries[at] is some(worry) {
+    adds_byte(before, after, at, worry)
+  } else {
+    after == before
+  }
+
+  claim is_done_up_to(after, worries, at + 1)
+
+  prove every i in 0..before.size - 1 { before[i].span.end < at }
+  prove if at > 0 and worries[at - 1] is some(worry) {
+    before.last() is some(last) and last.span.end == at and worry_of(last) == worry
+  }
+
+  prove every i in 0..after.size - 1 { is_run(after[i], worries, at + 1) }
+  prove if after.last() is some(last) { is_run(last, worries, at + 1) }
+  prove every i, reread in before {
+    after[i].span.start == reread.span.start and after[i].span.end >= reread.span.end
+  }
+
+  prove every earlier in 0..at {
+    if covers(before, earlier) { covers(after, earlier) }
+  }
+
+  prove worries[at] is none or covers(after, at)
+}
+
+proof fn masks_cover_a_byte(byte: u8, at: Size) {
+  require at <= Size.max_items()
+  claim (byte != 0) == any position in at * 8..at * 8 + 8 { (byte & mask_of(position)) != 0 }
+  claim every position in at * 8..at * 8 + 8 {
+    ((~byte & mask_of(position)) != 0) == ((byte & mask_of(position)) == 0)
+  }
+
+  prove every i in 0..8 { mask_of(at * 8 + i) == mask_of(i) }
+  prove (byte != 0) == any i in 0..8 { (byte & mask_of(i)) != 0 }
+}
+
+spec fn are_true_disputes(disputes: [Dispute], readings: [Reading], size: Int) -> Bool {
+  lists_disputes(disputes, readings, size * 8)
+    and every dispute in disputes { dispute.margin == margin_of(readings, dispute.position) }
+}
+
+spec fn is_widest(widest: Int, readings: [Reading], size: Int) -> Bool {
+  (any position in 0..size * 8 {
+    reading.is_disputed(readings, position) and margin_of(readings, position) == widest
+  })
+    and every position in 0..size * 8 {
+      if reading.is_disputed(readings, position) { margin_of(readings, position) <= widest }
+    }
+}
+
+proof fn worry_follows_widest(panel: Panel, at: Size, margin: Int, widest: Int) {
+  require at < panel.size and is_widest(widest, panel.readings, panel.size)
+  require weakest(panel.readings, at * 8, at * 8 + 8, false) == margin
+  claim worry_if_cut_short(panel.readings, panel.size, at)
+    == if margin <= widest {
+      Worry { margin, is_disputed: panel.disputed_bits(at) != 0 }
+    } else {
+      none
+    }
+
+  masks_cover_a_byte(panel.disputed_bits(at), at)
+  prove (panel.disputed_bits(at) != 0)
+    == any position in at * 8..at * 8 + 8 { reading.is_disputed(panel.readings, position) }
+}
