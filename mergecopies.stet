@@ -212,13 +212,19 @@ fn trace_sources(panel: Panel, ballot: Vote, message: [u8]) -> List<DisputedBit>
   })
 }
 
-spec fn names_sources(disputed: [DisputedBit], readings: [Reading], message: [u8]) -> Bool {
+internal spec fn names_sources(
+  disputed: [DisputedBit],
+  readings: [Reading],
+  message: [u8],
+) -> Bool {
   (every position in 0..message.size * 8 {
     is_disputed(readings, position) == any listed in disputed { listed.position == position }
   })
     and every listed in disputed {
-      listed.value == bit(message, listed.position)
+      listed.position < message.size * 8
+        and listed.value == bit(message, listed.position)
         and (every index in listed.sources { index < readings.size })
+        and listed.sources.strictly_sorted((a, b) => a < b)
         and every index, each_copy in readings {
           listed.sources.has(index) == each_copy.reads(listed.position, listed.value)
         }
@@ -226,7 +232,7 @@ spec fn names_sources(disputed: [DisputedBit], readings: [Reading], message: [u8
 }
 
 // Whether the bits are in order of position, and each says truly how its vote went.
-spec fn describes_votes(disputed: [DisputedBit], readings: [Reading]) -> Bool {
+internal spec fn describes_votes(disputed: [DisputedBit], readings: [Reading]) -> Bool {
   disputed.strictly_sorted((a, b) => a.position < b.position) and every listed in disputed {
     listed.margin == margin_of(readings, listed.position)
       and listed.is_overruled == (listed.value != winner(readings, listed.position))

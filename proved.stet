@@ -4,8 +4,22 @@
 // check here passes any one list of messages and fails on any other, so it can stand for every
 // check that depends only on the message.
 
-import ./mergecopies { Outcome, Reading, merge }
-import ./reading { doubt_in, keeps_agreed_bits }
+import ./bits { bit }
+import ./mergecopies {
+  DisputedBit, Outcome, Reading, Reread, describes_votes, merge, names_sources,
+}
+import ./reading {
+  doubt_in, is_disputed, keeps_agreed_bits, margin_of, read_alike, support, was_first_read_as_one,
+  was_read_as, winner,
+}
+import ./reread {
+  Worry, is_more_urgent, ranks_bytes, weakest, worries_if_cut_short, worries_if_exhausted,
+  worry_if_cut_short, worry_if_exhausted,
+}
+import ./search { same_bits }
+import ./vote { Panel, Vote, has_true_margins, is_narrower, lists_disputes }
+
+part proofs/proved
 
 pub data CheckFailed {}
 
@@ -36,4 +50,28 @@ pub fn merge_with_any_check(
     message => if failing.has(message) { fail CheckFailed {} } else { passing.has(message) },
     budget,
   )
+}
+
+// What an unreadable range holds makes no difference to any part of the outcome.
+pub fn unreadable_ranges_are_ignored(
+  a: [Reading],
+  b: [Reading],
+  size: Size,
+  passing: [List<u8>],
+  failing: [List<u8>],
+  budget: Size,
+) -> Bool {
+  proved require a.size > 0 and read_alike(a, b, size)
+  claim result
+
+  proof bits_are_alike(a, b, size)
+  proof all_votes_are_alike(a, b, size)
+  first: Outcome? = merge_with_any_check(a, passing, failing, budget) catch _ { none }
+  second: Outcome? = merge_with_any_check(b, passing, failing, budget) catch _ { none }
+  prove (first is none) == (second is none)
+  prove if first is some(x) and second is some(y) { end_alike(x, y) }
+  prove if first is some(x) { has_true_details(x, a, size) }
+  prove if second is some(y) { has_true_details(y, b, size) }
+  proof outcomes_are_alike(first, second, a, b, size)
+  first == second
 }

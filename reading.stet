@@ -198,6 +198,20 @@ pub spec fn Reading.weight(self, position: Int) -> Int {
   }
 }
 
+// Whether two lists of readings differ only in the bytes and weights of their unreadable ranges,
+// and in how those ranges are written.
+pub spec fn read_alike(a: [Reading], b: [Reading], size: Int) -> Bool {
+  a.size == b.size and every index in 0..a.size {
+    a[index].fits(size) and b[index].fits(size) and every position in 0..size * 8 {
+      a[index].can_read(position / 8) == b[index].can_read(position / 8)
+        and if a[index].can_read(position / 8) {
+          bit(a[index].bytes, position) == bit(b[index].bytes, position)
+            and a[index].weight(position) == b[index].weight(position)
+        }
+    }
+  }
+}
+
 // The total weight of the copies that read this value for a bit.
 pub spec fn support(readings: [Reading], position: Int, value: Bool) -> Int {
   readings.sum(reading => if reading.reads(position, value) { reading.weight(position) } else { 0 })

@@ -148,7 +148,7 @@ pub spec fn ranks_bytes(rereads: [Reread], worries: [Worry?]) -> Bool {
   lists_runs(rereads, worries, worries.size) and rereads.strictly_sorted(is_more_urgent)
 }
 
-spec fn is_more_urgent(a: Reread, b: Reread) -> Bool {
+pub spec fn is_more_urgent(a: Reread, b: Reread) -> Bool {
   if a.margin != b.margin { return a.margin < b.margin }
   if a.is_disputed != b.is_disputed { return a.is_disputed }
   a.span.start < b.span.start

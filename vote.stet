@@ -99,16 +99,20 @@ pub fn Panel.vote(self) -> Vote {
   claim result.message.size == @size and keeps_agreed_bits(@readings, result.message)
   claim lists_disputes(result.disputes, @readings, @size * 8)
   claim has_true_margins(result.disputes, @readings, result.message)
+  claim result.disputes.strictly_sorted(is_narrower)
 
   // The agreed bits are right already, so only the disputed ones have to be weighed.
   var message = copy @seen_one, disputes = List<Dispute>()
   for at in 0..@size {
+    invariant disputes.strictly_sorted((a, b) => a.position < b.position)
+
     disputed = @disputed_bits(at)
     if disputed == 0 { continue }
 
     for position in at * 8..at * 8 + 8 {
       invariant lists_disputes(disputes, @readings, position)
       invariant has_true_margins(disputes, @readings, message)
+      invariant disputes.strictly_sorted((a, b) => a.position < b.position)
 
       if (disputed & mask_of(position)) == 0 { continue }
       tally = @tally(position)
@@ -151,6 +155,7 @@ fn Panel.tally(self, position: Size) -> Tally {
 pub fn Panel.sources(self, position: Size, value: Bool) -> List<Size> {
   require position < @size * 8
   claim every index in result { index < @readings.size }
+  claim result.strictly_sorted((a, b) => a < b)
   claim every index, reading in @readings { result.has(index) == reading.reads(position, value) }
 
   var sources = List<Size>()
@@ -238,6 +243,10 @@ pub spec fn has_true_margins(disputes: [Dispute], readings: [Reading], message: 
     bit(message, dispute.position) == winner(readings, dispute.position)
       and dispute.margin == margin_of(readings, dispute.position)
   }
+}
+
+pub spec fn is_narrower(a: Dispute, b: Dispute) -> Bool {
+  a.margin < b.margin or (a.margin == b.margin and a.position < b.position)
 }
 
 spec fn marks_readable(is_readable: [List<Bool>], readings: [Reading], size: Int) -> Bool {

@@ -81,7 +81,7 @@ proof fn set_names_one_candidate(vote: Vote, ranks: [Size], message: [u8]) {
   same_members_sorted(ranks_of(vote, message), ranks, (a, b) => a < b)
 }
 
-proof fn same_bits(a: [u8], b: [u8]) {
+pub proof fn same_bits(a: [u8], b: [u8]) {
   require a.size == b.size
     and every position in 0..a.size * 8 { bit(a, position) == bit(b, position) }
   claim a == b

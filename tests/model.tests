@@ -178,11 +178,12 @@ test "the original is found unless all the copies that read a bit have it wrong"
   }
 }
 
-fn everything_seen(readings: [Reading]) -> (List<List<u8>>, Outcome) {
+// The check passes one try, whatever the message, or none if there aren't that many.
+fn everything_seen(readings: [Reading], passing_try: Int) -> (List<List<u8>>, Outcome) {
   var seen = List<List<u8>>()
   outcome = merge(readings, message => {
     seen.push(message)
-    seen.size == 20
+    seen.size == passing_try
   })
 
   (seen, outcome)
@@ -194,7 +195,8 @@ test "what an unreadable range holds makes no difference" (case: Case, junk: u8)
     for span in reading.unreadable { reading.bytes[span.start..span.end].fill(junk) }
   }
 
-  expect everything_seen(scribbled) == everything_seen(case.readings())
+  passing_try = each(20, 513)
+  expect everything_seen(scribbled, passing_try) == everything_seen(case.readings(), passing_try)
 }
 
 // The margin, whether it's agreed and the position of each byte to reread, in the order given.

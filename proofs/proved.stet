@@ -1,0 +1,236 @@
+// Readings that are read alike have the same vote, so the search goes the same way for both. The
+// rest of the outcome is then fixed by what merge claims of it.
+
+part of proved
+
+spec fn vote_alike(a: [Reading], b: [Reading], size: Int) -> Bool {
+  every position in 0..size * 8 {
+    was_read_as(a, position, true) == was_read_as(b, position, true)
+      and was_read_as(a, position, false) == was_read_as(b, position, false)
+      and winner(a, position) == winner(b, position)
+      and margin_of(a, position) == margin_of(b, position)
+  }
+}
+
+proof fn support_is_alike(a: [Reading], b: [Reading], size: Int, position: Int, value: Bool) {
+  require read_alike(a, b, size) and 0 <= position < size * 8
+  claim support(a, position, value) == support(b, position, value)
+  claim was_read_as(a, position, value) == was_read_as(b, position, value)
+
+  prove every index in 0..a.size {
+    a[index].reads(position, value) == b[index].reads(position, value)
+  }
+
+  prove every count in 0..a.size + 1 {
+    support(a[..count], position, value) == support(b[..count], position, value)
+  }
+}
+
+proof fn bits_are_alike(a: [Reading], b: [Reading], size: Int) {
+  require read_alike(a, b, size)
+  claim every position in 0..size * 8 {
+    was_read_as(a, position, true) == was_read_as(b, position, true)
+      and was_read_as(a, position, false) == was_read_as(b, position, false)
+      and winner(a, position) == winner(b, position)
+      and margin_of(a, position) == margin_of(b, position)
+  } by {
+    support_is_alike(a, b, size, position, true)
+    support_is_alike(a, b, size, position, false)
+    prove every index in 0..a.size {
+      a[index].reads(position, true) == b[index].reads(position, true)
+        and a[index].can_read(position / 8) == b[index].can_read(position / 8)
+    }
+
+    prove was_first_read_as_one(a, position) == was_first_read_as_one(b, position)
+  }
+}
+
+spec fn is_vote_of(ballot: Vote, readings: [Reading], size: Int) -> Bool {
+  ballot.message.size == size
+    and keeps_agreed_bits(readings, ballot.message)
+    and lists_disputes(ballot.disputes, readings, size * 8)
+    and has_true_margins(ballot.disputes, readings, ballot.message)
+    and ballot.disputes.strictly_sorted(is_narrower)
+}
+
+proof fn votes_are_alike(a: [Reading], b: [Reading], size: Int, first: Vote, second: Vote) {
+  require vote_alike(a, b, size) and is_vote_of(first, a, size) and is_vote_of(second, b, size)
+  claim first == second
+
+  same_bits(first.message, second.message)
+  prove every dispute in first.disputes { second.disputes.has(dispute) }
+  prove every dispute in second.disputes { first.disputes.has(dispute) }
+  same_members_sorted(first.disputes, second.disputes, is_narrower)
+}
+
+proof fn weakest_is_alike(
+  a: [Reading],
+  b: [Reading],
+  size: Int,
+  start: Int,
+  end: Int,
+  only_agreed: Bool,
+) {
+  require vote_alike(a, b, size) and 0 <= start and end <= size * 8
+  claim weakest(a, start, end, only_agreed) == weakest(b, start, end, only_agreed)
+}
+
+proof fn worries_are_alike(a: [Reading], b: [Reading], size: Int) {
+  require vote_alike(a, b, size)
+  claim worries_if_cut_short(a, size) == worries_if_cut_short(b, size)
+  claim worries_if_exhausted(a, size) == worries_if_exhausted(b, size)
+
+  prove every at in 0..size {
+    worry_if_cut_short(a, size, at) == worry_if_cut_short(b, size, at)
+  } by {
+    weakest_is_alike(a, b, size, at * 8, at * 8 + 8, false)
+  }
+
+  prove every at in 0..size { worry_if_exhausted(a, at) == worry_if_exhausted(b, at) } by {
+    weakest_is_alike(a, b, size, at * 8, at * 8 + 8, true)
+  }
+}
+
+proof fn has_same_run(run: Reread, first: [Reread], second: [Reread], worries: [Worry?]) {
+  require ranks_bytes(first, worries) and ranks_bytes(second, worries) and first.has(run)
+  claim second.has(run)
+
+  prove worries[run.span.start] is not none
+  prove every other in second {
+    if other.span.start <= run.span.start < other.span.end { other == run }
+  } by {
+    prove worries[run.span.start] == Worry { margin: other.margin, is_disputed: other.is_disputed }
+    prove other.span.start == run.span.start
+    prove other.span.end == run.span.end
+  }
+}
+
+proof fn ranking_is_unique(first: [Reread], second: [Reread], worries: [Worry?]) {
+  require ranks_bytes(first, worries) and ranks_bytes(second, worries)
+  claim first == second
+
+  prove every run in first { second.has(run) } by { has_same_run(run, first, second, worries) }
+  prove every run in second { first.has(run) } by { has_same_run(run, second, first, worries) }
+
+  same_members_sorted(first, second, is_more_urgent)
+}
+
+proof fn has_same_bit(
+  listed: DisputedBit,
+  first: [DisputedBit],
+  second: [DisputedBit],
+  a: [Reading],
+  b: [Reading],
+  message: [u8],
+) {
+  require read_alike(a, b, message.size) and vote_alike(a, b, message.size) and first.has(listed)
+  require names_sources(first, a, message) and describes_votes(first, a)
+  require names_sources(second, b, message) and describes_votes(second, b)
+  claim second.has(listed)
+
+  prove listed.position < message.size * 8
+  prove is_disputed(a, listed.position) and is_disputed(b, listed.position)
+  prove every index in 0..a.size {
+    a[index].reads(listed.position, listed.value) == b[index].reads(listed.position, listed.value)
+  }
+
+  prove every other in second {
+    if other.position == listed.position { other == listed }
+  } by {
+    prove other.value == listed.value
+    prove every index in 0..a.size {
+      listed.sources.has(index) == a[index].reads(listed.position, listed.value)
+    }
+
+    prove every index in 0..a.size {
+      other.sources.has(index) == b[index].reads(listed.position, listed.value)
+    }
+
+    prove every index in other.sources { listed.sources.has(index) }
+    prove every index in listed.sources { other.sources.has(index) }
+    same_members_sorted(other.sources, listed.sources, (x, y) => x < y)
+  }
+}
+
+proof fn disputed_bits_are_alike(
+  first: [DisputedBit],
+  second: [DisputedBit],
+  a: [Reading],
+  b: [Reading],
+  message: [u8],
+) {
+  require read_alike(a, b, message.size) and vote_alike(a, b, message.size)
+  require names_sources(first, a, message) and describes_votes(first, a)
+  require names_sources(second, b, message) and describes_votes(second, b)
+  claim first == second
+
+  prove every listed in first { second.has(listed) } by {
+    has_same_bit(listed, first, second, a, b, message)
+  }
+
+  prove every listed in second { first.has(listed) } by {
+    has_same_bit(listed, second, first, b, a, message)
+  }
+
+  same_members_sorted(first, second, (x, y) => x.position < y.position)
+}
+
+proof fn all_votes_are_alike(a: [Reading], b: [Reading], size: Int) {
+  require vote_alike(a, b, size)
+  claim every first: Vote {
+    every second: Vote {
+      if is_vote_of(first, a, size) and is_vote_of(second, b, size) { first == second }
+    }
+  } by {
+    votes_are_alike(a, b, size, first, second)
+  }
+}
+
+spec fn end_alike(first: Outcome, second: Outcome) -> Bool {
+  match (first, second) {
+    (:recovered(x), :recovered(y)) =>
+      x.message == y.message and x.tries == y.tries and x.doubt == y.doubt
+    (:out_of_budget(x), :out_of_budget(y)) => x.tries == y.tries
+    (:exhausted(x), :exhausted(y)) => x.tries == y.tries
+    else => false
+  }
+}
+
+spec fn has_true_details(outcome: Outcome, readings: [Reading], size: Int) -> Bool {
+  match outcome {
+    :recovered(recovery) => recovery.message.size == size
+      and names_sources(recovery.disputed, readings, recovery.message)
+      and describes_votes(recovery.disputed, readings)
+    :out_of_budget(advice) => ranks_bytes(advice.rereads, worries_if_cut_short(readings, size))
+    :exhausted(advice) => ranks_bytes(advice.rereads, worries_if_exhausted(readings, size))
+  }
+}
+
+proof fn outcomes_are_alike(
+  first: Outcome?,
+  second: Outcome?,
+  a: [Reading],
+  b: [Reading],
+  size: Int,
+) {
+  require read_alike(a, b, size) and vote_alike(a, b, size)
+  require (first is none) == (second is none)
+  require if first is some(x) and second is some(y) {
+    end_alike(x, y) and has_true_details(x, a, size) and has_true_details(y, b, size)
+  }
+
+  claim first == second
+
+  worries_are_alike(a, b, size)
+  if first is some(:recovered(x)) and second is some(:recovered(y)) {
+    disputed_bits_are_alike(x.disputed, y.disputed, a, b, x.message)
+  }
+
+  if first is some(:out_of_budget(x)) and second is some(:out_of_budget(y)) {
+    ranking_is_unique(x.rereads, y.rereads, worries_if_cut_short(a, size))
+  }
+
+  if first is some(:exhausted(x)) and second is some(:exhausted(y)) {
+    ranking_is_unique(x.rereads, y.rereads, worries_if_exhausted(a, size))
+  }
+}
