@@ -6,6 +6,8 @@
 // parent. So it's enough to queue a set when its parent is given out, and the work and memory grow
 // with the number of sets that are asked for, and not with the number that exist.
 
+import ./overflow { too_heavy }
+
 part proofs/candidates
 
 // `ranks` is in increasing order, and `doubt` is the sum of their margins.
@@ -24,7 +26,7 @@ pub type Candidates {
   claim every ranks in @given { is_reached(ranks, @given) }
 
 pub fn Candidates.new(take margins: List<Size>) -> Candidates {
-  require margins.is_sorted()
+  proved require margins.is_sorted()
   claim result.margins == old margins and result.given.size == 0
 
   var queue = Heap<Candidate>()
@@ -34,6 +36,8 @@ pub fn Candidates.new(take margins: List<Size>) -> Candidates {
 
 pub fn Candidates.next(edit self) -> Candidate? {
   claim @margins == old @margins
+  claim @margins.size == old @margins.size
+  claim if result is some(next) { next.ranks.all(rank => rank < @margins.size) }
 
   // Each set is given out once, with its true doubt.
   claim if result is some(next) {
@@ -63,30 +67,21 @@ pub fn Candidates.next(edit self) -> Candidate? {
 }
 
 fn enqueue_children(edit queue: Heap<Candidate>, parent: Candidate, margins: [Size]) {
-  spec is_sound = is_heap((old queue).items(), comes_before)
-    and has_true_doubts((old queue).items(), margins)
-    and is_set(parent.ranks, margins.size)
+  proved require is_heap(queue.items(), comes_before) and has_true_doubts(queue.items(), margins)
+  proved require is_set(parent.ranks, margins.size)
     and parent.doubt == doubt_of(parent.ranks, margins)
-
-  claim if is_sound {
-    is_heap(queue.items(), comes_before) and has_true_doubts(queue.items(), margins)
-  }
-
-  claim if is_sound {
-    adds_children(old queue.items(), queue.items(), parent.ranks, margins.size)
-  }
+  claim is_heap(queue.items(), comes_before) and has_true_doubts(queue.items(), margins)
+  claim adds_children(old queue.items(), queue.items(), parent.ranks, margins.size)
 
   Candidate { doubt, ranks } = parent
   rank = if ranks.last() is some(highest) { highest + 1 } else { 0 }
   if rank == margins.size { return }
 
-  enqueue(edit queue, Candidate { doubt: doubt + margins[rank], ranks: ranks + [rank] })
+  with_rank = doubt.checked_add(margins[rank]) else too_heavy()
+  enqueue(edit queue, Candidate { doubt: with_rank, ranks: ranks + [rank] })
   if rank > 0 {
     moved = ranks[..ranks.size - 1] + [rank]
-    enqueue(edit queue, Candidate {
-      doubt: doubt + margins[rank] - margins[rank - 1],
-      ranks: moved,
-    })
+    enqueue(edit queue, Candidate { doubt: with_rank - margins[rank - 1], ranks: moved })
   }
 }
 

@@ -7,6 +7,8 @@
 
 pub module
 
+must only panic explicitly
+
 import ./bits { bit, bit_at }
 import ./reading {
   doubt_at, doubt_in, is_disputed, keeps_agreed_bits, margin_of, names_first_fault, support,
@@ -193,6 +195,7 @@ pub fn merge<E>(
 }
 
 fn trace_sources(panel: Panel, ballot: Vote, message: [u8]) -> List<DisputedBit> {
+  proved require message.size == panel.size and ballot.message.size == panel.size
   claim if lists_disputes(ballot.disputes, panel.readings, message.size * 8) {
     names_sources(result, panel.readings, message)
   }

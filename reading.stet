@@ -64,6 +64,7 @@ fn Span.fits(self, size: Size) -> Bool { 0 <= @start <= @end <= size }
 
 // The weight that this copy has in the vote on one bit.
 internal fn Reading.weight_at(self, position: Size) -> u16 {
+  proved require @fits(@bytes.size) and position < @bytes.size * 8
   claim result == @weight(position)
 
   match @weights {
@@ -75,6 +76,7 @@ internal fn Reading.weight_at(self, position: Size) -> u16 {
 
 // Says for each byte whether it could be read.
 internal fn Reading.readable_bytes(self) -> List<Bool> {
+  proved require @fits(@bytes.size)
   claim result.size == @bytes.size
   claim every at in 0..@bytes.size { result[at] == @can_read(at) }
 

@@ -62,7 +62,7 @@ pub fn search<E>(vote: Vote, check: fn([u8]) -> Bool fails E, budget: Size) -> R
     }
   }
 
-  var candidates = Candidates(vote.disputes.map(dispute => dispute.margin))
+  var candidates = candidates_of(vote)
   var message = copy vote.message, tries: Size = 0
   loop {
     decreases budget - tries
@@ -96,6 +96,14 @@ pub fn search<E>(vote: Vote, check: fn([u8]) -> Bool fails E, budget: Size) -> R
   }
 }
 
+// This is apart from `search` so that it's proved once, and not again for each user's check.
+fn candidates_of(vote: Vote) -> Candidates {
+  claim result.margins.size == vote.disputes.size
+  claim are_margins_of(result.margins, vote) and result.given.size == 0
+
+  Candidates(vote.disputes.map(dispute => dispute.margin))
+}
+
 // Claims can't name the calls of a closure, so they name this function's.
 pub fn try_candidate<E>(message: [u8], check: fn([u8]) -> Bool fails E) -> Bool fails E {
   claim if check(message) returns answer { succeeds and result == answer } else { fails }
@@ -106,6 +114,8 @@ pub fn try_candidate<E>(message: [u8], check: fn([u8]) -> Bool fails E) -> Bool 
 // Overrules some votes, or restores them. Working in place keeps the cost of a try, apart from the
 // check itself, independent of the message's size.
 fn overrule(edit message: [u8], vote: Vote, ranks: [Size]) {
+  require message.size == vote.message.size
+  proved require ranks.all(rank => rank < vote.disputes.size)
   claim if is_set(ranks, vote.disputes.size) { differs_at(message, old message, vote, ranks) }
 
   for rank in ranks { flip(edit message, vote.disputes[rank].position) }

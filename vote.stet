@@ -1,6 +1,7 @@
 // The weighted vote on each bit of the message.
 
 import ./bits { bit, bit_at, flip, mask_of }
+import ./overflow { too_heavy }
 import ./reading {
   InputError, Reading, is_disputed, keeps_agreed_bits, margin_of, names_first_fault,
   was_first_read_as_one, winner, support, validate, was_read_as,
@@ -34,6 +35,7 @@ pub data Dispute { position: Size, margin: Size }
 // The disputes have the narrowest margin first, and are otherwise in order of position.
 pub type Vote { pub readonly message: List<u8>, pub readonly disputes: List<Dispute> }
   claim are_different_bits(@disputes, @message.size * 8)
+  claim @disputes.strictly_sorted(is_narrower)
 
 pub fn Panel.new(readings: [Reading]) -> Panel fails InputError {
   claim succeeds == validate(readings) succeeds
@@ -88,6 +90,7 @@ simd fn note_bits(bytes: [u8], is_readable: [Bool], edit seen_one: [u8], edit se
 
 // A mask of the bits in one byte that were read both ways, or not at all.
 pub fn Panel.disputed_bits(self, at: Size) -> u8 {
+  require at < @size
   claim every position in at * 8..at * 8 + 8 {
     ((result & mask_of(position)) != 0) == is_disputed(@readings, position)
   }
@@ -99,7 +102,6 @@ pub fn Panel.vote(self) -> Vote {
   claim result.message.size == @size and keeps_agreed_bits(@readings, result.message)
   claim lists_disputes(result.disputes, @readings, @size * 8)
   claim has_true_margins(result.disputes, @readings, result.message)
-  claim result.disputes.strictly_sorted(is_narrower)
 
   // The agreed bits are right already, so only the disputed ones have to be weighed.
   var message = copy @seen_one, disputes = List<Dispute>()
@@ -143,12 +145,12 @@ fn Panel.tally(self, position: Size) -> Tally {
     if not @is_readable[index][position / 8] { continue }
     value = bit_at(reading.bytes, position)
     weight = Int(reading.weight_at(position))
-    lead_of_one += if value { weight } else { -weight }
+    lead_of_one = lead_of_one.checked_add(if value { weight } else { -weight }) else too_heavy()
     if first is none { first = value }
   }
 
   value = if lead_of_one == 0 { first == true } else { lead_of_one > 0 }
-  Tally { value, margin: lead_of_one.abs() }
+  Tally { value, margin: Size.of(i128(lead_of_one).abs()) else too_heavy() }
 }
 
 // The indexes of the readings that read this value for a bit.
@@ -170,6 +172,7 @@ pub fn Panel.sources(self, position: Size, value: Bool) -> List<Size> {
 
 // The smallest margin among some bits of one byte, or none if the mask is 0.
 pub fn Panel.narrowest_margin(self, at: Size, mask: u8) -> Size? {
+  require at < @size
   claim every position in at * 8..at * 8 + 8 {
     if (mask & mask_of(position)) != 0 {
       result is some(margin) and margin <= margin_of(@readings, position)
