@@ -36,8 +36,7 @@ pub fn Candidates.new(take margins: List<Size>) -> Candidates {
 
 pub fn Candidates.next(edit self) -> Candidate? {
   claim @margins == old @margins
-  claim @margins.size == old @margins.size
-  claim if result is some(next) { next.ranks.all(rank => rank < @margins.size) }
+  claim before too_heavy() { (old @margins).sum() > Int.max_value() }
 
   // Each set is given out once, with its true doubt.
   claim if result is some(next) {
@@ -72,11 +71,13 @@ fn enqueue_children(edit queue: Heap<Candidate>, parent: Candidate, margins: [Si
     and parent.doubt == doubt_of(parent.ranks, margins)
   claim is_heap(queue.items(), comes_before) and has_true_doubts(queue.items(), margins)
   claim adds_children(old queue.items(), queue.items(), parent.ranks, margins.size)
+  claim before too_heavy() { margins.sum() > Int.max_value() }
 
   Candidate { doubt, ranks } = parent
   rank = if ranks.last() is some(highest) { highest + 1 } else { 0 }
   if rank == margins.size { return }
 
+  proof doubt_is_within_total(ranks, margins, rank)
   with_rank = doubt.checked_add(margins[rank]) else too_heavy()
   enqueue(edit queue, Candidate { doubt: with_rank, ranks: ranks + [rank] })
   if rank > 0 {

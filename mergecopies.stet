@@ -10,6 +10,7 @@ pub module
 must only panic explicitly
 
 import ./bits { bit, bit_at }
+import ./overflow { too_heavy }
 import ./reading {
   doubt_at, doubt_in, is_disputed, keeps_agreed_bits, margin_of, names_first_fault, support,
   validate, was_read_as, winner,
@@ -177,9 +178,15 @@ pub fn merge<E>(
     )
   }
 
+  // The weights can only overflow if the copies hold more than 1 TiB between them.
+  claim before too_heavy() {
+    readings.size > 0 and readings.size * readings[0].bytes.size > 1 << 40
+  }
+
   panel = Panel(readings)
   ballot = panel.vote()
   proof doubts_are_true(ballot, readings)
+  proof margins_are_bounded(ballot, readings)
   Report { ending, tries } = search(ballot, check, budget)
   match take ending {
     :found(message, doubt) => {

@@ -8,6 +8,7 @@ import ./bits { bit }
 import ./mergecopies {
   DisputedBit, Outcome, Reading, Reread, describes_votes, merge, names_sources,
 }
+import ./overflow { too_heavy }
 import ./reading {
   doubt_in, is_disputed, keeps_agreed_bits, margin_of, read_alike, support, was_first_read_as_one,
   was_read_as, winner,
@@ -29,6 +30,13 @@ pub fn merge_with_any_check(
   failing: [List<u8>],
   budget: Size,
 ) -> Outcome {
+  // merge comes to an end, and can only panic if the copies hold more than 1 TiB between them.
+  claim terminates
+  claim never panics except [too_heavy]
+  claim before too_heavy() {
+    readings.size > 0 and readings.size * readings[0].bytes.size > 1 << 40
+  }
+
   // These name the check's own answers, so merge can't meet them by asking some other check.
   claim if succeeds and result is :recovered(recovery) {
     passing.has(recovery.message) and not failing.has(recovery.message)

@@ -2,6 +2,7 @@
 
 import ./bits { bit, flip }
 import ./candidates { Candidates, doubt_of, is_set }
+import ./overflow { too_heavy }
 import ./vote { Dispute, Vote }
 
 part proofs/search
@@ -62,6 +63,10 @@ pub fn search<E>(vote: Vote, check: fn([u8]) -> Bool fails E, budget: Size) -> R
     }
   }
 
+  claim before too_heavy() {
+    vote.disputes.sum(dispute => dispute.margin) > Int.max_value()
+  }
+
   var candidates = candidates_of(vote)
   var message = copy vote.message, tries: Size = 0
   loop {
@@ -98,7 +103,7 @@ pub fn search<E>(vote: Vote, check: fn([u8]) -> Bool fails E, budget: Size) -> R
 
 // This is apart from `search` so that it's proved once, and not again for each user's check.
 fn candidates_of(vote: Vote) -> Candidates {
-  claim result.margins.size == vote.disputes.size
+  claim result.margins.sum() == vote.disputes.sum(dispute => dispute.margin)
   claim are_margins_of(result.margins, vote) and result.given.size == 0
 
   Candidates(vote.disputes.map(dispute => dispute.margin))

@@ -133,11 +133,14 @@ fn Panel.tally(self, position: Size) -> Tally {
   claim result.value == winner(@readings, position)
     and result.margin == margin_of(@readings, position)
 
+  claim before too_heavy() { @readings.size > 1 << 40 }
+
   var lead_of_one = 0, first: Bool? = none
   for index, reading in @readings {
     invariant lead_of_one
       == support(@readings[..index], position, true) - support(@readings[..index], position, false)
 
+    invariant -0xffff * index <= lead_of_one <= 0xffff * index
     invariant (first is none)
       == every earlier in 0..index { not @readings[earlier].can_read(position / 8) }
     invariant (first == true) == was_first_read_as_one(@readings[..index], position)

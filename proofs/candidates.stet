@@ -99,3 +99,14 @@ proof fn queue_covers_the_rest(queue: [Candidate], margins: [Size], given: [List
     has_queued_ancestor(ranks, queue, margins, given)
   }
 }
+
+proof fn doubt_is_within_total(ranks: [Size], margins: [Size], count: Int) {
+  require is_set(ranks, count) and 0 <= count <= margins.size
+  claim doubt_of(ranks, margins) <= margins[..count].sum()
+  decreases ranks.size
+
+  if ranks.last() is some(highest) {
+    doubt_is_within_total(ranks[..ranks.size - 1], margins, highest)
+    prove margins[..highest + 1].sum() <= margins[..count].sum()
+  }
+}

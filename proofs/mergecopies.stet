@@ -85,3 +85,24 @@ proof fn doubts_are_true(ballot: Vote, readings: [Reading]) {
     doubt_is_true(ballot, readings, message)
   }
 }
+
+proof fn margin_is_bounded(readings: [Reading], position: Int) {
+  claim margin_of(readings, position) <= 0xffff * readings.size
+
+  prove 0 <= support(readings, position, true) <= 0xffff * readings.size
+  prove 0 <= support(readings, position, false) <= 0xffff * readings.size
+}
+
+proof fn margins_are_bounded(ballot: Vote, readings: [Reading]) {
+  require has_true_margins(ballot.disputes, readings, ballot.message)
+  claim ballot.disputes.sum(dispute => dispute.margin)
+    <= 0xffff * 8 * (readings.size * ballot.message.size)
+
+  prove every dispute in ballot.disputes { dispute.margin <= 0xffff * readings.size } by {
+    margin_is_bounded(readings, dispute.position)
+  }
+
+  pigeonhole_in_range(ballot.disputes, dispute => dispute.position, 0, ballot.message.size * 8)
+  sum_bounds(ballot.disputes, dispute => dispute.margin, 0, 0xffff * readings.size)
+  prove ballot.disputes.size <= ballot.message.size * 8
+}
