@@ -35,6 +35,16 @@ test "running out of budget is told apart from running out of candidates" {
   expect merge(readings, _ => false, each(4, 5)) is :exhausted(Advice { tries: 4, .. })
 }
 
+test "the default budget is 65,536 tries, which is just enough for 16 disputed bits" {
+  set_time_limit(120s)
+  zeros = Reading { bytes: [0, 0, 0] }
+  sixteen = [zeros, Reading { bytes: [0xff, 0xff, 0] }]
+  expect merge(sixteen, _ => false) is :exhausted(Advice { tries: 65_536, .. })
+
+  seventeen = [zeros, Reading { bytes: [0xff, 0xff, 1] }]
+  expect merge(seventeen, _ => false) is :out_of_budget(Advice { tries: 65_536, .. })
+}
+
 test "the last try in the budget can succeed" {
   expect recovery_of(merge([plain("a"), plain("b")], message => message == "b".bytes, 4)).tries == 4
 }
