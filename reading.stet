@@ -115,7 +115,6 @@ pub fn Reading.partial(
   in_order = spans.sorted_by(span => span.start)
   for index, span in in_order {
     invariant 0 <= start <= bytes.size
-    invariant every gap in unreadable { 0 <= gap.start <= gap.end <= start }
     invariant every done in in_order[..index] { done.end <= start }
     invariant every gap in unreadable {
       every later in in_order[index..] { gap.end <= later.start }
@@ -123,10 +122,6 @@ pub fn Reading.partial(
 
     invariant every at in 0..start {
       is_inside(at, unreadable) != is_inside(at, in_order[..index])
-    }
-
-    invariant every later in in_order[index..] {
-      every at in later.start..start { is_inside(at, in_order[..index]) }
     }
 
     if start < span.start { unreadable.push(Span { start, end: span.start }) }

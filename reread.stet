@@ -26,7 +26,7 @@ pub fn after_out_of_budget(panel: Panel, disputes: [Dispute]) -> List<Reread> {
     invariant if is_sound { is_done_up_to(rereads, worries, at) }
 
     spec before = rereads
-    margin = panel.narrowest_margin(at, 0xff) else never
+    margin = panel.narrowest_margin(at, 0xff) else never  // The mask isn't empty.
     prove weakest(panel.readings, at * 8, at * 8 + 8, false) == margin
     if margin <= widest.margin {
       add_byte(edit rereads, at, margin, panel.disputed_bits(at) != 0)

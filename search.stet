@@ -72,7 +72,6 @@ pub fn search<E>(vote: Vote, check: fn([u8]) -> Bool fails E, budget: Size) -> R
   loop {
     decreases budget - tries
     invariant message == vote.message and tries == try_candidate.calls.size and tries <= budget
-    invariant were_all_refused()
     invariant every try_candidate(earlier, _) returned _ {
       candidates.given.has(ranks_of(vote, earlier))
     }

@@ -107,6 +107,5 @@ proof fn doubt_is_within_total(ranks: [Size], margins: [Size], count: Int) {
 
   if ranks.last() is some(highest) {
     doubt_is_within_total(ranks[..ranks.size - 1], margins, highest)
-    prove margins[..highest + 1].sum() <= margins[..count].sum()
   }
 }

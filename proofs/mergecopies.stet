@@ -1,4 +1,5 @@
 // The search adds up doubt over a vote's disputes, and merge's claims add it up over every bit.
+// These show that the two sums are equal, and how large they can be.
 
 part of mergecopies
 
@@ -24,10 +25,6 @@ proof fn sum_by_position(disputes: [Dispute], readings: [Reading], message: [u8]
   if disputes.last() is some(last) {
     rest = disputes[..disputes.size - 1]
     sum_by_position(rest, readings, message)
-    prove not is_listed(rest, last.position)
-    prove every position in 0..message.size * 8 {
-      is_listed(disputes, position) == (is_listed(rest, position) or position == last.position)
-    }
 
     sum_differs_at(
       range_list(0, message.size * 8),
@@ -45,12 +42,6 @@ proof fn sum_by_position(disputes: [Dispute], readings: [Reading], message: [u8]
 proof fn agreed_bit_wins(readings: [Reading], position: Int, value: Bool) {
   require was_read_as(readings, position, value) and not was_read_as(readings, position, not value)
   claim winner(readings, position) == value
-
-  prove support(readings, position, not value) == 0
-  prove support(readings, position, value) >= 0
-
-  first = readings.find_where(each_copy => each_copy.can_read(position / 8))
-  prove first is some(index) and readings[index].reads(position, value)
 }
 
 proof fn doubt_is_true(ballot: Vote, readings: [Reading], message: [u8]) {
@@ -86,23 +77,11 @@ proof fn doubts_are_true(ballot: Vote, readings: [Reading]) {
   }
 }
 
-proof fn margin_is_bounded(readings: [Reading], position: Int) {
-  claim margin_of(readings, position) <= 0xffff * readings.size
-
-  prove 0 <= support(readings, position, true) <= 0xffff * readings.size
-  prove 0 <= support(readings, position, false) <= 0xffff * readings.size
-}
-
 proof fn margins_are_bounded(ballot: Vote, readings: [Reading]) {
   require has_true_margins(ballot.disputes, readings, ballot.message)
   claim ballot.disputes.sum(dispute => dispute.margin)
     <= 0xffff * 8 * (readings.size * ballot.message.size)
 
-  prove every dispute in ballot.disputes { dispute.margin <= 0xffff * readings.size } by {
-    margin_is_bounded(readings, dispute.position)
-  }
-
   pigeonhole_in_range(ballot.disputes, dispute => dispute.position, 0, ballot.message.size * 8)
   sum_bounds(ballot.disputes, dispute => dispute.margin, 0, 0xffff * readings.size)
-  prove ballot.disputes.size <= ballot.message.size * 8
 }

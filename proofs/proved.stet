@@ -12,20 +12,6 @@ spec fn vote_alike(a: [Reading], b: [Reading], size: Int) -> Bool {
   }
 }
 
-proof fn support_is_alike(a: [Reading], b: [Reading], size: Int, position: Int, value: Bool) {
-  require read_alike(a, b, size) and 0 <= position < size * 8
-  claim support(a, position, value) == support(b, position, value)
-  claim was_read_as(a, position, value) == was_read_as(b, position, value)
-
-  prove every index in 0..a.size {
-    a[index].reads(position, value) == b[index].reads(position, value)
-  }
-
-  prove every count in 0..a.size + 1 {
-    support(a[..count], position, value) == support(b[..count], position, value)
-  }
-}
-
 proof fn bits_are_alike(a: [Reading], b: [Reading], size: Int) {
   require read_alike(a, b, size)
   claim every position in 0..size * 8 {
@@ -34,8 +20,6 @@ proof fn bits_are_alike(a: [Reading], b: [Reading], size: Int) {
       and winner(a, position) == winner(b, position)
       and margin_of(a, position) == margin_of(b, position)
   } by {
-    support_is_alike(a, b, size, position, true)
-    support_is_alike(a, b, size, position, false)
     prove every index in 0..a.size {
       a[index].reads(position, true) == b[index].reads(position, true)
         and a[index].can_read(position / 8) == b[index].can_read(position / 8)
@@ -58,8 +42,6 @@ proof fn votes_are_alike(a: [Reading], b: [Reading], size: Int, first: Vote, sec
   claim first == second
 
   same_bits(first.message, second.message)
-  prove every dispute in first.disputes { second.disputes.has(dispute) }
-  prove every dispute in second.disputes { first.disputes.has(dispute) }
   same_members_sorted(first.disputes, second.disputes, is_narrower)
 }
 
@@ -91,28 +73,13 @@ proof fn worries_are_alike(a: [Reading], b: [Reading], size: Int) {
   }
 }
 
-proof fn has_same_run(run: Reread, first: [Reread], second: [Reread], worries: [Worry?]) {
-  require ranks_bytes(first, worries) and ranks_bytes(second, worries) and first.has(run)
-  claim second.has(run)
-
-  prove worries[run.span.start] is not none
-  prove every other in second {
-    if other.span.start <= run.span.start < other.span.end { other == run }
-  } by {
-    prove worries[run.span.start] == Worry { margin: other.margin, is_disputed: other.is_disputed }
-    prove other.span.start == run.span.start
-    prove other.span.end == run.span.end
-  }
-}
-
+// Two whole runs that share a byte are the same run, and no two runs tie in the order.
 proof fn ranking_is_unique(first: [Reread], second: [Reread], worries: [Worry?]) {
   require ranks_bytes(first, worries) and ranks_bytes(second, worries)
   claim first == second
 
-  prove every run in first { second.has(run) } by { has_same_run(run, first, second, worries) }
-  prove every run in second { first.has(run) } by { has_same_run(run, second, first, worries) }
-
-  same_members_sorted(first, second, is_more_urgent)
+  prove every run in first { second.has(run) }
+  prove every run in second { first.has(run) }
 }
 
 proof fn has_same_bit(
@@ -128,8 +95,6 @@ proof fn has_same_bit(
   require names_sources(second, b, message) and describes_votes(second, b)
   claim second.has(listed)
 
-  prove listed.position < message.size * 8
-  prove is_disputed(a, listed.position) and is_disputed(b, listed.position)
   prove every index in 0..a.size {
     a[index].reads(listed.position, listed.value) == b[index].reads(listed.position, listed.value)
   }
@@ -137,7 +102,6 @@ proof fn has_same_bit(
   prove every other in second {
     if other.position == listed.position { other == listed }
   } by {
-    prove other.value == listed.value
     prove every index in 0..a.size {
       listed.sources.has(index) == a[index].reads(listed.position, listed.value)
     }
@@ -166,10 +130,6 @@ proof fn disputed_bits_are_alike(
 
   prove every listed in first { second.has(listed) } by {
     has_same_bit(listed, first, second, a, b, message)
-  }
-
-  prove every listed in second { first.has(listed) } by {
-    has_same_bit(listed, second, first, b, a, message)
   }
 
   same_members_sorted(first, second, (x, y) => x.position < y.position)

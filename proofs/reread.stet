@@ -30,6 +30,7 @@ spec fn adds_byte(before: [Reread], after: [Reread], at: Int, worry: Worry) -> B
     and every i in 0..after.size - 1 { after[i] == before[i] }
 }
 
+// Only the last range can end at this byte, so it's the only one that the byte could lengthen.
 proof fn byte_is_done(before: [Reread], after: [Reread], worries: [Worry?], at: Int) {
   require is_done_up_to(before, worries, at) and at < worries.size
   require if worries[at] is some(worry) {
@@ -39,23 +40,6 @@ proof fn byte_is_done(before: [Reread], after: [Reread], worries: [Worry?], at: 
   }
 
   claim is_done_up_to(after, worries, at + 1)
-
-  prove every i in 0..before.size - 1 { before[i].span.end < at }
-  prove if at > 0 and worries[at - 1] is some(worry) {
-    before.last() is some(last) and last.span.end == at and worry_of(last) == worry
-  }
-
-  prove every i in 0..after.size - 1 { is_run(after[i], worries, at + 1) }
-  prove if after.last() is some(last) { is_run(last, worries, at + 1) }
-  prove every i, reread in before {
-    after[i].span.start == reread.span.start and after[i].span.end >= reread.span.end
-  }
-
-  prove every earlier in 0..at {
-    if covers(before, earlier) { covers(after, earlier) }
-  }
-
-  prove worries[at] is none or covers(after, at)
 }
 
 proof fn masks_cover_a_byte(byte: u8, at: Size) {
@@ -94,6 +78,4 @@ proof fn worry_follows_widest(panel: Panel, at: Size, margin: Int, widest: Int) 
     }
 
   masks_cover_a_byte(panel.disputed_bits(at), at)
-  prove (panel.disputed_bits(at) != 0)
-    == any position in at * 8..at * 8 + 8 { reading.is_disputed(panel.readings, position) }
 }

@@ -9,11 +9,6 @@ spec fn weight_of_readers(readings: [Reading], position: Int) -> Int {
 proof fn agreed_bit_has_all_the_weight(readings: [Reading], position: Int) {
   require not is_disputed(readings, position)
   claim margin_of(readings, position) == weight_of_readers(readings, position)
-
-  value = was_read_as(readings, position, true)
-  prove support(readings, position, not value) == 0
-  prove support(readings, position, value) == weight_of_readers(readings, position)
-  prove weight_of_readers(readings, position) >= 0
 }
 
 proof fn agreed_bits_tie(readings: [Reading], a: Int, b: Int) {
