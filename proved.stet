@@ -17,7 +17,7 @@ import ./reread {
   Worry, is_more_urgent, ranks_bytes, weakest, worries_if_cut_short, worries_if_exhausted,
   worry_if_cut_short, worry_if_exhausted,
 }
-import ./search { same_bits }
+import ./search { same_bits, try_candidate }
 import ./vote { Panel, Vote, has_true_margins, is_narrower, lists_disputes }
 
 part proofs/proved
@@ -59,6 +59,18 @@ pub fn merge_with_any_check(
     budget,
   )
 }
+
+// merge's claims only see the calls of the check that go through `try_candidate`. These see every
+// call, so they rule out one that goes around it.
+pub fn merge_with_watched_check(readings: [Reading], passing: [List<u8>], budget: Size) -> Outcome {
+  claim ask.calls.size <= budget
+  claim before ask(message, _) { keeps_agreed_bits(readings, message) }
+  claim ask.calls.size == try_candidate.calls.size
+
+  merge(readings, message => ask(message, passing), budget)
+}
+
+fn ask(message: [u8], passing: [List<u8>]) -> Bool { passing.has(message) }
 
 // What an unreadable range holds makes no difference to any part of the outcome.
 pub fn unreadable_ranges_are_ignored(
