@@ -6,13 +6,15 @@
 - **How doubtful is a candidate?** A bit's margin is the weight by which its vote was won. A candidate's doubt is the sum of the margins of the votes that it overrules.
 
 ## Rules that must always hold
-1. I only get a message back if it passed my check.
+1. I only get a message back if it passed my check, and one that passes is always the one I get.
 2. A bit on which all of my readable copies agree is never changed.
 3. My check never sees the same candidate twice.
 4. No candidate is tried while a less doubtful one is still waiting.
 5. My check runs no more often than my budget allows. I'm told "out of budget" if candidates were left, and "exhausted" only if none were.
 6. What a copy holds in its unreadable ranges makes no difference.
 7. A copy is named as the source of a bit exactly when it read the bit that way.
+8. The ranges to reread cover every disputed bit if the budget ran out, and every agreed bit if the candidates did.
+9. `merge` doesn't panic on copies that hold up to 1 TiB between them.
 
 ## Other rules that a user would notice
 - A tied vote goes to the first copy that could read the bit, or to 0 if none could.
@@ -21,3 +23,4 @@
 - A budget of 0 is allowed, and calls the check no times. A budget that just covers every candidate ends as "exhausted".
 - Neighboring bytes to reread are joined into one range if they have the same margin and are both disputed or both not. Of ranges with the same margin, disputed ones come first, and then earlier ones.
 - An empty unreadable range is allowed. One that's reversed or runs past the end is refused, and isn't trimmed.
+- A bit's sources are listed in increasing order.

@@ -56,12 +56,18 @@ A bit is *disputed* if the readable copies disagree on it, or if none could read
 On one core, three lightly damaged copies of 64 MiB are merged in under a second, and a try takes about 0.5 µs with a CRC-32 of 512 bytes. Memory grows by about 100 bytes for each try, and by 25 to 110 for each disputed bit, so merge a large, badly damaged file a block at a time. test/large.stet has the timed cases.
 
 ## What's proved
-These hold for any readings and budget, and any check whose answer depends only on the message.
-- A message is returned only if it passed the check.
+These hold for any readings and budget, and any check whose answer depends only on the message. The claims are at the top of `merge` and in proved.stet.
+- A message is returned only if it passed the check, and one that passes is returned, even on the last try. It's the least doubtful one that passes.
 - No candidate changes a bit on which all the readable copies agree.
-- No candidate is checked twice, or before a less doubtful one. The margins behind that order are the true weighted ones.
-- The check is called no more often than the budget allows. `:out_of_budget` means that the whole budget was used and a candidate was left. `:exhausted` means that the check refused every message that keeps the agreed bits.
-- A recovery lists every disputed bit and no others. Its sources are exactly the copies that read the bit as the message has it.
-- Unless the check fails, `merge` fails only for readings that don't fit together.
+- No candidate is checked twice, or before a less doubtful one, going by the copies' own weights. The check isn't called again once it has passed a message or failed.
+- The check is called no more often than the budget allows. `:out_of_budget` means that the whole budget was used, every try was refused and a candidate was left. `:exhausted` means that the check refused every message that keeps the agreed bits.
+- A recovery lists every disputed bit and no others, in order. Its sources are exactly the copies that read the bit as the message has it. `tries`, `doubt`, `margin` and `is_overruled` are true, and a tied vote goes to the first copy that read the bit.
+- The ranges to reread cover every disputed bit when the budget runs out, and every agreed bit when the candidates do. They have just the bytes that the table above says, with their true margins, narrowest first.
+- The bytes and weights in an unreadable range make no difference to any part of the outcome.
+- `merge` fails if the check does, and otherwise just for readings that don't fit together. Its error then names the first reading at fault, and says truly what's wrong with it.
+- `merge` comes to an end, and doesn't panic if the copies hold at most 1 TiB between them. Your check may still panic, and memory may run out.
+- `Reading.partial` keeps its bytes and weights, is readable in just the spans that it's given, and never returns if one is outside the bytes.
 
-**Only tested,** mostly against a slow model in tests/model.tests: the ranges to reread, how ties are broken, the other details in a recovery, that the contents of an unreadable range make no difference, and `Reading.partial`. It isn't proved that `merge` never panics, since some indexes and sums are checked at run time.
+**Checked at run time:** that sums of weights don't overflow, which is the one call of `panic` that `stet add` reports, and that the spans given to `Reading.partial` are inside its bytes. Every other index and sum is proved to be in range. Your own `stet add` and `stet release` prove those again, which takes some seconds the first time.
+
+**Only tested:** the order of equally doubtful candidates, against a slow model in tests/model.tests; the size of the default budget and of the default weights; the words of an error; that a check's own failure is the one that's passed on; and checks that keep state, such as a count of calls. Checks that use ports are neither proved nor tested. The times under Cost are printed by a script, and nothing holds the package to them or to the sizes there.
