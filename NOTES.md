@@ -6,7 +6,7 @@
 - **How doubtful is a candidate?** A bit's margin is the weight by which its vote was won. A candidate's doubt is the sum of the margins of the votes that it overrules.
 
 ## Rules that must always hold
-1. I only get a message back if it passed my check, and one that passes is always the one I get.
+1. I only get a message back if it passed my check, and if my check passes one, that's the one I get.
 2. A bit on which all of my readable copies agree is never changed.
 3. My check never sees the same candidate twice.
 4. No candidate is tried while a less doubtful one is still waiting.

@@ -57,7 +57,7 @@ On one core, three lightly damaged copies of 64 MiB are merged in under a second
 
 ## What's proved
 These hold for any readings and budget, and any check whose answer depends only on the message. The claims are at the top of `merge` and in proved.stet.
-- A message is returned only if it passed the check, and one that passes is returned, even on the last try. It's the least doubtful one that passes.
+- A message is returned only if it passed the check, and a candidate that passes when it's tried is returned, even on the last try. It's the least doubtful one that passes.
 - No candidate changes a bit on which all the readable copies agree.
 - No candidate is checked twice, or before a less doubtful one, going by the copies' own weights. The check isn't called again once it has passed a message or failed.
 - The check is called no more often than the budget allows. `:out_of_budget` means that the whole budget was used, every try was refused and a candidate was left. `:exhausted` means that the check refused every message that keeps the agreed bits.
