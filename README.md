@@ -39,7 +39,9 @@ demo/main.stet goes on to reread the suggested ranges and merge again.
 - **A check,** which is given each candidate. It may use ports, and if it fails, `merge` stops and passes that failure on, so it can also enforce a deadline.
 - **A budget,** which is the most times that the check is called. It's 65,536 by default.
 
-**Keep the budget far below 2^n for a check of n bits.** Each wrong candidate has about one chance in 2^n of passing, and `merge` can't tell when one does. Of searches that would use up the default budget, about one in 65,000 fools a CRC-32, but most fool a CRC-16.
+**Use a CRC or a hash as the check, and keep the budget far below 2^n if it has n bits.** Each wrong candidate then has about one chance in 2^n of passing, and `merge` can't tell when one does. Of searches that would use up the default budget, about one in 65,000 fools a CRC-32, but most fool a CRC-16.
+
+**A sum or an XOR is far weaker than its size suggests,** because candidates differ in just a few bits, and two wrong bits can cancel out. With two copies of 512 bytes and 8 wrong bits in each, a 32-bit sum or XOR of the words gives a wrong message in most merges, and Adler-32 in about one in 50. If that's all your format has, have the check test the contents too.
 
 ## What you get
 A bit is *disputed* if the readable copies disagree on it, or if none could read it. Its *margin* is the weight by which its vote was won. A candidate's *doubt* is the sum of the margins of the votes that it overrules. Bit 0 is the most significant bit of the first byte.

@@ -30,8 +30,9 @@ pub type Weights = reading.Weights
 pub type InputError = reading.InputError
 pub type Reread = reread.Reread
 
-// This is enough for every combination of 16 disputed bits. It suits a check of 32 bits or more,
-// since a check of n bits passes about one wrong candidate in 2^n.
+// This is enough for every combination of 16 disputed bits. It suits a CRC or a hash of 32 bits or
+// more, since one of n bits passes about one wrong candidate in 2^n. A sum or an XOR passes far
+// more of them, whatever its size.
 pub const default_budget = 65_536
 
 // `out_of_budget` means that candidates were left untried, so a larger budget may find the message.

@@ -28,6 +28,15 @@ test "a bit that's wrong in every copy is left alone" {
   expect merge([plain("jello"), plain("jallo")], is_hello) is :exhausted(Advice { tries: 2, .. })
 }
 
+fn sum_of(message: [u8]) -> Int { message.sum(byte => Int(byte)) }
+
+test "a sum passes a message whose wrong bits cancel out, where a CRC doesn't" {
+  readings = [plain("hdllO"), plain("iello")]
+  by_sum = recovery_of(merge(readings, message => sum_of(message) == sum_of("hello")))
+  expect by_sum.message == "idllo".bytes
+  expect recovery_of(merge(readings, is_hello)).message == "hello".bytes
+}
+
 test "running out of budget is told apart from running out of candidates" {
   readings = [plain("a"), plain("b")]  // They differ in two bits, so there are four candidates.
   expect merge(readings, _ => false, 0) is :out_of_budget(Advice { tries: 0, .. })
