@@ -66,10 +66,10 @@ These hold for any readings and budget, and any check whose answer depends only 
 - A recovery lists every disputed bit and no others, in order. Its sources are exactly the copies that read the bit as the message has it. `tries`, `doubt`, `margin` and `is_overruled` are true, and a tied vote goes to the first copy that read the bit.
 - The ranges to reread cover every disputed bit when the budget runs out, and every agreed bit when the candidates do. They have just the bytes that the table above says, with their true margins, narrowest first.
 - The bytes and weights in an unreadable range make no difference to any part of the outcome.
-- `merge` fails if the check does, and otherwise just for readings that don't fit together. Its error then names the first reading at fault, and says truly what's wrong with it.
+- If the check fails, `merge` passes that same failure on. Otherwise it fails just for readings that don't fit together, and its error then names the first reading at fault, and says truly what's wrong with it.
 - `merge` comes to an end, and doesn't panic if the copies hold at most 1 TiB between them. Your check may still panic, and memory may run out.
 - `Reading.partial` keeps its bytes and weights, is readable in just the spans that it's given, and never returns if one is outside the bytes.
 
 **Checked at run time:** that sums of weights don't overflow, which is the one call of `panic` that `stet add` reports, and that the spans given to `Reading.partial` are inside its bytes. Every other index and sum is proved to be in range. Your own `stet add` and `stet release` prove those again, which takes some seconds the first time.
 
-**Only tested:** the order of equally doubtful candidates, against a slow model in tests/model.tests; the size of the default budget and of the default weights; the words of an error; that a check's own failure is the one that's passed on; and checks that keep state, such as a count of calls. Checks that use ports are neither proved nor tested. The times under Cost are printed by a script, and nothing holds the package to them or to the sizes there.
+**Only tested:** the order of equally doubtful candidates, against a slow model in tests/model.tests; the size of the default budget and of the default weights; the words of an error; and checks that keep state, such as a count of calls. Checks that use ports are neither proved nor tested. The times under Cost are printed by a script, and nothing holds the package to them or to the sizes there.

@@ -22,7 +22,7 @@ import ./vote { Panel, Vote, has_true_margins, is_narrower, lists_disputes }
 
 part proofs/proved
 
-pub data CheckFailed {}
+pub data CheckFailed { message: List<u8> }
 
 pub fn merge_with_any_check(
   readings: [Reading],
@@ -55,22 +55,39 @@ pub fn merge_with_any_check(
 
   merge(
     readings,
-    message => if failing.has(message) { fail CheckFailed {} } else { passing.has(message) },
+    message => if failing.has(message) {
+      fail CheckFailed { message }
+    } else {
+      passing.has(message)
+    },
     budget,
   )
 }
 
 // merge's claims only see the calls of the check that go through `try_candidate`. These see every
 // call, so they rule out one that goes around it.
-pub fn merge_with_watched_check(readings: [Reading], passing: [List<u8>], budget: Size) -> Outcome {
+pub fn merge_with_watched_check(
+  readings: [Reading],
+  passing: [List<u8>],
+  failing: [List<u8>],
+  budget: Size,
+) -> Outcome {
   claim ask.calls.size <= budget
-  claim before ask(message, _) { keeps_agreed_bits(readings, message) }
+  claim before ask(message, _, _) { keeps_agreed_bits(readings, message) }
   claim ask.calls.size == try_candidate.calls.size
 
-  merge(readings, message => ask(message, passing), budget)
+  // A check that has failed isn't called again, and its own failure is the one that's passed on.
+  claim before ask(_, _, _) { ask never failed }
+  claim ask never failed or fails CheckFailed(_)
+  claim if fails CheckFailed(failure) { failing.has(failure.message) }
+
+  merge(readings, message => ask(message, passing, failing), budget)
 }
 
-fn ask(message: [u8], passing: [List<u8>]) -> Bool { passing.has(message) }
+fn ask(message: [u8], passing: [List<u8>], failing: [List<u8>]) -> Bool fails CheckFailed {
+  if failing.has(message) { fail CheckFailed { message } }
+  passing.has(message)
+}
 
 // What an unreadable range holds makes no difference to any part of the outcome.
 pub fn unreadable_ranges_are_ignored(
