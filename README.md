@@ -35,7 +35,7 @@ demo/main.stet goes on to reread the suggested ranges and merge again.
 - **Readings,** one for each copy, all of the same length. `merge` fails with an `InputError` if there are none, or if a size, a range or a number of weights doesn't fit.
   - `weights` is `:uniform(w)`, `:per_byte(list)` or `:per_bit(list)`, from 0 to 65,535, and is 1 by default. Weights add up, so if a copy gets a bit wrong with probability p, give it a weight in proportion to ln((1 - p) / p).
   - `unreadable` lists ranges of bytes, in which the copy has no say.
-  - `Reading.partial(bytes, spans)` makes a copy in which only `spans` are readable, for ranges that you've reread. It panics if a span isn't inside `bytes`.
+  - `Reading.partial(bytes, spans)` makes a copy in which only `spans` are readable, for ranges that you've reread. It panics if a span isn't inside `bytes`. If your program says `must only panic explicitly`, first test that `0 <= span.start <= span.end <= bytes.size` for each span, even for those from `rereads`.
 - **A check,** which is given each candidate. It may use ports, and if it fails, `merge` stops and passes that failure on, so it can also enforce a deadline.
 - **A budget,** which is the most times that the check is called. It's 65,536 by default.
 
@@ -68,7 +68,7 @@ These hold for any readings and budget, and any check whose answer depends only 
 - The bytes and weights in an unreadable range make no difference to any part of the outcome.
 - If the check fails, `merge` passes that same failure on. Otherwise it fails just for readings that don't fit together, and its error then names the first reading at fault, and says truly what's wrong with it.
 - `merge` comes to an end, and doesn't panic if the copies hold at most 1 TiB between them. Your check may still panic, and memory may run out.
-- `Reading.partial` keeps its bytes and weights, is readable in just the spans that it's given, and never returns if one is outside the bytes.
+- `Reading.partial` takes any spans that are inside its bytes, and never returns if one is outside them. It keeps its bytes and weights, and is readable in just those spans.
 
 **Checked at run time:** that sums of weights don't overflow, which is the one call of `panic` that `stet add` reports, and that the spans given to `Reading.partial` are inside its bytes. Every other index and sum is proved to be in range. Your own `stet add` and `stet release` prove those again, which takes some seconds the first time.
 

@@ -6,7 +6,7 @@
 
 import ./bits { bit }
 import ./mergecopies {
-  DisputedBit, Outcome, Reading, Reread, describes_votes, merge, names_sources,
+  DisputedBit, Outcome, Reading, Reread, Span, Weights, describes_votes, merge, names_sources,
 }
 import ./overflow { too_heavy }
 import ./reading {
@@ -111,4 +111,13 @@ pub fn unreadable_ranges_are_ignored(
   prove if second is some(y) { has_true_details(y, b, size) }
   proof outcomes_are_alike(first, second, a, b, size)
   first == second
+}
+
+// `Reading.partial`'s own claims would let it refuse good spans too. This shows that it doesn't.
+pub fn partial_takes_any_spans_inside(bytes: List<u8>, spans: [Span], weights: Weights) -> Reading {
+  proved require every span in spans { 0 <= span.start <= span.end <= bytes.size }
+  claim terminates
+  claim never panics
+
+  Reading.partial(bytes, spans, weights)
 }
