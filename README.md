@@ -72,4 +72,4 @@ These hold for any readings and budget, and any check whose answer depends only 
 
 **Checked at run time:** that sums of weights don't overflow, which is the one call of `panic` that `stet add` reports, and that the spans given to `Reading.partial` are inside its bytes. Every other index and sum is proved to be in range. Your own `stet add` and `stet release` prove those again, which takes some seconds the first time.
 
-**Only tested:** the order of equally doubtful candidates, against a slow model in tests/model.tests; the size of the default budget and of the default weights; the words of an error; and checks that keep state, such as a count of calls. Checks that use ports are neither proved nor tested. The times under Cost are printed by a script, and nothing holds the package to them or to the sizes there.
+**Only tested:** the order of equally doubtful candidates, against a slow model in tests/model.tests; the size of the default budget and of the default weights; the words of an error; and checks that keep state or use ports, such as one that counts its calls, waits or enforces a deadline. The times under Cost are printed by a script, and nothing holds the package to them or to the sizes there.
