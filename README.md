@@ -55,7 +55,16 @@ A bit is *disputed* if the readable copies disagree on it, or if none could read
 `rereads` has the narrowest margin first, so take as many as you can afford.
 
 ## Cost
-On one core, three lightly damaged copies of 64 MiB are merged in under a second, and a try takes about 0.5 µs with a CRC-32 of 512 bytes. Memory grows by about 100 bytes for each try, and by 25 to 110 for each disputed bit, so merge a large, badly damaged file a block at a time. test/large.stet has the timed cases.
+On one core, three lightly damaged copies of 64 MiB are merged in under a second, and a try takes about 0.5 µs with a CRC-32 of 512 bytes. test/large.stet has the timed cases.
+
+Memory can be many times the size of the copies, so merge a large file a block at a time if it's badly damaged or has uneven weights.
+
+| For each | `merge` needs about |
+|-|-|
+| byte of the message | 3 bytes, and 1 more for each copy |
+| try | up to 100 bytes |
+| disputed bit | 25 bytes. In a recovery it's 80, and 8 to 16 more for each source, so over 1,000 with 100 copies. |
+| range to reread | 60 bytes. With weights for each byte or bit, every byte may be a range of its own. |
 
 ## What's proved
 These hold for any readings and budget, and any check whose answer depends only on the message. The claims are at the top of `merge` and in proved.stet.

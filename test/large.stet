@@ -1,7 +1,7 @@
 // Runs the package on large inputs, checks the answers and prints how long each took.
 
 import crc
-import mergecopies { Reading, Span, merge }
+import mergecopies { Reading, Span, Weights, merge }
 import random
 
 const mebibyte = 1 << 20
@@ -62,9 +62,28 @@ fn many_overlapping_holes() {
   timed("2^20 overlapping unreadable ranges", () => recovers(readings, original, 0, 1))
 }
 
+fn many_copies() {
+  original = noise(64 * 1024, 6)
+  junk = Reading { bytes: original.map(byte => byte ^ 0x5a) }
+  readings = [junk] + List.filled(99, Reading { bytes: original })
+  timed("100 copies, 2^18 disputed bits", () => recovers(readings, original, 1 << 18, 1))
+}
+
+fn uneven_weights() {
+  // No two neighboring bytes have the same weight, so each is a range of its own to reread.
+  size = 4 * mebibyte
+  weights = Weights.per_byte(List.filled_by(size, at => u16(1 + at % 100)))
+  readings = [Reading { bytes: noise(size, 7), weights }]
+  timed("2^22 ranges to reread", () => {
+    merge(readings, _ => false) is :exhausted(advice) and advice.rereads.size == size
+  })
+}
+
 fn main() {
   large_copies()
   long_search()
   one_copy_is_junk()
   many_overlapping_holes()
+  many_copies()
+  uneven_weights()
 }
