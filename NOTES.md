@@ -1,8 +1,9 @@
 # Notes
 
 ## Open questions about the spec
-- **What about a bit that no copy could read?** No copies agree on it, so it counts as disputed, and the search guesses it. A wide hole then uses up the budget, and is reported as a range to reread.
-- **Should each copy be tried as it stands?** "One good block among them" is taken to mean that the block can be pieced together. Trying whole copies first would break "least doubtful first", so a copy is only tried when its turn comes.
+- **Should each copy be tried as it stands?** "One good block among them" is taken to mean that the block can be pieced together, so a copy is only tried when its turn comes, and a perfect one can be missed. If two copies of equal weight differ in 17 bits or more, `[good, bad]` is recovered on the first try, while `[bad, good]` runs out of the default budget. The alternative is to try each whole copy before the other candidates that are as doubtful, which would mend that case and keep "least doubtful first". To find a good copy that's outvoted, whole copies would have to go ahead of less doubtful candidates too, which breaks that rule.
+- **What about a bit that no copy could read?** No copies agree on it, so it counts as disputed, and the search guesses it, beginning with 0. A wide hole then uses up the budget, and is reported as a range to reread. But if zeros pass the check, as they do where a block holds its own sum, then a block that nobody could read is "recovered" as zeros, and only its empty `sources` show that. The alternative is never to guess, or to guess only up to some number of bits, and to report the hole.
+- **Should a hole be reread before a tie?** Ranges are ranked by their narrowest margin, which is 0 both for a byte that no copy read and for one with a single tied bit, and then by position. So a caller who rereads only the first few can miss a hole of 32 unknown bits in favor of three single bits that the search could have settled. The alternative is to put first the bytes with the most disputed bits.
 - **How doubtful is a candidate?** A bit's margin is the weight by which its vote was won. A candidate's doubt is the sum of the margins of the votes that it overrules.
 
 ## Rules that must always hold

@@ -43,12 +43,14 @@ demo/main.stet goes on to reread the suggested ranges and merge again.
 
 **A sum or an XOR is far weaker than its size suggests,** because candidates differ in just a few bits, and two wrong bits can cancel out. With two copies of 512 bytes and 8 wrong bits in each, a 32-bit sum or XOR of the words gives a wrong message in most merges, and Adler-32 in about one in 50. If that's all your format has, have the check test the contents too.
 
+**If a copy may be perfect, check it yourself first.** `merge` only tries a whole copy when its turn comes, which may be beyond the budget.
+
 ## What you get
 A bit is *disputed* if the readable copies disagree on it, or if none could read it. Its *margin* is the weight by which its vote was won. A candidate's *doubt* is the sum of the margins of the votes that it overrules. Bit 0 is the most significant bit of the first byte.
 
 | Outcome | What it means | What it holds |
 |-|-|-|
-| `:recovered` | This is the least doubtful message that passes. | `message`, `tries`, `doubt`, and for each bit in `disputed`, its `position`, `value`, `sources`, `margin` and `is_overruled`. A bit with no sources was guessed. |
+| `:recovered` | This is the least doubtful message that passes. | `message`, `tries`, `doubt`, and for each bit in `disputed`, its `position`, `value`, `sources`, `margin` and `is_overruled`. A bit with no sources was guessed, and the first guess is 0, so beware of a check that a block of zeros passes. |
 | `:out_of_budget` | Candidates were left untried. | `tries`, and `rereads` for the disputed bytes and any others with as narrow a margin. |
 | `:exhausted` | Every candidate failed, so either the copies agree on a wrong bit or the check is wrong. | `tries`, and `rereads` for the bytes with agreed bits, which is often the whole message. |
 

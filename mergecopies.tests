@@ -3,6 +3,7 @@ import crc
 fn plain(text: Str) -> Reading { Reading { bytes: text.bytes } }
 fn span(start: Int, end: Int) -> Span { Span { start, end } }
 fn is_hello(message: [u8]) -> Bool { crc.crc32(0, message) == 0x3610_a686 }
+fn sum_of(message: [u8]) -> Int { message.sum(byte => Int(byte)) }
 
 fn recovery_of(outcome: Outcome) -> Recovery {
   :recovered(recovery) = outcome else panic("nothing was recovered")
@@ -24,11 +25,16 @@ test "a byte that no copy could read is guessed" {
   expect recovery_of(merge([torn], is_hello)).message == "hello".bytes
 }
 
+test "a block that no copy could read is first guessed to be zeros" {
+  lost = Reading { bytes: "???".bytes, unreadable: [span(0, 3)] }
+  recovery = recovery_of(merge([lost], block => sum_of(block[..2]) == block[2]))
+  expect recovery.message == [0, 0, 0] and recovery.tries == 1
+  expect recovery.disputed.all(bit => bit.sources.is_empty())
+}
+
 test "a bit that's wrong in every copy is left alone" {
   expect merge([plain("jello"), plain("jallo")], is_hello) is :exhausted(Advice { tries: 2, .. })
 }
-
-fn sum_of(message: [u8]) -> Int { message.sum(byte => Int(byte)) }
 
 test "a sum passes a message whose wrong bits cancel out, where a CRC doesn't" {
   readings = [plain("hdllO"), plain("iello")]
@@ -52,6 +58,14 @@ test "the default budget is 65,536 tries, which is just enough for 16 disputed b
 
   seventeen = [zeros, Reading { bytes: [0xff, 0xff, 1] }]
   expect merge(seventeen, _ => false) is :out_of_budget(Advice { tries: 65_536, .. })
+}
+
+test "a perfect copy is only tried when its turn comes" {
+  set_time_limit(120s)
+  good = plain("hello")
+  bad = plain("\0\0\0\0\0")
+  expect recovery_of(merge([good, bad], is_hello)).tries == 1
+  expect merge([bad, good], is_hello) is :out_of_budget(_)
 }
 
 test "the last try in the budget can succeed" {
@@ -112,6 +126,13 @@ test "what to reread depends on why the search ended" {
 
   agreed = Reread { span: span(0, 5), margin: 2, is_disputed: false }
   expect merge(readings, is_hello) == :exhausted(Advice { tries: 2, rereads: [agreed] })
+}
+
+test "a hole is no more urgent to reread than a tie" {
+  unreadable = [span(2, 5)]
+  readings = ["jello", "hello"].map(text => Reading { bytes: text.bytes, unreadable })
+  :out_of_budget(advice) = merge(readings, is_hello, 10) else panic("no candidate was left")
+  expect advice.rereads.map(reread => reread.span) == [span(0, 1), span(2, 5)]
 }
 
 test "every range to reread is listed, however many there are" {
