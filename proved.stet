@@ -72,9 +72,9 @@ pub fn merge_with_watched_check(
   failing: [List<u8>],
   budget: Size,
 ) -> Outcome {
+  claim ask.calls.size == try_candidate.calls.size
   claim ask.calls.size <= budget
   claim before ask(message, _, _) { keeps_agreed_bits(readings, message) }
-  claim ask.calls.size == try_candidate.calls.size
 
   // A check that has failed isn't called again, and its own failure is the one that's passed on.
   claim before ask(_, _, _) { ask never failed }
