@@ -57,8 +57,8 @@ pub data DisputedBit {
 }
 
 // What to do when no candidate passed. `rereads` has the range that's most worth rereading first,
-// so take as many as you can afford. Out of budget, they cover every disputed bit. Once exhausted,
-// they cover every agreed bit, since that's where the damage must be.
+// so take as many as you can afford. Out of budget, they cover every disputed bit, and begin with
+// the holes. Once exhausted, they cover every agreed bit, since that's where the damage must be.
 pub data Advice { tries: Size, rereads: List<Reread> }
 
 // Returns the least doubtful message that passes `check`, which is called at most `budget` times.
@@ -164,7 +164,8 @@ pub fn merge<E>(
     }
   }
 
-  // They have just the bytes that are worth rereading, with their true margins, narrowest first.
+  // They have just the bytes that are worth rereading, with their true margins. Holes come first,
+  // and then the narrowest margins.
   claim if succeeds and result is :out_of_budget(advice) {
     reread.ranks_bytes(
       advice.rereads,

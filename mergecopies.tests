@@ -128,11 +128,39 @@ test "what to reread depends on why the search ended" {
   expect merge(readings, is_hello) == :exhausted(Advice { tries: 2, rereads: [agreed] })
 }
 
-test "a hole is no more urgent to reread than a tie" {
-  unreadable = [span(2, 5)]
+fn rereads_after(readings: [Reading], budget: Size) -> List<Reread> {
+  :out_of_budget(advice) = merge(readings, _ => false, budget) else panic("no candidate was left")
+  advice.rereads
+}
+
+fn hole(start: Int, end: Int) -> Reread {
+  Reread { span: span(start, end), margin: 0, is_disputed: true, is_hole: true }
+}
+
+fn tie(start: Int, end: Int) -> Reread { Reread { ..hole(start, end), is_hole: false } }
+
+test "holes are more urgent to reread than a tie, and are in order of position" {
+  unreadable = [span(4, 5), span(3, 4), span(1, 2)]
   readings = ["jello", "hello"].map(text => Reading { bytes: text.bytes, unreadable })
-  :out_of_budget(advice) = merge(readings, is_hello, 10) else panic("no candidate was left")
-  expect advice.rereads.map(reread => reread.span) == [span(0, 1), span(2, 5)]
+  expect rereads_after(readings, each(0, 10)) == [hole(1, 2), hole(3, 5), tie(0, 1)]
+}
+
+test "a hole isn't joined to a tie beside it" {
+  unreadable = [span(3, 5)]
+  readings = [
+    Reading { bytes: [1, 0, 1, 0, 0, 0], unreadable },
+    Reading { bytes: [0, 0, 0, 0, 0, 0], unreadable },
+  ]
+
+  expect rereads_after(readings, 1) == [hole(3, 5), tie(0, 1), tie(2, 3)]
+}
+
+test "a byte that only a copy of weight 0 could read isn't a hole" {
+  readings = [Reading { bytes: [0x41, 0x42], weights: :uniform(0), unreadable: [span(1, 2)] }]
+  weightless = Reread { span: span(0, 1), margin: 0, is_disputed: false, is_hole: false }
+  expect rereads_after(readings, 1) == [hole(1, 2), weightless]
+  expect merge(readings, _ => false, 256)
+    == :exhausted(Advice { tries: 256, rereads: [weightless] })
 }
 
 test "every range to reread is listed, however many there are" {

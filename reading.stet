@@ -187,6 +187,11 @@ pub spec fn was_read_as(readings: [Reading], position: Int, value: Bool) -> Bool
   any reading in readings { reading.reads(position, value) }
 }
 
+// Whether a byte is unreadable in every copy, whatever their weights.
+pub spec fn is_hole(readings: [Reading], at: Int) -> Bool {
+  every reading in readings { not reading.can_read(at) }
+}
+
 pub spec fn Reading.weight(self, position: Int) -> Int {
   match @weights {
     :uniform(weight) => weight

@@ -8,8 +8,9 @@ part proofs/reread
 
 // A run of bytes that are equally in doubt. `margin` is the weight behind the weakest of the bits
 // that may be wrong in each. `is_disputed` is false if the only worry is that the copies agree on
-// a wrong value.
-pub data Reread { span: Span, margin: Size, is_disputed: Bool }
+// a wrong value. `is_hole` says that no copy could read these bytes, so they're disputed, with a
+// margin of 0.
+pub data Reread { span: Span, margin: Size, is_disputed: Bool, is_hole: Bool = false }
 
 // For a search that was cut short: the disputed bytes, and any others whose vote was as narrow as
 // one of the disputes. Without those, an error in a part that only one copy could read would never
@@ -29,7 +30,7 @@ pub fn after_out_of_budget(panel: Panel, disputes: [Dispute]) -> List<Reread> {
     margin = panel.narrowest_margin(at, 0xff) else never  // The mask isn't empty.
     prove weakest(panel.readings, at * 8, at * 8 + 8, false) == margin
     if margin <= widest.margin {
-      add_byte(edit rereads, at, margin, panel.disputed_bits(at) != 0)
+      add_byte(edit rereads, at, margin, panel.disputed_bits(at) != 0, panel.is_hole(at))
     }
 
     prove if is_sound { is_done_up_to(rereads, worries, at + 1) } by {
@@ -38,7 +39,7 @@ pub fn after_out_of_budget(panel: Panel, disputes: [Dispute]) -> List<Reread> {
     }
   }
 
-  weakest_first(rereads)
+  most_urgent_first(rereads)
 }
 
 // For a search that tried everything. The disputed bits can't be to blame, so this ranks the bytes
@@ -55,40 +56,41 @@ pub fn after_exhausted(panel: Panel) -> List<Reread> {
     proof masks_cover_a_byte(panel.disputed_bits(at), at)
     if panel.narrowest_margin(at, ~panel.disputed_bits(at)) is some(margin) {
       prove weakest(panel.readings, at * 8, at * 8 + 8, true) == margin
-      prove worries[at] == Worry { margin, is_disputed: false }
-      add_byte(edit rereads, at, margin, false)
+      prove worries[at] == Worry { margin, is_disputed: false, is_hole: false }
+      add_byte(edit rereads, at, margin, is_disputed: false, is_hole: false)
     }
 
     proof byte_is_done(before, rereads, worries, at)
   }
 
-  weakest_first(rereads)
+  most_urgent_first(rereads)
 }
 
 // Extends the last range if this byte follows it and is equally in doubt, or else starts a new one.
-fn add_byte(edit rereads: List<Reread>, at: Size, margin: Size, is_disputed: Bool) {
-  claim adds_byte(old rereads, rereads, at, Worry { margin, is_disputed })
+fn add_byte(edit rereads: List<Reread>, at: Size, margin: Size, is_disputed: Bool, is_hole: Bool) {
+  claim adds_byte(old rereads, rereads, at, Worry { margin, is_disputed, is_hole })
 
   if edit rereads.last() is some(last)
-      and (last.span.end, last.margin, last.is_disputed) == (at, margin, is_disputed) {
+      and last.span.end == at
+      and (last.margin, last.is_disputed, last.is_hole) == (margin, is_disputed, is_hole) {
     last.span.end += 1
   } else {
-    rereads.push(Reread { span: Span { start: at, end: at + 1 }, margin, is_disputed })
+    rereads.push(Reread { span: Span { start: at, end: at + 1 }, margin, is_disputed, is_hole })
   }
 }
 
-fn weakest_first(take rereads: List<Reread>) -> List<Reread> {
+fn most_urgent_first(take rereads: List<Reread>) -> List<Reread> {
   claim is_permutation(result, old rereads)
   claim if are_in_place(old rereads) { result.strictly_sorted(is_more_urgent) }
 
-  rereads.sort_by(reread => (reread.margin, not reread.is_disputed))
+  rereads.sort_by(reread => (not reread.is_hole, reread.margin, not reread.is_disputed))
   rereads
 }
 
 // The terms below are for claims, and are never compiled.
 
 // Why one byte is worth rereading.
-pub spec data Worry { margin: Int, is_disputed: Bool }
+pub spec data Worry { margin: Int, is_disputed: Bool, is_hole: Bool }
 
 pub spec fn worries_if_cut_short(readings: [Reading], size: Int) -> [Worry?] {
   range_list(0, size).map(at => worry_if_cut_short(readings, size, at))
@@ -106,13 +108,17 @@ pub spec fn worry_if_cut_short(readings: [Reading], size: Int, at: Int) -> Worry
   }
 
   is_disputed = any position in at * 8..at * 8 + 8 { reading.is_disputed(readings, position) }
-  if is_narrow { Worry { margin, is_disputed } } else { none }
+  if is_narrow {
+    Worry { margin, is_disputed, is_hole: reading.is_hole(readings, at) }
+  } else {
+    none
+  }
 }
 
 // A byte is a worry if it has an agreed bit.
 pub spec fn worry_if_exhausted(readings: [Reading], at: Int) -> Worry? {
   margin = try weakest(readings, at * 8, at * 8 + 8, true)
-  Worry { margin, is_disputed: false }
+  Worry { margin, is_disputed: false, is_hole: false }
 }
 
 // The narrowest margin among some bits, or among just those of them that are agreed.
@@ -149,6 +155,7 @@ pub spec fn ranks_bytes(rereads: [Reread], worries: [Worry?]) -> Bool {
 }
 
 pub spec fn is_more_urgent(a: Reread, b: Reread) -> Bool {
+  if a.is_hole != b.is_hole { return a.is_hole }
   if a.margin != b.margin { return a.margin < b.margin }
   if a.is_disputed != b.is_disputed { return a.is_disputed }
   a.span.start < b.span.start
@@ -163,7 +170,7 @@ spec fn lists_runs(rereads: [Reread], worries: [Worry?], size: Int) -> Bool {
 // Whether each byte in a range has its worry, and the bytes on either side don't.
 spec fn is_run(reread: Reread, worries: [Worry?], size: Int) -> Bool {
   Span { start, end } = reread.span
-  worry = Worry { margin: reread.margin, is_disputed: reread.is_disputed }
+  worry = Worry { margin: reread.margin, is_disputed: reread.is_disputed, is_hole: reread.is_hole }
   0 <= start < end <= size <= worries.size
     and (every at in start..end { worries[at] == worry })
     and (start == 0 or worries[start - 1] != worry)

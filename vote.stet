@@ -3,7 +3,7 @@
 import ./bits { bit, bit_at, flip, mask_of }
 import ./overflow { too_heavy }
 import ./reading {
-  InputError, Reading, is_disputed, keeps_agreed_bits, margin_of, names_first_fault,
+  InputError, Reading, is_disputed, is_hole, keeps_agreed_bits, margin_of, names_first_fault,
   was_first_read_as_one, winner, support, validate, was_read_as,
 }
 
@@ -96,6 +96,15 @@ pub fn Panel.disputed_bits(self, at: Size) -> u8 {
   }
 
   ~(@seen_one[at] ^ @seen_zero[at])
+}
+
+// Whether no copy could read a byte.
+pub fn Panel.is_hole(self, at: Size) -> Bool {
+  require at < @size
+  claim result == is_hole(@readings, at)
+
+  // A copy reads all of a byte or none of it, so one bit is enough to tell.
+  not bit_at(@seen_one, at * 8) and not bit_at(@seen_zero, at * 8)
 }
 
 pub fn Panel.vote(self) -> Vote {

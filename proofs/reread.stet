@@ -15,7 +15,7 @@ spec fn is_done_up_to(rereads: [Reread], worries: [Worry?], at: Int) -> Bool {
 }
 
 spec fn worry_of(reread: Reread) -> Worry {
-  Worry { margin: reread.margin, is_disputed: reread.is_disputed }
+  Worry { margin: reread.margin, is_disputed: reread.is_disputed, is_hole: reread.is_hole }
 }
 
 spec fn adds_byte(before: [Reread], after: [Reread], at: Int, worry: Worry) -> Bool {
@@ -72,7 +72,7 @@ proof fn worry_follows_widest(panel: Panel, at: Size, margin: Int, widest: Int) 
   require weakest(panel.readings, at * 8, at * 8 + 8, false) == margin
   claim worry_if_cut_short(panel.readings, panel.size, at)
     == if margin <= widest {
-      Worry { margin, is_disputed: panel.disputed_bits(at) != 0 }
+      Worry { margin, is_disputed: panel.disputed_bits(at) != 0, is_hole: panel.is_hole(at) }
     } else {
       none
     }

@@ -199,10 +199,15 @@ test "what an unreadable range holds makes no difference" (case: Case, junk: u8)
   expect everything_seen(scribbled, passing_try) == everything_seen(case.readings(), passing_try)
 }
 
-// The margin, whether it's agreed and the position of each byte to reread, in the order given.
-fn bytes_of(rereads: [Reread]) -> List<(Size, Bool, Int)> {
+// Whether some copy read a byte, its margin, whether it's agreed, and its position.
+type RankedByte = (Bool, Size, Bool, Int)
+
+fn bytes_of(rereads: [Reread]) -> List<RankedByte> {
   rereads.flat_map(r => {
-    List.filled_by(r.span.end - r.span.start, i => (r.margin, not r.is_disputed, r.span.start + i))
+    List.filled_by(
+      r.span.end - r.span.start,
+      i => (not r.is_hole, r.margin, not r.is_disputed, r.span.start + i),
+    )
   })
 }
 
@@ -210,15 +215,16 @@ test "the bytes to reread are ranked by their weakest bit" (case: Case) {
   readings = case.readings()
   bits = model_bits(readings)
   widest = bits.filter(b => b.is_disputed).map(b => b.margin).max() else -1
-  var if_cut_short = List<(Size, Bool, Int)>(), if_exhausted = List<(Size, Bool, Int)>()
+  var if_cut_short = List<RankedByte>(), if_exhausted = List<RankedByte>()
   for at in 0..size {
     byte = bits[at * 8..at * 8 + 8]
     if byte.map(b => b.margin).min() is some(margin) and margin <= widest {
-      if_cut_short.push((margin, byte.all(b => not b.is_disputed), at))
+      was_read = readings.any(r => not r.unreadable.any(span => span.start <= at < span.end))
+      if_cut_short.push((was_read, margin, byte.all(b => not b.is_disputed), at))
     }
 
     if byte.filter(b => not b.is_disputed).map(b => b.margin).min() is some(margin) {
-      if_exhausted.push((margin, true, at))
+      if_exhausted.push((true, margin, true, at))
     }
   }
 
