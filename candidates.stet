@@ -65,6 +65,17 @@ pub fn Candidates.next(edit self) -> Candidate? {
   candidate
 }
 
+// Whether any set that hasn't been given out is less doubtful than this.
+pub fn Candidates.has_less_doubtful(self, doubt: Int) -> Bool {
+  @queue.peek() is some(first) and first.doubt < doubt
+}
+
+pub fn Candidates.doubt(self, ranks: [Size]) -> Int {
+  var doubt = 0
+  for rank in ranks { doubt = doubt.checked_add(@margins[rank]) else too_heavy() }
+  doubt
+}
+
 fn enqueue_children(edit queue: Heap<Candidate>, parent: Candidate, margins: [Size]) {
   proved require is_heap(queue.items(), comes_before) and has_true_doubts(queue.items(), margins)
   proved require is_set(parent.ranks, margins.size)
