@@ -62,7 +62,8 @@ pub data DisputedBit {
 pub data Advice { tries: Size, rereads: List<Reread> }
 
 // Returns the least doubtful message that passes `check`, which is called at most `budget` times.
-// If `check` fails, the search stops, and its failure is passed on.
+// The voted message is tried first, and each copy goes ahead of other candidates that are as
+// doubtful. If `check` fails, the search stops, and its failure is passed on.
 pub fn merge<E>(
   readings: [Reading],
   check: fn([u8]) -> Bool fails E,
@@ -189,7 +190,7 @@ pub fn merge<E>(
   ballot = panel.vote()
   proof doubts_are_true(ballot, readings)
   proof margins_are_bounded(ballot, readings)
-  Report { ending, tries } = search(ballot, check, budget)
+  Report { ending, tries } = search(panel, ballot, check, budget)
   match take ending {
     :found(message, doubt) => {
       disputed = trace_sources(panel, ballot, message)

@@ -1,3 +1,4 @@
+import codec
 import crc
 
 fn plain(text: Str) -> Reading { Reading { bytes: text.bytes } }
@@ -60,16 +61,81 @@ test "the default budget is 65,536 tries, which is just enough for 16 disputed b
   expect merge(seventeen, _ => false) is :out_of_budget(Advice { tries: 65_536, .. })
 }
 
-test "a perfect copy is only tried when its turn comes" {
+test "an intact copy is found whether it's listed first or second" {
+  good = Reading { bytes: [0xff, 0xff, 0xff] }
+  bad = Reading { bytes: [0, 0, 0] }
+  expect recovery_of(merge([good, bad], message => message == good.bytes)).tries == 1
+
+  disputed = List.filled_by(24, position => {
+    DisputedBit { position, value: true, sources: [1], margin: 0, is_overruled: true }
+  })
+
+  expect merge([bad, good], message => message == good.bytes, each(2, default_budget))
+    == :recovered(Recovery { message: good.bytes, tries: 2, doubt: 0, disputed })
+}
+
+test "a copy's own candidate has the vote's bits where it's unreadable" {
+  readings = [
+    Reading { bytes: [0, 0, 0, 0x41] },
+    Reading { bytes: [0xff, 0xff, 0xff, 0x99], unreadable: [span(3, 4)] },
+  ]
+
+  recovery = recovery_of(merge(readings, message => message == [0xff, 0xff, 0xff, 0x41]))
+  expect recovery.tries == 2 and recovery.doubt == 0
+}
+
+fn one_byte(byte: u8, weight: u16 = 1) -> Reading {
+  Reading { bytes: [byte], weights: :uniform(weight) }
+}
+
+// What a check that passes nothing sees, in hex, and how the merge ends.
+fn refuse_all(readings: [Reading], budget: Size = default_budget) -> Text {
+  var seen = List<Text>()
+  outcome = merge(readings, message => {
+    seen.push(codec.hex(message))
+    false
+  }, budget)
+
+  match outcome {
+    :recovered(_) => panic("a message that was refused was returned")
+    :out_of_budget(advice) => "{seen.join(" ")}, out of budget after {advice.tries}"
+    :exhausted(advice) => "{seen.join(" ")}, exhausted after {advice.tries}"
+  }
+}
+
+test "passing over a copy that has been tried uses none of the budget" {
+  readings = [one_byte(0), one_byte(3)]
+  expect refuse_all(readings, 4) == "00 03 02 01, exhausted after 4"
+  expect refuse_all(readings, 3) == "00 03 02, out of budget after 3"
+}
+
+test "equal copies are tried once, and no copy goes ahead of a less doubtful candidate" {
+  expect refuse_all([one_byte(0x80), one_byte(3), one_byte(3), one_byte(0x40)])
+    == "00 03 02 01 80 40 82 42 81 41 83 43 c0 c2 c1 c3, exhausted after 16"
+}
+
+test "copies that are outvoted go first among their equals, in the order given" {
+  readings = [one_byte(0, weight: 3), one_byte(3), one_byte(0x0c)]
+  expect refuse_all(readings)
+    == "00 08 04 02 01 03 0c 0a 09 06 05 0e 0d 0b 07 0f, exhausted after 16"
+
+  recovery = recovery_of(merge(readings, message => message == [0x0c]))
+  expect recovery.tries == 7 and recovery.doubt == 6
+}
+
+test "a copy of weight 0 has its own candidate too" {
+  expect refuse_all([one_byte(0), one_byte(7), one_byte(3, weight: 0)], 4)
+    == "00 07 03 04, out of budget after 4"
+}
+
+test "an intact copy that's outvoted may lie beyond the budget" {
   set_time_limit(120s)
-  good = plain("hello")
   bad = plain("\0\0\0\0\0")
-  expect recovery_of(merge([good, bad], is_hello)).tries == 1
-  expect merge([bad, good], is_hello) is :out_of_budget(_)
+  expect merge([plain("hello"), bad, bad], is_hello) is :out_of_budget(_)
 }
 
 test "the last try in the budget can succeed" {
-  expect recovery_of(merge([plain("a"), plain("b")], message => message == "b".bytes, 4)).tries == 4
+  expect recovery_of(merge([one_byte(0), one_byte(3)], message => message == [1], 4)).tries == 4
 }
 
 test "an empty message has to pass the check too" {

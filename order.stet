@@ -43,3 +43,8 @@ pub fn Order.next(edit self) -> Candidate? {
 }
 
 fn is_later(a: Turn, b: Turn) -> Bool { (a.doubt, a.index) > (b.doubt, b.index) }
+
+// Whether a set is the voted message's, or one that `next` has returned.
+pub spec fn Order.has_given(self, ranks: [Size]) -> Bool {
+  @rest.given.has(ranks) or @early.has(ranks)
+}

@@ -2,17 +2,36 @@
 
 import ./bits { bit, flip }
 import ./candidates { Candidates, doubt_of, is_set }
+import ./order { Order }
 import ./overflow { too_heavy }
-import ./vote { Dispute, Vote }
+import ./vote { Dispute, Panel, Vote }
 
 part proofs/search
 
 pub type Ending = found(message: List<u8>, doubt: Int) | out_of_budget | exhausted
 pub data Report { ending: Ending, tries: Size }
 
-pub fn search<E>(vote: Vote, check: fn([u8]) -> Bool fails E, budget: Size) -> Report fails E {
+// The voted message often passes, so nothing else is worked out until it has been refused.
+pub fn search<E>(panel: Panel, vote: Vote, check: fn([u8]) -> Bool fails E, budget: Size) -> Report
+    fails E {
+  if budget == 0 { return Report { ending: :out_of_budget, tries: 0 } }
+  if try_candidate(vote.message, check) {
+    return Report { ending: :found(vote.message, 0), tries: 1 }
+  }
+
+  further = search_further(vote, own_ranks(panel, vote), check, budget - 1)
+  Report { ..further, tries: further.tries + 1 }
+}
+
+// Tries the candidates other than the voted message.
+fn search_further<E>(
+  vote: Vote,
+  take own: List<List<Size>>,
+  check: fn([u8]) -> Bool fails E,
+  budget: Size,
+) -> Report fails E {
   // The check only sees candidates, and never the same one twice.
-  claim before try_candidate(message, _) { is_candidate(vote, message) }
+  claim before try_candidate(message, _) { is_alternative(vote, message) }
   claim before try_candidate(message, _) {
     every try_candidate(earlier, _) returned _ { earlier != message }
   }
@@ -20,7 +39,7 @@ pub fn search<E>(vote: Vote, check: fn([u8]) -> Bool fails E, budget: Size) -> R
   // A candidate is tried only after all that are less doubtful.
   claim before try_candidate(message, _) {
     every other: List<u8> {
-      if is_candidate(vote, other) and doubt_against(vote, other) < doubt_against(vote, message) {
+      if is_alternative(vote, other) and doubt_against(vote, other) < doubt_against(vote, message) {
         was_refused(other)
       }
     }
@@ -41,25 +60,27 @@ pub fn search<E>(vote: Vote, check: fn([u8]) -> Bool fails E, budget: Size) -> R
   claim try_candidate.calls.size <= budget
   claim if succeeds { result.tries == try_candidate.calls.size }
   claim if succeeds and result.ending is :found(message, its_doubt) {
-    is_candidate(vote, message)
+    is_alternative(vote, message)
       and its_doubt == doubt_against(vote, message)
       and has_passed(message)
   }
 
   claim if succeeds and result.ending is :found(_, its_doubt) {
     every other: List<u8> {
-      if is_candidate(vote, other) and doubt_against(vote, other) < its_doubt { was_refused(other) }
+      if is_alternative(vote, other) and doubt_against(vote, other) < its_doubt {
+        was_refused(other)
+      }
     }
   }
 
   claim if succeeds and result.ending is :out_of_budget {
     result.tries == budget
-      and any other: List<u8> { is_candidate(vote, other) and not was_refused(other) }
+      and any other: List<u8> { is_alternative(vote, other) and not was_refused(other) }
   }
 
   claim if succeeds and result.ending is :exhausted {
     every other: List<u8> {
-      if is_candidate(vote, other) { was_refused(other) }
+      if is_alternative(vote, other) { was_refused(other) }
     }
   }
 
@@ -67,23 +88,23 @@ pub fn search<E>(vote: Vote, check: fn([u8]) -> Bool fails E, budget: Size) -> R
     vote.disputes.sum(dispute => dispute.margin) > Int.max_value()
   }
 
-  var candidates = candidates_of(vote)
+  var order = Order(candidates_of(vote), own)
   var message = copy vote.message, tries: Size = 0
   loop {
     decreases budget - tries
     invariant message == vote.message and tries == try_candidate.calls.size and tries <= budget
     invariant every try_candidate(earlier, _) returned _ {
-      candidates.given.has(ranks_of(vote, earlier))
+      order.has_given(ranks_of(vote, earlier))
     }
 
     invariant every other: List<u8> {
-      if is_candidate(vote, other) and candidates.given.has(ranks_of(vote, other)) {
+      if is_alternative(vote, other) and order.has_given(ranks_of(vote, other)) {
         was_refused(other)
       }
     }
 
-    proof candidates_are_sets(vote, candidates.margins)
-    candidate = candidates.next() else return Report { ending: :exhausted, tries }
+    proof candidates_are_sets(vote, order.rest.margins)
+    candidate = order.next() else return Report { ending: :exhausted, tries }
     overrule(edit message, vote, candidate.ranks)
     proof set_names_one_candidate(vote, candidate.ranks, message)
     if tries == budget { return Report { ending: :out_of_budget, tries } }
@@ -100,7 +121,12 @@ pub fn search<E>(vote: Vote, check: fn([u8]) -> Bool fails E, budget: Size) -> R
   }
 }
 
-// This is apart from `search` so that it's proved once, and not again for each user's check.
+// For each copy, the ranks that its own candidate overrules.
+fn own_ranks(panel: Panel, vote: Vote) -> List<List<Size>> {
+  List.filled_by(panel.readings.size, index => panel.lost_votes(index, vote))
+}
+
+// This is apart from the search so that it's proved once, and not again for each user's check.
 fn candidates_of(vote: Vote) -> Candidates {
   claim result.margins.sum() == vote.disputes.sum(dispute => dispute.margin)
   claim are_margins_of(result.margins, vote) and result.given.size == 0
@@ -147,6 +173,10 @@ pub spec fn is_candidate(vote: Vote, message: [u8]) -> Bool {
     bit(message, position) == bit(vote.message, position)
       or any dispute in vote.disputes { dispute.position == position }
   }
+}
+
+spec fn is_alternative(vote: Vote, message: [u8]) -> Bool {
+  is_candidate(vote, message) and message != vote.message
 }
 
 // The sum of the margins of the votes that a message overrules.

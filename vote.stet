@@ -182,6 +182,24 @@ pub fn Panel.sources(self, position: Size, value: Bool) -> List<Size> {
   sources
 }
 
+// The ranks of the disputes that one copy read and lost. Overruling just those gives its own
+// candidate.
+pub fn Panel.lost_votes(self, index: Size, vote: Vote) -> List<Size> {
+  require index < @readings.size and vote.message.size == @size
+
+  bytes = @readings[index].bytes
+  is_readable = @is_readable[index]
+  var ranks = List<Size>()
+  for rank, dispute in vote.disputes {
+    position = dispute.position
+    if is_readable[position / 8] and bit_at(bytes, position) != bit_at(vote.message, position) {
+      ranks.push(rank)
+    }
+  }
+
+  ranks
+}
+
 // The smallest margin among some bits of one byte, or none if the mask is 0.
 pub fn Panel.narrowest_margin(self, at: Size, mask: u8) -> Size? {
   require at < @size

@@ -29,6 +29,7 @@ fn recovers(readings: [Reading], original: [u8], disputed: Size, budget: Size) -
   checksum = crc.crc32(0, original)
   merge(readings, message => crc.crc32(0, message) == checksum, budget) is :recovered(recovery)
     and recovery.message == original
+    and recovery.tries == budget
     and recovery.disputed.size == disputed
 }
 
@@ -42,10 +43,26 @@ fn large_copies() {
 }
 
 fn long_search() {
-  // Two copies tie on 20 bits. The second is right on all of them, so it's the last candidate.
+  // Two copies tie on 20 bits. The second is right on all but the first of them, which makes the
+  // original the last candidate.
   original = noise(512, 2)
-  readings = [damaged(original, 20, 0), Reading { bytes: original }]
+  var readings = [damaged(original, 20, 0), damaged(original, 1, 0)]
+  readings[0].bytes[0] = original[0]
   timed("2^20 tries on 512 bytes", () => recovers(readings, original, 20, 1 << 20))
+}
+
+fn second_copy_is_intact() {
+  original = noise(mebibyte, 8)
+  readings = [Reading { bytes: original.map(byte => byte ^ 0x5a) }, Reading { bytes: original }]
+  timed("2^22 tied bits, second copy intact", () => recovers(readings, original, 4 * mebibyte, 2))
+}
+
+fn every_candidate_is_a_copy() {
+  // Each value is read twice, so every bit ties, and every candidate is passed over twice.
+  readings = List.filled_by(1 << 17, index => Reading { bytes: u16(index / 2).be_bytes() })
+  timed("2^17 copies, 2^16 different", () => {
+    merge(readings, _ => false) is :exhausted(advice) and advice.tries == 1 << 16
+  })
 }
 
 fn one_copy_is_junk() {
@@ -82,6 +99,8 @@ fn uneven_weights() {
 fn main() {
   large_copies()
   long_search()
+  second_copy_is_intact()
+  every_candidate_is_a_copy()
   one_copy_is_junk()
   many_overlapping_holes()
   many_copies()

@@ -79,8 +79,18 @@ fn model_bits(readings: [Reading]) -> List<BitModel> {
 
 data Attempt { doubt: Int, flips: Size, flipped: List<(Size, Size)>, message: List<u8> }
 
+// Whether a message has a copy's bits wherever that's readable, and the vote's bits elsewhere.
+fn is_own(message: [u8], reading: Reading, bits: [BitModel]) -> Bool {
+  positions.all(position => {
+    is_lost = reading.unreadable.any(span => span.start * 8 <= position < span.end * 8)
+    bit(message, position)
+      == if is_lost { bits[position].winner } else { bit(reading.bytes, position) }
+  })
+}
+
 // Every candidate, in the order that it should be tried.
-fn model_attempts(bits: [BitModel]) -> List<Attempt> {
+fn model_attempts(readings: [Reading]) -> List<Attempt> {
+  bits = model_bits(readings)
   disputed = bits.filter(each_bit => each_bit.is_disputed)
   attempts = List.filled_by(1 << disputed.size, set => {
     var values = bits.map(each_bit => each_bit.winner), flipped = List<(Size, Size)>()
@@ -103,7 +113,11 @@ fn model_attempts(bits: [BitModel]) -> List<Attempt> {
     }
   })
 
-  attempts.sorted_by(attempt => (attempt.doubt, attempt.flips, attempt.flipped))
+  attempts.sorted_by(attempt => {
+    owner =
+      readings.find_where(reading => is_own(attempt.message, reading, bits)) else readings.size
+    (attempt.flips > 0, attempt.doubt, owner, attempt.flips, attempt.flipped)
+  })
 }
 
 // The tests.
@@ -115,7 +129,7 @@ test "candidates are tried in the model's order, until the budget ends" (
   budget: Budget,
 ) {
   readings = case.readings()
-  expected = model_attempts(model_bits(readings)).map(attempt => attempt.message)
+  expected = model_attempts(readings).map(attempt => attempt.message)
   var seen = List<List<u8>>()
   outcome = merge(readings, message => {
     seen.push(message)
@@ -134,7 +148,7 @@ test "candidates are tried in the model's order, until the budget ends" (
 test "the first message that passes is returned, with its sources" (case: Case, picks: [u16; 2]) {
   readings = case.readings()
   bits = model_bits(readings)
-  attempts = model_attempts(bits)
+  attempts = model_attempts(readings)
   passing = picks.map(pick => Int(pick) % attempts.size)
   first = min(passing[0], passing[1])
   outcome = merge(readings, message => passing.any(index => attempts[index].message == message))
@@ -152,7 +166,7 @@ test "the first message that passes is returned, with its sources" (case: Case, 
 
 test "a message is found by a budget that just reaches it, and by no less" (case: Case, pick: u16) {
   readings = case.readings()
-  attempts = model_attempts(model_bits(readings))
+  attempts = model_attempts(readings)
   earlier = Int(pick) % attempts.size
   wanted = attempts[earlier].message
   expect merge(readings, message => message == wanted, earlier) is :out_of_budget(_)

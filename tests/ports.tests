@@ -26,7 +26,7 @@ fn tries_to_recover(outcome: Outcome) -> Size? {
 }
 
 test "merges whose checks wait can share their readings, and each ends as it would alone" {
-  wanted: List<u8> = [0, 1, 0x81, 0xf0, 0xff]
+  wanted: List<u8> = [0, 1, 0x81, 0xf0, 0xfe, 0xff]
   budget = 100
   alone = wanted.map(byte => merge(readings, message => message[0] == byte, budget))
   together = tasks.map(
@@ -38,5 +38,5 @@ test "merges whose checks wait can share their readings, and each ends as it wou
   )
 
   expect together == alone
-  expect together.map(tries_to_recover) == [1, 9, 16, 94, none]
+  expect together.map(tries_to_recover) == [1, 10, 17, 95, none, 2]
 }
