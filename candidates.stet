@@ -67,12 +67,30 @@ pub fn Candidates.next(edit self) -> Candidate? {
 
 // Whether any set that hasn't been given out is less doubtful than this.
 pub fn Candidates.has_less_doubtful(self, doubt: Int) -> Bool {
+  claim result == any ranks: List<Size> {
+    is_set(ranks, @margins.size) and not @given.has(ranks) and doubt_of(ranks, @margins) < doubt
+  }
+
+  proof queue_covers_the_rest(@queue.items(), @margins, @given)
+  proof is_ordering(@queue.items())
+  proof heap_root_is_minimum(@queue.items(), comes_before)
+  prove if @queue.peek() is some(first) { times_queued(@queue.items(), first.ranks) > 0 }
   @queue.peek() is some(first) and first.doubt < doubt
 }
 
 pub fn Candidates.doubt(self, ranks: [Size]) -> Int {
+  proved require is_set(ranks, @margins.size)
+  claim result == doubt_of(ranks, @margins)
+  claim before too_heavy() { @margins.sum() > Int.max_value() }
+
   var doubt = 0
-  for rank in ranks { doubt = doubt.checked_add(@margins[rank]) else too_heavy() }
+  for done, rank in ranks {
+    invariant doubt == doubt_of(ranks[..done], @margins)
+
+    proof doubt_is_within_total(ranks[..done], @margins, rank)
+    doubt = doubt.checked_add(@margins[rank]) else too_heavy()
+  }
+
   doubt
 }
 

@@ -2,6 +2,9 @@
 // copies' own candidates go ahead of the others that are as doubtful, in the order of the copies.
 
 import ./candidates { Candidate, Candidates, doubt_of, is_set }
+import ./overflow { too_heavy }
+
+part proofs/order
 
 // A copy, by its index, and the doubt of its own candidate.
 data Turn { doubt: Int, index: Size }
@@ -15,10 +18,28 @@ pub type Order {
   turns: List<Turn>,
   early: Set<List<Size>>,
 }
+  claim every ranks in @own { is_set(ranks, @rest.margins.size) }
+  claim are_true_turns(@turns, @own, @rest.margins) and @turns.strictly_sorted(is_later)
+  claim are_ahead_of(@turns, @own, @rest.given)
+  claim every index, ranks in @own {
+    is_waiting(@turns, index) or @rest.given.has(ranks) or @early.has(ranks)
+  }
 
 pub fn Order.new(take rest: Candidates, take own: List<List<Size>>) -> Order {
+  proved require rest.given.size == 0 and every ranks in own { is_set(ranks, rest.margins.size) }
+  claim result.own == old own and result.rest.margins == old rest.margins
+  claim every ranks: List<Size> { result.has_given(ranks) == (ranks.size == 0) }
+  claim before too_heavy() { (old rest.margins).sum() > Int.max_value() }
+
   var turns = List<Turn>()
-  for index, ranks in own { turns.push(Turn { doubt: rest.doubt(ranks), index }) }
+  for index, ranks in own {
+    invariant turns.size == index and every i in 0..index { turns[i].index == i }
+    invariant are_true_turns(turns, own, rest.margins)
+
+    turns.push(Turn { doubt: rest.doubt(ranks), index })
+  }
+
+  prove every index in 0..own.size { turns[index].index == index and is_waiting(turns, index) }
   turns.sort_with(is_later)
 
   // The voted message overrules nothing, and has been tried already.
@@ -28,8 +49,49 @@ pub fn Order.new(take rest: Candidates, take own: List<List<Size>>) -> Order {
 }
 
 pub fn Order.next(edit self) -> Candidate? {
+  claim @own == old @own and @rest.margins == old @rest.margins
+  claim before too_heavy() { (old @rest.margins).sum() > Int.max_value() }
+
+  // Each set is given out once, with its true doubt.
+  claim if result is some(next) {
+    is_set(next.ranks, @rest.margins.size)
+      and next.doubt == doubt_of(next.ranks, @rest.margins)
+      and not (old self).has_given(next.ranks)
+  }
+
+  claim every ranks: List<Size> {
+    @has_given(ranks)
+      == ((old self).has_given(ranks) or (result is some(next) and next.ranks == ranks))
+  }
+
+  // While any set is left, one is given out, and it's no more doubtful than that set.
+  claim every ranks: List<Size> {
+    if is_set(ranks, @rest.margins.size) and not (old self).has_given(ranks) {
+      result is some(next) and next.doubt <= doubt_of(ranks, @rest.margins)
+    }
+  }
+
+  // Of the sets that are as doubtful as a copy's own, only an earlier copy's goes ahead of it.
+  claim if result is some(next) {
+    every index, ranks in @own {
+      if not (old self).has_given(ranks) and doubt_of(ranks, @rest.margins) <= next.doubt {
+        any earlier in 0..=index { @own[earlier] == next.ranks }
+      }
+    }
+  }
+
   loop {
     decreases (@turns.size, @early.size)
+    invariant @own == old @own and @rest.margins == old @rest.margins
+    invariant every ranks: List<Size> {
+      (@rest.given.has(ranks) or @early.has(ranks)) == (old self).has_given(ranks)
+    }
+
+    invariant are_true_turns(@turns, @own, @rest.margins) and @turns.strictly_sorted(is_later)
+    invariant are_ahead_of(@turns, @own, @rest.given)
+    invariant every index, ranks in @own {
+      is_waiting(@turns, index) or (old self).has_given(ranks)
+    }
 
     if @turns.last() is some(turn) and not @rest.has_less_doubtful(turn.doubt) {
       _ = @turns.pop()

@@ -5,20 +5,21 @@
 // check that depends only on the message.
 
 import ./bits { bit }
+import ./candidates { same_ranks }
 import ./mergecopies {
   DisputedBit, Outcome, Reading, Reread, Span, Weights, describes_votes, merge, names_sources,
 }
 import ./overflow { too_heavy }
 import ./reading {
-  doubt_in, is_disputed, keeps_agreed_bits, margin_of, read_alike, support, was_first_read_as_one,
-  was_read_as, winner,
+  doubt_in, is_disputed, is_hole, keeps_agreed_bits, margin_of, read_alike, support,
+  was_first_read_as_one, was_read_as, winner,
 }
 import ./reread {
   Worry, is_more_urgent, ranks_bytes, weakest, worries_if_cut_short, worries_if_exhausted,
   worry_if_cut_short, worry_if_exhausted,
 }
-import ./search { same_bits, try_candidate }
-import ./vote { Panel, Vote, has_true_margins, is_narrower, lists_disputes }
+import ./search { lists_own_ranks, same_bits, try_candidate }
+import ./vote { Panel, Vote, has_true_margins, is_narrower, lists_disputes, lists_lost_votes }
 
 part proofs/proved
 
@@ -103,6 +104,7 @@ pub fn unreadable_ranges_are_ignored(
 
   proof bits_are_alike(a, b, size)
   proof all_votes_are_alike(a, b, size)
+  proof all_own_ranks_are_alike(a, b, size)
   first: Outcome? = merge_with_any_check(a, passing, failing, budget) catch _ { none }
   second: Outcome? = merge_with_any_check(b, passing, failing, budget) catch _ { none }
   prove (first is none) == (second is none)

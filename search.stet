@@ -4,7 +4,8 @@ import ./bits { bit, flip }
 import ./candidates { Candidates, doubt_of, is_set }
 import ./order { Order }
 import ./overflow { too_heavy }
-import ./vote { Dispute, Panel, Vote }
+import ./reading { Reading }
+import ./vote { Dispute, Panel, Vote, lists_lost_votes }
 
 part proofs/search
 
@@ -14,22 +15,28 @@ pub data Report { ending: Ending, tries: Size }
 // The voted message often passes, so nothing else is worked out until it has been refused.
 pub fn search<E>(panel: Panel, vote: Vote, check: fn([u8]) -> Bool fails E, budget: Size) -> Report
     fails E {
+  proved require vote.message.size == panel.size
+
+  prove is_candidate(vote, vote.message) and doubt_against(vote, vote.message) == 0
+  prove every other: List<u8> { doubt_against(vote, other) >= 0 }
   if budget == 0 { return Report { ending: :out_of_budget, tries: 0 } }
   if try_candidate(vote.message, check) {
     return Report { ending: :found(vote.message, 0), tries: 1 }
   }
 
-  further = search_further(vote, own_ranks(panel, vote), check, budget - 1)
-  Report { ..further, tries: further.tries + 1 }
+  search_further(vote, own_ranks(panel, vote), check, budget)
 }
 
-// Tries the candidates other than the voted message.
+// Tries the candidates other than the voted message. The budget and the report count that try too.
 fn search_further<E>(
   vote: Vote,
   take own: List<List<Size>>,
   check: fn([u8]) -> Bool fails E,
   budget: Size,
 ) -> Report fails E {
+  require budget > 0
+  proved require every ranks in own { is_set(ranks, vote.disputes.size) }
+
   // The check only sees candidates, and never the same one twice.
   claim before try_candidate(message, _) { is_alternative(vote, message) }
   claim before try_candidate(message, _) {
@@ -57,8 +64,8 @@ fn search_further<E>(
   claim if succeeds and result.ending is :found(message, _) { passed_only(message) }
 
   // The budget is kept, and the report says truly why the search ended.
-  claim try_candidate.calls.size <= budget
-  claim if succeeds { result.tries == try_candidate.calls.size }
+  claim 1 + try_candidate.calls.size <= budget
+  claim if succeeds { result.tries == 1 + try_candidate.calls.size }
   claim if succeeds and result.ending is :found(message, its_doubt) {
     is_alternative(vote, message)
       and its_doubt == doubt_against(vote, message)
@@ -88,11 +95,13 @@ fn search_further<E>(
     vote.disputes.sum(dispute => dispute.margin) > Int.max_value()
   }
 
+  proof only_the_vote_overrules_nothing(vote)
   var order = Order(candidates_of(vote), own)
-  var message = copy vote.message, tries: Size = 0
+  var message = copy vote.message, tries: Size = 1
   loop {
     decreases budget - tries
-    invariant message == vote.message and tries == try_candidate.calls.size and tries <= budget
+    invariant message == vote.message and tries == 1 + try_candidate.calls.size and tries <= budget
+    invariant order.has_given(ranks_of(vote, vote.message))
     invariant every try_candidate(earlier, _) returned _ {
       order.has_given(ranks_of(vote, earlier))
     }
@@ -123,6 +132,9 @@ fn search_further<E>(
 
 // For each copy, the ranks that its own candidate overrules.
 fn own_ranks(panel: Panel, vote: Vote) -> List<List<Size>> {
+  proved require vote.message.size == panel.size
+  claim lists_own_ranks(result, panel.readings, vote)
+
   List.filled_by(panel.readings.size, index => panel.lost_votes(index, vote))
 }
 
@@ -172,6 +184,12 @@ pub spec fn is_candidate(vote: Vote, message: [u8]) -> Bool {
   message.size == vote.message.size and every position in 0..message.size * 8 {
     bit(message, position) == bit(vote.message, position)
       or any dispute in vote.disputes { dispute.position == position }
+  }
+}
+
+pub spec fn lists_own_ranks(own: [List<Size>], readings: [Reading], vote: Vote) -> Bool {
+  own.size == readings.size and every index, ranks in own {
+    lists_lost_votes(ranks, readings[index], vote, vote.disputes.size)
   }
 }
 

@@ -1,6 +1,7 @@
 // The weighted vote on each bit of the message.
 
 import ./bits { bit, bit_at, flip, mask_of }
+import ./candidates { is_set }
 import ./overflow { too_heavy }
 import ./reading {
   InputError, Reading, is_disputed, is_hole, keeps_agreed_bits, margin_of, names_first_fault,
@@ -186,11 +187,14 @@ pub fn Panel.sources(self, position: Size, value: Bool) -> List<Size> {
 // candidate.
 pub fn Panel.lost_votes(self, index: Size, vote: Vote) -> List<Size> {
   require index < @readings.size and vote.message.size == @size
+  claim lists_lost_votes(result, @readings[index], vote, vote.disputes.size)
 
   bytes = @readings[index].bytes
   is_readable = @is_readable[index]
   var ranks = List<Size>()
   for rank, dispute in vote.disputes {
+    invariant lists_lost_votes(ranks, @readings[index], vote, rank)
+
     position = dispute.position
     if is_readable[position / 8] and bit_at(bytes, position) != bit_at(vote.message, position) {
       ranks.push(rank)
@@ -275,6 +279,14 @@ pub spec fn has_true_margins(disputes: [Dispute], readings: [Reading], message: 
   every dispute in disputes {
     bit(message, dispute.position) == winner(readings, dispute.position)
       and dispute.margin == margin_of(readings, dispute.position)
+  }
+}
+
+// Whether these are the ranks below `end` at which a copy read the other value, in order.
+pub spec fn lists_lost_votes(ranks: [Size], reading: Reading, vote: Vote, end: Int) -> Bool {
+  end <= vote.disputes.size and is_set(ranks, end) and every rank in 0..end {
+    position = vote.disputes[rank].position
+    ranks.has(rank) == reading.reads(position, not bit(vote.message, position))
   }
 }
 

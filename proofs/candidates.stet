@@ -109,3 +109,13 @@ proof fn doubt_is_within_total(ranks: [Size], margins: [Size], count: Int) {
     doubt_is_within_total(ranks[..ranks.size - 1], margins, highest)
   }
 }
+
+pub proof fn same_ranks(first: [Size], second: [Size], count: Size) {
+  require is_set(first, count) and is_set(second, count)
+  require every rank in 0..count { first.has(rank) == second.has(rank) }
+  claim first == second
+
+  prove every rank in first { rank < count and first.has(rank) and second.has(rank) }
+  prove every rank in second { rank < count and second.has(rank) and first.has(rank) }
+  same_members_sorted(first, second, (x, y) => x < y)
+}

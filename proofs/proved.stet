@@ -66,6 +66,8 @@ proof fn worries_are_alike(a: [Reading], b: [Reading], size: Int) {
     worry_if_cut_short(a, size, at) == worry_if_cut_short(b, size, at)
   } by {
     weakest_is_alike(a, b, size, at * 8, at * 8 + 8, false)
+    prove is_hole(a, at) != (was_read_as(a, at * 8, true) or was_read_as(a, at * 8, false))
+    prove is_hole(b, at) != (was_read_as(b, at * 8, true) or was_read_as(b, at * 8, false))
   }
 
   prove every at in 0..size { worry_if_exhausted(a, at) == worry_if_exhausted(b, at) } by {
@@ -143,6 +145,43 @@ proof fn all_votes_are_alike(a: [Reading], b: [Reading], size: Int) {
     }
   } by {
     votes_are_alike(a, b, size, first, second)
+  }
+}
+
+proof fn own_ranks_are_alike(
+  a: [Reading],
+  b: [Reading],
+  ballot: Vote,
+  first: [List<Size>],
+  second: [List<Size>],
+) {
+  require read_alike(a, b, ballot.message.size)
+  require lists_own_ranks(first, a, ballot) and lists_own_ranks(second, b, ballot)
+  claim first == second
+
+  prove every index in 0..a.size { first[index] == second[index] } by {
+    prove every rank in 0..ballot.disputes.size {
+      first[index].has(rank) == second[index].has(rank)
+    }
+
+    same_ranks(first[index], second[index], ballot.disputes.size)
+  }
+}
+
+proof fn all_own_ranks_are_alike(a: [Reading], b: [Reading], size: Int) {
+  require read_alike(a, b, size)
+  claim every ballot: Vote {
+    every first: List<List<Size>> {
+      every second: List<List<Size>> {
+        if ballot.message.size == size
+            and lists_own_ranks(first, a, ballot)
+            and lists_own_ranks(second, b, ballot) {
+          first == second
+        }
+      }
+    }
+  } by {
+    own_ranks_are_alike(a, b, ballot, first, second)
   }
 }
 

@@ -81,6 +81,15 @@ proof fn set_names_one_candidate(vote: Vote, ranks: [Size], message: [u8]) {
   same_members_sorted(ranks_of(vote, message), ranks, (a, b) => a < b)
 }
 
+proof fn only_the_vote_overrules_nothing(vote: Vote) {
+  claim ranks_of(vote, vote.message).size == 0
+  claim every other: List<u8> {
+    if is_alternative(vote, other) { ranks_of(vote, other).size > 0 }
+  }
+
+  set_names_one_candidate(vote, [], vote.message)
+}
+
 pub proof fn same_bits(a: [u8], b: [u8]) {
   require a.size == b.size
     and every position in 0..a.size * 8 { bit(a, position) == bit(b, position) }

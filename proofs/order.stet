@@ -1,0 +1,18 @@
+// What's known of the copies that are still waiting.
+
+part of order
+
+spec fn are_true_turns(turns: [Turn], own: [List<Size>], margins: [Size]) -> Bool {
+  every turn in turns {
+    turn.index < own.size and turn.doubt == doubt_of(own[turn.index], margins)
+  }
+}
+
+// Whether each waiting copy's set has yet to be reached in the usual order.
+spec fn are_ahead_of(turns: [Turn], own: [List<Size>], given: [List<Size>]) -> Bool {
+  every turn in turns { turn.index < own.size and not given.has(own[turn.index]) }
+}
+
+spec fn is_waiting(turns: [Turn], index: Int) -> Bool {
+  any turn in turns { turn.index == index }
+}
