@@ -165,8 +165,15 @@ pub fn merge<E>(
     }
   }
 
-  // They have just the bytes that are worth rereading, with their true margins. Holes come first,
-  // and then the narrowest margins.
+  // Out of budget, every hole is marked as one, and is ahead of every byte that some copy could
+  // read.
+  claim if succeeds and result is :out_of_budget(advice) {
+    reread.lists_holes_first(advice.rereads, readings, readings[0].bytes.size)
+      and reread.marks_holes(advice.rereads, readings)
+  }
+
+  // The ranges have just the bytes that are worth rereading, with their true margins. Holes come
+  // first, and then the narrowest margins.
   claim if succeeds and result is :out_of_budget(advice) {
     reread.ranks_bytes(
       advice.rereads,

@@ -19,6 +19,11 @@ pub fn after_out_of_budget(panel: Panel, disputes: [Dispute]) -> List<Reread> {
   spec worries = worries_if_cut_short(panel.readings, panel.size)
   spec is_sound = are_true_disputes(disputes, panel.readings, panel.size)
   claim if is_sound { ranks_bytes(result, worries) }
+  claim if is_sound {
+    lists_holes_first(result, panel.readings, panel.size) and marks_holes(result, panel.readings)
+  } by {
+    holes_come_first(result, panel.readings, panel.size)
+  }
 
   widest = disputes.max_by(dispute => dispute.margin) else return []
   prove if is_sound { is_widest(widest.margin, panel.readings, panel.size) }
@@ -147,6 +152,30 @@ pub spec fn weakest(readings: [Reading], start: Int, end: Int, only_agreed: Bool
 
 pub spec fn covers(rereads: [Reread], at: Int) -> Bool {
   any reread in rereads { reread.span.start <= at < reread.span.end }
+}
+
+// Whether every hole is listed, and ahead of every byte that some copy could read.
+pub spec fn lists_holes_first(rereads: [Reread], readings: [Reading], size: Int) -> Bool {
+  every hole in 0..size {
+    if reading.is_hole(readings, hole) {
+      any index, listed in rereads {
+        listed.span.start <= hole < listed.span.end and every earlier in 0..=index {
+          every at in rereads[earlier].span.start..rereads[earlier].span.end {
+            reading.is_hole(readings, at)
+          }
+        }
+      }
+    }
+  }
+}
+
+// Whether each range says truly of all its bytes whether they're holes.
+pub spec fn marks_holes(rereads: [Reread], readings: [Reading]) -> Bool {
+  every listed in rereads {
+    every at in listed.span.start..listed.span.end {
+      listed.is_hole == reading.is_hole(readings, at)
+    }
+  }
 }
 
 // Whether there's one range for each run of bytes that have the same worry, in order of urgency.
