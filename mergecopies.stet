@@ -12,12 +12,12 @@ must only panic explicitly
 import ./bits { bit, bit_at }
 import ./overflow { too_heavy }
 import ./reading {
-  doubt_at, doubt_in, is_disputed, keeps_agreed_bits, margin_of, names_first_fault, support,
-  validate, was_read_as, winner,
+  doubt_at, doubt_in, goes_ahead, is_disputed, is_voted, keeps_agreed_bits, margin_of,
+  names_first_fault, support, validate, was_read_as, winner,
 }
 import ./reread
 import ./search {
-  Report, doubt_against, has_passed, is_candidate, search, try_candidate, was_refused,
+  Report, doubt_against, has_passed, is_candidate, is_true_to, search, try_candidate, was_refused,
   were_all_refused,
 }
 import ./vote { Dispute, Panel, Vote, has_true_margins, lists_disputes }
@@ -135,6 +135,20 @@ pub fn merge<E>(
     }
   }
 
+  // The voted message is the first try. After that, of the candidates that are as doubtful as a
+  // copy's own, only an earlier copy's is tried before it.
+  claim before try_candidate(message, _) {
+    try_candidate.calls.size > 0 or is_voted(readings, message)
+  }
+
+  claim before try_candidate(message, _) {
+    every other: List<u8> {
+      if try_candidate.calls.size > 0 and goes_ahead(readings, other, message) {
+        was_refused(other)
+      }
+    }
+  }
+
   // The budget is never exceeded, and running out of it means that a candidate was left.
   claim try_candidate.calls.size <= budget
   claim if succeeds and result is :out_of_budget(advice) {
@@ -196,6 +210,8 @@ pub fn merge<E>(
   panel = Panel(readings)
   ballot = panel.vote()
   proof doubts_are_true(ballot, readings)
+  proof vote_has_the_winners(ballot, readings)
+  prove is_true_to(ballot, readings)
   proof margins_are_bounded(ballot, readings)
   Report { ending, tries } = search(panel, ballot, check, budget)
   match take ending {

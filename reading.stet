@@ -237,6 +237,35 @@ pub spec fn was_first_read_as_one(readings: [Reading], position: Int) -> Bool {
   }
 }
 
+pub spec fn is_voted(readings: [Reading], message: [u8]) -> Bool {
+  every position in 0..message.size * 8 { bit(message, position) == winner(readings, position) }
+}
+
+// Whether a message has one copy's bits wherever that's readable, and the vote's bits elsewhere.
+pub spec fn is_own_candidate(readings: [Reading], index: Int, message: [u8]) -> Bool {
+  0 <= index < readings.size
+    and message.size == readings[index].bytes.size
+    and every position in 0..message.size * 8 {
+      bit(message, position)
+        == if readings[index].can_read(position / 8) {
+          bit(readings[index].bytes, position)
+        } else {
+          winner(readings, position)
+        }
+    }
+}
+
+// Whether `own` is a copy's own candidate, and is no more doubtful than `message`, which is neither
+// that copy's nor an earlier one's.
+pub spec fn goes_ahead(readings: [Reading], own: [u8], message: [u8]) -> Bool {
+  opaque
+
+  doubt_in(readings, own) <= doubt_in(readings, message) and any index in 0..readings.size {
+    is_own_candidate(readings, index, own)
+      and every earlier in 0..=index { not is_own_candidate(readings, earlier, message) }
+  }
+}
+
 // The sum of the margins of the votes that a message overrules.
 pub spec fn doubt_in(readings: [Reading], message: [u8]) -> Int {
   range_list(0, message.size * 8).sum(position => doubt_at(readings, message, position))

@@ -1,6 +1,7 @@
 // Chooses the ranges that are most worth reading again, when no candidate has passed.
 
 import ./bits { mask_of }
+import ./overflow { too_heavy }
 import ./reading { Reading, Span, margin_of }
 import ./vote { Dispute, Panel, lists_disputes }
 
@@ -52,6 +53,7 @@ pub fn after_out_of_budget(panel: Panel, disputes: [Dispute]) -> List<Reread> {
 pub fn after_exhausted(panel: Panel) -> List<Reread> {
   spec worries = worries_if_exhausted(panel.readings, panel.size)
   claim ranks_bytes(result, worries)
+  claim before too_heavy() { panel.size > 0 and panel.readings.size > 1 << 40 }
 
   var rereads = List<Reread>()
   for at in 0..panel.size {

@@ -1,11 +1,11 @@
 // Tries candidate messages against the user's check, least doubtful first.
 
 import ./bits { bit, flip }
-import ./candidates { Candidates, doubt_of, is_set }
+import ./candidates { Candidates, doubt_of, is_set, same_ranks }
 import ./order { Order }
 import ./overflow { too_heavy }
-import ./reading { Reading }
-import ./vote { Dispute, Panel, Vote, lists_lost_votes }
+import ./reading { Reading, doubt_in, goes_ahead, is_own_candidate, is_voted, keeps_agreed_bits }
+import ./vote { Dispute, Panel, Vote, lists_disputes, lists_lost_votes }
 
 part proofs/search
 
@@ -17,8 +17,6 @@ pub fn search<E>(panel: Panel, vote: Vote, check: fn([u8]) -> Bool fails E, budg
     fails E {
   proved require vote.message.size == panel.size
 
-  prove is_candidate(vote, vote.message) and doubt_against(vote, vote.message) == 0
-  prove every other: List<u8> { doubt_against(vote, other) >= 0 }
   if budget == 0 { return Report { ending: :out_of_budget, tries: 0 } }
   if try_candidate(vote.message, check) {
     return Report { ending: :found(vote.message, 0), tries: 1 }
@@ -47,6 +45,15 @@ fn search_further<E>(
   claim before try_candidate(message, _) {
     every other: List<u8> {
       if is_alternative(vote, other) and doubt_against(vote, other) < doubt_against(vote, message) {
+        was_refused(other)
+      }
+    }
+  }
+
+  // Among equals, the copies' own candidates come first, in order.
+  claim before try_candidate(message, _) {
+    every other: List<u8> {
+      if other != vote.message and has_priority(vote, old own, other, message) {
         was_refused(other)
       }
     }
@@ -101,6 +108,7 @@ fn search_further<E>(
   loop {
     decreases budget - tries
     invariant message == vote.message and tries == 1 + try_candidate.calls.size and tries <= budget
+    invariant order.own == old own
     invariant order.has_given(ranks_of(vote, vote.message))
     invariant every try_candidate(earlier, _) returned _ {
       order.has_given(ranks_of(vote, earlier))
@@ -134,6 +142,18 @@ fn search_further<E>(
 fn own_ranks(panel: Panel, vote: Vote) -> List<List<Size>> {
   proved require vote.message.size == panel.size
   claim lists_own_ranks(result, panel.readings, vote)
+  claim every ranks in result { is_set(ranks, vote.disputes.size) }
+  claim every other: List<u8> {
+    every message: List<u8> {
+      if is_true_to(vote, panel.readings)
+          and is_candidate(vote, message)
+          and goes_ahead(panel.readings, other, message) {
+        has_priority(vote, result, other, message)
+      }
+    }
+  } by {
+    priority_is_true(vote, panel.readings, result, other, message)
+  }
 
   List.filled_by(panel.readings.size, index => panel.lost_votes(index, vote))
 }
@@ -188,6 +208,8 @@ pub spec fn is_candidate(vote: Vote, message: [u8]) -> Bool {
 }
 
 pub spec fn lists_own_ranks(own: [List<Size>], readings: [Reading], vote: Vote) -> Bool {
+  opaque
+
   own.size == readings.size and every index, ranks in own {
     lists_lost_votes(ranks, readings[index], vote, vote.disputes.size)
   }

@@ -44,6 +44,21 @@ proof fn agreed_bit_wins(readings: [Reading], position: Int, value: Bool) {
   claim winner(readings, position) == value
 }
 
+proof fn vote_has_the_winners(ballot: Vote, readings: [Reading]) {
+  require keeps_agreed_bits(readings, ballot.message)
+  require lists_disputes(ballot.disputes, readings, ballot.message.size * 8)
+  require has_true_margins(ballot.disputes, readings, ballot.message)
+  claim is_voted(readings, ballot.message)
+
+  prove every position in 0..ballot.message.size * 8 {
+    if not is_disputed(readings, position) {
+      bit(ballot.message, position) == winner(readings, position)
+    }
+  } by {
+    agreed_bit_wins(readings, position, bit(ballot.message, position))
+  }
+}
+
 proof fn doubt_is_true(ballot: Vote, readings: [Reading], message: [u8]) {
   require lists_disputes(ballot.disputes, readings, message.size * 8)
   require has_true_margins(ballot.disputes, readings, ballot.message)

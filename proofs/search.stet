@@ -90,6 +90,105 @@ proof fn only_the_vote_overrules_nothing(vote: Vote) {
   set_names_one_candidate(vote, [], vote.message)
 }
 
+// Whether a vote has the readings' winners, candidates and doubts.
+pub spec fn is_true_to(vote: Vote, readings: [Reading]) -> Bool {
+  opaque
+
+  is_voted(readings, vote.message)
+    and lists_disputes(vote.disputes, readings, vote.message.size * 8)
+    and keeps_agreed_bits(readings, vote.message)
+    and every message: List<u8> {
+      is_candidate(vote, message) == keeps_agreed_bits(readings, message)
+        and if is_candidate(vote, message) {
+          doubt_against(vote, message) == doubt_in(readings, message)
+        }
+    }
+}
+
+spec fn is_own(vote: Vote, own: [List<Size>], index: Int, message: [u8]) -> Bool {
+  0 <= index < own.size and is_candidate(vote, message) and ranks_of(vote, message) == own[index]
+}
+
+proof fn own_candidate_has_its_ranks(
+  vote: Vote,
+  readings: [Reading],
+  own: [List<Size>],
+  index: Int,
+  message: List<u8>,
+) {
+  require message.size <= Size.max_items()
+  require is_true_to(vote, readings) and lists_own_ranks(own, readings, vote)
+  require is_own_candidate(readings, index, message)
+  claim is_own(vote, own, index, message)
+
+  prove keeps_agreed_bits(readings, message)
+  prove is_candidate(vote, message)
+
+  same_ranks(ranks_of(vote, message), own[index], vote.disputes.size)
+}
+
+proof fn ranks_give_own_candidate(
+  vote: Vote,
+  readings: [Reading],
+  own: [List<Size>],
+  index: Int,
+  message: List<u8>,
+) {
+  require is_true_to(vote, readings) and lists_own_ranks(own, readings, vote)
+  require is_own(vote, own, index, message)
+  claim is_own_candidate(readings, index, message)
+
+  prove every rank, dispute in vote.disputes {
+    own[index].has(rank) == is_overruled(vote, message, dispute)
+  }
+
+  prove every dispute in vote.disputes {
+    is_overruled(vote, message, dispute)
+      == readings[index].reads(dispute.position, not bit(vote.message, dispute.position))
+  }
+
+  prove every position in 0..message.size * 8 {
+    if readings[index].reads(position, not bit(vote.message, position)) {
+      reading.is_disputed(readings, position)
+    }
+  }
+}
+
+// This is `goes_ahead`, in terms of ranks.
+spec fn has_priority(vote: Vote, own: [List<Size>], other: [u8], message: [u8]) -> Bool {
+  opaque
+
+  doubt_against(vote, other) <= doubt_against(vote, message) and any index in 0..own.size {
+    is_own(vote, own, index, other)
+      and every earlier in 0..=index { not is_own(vote, own, earlier, message) }
+  }
+}
+
+proof fn priority_is_true(
+  vote: Vote,
+  readings: [Reading],
+  own: [List<Size>],
+  other: List<u8>,
+  message: List<u8>,
+) {
+  require other.size <= Size.max_items() and message.size <= Size.max_items()
+  require is_true_to(vote, readings) and lists_own_ranks(own, readings, vote)
+  require is_candidate(vote, message) and goes_ahead(readings, other, message)
+  claim has_priority(vote, own, other, message)
+
+  prove every index in 0..own.size {
+    if is_own_candidate(readings, index, other) { is_own(vote, own, index, other) }
+  } by {
+    own_candidate_has_its_ranks(vote, readings, own, index, other)
+  }
+
+  prove every index in 0..own.size {
+    if is_own(vote, own, index, message) { is_own_candidate(readings, index, message) }
+  } by {
+    ranks_give_own_candidate(vote, readings, own, index, message)
+  }
+}
+
 pub proof fn same_bits(a: [u8], b: [u8]) {
   require a.size == b.size
     and every position in 0..a.size * 8 { bit(a, position) == bit(b, position) }
