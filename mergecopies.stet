@@ -12,8 +12,8 @@ must only panic explicitly
 import ./bits { bit, bit_at }
 import ./overflow { too_heavy }
 import ./reading {
-  doubt_at, doubt_in, goes_ahead, is_disputed, is_voted, keeps_agreed_bits, margin_of,
-  names_first_fault, support, validate, was_read_as, winner,
+  are_even_pair, doubt_at, doubt_in, goes_ahead, is_disputed, is_voted, keeps_agreed_bits,
+  margin_of, names_first_fault, support, validate, was_read_as, winner,
 }
 import ./reread
 import ./search {
@@ -147,6 +147,11 @@ pub fn merge<E>(
         was_refused(other)
       }
     }
+  }
+
+  // So a budget of 2 is enough to try both of two fully readable copies of equal weight.
+  claim if succeeds and result is not :recovered(_) and budget >= 2 and are_even_pair(readings) {
+    was_refused(readings[0].bytes) and was_refused(readings[1].bytes)
   }
 
   // The budget is never exceeded, and running out of it means that a candidate was left.

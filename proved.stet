@@ -11,7 +11,7 @@ import ./mergecopies {
 }
 import ./overflow { too_heavy }
 import ./reading {
-  doubt_in, is_disputed, is_hole, keeps_agreed_bits, margin_of, read_alike, support,
+  are_even_pair, doubt_in, is_disputed, is_hole, keeps_agreed_bits, margin_of, read_alike, support,
   was_first_read_as_one, was_read_as, winner,
 }
 import ./reread {
@@ -52,6 +52,15 @@ pub fn merge_with_any_check(
 
   claim if succeeds and result is :exhausted(_) {
     every message in passing { not keeps_agreed_bits(readings, message) }
+  }
+
+  // With two fully readable copies of equal weight, either of which passes, a budget of 2 is
+  // enough.
+  claim if succeeds
+      and budget >= 2
+      and are_even_pair(readings)
+      and (passing.has(readings[0].bytes) or passing.has(readings[1].bytes)) {
+    result is :recovered(_)
   }
 
   merge(

@@ -214,6 +214,19 @@ pub spec fn read_alike(a: [Reading], b: [Reading], size: Int) -> Bool {
   }
 }
 
+// Whether there are just two copies, which are fully readable and have equal weights.
+pub spec fn are_even_pair(readings: [Reading]) -> Bool {
+  opaque
+
+  claim if result { readings.size == 2 }
+
+  readings.size == 2 and every position in 0..readings[0].bytes.size * 8 {
+    readings[0].can_read(position / 8)
+      and readings[1].can_read(position / 8)
+      and readings[0].weight(position) == readings[1].weight(position)
+  }
+}
+
 // The total weight of the copies that read this value for a bit.
 pub spec fn support(readings: [Reading], position: Int, value: Bool) -> Int {
   readings.sum(reading => if reading.reads(position, value) { reading.weight(position) } else { 0 })

@@ -4,7 +4,9 @@ import ./bits { bit, flip }
 import ./candidates { Candidates, doubt_of, is_set, same_ranks }
 import ./order { Order }
 import ./overflow { too_heavy }
-import ./reading { Reading, doubt_in, goes_ahead, is_own_candidate, is_voted, keeps_agreed_bits }
+import ./reading {
+  Reading, are_even_pair, doubt_in, goes_ahead, is_own_candidate, is_voted, keeps_agreed_bits,
+}
 import ./vote { Dispute, Panel, Vote, lists_disputes, lists_lost_votes }
 
 part proofs/search
@@ -56,6 +58,12 @@ fn search_further<E>(
       if other != vote.message and has_priority(vote, old own, other, message) {
         was_refused(other)
       }
+    }
+  }
+
+  claim if succeeds and result.ending is not :found(_, _) and budget >= 2 {
+    every other: List<u8> {
+      if is_second(vote, old own, other) { was_refused(other) }
     }
   }
 
@@ -120,6 +128,10 @@ fn search_further<E>(
       }
     }
 
+    invariant every other: List<u8> {
+      if tries > 1 and is_second(vote, old own, other) { was_refused(other) }
+    }
+
     proof candidates_are_sets(vote, order.rest.margins)
     candidate = order.next() else return Report { ending: :exhausted, tries }
     overrule(edit message, vote, candidate.ranks)
@@ -153,6 +165,14 @@ fn own_ranks(panel: Panel, vote: Vote) -> List<List<Size>> {
     }
   } by {
     priority_is_true(vote, panel.readings, result, other, message)
+  }
+
+  claim if is_true_to(vote, panel.readings) and are_even_pair(panel.readings) {
+    panel.readings[0].bytes == vote.message
+      and (panel.readings[1].bytes == vote.message
+        or is_second(vote, result, panel.readings[1].bytes))
+  } by {
+    pair_comes_first(vote, panel.readings, result)
   }
 
   List.filled_by(panel.readings.size, index => panel.lost_votes(index, vote))

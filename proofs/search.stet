@@ -189,6 +189,81 @@ proof fn priority_is_true(
   }
 }
 
+// Whether a candidate goes ahead of every other, apart from the voted message.
+spec fn is_second(vote: Vote, own: [List<Size>], other: [u8]) -> Bool {
+  opaque
+
+  is_alternative(vote, other) and every message: List<u8> {
+    if is_alternative(vote, message) and message != other {
+      has_priority(vote, own, other, message)
+    }
+  }
+}
+
+proof fn pair_ties(readings: [Reading], position: Int) {
+  require are_even_pair(readings) and 0 <= position < readings[0].bytes.size * 8
+  claim reading.winner(readings, position) == bit(readings[0].bytes, position)
+  claim reading.doubt_at(readings, readings[1].bytes, position) == 0
+
+  prove readings == [readings[0], readings[1]]
+}
+
+// Every dispute is a tie, so the first copy wins the vote, and the second has no doubt.
+proof fn pair_comes_first(vote: Vote, readings: [Reading], own: [List<Size>]) {
+  require vote.message.size <= Size.max_items()
+  require is_true_to(vote, readings) and lists_own_ranks(own, readings, vote)
+  require are_even_pair(readings)
+  claim readings[0].bytes == vote.message
+  claim readings[1].bytes == vote.message or is_second(vote, own, readings[1].bytes)
+
+  second = readings[1].bytes
+  prove readings[0].bytes.size == vote.message.size and second.size == vote.message.size
+  prove every position in 0..second.size * 8 {
+    bit(readings[0].bytes, position) == bit(vote.message, position)
+      and reading.doubt_at(readings, second, position) == 0
+  } by {
+    pair_ties(readings, position)
+  }
+
+  same_bits(readings[0].bytes, vote.message)
+  own_candidate_has_its_ranks(vote, readings, own, 0, vote.message)
+  own_candidate_has_its_ranks(vote, readings, own, 1, second)
+  prove doubt_in(readings, second) == 0
+  prove doubt_against(vote, second) == 0
+  if second != vote.message { second_copy_is_second(vote, own, second) }
+}
+
+proof fn second_copy_is_second(vote: Vote, own: [List<Size>], second: List<u8>) {
+  require is_own(vote, own, 0, vote.message) and is_own(vote, own, 1, second)
+  require second != vote.message and doubt_against(vote, second) == 0
+  claim is_second(vote, own, second)
+
+  prove every message: List<u8> {
+    if is_alternative(vote, message) and message != second {
+      has_priority(vote, own, second, message)
+    }
+  } by {
+    ranks_tell_apart(vote, message, vote.message)
+    ranks_tell_apart(vote, message, second)
+    prove doubt_against(vote, message) >= 0
+    prove every earlier in 0..=1 { not is_own(vote, own, earlier, message) }
+  }
+}
+
+proof fn ranks_tell_apart(vote: Vote, a: [u8], b: [u8]) {
+  require is_candidate(vote, a) and is_candidate(vote, b)
+  claim a == b or ranks_of(vote, a) != ranks_of(vote, b)
+
+  if ranks_of(vote, a) == ranks_of(vote, b) {
+    prove every rank, dispute in vote.disputes {
+      ranks_of(vote, a).has(rank) == is_overruled(vote, a, dispute)
+        and is_overruled(vote, a, dispute) == is_overruled(vote, b, dispute)
+    }
+
+    same_bits(a, b)
+  }
+}
+
 pub proof fn same_bits(a: [u8], b: [u8]) {
   require a.size == b.size
     and every position in 0..a.size * 8 { bit(a, position) == bit(b, position) }
