@@ -43,10 +43,12 @@ demo/main.stet goes on to reread the suggested ranges and merge again.
 
 **A sum or an XOR is far weaker than its size suggests,** because candidates differ in just a few bits, and two wrong bits can cancel out. With two copies of 512 bytes and 8 wrong bits in each, a 32-bit sum or XOR of the words gives a wrong message in most merges, and Adler-32 in about one in 50. If that's all your format has, have the check test the contents too.
 
-**If a copy may be perfect, check it yourself first.** `merge` only tries a whole copy when its turn comes, which may be beyond the budget.
+**If a copy may be intact but outvoted, check it yourself first.** `merge` tries it only after every less doubtful candidate, so it may lie beyond the budget.
 
 ## What you get
 A bit is *disputed* if the readable copies disagree on it, or if none could read it. Its *margin* is the weight by which its vote was won. A candidate's *doubt* is the sum of the margins of the votes that it overrules. Bit 0 is the most significant bit of the first byte.
+
+The voted message is tried first, and then the other candidates, least doubtful first. A copy's *own candidate* has that copy's bits wherever it's readable, and the vote's bits elsewhere. Among equally doubtful candidates, those come first, in the order of the copies.
 
 | Outcome | What it means | What it holds |
 |-|-|-|
@@ -54,7 +56,7 @@ A bit is *disputed* if the readable copies disagree on it, or if none could read
 | `:out_of_budget` | Candidates were left untried. | `tries`, and `rereads` for the disputed bytes and any others with as narrow a margin. |
 | `:exhausted` | Every candidate failed, so either the copies agree on a wrong bit or the check is wrong. | `tries`, and `rereads` for the bytes with agreed bits, which is often the whole message. |
 
-`rereads` has the narrowest margin first, so take as many as you can afford.
+A *hole* is a byte that's unreadable in every copy. When the budget runs out, `rereads` begins with the holes, in order of position and marked by `is_hole`. The other ranges have the narrowest margin first, so take as many as you can afford.
 
 ## Cost
 On one core, three lightly damaged copies of 64 MiB are merged in under a second, and a try takes about 0.5 µs with a CRC-32 of 512 bytes. test/large.stet has the timed cases.
@@ -66,6 +68,7 @@ Memory can be many times the size of the copies, so merge a large file a block a
 | byte of the message | 3 bytes, and 1 more for each copy |
 | try | up to 100 bytes |
 | disputed bit | 25 bytes. In a recovery it's 80, and 8 to 16 more for each source, so over 1,000 with 100 copies. |
+| bit that a copy read and the vote went against | 8 to 16 bytes for each such copy, once the first try has failed, and up to 16 more once that copy's own candidate is tried |
 | range to reread | 60 bytes. With weights for each byte or bit, every byte may be a range of its own. |
 
 ## What's proved
@@ -73,9 +76,11 @@ These hold for any readings and budget, and any check whose answer depends only 
 - A message is returned only if it passed the check, and a candidate that passes when it's tried is returned, even on the last try. It's the least doubtful one that passes.
 - No candidate changes a bit on which all the readable copies agree.
 - No candidate is checked twice, or before a less doubtful one, going by the copies' own weights. The check isn't called again once it has passed a message or failed.
+- The voted message is the first try. After that, a copy's own candidate is tried before every other that's as doubtful, except for an earlier copy's.
+- With just two fully readable copies of equal weight, one of which passes, a budget of 2 or more recovers a message, whichever is listed first, unless the check itself fails with an error.
 - The check is called no more often than the budget allows. `:out_of_budget` means that the whole budget was used, every try was refused and a candidate was left. `:exhausted` means that the check refused every message that keeps the agreed bits.
 - A recovery lists every disputed bit and no others, in order. Its sources are exactly the copies that read the bit as the message has it. `tries`, `doubt`, `margin` and `is_overruled` are true, and a tied vote goes to the first copy that read the bit.
-- The ranges to reread cover every disputed bit when the budget runs out, and every agreed bit when the candidates do. They have just the bytes that the table above says, with their true margins, narrowest first.
+- The ranges to reread cover every disputed bit when the budget runs out, and every agreed bit when the candidates do. They have just the bytes that the table above says, with their true margins, holes first and then narrowest first. When the budget runs out, every hole is listed ahead of every byte that some copy could read, and `is_hole` marks just the holes.
 - The bytes and weights in an unreadable range make no difference to any part of the outcome.
 - If the check fails, `merge` passes that same failure on. Otherwise it fails just for readings that don't fit together, and its error then names the first reading at fault, and says truly what's wrong with it.
 - `merge` comes to an end, and doesn't panic if the copies hold at most 1 TiB between them. Your check may still panic, and memory may run out.
@@ -83,4 +88,4 @@ These hold for any readings and budget, and any check whose answer depends only 
 
 **Checked at run time:** that sums of weights don't overflow, which is the one call of `panic` that `stet add` reports, and that the spans given to `Reading.partial` are inside its bytes. Every other index and sum is proved to be in range. Your own `stet add` and `stet release` prove those again, which takes some seconds the first time.
 
-**Only tested:** the order of equally doubtful candidates, against a slow model in tests/model.tests; the size of the default budget and of the default weights; the words of an error; and checks that keep state or use ports, such as one that counts its calls, waits or enforces a deadline. The times under Cost are printed by a script, and nothing holds the package to them or to the sizes there.
+**Only tested:** the order of equally doubtful candidates that are no copy's own, against a slow model in tests/model.tests; the size of the default budget and of the default weights; the words of an error; and checks that keep state or use ports, such as one that counts its calls, waits or enforces a deadline. The times under Cost are printed by a script, and nothing holds the package to them or to the sizes there.

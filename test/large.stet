@@ -86,6 +86,15 @@ fn many_copies() {
   timed("100 copies, 2^18 disputed bits", () => recovers(readings, original, 1 << 18, 1))
 }
 
+fn many_noisy_copies() {
+  // Each copy loses about half of the votes, so their own candidates are large.
+  readings = List.filled_by(100, index => Reading { bytes: noise(64 * 1024, u64(100 + index)) })
+  timed(
+    "100 copies of noise, out of budget",
+    () => merge(readings, _ => false) is :out_of_budget(_),
+  )
+}
+
 fn uneven_weights() {
   // No two neighboring bytes have the same weight, so each is a range of its own to reread.
   size = 4 * mebibyte
@@ -104,5 +113,6 @@ fn main() {
   one_copy_is_junk()
   many_overlapping_holes()
   many_copies()
+  many_noisy_copies()
   uneven_weights()
 }
