@@ -73,8 +73,6 @@ pub fn Candidates.has_less_doubtful(self, doubt: Int) -> Bool {
 
   proof queue_covers_the_rest(@queue.items(), @margins, @given)
   proof is_ordering(@queue.items())
-  proof heap_root_is_minimum(@queue.items(), comes_before)
-  prove if @queue.peek() is some(first) { times_queued(@queue.items(), first.ranks) > 0 }
   @queue.peek() is some(first) and first.doubt < doubt
 }
 
@@ -85,8 +83,6 @@ pub fn Candidates.doubt(self, ranks: [Size]) -> Int {
 
   var doubt = 0
   for done, rank in ranks {
-    invariant doubt == doubt_of(ranks[..done], @margins)
-
     proof doubt_is_within_total(ranks[..done], @margins, rank)
     doubt = doubt.checked_add(@margins[rank]) else too_heavy()
   }

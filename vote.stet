@@ -124,7 +124,6 @@ pub fn Panel.vote(self) -> Vote {
     for position in at * 8..at * 8 + 8 {
       invariant lists_disputes(disputes, @readings, position)
       invariant has_true_margins(disputes, @readings, message)
-      invariant disputes.strictly_sorted((a, b) => a.position < b.position)
 
       if (disputed & mask_of(position)) == 0 { continue }
       tally = @tally(position)
@@ -193,8 +192,6 @@ pub fn Panel.lost_votes(self, index: Size, vote: Vote) -> List<Size> {
   is_readable = @is_readable[index]
   var ranks = List<Size>()
   for rank, dispute in vote.disputes {
-    invariant lists_lost_votes(ranks, @readings[index], vote, rank)
-
     position = dispute.position
     if is_readable[position / 8] and bit_at(bytes, position) != bit_at(vote.message, position) {
       ranks.push(rank)
@@ -232,18 +229,6 @@ pub fn Panel.narrowest_margin(self, at: Size, mask: u8) -> Size? {
 
   var narrowest: Size? = none
   for position in at * 8..at * 8 + 8 {
-    invariant every done in at * 8..position {
-      if (mask & mask_of(done)) != 0 {
-        narrowest is some(least) and least <= margin_of(@readings, done)
-      }
-    }
-
-    invariant if narrowest is some(least) {
-      any done in at * 8..position {
-        (mask & mask_of(done)) != 0 and least == margin_of(@readings, done)
-      }
-    }
-
     if (mask & mask_of(position)) == 0 { continue }
     margin = @tally(position).margin
     narrowest = min(margin, narrowest else margin)

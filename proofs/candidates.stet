@@ -117,6 +117,4 @@ pub proof fn same_ranks(first: [Size], second: [Size], count: Size) {
 
   prove every rank in first { rank < count and first.has(rank) and second.has(rank) }
   prove every rank in second { rank < count and second.has(rank) and first.has(rank) }
-
-  same_members_sorted(first, second, (x, y) => x < y)
 }

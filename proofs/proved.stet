@@ -160,10 +160,6 @@ proof fn own_ranks_are_alike(
   claim first == second
 
   prove every index in 0..a.size { first[index] == second[index] } by {
-    prove every rank in 0..ballot.disputes.size {
-      first[index].has(rank) == second[index].has(rank)
-    }
-
     same_ranks(first[index], second[index], ballot.disputes.size)
   }
 }

@@ -85,17 +85,11 @@ proof fn holes_come_first(rereads: [Reread], readings: [Reading], size: Int) {
   claim lists_holes_first(rereads, readings, size) and marks_holes(rereads, readings)
 
   prove marks_holes(rereads, readings)
+
+  // A hole's bits are disputed, so it's always listed.
   prove every at in 0..size {
     if reading.is_hole(readings, at) { covers(rereads, at) }
   } by {
     prove reading.is_disputed(readings, at * 8)
-    prove worry_if_cut_short(readings, size, at) is not none
-    prove worries_if_cut_short(readings, size)[at] is not none
-  }
-
-  prove every j in 0..rereads.size {
-    every i in 0..=j {
-      if rereads[j].is_hole { rereads[i].is_hole }
-    }
   }
 }

@@ -121,7 +121,6 @@ proof fn own_candidate_has_its_ranks(
   require is_own_candidate(readings, index, message)
   claim is_own(vote, own, index, message)
 
-  prove keeps_agreed_bits(readings, message)
   prove is_candidate(vote, message)
 
   same_ranks(ranks_of(vote, message), own[index], vote.disputes.size)
@@ -140,11 +139,6 @@ proof fn ranks_give_own_candidate(
 
   prove every rank, dispute in vote.disputes {
     own[index].has(rank) == is_overruled(vote, message, dispute)
-  }
-
-  prove every dispute in vote.disputes {
-    is_overruled(vote, message, dispute)
-      == readings[index].reads(dispute.position, not bit(vote.message, dispute.position))
   }
 
   prove every position in 0..message.size * 8 {
@@ -204,8 +198,6 @@ proof fn pair_ties(readings: [Reading], position: Int) {
   require are_even_pair(readings) and 0 <= position < readings[0].bytes.size * 8
   claim reading.winner(readings, position) == bit(readings[0].bytes, position)
   claim reading.doubt_at(readings, readings[1].bytes, position) == 0
-
-  prove readings == [readings[0], readings[1]]
 }
 
 // Every dispute is a tie, so the first copy wins the vote, and the second has no doubt.
@@ -217,7 +209,6 @@ proof fn pair_comes_first(vote: Vote, readings: [Reading], own: [List<Size>]) {
   claim readings[1].bytes == vote.message or is_second(vote, own, readings[1].bytes)
 
   second = readings[1].bytes
-  prove readings[0].bytes.size == vote.message.size and second.size == vote.message.size
   prove every position in 0..second.size * 8 {
     bit(readings[0].bytes, position) == bit(vote.message, position)
       and reading.doubt_at(readings, second, position) == 0
@@ -226,10 +217,7 @@ proof fn pair_comes_first(vote: Vote, readings: [Reading], own: [List<Size>]) {
   }
 
   same_bits(readings[0].bytes, vote.message)
-  own_candidate_has_its_ranks(vote, readings, own, 0, vote.message)
   own_candidate_has_its_ranks(vote, readings, own, 1, second)
-  prove doubt_in(readings, second) == 0
-  prove doubt_against(vote, second) == 0
   if second != vote.message { second_copy_is_second(vote, own, second) }
 }
 
@@ -244,9 +232,6 @@ proof fn second_copy_is_second(vote: Vote, own: [List<Size>], second: List<u8>) 
     }
   } by {
     ranks_tell_apart(vote, message, vote.message)
-    ranks_tell_apart(vote, message, second)
-    prove doubt_against(vote, message) >= 0
-    prove every earlier in 0..=1 { not is_own(vote, own, earlier, message) }
   }
 }
 
@@ -254,14 +239,7 @@ proof fn ranks_tell_apart(vote: Vote, a: [u8], b: [u8]) {
   require is_candidate(vote, a) and is_candidate(vote, b)
   claim a == b or ranks_of(vote, a) != ranks_of(vote, b)
 
-  if ranks_of(vote, a) == ranks_of(vote, b) {
-    prove every rank, dispute in vote.disputes {
-      ranks_of(vote, a).has(rank) == is_overruled(vote, a, dispute)
-        and is_overruled(vote, a, dispute) == is_overruled(vote, b, dispute)
-    }
-
-    same_bits(a, b)
-  }
+  if ranks_of(vote, a) == ranks_of(vote, b) { same_bits(a, b) }
 }
 
 pub proof fn same_bits(a: [u8], b: [u8]) {
