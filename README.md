@@ -59,7 +59,7 @@ The voted message is tried first, and then the other candidates, least doubtful 
 A *hole* is a byte that's unreadable in every copy. When the budget runs out, `rereads` begins with the holes, in order of position and marked by `is_hole`. The other ranges have the narrowest margin first, so take as many as you can afford.
 
 ## Cost
-On one core, three lightly damaged copies of 64 MiB are merged in under a second, and a try takes about 0.5 µs with a CRC-32 of 512 bytes. test/large.stet has the timed cases.
+On one core, three lightly damaged copies of 64 MiB are merged in under a second, and a try takes about 0.5 µs with a CRC-32 of 512 bytes. If the first try fails, finding the copies' own candidates takes a few nanoseconds for each copy and disputed bit, once. test/large.stet has the timed cases.
 
 Memory can be many times the size of the copies, so merge a large file a block at a time if it's badly damaged or has uneven weights.
 
@@ -68,7 +68,7 @@ Memory can be many times the size of the copies, so merge a large file a block a
 | byte of the message | 3 bytes, and 1 more for each copy |
 | try | up to 100 bytes |
 | disputed bit | 25 bytes. In a recovery it's 80, and 8 to 16 more for each source, so over 1,000 with 100 copies. |
-| bit that a copy read and the vote went against | 8 to 16 bytes for each such copy, once the first try has failed, and up to 16 more once that copy's own candidate is tried |
+| bit that a copy read and the vote went against | 8 bytes for each such copy, once the first try has failed, and up to 16 more once that copy's own candidate is tried |
 | range to reread | 60 bytes. With weights for each byte or bit, every byte may be a range of its own. |
 
 ## What's proved

@@ -190,15 +190,22 @@ pub fn Panel.lost_votes(self, index: Size, vote: Vote) -> List<Size> {
 
   bytes = @readings[index].bytes
   is_readable = @is_readable[index]
-  var ranks = List<Size>()
+
+  // Each rank is written, and is kept only if its vote was lost. For a badly damaged copy, that's
+  // much faster than a branch that can't be predicted.
+  var ranks = List.filled(vote.disputes.size, Size(0)), count = 0
   for rank, dispute in vote.disputes {
+    invariant 0 <= count <= rank
+    invariant lists_lost_votes(ranks[..count], @readings[index], vote, rank)
+
     position = dispute.position
-    if is_readable[position / 8] and bit_at(bytes, position) != bit_at(vote.message, position) {
-      ranks.push(rank)
-    }
+    differs = bit_at(bytes, position) != bit_at(vote.message, position)
+    is_lost = is_readable[position / 8] and differs
+    ranks[count] = rank
+    count += Int(is_lost)
   }
 
-  ranks
+  copy ranks[..count]
 }
 
 // The smallest margin among some bits of one byte, or none if the mask is 0.
