@@ -5,17 +5,26 @@
 // other has r + 1 in place of r. Each set is in the tree once, and is no less doubtful than its
 // parent. So it's enough to queue a set when its parent is given out, and the work and memory grow
 // with the number of sets that are asked for, and not with the number that exist.
+//
+// Splices are listed in the same way. Each rank is then a change, whose margin is the sum of those
+// that it overrules. No set has two rivals, so a child takes the next rank that its set has room
+// for, which may be beyond r + 1.
 
 import ./overflow { too_heavy }
+import ./rivals { Rivals }
 
 part proofs/candidates
+
+// A sum of margins, which may be too large for a Size.
+pub type Doubt = Int where it >= 0
 
 // `ranks` is in increasing order, and `doubt` is the sum of their margins.
 pub data Candidate { doubt: Int, ranks: List<Size> }
 
 // `given` has the ranks of each set that `next` has returned.
 pub type Candidates {
-  pub readonly margins: List<Size>,
+  pub readonly margins: List<Doubt>,
+  pub readonly rivals: Rivals,
   pub readonly given: ProofOnly<List<List<Size>>>,
   queue: Heap<Candidate>,
 }
@@ -25,13 +34,13 @@ pub type Candidates {
   claim holds_ready_sets(@queue.items(), @margins.size, @given)
   claim every ranks in @given { is_reached(ranks, @given) }
 
-pub fn Candidates.new(take margins: List<Size>) -> Candidates {
+pub fn Candidates.new(take margins: List<Doubt>, take groups: List<Size> = []) -> Candidates {
   proved require margins.is_sorted()
   claim result.margins == old margins and result.given.size == 0
 
   var queue = Heap<Candidate>()
   enqueue(edit queue, Candidate { doubt: 0, ranks: [] })
-  Candidates { margins, given: proof_only([]), queue }
+  Candidates { margins, rivals: Rivals(groups), given: proof_only([]), queue }
 }
 
 pub fn Candidates.next(edit self) -> Candidate? {
@@ -59,7 +68,7 @@ pub fn Candidates.next(edit self) -> Candidate? {
   spec waiting = @queue.items()
   candidate = try dequeue(edit @queue)
   spec rest = @queue.items()
-  enqueue_children(edit @queue, candidate, @margins)
+  enqueue_children(edit @queue, candidate, @margins, @rivals)
   proof children_become_ready(waiting, rest, @queue.items(), candidate.ranks, @margins.size, @given)
   @given = proof_only(@given + [candidate.ranks])
   candidate
@@ -90,7 +99,12 @@ pub fn Candidates.doubt(self, ranks: [Size]) -> Int {
   doubt
 }
 
-fn enqueue_children(edit queue: Heap<Candidate>, parent: Candidate, margins: [Size]) {
+fn enqueue_children(
+  edit queue: Heap<Candidate>,
+  parent: Candidate,
+  margins: [Doubt],
+  rivals: Rivals,
+) {
   proved require is_heap(queue.items(), comes_before) and has_true_doubts(queue.items(), margins)
   proved require is_set(parent.ranks, margins.size)
     and parent.doubt == doubt_of(parent.ranks, margins)
@@ -99,15 +113,19 @@ fn enqueue_children(edit queue: Heap<Candidate>, parent: Candidate, margins: [Si
   claim before too_heavy() { margins.sum() > Int.max_value() }
 
   Candidate { doubt, ranks } = parent
-  rank = if ranks.last() is some(highest) { highest + 1 } else { 0 }
-  if rank == margins.size { return }
+  start = if ranks.last() is some(highest) { highest + 1 } else { 0 }
+  added = rivals.first_free(ranks, start)
+  if added < margins.size {
+    with_added = doubt.checked_add(margins[added]) else too_heavy()
+    enqueue(edit queue, Candidate { doubt: with_added, ranks: ranks + [added] })
+  }
 
-  proof doubt_is_within_total(ranks, margins, rank)
-  with_rank = doubt.checked_add(margins[rank]) else too_heavy()
-  enqueue(edit queue, Candidate { doubt: with_rank, ranks: ranks + [rank] })
-  if rank > 0 {
-    moved = ranks[..ranks.size - 1] + [rank]
-    enqueue(edit queue, Candidate { doubt: with_rank - margins[rank - 1], ranks: moved })
+  if start == 0 { return }
+  kept = ranks[..ranks.size - 1]
+  moved = rivals.first_free(kept, start)
+  if moved < margins.size {
+    with_moved = (doubt - margins[start - 1]).checked_add(margins[moved]) else too_heavy()
+    enqueue(edit queue, Candidate { doubt: with_moved, ranks: kept + [moved] })
   }
 }
 
@@ -151,6 +169,6 @@ pub spec fn is_set(ranks: [Size], count: Int) -> Bool {
   }
 }
 
-pub spec fn doubt_of(ranks: [Size], margins: [Size]) -> Int {
+pub spec fn doubt_of(ranks: [Size], margins: [Doubt]) -> Int {
   ranks.sum(rank => margins.get(rank) else 0)
 }

@@ -1,7 +1,7 @@
 // The order of the tries that follow the voted message. It's that of `Candidates`, except that the
 // copies' own candidates go ahead of the others that are as doubtful, in the order of the copies.
 
-import ./candidates { Candidate, Candidates, doubt_of, is_set }
+import ./candidates { Candidate, Candidates, Doubt, doubt_of, is_set }
 import ./overflow { too_heavy }
 
 part proofs/order

@@ -1,4 +1,4 @@
-fn order_of(margins: [Size], own: [List<Size>]) -> Text {
+fn order_of(margins: [Doubt], own: [List<Size>]) -> Text {
   var order = Order(Candidates(margins), own), sets = List<Text>()
   while order.next() is some(candidate) { sets.push("{candidate.ranks}={candidate.doubt}") }
   sets.join(" ")

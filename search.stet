@@ -1,7 +1,7 @@
 // Tries candidate messages against the user's check, least doubtful first.
 
 import ./bits { bit, flip }
-import ./candidates { Candidates, doubt_of, is_set, same_ranks }
+import ./candidates { Candidates, Doubt, doubt_of, is_set, same_ranks }
 import ./order { Order }
 import ./overflow { too_heavy }
 import ./reading {
@@ -183,7 +183,7 @@ fn candidates_of(vote: Vote) -> Candidates {
   claim result.margins.sum() == vote.disputes.sum(dispute => dispute.margin)
   claim are_margins_of(result.margins, vote) and result.given.size == 0
 
-  Candidates(vote.disputes.map(dispute => dispute.margin))
+  Candidates(vote.disputes.map(dispute => Doubt(dispute.margin)))
 }
 
 // Claims can't name the calls of a closure, so they name this function's.

@@ -2,7 +2,7 @@
 
 part of candidates
 
-spec fn is_rising(margins: [Size]) -> Bool {
+spec fn is_rising(margins: [Doubt]) -> Bool {
   every j in 0..margins.size {
     every i in 0..j { margins[i] <= margins[j] }
   }
@@ -39,7 +39,7 @@ spec fn holds_ready_sets(queue: [Candidate], count: Int, given: [List<Size>]) ->
   }
 }
 
-spec fn has_true_doubts(queue: [Candidate], margins: [Size]) -> Bool {
+spec fn has_true_doubts(queue: [Candidate], margins: [Doubt]) -> Bool {
   every queued in queue { queued.doubt == doubt_of(queued.ranks, margins) }
 }
 
@@ -76,7 +76,7 @@ proof fn children_become_ready(
 proof fn has_queued_ancestor(
   ranks: List<Size>,
   queue: [Candidate],
-  margins: [Size],
+  margins: [Doubt],
   given: [List<Size>],
 ) {
   require ranks.size <= Size.max_items()
@@ -88,7 +88,7 @@ proof fn has_queued_ancestor(
   if not is_reached(ranks, given) { has_queued_ancestor(parent_of(ranks), queue, margins, given) }
 }
 
-proof fn queue_covers_the_rest(queue: [Candidate], margins: [Size], given: [List<Size>]) {
+proof fn queue_covers_the_rest(queue: [Candidate], margins: [Doubt], given: [List<Size>]) {
   require is_rising(margins)
   require has_true_doubts(queue, margins) and holds_ready_sets(queue, margins.size, given)
   claim every ranks: List<Size> {
@@ -100,7 +100,7 @@ proof fn queue_covers_the_rest(queue: [Candidate], margins: [Size], given: [List
   }
 }
 
-proof fn doubt_is_within_total(ranks: [Size], margins: [Size], count: Int) {
+proof fn doubt_is_within_total(ranks: [Size], margins: [Doubt], count: Int) {
   require is_set(ranks, count) and 0 <= count <= margins.size
   claim doubt_of(ranks, margins) <= margins[..count].sum()
   decreases ranks.size

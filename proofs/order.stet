@@ -2,7 +2,7 @@
 
 part of order
 
-spec fn are_true_turns(turns: [Turn], own: [List<Size>], margins: [Size]) -> Bool {
+spec fn are_true_turns(turns: [Turn], own: [List<Size>], margins: [Doubt]) -> Bool {
   every turn in turns {
     turn.index < own.size and turn.doubt == doubt_of(own[turn.index], margins)
   }

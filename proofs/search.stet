@@ -2,7 +2,7 @@
 
 part of search
 
-spec fn are_margins_of(margins: [Size], vote: Vote) -> Bool {
+spec fn are_margins_of(margins: [Doubt], vote: Vote) -> Bool {
   margins.size == vote.disputes.size
     and every rank, dispute in vote.disputes { margins[rank] == dispute.margin }
 }
@@ -39,7 +39,7 @@ spec fn ranks_below(vote: Vote, message: [u8], count: Int) -> [Size] {
   }
 }
 
-proof fn doubts_agree(vote: Vote, margins: [Size], message: [u8], count: Int) {
+proof fn doubts_agree(vote: Vote, margins: [Doubt], message: [u8], count: Int) {
   require are_margins_of(margins, vote) and 0 <= count <= vote.disputes.size
   claim doubt_of(ranks_below(vote, message, count), margins)
     == vote.disputes[..count].sum(dispute => if is_overruled(vote, message, dispute) {
@@ -53,7 +53,7 @@ proof fn doubts_agree(vote: Vote, margins: [Size], message: [u8], count: Int) {
   if count > 0 { doubts_agree(vote, margins, message, count - 1) }
 }
 
-proof fn candidates_are_sets(vote: Vote, margins: [Size]) {
+proof fn candidates_are_sets(vote: Vote, margins: [Doubt]) {
   require are_margins_of(margins, vote)
   claim every message: List<u8> {
     is_set(ranks_of(vote, message), margins.size)
