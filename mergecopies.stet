@@ -20,6 +20,7 @@ import ./search {
   Report, doubt_against, has_passed, is_candidate, is_true_to, search, try_candidate, was_refused,
   were_all_refused,
 }
+import ./stretches { find_stretches, trace_stretch }
 import ./vote { Dispute, Panel, Vote, has_true_margins, lists_disputes }
 
 part proofs/mergecopies
@@ -29,6 +30,7 @@ pub type Span = reading.Span
 pub type Weights = reading.Weights
 pub type InputError = reading.InputError
 pub type Reread = reread.Reread
+pub type Stretch = stretches.Stretch
 
 // This is enough for every combination of 16 disputed bits. It suits a CRC or a hash of 32 bits or
 // more, since one of n bits passes about one wrong candidate in 2^n. A sum or an XOR passes far
@@ -41,8 +43,14 @@ pub type Outcome = recovered(Recovery) | out_of_budget(Advice) | exhausted(Advic
 
 // A message that passed the check. `tries` counts the calls of the check, including the last.
 // `doubt` is the sum of the margins of the votes that were overruled.
-// `disputed` is in order of position.
-pub data Recovery { message: List<u8>, tries: Size, doubt: Int, disputed: List<DisputedBit> }
+// `disputed` and `stretches` are in order of position, and there are no stretches without a gap.
+pub data Recovery {
+  message: List<u8>,
+  tries: Size,
+  doubt: Int,
+  disputed: List<DisputedBit>,
+  stretches: List<Stretch> = [],
+}
 
 // A bit that the readable copies disagreed on, or that none could read, and where its value came
 // from. `sources` has the index of each reading that read that value, so it's empty if the value
@@ -68,6 +76,7 @@ pub fn merge<E>(
   readings: [Reading],
   check: fn([u8]) -> Bool fails E,
   budget: Size = default_budget,
+  gap: Size? = none,
 ) -> Outcome fails InputError | E {
   // Unless the check fails, the only failure is for readings that don't fit together.
   claim if try_candidate never failed { succeeds == validate(readings) succeeds }
@@ -218,11 +227,13 @@ pub fn merge<E>(
   proof vote_has_the_winners(ballot, readings)
   prove is_true_to(ballot, readings)
   proof margins_are_bounded(ballot, readings)
+  spans = find_stretches(panel, gap)
   Report { ending, tries } = search(panel, ballot, check, budget)
   match take ending {
     :found(message, doubt) => {
       disputed = trace_sources(panel, ballot, message)
-      :recovered(Recovery { message, tries, doubt, disputed })
+      traced = spans.map(span => trace_stretch(panel, span, ballot.message, message))
+      :recovered(Recovery { message, tries, doubt, disputed, stretches: traced })
     }
     :out_of_budget => {
       rereads = reread.after_out_of_budget(panel, ballot.disputes)

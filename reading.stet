@@ -62,6 +62,14 @@ pub fn validate(readings: [Reading]) -> Size fails InputError {
 
 fn Span.fits(self, size: Size) -> Bool { 0 <= @start <= @end <= size }
 
+// The bytes that are in this range.
+internal fn Span.of(self, bytes: [u8]) -> [u8] {
+  from bytes
+  require 0 <= @start <= @end <= bytes.size
+
+  bytes[@start..@end]
+}
+
 // The weight that this copy has in the vote on one bit.
 internal fn Reading.weight_at(self, position: Size) -> u16 {
   proved require @fits(@bytes.size) and position < @bytes.size * 8

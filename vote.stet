@@ -4,7 +4,7 @@ import ./bits { bit, bit_at, flip, mask_of }
 import ./candidates { is_set }
 import ./overflow { too_heavy }
 import ./reading {
-  InputError, Reading, is_disputed, is_hole, keeps_agreed_bits, margin_of, names_first_fault,
+  InputError, Reading, Span, is_disputed, is_hole, keeps_agreed_bits, margin_of, names_first_fault,
   was_first_read_as_one, winner, support, validate, was_read_as,
 }
 
@@ -106,6 +106,14 @@ pub fn Panel.is_hole(self, at: Size) -> Bool {
 
   // A copy reads all of a byte or none of it, so one bit is enough to tell.
   not bit_at(@seen_one, at * 8) and not bit_at(@seen_zero, at * 8)
+}
+
+// Whether one copy could read every byte of a range.
+pub fn Panel.can_read_all(self, index: Size, span: Span) -> Bool {
+  require index < @readings.size and 0 <= span.start <= span.end <= @size
+  claim result == every at in span.start..span.end { @readings[index].can_read(at) }
+
+  not @is_readable[index][span.start..span.end].has(false)
 }
 
 pub fn Panel.vote(self) -> Vote {
