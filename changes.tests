@@ -1,0 +1,30 @@
+import ./reading { Reading }
+import ./stretches { find_stretches }
+import ./vote { Panel }
+
+// These readings hold zeros in their holes, so each is its own candidate.
+fn changes_of(readings: [Reading]) -> List<Text> {
+  panel = Panel(readings)
+  own = readings.map(reading => reading.bytes)
+  rank_changes(panel.vote(), own, find_stretches(panel, 0))
+    .map(change => "{change.start}..{change.end} {change.copies} doubt {change.doubt}")
+}
+
+test "changes are ranked by doubt, position and first copy, and equal versions count as one" {
+  readings = [
+    Reading { bytes: [0, 0, 0], weights: :uniform(2) },
+    Reading { bytes: [3, 0, 2], weights: :uniform(0) },
+    Reading { bytes: [4, 0, 1], weights: :uniform(0) },
+    Reading { bytes: [0, 0, 2], weights: :uniform(0) },
+  ]
+
+  expect changes_of(readings)
+    == ["0..8 [2] doubt 2", "16..24 [1, 3] doubt 2", "16..24 [2] doubt 2", "0..8 [1] doubt 4"]
+}
+
+test "each bit of a hole is a change of its own, and is ranked among the versions" {
+  unreadable = [Span { start: 1, end: 2 }]
+  readings = [Reading { bytes: [0, 0, 0], unreadable }, Reading { bytes: [3, 0, 3], unreadable }]
+  guesses = List.filled_by(8, bit => "{8 + bit}..{9 + bit} [] doubt 0")
+  expect changes_of(readings) == ["0..8 [1] doubt 0"] + guesses + ["16..24 [1] doubt 0"]
+}
