@@ -11,14 +11,14 @@ must only panic explicitly
 
 import ./bits { bit, bit_at }
 import ./overflow { too_heavy }
+import ./overrules { doubt_against, is_candidate }
 import ./reading {
   are_even_pair, doubt_at, doubt_in, goes_ahead, is_disputed, is_voted, keeps_agreed_bits,
   margin_of, names_first_fault, support, validate, was_read_as, winner,
 }
 import ./reread
 import ./search {
-  Report, doubt_against, has_passed, is_candidate, is_true_to, search, try_candidate, was_refused,
-  were_all_refused,
+  Report, has_passed, is_true_to, search, try_candidate, was_refused, were_all_refused,
 }
 import ./stretches { find_stretches, trace_stretch }
 import ./vote { Dispute, Panel, Vote, has_true_margins, lists_disputes }

@@ -10,6 +10,7 @@ import ./mergecopies {
   DisputedBit, Outcome, Reading, Reread, Span, Weights, describes_votes, merge, names_sources,
 }
 import ./overflow { too_heavy }
+import ./overrules { same_bits }
 import ./reading {
   are_even_pair, doubt_in, is_disputed, is_hole, keeps_agreed_bits, margin_of, read_alike, support,
   was_first_read_as_one, was_read_as, winner,
@@ -18,7 +19,7 @@ import ./reread {
   Worry, is_more_urgent, ranks_bytes, weakest, worries_if_cut_short, worries_if_exhausted,
   worry_if_cut_short, worry_if_exhausted,
 }
-import ./search { lists_own_ranks, same_bits, try_candidate }
+import ./search { lists_own_ranks, try_candidate }
 import ./vote { Panel, Vote, has_true_margins, is_narrower, lists_disputes, lists_lost_votes }
 
 part proofs/proved

@@ -1,9 +1,11 @@
 // Tries candidate messages against the user's check, least doubtful first.
 
-import ./bits { bit, flip }
+import ./bits { bit }
 import ./candidates { Candidates, Doubt, doubt_of, is_set, same_ranks }
-import ./order { Order }
 import ./overflow { too_heavy }
+import ./overrules {
+  Overrules, doubt_against, is_candidate, is_overruled, ranks_of, ranks_tell_apart, same_bits,
+}
 import ./reading {
   Reading, are_even_pair, doubt_in, goes_ahead, is_own_candidate, is_voted, keeps_agreed_bits,
 }
@@ -110,43 +112,17 @@ fn search_further<E>(
     vote.disputes.sum(dispute => dispute.margin) > Int.max_value()
   }
 
-  proof only_the_vote_overrules_nothing(vote)
-  var order = Order(candidates_of(vote), own)
-  var message = copy vote.message, tries: Size = 1
+  var overrules = Overrules(vote, own), tries: Size = 1
   loop {
     decreases budget - tries
-    invariant message == vote.message and tries == 1 + try_candidate.calls.size and tries <= budget
-    invariant order.own == old own
-    invariant order.has_given(ranks_of(vote, vote.message))
-    invariant every try_candidate(earlier, _) returned _ {
-      order.has_given(ranks_of(vote, earlier))
-    }
 
-    invariant every other: List<u8> {
-      if is_alternative(vote, other) and order.has_given(ranks_of(vote, other)) {
-        was_refused(other)
-      }
-    }
-
-    invariant every other: List<u8> {
-      if tries > 1 and is_second(vote, old own, other) { was_refused(other) }
-    }
-
-    proof candidates_are_sets(vote, order.rest.margins)
-    candidate = order.next() else return Report { ending: :exhausted, tries }
-    overrule(edit message, vote, candidate.ranks)
-    proof set_names_one_candidate(vote, candidate.ranks, message)
+    doubt = overrules.next() else return Report { ending: :exhausted, tries }
     if tries == budget { return Report { ending: :out_of_budget, tries } }
 
     tries += 1
-    if try_candidate(message, check) {
-      return Report { ending: :found(message, candidate.doubt), tries }
+    if try_candidate(overrules.message, check) {
+      return Report { ending: :found(overrules.message, doubt), tries }
     }
-
-    overrule(edit message, vote, candidate.ranks)
-
-    // Overruling the same votes again has restored the message.
-    proof same_bits(message, vote.message)
   }
 }
 
@@ -178,29 +154,11 @@ fn own_ranks(panel: Panel, vote: Vote) -> List<List<Size>> {
   List.filled_by(panel.readings.size, index => panel.lost_votes(index, vote))
 }
 
-// This is apart from the search so that it's proved once, and not again for each user's check.
-fn candidates_of(vote: Vote) -> Candidates {
-  claim result.margins.sum() == vote.disputes.sum(dispute => dispute.margin)
-  claim are_margins_of(result.margins, vote) and result.given.size == 0
-
-  Candidates(vote.disputes.map(dispute => Doubt(dispute.margin)))
-}
-
 // Claims can't name the calls of a closure, so they name this function's.
 pub fn try_candidate<E>(message: [u8], check: fn([u8]) -> Bool fails E) -> Bool fails E {
   claim if check(message) returns answer { succeeds and result == answer } else { fails }
 
   check(message)
-}
-
-// Overrules some votes, or restores them. Working in place keeps the cost of a try, apart from the
-// check itself, independent of the message's size.
-fn overrule(edit message: [u8], vote: Vote, ranks: [Size]) {
-  require message.size == vote.message.size
-  proved require ranks.all(rank => rank < vote.disputes.size)
-  claim if is_set(ranks, vote.disputes.size) { differs_at(message, old message, vote, ranks) }
-
-  for rank in ranks { flip(edit message, vote.disputes[rank].position) }
 }
 
 pub spec fn was_refused(message: [u8]) -> Bool {
@@ -219,14 +177,6 @@ pub spec fn passed_only(message: [u8]) -> Bool {
   every try_candidate(tried, _) returned is_good { is_good == (tried == message) }
 }
 
-// Whether a message differs from the vote's only in disputed bits.
-pub spec fn is_candidate(vote: Vote, message: [u8]) -> Bool {
-  message.size == vote.message.size and every position in 0..message.size * 8 {
-    bit(message, position) == bit(vote.message, position)
-      or any dispute in vote.disputes { dispute.position == position }
-  }
-}
-
 pub spec fn lists_own_ranks(own: [List<Size>], readings: [Reading], vote: Vote) -> Bool {
   opaque
 
@@ -237,17 +187,4 @@ pub spec fn lists_own_ranks(own: [List<Size>], readings: [Reading], vote: Vote) 
 
 spec fn is_alternative(vote: Vote, message: [u8]) -> Bool {
   is_candidate(vote, message) and message != vote.message
-}
-
-// The sum of the margins of the votes that a message overrules.
-pub spec fn doubt_against(vote: Vote, message: [u8]) -> Int {
-  vote.disputes.sum(dispute => if is_overruled(vote, message, dispute) {
-    dispute.margin
-  } else {
-    0
-  })
-}
-
-spec fn is_overruled(vote: Vote, message: [u8], dispute: Dispute) -> Bool {
-  bit(message, dispute.position) != bit(vote.message, dispute.position)
 }

@@ -1,0 +1,108 @@
+// Candidate messages and sets of ranks correspond one to one, and have the same doubt.
+
+part of overrules
+
+spec fn are_margins_of(margins: [Doubt], vote: Vote) -> Bool {
+  margins.size == vote.disputes.size
+    and every rank, dispute in vote.disputes { margins[rank] == dispute.margin }
+}
+
+// Whether two messages differ in just the disputes that have these ranks.
+spec fn differs_at(a: [u8], b: [u8], vote: Vote, ranks: [Size]) -> Bool {
+  a.size == b.size and every position in 0..a.size * 8 {
+    (bit(a, position) != bit(b, position)) == any rank in ranks {
+      rank < vote.disputes.size and vote.disputes[rank].position == position
+    }
+  }
+}
+
+// The ranks of the votes that a message overrules.
+pub spec fn ranks_of(vote: Vote, message: [u8]) -> [Size] {
+  ranks_below(vote, message, vote.disputes.size)
+}
+
+spec fn ranks_below(vote: Vote, message: [u8], count: Int) -> [Size] {
+  require 0 <= count <= vote.disputes.size
+  claim is_set(result, count) and result.size <= count
+  claim every rank in 0..count {
+    result.has(rank) == is_overruled(vote, message, vote.disputes[rank])
+  }
+
+  decreases count
+
+  if count == 0 { return [] }
+  lower = ranks_below(vote, message, count - 1)
+  if is_overruled(vote, message, vote.disputes[count - 1]) {
+    lower + [Size(count - 1)]
+  } else {
+    lower
+  }
+}
+
+proof fn doubts_agree(vote: Vote, margins: [Doubt], message: [u8], count: Int) {
+  require are_margins_of(margins, vote) and 0 <= count <= vote.disputes.size
+  claim doubt_of(ranks_below(vote, message, count), margins)
+    == vote.disputes[..count].sum(dispute => if is_overruled(vote, message, dispute) {
+      dispute.margin
+    } else {
+      0
+    })
+
+  decreases count
+
+  if count > 0 { doubts_agree(vote, margins, message, count - 1) }
+}
+
+proof fn candidates_are_sets(vote: Vote, margins: [Doubt]) {
+  require are_margins_of(margins, vote)
+  claim every message: List<u8> {
+    is_set(ranks_of(vote, message), margins.size)
+      and ranks_of(vote, message).size <= margins.size
+      and doubt_of(ranks_of(vote, message), margins) == doubt_against(vote, message)
+  } by {
+    doubts_agree(vote, margins, message, margins.size)
+  }
+}
+
+proof fn set_names_one_candidate(vote: Vote, ranks: [Size], message: [u8]) {
+  require is_set(ranks, vote.disputes.size)
+  require differs_at(message, vote.message, vote, ranks)
+  claim is_candidate(vote, message) and ranks_of(vote, message) == ranks
+  claim every other: List<u8> {
+    if is_candidate(vote, other) and ranks_of(vote, other) == ranks { other == message }
+  } by {
+    same_bits(other, message)
+  }
+
+  prove every rank in 0..vote.disputes.size {
+    ranks.has(rank) == is_overruled(vote, message, vote.disputes[rank])
+  }
+
+  same_members_sorted(ranks_of(vote, message), ranks, (a, b) => a < b)
+}
+
+proof fn only_the_vote_overrules_nothing(vote: Vote) {
+  claim ranks_of(vote, vote.message).size == 0
+  claim every other: List<u8> {
+    if is_candidate(vote, other) and other != vote.message { ranks_of(vote, other).size > 0 }
+  }
+
+  set_names_one_candidate(vote, [], vote.message)
+}
+
+pub proof fn ranks_tell_apart(vote: Vote, a: [u8], b: [u8]) {
+  require is_candidate(vote, a) and is_candidate(vote, b)
+  claim a == b or ranks_of(vote, a) != ranks_of(vote, b)
+
+  if ranks_of(vote, a) == ranks_of(vote, b) { same_bits(a, b) }
+}
+
+pub proof fn same_bits(a: [u8], b: [u8]) {
+  require a.size == b.size
+    and every position in 0..a.size * 8 { bit(a, position) == bit(b, position) }
+  claim a == b
+
+  prove every at in 0..a.size { a[at] == b[at] } by {
+    prove every i in 0..8 { bit(a, at * 8 + i) == bit(b, at * 8 + i) }
+  }
+}
