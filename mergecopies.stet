@@ -72,6 +72,10 @@ pub data Advice { tries: Size, rereads: List<Reread> }
 // Returns the least doubtful message that passes `check`, which is called at most `budget` times.
 // The voted message is tried first, and each copy goes ahead of other candidates that are as
 // doubtful. If `check` fails, the search stops, and its failure is passed on.
+//
+// Give a `gap` if the damage comes in bursts. Disputed bytes with at most that many bytes between
+// them then form a stretch, and the splices, which take each stretch whole from the vote or from
+// one copy, count as less doubtful than every other candidate.
 pub fn merge<E>(
   readings: [Reading],
   check: fn([u8]) -> Bool fails E,
@@ -228,7 +232,7 @@ pub fn merge<E>(
   prove is_true_to(ballot, readings)
   proof margins_are_bounded(ballot, readings)
   spans = find_stretches(panel, gap)
-  Report { ending, tries } = search(panel, ballot, check, budget)
+  Report { ending, tries } = search(panel, ballot, spans, check, budget)
   match take ending {
     :found(message, doubt) => {
       disputed = trace_sources(panel, ballot, message)

@@ -4,12 +4,13 @@ import ./bits { bit }
 import ./candidates { Candidates, Doubt, doubt_of, is_set, same_ranks }
 import ./overflow { too_heavy }
 import ./overrules {
-  Overrules, doubt_against, is_candidate, is_overruled, ranks_of, ranks_tell_apart, same_bits,
+  doubt_against, is_candidate, is_overruled, ranks_of, ranks_tell_apart, same_bits,
 }
 import ./reading {
-  Reading, are_even_pair, doubt_in, goes_ahead, is_own_candidate, is_voted, keeps_agreed_bits,
+  Reading, Span, are_even_pair, doubt_in, goes_ahead, is_own_candidate, is_voted, keeps_agreed_bits,
 }
 import ./vote { Dispute, Panel, Vote, lists_disputes, lists_lost_votes }
+import ./walk { Walk }
 
 part proofs/search
 
@@ -17,8 +18,13 @@ pub type Ending = found(message: List<u8>, doubt: Int) | out_of_budget | exhaust
 pub data Report { ending: Ending, tries: Size }
 
 // The voted message often passes, so nothing else is worked out until it has been refused.
-pub fn search<E>(panel: Panel, vote: Vote, check: fn([u8]) -> Bool fails E, budget: Size) -> Report
-    fails E {
+pub fn search<E>(
+  panel: Panel,
+  vote: Vote,
+  stretches: [Span],
+  check: fn([u8]) -> Bool fails E,
+  budget: Size,
+) -> Report fails E {
   proved require vote.message.size == panel.size
 
   if budget == 0 { return Report { ending: :out_of_budget, tries: 0 } }
@@ -26,13 +32,14 @@ pub fn search<E>(panel: Panel, vote: Vote, check: fn([u8]) -> Bool fails E, budg
     return Report { ending: :found(vote.message, 0), tries: 1 }
   }
 
-  search_further(vote, own_ranks(panel, vote), check, budget)
+  search_further(vote, own_ranks(panel, vote), stretches, check, budget)
 }
 
 // Tries the candidates other than the voted message. The budget and the report count that try too.
 fn search_further<E>(
   vote: Vote,
   take own: List<List<Size>>,
+  stretches: [Span],
   check: fn([u8]) -> Bool fails E,
   budget: Size,
 ) -> Report fails E {
@@ -112,16 +119,16 @@ fn search_further<E>(
     vote.disputes.sum(dispute => dispute.margin) > Int.max_value()
   }
 
-  var overrules = Overrules(vote, own), tries: Size = 1
+  var walk = Walk(vote, own, stretches), tries: Size = 1
   loop {
     decreases budget - tries
 
-    doubt = overrules.next() else return Report { ending: :exhausted, tries }
+    doubt = walk.next() else return Report { ending: :exhausted, tries }
     if tries == budget { return Report { ending: :out_of_budget, tries } }
 
     tries += 1
-    if try_candidate(overrules.message, check) {
-      return Report { ending: :found(overrules.message, doubt), tries }
+    if try_candidate(walk.message(), check) {
+      return Report { ending: :found(walk.message(), doubt), tries }
     }
   }
 }

@@ -1,7 +1,7 @@
 // Merges that are given a gap. Bytes are written in hex.
 
 import codec
-import mergecopies { Outcome, Reading, Span, merge }
+import mergecopies { Advice, Outcome, Reading, Span, default_budget, merge }
 
 fn read_as(hex: Str, weight: u16 = 1) -> Reading {
   Reading { bytes: codec.from_hex(hex) else panic("that isn't hex"), weights: :uniform(weight) }
@@ -30,4 +30,111 @@ test "the stretches are listed even if the voted message passes, but only with a
 test "a copy isn't the source of a stretch that it read in part, even if it holds the right bytes" {
   readings = [without_byte(1, read_as("0000")), read_as("0000"), read_as("0101")]
   expect stretches_in(merge(readings, _ => true, gap: 0)) == "0..2 kept [1]"
+}
+
+// `seen` is what the check was given, and `summary` says how the merge ended.
+data Run { seen: List<Text>, summary: Text }
+
+fn run(readings: [Reading], passing: [Str], gap: Size?, budget: Size = default_budget) -> Run {
+  var seen = List<Text>()
+  outcome = merge(readings, message => {
+    hex = codec.hex(message)
+    seen.push(hex)
+    passing.has(hex)
+  }, budget, gap)
+
+  Run { seen, summary: summary_of(outcome) }
+}
+
+fn summary_of(outcome: Outcome) -> Text {
+  match outcome {
+    :recovered(recovery) => "try {recovery.tries}, doubt {recovery.doubt}: {stretches_in(outcome)}"
+    :out_of_budget(advice) => {
+      spans = advice.rereads.map(reread => "{reread.span.start}..{reread.span.end}")
+      "out of budget after {advice.tries}: {spans.join(", ")}"
+    }
+    :exhausted(advice) => "exhausted after {advice.tries}"
+  }
+}
+
+test "a burst in each of two copies is mended by a gap that keeps them apart" {
+  set_time_limit(120s)
+  readings = [read_as("ffffff00000000"), read_as("00000000ffffff")]
+  expect run(readings, ["00000000000000"], 0).summary
+    == "try 3, doubt 0: 0..3 overruled [1], 4..7 kept [0]"
+
+  gap: Size? = each(1, none)
+  expect merge(readings, message => message == [0; 7], gap: gap) is :out_of_budget(_)
+}
+
+test "an intact copy that's outvoted is a splice, and goes ahead of smaller sums" {
+  set_time_limit(120s)
+  readings = [read_as("ffffff"), read_as("ffff0f"), read_as("000000")]
+  for gap in [0, Size.largest()] {
+    Run { seen, summary } = run(readings, ["000000"], gap)
+    expect seen == ["ffff0f", "ffffff", "000000"]
+    expect summary == "try 3, doubt 20: 0..3 overruled [2]"
+  }
+
+  expect merge(readings, message => message == [0, 0, 0]) is :out_of_budget(_)
+}
+
+test "the other candidates follow the splices, and passing over a splice uses no budget" {
+  readings = [read_as("000000"), read_as("0300c0")]
+  Run { seen, summary } = run(readings, [], 0, budget: each(16, default_budget))
+  expect seen == [
+    "000000", "0300c0", "030000", "0000c0", "020000", "010000", "000080", "000040", "020080",
+    "020040", "010080", "010040", "030080", "030040", "0200c0", "0100c0",
+  ]
+
+  expect summary == "exhausted after 16"
+  expect run(readings, [], 0, budget: 4).summary == "out of budget after 4: 0..1, 2..3"
+  expect run(readings, ["020000"], 0).summary == "try 5, doubt 0: 0..1 overruled [], 2..3 kept [0]"
+}
+
+test "splices are tried by their sums, and one that passes wins over a smaller sum that isn't one" {
+  readings = [read_as("000000", weight: 3), read_as("030080"), read_as("040060")]
+  passing = ["030060", "020000"]
+  Run { seen, summary } = run(readings, passing, 0)
+  expect seen
+    == ["000000", "040000", "000080", "030000", "000060", "040080", "030080", "040060", "030060"]
+
+  expect summary == "try 9, doubt 12: 0..1 overruled [1], 2..3 overruled [2]"
+  expect run(readings, passing, none)
+    == Run { seen: ["000000", "040000", "020000"], summary: "try 3, doubt 3: " }
+}
+
+test "a hole parts two stretches, and its bits are guessed among the splices" {
+  readings = [without_byte(1, read_as("000000")), without_byte(1, read_as("0300c0"))]
+  Run { seen, summary } = run(readings, ["038000"], 5)
+  expect seen == [
+    "000000", "0300c0", "030000", "008000", "004000", "002000", "001000", "000800", "000400",
+    "000200", "000100", "0000c0", "038000",
+  ]
+
+  expect summary == "try 13, doubt 0: 0..1 overruled [1], 2..3 kept [0]"
+}
+
+test "a copy that read part of a stretch gives it a version, but isn't its source" {
+  readings = [read_as("0000", weight: 3), read_as("03c0"), without_byte(1, read_as("03ff"))]
+  expect run(readings, ["0300"], 0).summary == "try 2, doubt 2: 0..2 overruled []"
+  expect run(readings, ["03c0"], 0).summary == "try 3, doubt 6: 0..2 overruled [1]"
+}
+
+test "1,000 stretches cost only the splices that are tried" {
+  set_time_limit(120s)
+  striped = List.filled_by(4000, at => u8(if at % 4 == 3 { 0 } else { 0xff }))
+  readings = [Reading { bytes: List.filled(4000, u8(0)) }, Reading { bytes: striped }]
+  wanted = striped[..8] + List.filled(3992, u8(0))
+  expect merge(readings, message => message == wanted, gap: 0) is :recovered(recovery)
+    and recovery.message == wanted
+    and (recovery.tries, recovery.doubt, recovery.stretches.size) == (1003, 0, 1000)
+
+  expect merge(readings, _ => false, gap: 0) is :out_of_budget(Advice { tries: 65_536, .. })
+}
+
+test "a gap changes nothing if there's no stretch" {
+  readings = each([read_as("")], [read_as("41")], [without_byte(1, read_as("4142"))])
+  budget: Size = each(0, 1, 100, 256)
+  expect run(readings, [], 3, budget) == run(readings, [], none, budget)
 }
