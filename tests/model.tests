@@ -1,7 +1,9 @@
 // Compares the package with a slow model that's written from the spec, on small generated cases.
 // The model calls none of the package's code.
 
-import mergecopies { DisputedBit, Outcome, Reading, Reread, Span, Weights, merge }
+import mergecopies {
+  DisputedBit, Outcome, Reading, Recovery, Reread, Span, Stretch, Weights, merge,
+}
 
 const size = 3
 
@@ -39,9 +41,41 @@ fn weights_of(trust: Trust) -> Weights {
   }
 }
 
+// These cases are longer, so that they have up to five stretches. Each layout gives the bits that
+// may be damaged, and its 0xff is a hole.
+const layouts: [[u8; 9]; 4] = [
+  [3, 0, 3, 0, 3, 0, 0, 0x81, 0],
+  [1, 0, 1, 0, 6, 0, 1, 0, 0xc1],
+  [0, 1, 0x80, 0, 0, 3, 1, 0, 7],
+  [0, 0, 3, 0xff, 0, 1, 0, 0, 0],
+]
+
+type Layout = Int where 0 <= it < layouts.size
+type Gap = Int where 0 <= it <= 2
+data Burst { noise: [u8; 9], weight: Light, lost_byte: u8 }
+type Bursts = List<Burst> where 2 <= it.size <= 5
+data LongCase { original: [u8; 9], layout: Layout, copies: Bursts }
+
+fn LongCase.readings(self) -> List<Reading> {
+  mask = layouts[@layout]
+  List.filled_by(@copies.size, index => {
+    Burst { noise, weight, lost_byte } = @copies[index]
+
+    // The second copy reads every byte but the hole.
+    unreadable = List.filled_by(mask.size, at => Span { start: at, end: at + 1 }).filter(span => {
+      mask[span.start] == 0xff or (index != 1 and span.start == lost_byte % 16)
+    })
+
+    bytes = List.filled_by(mask.size, at => @original[at] ^ (noise[at] & mask[at]))
+    Reading { bytes, weights: :uniform(weight), unreadable }
+  })
+}
+
 // The model.
 
-const positions: List<Size> = List.filled_by(size * 8, position => Size(position))
+fn positions_of(bytes: [u8]) -> List<Size> {
+  List.filled_by(bytes.size * 8, position => Size(position))
+}
 
 fn bit(bytes: [u8], position: Int) -> Bool { (bytes[position / 8] >> (7 - position % 8)) % 2 == 1 }
 
@@ -63,7 +97,7 @@ fn support(readings: [Reading], position: Int, value: Bool) -> Int {
 data BitModel { position: Size, winner: Bool, margin: Size, is_disputed: Bool }
 
 fn model_bits(readings: [Reading]) -> List<BitModel> {
-  positions.map(position => {
+  positions_of(readings[0].bytes).map(position => {
     first_one = readers(readings, position, true).first()
     first_zero = readers(readings, position, false).first()
     lead = support(readings, position, true) - support(readings, position, false)
@@ -81,7 +115,7 @@ data Attempt { doubt: Int, flips: Size, flipped: List<(Size, Size)>, message: Li
 
 // Whether a message has a copy's bits wherever that's readable, and the vote's bits elsewhere.
 fn is_own(message: [u8], reading: Reading, bits: [BitModel]) -> Bool {
-  positions.all(position => {
+  positions_of(message).all(position => {
     is_lost = reading.unreadable.any(span => span.start * 8 <= position < span.end * 8)
     bit(message, position)
       == if is_lost { bits[position].winner } else { bit(reading.bytes, position) }
@@ -100,7 +134,7 @@ fn model_attempts(readings: [Reading]) -> List<Attempt> {
       flipped.push((dispute.margin, dispute.position))
     }
 
-    var message = List.filled(size, u8(0))
+    var message = List.filled(bits.size / 8, u8(0))
     for position, value in values {
       message[position / 8] = message[position / 8] * 2 + u8(value)
     }
@@ -118,6 +152,85 @@ fn model_attempts(readings: [Reading]) -> List<Attempt> {
       readings.find_where(reading => is_own(attempt.message, reading, bits)) else readings.size
     (attempt.flips > 0, attempt.doubt, owner, attempt.flips, attempt.flipped)
   })
+}
+
+fn can_read(reading: Reading, at: Int) -> Bool {
+  not reading.unreadable.any(span => span.start <= at < span.end)
+}
+
+fn bytes_in(start: Int, end: Int) -> List<Int> { List.filled_by(end - start, i => start + i) }
+
+fn model_holes(readings: [Reading]) -> List<Int> {
+  bytes_in(0, readings[0].bytes.size).filter(at => not readings.any(r => can_read(r, at)))
+}
+
+fn model_stretches(readings: [Reading], gap: Size) -> List<Span> {
+  holes = model_holes(readings)
+  disputed = model_bits(readings).filter(b => b.is_disputed).map(b => b.position / 8)
+  var stretches = List<Span>()
+  for at in disputed.filter(at => not holes.has(at)) {
+    if edit stretches.last() is some(last)
+        and at - last.end <= gap
+        and not holes.any(hole => last.end <= hole < at) {
+      last.end = at + 1
+    } else {
+      stretches.push(Span { start: at, end: at + 1 })
+    }
+  }
+
+  stretches
+}
+
+// A change's doubt, its position, and the first copy that has its version.
+type ChangeModel = (Int, Int, Int)
+
+// The changes that make a candidate, in order of rank, or none if it isn't a splice.
+fn model_changes(
+  attempt: Attempt,
+  own: [List<u8>],
+  stretches: [Span],
+  holes: [Int],
+) -> List<ChangeModel>? {
+  var changes = List<ChangeModel>()
+  for (margin, position) in attempt.flipped {
+    if holes.has(position / 8) { changes.push((margin, position, 0)) }
+  }
+
+  for Span { start, end } in stretches {
+    flipped = attempt.flipped.filter(((_, position)) => start <= position / 8 < end)
+    if flipped.is_empty() { continue }
+    first = try own.find_where(message => message[start..end] == attempt.message[start..end])
+    changes.push((flipped.sum(((margin, _)) => margin), start * 8, first))
+  }
+
+  changes.sorted()
+}
+
+// Every candidate, in the order that it should be tried with a gap.
+fn model_attempts_with_gap(readings: [Reading], gap: Size) -> List<Attempt> {
+  bits = model_bits(readings)
+  attempts = model_attempts(readings)
+  own = readings.map(reading => {
+    attempts.first_where(attempt => is_own(attempt.message, reading, bits))?.message
+      else panic("every copy has a candidate")
+  })
+
+  stretches = model_stretches(readings, gap)
+  holes = model_holes(readings)
+  var splices = List<(Attempt, List<ChangeModel>)>(), others = List<Attempt>()
+  for attempt in attempts {
+    match model_changes(attempt, own, stretches, holes) {
+      some(changes) => splices.push((attempt, changes))
+      none => others.push(attempt)
+    }
+  }
+
+  splices.sort_by(((attempt, changes)) => {
+    owner = own.find(attempt.message) else own.size
+    (attempt.doubt, attempt.flips > 0, owner, changes.size, changes)
+  })
+
+  splices.map(((attempt, _)) => attempt) + others
 }
 
 // The tests.
@@ -176,7 +289,7 @@ test "a message is found by a budget that just reaches it, and by no less" (case
 
 test "the original is found unless all the copies that read a bit have it wrong" (case: Case) {
   readings = case.readings()
-  hopeless = positions.filter(position => {
+  hopeless = positions_of(case.original).filter(position => {
     right = bit(case.original, position)
     readers(readings, position, right).is_empty()
       and not readers(readings, position, not right).is_empty()
@@ -193,12 +306,16 @@ test "the original is found unless all the copies that read a bit have it wrong"
 }
 
 // The check passes one try, whatever the message, or none if there aren't that many.
-fn everything_seen(readings: [Reading], passing_try: Int) -> (List<List<u8>>, Outcome) {
+fn everything_seen(
+  readings: [Reading],
+  passing_try: Int,
+  gap: Size? = none,
+) -> (List<List<u8>>, Outcome) {
   var seen = List<List<u8>>()
   outcome = merge(readings, message => {
     seen.push(message)
     seen.size == passing_try
-  })
+  }, gap: gap)
 
   (seen, outcome)
 }
@@ -246,4 +363,64 @@ test "the bytes to reread are ranked by their weakest bit" (case: Case) {
   :exhausted(late) = merge(readings, _ => false) else panic("a candidate was left")
   expect bytes_of(early.rereads) == if_cut_short.sorted()
   expect bytes_of(late.rereads) == if_exhausted.sorted()
+}
+
+// Compares a whole search, one that the budget cuts short, and one that ends at a picked candidate.
+fn expect_model_with_gap(readings: [Reading], gap: Size, pick: u16) {
+  attempts = model_attempts_with_gap(readings, gap)
+  (seen, outcome) = everything_seen(readings, 0, gap)
+  expect seen == attempts.map(attempt => attempt.message)
+  expect outcome == merge(readings, _ => false)
+
+  earlier = Int(pick) % attempts.size
+  Attempt { message: wanted, doubt, .. } = attempts[earlier]
+  expect merge(readings, message => message == wanted, earlier, gap)
+    == merge(readings, _ => false, earlier)
+
+  stretches = model_stretches(readings, gap).map(span => {
+    Span { start, end } = span
+    sources = List.filled_by(readings.size, index => Size(index)).filter(index => {
+      reading = readings[index]
+      bytes_in(start, end).all(at => can_read(reading, at) and reading.bytes[at] == wanted[at])
+    })
+
+    Stretch { span, is_overruled: wanted[start..end] != seen[0][start..end], sources }
+  })
+
+  :recovered(without_gap) =
+    merge(readings, message => message == wanted) else panic("nothing was recovered")
+  expect merge(readings, message => message == wanted, earlier + 1, gap)
+    == :recovered(Recovery { ..without_gap, tries: earlier + 1, doubt, stretches })
+}
+
+test "with a gap, short messages with any weights follow the model" (
+  case: Case,
+  gap: Gap,
+  pick: u16,
+) {
+  expect_model_with_gap(case.readings(), gap, pick)
+}
+
+test "with a gap, messages with many stretches follow the model" (
+  case: LongCase,
+  gap: Gap,
+  pick: u16,
+) {
+  set_time_limit(120s)
+  expect_model_with_gap(case.readings(), gap, pick)
+}
+
+test "with a gap, what an unreadable range holds makes no difference" (
+  case: LongCase,
+  gap: Gap,
+  junk: u8,
+  passing_try: u8,
+) {
+  var scribbled = case.readings()
+  for edit reading in scribbled {
+    for span in reading.unreadable { reading.bytes[span.start..span.end].fill(junk) }
+  }
+
+  expect everything_seen(scribbled, passing_try, gap)
+    == everything_seen(case.readings(), passing_try, gap)
 }
