@@ -105,6 +105,85 @@ fn uneven_weights() {
   })
 }
 
+// A copy with every bit flipped in some bursts of one length.
+fn scratched(original: [u8], starts: [Int], length: Size) -> Reading {
+  var bytes = copy original
+  for start in starts {
+    for edit byte in bytes[start..start + length] { byte = ~byte }
+  }
+
+  Reading { bytes }
+}
+
+fn splices(readings: [Reading], original: [u8], gap: Size, tries: Size) -> Bool {
+  checksum = crc.crc32(0, original)
+  merge(readings, message => crc.crc32(0, message) == checksum, tries, gap) is :recovered(recovery)
+    and recovery.message == original
+    and recovery.tries == tries
+}
+
+fn runs_out(readings: [Reading], gap: Size) -> Bool {
+  merge(readings, _ => false, gap: gap) is :out_of_budget(_)
+}
+
+fn scratched_blocks() {
+  timed("100 blocks with a burst in each of two copies", () => {
+    List.filled_by(100, block => block).all(block => {
+      original = noise(512, u64(block))
+      readings = [scratched(original, [block], 4), scratched(original, [508 - 3 * block], 4)]
+      splices(readings, original, gap: 2, tries: 3)
+    })
+  })
+}
+
+// The second copy is right in all but the first stretch, which makes the original the last splice.
+fn splices_last(size: Size, stretches: Size, length: Size) -> Bool {
+  original = noise(size, 9)
+  starts = List.filled_by(stretches, index => index * (size / stretches))
+  readings = [scratched(original, starts[1..], length), scratched(original, starts[..1], length)]
+  splices(readings, original, gap: 0, tries: 1 << stretches)
+}
+
+fn long_searches_of_splices() {
+  timed("2^20 splices of 512 bytes", () => splices_last(512, 20, 4))
+  timed("2^16 splices of 64 KiB, with bursts of 2 KiB", () => splices_last(64 * 1024, 16, 2048))
+}
+
+fn large_copies_with_a_gap() {
+  original = noise(64 * mebibyte, 1)
+  readings = [damaged(original, 1000, 0), damaged(original, 1000, 1), damaged(original, 1000, 2)]
+  timed("three copies of 64 MiB, 1,000 stretches", () => runs_out(readings, 0))
+  timed("three copies of 64 MiB, one stretch", () => runs_out(readings, Size.largest()))
+}
+
+fn many_changes() {
+  zeros = Reading { bytes: List.filled(mebibyte, u8(0)) }
+  striped = Reading { bytes: List.filled_by(mebibyte, at => u8(at % 2)) }
+  timed("2^19 stretches", () => runs_out([zeros, striped], 0))
+
+  unreadable = [Span { start: 0, end: 128 * 1024 }]
+  torn = [Reading { ..zeros, unreadable }, Reading { ..striped, unreadable }]
+  timed("one stretch, and a hole of 2^20 bits", () => runs_out(torn, 1))
+}
+
+fn many_versions() {
+  // Nearly every copy has its own version of each stretch, and a splice has room for few of them.
+  for stretches in 1..=3 {
+    readings = List.filled_by(50_000, index => {
+      bytes = noise(stretches * 5, u64(index))
+      Reading { bytes: List.filled_by(bytes.size, at => if at % 5 == 0 { 0 } else { bytes[at] }) }
+    })
+
+    timed(
+      "50,000 versions of {stretches.with_noun("stretch", "stretches")}",
+      () => runs_out(readings, 0),
+    )
+  }
+
+  noisy = List.filled_by(100, index => Reading { bytes: noise(64 * 1024, u64(100 + index)) })
+  timed("100 copies of noise, one stretch", () => runs_out(noisy, 0))
+}
+
 fn main() {
   large_copies()
   long_search()
@@ -115,4 +194,9 @@ fn main() {
   many_copies()
   many_noisy_copies()
   uneven_weights()
+  scratched_blocks()
+  long_searches_of_splices()
+  large_copies_with_a_gap()
+  many_changes()
+  many_versions()
 }
