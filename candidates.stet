@@ -11,7 +11,7 @@
 // for, which may be beyond r + 1.
 
 import ./overflow { too_heavy }
-import ./rivals { Rivals }
+import ./rivals { Rivals, are_rivals, is_first_free, is_free }
 
 part proofs/candidates
 
@@ -31,12 +31,14 @@ pub type Candidates {
   claim is_rising(@margins)
   claim is_heap(@queue.items(), comes_before)
   claim has_true_doubts(@queue.items(), @margins)
-  claim holds_ready_sets(@queue.items(), @margins.size, @given)
-  claim every ranks in @given { is_reached(ranks, @given) }
+  claim holds_ready_sets(@queue.items(), @margins.size, @rivals.groups, @given)
+  claim every ranks in @given { is_reached(ranks, @rivals.groups, @given) }
 
 pub fn Candidates.new(take margins: List<Doubt>, take groups: List<Size> = []) -> Candidates {
   proved require margins.is_sorted()
-  claim result.margins == old margins and result.given.size == 0
+  claim result.margins == old margins
+    and result.rivals.groups == old groups
+    and result.given.size == 0
 
   var queue = Heap<Candidate>()
   enqueue(edit queue, Candidate { doubt: 0, ranks: [] })
@@ -44,12 +46,12 @@ pub fn Candidates.new(take margins: List<Doubt>, take groups: List<Size> = []) -
 }
 
 pub fn Candidates.next(edit self) -> Candidate? {
-  claim @margins == old @margins
-  claim before too_heavy() { (old @margins).sum() > Int.max_value() }
+  claim @margins == old @margins and @rivals.groups == old @rivals.groups
+  claim before too_heavy() { can_overflow(old @margins, old @rivals.groups) }
 
   // Each set is given out once, with its true doubt.
   claim if result is some(next) {
-    is_set(next.ranks, @margins.size)
+    @allows(next.ranks)
       and next.doubt == doubt_of(next.ranks, @margins)
       and not (old @given).has(next.ranks)
       and @given == old @given + [next.ranks]
@@ -59,17 +61,25 @@ pub fn Candidates.next(edit self) -> Candidate? {
 
   // While any set is left, one is given out, and it's no more doubtful than that set.
   claim every ranks: List<Size> {
-    if is_set(ranks, @margins.size) and not (old @given).has(ranks) {
+    if @allows(ranks) and not (old @given).has(ranks) {
       result is some(next) and next.doubt <= doubt_of(ranks, @margins)
     }
   }
 
-  proof queue_covers_the_rest(@queue.items(), @margins, @given)
+  proof queue_covers_the_rest(@queue.items(), @margins, @rivals.groups, @given)
   spec waiting = @queue.items()
   candidate = try dequeue(edit @queue)
   spec rest = @queue.items()
   enqueue_children(edit @queue, candidate, @margins, @rivals)
-  proof children_become_ready(waiting, rest, @queue.items(), candidate.ranks, @margins.size, @given)
+  proof children_become_ready(
+    waiting,
+    rest,
+    @queue.items(),
+    candidate.ranks,
+    @margins.size,
+    @rivals.groups,
+    @given,
+  )
   @given = proof_only(@given + [candidate.ranks])
   candidate
 }
@@ -77,22 +87,22 @@ pub fn Candidates.next(edit self) -> Candidate? {
 // Whether any set that hasn't been given out is less doubtful than this.
 pub fn Candidates.has_less_doubtful(self, doubt: Int) -> Bool {
   claim result == any ranks: List<Size> {
-    is_set(ranks, @margins.size) and not @given.has(ranks) and doubt_of(ranks, @margins) < doubt
+    @allows(ranks) and not @given.has(ranks) and doubt_of(ranks, @margins) < doubt
   }
 
-  proof queue_covers_the_rest(@queue.items(), @margins, @given)
+  proof queue_covers_the_rest(@queue.items(), @margins, @rivals.groups, @given)
   proof is_ordering(@queue.items())
   @queue.peek() is some(first) and first.doubt < doubt
 }
 
 pub fn Candidates.doubt(self, ranks: [Size]) -> Int {
-  proved require is_set(ranks, @margins.size)
+  proved require @allows(ranks)
   claim result == doubt_of(ranks, @margins)
-  claim before too_heavy() { @margins.sum() > Int.max_value() }
+  claim before too_heavy() { can_overflow(@margins, @rivals.groups) }
 
   var doubt = 0
   for done, rank in ranks {
-    proof doubt_is_within_total(ranks[..done], @margins, rank)
+    proof may_overflow(ranks[..done + 1], @margins, @rivals.groups)
     doubt = doubt.checked_add(@margins[rank]) else too_heavy()
   }
 
@@ -106,16 +116,18 @@ fn enqueue_children(
   rivals: Rivals,
 ) {
   proved require is_heap(queue.items(), comes_before) and has_true_doubts(queue.items(), margins)
-  proved require is_set(parent.ranks, margins.size)
+  proved require is_allowed(parent.ranks, margins.size, rivals.groups)
     and parent.doubt == doubt_of(parent.ranks, margins)
   claim is_heap(queue.items(), comes_before) and has_true_doubts(queue.items(), margins)
-  claim adds_children(old queue.items(), queue.items(), parent.ranks, margins.size)
-  claim before too_heavy() { margins.sum() > Int.max_value() }
+  claim adds_children(old queue.items(), queue.items(), parent.ranks, margins.size, rivals.groups)
+  claim before too_heavy() { can_overflow(margins, rivals.groups) }
 
   Candidate { doubt, ranks } = parent
   start = if ranks.last() is some(highest) { highest + 1 } else { 0 }
   added = rivals.first_free(ranks, start)
+  proof one_child_adds(ranks, added, margins.size, rivals.groups)
   if added < margins.size {
+    proof may_overflow(ranks + [added], margins, rivals.groups)
     with_added = doubt.checked_add(margins[added]) else too_heavy()
     enqueue(edit queue, Candidate { doubt: with_added, ranks: ranks + [added] })
   }
@@ -123,7 +135,9 @@ fn enqueue_children(
   if start == 0 { return }
   kept = ranks[..ranks.size - 1]
   moved = rivals.first_free(kept, start)
+  proof one_child_moves(ranks, moved, margins.size, rivals.groups)
   if moved < margins.size {
+    proof may_overflow(kept + [moved], margins, rivals.groups)
     with_moved = (doubt - margins[start - 1]).checked_add(margins[moved]) else too_heavy()
     enqueue(edit queue, Candidate { doubt: with_moved, ranks: kept + [moved] })
   }
@@ -166,6 +180,26 @@ fn comes_before(a: Candidate, b: Candidate) -> Bool {
 pub spec fn is_set(ranks: [Size], count: Int) -> Bool {
   (every rank in ranks { rank < count }) and every j in 0..ranks.size {
     every i in 0..j { ranks[i] < ranks[j] }
+  }
+}
+
+// Such a set, with no two rivals.
+pub spec fn is_allowed(ranks: [Size], count: Int, groups: [Size]) -> Bool {
+  is_set(ranks, count) and every j in 0..ranks.size {
+    every i in 0..j { not are_rivals(groups, ranks[i], ranks[j]) }
+  }
+}
+
+pub spec fn Candidates.allows(self, ranks: [Size]) -> Bool {
+  is_allowed(ranks, @margins.size, @rivals.groups)
+}
+
+// Whether the doubt of some set is too large for an Int.
+pub spec fn can_overflow(margins: [Doubt], groups: [Size]) -> Bool {
+  opaque
+
+  any ranks: List<Size> {
+    is_allowed(ranks, margins.size, groups) and doubt_of(ranks, margins) > Int.max_value()
   }
 }
 

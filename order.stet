@@ -1,7 +1,7 @@
 // The order of the tries that follow the voted message. It's that of `Candidates`, except that the
 // copies' own candidates go ahead of the others that are as doubtful, in the order of the copies.
 
-import ./candidates { Candidate, Candidates, Doubt, doubt_of, is_set }
+import ./candidates { Candidate, Candidates, Doubt, can_overflow, doubt_of }
 import ./overflow { too_heavy }
 
 part proofs/order
@@ -18,7 +18,7 @@ pub type Order {
   turns: List<Turn>,
   early: Set<List<Size>>,
 }
-  claim every ranks in @own { is_set(ranks, @rest.margins.size) }
+  claim every ranks in @own { @rest.allows(ranks) }
   claim are_true_turns(@turns, @own, @rest.margins) and @turns.strictly_sorted(is_later)
   claim are_ahead_of(@turns, @own, @rest.given)
   claim every index, ranks in @own {
@@ -26,10 +26,11 @@ pub type Order {
   }
 
 pub fn Order.new(take rest: Candidates, take own: List<List<Size>>) -> Order {
-  proved require rest.given.size == 0 and every ranks in own { is_set(ranks, rest.margins.size) }
+  proved require rest.given.size == 0 and every ranks in own { rest.allows(ranks) }
   claim result.own == old own and result.rest.margins == old rest.margins
+  claim result.rest.rivals.groups == old rest.rivals.groups
   claim every ranks: List<Size> { result.has_given(ranks) == (ranks.size == 0) }
-  claim before too_heavy() { (old rest.margins).sum() > Int.max_value() }
+  claim before too_heavy() { can_overflow(old rest.margins, old rest.rivals.groups) }
 
   var turns = List<Turn>()
   for index, ranks in own {
@@ -50,11 +51,12 @@ pub fn Order.new(take rest: Candidates, take own: List<List<Size>>) -> Order {
 
 pub fn Order.next(edit self) -> Candidate? {
   claim @own == old @own and @rest.margins == old @rest.margins
-  claim before too_heavy() { (old @rest.margins).sum() > Int.max_value() }
+  claim @rest.rivals.groups == old @rest.rivals.groups
+  claim before too_heavy() { can_overflow(old @rest.margins, old @rest.rivals.groups) }
 
   // Each set is given out once, with its true doubt.
   claim if result is some(next) {
-    is_set(next.ranks, @rest.margins.size)
+    @rest.allows(next.ranks)
       and next.doubt == doubt_of(next.ranks, @rest.margins)
       and not (old self).has_given(next.ranks)
   }
@@ -66,7 +68,7 @@ pub fn Order.next(edit self) -> Candidate? {
 
   // While any set is left, one is given out, and it's no more doubtful than that set.
   claim every ranks: List<Size> {
-    if is_set(ranks, @rest.margins.size) and not (old self).has_given(ranks) {
+    if @rest.allows(ranks) and not (old self).has_given(ranks) {
       result is some(next) and next.doubt <= doubt_of(ranks, @rest.margins)
     }
   }
@@ -83,6 +85,7 @@ pub fn Order.next(edit self) -> Candidate? {
   loop {
     decreases (@turns.size, @early.size)
     invariant @own == old @own and @rest.margins == old @rest.margins
+    invariant @rest.rivals.groups == old @rest.rivals.groups
     invariant every ranks: List<Size> {
       (@rest.given.has(ranks) or @early.has(ranks)) == (old self).has_given(ranks)
     }

@@ -8,24 +8,42 @@ spec fn is_rising(margins: [Doubt]) -> Bool {
   }
 }
 
+// The lowest rank that's above all of a set.
+spec fn above(ranks: [Size]) -> Int {
+  if ranks.last() is some(highest) { highest + 1 } else { 0 }
+}
+
+// The highest rank below `end` that could be put on top of a set, or else -1.
+spec fn last_free(ranks: [Size], groups: [Size], end: Int) -> Int {
+  claim result == -1 or (above(ranks) <= result < end and is_free(groups, ranks, result))
+  claim every rank in above(ranks)..end { rank <= result or not is_free(groups, ranks, rank) }
+  decreases end
+
+  if end <= above(ranks) { return -1 }
+  if is_free(groups, ranks, end - 1) { end - 1 } else { last_free(ranks, groups, end - 1) }
+}
+
 // Undoes either of the ways to make a child.
-spec fn parent_of(ranks: [Size]) -> [Size] {
+spec fn parent_of(ranks: [Size], groups: [Size]) -> [Size] {
+  opaque
+
   highest = ranks.last() else return []
   rest = ranks[..ranks.size - 1]
-  if highest == 0 or rest.last() == highest - 1 { rest } else { rest + [Size(highest - 1)] }
+  lower = last_free(rest, groups, highest)
+  if lower < 0 { rest } else { rest + [Size(lower)] }
 }
 
-spec fn is_child(ranks: [Size], parent: [Size], count: Int) -> Bool {
-  is_set(ranks, count) and ranks.size > 0 and parent_of(ranks) == parent
+spec fn is_child(ranks: [Size], parent: [Size], count: Int, groups: [Size]) -> Bool {
+  is_allowed(ranks, count, groups) and ranks.size > 0 and parent_of(ranks, groups) == parent
 }
 
-spec fn is_reached(ranks: [Size], given: [List<Size>]) -> Bool {
-  ranks.size == 0 or given.has(parent_of(ranks))
+spec fn is_reached(ranks: [Size], groups: [Size], given: [List<Size>]) -> Bool {
+  ranks.size == 0 or given.has(parent_of(ranks, groups))
 }
 
 // A set is ready from when its parent is given out until it's given out itself.
-spec fn is_ready(ranks: [Size], count: Int, given: [List<Size>]) -> Bool {
-  is_set(ranks, count) and is_reached(ranks, given) and not given.has(ranks)
+spec fn is_ready(ranks: [Size], count: Int, groups: [Size], given: [List<Size>]) -> Bool {
+  is_allowed(ranks, count, groups) and is_reached(ranks, groups, given) and not given.has(ranks)
 }
 
 spec fn times_queued(queue: [Candidate], ranks: [Size]) -> Int {
@@ -33,9 +51,14 @@ spec fn times_queued(queue: [Candidate], ranks: [Size]) -> Int {
 }
 
 // The queue has each ready set once, and nothing else.
-spec fn holds_ready_sets(queue: [Candidate], count: Int, given: [List<Size>]) -> Bool {
+spec fn holds_ready_sets(
+  queue: [Candidate],
+  count: Int,
+  groups: [Size],
+  given: [List<Size>],
+) -> Bool {
   every ranks: List<Size> {
-    times_queued(queue, ranks) == Int(is_ready(ranks, count, given))
+    times_queued(queue, ranks) == Int(is_ready(ranks, count, groups, given))
   }
 }
 
@@ -49,9 +72,16 @@ spec fn adds_one(before: [Candidate], after: [Candidate], added: [Size]) -> Bool
   }
 }
 
-spec fn adds_children(before: [Candidate], after: [Candidate], parent: [Size], count: Int) -> Bool {
+spec fn adds_children(
+  before: [Candidate],
+  after: [Candidate],
+  parent: [Size],
+  count: Int,
+  groups: [Size],
+) -> Bool {
   every ranks: List<Size> {
-    times_queued(after, ranks) == times_queued(before, ranks) + Int(is_child(ranks, parent, count))
+    times_queued(after, ranks)
+      == times_queued(before, ranks) + Int(is_child(ranks, parent, count, groups))
   }
 }
 
@@ -63,13 +93,61 @@ proof fn children_become_ready(
   after: [Candidate],
   parent: List<Size>,
   count: Int,
+  groups: [Size],
   given: [List<Size>],
 ) {
-  require holds_ready_sets(before, count, given) and is_ready(parent, count, given)
-  require every ranks in given { is_reached(ranks, given) }
-  require adds_one(rest, before, parent) and adds_children(rest, after, parent, count)
-  claim holds_ready_sets(after, count, given + [parent])
-  claim every ranks in given + [parent] { is_reached(ranks, given + [parent]) }
+  require holds_ready_sets(before, count, groups, given) and is_ready(parent, count, groups, given)
+  require every ranks in given { is_reached(ranks, groups, given) }
+  require adds_one(rest, before, parent) and adds_children(rest, after, parent, count, groups)
+  claim holds_ready_sets(after, count, groups, given + [parent])
+  claim every ranks in given + [parent] { is_reached(ranks, groups, given + [parent]) }
+}
+
+proof fn one_child_adds(parent: [Size], added: Size, count: Int, groups: [Size]) {
+  require is_allowed(parent, count, groups) and is_first_free(groups, parent, above(parent), added)
+  claim added >= count or is_child(parent + [added], parent, count, groups)
+  claim every ranks: List<Size> {
+    if is_child(ranks, parent, count, groups) and ranks.size != parent.size {
+      added < count and ranks == parent + [added]
+    }
+  } by {
+    prove ranks[..ranks.size - 1] == parent
+    prove is_free(groups, parent, ranks[ranks.size - 1])
+    prove ranks[ranks.size - 1] == added
+  }
+
+  prove last_free(parent, groups, added) == -1
+}
+
+proof fn one_child_moves(parent: [Size], moved: Size, count: Int, groups: [Size]) {
+  require is_allowed(parent, count, groups) and parent.size > 0
+
+  spec kept = parent[..parent.size - 1]
+
+  require is_first_free(groups, kept, above(parent), moved)
+
+  claim moved >= count or is_child(kept + [moved], parent, count, groups)
+  claim every ranks: List<Size> {
+    if is_child(ranks, parent, count, groups) and ranks.size == parent.size {
+      moved < count and ranks == kept + [moved]
+    }
+  } by {
+    prove ranks[..ranks.size - 1] == kept
+    prove is_free(groups, kept, ranks[ranks.size - 1])
+    prove last_free(kept, groups, ranks[ranks.size - 1]) == parent[parent.size - 1]
+    prove ranks[ranks.size - 1] == moved
+  }
+
+  prove is_free(groups, kept, parent[parent.size - 1])
+  prove last_free(kept, groups, moved) == parent[parent.size - 1]
+}
+
+proof fn parent_comes_first(ranks: [Size], margins: [Doubt], groups: [Size]) {
+  require is_rising(margins) and is_allowed(ranks, margins.size, groups) and ranks.size > 0
+
+  spec parent = parent_of(ranks, groups)
+  claim is_allowed(parent, margins.size, groups) and parent.size <= ranks.size
+  claim above(parent) < above(ranks) and doubt_of(parent, margins) <= doubt_of(ranks, margins)
 }
 
 // A set that hasn't been given out is in the queue, or else one of its ancestors is.
@@ -77,37 +155,43 @@ proof fn has_queued_ancestor(
   ranks: List<Size>,
   queue: [Candidate],
   margins: [Doubt],
+  groups: [Size],
   given: [List<Size>],
 ) {
   require ranks.size <= Size.max_items()
-  require is_rising(margins) and is_set(ranks, margins.size) and not given.has(ranks)
-  require has_true_doubts(queue, margins) and holds_ready_sets(queue, margins.size, given)
+  require is_rising(margins) and is_allowed(ranks, margins.size, groups) and not given.has(ranks)
+  require has_true_doubts(queue, margins) and holds_ready_sets(queue, margins.size, groups, given)
   claim any queued in queue { queued.doubt <= doubt_of(ranks, margins) }
-  decreases if ranks.last() is some(highest) { highest + 1 } else { 0 }
+  decreases above(ranks)
 
-  if not is_reached(ranks, given) { has_queued_ancestor(parent_of(ranks), queue, margins, given) }
+  if not is_reached(ranks, groups, given) {
+    parent_comes_first(ranks, margins, groups)
+    has_queued_ancestor(parent_of(ranks, groups), queue, margins, groups, given)
+  }
 }
 
-proof fn queue_covers_the_rest(queue: [Candidate], margins: [Doubt], given: [List<Size>]) {
+proof fn queue_covers_the_rest(
+  queue: [Candidate],
+  margins: [Doubt],
+  groups: [Size],
+  given: [List<Size>],
+) {
   require is_rising(margins)
-  require has_true_doubts(queue, margins) and holds_ready_sets(queue, margins.size, given)
+  require has_true_doubts(queue, margins) and holds_ready_sets(queue, margins.size, groups, given)
   claim every ranks: List<Size> {
-    if is_set(ranks, margins.size) and not given.has(ranks) {
+    if is_allowed(ranks, margins.size, groups) and not given.has(ranks) {
       any queued in queue { queued.doubt <= doubt_of(ranks, margins) }
     }
   } by {
-    has_queued_ancestor(ranks, queue, margins, given)
+    has_queued_ancestor(ranks, queue, margins, groups, given)
   }
 }
 
-proof fn doubt_is_within_total(ranks: [Size], margins: [Doubt], count: Int) {
-  require is_set(ranks, count) and 0 <= count <= margins.size
-  claim doubt_of(ranks, margins) <= margins[..count].sum()
-  decreases ranks.size
+proof fn may_overflow(ranks: List<Size>, margins: [Doubt], groups: [Size]) {
+  require is_allowed(ranks, margins.size, groups) and margins.size <= Size.max_items()
+  claim doubt_of(ranks, margins) <= Int.max_value() or can_overflow(margins, groups)
 
-  if ranks.last() is some(highest) {
-    doubt_is_within_total(ranks[..ranks.size - 1], margins, highest)
-  }
+  pigeonhole_in_range(ranks, rank => rank, 0, margins.size)
 }
 
 pub proof fn same_ranks(first: [Size], second: [Size], count: Size) {
