@@ -1,8 +1,9 @@
 // Makes each candidate in turn by overruling single votes, in the order that `Order` gives.
 
 import ./bits { bit, flip }
-import ./candidates { Candidates, Doubt, doubt_of, is_set }
+import ./candidates { Candidates, Doubt, can_overflow, doubt_of, is_set }
 import ./order { Order }
+import ./overflow { too_heavy }
 import ./vote { Dispute, Vote }
 
 part proofs/overrules
@@ -14,23 +15,59 @@ pub type Overrules {
   pub readonly message: List<u8>,
   pub readonly ranks: List<Size>,
 }
+  claim are_margins_of(@order.rest.margins, @vote) and @order.rest.rivals.groups.size == 0
+  claim is_set(@ranks, @vote.disputes.size) and differs_at(@message, @vote.message, @vote, @ranks)
 
 // Begins at the voted message. `own` has the ranks that each copy's own candidate overrules.
 pub fn Overrules.new(vote: Vote, take own: List<List<Size>>) -> Overrules {
-  Overrules { vote, order: Order(candidates_of(vote), own), message: vote.message, ranks: [] }
+  proved require every ranks in own { is_set(ranks, vote.disputes.size) }
+  claim result.vote == vote and result.order.own == old own
+  claim every other: List<u8> { result.has_given(other) == (other == vote.message) }
+  claim before too_heavy() { is_too_heavy(vote) }
+
+  proof set_names_one_candidate(vote, [], vote.message)
+  sets = candidates_of(vote)
+  proof only_heavy_votes_overflow(vote, sets.margins, sets.rivals.groups)
+  Overrules { vote, order: Order(sets, own), message: vote.message, ranks: [] }
 }
 
 // Moves on to the next candidate, and returns its doubt.
 pub fn Overrules.next(edit self) -> Int? {
+  claim @vote == old @vote and @order.own == old @order.own
+  claim before too_heavy() { is_too_heavy(old @vote) }
+
+  // Each candidate is given once, with its true doubt.
+  claim if result is some(doubt) {
+    is_candidate(@vote, @message)
+      and doubt == doubt_against(@vote, @message)
+      and not (old self).has_given(@message)
+  }
+
+  claim every other: List<u8> {
+    @has_given(other) == ((old self).has_given(other) or (result is not none and other == @message))
+  }
+
+  // While any candidate is left, one is given, and that candidate shouldn't have gone first.
+  claim every other: List<u8> {
+    if is_candidate(@vote, other) and not (old self).has_given(other) {
+      result is some(doubt)
+        and doubt <= doubt_against(@vote, other)
+        and not has_priority(@vote, @order.own, other, @message)
+    }
+  }
+
+  proof candidates_are_sets(@vote, @order.rest.margins)
+  proof only_heavy_votes_overflow(@vote, @order.rest.margins, @order.rest.rivals.groups)
   candidate = try @order.next()
   overrule(edit @message, @vote, @ranks)
   overrule(edit @message, @vote, candidate.ranks)
+  proof set_names_one_candidate(@vote, candidate.ranks, @message)
   @ranks = take candidate.ranks
   candidate.doubt
 }
 
 fn candidates_of(vote: Vote) -> Candidates {
-  claim result.margins.sum() == vote.disputes.sum(dispute => dispute.margin)
+  claim result.rivals.groups.size == 0
   claim are_margins_of(result.margins, vote) and result.given.size == 0
 
   Candidates(vote.disputes.map(dispute => Doubt(dispute.margin)))
@@ -54,6 +91,11 @@ pub spec fn is_candidate(vote: Vote, message: [u8]) -> Bool {
   }
 }
 
+// Whether the margins add up to more than an Int can hold.
+pub spec fn is_too_heavy(vote: Vote) -> Bool {
+  vote.disputes.sum(dispute => dispute.margin) > Int.max_value()
+}
+
 // The sum of the margins of the votes that a message overrules.
 pub spec fn doubt_against(vote: Vote, message: [u8]) -> Int {
   vote.disputes.sum(dispute => if is_overruled(vote, message, dispute) {
@@ -65,4 +107,38 @@ pub spec fn doubt_against(vote: Vote, message: [u8]) -> Int {
 
 pub spec fn is_overruled(vote: Vote, message: [u8], dispute: Dispute) -> Bool {
   bit(message, dispute.position) != bit(vote.message, dispute.position)
+}
+
+// Whether two messages differ in just the disputes that have these ranks.
+pub spec fn differs_at(a: [u8], b: [u8], vote: Vote, ranks: [Size]) -> Bool {
+  a.size == b.size and every position in 0..a.size * 8 {
+    (bit(a, position) != bit(b, position)) == is_among(vote, ranks, position)
+  }
+}
+
+pub spec fn is_among(vote: Vote, ranks: [Size], position: Int) -> Bool {
+  any rank in ranks {
+    rank < vote.disputes.size and vote.disputes[rank].position == position
+  }
+}
+
+pub spec fn is_own(vote: Vote, own: [List<Size>], index: Int, message: [u8]) -> Bool {
+  0 <= index < own.size and is_candidate(vote, message) and ranks_of(vote, message) == own[index]
+}
+
+// This is `goes_ahead`, in terms of ranks.
+pub spec fn has_priority(vote: Vote, own: [List<Size>], other: [u8], message: [u8]) -> Bool {
+  opaque
+
+  doubt_against(vote, other) <= doubt_against(vote, message) and any index in 0..own.size {
+    is_own(vote, own, index, other)
+      and every earlier in 0..=index { not is_own(vote, own, earlier, message) }
+  }
+}
+
+// Whether a message is the voted one, or one that `next` has moved to.
+pub spec fn Overrules.has_given(self, message: [u8]) -> Bool {
+  opaque
+
+  is_candidate(@vote, message) and @order.has_given(ranks_of(@vote, message))
 }

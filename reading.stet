@@ -181,7 +181,14 @@ spec fn is_first_misfit(readings: [Reading], index: Int, size: Int) -> Bool {
     and every earlier in readings[..index] { earlier.fits(size) }
 }
 
-spec fn is_inside(at: Int, spans: [Span]) -> Bool {
+// Whether some ranges are in order and inside a message, and none is empty or overlaps another.
+pub spec fn are_apart(spans: [Span], size: Int) -> Bool {
+  (every span in spans { 0 <= span.start < span.end <= size }) and every j in 0..spans.size {
+    every i in 0..j { spans[i].end <= spans[j].start }
+  }
+}
+
+pub spec fn is_inside(at: Int, spans: [Span]) -> Bool {
   any span in spans { span.start <= at < span.end }
 }
 

@@ -4,7 +4,8 @@ import ./bits { bit }
 import ./candidates { Candidates, Doubt, doubt_of, is_set, same_ranks }
 import ./overflow { too_heavy }
 import ./overrules {
-  doubt_against, is_candidate, is_overruled, ranks_of, ranks_tell_apart, same_bits,
+  doubt_against, has_priority, is_candidate, is_overruled, is_own, is_too_heavy, ranks_of,
+  ranks_tell_apart, same_bits,
 }
 import ./reading {
   Reading, Span, are_even_pair, doubt_in, goes_ahead, is_own_candidate, is_voted, keeps_agreed_bits,
@@ -115,9 +116,7 @@ fn search_further<E>(
     }
   }
 
-  claim before too_heavy() {
-    vote.disputes.sum(dispute => dispute.margin) > Int.max_value()
-  }
+  claim before too_heavy() { is_too_heavy(vote) }
 
   var walk = Walk(vote, own, stretches), tries: Size = 1
   loop {

@@ -7,15 +7,6 @@ spec fn are_margins_of(margins: [Doubt], vote: Vote) -> Bool {
     and every rank, dispute in vote.disputes { margins[rank] == dispute.margin }
 }
 
-// Whether two messages differ in just the disputes that have these ranks.
-spec fn differs_at(a: [u8], b: [u8], vote: Vote, ranks: [Size]) -> Bool {
-  a.size == b.size and every position in 0..a.size * 8 {
-    (bit(a, position) != bit(b, position)) == any rank in ranks {
-      rank < vote.disputes.size and vote.disputes[rank].position == position
-    }
-  }
-}
-
 // The ranks of the votes that a message overrules.
 pub spec fn ranks_of(vote: Vote, message: [u8]) -> [Size] {
   ranks_below(vote, message, vote.disputes.size)
@@ -81,13 +72,27 @@ proof fn set_names_one_candidate(vote: Vote, ranks: [Size], message: [u8]) {
   same_members_sorted(ranks_of(vote, message), ranks, (a, b) => a < b)
 }
 
-proof fn only_the_vote_overrules_nothing(vote: Vote) {
-  claim ranks_of(vote, vote.message).size == 0
-  claim every other: List<u8> {
-    if is_candidate(vote, other) and other != vote.message { ranks_of(vote, other).size > 0 }
-  }
+proof fn doubt_is_within_total(vote: Vote, margins: [Doubt], ranks: [Size], count: Int) {
+  require are_margins_of(margins, vote) and is_set(ranks, count) and 0 <= count <= margins.size
+  claim doubt_of(ranks, margins) <= vote.disputes[..count].sum(dispute => dispute.margin)
+  decreases ranks.size
 
-  set_names_one_candidate(vote, [], vote.message)
+  if ranks.last() is some(highest) {
+    doubt_is_within_total(vote, margins, ranks[..ranks.size - 1], highest)
+  }
+}
+
+proof fn only_heavy_votes_overflow(vote: Vote, margins: [Doubt], groups: [Size]) {
+  require are_margins_of(margins, vote)
+  claim is_too_heavy(vote) or not can_overflow(margins, groups)
+
+  prove every ranks: List<Size> {
+    if is_set(ranks, margins.size) {
+      doubt_of(ranks, margins) <= vote.disputes.sum(dispute => dispute.margin)
+    }
+  } by {
+    doubt_is_within_total(vote, margins, ranks, margins.size)
+  }
 }
 
 pub proof fn ranks_tell_apart(vote: Vote, a: [u8], b: [u8]) {

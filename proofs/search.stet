@@ -17,10 +17,6 @@ pub spec fn is_true_to(vote: Vote, readings: [Reading]) -> Bool {
     }
 }
 
-spec fn is_own(vote: Vote, own: [List<Size>], index: Int, message: [u8]) -> Bool {
-  0 <= index < own.size and is_candidate(vote, message) and ranks_of(vote, message) == own[index]
-}
-
 proof fn own_candidate_has_its_ranks(
   vote: Vote,
   readings: [Reading],
@@ -57,16 +53,6 @@ proof fn ranks_give_own_candidate(
     if readings[index].reads(position, not bit(vote.message, position)) {
       reading.is_disputed(readings, position)
     }
-  }
-}
-
-// This is `goes_ahead`, in terms of ranks.
-spec fn has_priority(vote: Vote, own: [List<Size>], other: [u8], message: [u8]) -> Bool {
-  opaque
-
-  doubt_against(vote, other) <= doubt_against(vote, message) and any index in 0..own.size {
-    is_own(vote, own, index, other)
-      and every earlier in 0..=index { not is_own(vote, own, earlier, message) }
   }
 }
 

@@ -1,0 +1,77 @@
+// Two candidates have the same version of a stretch just if they overrule the same votes in it.
+
+part of versions
+
+spec fn is_within(vote: Vote, rank: Size, span: Span) -> Bool {
+  rank < vote.disputes.size and span.start <= vote.disputes[rank].position / 8 < span.end
+}
+
+spec fn part_of(vote: Vote, ranks: [Size], span: Span) -> [Size] {
+  ranks.filter(rank => is_within(vote, rank, span))
+}
+
+spec fn has_parts(parts: Set<List<Size>>, vote: Vote, own: [List<Size>], span: Span) -> Bool {
+  every inside: List<Size> {
+    parts.has(inside) == any ranks in own { part_of(vote, ranks, span) == inside }
+  }
+}
+
+spec fn is_known_part(vote: Vote, own: [List<Size>], ranks: [Size], span: Span) -> Bool {
+  opaque
+
+  part_of(vote, ranks, span).size == 0
+    or any lost in own { part_of(vote, lost, span) == part_of(vote, ranks, span) }
+}
+
+proof fn part_has_its_ranks(vote: Vote, ranks: [Size], span: Span) {
+  require is_set(ranks, vote.disputes.size)
+  claim is_set(part_of(vote, ranks, span), vote.disputes.size)
+  claim every rank, dispute in vote.disputes {
+    part_of(vote, ranks, span).has(rank) == (is_within(vote, rank, span) and ranks.has(rank))
+      and ranks.has(rank) == is_among(vote, ranks, dispute.position)
+  }
+}
+
+proof fn parts_tell_versions(vote: Vote, lost: [Size], ranks: [Size], message: [u8], span: Span) {
+  require is_set(lost, vote.disputes.size) and is_set(ranks, vote.disputes.size)
+  require differs_at(message, vote.message, vote, ranks)
+    and 0 <= span.start < span.end <= message.size
+  claim follows(vote, lost, message, span)
+    == (part_of(vote, lost, span) == part_of(vote, ranks, span))
+
+  part_has_its_ranks(vote, lost, span)
+  part_has_its_ranks(vote, ranks, span)
+  if follows(vote, lost, message, span) {
+    same_ranks(part_of(vote, lost, span), part_of(vote, ranks, span), vote.disputes.size)
+  }
+}
+
+proof fn parts_tell_splices(
+  vote: Vote,
+  own: [List<Size>],
+  stretches: [Span],
+  ranks: [Size],
+  message: [u8],
+) {
+  require can_splice(vote, own, stretches) and is_set(ranks, vote.disputes.size)
+  require differs_at(message, vote.message, vote, ranks)
+  claim is_spliced(vote, own, stretches, message)
+    == every span in stretches { is_known_part(vote, own, ranks, span) }
+
+  prove is_candidate(vote, message)
+  prove every span in stretches {
+    is_known_part(vote, own, ranks, span)
+      == (agree(message, vote.message, span.start * 8, span.end * 8)
+        or any lost in own { follows(vote, lost, message, span) })
+  } by {
+    parts_tell_versions(vote, [], ranks, message, span)
+    prove agree(message, vote.message, span.start * 8, span.end * 8)
+      == (part_of(vote, ranks, span).size == 0)
+    prove every lost in own {
+      follows(vote, lost, message, span)
+        == (part_of(vote, lost, span) == part_of(vote, ranks, span))
+    } by {
+      parts_tell_versions(vote, lost, ranks, message, span)
+    }
+  }
+}
