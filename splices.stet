@@ -1,83 +1,199 @@
 // Makes each splice in turn, smallest sum of margins first. A splice is a set of changes, so
 // `Order` lists them just as it lists sets of votes, with the versions of one stretch as rivals.
 
-import ./bits { flip }
-import ./candidates { Candidates }
-import ./changes { Change, rank_changes }
+import ./bits { agree, bit, bytes_agree, flip }
+import ./candidates { Candidates, Doubt, can_overflow, doubt_of, is_allowed, is_set, same_ranks }
+import ./changes {
+  Change, disputes_in, first_copy, has_version, is_guess, is_version, lists_changes, margins_lost,
+  rank_changes, version_in,
+}
 import ./order { Order }
-import ./overrules { overrule }
-import ./reading { Span }
+import ./overflow { too_heavy }
+import ./overrules {
+  differs_at, doubt_against, has_priority, is_candidate, is_overruled, is_own, is_too_heavy,
+  overrule, same_bits, set_names_one_candidate,
+}
+import ./reading { Span, are_apart, is_inside }
+import ./versions { can_splice, follows, is_spliced }
 import ./vote { Vote }
 
-// `own` has each copy's own candidate. `message` is the latest splice, and `ranks` has its changes.
+part proofs/splices
+
+// What splices are made from. `own` has each copy's own candidate.
+type Pieces { vote: read Vote, stretches: [Span], own: List<List<u8>>, changes: List<Change> }
+  claim are_apart(@stretches, @vote.message.size)
+  claim every message in @own { stays_inside(message, @vote, @stretches) }
+  claim lists_changes(@changes, @vote, @own, @stretches, @stretches.size)
+
+// `message` is the latest splice, and `ranks` has its changes.
 pub type Splices {
-  pub readonly vote: read Vote,
-  own: List<List<u8>>,
-  changes: List<Change>,
+  pieces: Pieces,
+  lost: ProofOnly<List<List<Size>>>,
   order: Order,
   pub readonly message: List<u8>,
   ranks: List<Size>,
 }
+  claim @pieces.come_from(@lost) and @pieces.have_own_sets(@order.own)
+  claim @pieces.are_ranked_by(@order.rest.margins, @order.rest.rivals.groups)
+  claim @pieces.fit(@ranks) and @pieces.make(@ranks, @message)
 
 // Begins at the voted message. `lost` has the ranks of the votes that each copy lost.
 pub fn Splices.new(vote: Vote, lost: [List<Size>], stretches: [Span]) -> Splices {
-  from vote
+  from vote, stretches
+  proved require stretches.size > 0 and can_splice(vote, lost, stretches)
+  claim result.vote() == vote and result.own() == lost and result.stretches() == stretches
+  claim every other: List<u8> { result.has_given(other) == (other == vote.message) }
+  claim before too_heavy() { is_too_heavy(vote) }
 
   own = lost.map(ranks => own_candidate(vote, ranks))
+  proof own_candidates_stay_inside(vote, lost, own, stretches)
   ranked = rank_changes(vote, own, stretches)
   sets = Candidates(ranked.map(change => change.doubt), ranked.map(change => change.start))
-  order = Order(sets, own_changes(ranked, own.size))
-  Splices { vote, own, changes: ranked, order, message: vote.message, ranks: [] }
+  pieces = Pieces { vote, stretches, own, changes: ranked }
+  proof only_heavy_splices_overflow(pieces, sets.margins, sets.rivals.groups)
+  proof splices_are_sets(pieces, sets.margins, sets.rivals.groups)
+  proof set_names_one_splice(pieces, [], vote.message)
+  order = Order(sets, pieces.own_sets())
+  Splices { pieces, lost: proof_only(lost), order, message: vote.message, ranks: [] }
 }
 
 // Moves on to the next splice, and returns its doubt.
 pub fn Splices.next(edit self) -> Int? {
+  claim @vote() == (old self).vote()
+    and @own() == (old self).own()
+    and @stretches() == (old self).stretches()
+  claim before too_heavy() { is_too_heavy((old self).vote()) }
+
+  // Each splice is given once, with its true doubt.
+  claim if result is some(doubt) {
+    is_spliced(@vote(), @own(), @stretches(), @message)
+      and doubt == doubt_against(@vote(), @message)
+      and not (old self).has_given(@message)
+  }
+
+  claim every other: List<u8> {
+    @has_given(other) == ((old self).has_given(other) or (result is not none and other == @message))
+  }
+
+  // While any splice is left, one is given, and that splice shouldn't have gone first.
+  claim every other: List<u8> {
+    if is_spliced(@vote(), @own(), @stretches(), other) and not (old self).has_given(other) {
+      result is some(doubt)
+        and doubt <= doubt_against(@vote(), other)
+        and not has_priority(@vote(), @own(), other, @message)
+    }
+  }
+
+  proof only_heavy_splices_overflow(@pieces, @order.rest.margins, @order.rest.rivals.groups)
+  proof splices_are_sets(@pieces, @order.rest.margins, @order.rest.rivals.groups)
+  proof bytes_and_ranks_agree(@pieces, @lost)
   splice = try @order.next()
-  undo(edit @message, @vote, @changes, @ranks)
-  apply(edit @message, @own, @changes, splice.ranks)
+  @pieces.undo(edit @message, @ranks)
+  @pieces.apply(edit @message, splice.ranks)
+  proof set_names_one_splice(@pieces, splice.ranks, @message)
+  proof own_sets_go_first(@pieces, @lost, @order.own, @message)
   @ranks = take splice.ranks
   splice.doubt
 }
 
 fn own_candidate(vote: Vote, lost: [Size]) -> List<u8> {
+  proved require is_set(lost, vote.disputes.size)
+  claim differs_at(result, vote.message, vote, lost)
+
   var message = copy vote.message
   overrule(edit message, vote, lost)
   message
 }
 
 // For each copy, the ranks of the changes that make its own candidate.
-fn own_changes(changes: [Change], copies: Size) -> List<List<Size>> {
-  var sets = List.filled(copies, List<Size>())
-  for rank, change in changes {
-    for index in change.copies { sets[index].push(rank) }
+fn Pieces.own_sets(self) -> List<List<Size>> {
+  claim @have_own_sets(result) and every ranks in result { @fit(ranks) }
+
+  proof changes_are_sound(self)
+  var sets = List.filled(@own.size, List<Size>())
+  for rank, change in @changes {
+    invariant @list_by_copy(sets, rank)
+
+    add_to_each(edit sets, change.copies, rank)
   }
 
+  proof copies_have_their_changes(self, sets)
   sets
 }
 
+fn add_to_each(edit sets: [List<Size>], indexes: [Size], rank: Size) {
+  proved require is_set(indexes, sets.size)
+  claim every index, ranks in old sets {
+    sets[index] == if indexes.has(index) { ranks + [rank] } else { ranks }
+  }
+
+  for done, index in indexes {
+    invariant every other, ranks in old sets {
+      sets[other] == if indexes[..done].has(other) { ranks + [rank] } else { ranks }
+    }
+
+    sets[index].push(rank)
+  }
+}
+
 // A version is copied whole, which for a long burst is far faster than overruling its votes.
-fn apply(edit message: [u8], own: [List<u8>], changes: [Change], ranks: [Size]) {
-  for rank in ranks {
-    change = changes[rank]
+fn Pieces.apply(self, edit message: [u8], ranks: [Size]) {
+  proved require @fit(ranks) and @make([], message)
+  claim @make(ranks, message)
+
+  for done, rank in ranks {
+    invariant @make(ranks[..done], message)
+
+    proof change_stands_alone(self, ranks, done)
+    change = @changes[rank]
     if change.copies.first() is some(index) {
-      copy_stretch(edit message, own[index], change)
+      copy_stretch(edit message, @own[index], change)
     } else {
       flip(edit message, change.start)
     }
   }
 }
 
-fn undo(edit message: [u8], vote: Vote, changes: [Change], ranks: [Size]) {
-  for rank in ranks {
-    change = changes[rank]
+fn Pieces.undo(self, edit message: [u8], ranks: [Size]) {
+  proved require @fit(ranks) and @make(ranks, message)
+  claim @make([], message)
+
+  for left in reverse 0..ranks.size {
+    invariant @make(ranks[..left], message)
+
+    proof change_stands_alone(self, ranks, left)
+    change = @changes[ranks[left]]
     if change.copies.is_empty() {
       flip(edit message, change.start)
     } else {
-      copy_stretch(edit message, vote.message, change)
+      copy_stretch(edit message, @vote.message, change)
     }
   }
 }
 
 fn copy_stretch(edit message: [u8], source: [u8], change: Change) {
+  proved require source.size == message.size and change.start < change.end <= message.size * 8
+  proved require change.start % 8 == 0 and change.end % 8 == 0
+  claim every position in 0..message.size * 8 {
+    bit(message, position)
+      == if change.start <= position < change.end {
+        bit(source, position)
+      } else {
+        bit(old message, position)
+      }
+  }
+
   message[change.start / 8..change.end / 8].copy_from(source[change.start / 8..change.end / 8])
+}
+
+// These are what it was made from.
+pub spec fn Splices.vote(self) -> Vote { @pieces.vote }
+pub spec fn Splices.own(self) -> [List<Size>] { @lost }
+pub spec fn Splices.stretches(self) -> [Span] { @pieces.stretches }
+
+// Whether a message is the voted one, or one that `next` has moved to.
+pub spec fn Splices.has_given(self, message: [u8]) -> Bool {
+  opaque
+
+  @pieces.can_make(message) and @order.has_given(@pieces.found_in(message))
 }

@@ -3,7 +3,7 @@
 
 import ./bits { agree, bit }
 import ./candidates { is_set, same_ranks }
-import ./overrules { differs_at, is_among, is_candidate }
+import ./overrules { differs_at, has_priority, is_among, is_candidate, is_own, ranks_of }
 import ./reading { Span, are_apart, is_inside }
 import ./vote { Vote }
 
@@ -66,13 +66,14 @@ fn ranks_within(vote: Vote, ranks: [Size], span: Span) -> List<Size> {
   ranks.filter(rank => span.start <= vote.disputes[rank].position / 8 < span.end)
 }
 
-// Whether `own` has sets of votes, and each of those votes is in one of the stretches.
+// Whether `own` has sets of votes, and each of those votes is in a stretch if there are any.
 pub spec fn can_splice(vote: Vote, own: [List<Size>], stretches: [Span]) -> Bool {
   opaque
 
   are_apart(stretches, vote.message.size) and every ranks in own {
-    is_set(ranks, vote.disputes.size)
-      and every rank in ranks { is_inside(vote.disputes[rank].position / 8, stretches) }
+    is_set(ranks, vote.disputes.size) and every rank in ranks {
+      stretches.size == 0 or is_inside(vote.disputes[rank].position / 8, stretches)
+    }
   }
 }
 

@@ -1,25 +1,47 @@
 // Visits each candidate after the voted message once: first the splices, and then the others.
 
-import ./overrules { Overrules }
+import ./overflow { too_heavy }
+import ./overrules { Overrules, doubt_against, has_priority, is_candidate, is_too_heavy }
 import ./reading { Span }
 import ./splices { Splices }
-import ./versions { Versions }
+import ./versions { Versions, can_splice, is_spliced, own_candidates_are_splices }
 import ./vote { Vote }
 
 // With no stretches, the walk is `plain`, since there's no version to splice.
 type Stage = plain | splicing(Splices) | after_splices(Versions)
 
-pub type Walk { stretches: [Span], stage: Stage, rest: Overrules }
+// `given` has the voted message, and each one that `next` has moved to.
+pub type Walk {
+  pub readonly stretches: [Span],
+  pub readonly given: ProofOnly<List<List<u8>>>,
+  stage: Stage,
+  rest: Overrules,
+}
+  claim can_splice(@rest.vote, @rest.order.own, @stretches)
+    and @stage.suits(@rest.vote, @rest.order.own, @stretches)
+  claim every other: List<u8> {
+    @given.has(other) == (@stage.has_given(other) or @rest.has_given(other))
+  }
+  claim if @stage is :splicing(splices) {
+    every other: List<u8> {
+      if @rest.has_given(other) { splices.has_given(other) }
+    }
+  }
 
 // `own` has the ranks that each copy's own candidate overrules.
 pub fn Walk.new(vote: Vote, take own: List<List<Size>>, stretches: [Span]) -> Walk {
+  proved require can_splice(vote, own, stretches)
+  claim result.vote() == vote and result.own() == old own and result.stretches == stretches
+  claim result.given == [vote.message]
+  claim before too_heavy() { is_too_heavy(vote) }
+
   stage: Stage = if stretches.is_empty() {
     :plain
   } else {
     :splicing(Splices(vote, own, stretches))
   }
 
-  Walk { stretches, stage, rest: Overrules(vote, own) }
+  Walk { stretches, given: proof_only([vote.message]), stage, rest: Overrules(vote, own) }
 }
 
 pub fn Walk.message(self) -> [u8] {
@@ -28,14 +50,131 @@ pub fn Walk.message(self) -> [u8] {
 
 // Moves on to the next candidate, and returns its doubt.
 pub fn Walk.next(edit self) -> Int? {
+  claim @vote() == (old self).vote() and @own() == (old self).own() and @stretches == old @stretches
+  claim before too_heavy() { is_too_heavy((old self).vote()) }
+
+  // Each candidate is given once, with its true doubt.
+  claim if result is some(doubt) {
+    is_candidate(@vote(), @message())
+      and doubt == doubt_against(@vote(), @message())
+      and not (old @given).has(@message())
+      and @given == old @given + [@message()]
+  } else {
+    @given == old @given
+  }
+
+  // While any candidate is left, one is given, and that candidate shouldn't have gone first.
+  claim every other: List<u8> {
+    if is_candidate(@vote(), other) and not (old @given).has(other) {
+      result is not none
+        and not has_less_doubt(@vote(), @own(), @stretches, other, @message())
+        and not has_priority(@vote(), @own(), other, @message())
+    }
+  }
+
+  proof own_candidates_are_splices(@rest.vote, @rest.order.own, @stretches)
   if edit @stage is :splicing(splices) {
-    if splices.next() is some(doubt) { return doubt }
+    if splices.next() is some(doubt) {
+      @given = proof_only(@given + [splices.message])
+      return doubt
+    }
+
     @stage = :after_splices(Versions(@rest.vote, @rest.order.own, @stretches))
   }
 
+  doubt = try next_untried(edit @rest, @stage, @given)
+  @given = proof_only(@given + [@rest.message])
+  doubt
+}
+
+// Moves on to the next candidate that wasn't tried as a splice. Each one that's passed over is in
+// `given`, which shows that this ends.
+fn next_untried(edit rest: Overrules, stage: Stage, given: ProofOnly<List<List<u8>>>) -> Int? {
+  proved require stage is :plain
+    or (stage is :after_splices(versions) and versions.vote == rest.vote)
+  proved require every other: List<u8> {
+    if stage.has_given(other) { given.has(other) }
+  }
+
+  claim rest.vote == old rest.vote and rest.order.own == old rest.order.own
+  claim before too_heavy() { is_too_heavy(old rest.vote) }
+  claim if result is some(doubt) {
+    is_candidate(rest.vote, rest.message)
+      and doubt == doubt_against(rest.vote, rest.message)
+      and not (old rest).has_given(rest.message)
+      and not stage.has_given(rest.message)
+  }
+
+  claim every other: List<u8> {
+    stage.has_given(other)
+      or rest.has_given(other)
+        == ((old rest).has_given(other) or (result is not none and other == rest.message))
+  }
+
+  claim every other: List<u8> {
+    if is_candidate(rest.vote, other)
+        and not (old rest).has_given(other)
+        and not stage.has_given(other) {
+      result is some(doubt)
+        and doubt <= doubt_against(rest.vote, other)
+        and not has_priority(rest.vote, rest.order.own, other, rest.message)
+    }
+  }
+
+  spec var ahead = given[..]
   loop {
-    doubt = try @rest.next()
-    was_tried = @stage is :after_splices(versions) and versions.is_splice(@rest.ranks)
+    decreases ahead.size
+    invariant rest.vote == old rest.vote and rest.order.own == old rest.order.own
+    invariant every other: List<u8> {
+      if stage.has_given(other) {
+        rest.has_given(other) or ahead.has(other)
+      } else {
+        rest.has_given(other) == (old rest).has_given(other)
+      }
+    }
+
+    doubt = try rest.next()
+    was_tried = stage is :after_splices(versions) and versions.is_splice(rest.ranks)
+    prove was_tried == stage.has_given(rest.message)
     if not was_tried { return doubt }
+    spec ahead = ahead.filter(other => other != rest.message)
+  }
+}
+
+// These are what it was made from.
+pub spec fn Walk.vote(self) -> Vote { @rest.vote }
+pub spec fn Walk.own(self) -> [List<Size>] { @rest.order.own }
+
+// Whether `a` is a splice and `b` isn't, or else they're of one kind and `a` has the smaller sum.
+pub spec fn has_less_doubt(
+  vote: Vote,
+  own: [List<Size>],
+  stretches: [Span],
+  a: [u8],
+  b: [u8],
+) -> Bool {
+  if is_spliced(vote, own, stretches, a) == is_spliced(vote, own, stretches, b) {
+    doubt_against(vote, a) < doubt_against(vote, b)
+  } else {
+    is_spliced(vote, own, stretches, a)
+  }
+}
+
+spec fn Stage.suits(self, vote: Vote, own: [List<Size>], stretches: [Span]) -> Bool {
+  match self {
+    :plain => stretches.size == 0
+    :splicing(splices) =>
+      splices.vote() == vote and splices.own() == own and splices.stretches() == stretches
+    :after_splices(versions) =>
+      versions.vote == vote and versions.own == own and versions.stretches == stretches
+  }
+}
+
+// Whether a message has been given as a splice.
+spec fn Stage.has_given(self, message: [u8]) -> Bool {
+  match self {
+    :plain => false
+    :splicing(splices) => splices.has_given(message)
+    :after_splices(versions) => is_spliced(versions.vote, versions.own, versions.stretches, message)
   }
 }

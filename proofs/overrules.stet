@@ -55,7 +55,7 @@ proof fn candidates_are_sets(vote: Vote, margins: [Doubt]) {
   }
 }
 
-proof fn set_names_one_candidate(vote: Vote, ranks: [Size], message: [u8]) {
+pub proof fn set_names_one_candidate(vote: Vote, ranks: [Size], message: [u8]) {
   require is_set(ranks, vote.disputes.size)
   require differs_at(message, vote.message, vote, ranks)
   claim is_candidate(vote, message) and ranks_of(vote, message) == ranks

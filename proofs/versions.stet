@@ -75,3 +75,31 @@ proof fn parts_tell_splices(
     }
   }
 }
+
+proof fn own_candidate_is_a_splice(
+  vote: Vote,
+  own: [List<Size>],
+  stretches: [Span],
+  index: Int,
+  message: [u8],
+) {
+  require is_own(vote, own, index, message)
+  claim is_spliced(vote, own, stretches, message)
+
+  prove differs_at(message, vote.message, vote, ranks_of(vote, message))
+  prove every span in stretches { follows(vote, own[index], message, span) }
+}
+
+pub proof fn own_candidates_are_splices(vote: Vote, own: [List<Size>], stretches: [Span]) {
+  claim every other: List<u8> {
+    every message: List<u8> {
+      if has_priority(vote, own, other, message) { is_spliced(vote, own, stretches, other) }
+    }
+  } by {
+    prove every index in 0..own.size {
+      if is_own(vote, own, index, other) { is_spliced(vote, own, stretches, other) }
+    } by {
+      own_candidate_is_a_splice(vote, own, stretches, index, other)
+    }
+  }
+}

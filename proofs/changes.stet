@@ -1,0 +1,140 @@
+// Why each change is listed once.
+
+part of changes
+
+// Whether these are the versions that the first `count` copies have of one stretch, once each.
+spec fn lists_versions(
+  changes: [Change],
+  span: Span,
+  vote: Vote,
+  own: [List<u8>],
+  count: Int,
+) -> Bool {
+  (every change in changes { is_version(change, span, vote, own, count) })
+    and changes.all_distinct(first_copy)
+    and every index in 0..count { has_version(changes, span, vote, own, index) }
+}
+
+spec fn version_of(change: Change, span: Span, own: [List<u8>]) -> [u8] {
+  if 0 <= first_copy(change) < own.size { version_in(own[first_copy(change)], span) } else { [] }
+}
+
+spec fn finds_versions(
+  places: Map<List<u8>, Size>,
+  changes: [Change],
+  span: Span,
+  own: [List<u8>],
+) -> Bool {
+  (every place, change in changes { places.get(version_of(change, span, own)) == place })
+    and every version, place in places {
+      place < changes.size and version_of(changes[place], span, own) == version
+    }
+}
+
+proof fn copy_is_added(
+  before: [Change],
+  after: [Change],
+  place: Size,
+  span: Span,
+  vote: Vote,
+  own: [List<u8>],
+  index: Size,
+) {
+  require lists_versions(before, span, vote, own, index) and index < own.size
+  require place < before.size and after.size == before.size
+  require every other, change in before {
+    (other == place) == (version_of(change, span, own) == version_in(own[index], span))
+      and (other == place or after[other] == change)
+  }
+
+  require after[place].copies == before[place].copies + [index]
+    and after[place].doubt == before[place].doubt
+  require after[place].start == before[place].start and after[place].end == before[place].end
+  claim lists_versions(after, span, vote, own, index + 1)
+  claim every other, change in before { first_copy(after[other]) == first_copy(change) }
+
+  prove every other, change in before { first_copy(after[other]) == first_copy(change) }
+  prove is_version(after[place], span, vote, own, index + 1)
+  prove every other, change in before {
+    other == place or is_version(change, span, vote, own, index + 1)
+  }
+}
+
+proof fn version_is_added(
+  before: [Change],
+  added: Change,
+  span: Span,
+  vote: Vote,
+  own: [List<u8>],
+  index: Size,
+) {
+  require lists_versions(before, span, vote, own, index) and index < own.size
+  require version_in(own[index], span) != version_in(vote.message, span)
+  require every change in before {
+    version_of(change, span, own) != version_in(own[index], span)
+  }
+
+  require added.copies == [index] and added.start == span.start * 8 and added.end == span.end * 8
+  require added.doubt == margins_lost(disputes_in(vote.disputes, span), vote, own[index])
+  claim lists_versions(before + [added], span, vote, own, index + 1)
+
+  prove every earlier in 0..index {
+    version_in(own[earlier], span) != version_in(own[index], span)
+  }
+
+  prove is_version(added, span, vote, own, index + 1)
+  prove every change in before { is_version(change, span, vote, own, index + 1) }
+}
+
+proof fn guesses_are_listed(
+  guesses: [Change],
+  outside: [Dispute],
+  vote: Vote,
+  own: [List<u8>],
+  stretches: [Span],
+) {
+  require outside == disputes_outside(vote.disputes, stretches) and guesses.size == outside.size
+  require every index, change in guesses {
+    change.start == outside[index].position
+      and change.end == change.start + 1
+      and change.doubt == outside[index].margin
+      and change.copies.size == 0
+  }
+
+  claim lists_changes(guesses, vote, own, stretches, 0)
+
+  prove outside.all_distinct(dispute => dispute.position)
+  prove every change in guesses { is_guess(change, vote, stretches) }
+  prove every dispute in outside {
+    any change in guesses { change.start == dispute.position }
+  }
+}
+
+proof fn versions_are_added(
+  changes: [Change],
+  versions: [Change],
+  vote: Vote,
+  own: [List<u8>],
+  stretches: [Span],
+  count: Int,
+) {
+  require are_apart(stretches, vote.message.size) and 0 <= count < stretches.size
+  require lists_changes(changes, vote, own, stretches, count)
+  require lists_versions(versions, stretches[count], vote, own, own.size)
+  claim lists_changes(changes + versions, vote, own, stretches, count + 1)
+
+  prove every change in changes { change.start != stretches[count].start * 8 }
+  prove (changes + versions).all_distinct(change => (change.start, first_copy(change)))
+}
+
+proof fn order_is_ignored(
+  before: [Change],
+  after: [Change],
+  vote: Vote,
+  own: [List<u8>],
+  stretches: [Span],
+) {
+  require is_permutation(after, before)
+    and lists_changes(before, vote, own, stretches, stretches.size)
+  claim lists_changes(after, vote, own, stretches, stretches.size)
+}
