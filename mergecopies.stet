@@ -20,7 +20,7 @@ import ./reread
 import ./search {
   Report, has_passed, is_true_to, search, try_candidate, was_refused, were_all_refused,
 }
-import ./stretches { find_stretches, trace_stretch }
+import ./stretches { describes_stretches, find_stretches, trace_stretches }
 import ./vote { Dispute, Panel, Vote, has_true_margins, lists_disputes }
 
 part proofs/mergecopies
@@ -114,6 +114,11 @@ pub fn merge<E>(
   // A message comes with each disputed bit, and just the copies that read that bit as it has it.
   claim if succeeds and result is :recovered(recovery) {
     names_sources(recovery.disputed, readings, recovery.message)
+  }
+
+  // It comes with each stretch too, and just the copies that read all of it as it has it.
+  claim if succeeds and result is :recovered(recovery) {
+    describes_stretches(recovery.stretches, readings, gap, recovery.message)
   }
 
   // Its other details are true too.
@@ -236,7 +241,7 @@ pub fn merge<E>(
   match take ending {
     :found(message, doubt) => {
       disputed = trace_sources(panel, ballot, message)
-      traced = spans.map(span => trace_stretch(panel, span, ballot.message, message))
+      traced = trace_stretches(panel, spans, ballot.message, message)
       :recovered(Recovery { message, tries, doubt, disputed, stretches: traced })
     }
     :out_of_budget => {

@@ -1,7 +1,14 @@
 // Finds the stretches, which are the runs of disputed bytes that one burst may have ruined.
 
-import ./reading { Span }
+import ./bits { bit, bytes_agree }
+import ./reading {
+  Reading, Span, are_apart, doubt_in, is_disputed, is_hole, is_inside, is_voted, keeps_agreed_bits,
+  winner,
+}
+import ./reread { masks_cover_a_byte }
 import ./vote { Panel }
+
+part proofs/stretches
 
 // A stretch of a recovered message, and where it came from. `sources` has the index of each reading
 // that could read all of it, and read it as the message has it, so it may be empty. `is_overruled`
@@ -10,17 +17,32 @@ pub data Stretch { span: Span, is_overruled: Bool, sources: List<Size> }
 
 // The stretches, in order of position. Without a gap, there are none.
 pub fn find_stretches(panel: Panel, gap: Size?) -> List<Span> {
+  claim lists_stretches(result, panel.readings, gap, panel.size)
+  claim if gap is none {
+    result.size == 0
+  } else {
+    covers_conflicts(result, panel.readings, panel.size)
+  }
+
   widest = gap else return []
 
   // A disputed byte joins the last stretch if it's before `reach`.
   var spans = List<Span>(), reach = 0
   for at in 0..panel.size {
+    invariant is_done_up_to(spans, panel.readings, widest, panel.size, at)
+    invariant reach == reach_after(spans, panel.readings, widest, at)
+
+    proof masks_cover_a_byte(panel.disputed_bits(at), at)
+    prove has_conflict(panel.readings, at)
+      == (panel.disputed_bits(at) != 0 and not panel.is_hole(at))
+    prove if is_hole(panel.readings, at) { is_disputed(panel.readings, at * 8) }
     if panel.disputed_bits(at) == 0 { continue }
     if panel.is_hole(at) {
       reach = 0
       continue
     }
 
+    proof reach_tells_joins(spans, panel.readings, widest, panel.size, at)
     if at < reach {
       spans[spans.size - 1].end = at + 1
     } else {
@@ -30,16 +52,189 @@ pub fn find_stretches(panel: Panel, gap: Size?) -> List<Span> {
     reach = at + widest + 2
   }
 
+  proof all_stretches_are_found(spans, panel.readings, widest, panel.size)
   spans
 }
 
-pub fn trace_stretch(panel: Panel, span: Span, voted: [u8], message: [u8]) -> Stretch {
+pub fn trace_stretches(panel: Panel, spans: [Span], voted: [u8], message: [u8]) -> List<Stretch> {
+  proved require are_apart(spans, panel.size)
+    and voted.size == panel.size
+    and message.size == panel.size
+  claim every gap: Size? {
+    if is_voted(panel.readings, voted) and lists_stretches(spans, panel.readings, gap, panel.size) {
+      describes_stretches(result, panel.readings, gap, message)
+    }
+  }
+
+  traced = spans.map(span => trace_stretch(panel, span, voted, message))
+  prove traced.map(stretch => stretch.span) == spans
+  traced
+}
+
+fn trace_stretch(panel: Panel, span: Span, voted: [u8], message: [u8]) -> Stretch {
+  proved require 0 <= span.start <= span.end <= panel.size
+  proved require voted.size == panel.size and message.size == panel.size
+  claim result.span == span
+  claim if is_voted(panel.readings, voted) { is_traced(result, panel.readings, message) }
+
   var sources = List<Size>()
   for index, reading in panel.readings {
+    invariant sources.strictly_sorted((a, b) => a < b)
+      and every source in sources { source < index }
+    invariant every done in 0..index {
+      sources.has(done) == is_source(panel.readings[done], span, message)
+    }
+
+    proof sources_read_every_byte(reading, span, message)
     if panel.can_read_all(index, span) and span.of(reading.bytes) == span.of(message) {
       sources.push(index)
     }
   }
 
+  proof bytes_agree(message, voted, span.start, span.end)
   Stretch { span, is_overruled: span.of(message) != span.of(voted), sources }
+}
+
+// The terms below are for claims, and are never compiled.
+
+// Whether a byte has a disputed bit, and isn't a hole.
+pub spec fn has_conflict(readings: [Reading], at: Int) -> Bool {
+  opaque
+
+  not is_hole(readings, at)
+    and any position in at * 8..at * 8 + 8 { is_disputed(readings, position) }
+}
+
+pub spec fn covers_conflicts(spans: [Span], readings: [Reading], end: Int) -> Bool {
+  every at in 0..end {
+    if has_conflict(readings, at) { is_inside(at, spans) }
+  }
+}
+
+// Whether two bytes have conflicts, with at most `gap` bytes between them and no hole.
+pub spec fn are_linked(readings: [Reading], gap: Size, a: Int, b: Int) -> Bool {
+  has_conflict(readings, a)
+    and has_conflict(readings, b)
+    and b - a - 1 <= gap
+    and every at in a + 1..b { not is_hole(readings, at) }
+}
+
+// Whether a byte is in the same stretch as the one before it.
+pub spec fn is_joined(readings: [Reading], gap: Size, size: Int, at: Int) -> Bool {
+  opaque
+
+  any a in 0..at {
+    any b in at..size { are_linked(readings, gap, a, b) }
+  }
+}
+
+pub spec fn is_stretch(readings: [Reading], gap: Size?, size: Int, span: Span) -> Bool {
+  opaque
+
+  gap is some(widest)
+    and 0 <= span.start < span.end <= size
+    and has_conflict(readings, span.start)
+    and has_conflict(readings, span.end - 1)
+    and not is_joined(readings, widest, size, span.start)
+    and not is_joined(readings, widest, size, span.end)
+    and every at in span.start + 1..span.end { is_joined(readings, widest, size, at) }
+}
+
+// Whether these are all the stretches and nothing else, in order.
+pub spec fn lists_stretches(spans: [Span], readings: [Reading], gap: Size?, size: Int) -> Bool {
+  opaque
+
+  are_apart(spans, size)
+    and every span: Span { spans.has(span) == is_stretch(readings, gap, size, span) }
+}
+
+// Whether a copy could read a whole stretch, and read it as the message has it.
+pub spec fn is_source(reading: Reading, span: Span, message: [u8]) -> Bool {
+  every position in span.start * 8..span.end * 8 { reading.reads(position, bit(message, position)) }
+}
+
+// Whether a stretch has just its sources, in order, and says truly whether it differs from the
+// vote.
+pub spec fn is_traced(stretch: Stretch, readings: [Reading], message: [u8]) -> Bool {
+  opaque
+
+  stretch.is_overruled != has_voted_version(readings, stretch.span, message)
+    and (every index in stretch.sources { index < readings.size })
+    and stretch.sources.strictly_sorted((a, b) => a < b)
+    and every index, reading in readings {
+      stretch.sources.has(index) == is_source(reading, stretch.span, message)
+    }
+}
+
+pub spec fn describes_stretches(
+  stretches: [Stretch],
+  readings: [Reading],
+  gap: Size?,
+  message: [u8],
+) -> Bool {
+  opaque
+
+  lists_stretches(stretches.map(stretch => stretch.span), readings, gap, message.size)
+    and every stretch in stretches { is_traced(stretch, readings, message) }
+}
+
+pub spec fn has_voted_version(readings: [Reading], span: Span, message: [u8]) -> Bool {
+  every position in span.start * 8..span.end * 8 {
+    bit(message, position) == winner(readings, position)
+  }
+}
+
+// Whether a message holds what one copy's own candidate does in a stretch.
+pub spec fn has_own_version(
+  readings: [Reading],
+  reading: Reading,
+  span: Span,
+  message: [u8],
+) -> Bool {
+  every position in span.start * 8..span.end * 8 {
+    bit(message, position)
+      == if reading.can_read(position / 8) {
+        bit(reading.bytes, position)
+      } else {
+        winner(readings, position)
+      }
+  }
+}
+
+// Whether a candidate has a version in every stretch. It may have anything in the holes. Without a
+// gap there are no stretches, so this is true of every candidate.
+pub spec fn is_splice(readings: [Reading], gap: Size?, message: [u8]) -> Bool {
+  opaque
+
+  claim if result { keeps_agreed_bits(readings, message) }
+  claim if gap is none { result == keeps_agreed_bits(readings, message) }
+
+  keeps_agreed_bits(readings, message) and every span: Span {
+    if is_stretch(readings, gap, message.size, span) {
+      has_voted_version(readings, span, message)
+        or any reading in readings { has_own_version(readings, reading, span, message) }
+    }
+  }
+}
+
+// A splice is less doubtful than any other candidate. Otherwise, the smaller sum of margins is.
+pub spec fn is_less_doubtful(readings: [Reading], gap: Size?, a: [u8], b: [u8]) -> Bool {
+  opaque
+
+  if is_splice(readings, gap, a) == is_splice(readings, gap, b) {
+    doubt_in(readings, a) < doubt_in(readings, b)
+  } else {
+    is_splice(readings, gap, a)
+  }
+}
+
+// Whether there are no more splices than this.
+pub spec fn has_few_splices(readings: [Reading], gap: Size?, most: Int) -> Bool {
+  opaque
+
+  any listed: List<List<u8>> {
+    listed.size <= most and every message: List<u8> {
+      if is_splice(readings, gap, message) { listed.has(message) }
+    }
+  }
 }

@@ -42,7 +42,7 @@ proof fn byte_is_done(before: [Reread], after: [Reread], worries: [Worry?], at: 
   claim is_done_up_to(after, worries, at + 1)
 }
 
-proof fn masks_cover_a_byte(byte: u8, at: Size) {
+pub proof fn masks_cover_a_byte(byte: u8, at: Size) {
   require at <= Size.max_items()
   claim (byte != 0) == any position in at * 8..at * 8 + 8 { (byte & mask_of(position)) != 0 }
   claim every position in at * 8..at * 8 + 8 {
