@@ -18,9 +18,13 @@ import ./reading {
 }
 import ./reread
 import ./search {
-  Report, has_passed, is_true_to, search, try_candidate, was_refused, were_all_refused,
+  Report, has_passed, is_true_to, lost_votes_are_in_stretches, search, splices_are_true,
+  try_candidate, was_refused, were_all_refused,
 }
-import ./stretches { describes_stretches, find_stretches, trace_stretches }
+import ./stretches {
+  describes_stretches, find_stretches, has_few_splices, is_less_doubtful, is_splice,
+  trace_stretches,
+}
 import ./vote { Dispute, Panel, Vote, has_true_margins, lists_disputes }
 
 part proofs/mergecopies
@@ -134,11 +138,11 @@ pub fn merge<E>(
     every try_candidate(earlier, _) returned _ { earlier != message }
   }
 
-  // A candidate is only tried once all that are less doubtful have been refused.
+  // A candidate is only tried once all that are less doubtful have been refused. Without a gap,
+  // those are the ones with a smaller sum of margins.
   claim before try_candidate(message, _) {
     every other: List<u8> {
-      if keeps_agreed_bits(readings, other)
-          and doubt_in(readings, other) < doubt_in(readings, message) {
+      if keeps_agreed_bits(readings, other) and is_less_doubtful(readings, gap, other, message) {
         was_refused(other)
       }
     }
@@ -147,7 +151,8 @@ pub fn merge<E>(
   // So the message that's returned is the least doubtful one that passes.
   claim if succeeds and result is :recovered(recovery) {
     every other: List<u8> {
-      if keeps_agreed_bits(readings, other) and doubt_in(readings, other) < recovery.doubt {
+      if keeps_agreed_bits(readings, other)
+          and is_less_doubtful(readings, gap, other, recovery.message) {
         was_refused(other)
       }
     }
@@ -170,6 +175,13 @@ pub fn merge<E>(
   // So a budget of 2 is enough to try both of two fully readable copies of equal weight.
   claim if succeeds and result is not :recovered(_) and budget >= 2 and are_even_pair(readings) {
     was_refused(readings[0].bytes) and was_refused(readings[1].bytes)
+  }
+
+  // A budget of the number of splices is enough to try them all.
+  claim if succeeds and result is :out_of_budget(_) and has_few_splices(readings, gap, budget) {
+    every message: List<u8> {
+      if is_splice(readings, gap, message) { was_refused(message) }
+    }
   }
 
   // The budget is never exceeded, and running out of it means that a candidate was left.
@@ -237,6 +249,8 @@ pub fn merge<E>(
   prove is_true_to(ballot, readings)
   proof margins_are_bounded(ballot, readings)
   spans = find_stretches(panel, gap)
+  proof lost_votes_are_in_stretches(ballot, readings, gap, spans)
+  proof splices_are_true(ballot, readings, gap, spans, budget)
   Report { ending, tries } = search(panel, ballot, spans, check, budget)
   match take ending {
     :found(message, doubt) => {

@@ -20,6 +20,10 @@ import ./reread {
   worry_if_cut_short, worry_if_exhausted,
 }
 import ./search { lists_own_ranks, try_candidate }
+import ./stretches {
+  Stretch, are_linked, describes_stretches, has_conflict, has_few_splices, has_voted_version,
+  is_joined, is_less_doubtful, is_source, is_splice, is_stretch, is_traced, lists_stretches,
+}
 import ./vote { Panel, Vote, has_true_margins, is_narrower, lists_disputes, lists_lost_votes }
 
 part proofs/proved
@@ -31,6 +35,7 @@ pub fn merge_with_any_check(
   passing: [List<u8>],
   failing: [List<u8>],
   budget: Size,
+  gap: Size?,
 ) -> Outcome {
   // merge comes to an end, and can only panic if the copies hold more than 1 TiB between them.
   claim terminates
@@ -47,8 +52,25 @@ pub fn merge_with_any_check(
   // No message that passes, and keeps the agreed bits, is less doubtful than the one returned.
   claim if succeeds and result is :recovered(recovery) {
     every message in passing {
-      if keeps_agreed_bits(readings, message) { recovery.doubt <= doubt_in(readings, message) }
+      if keeps_agreed_bits(readings, message) {
+        not is_less_doubtful(readings, gap, message, recovery.message)
+      }
     }
+  }
+
+  // So no splice that passes has a smaller sum, and without a gap, no candidate does.
+  claim if succeeds and result is :recovered(recovery) {
+    every message in passing {
+      if is_splice(readings, gap, message)
+          or (gap is none and keeps_agreed_bits(readings, message)) {
+        recovery.doubt <= doubt_in(readings, message)
+      }
+    }
+  }
+
+  // If any splice passes, a budget of the number of splices recovers a message.
+  claim if succeeds and has_few_splices(readings, gap, budget) and result is not :recovered(_) {
+    every message in passing { not is_splice(readings, gap, message) }
   }
 
   claim if succeeds and result is :exhausted(_) {
@@ -72,6 +94,7 @@ pub fn merge_with_any_check(
       passing.has(message)
     },
     budget,
+    gap,
   )
 }
 
@@ -82,6 +105,7 @@ pub fn merge_with_watched_check(
   passing: [List<u8>],
   failing: [List<u8>],
   budget: Size,
+  gap: Size?,
 ) -> Outcome {
   claim ask.calls.size == try_candidate.calls.size
   claim ask.calls.size <= budget
@@ -92,7 +116,7 @@ pub fn merge_with_watched_check(
   claim ask never failed or fails CheckFailed(_)
   claim if fails CheckFailed(failure) { failing.has(failure.message) }
 
-  merge(readings, message => ask(message, passing, failing), budget)
+  merge(readings, message => ask(message, passing, failing), budget, gap)
 }
 
 fn ask(message: [u8], passing: [List<u8>], failing: [List<u8>]) -> Bool fails CheckFailed {
@@ -108,6 +132,7 @@ pub fn unreadable_ranges_are_ignored(
   passing: [List<u8>],
   failing: [List<u8>],
   budget: Size,
+  gap: Size?,
 ) -> Bool {
   proved require a.size > 0 and read_alike(a, b, size)
   claim result
@@ -115,13 +140,14 @@ pub fn unreadable_ranges_are_ignored(
   proof bits_are_alike(a, b, size)
   proof all_votes_are_alike(a, b, size)
   proof all_own_ranks_are_alike(a, b, size)
-  first: Outcome? = merge_with_any_check(a, passing, failing, budget) catch _ { none }
-  second: Outcome? = merge_with_any_check(b, passing, failing, budget) catch _ { none }
+  proof all_spans_are_alike(a, b, gap, size)
+  first: Outcome? = merge_with_any_check(a, passing, failing, budget, gap) catch _ { none }
+  second: Outcome? = merge_with_any_check(b, passing, failing, budget, gap) catch _ { none }
   prove (first is none) == (second is none)
   prove if first is some(x) and second is some(y) { end_alike(x, y) }
-  prove if first is some(x) { has_true_details(x, a, size) }
-  prove if second is some(y) { has_true_details(y, b, size) }
-  proof outcomes_are_alike(first, second, a, b, size)
+  prove if first is some(x) { has_true_details(x, a, gap, size) }
+  prove if second is some(y) { has_true_details(y, b, gap, size) }
+  proof outcomes_are_alike(first, second, a, b, gap, size)
   first == second
 }
 

@@ -1,17 +1,23 @@
 // Tries candidate messages against the user's check, least doubtful first.
 
-import ./bits { bit }
+import ./bits { agree, bit }
 import ./candidates { Candidates, Doubt, doubt_of, is_set, same_ranks }
 import ./overflow { too_heavy }
 import ./overrules {
-  doubt_against, has_priority, is_candidate, is_overruled, is_own, is_too_heavy, ranks_of,
+  doubt_against, has_priority, is_among, is_candidate, is_overruled, is_own, is_too_heavy, ranks_of,
   ranks_tell_apart, same_bits,
 }
 import ./reading {
-  Reading, Span, are_even_pair, doubt_in, goes_ahead, is_own_candidate, is_voted, keeps_agreed_bits,
+  Reading, Span, are_even_pair, doubt_in, goes_ahead, is_inside, is_own_candidate, is_voted,
+  keeps_agreed_bits,
 }
+import ./stretches {
+  covers_conflicts, has_conflict, has_few_splices, has_own_version, has_voted_version,
+  is_less_doubtful, is_splice, lists_stretches,
+}
+import ./versions { can_splice, follows, is_spliced }
 import ./vote { Dispute, Panel, Vote, lists_disputes, lists_lost_votes }
-import ./walk { Walk }
+import ./walk { Walk, has_less_doubt }
 
 part proofs/search
 
@@ -27,6 +33,7 @@ pub fn search<E>(
   budget: Size,
 ) -> Report fails E {
   proved require vote.message.size == panel.size
+    and hold_lost_votes(stretches, vote, panel.readings)
 
   if budget == 0 { return Report { ending: :out_of_budget, tries: 0 } }
   if try_candidate(vote.message, check) {
@@ -45,7 +52,7 @@ fn search_further<E>(
   budget: Size,
 ) -> Report fails E {
   require budget > 0
-  proved require every ranks in own { is_set(ranks, vote.disputes.size) }
+  proved require can_splice(vote, own, stretches)
 
   // The check only sees candidates, and never the same one twice.
   claim before try_candidate(message, _) { is_alternative(vote, message) }
@@ -56,7 +63,7 @@ fn search_further<E>(
   // A candidate is tried only after all that are less doubtful.
   claim before try_candidate(message, _) {
     every other: List<u8> {
-      if is_alternative(vote, other) and doubt_against(vote, other) < doubt_against(vote, message) {
+      if is_alternative(vote, other) and has_less_doubt(vote, old own, stretches, other, message) {
         was_refused(other)
       }
     }
@@ -74,6 +81,17 @@ fn search_further<E>(
   claim if succeeds and result.ending is not :found(_, _) and budget >= 2 {
     every other: List<u8> {
       if is_second(vote, old own, other) { was_refused(other) }
+    }
+  }
+
+  // A budget of the number of splices is enough to try them all.
+  claim if succeeds
+      and result.ending is :out_of_budget
+      and splices_fit(vote, old own, stretches, budget) {
+    every other: List<u8> {
+      if other != vote.message and is_spliced(vote, old own, stretches, other) {
+        was_refused(other)
+      }
     }
   }
 
@@ -97,9 +115,9 @@ fn search_further<E>(
       and has_passed(message)
   }
 
-  claim if succeeds and result.ending is :found(_, its_doubt) {
+  claim if succeeds and result.ending is :found(message, _) {
     every other: List<u8> {
-      if is_alternative(vote, other) and doubt_against(vote, other) < its_doubt {
+      if is_alternative(vote, other) and has_less_doubt(vote, old own, stretches, other, message) {
         was_refused(other)
       }
     }
@@ -121,8 +139,19 @@ fn search_further<E>(
   var walk = Walk(vote, own, stretches), tries: Size = 1
   loop {
     decreases budget - tries
+    invariant tries == 1 + try_candidate.calls.size and tries <= budget and tries == walk.given.size
+    invariant walk.vote() == vote and walk.own() == old own and walk.stretches == stretches
+    invariant walk.given.has(vote.message)
+    invariant every try_candidate(earlier, _) returned _ { walk.given.has(earlier) }
+    invariant every other: List<u8> {
+      if other != vote.message and walk.given.has(other) { was_refused(other) }
+    }
 
+    invariant has_splices_first(walk.given, vote, old own, stretches)
+
+    spec given = walk.given
     doubt = walk.next() else return Report { ending: :exhausted, tries }
+    proof splices_stay_first(given, walk.message(), vote, old own, stretches)
     if tries == budget { return Report { ending: :out_of_budget, tries } }
 
     tries += 1

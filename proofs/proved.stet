@@ -181,6 +181,100 @@ proof fn all_own_ranks_are_alike(a: [Reading], b: [Reading], size: Int) {
   }
 }
 
+proof fn spans_are_alike(
+  a: [Reading],
+  b: [Reading],
+  gap: Size?,
+  size: Int,
+  first: [Span],
+  second: [Span],
+) {
+  require vote_alike(a, b, size)
+  require lists_stretches(first, a, gap, size) and lists_stretches(second, b, gap, size)
+  claim first == second
+
+  prove every at in 0..size {
+    is_hole(a, at) == is_hole(b, at) and has_conflict(a, at) == has_conflict(b, at)
+  } by {
+    prove is_hole(a, at) != (was_read_as(a, at * 8, true) or was_read_as(a, at * 8, false))
+    prove is_hole(b, at) != (was_read_as(b, at * 8, true) or was_read_as(b, at * 8, false))
+  }
+
+  if gap is some(widest) {
+    prove every at in 0..=size {
+      is_joined(a, widest, size, at) == is_joined(b, widest, size, at)
+    }
+  }
+
+  prove every span: Span {
+    is_stretch(a, gap, size, span) == is_stretch(b, gap, size, span)
+  }
+
+  same_members_sorted(first, second, (x, y) => x.start < y.start)
+}
+
+proof fn all_spans_are_alike(a: [Reading], b: [Reading], gap: Size?, size: Int) {
+  require vote_alike(a, b, size)
+  claim every first: List<Span> {
+    every second: List<Span> {
+      if lists_stretches(first, a, gap, size) and lists_stretches(second, b, gap, size) {
+        first == second
+      }
+    }
+  } by {
+    spans_are_alike(a, b, gap, size, first, second)
+  }
+}
+
+proof fn stretch_is_alike(
+  first: Stretch,
+  second: Stretch,
+  a: [Reading],
+  b: [Reading],
+  message: [u8],
+) {
+  require read_alike(a, b, message.size) and vote_alike(a, b, message.size)
+  require first.span == second.span and 0 <= first.span.start and first.span.end <= message.size
+  require is_traced(first, a, message) and is_traced(second, b, message)
+  claim first == second
+
+  prove every index in 0..a.size {
+    is_source(a[index], first.span, message) == is_source(b[index], first.span, message)
+  }
+
+  prove every index in 0..a.size { first.sources.has(index) == second.sources.has(index) }
+  prove every index in first.sources {
+    index < a.size and first.sources.has(index) and second.sources.has(index)
+  }
+
+  prove every index in second.sources {
+    index < a.size and second.sources.has(index) and first.sources.has(index)
+  }
+
+  same_members_sorted(first.sources, second.sources, (x, y) => x < y)
+}
+
+proof fn stretches_are_alike(
+  first: [Stretch],
+  second: [Stretch],
+  a: [Reading],
+  b: [Reading],
+  gap: Size?,
+  message: [u8],
+) {
+  require read_alike(a, b, message.size) and vote_alike(a, b, message.size)
+  require describes_stretches(first, a, gap, message)
+    and describes_stretches(second, b, gap, message)
+  claim first == second
+
+  spans = first.map(stretch => stretch.span)
+  spans_are_alike(a, b, gap, message.size, spans, second.map(stretch => stretch.span))
+  prove every index in 0..first.size { first[index] == second[index] } by {
+    prove first[index].span == spans[index] and second[index].span == spans[index]
+    stretch_is_alike(first[index], second[index], a, b, message)
+  }
+}
+
 spec fn end_alike(first: Outcome, second: Outcome) -> Bool {
   match (first, second) {
     (:recovered(x), :recovered(y)) =>
@@ -191,11 +285,12 @@ spec fn end_alike(first: Outcome, second: Outcome) -> Bool {
   }
 }
 
-spec fn has_true_details(outcome: Outcome, readings: [Reading], size: Int) -> Bool {
+spec fn has_true_details(outcome: Outcome, readings: [Reading], gap: Size?, size: Int) -> Bool {
   match outcome {
     :recovered(recovery) => recovery.message.size == size
       and names_sources(recovery.disputed, readings, recovery.message)
       and describes_votes(recovery.disputed, readings)
+      and describes_stretches(recovery.stretches, readings, gap, recovery.message)
     :out_of_budget(advice) => ranks_bytes(advice.rereads, worries_if_cut_short(readings, size))
     :exhausted(advice) => ranks_bytes(advice.rereads, worries_if_exhausted(readings, size))
   }
@@ -206,12 +301,13 @@ proof fn outcomes_are_alike(
   second: Outcome?,
   a: [Reading],
   b: [Reading],
+  gap: Size?,
   size: Int,
 ) {
   require read_alike(a, b, size) and vote_alike(a, b, size)
   require (first is none) == (second is none)
   require if first is some(x) and second is some(y) {
-    end_alike(x, y) and has_true_details(x, a, size) and has_true_details(y, b, size)
+    end_alike(x, y) and has_true_details(x, a, gap, size) and has_true_details(y, b, gap, size)
   }
 
   claim first == second
@@ -219,6 +315,7 @@ proof fn outcomes_are_alike(
   worries_are_alike(a, b, size)
   if first is some(:recovered(x)) and second is some(:recovered(y)) {
     disputed_bits_are_alike(x.disputed, y.disputed, a, b, x.message)
+    stretches_are_alike(x.stretches, y.stretches, a, b, gap, x.message)
   }
 
   if first is some(:out_of_budget(x)) and second is some(:out_of_budget(y)) {

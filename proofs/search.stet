@@ -132,3 +132,189 @@ proof fn second_copy_is_second(vote: Vote, own: [List<Size>], second: List<u8>) 
     ranks_tell_apart(vote, message, vote.message)
   }
 }
+
+// Whether the stretches will do for splicing the copies' own candidates.
+pub spec fn hold_lost_votes(stretches: [Span], vote: Vote, readings: [Reading]) -> Bool {
+  opaque
+
+  every own: List<List<Size>> {
+    if lists_own_ranks(own, readings, vote) { can_splice(vote, own, stretches) }
+  }
+}
+
+pub proof fn lost_votes_are_in_stretches(
+  vote: Vote,
+  readings: [Reading],
+  gap: Size?,
+  stretches: [Span],
+) {
+  require is_true_to(vote, readings)
+    and lists_stretches(stretches, readings, gap, vote.message.size)
+  require stretches.size == 0 or covers_conflicts(stretches, readings, vote.message.size)
+  claim hold_lost_votes(stretches, vote, readings)
+
+  prove every dispute in vote.disputes {
+    reading.is_hole(readings, dispute.position / 8) or has_conflict(readings, dispute.position / 8)
+  }
+}
+
+// This is `has_few_splices`, in terms of ranks.
+pub spec fn splices_fit(vote: Vote, own: [List<Size>], stretches: [Span], most: Int) -> Bool {
+  opaque
+
+  any listed: List<List<u8>> {
+    listed.size <= most and has_every_splice(listed, vote, own, stretches)
+  }
+}
+
+spec fn has_every_splice(
+  listed: [List<u8>],
+  vote: Vote,
+  own: [List<Size>],
+  stretches: [Span],
+) -> Bool {
+  every message: List<u8> {
+    if is_spliced(vote, own, stretches, message) { listed.has(message) }
+  }
+}
+
+// Whether these are some splices, once each, or else include them all.
+spec fn has_splices_first(
+  given: [List<u8>],
+  vote: Vote,
+  own: [List<Size>],
+  stretches: [Span],
+) -> Bool {
+  opaque
+
+  has_every_splice(given, vote, own, stretches)
+    or (given.all_distinct(message => message)
+      and every message in given { is_spliced(vote, own, stretches, message) })
+}
+
+proof fn splices_stay_first(
+  given: [List<u8>],
+  next: List<u8>,
+  vote: Vote,
+  own: [List<Size>],
+  stretches: [Span],
+) {
+  require has_splices_first(given, vote, own, stretches) and not given.has(next)
+  require is_spliced(vote, own, stretches, next) or has_every_splice(given, vote, own, stretches)
+  claim has_splices_first(given + [next], vote, own, stretches)
+  claim if splices_fit(vote, own, stretches, given.size) {
+    has_every_splice(given, vote, own, stretches)
+  }
+
+  if not has_every_splice(given, vote, own, stretches) {
+    prove every listed: List<List<u8>> {
+      if has_every_splice(listed, vote, own, stretches) { listed.size > given.size }
+    } by {
+      pigeonhole(given + [next], message => message, listed)
+    }
+  }
+}
+
+proof fn own_version_has_its_ranks(
+  vote: Vote,
+  readings: [Reading],
+  own: [List<Size>],
+  index: Size,
+  span: Span,
+  message: [u8],
+) {
+  require is_true_to(vote, readings) and lists_own_ranks(own, readings, vote)
+  require index < readings.size and 0 <= span.start <= span.end <= vote.message.size
+  claim follows(vote, own[index], message, span)
+    == has_own_version(readings, readings[index], span, message)
+
+  prove every position in 0..vote.message.size * 8 {
+    if readings[index].reads(position, not bit(vote.message, position)) {
+      reading.is_disputed(readings, position)
+    }
+  }
+
+  prove every position in 0..vote.message.size * 8 {
+    is_among(vote, own[index], position)
+      == readings[index].reads(position, not bit(vote.message, position))
+  }
+}
+
+proof fn splice_is_true(
+  vote: Vote,
+  readings: [Reading],
+  own: [List<Size>],
+  gap: Size?,
+  stretches: [Span],
+  message: List<u8>,
+) {
+  require message.size <= Size.max_items()
+  require is_true_to(vote, readings) and lists_own_ranks(own, readings, vote)
+  require lists_stretches(stretches, readings, gap, vote.message.size)
+  claim is_spliced(vote, own, stretches, message) == is_splice(readings, gap, message)
+
+  prove is_candidate(vote, message) == keeps_agreed_bits(readings, message)
+  prove every span in stretches {
+    agree(message, vote.message, span.start * 8, span.end * 8)
+      == has_voted_version(readings, span, message)
+  }
+
+  prove every span in stretches {
+    every index, ranks in own {
+      follows(vote, ranks, message, span)
+        == has_own_version(readings, readings[index], span, message)
+    }
+  } by {
+    own_version_has_its_ranks(vote, readings, own, index, span, message)
+  }
+}
+
+// Whether the search's terms for splices mean what merge's do.
+pub spec fn has_true_splices(
+  vote: Vote,
+  readings: [Reading],
+  own: [List<Size>],
+  gap: Size?,
+  stretches: [Span],
+  budget: Size,
+) -> Bool {
+  (every message: List<u8> {
+    is_spliced(vote, own, stretches, message) == is_splice(readings, gap, message)
+  })
+    and (if has_few_splices(readings, gap, budget) { splices_fit(vote, own, stretches, budget) })
+    and every a: List<u8> {
+      every b: List<u8> {
+        if is_candidate(vote, a)
+            and is_candidate(vote, b)
+            and is_less_doubtful(readings, gap, a, b) {
+          has_less_doubt(vote, own, stretches, a, b)
+        }
+      }
+    }
+}
+
+pub proof fn splices_are_true(
+  vote: Vote,
+  readings: [Reading],
+  gap: Size?,
+  stretches: [Span],
+  budget: Size,
+) {
+  require is_true_to(vote, readings)
+    and lists_stretches(stretches, readings, gap, vote.message.size)
+  claim every other: List<u8> { not is_less_doubtful(readings, gap, other, vote.message) } by {
+    prove is_splice(readings, gap, vote.message) and doubt_in(readings, vote.message) == 0
+  }
+
+  claim every own: List<List<Size>> {
+    if lists_own_ranks(own, readings, vote) {
+      has_true_splices(vote, readings, own, gap, stretches, budget)
+    }
+  } by {
+    prove every message: List<u8> {
+      is_spliced(vote, own, stretches, message) == is_splice(readings, gap, message)
+    } by {
+      splice_is_true(vote, readings, own, gap, stretches, message)
+    }
+  }
+}
