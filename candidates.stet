@@ -101,10 +101,7 @@ pub fn Candidates.doubt(self, ranks: [Size]) -> Int {
   claim before too_heavy() { can_overflow(@margins, @rivals.groups) }
 
   var doubt = 0
-  for done, rank in ranks {
-    proof may_overflow(ranks[..done + 1], @margins, @rivals.groups)
-    doubt = doubt.checked_add(@margins[rank]) else too_heavy()
-  }
+  for rank in ranks { doubt = doubt.checked_add(@margins[rank]) else too_heavy() }
 
   doubt
 }

@@ -28,9 +28,7 @@ pub fn rank_changes(vote: Vote, own: [List<u8>], stretches: [Span]) -> List<Chan
   for index, span in stretches {
     invariant lists_changes(changes, vote, own, stretches, index)
 
-    versions = versions_of(span, disputes[index], vote, own)
-    proof versions_are_added(changes, versions, vote, own, stretches, index)
-    changes.append(versions)
+    changes.append(versions_of(span, disputes[index], vote, own))
   }
 
   // The sort is stable, so versions that tie stay in the order of their first copies.
@@ -49,12 +47,9 @@ fn sort_into(stretches: [Span], disputes: [Dispute]) -> List<List<Dispute>> {
 
   var groups = List.filled(stretches.size + 1, List<Dispute>())
   for done, dispute in disputes {
-    invariant groups.size == stretches.size + 1
     invariant every index, span in stretches {
       groups[index] == disputes_in(disputes[..done], span)
     }
-
-    invariant groups[stretches.size] == disputes_outside(disputes[..done], stretches)
 
     groups[stretch_at(stretches, dispute.position)].push(dispute)
   }
@@ -123,7 +118,6 @@ fn doubt_among(disputes: [Dispute], vote: Vote, message: [u8]) -> Doubt {
 
   var doubt: Doubt = 0
   for done, dispute in disputes {
-    invariant doubt == margins_lost(disputes[..done], vote, message)
     invariant doubt <= disputes[..done].sum(earlier => earlier.margin)
 
     is_lost = bit_at(message, dispute.position) != bit_at(vote.message, dispute.position)

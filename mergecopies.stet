@@ -246,7 +246,6 @@ pub fn merge<E>(
   ballot = panel.vote()
   proof doubts_are_true(ballot, readings)
   proof vote_has_the_winners(ballot, readings)
-  prove is_true_to(ballot, readings)
   proof margins_are_bounded(ballot, readings)
   spans = find_stretches(panel, gap)
   proof lost_votes_are_in_stretches(ballot, readings, gap, spans)

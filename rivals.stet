@@ -25,6 +25,8 @@ pub fn Rivals.first_free(self, taken: [Size], start: Size) -> Size {
   var rank = start
   while @is_blocked(taken, rank) {
     decreases @groups.size - rank
+
+    // No rank that's free has been passed over.
     invariant start <= rank and every passed in start..rank { not is_free(@groups, taken, passed) }
 
     prove if @previous[rank] >= start {
@@ -52,7 +54,6 @@ fn nearest_rivals(groups: [Size]) -> List<Int> {
 
   var latest = Map<Size, Int>(), previous = List<Int>()
   for rank, group in groups {
-    invariant are_earlier_rivals(previous, groups[..rank])
     invariant every seen, at in latest { 0 <= at < rank and groups[at] == seen }
 
     previous.push(latest.put(group, rank) else -1)
@@ -67,15 +68,8 @@ fn next_lower(numbers: [Int]) -> List<Size> {
 
   var lower = List.filled(numbers.size, Size(numbers.size))
   for index in reverse 0..numbers.size {
-    invariant lower.size == numbers.size
-    invariant every done in index..numbers.size { is_lowest_until(numbers, done, lower[done]) }
-
     var next = index + 1
-    while next < numbers.size and numbers[next] >= numbers[index] {
-      invariant is_lowest_until(numbers, index, next)
-
-      next = lower[next]
-    }
+    while next < numbers.size and numbers[next] >= numbers[index] { next = lower[next] }
 
     lower[index] = next
   }

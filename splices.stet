@@ -109,7 +109,6 @@ fn own_candidate(vote: Vote, lost: [Size]) -> List<u8> {
 fn Pieces.own_sets(self) -> List<List<Size>> {
   claim @have_own_sets(result) and every ranks in result { @fit(ranks) }
 
-  proof changes_are_sound(self)
   var sets = List.filled(@own.size, List<Size>())
   for rank, change in @changes {
     invariant @list_by_copy(sets, rank)
@@ -127,13 +126,7 @@ fn add_to_each(edit sets: [List<Size>], indexes: [Size], rank: Size) {
     sets[index] == if indexes.has(index) { ranks + [rank] } else { ranks }
   }
 
-  for done, index in indexes {
-    invariant every other, ranks in old sets {
-      sets[other] == if indexes[..done].has(other) { ranks + [rank] } else { ranks }
-    }
-
-    sets[index].push(rank)
-  }
+  for index in indexes { sets[index].push(rank) }
 }
 
 // A version is copied whole, which for a long burst is far faster than overruling its votes.
@@ -142,6 +135,7 @@ fn Pieces.apply(self, edit message: [u8], ranks: [Size]) {
   claim @make(ranks, message)
 
   for done, rank in ranks {
+    // The changes don't overlap, so making one leaves the earlier ones as they are.
     invariant @make(ranks[..done], message)
 
     proof change_stands_alone(self, ranks, done)

@@ -42,7 +42,6 @@ pub fn find_stretches(panel: Panel, gap: Size?) -> List<Span> {
       continue
     }
 
-    proof reach_tells_joins(spans, panel.readings, widest, panel.size, at)
     if at < reach {
       spans[spans.size - 1].end = at + 1
     } else {

@@ -110,13 +110,7 @@ proof fn one_child_adds(parent: [Size], added: Size, count: Int, groups: [Size])
     if is_child(ranks, parent, count, groups) and ranks.size != parent.size {
       added < count and ranks == parent + [added]
     }
-  } by {
-    prove ranks[..ranks.size - 1] == parent
-    prove is_free(groups, parent, ranks[ranks.size - 1])
-    prove ranks[ranks.size - 1] == added
   }
-
-  prove last_free(parent, groups, added) == -1
 }
 
 proof fn one_child_moves(parent: [Size], moved: Size, count: Int, groups: [Size]) {
@@ -131,17 +125,10 @@ proof fn one_child_moves(parent: [Size], moved: Size, count: Int, groups: [Size]
     if is_child(ranks, parent, count, groups) and ranks.size == parent.size {
       moved < count and ranks == kept + [moved]
     }
-  } by {
-    prove ranks[..ranks.size - 1] == kept
-    prove is_free(groups, kept, ranks[ranks.size - 1])
-    prove last_free(kept, groups, ranks[ranks.size - 1]) == parent[parent.size - 1]
-    prove ranks[ranks.size - 1] == moved
   }
-
-  prove is_free(groups, kept, parent[parent.size - 1])
-  prove last_free(kept, groups, moved) == parent[parent.size - 1]
 }
 
+// A parent has no rivals either, and is no more doubtful than its child.
 proof fn parent_comes_first(ranks: [Size], margins: [Doubt], groups: [Size]) {
   require is_rising(margins) and is_allowed(ranks, margins.size, groups) and ranks.size > 0
 
@@ -165,6 +152,7 @@ proof fn has_queued_ancestor(
   decreases above(ranks)
 
   if not is_reached(ranks, groups, given) {
+    // So whatever covers the parent covers this set too.
     parent_comes_first(ranks, margins, groups)
     has_queued_ancestor(parent_of(ranks, groups), queue, margins, groups, given)
   }

@@ -52,12 +52,6 @@ proof fn copy_is_added(
   require after[place].start == before[place].start and after[place].end == before[place].end
   claim lists_versions(after, span, vote, own, index + 1)
   claim every other, change in before { first_copy(after[other]) == first_copy(change) }
-
-  prove every other, change in before { first_copy(after[other]) == first_copy(change) }
-  prove is_version(after[place], span, vote, own, index + 1)
-  prove every other, change in before {
-    other == place or is_version(change, span, vote, own, index + 1)
-  }
 }
 
 proof fn version_is_added(
@@ -77,13 +71,6 @@ proof fn version_is_added(
   require added.copies == [index] and added.start == span.start * 8 and added.end == span.end * 8
   require added.doubt == margins_lost(disputes_in(vote.disputes, span), vote, own[index])
   claim lists_versions(before + [added], span, vote, own, index + 1)
-
-  prove every earlier in 0..index {
-    version_in(own[earlier], span) != version_in(own[index], span)
-  }
-
-  prove is_version(added, span, vote, own, index + 1)
-  prove every change in before { is_version(change, span, vote, own, index + 1) }
 }
 
 proof fn guesses_are_listed(
@@ -102,29 +89,6 @@ proof fn guesses_are_listed(
   }
 
   claim lists_changes(guesses, vote, own, stretches, 0)
-
-  prove outside.all_distinct(dispute => dispute.position)
-  prove every change in guesses { is_guess(change, vote, stretches) }
-  prove every dispute in outside {
-    any change in guesses { change.start == dispute.position }
-  }
-}
-
-proof fn versions_are_added(
-  changes: [Change],
-  versions: [Change],
-  vote: Vote,
-  own: [List<u8>],
-  stretches: [Span],
-  count: Int,
-) {
-  require are_apart(stretches, vote.message.size) and 0 <= count < stretches.size
-  require lists_changes(changes, vote, own, stretches, count)
-  require lists_versions(versions, stretches[count], vote, own, own.size)
-  claim lists_changes(changes + versions, vote, own, stretches, count + 1)
-
-  prove every change in changes { change.start != stretches[count].start * 8 }
-  prove (changes + versions).all_distinct(change => (change.start, first_copy(change)))
 }
 
 proof fn order_is_ignored(

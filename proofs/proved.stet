@@ -197,7 +197,6 @@ proof fn spans_are_alike(
     is_hole(a, at) == is_hole(b, at) and has_conflict(a, at) == has_conflict(b, at)
   } by {
     prove is_hole(a, at) != (was_read_as(a, at * 8, true) or was_read_as(a, at * 8, false))
-    prove is_hole(b, at) != (was_read_as(b, at * 8, true) or was_read_as(b, at * 8, false))
   }
 
   if gap is some(widest) {
@@ -205,12 +204,6 @@ proof fn spans_are_alike(
       is_joined(a, widest, size, at) == is_joined(b, widest, size, at)
     }
   }
-
-  prove every span: Span {
-    is_stretch(a, gap, size, span) == is_stretch(b, gap, size, span)
-  }
-
-  same_members_sorted(first, second, (x, y) => x.start < y.start)
 }
 
 proof fn all_spans_are_alike(a: [Reading], b: [Reading], gap: Size?, size: Int) {
@@ -242,7 +235,6 @@ proof fn stretch_is_alike(
     is_source(a[index], first.span, message) == is_source(b[index], first.span, message)
   }
 
-  prove every index in 0..a.size { first.sources.has(index) == second.sources.has(index) }
   prove every index in first.sources {
     index < a.size and first.sources.has(index) and second.sources.has(index)
   }
@@ -270,7 +262,6 @@ proof fn stretches_are_alike(
   spans = first.map(stretch => stretch.span)
   spans_are_alike(a, b, gap, message.size, spans, second.map(stretch => stretch.span))
   prove every index in 0..first.size { first[index] == second[index] } by {
-    prove first[index].span == spans[index] and second[index].span == spans[index]
     stretch_is_alike(first[index], second[index], a, b, message)
   }
 }

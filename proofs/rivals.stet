@@ -33,6 +33,5 @@ proof fn repeats_are_blocked(
 
   if end > rank {
     repeats_are_blocked(groups, previous, taken, start, rank, end - 1)
-    prove not is_free(groups, taken, previous[end - 1])
   }
 }

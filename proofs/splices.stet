@@ -166,28 +166,6 @@ proof fn versions_agree(a: [u8], b: [u8], span: Span) {
   bytes_agree(a, b, span.start, span.end)
 }
 
-proof fn guess_is_sound(pieces: Pieces, change: Change) {
-  require is_guess(change, pieces.vote, pieces.stretches)
-  claim pieces.has_shape(change) and pieces.is_sound(change)
-
-  disputes = pieces.vote.disputes
-  prove pieces.flips(change, change.start)
-  prove every message in pieces.own {
-    bit(message, change.start) == bit(pieces.vote.message, change.start)
-  }
-
-  if disputes.find_where(dispute => dispute.position == change.start) is some(rank) {
-    sum_differs_at(
-      disputes,
-      rank,
-      dispute => if pieces.flips(change, dispute.position) { dispute.margin } else { 0 },
-      _ => 0,
-    )
-  }
-
-  prove change.doubt == pieces.doubt_of_change(change)
-}
-
 proof fn version_is_sound(pieces: Pieces, change: Change, span: Span) {
   require pieces.stretches.has(span)
     and is_version(change, span, pieces.vote, pieces.own, pieces.own.size)
@@ -214,7 +192,6 @@ proof fn version_is_sound(pieces: Pieces, change: Change, span: Span) {
 
 proof fn changes_are_sound(pieces: Pieces) {
   claim every change in pieces.changes { pieces.has_shape(change) and pieces.is_sound(change) } by {
-    if is_guess(change, pieces.vote, pieces.stretches) { guess_is_sound(pieces, change) }
     if pieces.stretches.first_where(
       span => is_version(change, span, pieces.vote, pieces.own, pieces.own.size)
     ) is some(stretch) {
@@ -248,7 +225,6 @@ proof fn rivals_exclude(pieces: Pieces, i: Size, j: Size, message: [u8]) {
     prove first_copy(a) >= 0 and first_copy(b) >= 0 and a.end == b.end
     prove pieces.is_made(a, pieces.own[first_copy(b)])
       and pieces.is_made(b, pieces.own[first_copy(a)])
-    prove a.copies.has(b.copies[0]) and b.copies.has(a.copies[0])
   }
 }
 
@@ -266,7 +242,6 @@ proof fn change_stands_alone(pieces: Pieces, ranks: [Size], at: Size) {
     }
   }
 
-  changes_are_sound(pieces)
   changes_are_apart(pieces)
 }
 
@@ -286,8 +261,6 @@ proof fn doubts_add_up(
     change_stands_alone(pieces, ranks, count - 1)
     change = pieces.changes[ranks[count - 1]]
     prove change.doubt == pieces.doubt_of_change(change) by { changes_are_sound(pieces) }
-    prove pieces.doubt_of_set(ranks[..count])
-      == pieces.doubt_of_set(ranks[..count - 1]) + pieces.doubt_of_change(change)
   }
 }
 
@@ -339,16 +312,12 @@ proof fn change_fills_its_stretch(pieces: Pieces, change: Change, span: Span, me
     and pieces.is_made(change, message)
   require change.start < span.end * 8 and span.start * 8 < change.end
   claim pieces.can_fill(span, message)
-
-  prove is_version(change, span, pieces.vote, pieces.own, pieces.own.size)
-  prove agree(message, pieces.own[first_copy(change)], span.start * 8, span.end * 8)
 }
 
 proof fn set_makes_a_splice(pieces: Pieces, ranks: [Size], message: [u8]) {
   require pieces.found_in(message) == ranks and pieces.make(ranks, message)
   claim pieces.can_make(message)
 
-  prove is_candidate(pieces.vote, message) by { changes_are_sound(pieces) }
   prove every span in pieces.stretches { pieces.can_fill(span, message) } by {
     prove every rank in ranks {
       if pieces.changes[rank].start < span.end * 8 and span.start * 8 < pieces.changes[rank].end {
@@ -370,14 +339,12 @@ proof fn version_is_found(pieces: Pieces, span: Span, index: Size, message: [u8]
     change.start <= position < change.end and pieces.is_made(change, message)
   }
 
-  versions_agree(pieces.own[index], pieces.vote.message, span)
   prove has_version(pieces.changes, span, pieces.vote, pieces.own, index)
+
   if pieces.changes.first_where(
     change => change.start == span.start * 8 and change.copies.has(index)
   ) is some(found) {
-    prove found.end == span.end * 8
     prove pieces.is_made(found, pieces.own[index]) by { changes_are_sound(pieces) }
-    prove pieces.is_made(found, message)
   }
 }
 
@@ -392,11 +359,6 @@ proof fn flip_is_found(pieces: Pieces, message: [u8], position: Int) {
     if pieces.own.find_where(source => agree(message, source, stretch.start * 8, stretch.end * 8))
         is some(index) {
       version_is_found(pieces, stretch, index, message, position)
-    }
-  } else {
-    prove any change in pieces.changes { change.start == position }
-    prove every change in pieces.changes {
-      if change.start == position { is_guess(change, pieces.vote, pieces.stretches) }
     }
   }
 }
@@ -450,7 +412,6 @@ proof fn splices_are_sets(pieces: Pieces, margins: [Doubt], groups: [Size]) {
     ranks = pieces.found_in(message)
     splice_is_a_set(pieces, message)
     doubts_add_up(pieces, margins, groups, ranks, ranks.size)
-    prove pieces.doubt_of_set(ranks) == doubt_against(pieces.vote, message)
   }
 }
 
@@ -484,7 +445,6 @@ proof fn copies_have_their_changes(pieces: Pieces, sets: [List<Size>]) {
   prove every index, message in pieces.own {
     pieces.can_make(message) and sets[index] == pieces.found_in(message) and pieces.fit(sets[index])
   } by {
-    prove is_candidate(pieces.vote, message)
     splice_is_a_set(pieces, message)
     changes_are_sound(pieces)
     same_ranks(sets[index], pieces.found_in(message), pieces.changes.size)

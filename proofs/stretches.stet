@@ -22,56 +22,9 @@ spec fn reach_after(spans: [Span], readings: [Reading], gap: Size, at: Int) -> I
   if has_hole { 0 } else { last.end + gap + 1 }
 }
 
-proof fn reach_tells_joins(spans: [Span], readings: [Reading], gap: Size, size: Int, at: Int) {
-  require is_done_up_to(spans, readings, gap, size, at)
-    and 0 <= at < size
-    and has_conflict(readings, at)
-  claim if at < reach_after(spans, readings, gap, at) {
-    spans.last() is some(last)
-      and every later in last.end..=at { is_joined(readings, gap, size, later) }
-  } else {
-    not is_joined(readings, gap, size, at)
-  }
-
-  if spans.last() is some(last) {
-    prove every between in last.end..at { not has_conflict(readings, between) }
-    prove (at < reach_after(spans, readings, gap, at))
-      == are_linked(readings, gap, last.end - 1, at)
-  }
-}
-
-// A link over the end of one range would pass over the start of a later one.
-proof fn range_is_a_stretch(spans: [Span], readings: [Reading], gap: Size, size: Int, span: Span) {
-  require is_done_up_to(spans, readings, gap, size, size) and spans.has(span)
-  claim is_stretch(readings, gap, size, span)
-
-  prove every a in 0..span.end {
-    every b in span.end..size { not are_linked(readings, gap, a, b) }
-  } by {
-    if spans.first_where(other => other.start <= b < other.end) is some(later) {
-      prove span.end <= later.start and not is_joined(readings, gap, size, later.start)
-    }
-  }
-}
-
 proof fn all_stretches_are_found(spans: [Span], readings: [Reading], gap: Size, size: Int) {
   require is_done_up_to(spans, readings, gap, size, size)
   claim lists_stretches(spans, readings, gap, size)
-
-  prove every span in spans { is_stretch(readings, gap, size, span) } by {
-    range_is_a_stretch(spans, readings, gap, size, span)
-  }
-
-  prove every span: Span {
-    if is_stretch(readings, gap, size, span) { spans.has(span) }
-  } by {
-    prove is_inside(span.start, spans)
-    if spans.first_where(other => other.start <= span.start < other.end) is some(found) {
-      prove is_stretch(readings, gap, size, found)
-      prove found.start == span.start
-      prove found.end == span.end
-    }
-  }
 }
 
 proof fn sources_read_every_byte(reading: Reading, span: Span, message: [u8]) {

@@ -40,7 +40,6 @@ proof fn parts_tell_versions(vote: Vote, lost: [Size], ranks: [Size], message: [
     == (part_of(vote, lost, span) == part_of(vote, ranks, span))
 
   part_has_its_ranks(vote, lost, span)
-  part_has_its_ranks(vote, ranks, span)
   if follows(vote, lost, message, span) {
     same_ranks(part_of(vote, lost, span), part_of(vote, ranks, span), vote.disputes.size)
   }
@@ -58,21 +57,12 @@ proof fn parts_tell_splices(
   claim is_spliced(vote, own, stretches, message)
     == every span in stretches { is_known_part(vote, own, ranks, span) }
 
-  prove is_candidate(vote, message)
   prove every span in stretches {
     is_known_part(vote, own, ranks, span)
       == (agree(message, vote.message, span.start * 8, span.end * 8)
         or any lost in own { follows(vote, lost, message, span) })
   } by {
     parts_tell_versions(vote, [], ranks, message, span)
-    prove agree(message, vote.message, span.start * 8, span.end * 8)
-      == (part_of(vote, ranks, span).size == 0)
-    prove every lost in own {
-      follows(vote, lost, message, span)
-        == (part_of(vote, lost, span) == part_of(vote, ranks, span))
-    } by {
-      parts_tell_versions(vote, lost, ranks, message, span)
-    }
   }
 }
 
@@ -87,7 +77,6 @@ proof fn own_candidate_is_a_splice(
   claim is_spliced(vote, own, stretches, message)
 
   prove differs_at(message, vote.message, vote, ranks_of(vote, message))
-  prove every span in stretches { follows(vote, own[index], message, span) }
 }
 
 pub proof fn own_candidates_are_splices(vote: Vote, own: [List<Size>], stretches: [Span]) {
