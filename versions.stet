@@ -56,7 +56,9 @@ fn lost_within(vote: Vote, own: [List<Size>], span: Span) -> Set<List<Size>> {
   proved require every ranks in own { is_set(ranks, vote.disputes.size) }
   claim has_parts(result, vote, own, span)
 
-  Set.of(own.map(ranks => ranks_within(vote, ranks, span)))
+  var parts = Set<List<Size>>()
+  for ranks in own { parts.add(ranks_within(vote, ranks, span)) }
+  parts
 }
 
 fn ranks_within(vote: Vote, ranks: [Size], span: Span) -> List<Size> {
