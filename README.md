@@ -1,5 +1,5 @@
 # mergecopies
-Rebuilds a message from several damaged copies, such as three bad reads of one disk block or three receptions of one packet. The copies vote on each bit. If the result fails your integrity check, the closest votes are overruled, singly and in combination, until a message passes or the budget runs out. You get the message and the source of each disputed bit, or else the ranges that are most worth rereading.
+Rebuilds a message from several damaged copies, such as three bad reads of one disk block or three receptions of one packet. The copies vote on each bit. If the result fails your integrity check, the closest votes are overruled, singly and in combination, until a message passes or the budget runs out. If the damage comes in bursts, it can splice whole runs of bytes from different copies first. You get the message and the source of each disputed bit, or else the ranges that are most worth rereading.
 
 Add it to a Stet project with `stet add DIR local/mergecopies`, where DIR is this folder.
 
@@ -38,6 +38,7 @@ demo/main.stet goes on to reread the suggested ranges and merge again.
   - `Reading.partial(bytes, spans)` makes a copy in which only `spans` are readable, for ranges that you've reread. It panics if a span isn't inside `bytes`. If your program says `must only panic explicitly`, first test that `0 <= span.start <= span.end <= bytes.size` for each span, even for those from `rereads`.
 - **A check,** which is given each candidate. It may use ports, and if it fails, `merge` stops and passes that failure on, so it can also enforce a deadline.
 - **A budget,** which is the most times that the check is called. It's 65,536 by default.
+- **A gap,** of 0 or more bytes, if you expect the damage to come in bursts. There's none by default. See [Splicing](#splicing).
 
 **Use a CRC or a hash as the check, and keep the budget far below 2^n if it has n bits.** Each wrong candidate then has about one chance in 2^n of passing, and `merge` can't tell when one does. Of searches that would use up the default budget, about one in 65,000 fools a CRC-32, but most fool a CRC-16.
 
@@ -48,18 +49,67 @@ demo/main.stet goes on to reread the suggested ranges and merge again.
 ## What you get
 A bit is *disputed* if the readable copies disagree on it, or if none could read it. Its *margin* is the weight by which its vote was won. A candidate's *doubt* is the sum of the margins of the votes that it overrules. Bit 0 is the most significant bit of the first byte.
 
-The voted message is tried first, and then the other candidates, least doubtful first. A copy's *own candidate* has that copy's bits wherever it's readable, and the vote's bits elsewhere. Among equally doubtful candidates, those come first, in the order of the copies.
+The voted message is tried first, and then the other candidates, least doubtful first. A copy's *own candidate* has that copy's bits wherever it's readable, and the vote's bits elsewhere. Among equally doubtful candidates, those come first, in the order of the copies. With a gap, every splice counts as less doubtful than any other candidate.
 
 | Outcome | What it means | What it holds |
 |-|-|-|
-| `:recovered` | This is the least doubtful message that passes. | `message`, `tries`, `doubt`, and for each bit in `disputed`, its `position`, `value`, `sources`, `margin` and `is_overruled`. A bit with no sources was guessed, and the first guess is 0, so beware of a check that a block of zeros passes. |
+| `:recovered` | This is the least doubtful message that passes. | `message`, `tries`, `doubt`, and for each bit in `disputed`, its `position`, `value`, `sources`, `margin` and `is_overruled`. A bit with no sources was guessed, and the first guess is 0, so beware of a check that a block of zeros passes. `stretches` is empty unless you give a gap. |
 | `:out_of_budget` | Candidates were left untried. | `tries`, and `rereads` for the disputed bytes and any others with as narrow a margin. |
 | `:exhausted` | Every candidate failed, so either the copies agree on a wrong bit or the check is wrong. | `tries`, and `rereads` for the bytes with agreed bits, which is often the whole message. |
 
 A *hole* is a byte that's unreadable in every copy. When the budget runs out, `rereads` begins with the holes, in order of position and marked by `is_hole`. The other ranges have the narrowest margin first, so take as many as you can afford.
 
+## Splicing
+A scratch or a fade ruins a run of bytes, which has too many bits to overrule one by one. Give `merge` a `gap`, and it first tries taking each such run whole from one copy. This is demo/splice.stet:
+
+```stet
+import crc
+import local/mergecopies { Reading, merge }
+
+const checksum = crc.crc32(0, "Meet me at the old mill at noon.")
+
+fn main() {
+  readings = [
+    Reading { bytes: "Meet ##### the old mill at noon.".bytes },
+    Reading { bytes: "Meet me at the old mill %%%%%%%.".bytes },
+  ]
+
+  match merge(readings, message => crc.crc32(0, message) == checksum, gap: 2) {
+    :recovered(recovery) => {
+      Console.print("try {recovery.tries}: {recovery.message.utf8_lossy()}")
+      for stretch in recovery.stretches {
+        Console.print("bytes {stretch.span.start}..{stretch.span.end} are from {stretch.sources}")
+      }
+    }
+    :out_of_budget(advice) | :exhausted(advice) => Console.print("reread {advice.rereads}")
+  }
+}
+```
+```text
+try 3: Meet me at the old mill at noon.
+bytes 5..10 are from [1]
+bytes 24..31 are from [0]
+```
+
+- A *stretch* is a range that begins and ends with a byte that has a disputed bit. Two such bytes are in the same stretch if at most `gap` bytes lie between them, and none is a hole. A hole is in no stretch.
+- A stretch's *versions* are what the voted message and each copy's own candidate hold there.
+- A *change* puts a version other than the vote's into a stretch, or guesses 1 for one bit of a hole.
+- A *splice* is the voted message with any set of changes, at most one for each stretch.
+
+The splices are tried first, smallest sum of margins first. Among equals, the voted message leads, then the own candidates, and then those with fewer changes. Once every splice is refused, the other candidates follow in their usual order. One budget covers all of this, and the reported `doubt` is still the sum of margins.
+
+A recovery's `stretches` lists every stretch in order of position, even if the message isn't a splice. Each has its `span`, `is_overruled` if the message differs from the voted one there, and its `sources`. Those are the copies that could read the whole stretch and read it as the message has it, and there may be none.
+
+**To choose a gap,** make it as long as the runs of bytes that may survive inside one burst, and shorter than the distance between two bursts, even in different copies. A byte of noise is right by chance once in 256, so 1 or 2 suits a scratch. A fade that only flips some bits needs more, and so does a dropout to zeros in data that has runs of zeros. If in doubt, go smaller. Too small a gap cuts a burst into several stretches, and each at least doubles the number of splices, but the right one is still among them. Too large a gap joins bursts from different copies into one stretch, which may then have no right version. With two copies and no holes, the default budget covers every splice of 16 stretches.
+
+**Splicing has limits.**
+- A stretch in which every version is wrong can't be mended by a splice, as when the bursts of two copies overlap or touch. That's left to the other candidates, which seldom reach a whole burst within the budget, so reread it.
+- A gap can make scattered damage harder to mend. If one stretch needs bits from different copies, and the vote has it wrong, then every splice is tried in vain first, and they may use up the budget. Each byte of a hole multiplies their number by 256. If you can't tell which kind of damage you have, merge once with a gap and once without.
+
 ## Cost
 On one core, three lightly damaged copies of 64 MiB are merged in under a second, and a try takes about 0.5 µs with a CRC-32 of 512 bytes. If the first try fails, finding the copies' own candidates takes a few nanoseconds for each copy and disputed bit, once. test/large.stet has the timed cases.
+
+With a gap, time and memory grow with the copies and the tries made, and not with the number of splices that exist. Trying a splice costs about as much as any other try, plus copying the stretches that it changes.
 
 Memory can be many times the size of the copies, so merge a large file a block at a time if it's badly damaged or has uneven weights.
 
@@ -71,21 +121,32 @@ Memory can be many times the size of the copies, so merge a large file a block a
 | bit that a copy read and the vote went against | 8 bytes for each such copy, once the first try has failed, and up to 16 more once that copy's own candidate is tried |
 | range to reread | 60 bytes. With weights for each byte or bit, every byte may be a range of its own. |
 
+With a gap, once the first try has failed, it also needs about:
+
+| For each | It adds |
+|-|-|
+| byte of the message | 1 byte, and 1 or 2 more for each copy |
+| change, including each bit of a hole | 120 to 200 bytes |
+| disputed bit | 16 to 32 bytes, while the changes are ranked |
+| bit that a copy read and the vote went against | 8 to 16 bytes for each such copy, once every splice has been refused |
+
 ## What's proved
-These hold for any readings and budget, and any check whose answer depends only on the message. The claims are at the top of `merge` and in proved.stet.
+These hold for any readings, budget and gap, and any check whose answer depends only on the message. The claims are at the top of `merge` and in proved.stet. With a gap, "less doubtful" puts every splice ahead of every other candidate, and otherwise goes by the sum of margins.
 - A message is returned only if it passed the check, and a candidate that passes when it's tried is returned, even on the last try. It's the least doubtful one that passes.
 - No candidate changes a bit on which all the readable copies agree.
 - No candidate is checked twice, or before a less doubtful one, going by the copies' own weights. The check isn't called again once it has passed a message or failed.
 - The voted message is the first try. After that, a copy's own candidate is tried before every other that's as doubtful, except for an earlier copy's.
 - With just two fully readable copies of equal weight, one of which passes, a budget of 2 or more recovers a message, whichever is listed first, unless the check itself fails with an error.
+- With a gap, if any splice passes, a budget of the number of splices recovers a message, unless the check itself fails with an error. No splice with a smaller sum passes.
 - The check is called no more often than the budget allows. `:out_of_budget` means that the whole budget was used, every try was refused and a candidate was left. `:exhausted` means that the check refused every message that keeps the agreed bits.
 - A recovery lists every disputed bit and no others, in order. Its sources are exactly the copies that read the bit as the message has it. `tries`, `doubt`, `margin` and `is_overruled` are true, and a tied vote goes to the first copy that read the bit.
+- A recovery lists every stretch and nothing else, in order, and none without a gap. Its sources are exactly the copies that could read all of it and read it as the message has it, in increasing order, and `is_overruled` says truly whether it differs from the vote.
 - The ranges to reread cover every disputed bit when the budget runs out, and every agreed bit when the candidates do. They have just the bytes that the table above says, with their true margins, holes first and then narrowest first. When the budget runs out, every hole is listed ahead of every byte that some copy could read, and `is_hole` marks just the holes.
-- The bytes and weights in an unreadable range make no difference to any part of the outcome.
+- The bytes and weights in an unreadable range make no difference to any part of the outcome, including the stretches.
 - If the check fails, `merge` passes that same failure on. Otherwise it fails just for readings that don't fit together, and its error then names the first reading at fault, and says truly what's wrong with it.
 - `merge` comes to an end, and doesn't panic if the copies hold at most 1 TiB between them. Your check may still panic, and memory may run out.
 - `Reading.partial` takes any spans that are inside its bytes, and never returns if one is outside them. It keeps its bytes and weights, and is readable in just those spans.
 
 **Checked at run time:** that sums of weights don't overflow, which is the one call of `panic` that `stet add` reports, and that the spans given to `Reading.partial` are inside its bytes. Every other index and sum is proved to be in range. Your own `stet add` and `stet release` prove those again, which takes some seconds the first time.
 
-**Only tested:** the order of equally doubtful candidates that are no copy's own, against a slow model in tests/model.tests; the size of the default budget and of the default weights; the words of an error; and checks that keep state or use ports, such as one that counts its calls, waits or enforces a deadline. The times under Cost are printed by a script, and nothing holds the package to them or to the sizes there.
+**Only tested:** the order of equally doubtful splices or other candidates that are no copy's own, against a slow model in tests/model.tests; the size of the default budget and of the default weights; the words of an error; and checks that keep state or use ports, such as one that counts its calls, waits or enforces a deadline. The times under Cost are printed by a script, and nothing holds the package to them or to the sizes there.

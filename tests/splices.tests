@@ -138,3 +138,10 @@ test "a gap changes nothing if there's no stretch" {
   budget: Size = each(0, 1, 100, 256)
   expect run(readings, [], 3, budget) == run(readings, [], none, budget)
 }
+
+test "a gap can make scattered damage harder to mend" {
+  // Each copy has one wrong bit in the first stretch, so all 16 splices are tried in vain.
+  readings = [read_as("01000000000000"), read_as("02000100010001")]
+  expect run(readings, ["00000000000000"], none).seen.size == 4
+  expect run(readings, ["00000000000000"], 0).seen.size == 18
+}

@@ -1,0 +1,12 @@
+import system { FakeLog, FakeStdout }
+
+test "the README's example of a splice prints what it says" {
+  var stdout = FakeStdout.new()
+  code = with Console = edit stdout, Log = FakeLog.new() { main() }
+  expect code == 0
+  expect stdout.out.utf8_lossy().lines() == [
+    "try 3: Meet me at the old mill at noon.",
+    "bytes 5..10 are from [1]",
+    "bytes 24..31 are from [0]",
+  ]
+}
