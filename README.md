@@ -144,7 +144,7 @@ These hold for any readings, budget and gap, and any check whose answer depends 
 - The ranges to reread cover every disputed bit when the budget runs out, and every agreed bit when the candidates do. They have just the bytes that the table above says, with their true margins, holes first and then narrowest first. When the budget runs out, every hole is listed ahead of every byte that some copy could read, and `is_hole` marks just the holes.
 - The bytes and weights in an unreadable range make no difference to any part of the outcome, including the stretches.
 - If the check fails, `merge` passes that same failure on. Otherwise it fails just for readings that don't fit together, and its error then names the first reading at fault, and says truly what's wrong with it.
-- `merge` comes to an end, and doesn't panic if the copies hold at most 1 TiB between them. Your check may still panic, and memory may run out.
+- `merge` comes to an end, and doesn't panic if the copies hold at most 1 TiB between them. Your check may still panic, and memory may run out. `stet add` reports three loops that may not terminate, because it takes the claims to show that they do.
 - `Reading.partial` takes any spans that are inside its bytes, and never returns if one is outside them. It keeps its bytes and weights, and is readable in just those spans.
 
 **Checked at run time:** that sums of weights don't overflow, which is the one call of `panic` that `stet add` reports, and that the spans given to `Reading.partial` are inside its bytes. Every other index and sum is proved to be in range. Your own `stet add` and `stet release` prove those again, which takes some seconds the first time.
