@@ -1,24 +1,27 @@
 # Notes
 
 ## Open questions about the spec
-None.
+- **Should a header overrule a bit on which all the readable copies agree?** The header's ticket says that its bits take the values given. SPEC.md says that an agreed bit is never changed (rule 2), and neither the ticket nor its cases mention that. So the rule stands, and such a header is refused before the check is called, which keeps rule 14 too. The caller can get past that by marking the header's bytes unreadable in every copy. If the header should win, rule 2 and SPEC.md need an exception for it.
 
 ## Rules that must always hold
 1. I only get a message back if it passed my check, and if my check passes one, that's the one I get.
-2. A bit on which all of my readable copies agree is never changed.
+2. A bit on which all of my readable copies agree is never changed, even by a header.
 3. My check never sees the same candidate twice.
 4. No candidate is tried while a less doubtful one is still waiting. With a gap, every splice counts as less doubtful than any other candidate.
 5. My check runs no more often than my budget allows. I'm told "out of budget" if candidates were left, and "exhausted" only if none were.
 6. What a copy holds in its unreadable ranges makes no difference, to the stretches either.
 7. A copy is named as the source of a bit exactly when it read the bit that way.
-8. The ranges to reread cover every disputed bit if the budget ran out, and every agreed bit if the candidates did.
+8. Past the header, the ranges to reread cover every disputed bit if the budget ran out, and every agreed bit if the candidates did.
 9. `merge` doesn't panic on copies that hold up to 1 TiB between them.
-10. With just two fully readable copies of equal weight, one of which passes my check, a budget of 2 recovers a message, whichever copy I list first.
+10. With just two fully readable copies of equal weight, one of which begins with my header, if I gave one, and passes my check, a budget of 2 recovers a message, whichever copy I list first.
 11. When the budget runs out, every hole is listed ahead of every byte that some copy could read.
 12. With a gap, if any splice passes my check, a budget of the number of splices recovers a message, and no splice with a smaller sum of margins passes.
 13. With a gap, a recovery lists every stretch. A copy is named as the source of one exactly when it could read all of it, and read it as the message has it.
+14. Every message that my check sees begins with the header that I gave, and so does any that I get back.
 
 ## Other rules that a user would notice
+- The header's bits aren't put to the vote, add no doubt and aren't disputed. Its bytes aren't holes, and are in no stretch and no range to reread. The rest is merged as if the copies began after it, and the lines below are about that rest. Positions count from the start of the whole message.
+- Copies that don't fit together are reported first, then a header that's longer than they are, and then the first byte of a header that would change an agreed bit. All three are refused even with a budget of 0.
 - A tied vote goes to the first copy that could read the bit, or to 0 if none could.
 - A bit's margin is the weight by which its vote was won. A candidate's doubt is the sum of the margins of the votes that it overrules.
 - A bit that no copy could read is disputed, and is guessed, beginning with 0. So if zeros pass the check, a block that nobody could read is recovered as zeros, with empty `sources`.
