@@ -71,6 +71,7 @@ pub data DisputedBit {
 // What to do when no candidate passed. `rereads` has the range that's most worth rereading first,
 // so take as many as you can afford. Out of budget, they cover every disputed bit, and begin with
 // the holes. Once exhausted, they cover every agreed bit, since that's where the damage must be.
+// They never include the header.
 pub data Advice { tries: Size, rereads: List<Reread> }
 
 // Returns the least doubtful message that passes `check`, which is called at most `budget` times.
@@ -80,11 +81,16 @@ pub data Advice { tries: Size, rereads: List<Reread> }
 // Give a `gap` if the damage comes in bursts. Disputed bytes with at most that many bytes between
 // them then form a stretch, and the splices, which take each stretch whole from the vote or from
 // one copy, count as less doubtful than every other candidate.
+//
+// Give a `header` if you know how the message begins. Every candidate then begins with it, and the
+// rest is merged as if the copies began after it, though positions still count from the start. It's
+// refused if it's longer than the copies, or would change a bit that the readable ones agree on.
 pub fn merge<E>(
   readings: [Reading],
   check: fn([u8]) -> Bool fails E,
   budget: Size = default_budget,
   gap: Size? = none,
+  header: [u8] = [],
 ) -> Outcome fails InputError | E {
   // Unless the check fails, the only failure is for readings that don't fit together.
   claim if try_candidate never failed { succeeds == validate(readings) succeeds }
@@ -242,7 +248,7 @@ pub fn merge<E>(
     readings.size > 0 and readings.size * readings[0].bytes.size > 1 << 40
   }
 
-  panel = Panel(readings)
+  panel = Panel(readings, header)
   ballot = panel.vote()
   proof doubts_are_true(ballot, readings)
   proof vote_has_the_winners(ballot, readings)

@@ -12,12 +12,15 @@ pub type Weights = uniform(u16) | per_byte(List<u16>) | per_bit(List<u16>)
 // One copy of the message. Its unreadable ranges may overlap, and may be in any order.
 pub data Reading { bytes: List<u8>, weights: Weights = :uniform(1), unreadable: List<Span> = [] }
 
-// Why a list of readings can't be merged. `reading` is an index into that list.
+// Why a list of readings can't be merged. `reading` is an index into that list. `at` is the first
+// byte of a header that would change a bit on which all the readable copies agree.
 pub type InputError =
   | no_readings
   | wrong_size(reading: Size, size: Size, expected: Size)
   | wrong_weight_count(reading: Size, count: Size, expected: Size)
   | bad_span(reading: Size, span: Span)
+  | header_too_long(header_size: Size, message_size: Size)
+  | header_changes_agreed_bit(at: Size)
 
 InputError is Shown {
   fn text(self) -> Text {
@@ -29,6 +32,9 @@ InputError is Shown {
         "reading {reading} has {count.with_noun("weight", "weights")}, but needs {expected}"
       :bad_span(reading, span) =>
         "{span.start}..{span.end} isn't a range of the bytes of reading {reading}"
+      :header_too_long(header_size, message_size) => "the header has {header_size.with_noun("byte", "bytes")}, but each reading has {message_size}"
+      :header_changes_agreed_bit(at) =>
+        "byte {at} of the header would change a bit on which all the readable copies agree"
     }
   }
 }
@@ -157,7 +163,7 @@ pub spec fn names_first_fault(error: InputError, readings: [Reading]) -> Bool {
   first = readings.first() else return error is :no_readings
   size = first.bytes.size
   match error {
-    :no_readings => false
+    :no_readings | :header_too_long(_, _) | :header_changes_agreed_bit(_) => false
     :wrong_size(index, its_size, expected) => is_first_misfit(readings, index, size)
       and its_size == readings[index].bytes.size
       and expected == size

@@ -52,6 +52,12 @@ test message_of {
   :bad_span(1, span(5, 2))     => "5..2 isn't a range of the bytes of reading 1"
 }
 
+test "an error says what's wrong with a header" {
+  expect message_of(:header_too_long(2, 1)) == "the header has 2 bytes, but each reading has 1"
+  expect message_of(:header_changes_agreed_bit(3))
+    == "byte 3 of the header would change a bit on which all the readable copies agree"
+}
+
 test "a bit takes the weight of its copy, of its byte or of its own" {
   expect Reading { bytes: [0, 0], weights: :uniform(7) }.weight_at(15) == 7
   by_byte = Reading { bytes: [0, 0], weights: :per_byte([3, 4]) }

@@ -29,7 +29,7 @@ pub fn after_out_of_budget(panel: Panel, disputes: [Dispute]) -> List<Reread> {
   widest = disputes.max_by(dispute => dispute.margin) else return []
   prove if is_sound { is_widest(widest.margin, panel.readings, panel.size) }
   var rereads = List<Reread>()
-  for at in 0..panel.size {
+  for at in panel.header.size..panel.size {
     invariant if is_sound { is_done_up_to(rereads, worries, at) }
 
     spec before = rereads
@@ -56,7 +56,7 @@ pub fn after_exhausted(panel: Panel) -> List<Reread> {
   claim before too_heavy() { panel.size > 0 and panel.readings.size > 1 << 40 }
 
   var rereads = List<Reread>()
-  for at in 0..panel.size {
+  for at in panel.header.size..panel.size {
     invariant is_done_up_to(rereads, worries, at)
 
     spec before = rereads

@@ -12,9 +12,10 @@ part proofs/vote
 
 // Readings that are known to describe one message of `size` bytes. A bit of `seen_one` is set if
 // some copy read a 1 there, and likewise for `seen_zero`. Weights play no part in those, so even a
-// copy of weight 0 can dispute a bit.
+// copy of weight 0 can dispute a bit. The header's bits count as seen just the way it has them.
 pub type Panel {
   pub readonly readings: [Reading],
+  pub readonly header: [u8],
   pub readonly size: Size,
   is_readable: List<List<Bool>>,
   seen_one: List<u8>,
@@ -38,12 +39,14 @@ pub type Vote { pub readonly message: List<u8>, pub readonly disputes: List<Disp
   claim are_different_bits(@disputes, @message.size * 8)
   claim @disputes.strictly_sorted(is_narrower)
 
-pub fn Panel.new(readings: [Reading]) -> Panel fails InputError {
+pub fn Panel.new(readings: [Reading], header: [u8] = []) -> Panel fails InputError {
   claim succeeds == validate(readings) succeeds
   claim if succeeds { result.readings == readings }
   claim if fails error { names_first_fault(error, readings) }
 
   size = validate(readings)
+  if header.size > size { fail InputError.header_too_long(header.size, size) }
+
   is_readable = readings.map(reading => reading.readable_bytes())
   var seen_one = List.filled(size, u8(0)), seen_zero = List.filled(size, u8(0))
   prove marks_readable(is_readable, readings, size)
@@ -51,8 +54,9 @@ pub fn Panel.new(readings: [Reading]) -> Panel fails InputError {
     note_bits(reading.bytes, is_readable[index], edit seen_one, edit seen_zero)
   }
 
+  settle_header(header, edit seen_one, edit seen_zero)
   has_bit_weights = readings.any(reading => reading.weights is :per_bit(_))
-  Panel { readings, size, is_readable, seen_one, seen_zero, has_bit_weights }
+  Panel { readings, header, size, is_readable, seen_one, seen_zero, has_bit_weights }
 }
 
 // This goes through one copy at a time, with no branches, so that it becomes vector code.
@@ -86,6 +90,19 @@ simd fn note_bits(bytes: [u8], is_readable: [Bool], edit seen_one: [u8], edit se
     mask: u8 = if is_readable[at] { 0xff } else { 0 }
     seen_one[at] |= byte & mask
     seen_zero[at] |= ~byte & mask
+  }
+}
+
+// Makes the header's bits agreed, so that they're never weighed or overruled. It may settle a
+// dispute or fill a hole, but a bit that the copies already agree on is never changed.
+fn settle_header(header: [u8], edit seen_one: [u8], edit seen_zero: [u8]) fails InputError {
+  require header.size <= seen_one.size and seen_zero.size == seen_one.size
+
+  for at, byte in header {
+    agreed = seen_one[at] ^ seen_zero[at]
+    if ((byte ^ seen_one[at]) & agreed) != 0 { fail InputError.header_changes_agreed_bit(at) }
+    seen_one[at] = byte
+    seen_zero[at] = ~byte
   }
 }
 
