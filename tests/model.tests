@@ -2,7 +2,7 @@
 // The model calls none of the package's code.
 
 import mergecopies {
-  DisputedBit, Outcome, Reading, Recovery, Reread, Span, Stretch, Weights, merge,
+  Advice, DisputedBit, Outcome, Reading, Recovery, Reread, Span, Stretch, Weights, merge,
 }
 
 const size = 3
@@ -310,12 +310,13 @@ fn everything_seen(
   readings: [Reading],
   passing_try: Int,
   gap: Size? = none,
+  header: [u8] = [],
 ) -> (List<List<u8>>, Outcome) {
   var seen = List<List<u8>>()
   outcome = merge(readings, message => {
     seen.push(message)
     seen.size == passing_try
-  }, gap: gap)
+  }, gap: gap, header: header)
 
   (seen, outcome)
 }
@@ -423,4 +424,116 @@ test "with a gap, what an unreadable range holds makes no difference" (
 
   expect everything_seen(scribbled, passing_try, gap)
     == everything_seen(case.readings(), passing_try, gap)
+}
+
+// A copy as it would be if it began after its first bytes.
+fn without_first(count: Size, reading: Reading) -> Reading {
+  Reading {
+    bytes: reading.bytes[count..],
+    weights: match reading.weights {
+      :uniform(weight) => :uniform(weight)
+      :per_byte(weights) => :per_byte(weights[count..])
+      :per_bit(weights) => :per_bit(weights[count * 8..])
+    },
+    unreadable: reading.unreadable.map(span => {
+      Span { start: max(span.start - count, 0), end: max(span.end - count, 0) }
+    }),
+  }
+}
+
+fn moved(span: Span, count: Size) -> Span {
+  Span { start: span.start + count, end: span.end + count }
+}
+
+// Turns the outcome for the bytes after a header into the one for the whole message.
+fn behind(header: [u8], outcome: Outcome) -> Outcome {
+  match outcome {
+    :recovered(rest) => :recovered(Recovery {
+      ..rest,
+      message: concat([header, rest.message]),
+      disputed: rest.disputed.map(b => DisputedBit { ..b, position: b.position + header.size * 8 }),
+      stretches: rest.stretches.map(s => Stretch { ..s, span: moved(s.span, header.size) }),
+    })
+    :out_of_budget(advice) => :out_of_budget(advice_behind(header, advice))
+    :exhausted(advice) => :exhausted(advice_behind(header, advice))
+  }
+}
+
+fn advice_behind(header: [u8], advice: Advice) -> Advice {
+  rereads = advice.rereads.map(reread => Reread { ..reread, span: moved(reread.span, header.size) })
+  Advice { ..advice, rereads }
+}
+
+// The positions of the agreed bits that a header would change.
+fn clashes(header: [u8], readings: [Reading]) -> List<Size> {
+  bits = model_bits(readings)
+  positions_of(header).filter(p => not bits[p].is_disputed and bits[p].winner != bit(header, p))
+}
+
+// A header that keeps the agreed bits, and has the noise in all the others.
+fn header_from(noise: [u8], readings: [Reading]) -> List<u8> {
+  var header = copy noise
+  for position in clashes(noise, readings) { header[position / 8] ^= u8(0x80) >> (position % 8) }
+  header
+}
+
+// Compares a whole search, one that the budget cuts short, and one that ends at a picked candidate.
+fn expect_model_with_header(readings: [Reading], header: [u8], gap: Size?, pick: u16) {
+  rest = readings.map(reading => without_first(header.size, reading))
+  attempts = match gap {
+    some(widest) => model_attempts_with_gap(rest, widest)
+    none => model_attempts(rest)
+  }
+
+  (seen, outcome) = everything_seen(readings, 0, gap, header)
+  expect seen == attempts.map(attempt => concat([header, attempt.message]))
+  expect outcome == behind(header, merge(rest, _ => false, gap: gap))
+
+  earlier = Int(pick) % attempts.size
+  wanted = attempts[earlier].message
+  for budget in earlier..=earlier + 1 {
+    expect merge(readings, message => message == seen[earlier], budget, gap, header)
+      == behind(header, merge(rest, message => message == wanted, budget, gap))
+  }
+}
+
+test "past a header, short messages with any weights are merged as if they began there" (
+  case: Case,
+  noise: [u8; 3],
+  gap: Gap?,
+  pick: u16,
+) {
+  set_time_limit(120s)
+  readings = case.readings()
+  for length in 1..=size {
+    expect_model_with_header(readings, header_from(noise[..length], readings), gap, pick)
+  }
+}
+
+test "past a header, messages with many stretches are merged as if they began there" (
+  case: LongCase,
+  noise: [u8; 9],
+  length: u8,
+  gap: Gap,
+  pick: u16,
+) {
+  set_time_limit(120s)
+  readings = case.readings()
+  expect_model_with_header(readings, header_from(noise[..length % 10], readings), gap, pick)
+}
+
+test "a header that fits is refused just if it would change an agreed bit" (
+  case: Case,
+  noise: [u8; 3],
+  length: Edge,
+) {
+  readings = case.readings()
+  mask = damageable[Int(case.may_lose_last_byte)]
+  header = List.filled_by(length, at => case.original[at] ^ (noise[at] & mask[at]))
+  if clashes(header, readings).first() is some(position) {
+    expect merge(readings, _ => true, header: header) fails :header_changes_agreed_bit(position / 8)
+  } else {
+    expect merge(readings, _ => true, header: header) is :recovered(recovery)
+      and recovery.message.starts_with(header)
+  }
 }
