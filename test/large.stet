@@ -184,6 +184,37 @@ fn many_versions() {
   timed("100 copies of noise, one stretch", () => runs_out(noisy, 0))
 }
 
+fn long_headers() {
+  original = noise(64 * mebibyte, 1)
+  readings = [damaged(original, 1000, 0), damaged(original, 1000, 1), damaged(original, 1000, 2)]
+
+  // This would take minutes if each try copied the header or the rest.
+  timed("three copies of 64 MiB, a header of nearly half, out of budget", () => {
+    merge(readings, _ => false, header: original[..500 * (original.size / 1000)])
+        is :out_of_budget(advice)
+      and advice.rereads.size == 500
+  })
+
+  timed("three copies of 64 MiB, all header", () => {
+    merge(readings, message => message == original, 1, header: original) is :recovered(recovery)
+      and recovery.disputed.is_empty()
+  })
+}
+
+fn packets_that_lost_their_start() {
+  timed("100 packets whose copies all lost their first 3 to 6 bytes", () => {
+    List.filled_by(100, packet => packet).all(packet => {
+      original = noise(64, u64(packet))
+      readings = List.filled_by(3, index => {
+        unreadable = [Span { start: 0, end: 3 + (packet + index) % 4 }]
+        Reading { ..damaged(original, 2, 8 + index), unreadable }
+      })
+
+      merge(readings, message => message == original, 1, header: original[..6]) is :recovered(_)
+    })
+  })
+}
+
 fn main() {
   large_copies()
   long_search()
@@ -199,4 +230,6 @@ fn main() {
   large_copies_with_a_gap()
   many_changes()
   many_versions()
+  long_headers()
+  packets_that_lost_their_start()
 }
