@@ -10,11 +10,14 @@ pub module
 must only panic explicitly
 
 import ./bits { bit, bit_at }
+import ./header {
+  amend, begins_with, can_merge, candidates_have_the_header, explains_refusal, pair_stays_even,
+}
 import ./overflow { too_heavy }
 import ./overrules { doubt_against, is_candidate }
 import ./reading {
   are_even_pair, doubt_at, doubt_in, goes_ahead, is_disputed, is_voted, keeps_agreed_bits,
-  margin_of, names_first_fault, support, validate, was_read_as, winner,
+  margin_of, support, was_read_as, winner,
 }
 import ./reread
 import ./search {
@@ -92,12 +95,15 @@ pub fn merge<E>(
   gap: Size? = none,
   header: [u8] = [],
 ) -> Outcome fails InputError | E {
-  // Unless the check fails, the only failure is for readings that don't fit together.
-  claim if try_candidate never failed { succeeds == validate(readings) succeeds }
+  // The copies as they'd be if each had read the header. Without one, they're just `readings`.
+  spec amended = amend(readings, header)
 
-  // That failure names the first reading at fault, and comes before any call of the check.
+  // Unless the check fails, the only failure is for readings or a header that don't fit together.
+  claim if try_candidate never failed { succeeds == can_merge(readings, header) }
+
+  // That failure names the first fault, and comes before any call of the check.
   claim if try_candidate never failed and fails InputError(error) {
-    names_first_fault(error, readings) and try_candidate never called
+    explains_refusal(error, readings, header) and try_candidate never called
   }
 
   // The calls of `try_candidate` that these claims name are calls of the user's check.
@@ -108,6 +114,16 @@ pub fn merge<E>(
   // A message is only returned if it passed the check, and it keeps every agreed bit.
   claim if succeeds and result is :recovered(recovery) {
     has_passed(recovery.message) and keeps_agreed_bits(readings, recovery.message)
+  }
+
+  // Every message that the check sees begins with the header, and so does one that's returned.
+  claim before try_candidate(message, _) { begins_with(message, header) }
+  claim if succeeds and result is :recovered(recovery) { begins_with(recovery.message, header) }
+
+  // The header has no disputed bit, and is in no stretch.
+  claim if succeeds and result is :recovered(recovery) {
+    (every listed in recovery.disputed { listed.position >= header.size * 8 })
+      and every stretch in recovery.stretches { stretch.span.start >= header.size }
   }
 
   // A message that passes the check is returned, even on the last try that the budget allows.
@@ -123,19 +139,19 @@ pub fn merge<E>(
 
   // A message comes with each disputed bit, and just the copies that read that bit as it has it.
   claim if succeeds and result is :recovered(recovery) {
-    names_sources(recovery.disputed, readings, recovery.message)
+    names_sources(recovery.disputed, amended, recovery.message)
   }
 
   // It comes with each stretch too, and just the copies that read all of it as it has it.
   claim if succeeds and result is :recovered(recovery) {
-    describes_stretches(recovery.stretches, readings, gap, recovery.message)
+    describes_stretches(recovery.stretches, amended, gap, recovery.message)
   }
 
   // Its other details are true too.
   claim if succeeds and result is :recovered(recovery) {
     recovery.tries == try_candidate.calls.size
-      and recovery.doubt == doubt_in(readings, recovery.message)
-      and describes_votes(recovery.disputed, readings)
+      and recovery.doubt == doubt_in(amended, recovery.message)
+      and describes_votes(recovery.disputed, amended)
   }
 
   // The check only sees messages that keep the agreed bits, and never the same one twice.
@@ -148,7 +164,7 @@ pub fn merge<E>(
   // those are the ones with a smaller sum of margins.
   claim before try_candidate(message, _) {
     every other: List<u8> {
-      if keeps_agreed_bits(readings, other) and is_less_doubtful(readings, gap, other, message) {
+      if keeps_agreed_bits(amended, other) and is_less_doubtful(amended, gap, other, message) {
         was_refused(other)
       }
     }
@@ -157,8 +173,8 @@ pub fn merge<E>(
   // So the message that's returned is the least doubtful one that passes.
   claim if succeeds and result is :recovered(recovery) {
     every other: List<u8> {
-      if keeps_agreed_bits(readings, other)
-          and is_less_doubtful(readings, gap, other, recovery.message) {
+      if keeps_agreed_bits(amended, other)
+          and is_less_doubtful(amended, gap, other, recovery.message) {
         was_refused(other)
       }
     }
@@ -167,26 +183,25 @@ pub fn merge<E>(
   // The voted message is the first try. After that, of the candidates that are as doubtful as a
   // copy's own, only an earlier copy's is tried before it.
   claim before try_candidate(message, _) {
-    try_candidate.calls.size > 0 or is_voted(readings, message)
+    try_candidate.calls.size > 0 or is_voted(amended, message)
   }
 
   claim before try_candidate(message, _) {
     every other: List<u8> {
-      if try_candidate.calls.size > 0 and goes_ahead(readings, other, message) {
-        was_refused(other)
-      }
+      if try_candidate.calls.size > 0 and goes_ahead(amended, other, message) { was_refused(other) }
     }
   }
 
-  // So a budget of 2 is enough to try both of two fully readable copies of equal weight.
+  // So a budget of 2 is enough to try both of two fully readable copies of equal weight, each with
+  // the header.
   claim if succeeds and result is not :recovered(_) and budget >= 2 and are_even_pair(readings) {
-    was_refused(readings[0].bytes) and was_refused(readings[1].bytes)
+    was_refused(amended[0].bytes) and was_refused(amended[1].bytes)
   }
 
   // A budget of the number of splices is enough to try them all.
-  claim if succeeds and result is :out_of_budget(_) and has_few_splices(readings, gap, budget) {
+  claim if succeeds and result is :out_of_budget(_) and has_few_splices(amended, gap, budget) {
     every message: List<u8> {
-      if is_splice(readings, gap, message) { was_refused(message) }
+      if is_splice(amended, gap, message) { was_refused(message) }
     }
   }
 
@@ -194,7 +209,7 @@ pub fn merge<E>(
   claim try_candidate.calls.size <= budget
   claim if succeeds and result is :out_of_budget(advice) {
     advice.tries == budget and try_candidate.calls.size == budget and any message: List<u8> {
-      keeps_agreed_bits(readings, message) and not was_refused(message)
+      keeps_agreed_bits(amended, message) and not was_refused(message)
     }
   }
 
@@ -202,29 +217,25 @@ pub fn merge<E>(
   // bits.
   claim if succeeds and result is :exhausted(advice) {
     advice.tries == try_candidate.calls.size and every message: List<u8> {
-      if keeps_agreed_bits(readings, message) { was_refused(message) }
+      if keeps_agreed_bits(amended, message) { was_refused(message) }
     }
   }
 
-  // Out of budget, the ranges to reread cover every disputed bit. Once exhausted, they cover every
-  // agreed bit.
+  // Out of budget, the ranges to reread cover every disputed bit past the header. Once exhausted,
+  // they cover every agreed bit past it. They never include the header.
   claim if succeeds and result is :out_of_budget(advice) {
-    every position in 0..readings[0].bytes.size * 8 {
-      if is_disputed(readings, position) { reread.covers(advice.rereads, position / 8) }
-    }
+    reread.covers_past_header(advice.rereads, readings, header.size, is_disputed: true)
   }
 
   claim if succeeds and result is :exhausted(advice) {
-    every position in 0..readings[0].bytes.size * 8 {
-      is_disputed(readings, position) or reread.covers(advice.rereads, position / 8)
-    }
+    reread.covers_past_header(advice.rereads, readings, header.size, is_disputed: false)
   }
 
   // Out of budget, every hole is marked as one, and is ahead of every byte that some copy could
   // read.
   claim if succeeds and result is :out_of_budget(advice) {
-    reread.lists_holes_first(advice.rereads, readings, readings[0].bytes.size)
-      and reread.marks_holes(advice.rereads, readings)
+    reread.lists_holes_first(advice.rereads, amended, readings[0].bytes.size)
+      and reread.marks_holes(advice.rereads, amended)
   }
 
   // The ranges have just the bytes that are worth rereading, with their true margins. Holes come
@@ -232,14 +243,14 @@ pub fn merge<E>(
   claim if succeeds and result is :out_of_budget(advice) {
     reread.ranks_bytes(
       advice.rereads,
-      reread.worries_if_cut_short(readings, readings[0].bytes.size),
+      reread.worries_if_cut_short(amended, header.size, readings[0].bytes.size),
     )
   }
 
   claim if succeeds and result is :exhausted(advice) {
     reread.ranks_bytes(
       advice.rereads,
-      reread.worries_if_exhausted(readings, readings[0].bytes.size),
+      reread.worries_if_exhausted(amended, header.size, readings[0].bytes.size),
     )
   }
 
@@ -249,13 +260,15 @@ pub fn merge<E>(
   }
 
   panel = Panel(readings, header)
+  proof candidates_have_the_header(readings, header)
+  proof pair_stays_even(readings, header)
   ballot = panel.vote()
-  proof doubts_are_true(ballot, readings)
-  proof vote_has_the_winners(ballot, readings)
-  proof margins_are_bounded(ballot, readings)
+  proof doubts_are_true(ballot, amended)
+  proof vote_has_the_winners(ballot, amended)
+  proof margins_are_bounded(ballot, amended)
   spans = find_stretches(panel, gap)
-  proof lost_votes_are_in_stretches(ballot, readings, gap, spans)
-  proof splices_are_true(ballot, readings, gap, spans, budget)
+  proof lost_votes_are_in_stretches(ballot, amended, gap, spans)
+  proof splices_are_true(ballot, amended, gap, spans, budget)
   Report { ending, tries } = search(panel, ballot, spans, check, budget)
   match take ending {
     :found(message, doubt) => {
@@ -273,13 +286,15 @@ pub fn merge<E>(
 
 fn trace_sources(panel: Panel, ballot: Vote, message: [u8]) -> List<DisputedBit> {
   proved require message.size == panel.size and ballot.message.size == panel.size
-  claim if lists_disputes(ballot.disputes, panel.readings, message.size * 8) {
-    names_sources(result, panel.readings, message)
+  proved require panel.leaves_header(ballot)
+  claim every listed in result { listed.position >= panel.header.size * 8 }
+  claim if lists_disputes(ballot.disputes, panel.amended, message.size * 8) {
+    names_sources(result, panel.amended, message)
   }
 
-  claim if lists_disputes(ballot.disputes, panel.readings, message.size * 8)
-      and has_true_margins(ballot.disputes, panel.readings, ballot.message) {
-    describes_votes(result, panel.readings)
+  claim if lists_disputes(ballot.disputes, panel.amended, message.size * 8)
+      and has_true_margins(ballot.disputes, panel.amended, ballot.message) {
+    describes_votes(result, panel.amended)
   }
 
   var disputes = copy ballot.disputes

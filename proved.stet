@@ -6,6 +6,9 @@
 
 import ./bits { bit }
 import ./candidates { same_ranks }
+import ./header {
+  amend, begins_with, can_merge, header_is_read_by_all, is_amended, pair_stays_even,
+}
 import ./mergecopies {
   DisputedBit, Outcome, Reading, Reread, Span, Weights, describes_votes, merge, names_sources,
 }
@@ -36,7 +39,10 @@ pub fn merge_with_any_check(
   failing: [List<u8>],
   budget: Size,
   gap: Size?,
+  header: [u8],
 ) -> Outcome {
+  spec amended = amend(readings, header)
+
   // merge comes to an end, and can only panic if the copies hold more than 1 TiB between them.
   claim terminates
   claim never panics except [too_heavy]
@@ -49,11 +55,12 @@ pub fn merge_with_any_check(
     passing.has(recovery.message) and not failing.has(recovery.message)
   }
 
-  // No message that passes, and keeps the agreed bits, is less doubtful than the one returned.
+  // No message that passes, and keeps the header and the agreed bits, is less doubtful than the one
+  // returned.
   claim if succeeds and result is :recovered(recovery) {
     every message in passing {
-      if keeps_agreed_bits(readings, message) {
-        not is_less_doubtful(readings, gap, message, recovery.message)
+      if keeps_agreed_bits(amended, message) {
+        not is_less_doubtful(amended, gap, message, recovery.message)
       }
     }
   }
@@ -61,28 +68,30 @@ pub fn merge_with_any_check(
   // So no splice that passes has a smaller sum, and without a gap, no candidate does.
   claim if succeeds and result is :recovered(recovery) {
     every message in passing {
-      if is_splice(readings, gap, message)
-          or (gap is none and keeps_agreed_bits(readings, message)) {
-        recovery.doubt <= doubt_in(readings, message)
+      if is_splice(amended, gap, message) or (gap is none and keeps_agreed_bits(amended, message)) {
+        recovery.doubt <= doubt_in(amended, message)
       }
     }
   }
 
   // If any splice passes, a budget of the number of splices recovers a message.
-  claim if succeeds and has_few_splices(readings, gap, budget) and result is not :recovered(_) {
-    every message in passing { not is_splice(readings, gap, message) }
+  claim if succeeds and has_few_splices(amended, gap, budget) and result is not :recovered(_) {
+    every message in passing { not is_splice(amended, gap, message) }
   }
 
   claim if succeeds and result is :exhausted(_) {
-    every message in passing { not keeps_agreed_bits(readings, message) }
+    every message in passing {
+      not (keeps_agreed_bits(readings, message) and begins_with(message, header))
+    }
   }
 
-  // With two fully readable copies of equal weight, either of which passes, a budget of 2 is
-  // enough.
+  // With two fully readable copies of equal weight, either of which begins with the header and
+  // passes, a budget of 2 is enough.
   claim if succeeds
       and budget >= 2
       and are_even_pair(readings)
-      and (passing.has(readings[0].bytes) or passing.has(readings[1].bytes)) {
+      and ((passing.has(readings[0].bytes) and begins_with(readings[0].bytes, header))
+        or (passing.has(readings[1].bytes) and begins_with(readings[1].bytes, header))) {
     result is :recovered(_)
   }
 
@@ -95,6 +104,7 @@ pub fn merge_with_any_check(
     },
     budget,
     gap,
+    header,
   )
 }
 
@@ -106,17 +116,19 @@ pub fn merge_with_watched_check(
   failing: [List<u8>],
   budget: Size,
   gap: Size?,
+  header: [u8],
 ) -> Outcome {
   claim ask.calls.size == try_candidate.calls.size
   claim ask.calls.size <= budget
   claim before ask(message, _, _) { keeps_agreed_bits(readings, message) }
+  claim before ask(message, _, _) { begins_with(message, header) }
 
   // A check that has failed isn't called again, and its own failure is the one that's passed on.
   claim before ask(_, _, _) { ask never failed }
   claim ask never failed or fails CheckFailed(_)
   claim if fails CheckFailed(failure) { failing.has(failure.message) }
 
-  merge(readings, message => ask(message, passing, failing), budget, gap)
+  merge(readings, message => ask(message, passing, failing), budget, gap, header)
 }
 
 fn ask(message: [u8], passing: [List<u8>], failing: [List<u8>]) -> Bool fails CheckFailed {
@@ -133,21 +145,25 @@ pub fn unreadable_ranges_are_ignored(
   failing: [List<u8>],
   budget: Size,
   gap: Size?,
+  header: [u8],
 ) -> Bool {
   proved require a.size > 0 and read_alike(a, b, size)
   claim result
 
-  proof bits_are_alike(a, b, size)
-  proof all_votes_are_alike(a, b, size)
-  proof all_own_ranks_are_alike(a, b, size)
-  proof all_spans_are_alike(a, b, gap, size)
-  first: Outcome? = merge_with_any_check(a, passing, failing, budget, gap) catch _ { none }
-  second: Outcome? = merge_with_any_check(b, passing, failing, budget, gap) catch _ { none }
+  spec amended_a = amend(a, header)
+  spec amended_b = amend(b, header)
+  proof headers_are_alike(a, b, header, size)
+  proof bits_are_alike(amended_a, amended_b, size)
+  proof all_votes_are_alike(amended_a, amended_b, size)
+  proof all_own_ranks_are_alike(amended_a, amended_b, size)
+  proof all_spans_are_alike(amended_a, amended_b, gap, size)
+  first: Outcome? = merge_with_any_check(a, passing, failing, budget, gap, header) catch _ { none }
+  second: Outcome? = merge_with_any_check(b, passing, failing, budget, gap, header) catch _ { none }
   prove (first is none) == (second is none)
   prove if first is some(x) and second is some(y) { end_alike(x, y) }
-  prove if first is some(x) { has_true_details(x, a, gap, size) }
-  prove if second is some(y) { has_true_details(y, b, gap, size) }
-  proof outcomes_are_alike(first, second, a, b, gap, size)
+  prove if first is some(x) { has_true_details(x, amended_a, gap, header.size, size) }
+  prove if second is some(y) { has_true_details(y, amended_b, gap, header.size, size) }
+  proof outcomes_are_alike(first, second, amended_a, amended_b, gap, header.size, size)
   first == second
 }
 

@@ -32,7 +32,8 @@ InputError is Shown {
         "reading {reading} has {count.with_noun("weight", "weights")}, but needs {expected}"
       :bad_span(reading, span) =>
         "{span.start}..{span.end} isn't a range of the bytes of reading {reading}"
-      :header_too_long(header_size, message_size) => "the header has {header_size.with_noun("byte", "bytes")}, but each reading has {message_size}"
+      :header_too_long(size, most) =>
+        "the header has {size.with_noun("byte", "bytes")}, but each reading has {most}"
       :header_changes_agreed_bit(at) =>
         "byte {at} of the header would change a bit on which all the readable copies agree"
     }

@@ -1,6 +1,7 @@
 // Chooses the ranges that are most worth reading again, when no candidate has passed.
 
 import ./bits { mask_of }
+import ./header { bits_are_read }
 import ./overflow { too_heavy }
 import ./reading { Reading, Span, margin_of }
 import ./vote { Dispute, Panel, lists_disputes }
@@ -17,24 +18,30 @@ pub data Reread { span: Span, margin: Size, is_disputed: Bool, is_hole: Bool = f
 // one of the disputes. Without those, an error in a part that only one copy could read would never
 // be pointed out, however often the disputed bytes were reread.
 pub fn after_out_of_budget(panel: Panel, disputes: [Dispute]) -> List<Reread> {
-  spec worries = worries_if_cut_short(panel.readings, panel.size)
-  spec is_sound = are_true_disputes(disputes, panel.readings, panel.size)
+  spec worries = worries_if_cut_short(panel.amended, panel.header.size, panel.size)
+  spec is_sound = are_true_disputes(disputes, panel.amended, panel.size)
   claim if is_sound { ranks_bytes(result, worries) }
   claim if is_sound {
-    lists_holes_first(result, panel.readings, panel.size) and marks_holes(result, panel.readings)
+    covers_past_header(result, panel.readings, panel.header.size, true)
   } by {
-    holes_come_first(result, panel.readings, panel.size)
+    disputed_bits_are_covered(result, panel)
+  }
+
+  claim if is_sound {
+    lists_holes_first(result, panel.amended, panel.size) and marks_holes(result, panel.amended)
+  } by {
+    holes_come_first(result, panel.amended, panel.header.size, panel.size)
   }
 
   widest = disputes.max_by(dispute => dispute.margin) else return []
-  prove if is_sound { is_widest(widest.margin, panel.readings, panel.size) }
+  prove if is_sound { is_widest(widest.margin, panel.amended, panel.size) }
   var rereads = List<Reread>()
   for at in panel.header.size..panel.size {
     invariant if is_sound { is_done_up_to(rereads, worries, at) }
 
     spec before = rereads
     margin = panel.narrowest_margin(at, 0xff) else never  // The mask isn't empty.
-    prove weakest(panel.readings, at * 8, at * 8 + 8, false) == margin
+    prove weakest(panel.amended, at * 8, at * 8 + 8, false) == margin
     if margin <= widest.margin {
       add_byte(edit rereads, at, margin, panel.disputed_bits(at) != 0, panel.is_hole(at))
     }
@@ -51,8 +58,12 @@ pub fn after_out_of_budget(panel: Panel, disputes: [Dispute]) -> List<Reread> {
 // For a search that tried everything. The disputed bits can't be to blame, so this ranks the bytes
 // by the bits that the copies agreed on.
 pub fn after_exhausted(panel: Panel) -> List<Reread> {
-  spec worries = worries_if_exhausted(panel.readings, panel.size)
+  spec worries = worries_if_exhausted(panel.amended, panel.header.size, panel.size)
   claim ranks_bytes(result, worries)
+  claim covers_past_header(result, panel.readings, panel.header.size, false) by {
+    agreed_bits_are_covered(result, panel)
+  }
+
   claim before too_heavy() { panel.size > 0 and panel.readings.size > 1 << 40 }
 
   var rereads = List<Reread>()
@@ -62,7 +73,7 @@ pub fn after_exhausted(panel: Panel) -> List<Reread> {
     spec before = rereads
     proof masks_cover_a_byte(panel.disputed_bits(at), at)
     if panel.narrowest_margin(at, ~panel.disputed_bits(at)) is some(margin) {
-      prove weakest(panel.readings, at * 8, at * 8 + 8, true) == margin
+      prove weakest(panel.amended, at * 8, at * 8 + 8, true) == margin
       prove worries[at] == Worry { margin, is_disputed: false, is_hole: false }
       add_byte(edit rereads, at, margin, is_disputed: false, is_hole: false)
     }
@@ -99,12 +110,14 @@ fn most_urgent_first(take rereads: List<Reread>) -> List<Reread> {
 // Why one byte is worth rereading.
 pub spec data Worry { margin: Int, is_disputed: Bool, is_hole: Bool }
 
-pub spec fn worries_if_cut_short(readings: [Reading], size: Int) -> [Worry?] {
-  range_list(0, size).map(at => worry_if_cut_short(readings, size, at))
+// The bytes before `start` are the header's, and are never a worry.
+pub spec fn worries_if_cut_short(readings: [Reading], start: Int, size: Int) -> [Worry?] {
+  range_list(0, size)
+    .map(at => if at < start { none } else { worry_if_cut_short(readings, size, at) })
 }
 
-pub spec fn worries_if_exhausted(readings: [Reading], size: Int) -> [Worry?] {
-  range_list(0, size).map(at => worry_if_exhausted(readings, at))
+pub spec fn worries_if_exhausted(readings: [Reading], start: Int, size: Int) -> [Worry?] {
+  range_list(0, size).map(at => if at < start { none } else { worry_if_exhausted(readings, at) })
 }
 
 // A byte is a worry if its weakest bit was won by no more than some disputed bit was.
@@ -154,6 +167,23 @@ pub spec fn weakest(readings: [Reading], start: Int, end: Int, only_agreed: Bool
 
 pub spec fn covers(rereads: [Reread], at: Int) -> Bool {
   any reread in rereads { reread.span.start <= at < reread.span.end }
+}
+
+// Whether the ranges leave out the header, and cover every disputed bit past it, or else every
+// agreed one.
+pub spec fn covers_past_header(
+  rereads: [Reread],
+  readings: [Reading],
+  header_size: Int,
+  is_disputed: Bool,
+) -> Bool {
+  opaque
+
+  readings.size > 0
+    and (every listed in rereads { listed.span.start >= header_size })
+    and every position in header_size * 8..readings[0].bytes.size * 8 {
+      if reading.is_disputed(readings, position) == is_disputed { covers(rereads, position / 8) }
+    }
 }
 
 // Whether every hole is listed, and ahead of every byte that some copy could read.

@@ -33,7 +33,8 @@ pub fn search<E>(
   budget: Size,
 ) -> Report fails E {
   proved require vote.message.size == panel.size
-    and hold_lost_votes(stretches, vote, panel.readings)
+    and panel.leaves_header(vote)
+    and hold_lost_votes(stretches, vote, panel.amended)
 
   if budget == 0 { return Report { ending: :out_of_budget, tries: 0 } }
   if try_candidate(vote.message, check) {
@@ -163,27 +164,27 @@ fn search_further<E>(
 
 // For each copy, the ranks that its own candidate overrules.
 fn own_ranks(panel: Panel, vote: Vote) -> List<List<Size>> {
-  proved require vote.message.size == panel.size
-  claim lists_own_ranks(result, panel.readings, vote)
+  proved require vote.message.size == panel.size and panel.leaves_header(vote)
+  claim lists_own_ranks(result, panel.amended, vote)
   claim every ranks in result { is_set(ranks, vote.disputes.size) }
   claim every other: List<u8> {
     every message: List<u8> {
-      if is_true_to(vote, panel.readings)
+      if is_true_to(vote, panel.amended)
           and is_candidate(vote, message)
-          and goes_ahead(panel.readings, other, message) {
+          and goes_ahead(panel.amended, other, message) {
         has_priority(vote, result, other, message)
       }
     }
   } by {
-    priority_is_true(vote, panel.readings, result, other, message)
+    priority_is_true(vote, panel.amended, result, other, message)
   }
 
-  claim if is_true_to(vote, panel.readings) and are_even_pair(panel.readings) {
-    panel.readings[0].bytes == vote.message
-      and (panel.readings[1].bytes == vote.message
-        or is_second(vote, result, panel.readings[1].bytes))
+  claim if is_true_to(vote, panel.amended) and are_even_pair(panel.amended) {
+    panel.amended[0].bytes == vote.message
+      and (panel.amended[1].bytes == vote.message
+        or is_second(vote, result, panel.amended[1].bytes))
   } by {
-    pair_comes_first(vote, panel.readings, result)
+    pair_comes_first(vote, panel.amended, result)
   }
 
   List.filled_by(panel.readings.size, index => panel.lost_votes(index, vote))

@@ -1,6 +1,7 @@
 // Finds the stretches, which are the runs of disputed bytes that one burst may have ruined.
 
 import ./bits { bit, bytes_agree }
+import ./header { is_amended }
 import ./reading {
   Reading, Span, are_apart, doubt_in, is_disputed, is_hole, is_inside, is_voted, keeps_agreed_bits,
   winner,
@@ -17,11 +18,12 @@ pub data Stretch { span: Span, is_overruled: Bool, sources: List<Size> }
 
 // The stretches, in order of position. Without a gap, there are none.
 pub fn find_stretches(panel: Panel, gap: Size?) -> List<Span> {
-  claim lists_stretches(result, panel.readings, gap, panel.size)
+  claim lists_stretches(result, panel.amended, gap, panel.size)
+  claim every span in result { span.start >= panel.header.size }
   claim if gap is none {
     result.size == 0
   } else {
-    covers_conflicts(result, panel.readings, panel.size)
+    covers_conflicts(result, panel.amended, panel.size)
   }
 
   widest = gap else return []
@@ -29,13 +31,13 @@ pub fn find_stretches(panel: Panel, gap: Size?) -> List<Span> {
   // A disputed byte joins the last stretch if it's before `reach`.
   var spans = List<Span>(), reach = 0
   for at in 0..panel.size {
-    invariant is_done_up_to(spans, panel.readings, widest, panel.size, at)
-    invariant reach == reach_after(spans, panel.readings, widest, at)
+    invariant is_done_up_to(spans, panel.amended, widest, panel.size, at)
+    invariant reach == reach_after(spans, panel.amended, widest, at)
 
     proof masks_cover_a_byte(panel.disputed_bits(at), at)
-    prove has_conflict(panel.readings, at)
+    prove has_conflict(panel.amended, at)
       == (panel.disputed_bits(at) != 0 and not panel.is_hole(at))
-    prove if is_hole(panel.readings, at) { is_disputed(panel.readings, at * 8) }
+    prove if is_hole(panel.amended, at) { is_disputed(panel.amended, at * 8) }
     if panel.disputed_bits(at) == 0 { continue }
     if panel.is_hole(at) {
       reach = 0
@@ -51,7 +53,7 @@ pub fn find_stretches(panel: Panel, gap: Size?) -> List<Span> {
     reach = at + widest + 2
   }
 
-  proof all_stretches_are_found(spans, panel.readings, widest, panel.size)
+  proof all_stretches_are_found(spans, panel.amended, widest, panel.size)
   spans
 }
 
@@ -59,9 +61,11 @@ pub fn trace_stretches(panel: Panel, spans: [Span], voted: [u8], message: [u8]) 
   proved require are_apart(spans, panel.size)
     and voted.size == panel.size
     and message.size == panel.size
+  proved require every span in spans { span.start >= panel.header.size }
+  claim every stretch in result { stretch.span.start >= panel.header.size }
   claim every gap: Size? {
-    if is_voted(panel.readings, voted) and lists_stretches(spans, panel.readings, gap, panel.size) {
-      describes_stretches(result, panel.readings, gap, message)
+    if is_voted(panel.amended, voted) and lists_stretches(spans, panel.amended, gap, panel.size) {
+      describes_stretches(result, panel.amended, gap, message)
     }
   }
 
@@ -71,20 +75,22 @@ pub fn trace_stretches(panel: Panel, spans: [Span], voted: [u8], message: [u8]) 
 }
 
 fn trace_stretch(panel: Panel, span: Span, voted: [u8], message: [u8]) -> Stretch {
-  proved require 0 <= span.start <= span.end <= panel.size
+  proved require panel.header.size <= span.start <= span.end <= panel.size
   proved require voted.size == panel.size and message.size == panel.size
   claim result.span == span
-  claim if is_voted(panel.readings, voted) { is_traced(result, panel.readings, message) }
+  claim if is_voted(panel.amended, voted) { is_traced(result, panel.amended, message) }
 
   var sources = List<Size>()
   for index, reading in panel.readings {
     invariant sources.strictly_sorted((a, b) => a < b)
       and every source in sources { source < index }
     invariant every done in 0..index {
-      sources.has(done) == is_source(panel.readings[done], span, message)
+      sources.has(done) == is_source(panel.amended[done], span, message)
     }
 
     proof sources_read_every_byte(reading, span, message)
+    prove is_amended(panel.amended[index], reading, panel.header, panel.size)
+    prove is_source(panel.amended[index], span, message) == is_source(reading, span, message)
     if panel.can_read_all(index, span) and span.of(reading.bytes) == span.of(message) {
       sources.push(index)
     }

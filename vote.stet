@@ -2,9 +2,13 @@
 
 import ./bits { bit, bit_at, flip, mask_of }
 import ./candidates { is_set }
+import ./header {
+  amend, are_amended, bit_is_read, bits_are_read, can_merge, changes_agreed_bit, explains_refusal,
+  header_is_read_by_all, vote_is_the_same,
+}
 import ./overflow { too_heavy }
 import ./reading {
-  InputError, Reading, Span, is_disputed, is_hole, keeps_agreed_bits, margin_of, names_first_fault,
+  InputError, Reading, Span, is_disputed, is_hole, keeps_agreed_bits, margin_of,
   was_first_read_as_one, winner, support, validate, was_read_as,
 }
 
@@ -13,9 +17,11 @@ part proofs/vote
 // Readings that are known to describe one message of `size` bytes. A bit of `seen_one` is set if
 // some copy read a 1 there, and likewise for `seen_zero`. Weights play no part in those, so even a
 // copy of weight 0 can dispute a bit. The header's bits count as seen just the way it has them.
+// So the vote is that of the `amended` copies, and only bits past the header may be weighed.
 pub type Panel {
   pub readonly readings: [Reading],
   pub readonly header: [u8],
+  pub readonly amended: ProofOnly<List<Reading>>,
   pub readonly size: Size,
   is_readable: List<List<Bool>>,
   seen_one: List<u8>,
@@ -24,9 +30,11 @@ pub type Panel {
 }
   claim @readings.size > 0 and every reading in @readings { reading.fits(@size) }
   claim marks_readable(@is_readable, @readings, @size)
-  claim has_seen(@seen_one, @readings, @size, true)
-    and has_seen(@seen_zero, @readings, @size, false)
-  claim @has_bit_weights == any reading in @readings { reading.weights is :per_bit(_) }
+  claim @header.size <= @size and are_amended(@amended, @readings, @header, @size)
+  claim @amended.size == @readings.size and every reading in @amended { reading.fits(@size) }
+  claim every position in 0..@header.size * 8 { not is_disputed(@amended, position) }
+  claim has_seen(@seen_one, @amended, @size, true) and has_seen(@seen_zero, @amended, @size, false)
+  claim @has_bit_weights == any reading in @amended { reading.weights is :per_bit(_) }
 
 // How the vote on one bit went. The margin is the weight by which `value` won.
 data Tally { value: Bool, margin: Size }
@@ -40,9 +48,10 @@ pub type Vote { pub readonly message: List<u8>, pub readonly disputes: List<Disp
   claim @disputes.strictly_sorted(is_narrower)
 
 pub fn Panel.new(readings: [Reading], header: [u8] = []) -> Panel fails InputError {
-  claim succeeds == validate(readings) succeeds
-  claim if succeeds { result.readings == readings }
-  claim if fails error { names_first_fault(error, readings) }
+  claim succeeds == can_merge(readings, header)
+  claim if succeeds { result.readings == readings and result.header == header }
+  claim if succeeds { result.amended == amend(readings, header) }
+  claim if fails error { explains_refusal(error, readings, header) }
 
   size = validate(readings)
   if header.size > size { fail InputError.header_too_long(header.size, size) }
@@ -54,9 +63,17 @@ pub fn Panel.new(readings: [Reading], header: [u8] = []) -> Panel fails InputErr
     note_bits(reading.bytes, is_readable[index], edit seen_one, edit seen_zero)
   }
 
+  prove has_seen(seen_one, readings, size, true) and has_seen(seen_zero, readings, size, false)
+  prove every position in 0..header.size * 8 {
+    clashes(header, seen_one, seen_zero, position) == changes_agreed_bit(header, readings, position)
+  }
+
   settle_header(header, edit seen_one, edit seen_zero)
+  amended: ProofOnly<List<Reading>> = proof_only(amend(readings, header))
+  proof header_is_read_by_all(readings, header, size)
+  proof bits_are_read(amended, readings, header, size)
   has_bit_weights = readings.any(reading => reading.weights is :per_bit(_))
-  Panel { readings, header, size, is_readable, seen_one, seen_zero, has_bit_weights }
+  Panel { readings, header, amended, size, is_readable, seen_one, seen_zero, has_bit_weights }
 }
 
 // This goes through one copy at a time, with no branches, so that it becomes vector code.
@@ -97,12 +114,50 @@ simd fn note_bits(bytes: [u8], is_readable: [Bool], edit seen_one: [u8], edit se
 // dispute or fill a hole, but a bit that the copies already agree on is never changed.
 fn settle_header(header: [u8], edit seen_one: [u8], edit seen_zero: [u8]) fails InputError {
   require header.size <= seen_one.size and seen_zero.size == seen_one.size
+  claim if succeeds {
+    every position in 0..header.size * 8 {
+      not clashes(header, old seen_one, old seen_zero, position)
+        and bit(seen_one, position) == bit(header, position)
+        and bit(seen_zero, position) != bit(header, position)
+    }
+  }
+
+  claim every position in header.size * 8..seen_one.size * 8 {
+    bit(seen_one, position) == bit(old seen_one, position)
+      and bit(seen_zero, position) == bit(old seen_zero, position)
+  }
+
+  claim if fails error {
+    error is :header_changes_agreed_bit(at)
+      and at < header.size
+      and (any position in at * 8..at * 8 + 8 {
+        clashes(header, old seen_one, old seen_zero, position)
+      })
+      and every position in 0..at * 8 { not clashes(header, old seen_one, old seen_zero, position) }
+  }
 
   for at, byte in header {
+    invariant every i in 0..seen_one.size {
+      seen_one[i] == (if i < at { header[i] } else { (old seen_one)[i] })
+        and seen_zero[i] == (if i < at { ~header[i] } else { (old seen_zero)[i] })
+    }
+
+    invariant every position in 0..at * 8 {
+      not clashes(header, old seen_one, old seen_zero, position)
+    }
+
+    proof mask_finds_clashes(header, old seen_one, old seen_zero, at)
     agreed = seen_one[at] ^ seen_zero[at]
     if ((byte ^ seen_one[at]) & agreed) != 0 { fail InputError.header_changes_agreed_bit(at) }
     seen_one[at] = byte
     seen_zero[at] = ~byte
+  }
+
+  prove every position in 0..header.size * 8 { bit(seen_one, position) == bit(header, position) }
+  prove every position in 0..header.size * 8 {
+    bit(seen_zero, position) != bit(header, position)
+  } by {
+    inverse_has_other_bit(header, seen_zero, position)
   }
 }
 
@@ -110,7 +165,7 @@ fn settle_header(header: [u8], edit seen_one: [u8], edit seen_zero: [u8]) fails 
 pub fn Panel.disputed_bits(self, at: Size) -> u8 {
   require at < @size
   claim every position in at * 8..at * 8 + 8 {
-    ((result & mask_of(position)) != 0) == is_disputed(@readings, position)
+    ((result & mask_of(position)) != 0) == is_disputed(@amended, position)
   }
 
   ~(@seen_one[at] ^ @seen_zero[at])
@@ -119,7 +174,7 @@ pub fn Panel.disputed_bits(self, at: Size) -> u8 {
 // Whether no copy could read a byte.
 pub fn Panel.is_hole(self, at: Size) -> Bool {
   require at < @size
-  claim result == is_hole(@readings, at)
+  claim result == is_hole(@amended, at)
 
   // A copy reads all of a byte or none of it, so one bit is enough to tell.
   not bit_at(@seen_one, at * 8) and not bit_at(@seen_zero, at * 8)
@@ -134,9 +189,9 @@ pub fn Panel.can_read_all(self, index: Size, span: Span) -> Bool {
 }
 
 pub fn Panel.vote(self) -> Vote {
-  claim result.message.size == @size and keeps_agreed_bits(@readings, result.message)
-  claim lists_disputes(result.disputes, @readings, @size * 8)
-  claim has_true_margins(result.disputes, @readings, result.message)
+  claim result.message.size == @size and keeps_agreed_bits(@amended, result.message)
+  claim lists_disputes(result.disputes, @amended, @size * 8)
+  claim has_true_margins(result.disputes, @amended, result.message)
 
   // The agreed bits are right already, so only the disputed ones have to be weighed.
   var message = copy @seen_one, disputes = List<Dispute>()
@@ -147,8 +202,8 @@ pub fn Panel.vote(self) -> Vote {
     if disputed == 0 { continue }
 
     for position in at * 8..at * 8 + 8 {
-      invariant lists_disputes(disputes, @readings, position)
-      invariant has_true_margins(disputes, @readings, message)
+      invariant lists_disputes(disputes, @amended, position)
+      invariant has_true_margins(disputes, @amended, message)
 
       if (disputed & mask_of(position)) == 0 { continue }
       tally = @tally(position)
@@ -164,8 +219,9 @@ pub fn Panel.vote(self) -> Vote {
 // A tie goes to the first copy that could read the bit, or to 0 if none could.
 fn Panel.tally(self, position: Size) -> Tally {
   require position < @size * 8
-  claim result.value == winner(@readings, position)
-    and result.margin == margin_of(@readings, position)
+  proved require position >= @header.size * 8
+  claim result.value == winner(@amended, position)
+    and result.margin == margin_of(@amended, position)
 
   claim before too_heavy() { @readings.size > 1 << 40 }
 
@@ -186,6 +242,7 @@ fn Panel.tally(self, position: Size) -> Tally {
     if first is none { first = value }
   }
 
+  proof vote_is_the_same(@amended, @readings, @header, @size, position)
   value = if lead_of_one == 0 { first == true } else { lead_of_one > 0 }
   Tally { value, margin: Size.of(i128(lead_of_one).abs()) else too_heavy() }
 }
@@ -193,9 +250,10 @@ fn Panel.tally(self, position: Size) -> Tally {
 // The indexes of the readings that read this value for a bit.
 pub fn Panel.sources(self, position: Size, value: Bool) -> List<Size> {
   require position < @size * 8
+  proved require position >= @header.size * 8
   claim every index in result { index < @readings.size }
   claim result.strictly_sorted((a, b) => a < b)
-  claim every index, reading in @readings { result.has(index) == reading.reads(position, value) }
+  claim every index, reading in @amended { result.has(index) == reading.reads(position, value) }
 
   var sources = List<Size>()
   for index, reading in @readings {
@@ -204,6 +262,7 @@ pub fn Panel.sources(self, position: Size, value: Bool) -> List<Size> {
     }
   }
 
+  proof bit_is_read(@amended, @readings, @header, @size, position, value)
   sources
 }
 
@@ -211,7 +270,8 @@ pub fn Panel.sources(self, position: Size, value: Bool) -> List<Size> {
 // candidate.
 pub fn Panel.lost_votes(self, index: Size, vote: Vote) -> List<Size> {
   require index < @readings.size and vote.message.size == @size
-  claim lists_lost_votes(result, @readings[index], vote, vote.disputes.size)
+  proved require @leaves_header(vote)
+  claim lists_lost_votes(result, @amended[index], vote, vote.disputes.size)
 
   bytes = @readings[index].bytes
   is_readable = @is_readable[index]
@@ -221,9 +281,17 @@ pub fn Panel.lost_votes(self, index: Size, vote: Vote) -> List<Size> {
   var ranks = List.filled(vote.disputes.size, Size(0)), count = 0
   for rank, dispute in vote.disputes {
     invariant 0 <= count <= rank
-    invariant lists_lost_votes(ranks[..count], @readings[index], vote, rank)
+    invariant lists_lost_votes(ranks[..count], @amended[index], vote, rank)
 
     position = dispute.position
+    proof bit_is_read(
+      @amended,
+      @readings,
+      @header,
+      @size,
+      position,
+      not bit(vote.message, position),
+    )
     differs = bit_at(bytes, position) != bit_at(vote.message, position)
     is_lost = is_readable[position / 8] and differs
     ranks[count] = rank
@@ -236,24 +304,25 @@ pub fn Panel.lost_votes(self, index: Size, vote: Vote) -> List<Size> {
 // The smallest margin among some bits of one byte, or none if the mask is 0.
 pub fn Panel.narrowest_margin(self, at: Size, mask: u8) -> Size? {
   require at < @size
+  proved require at >= @header.size
   claim every position in at * 8..at * 8 + 8 {
     if (mask & mask_of(position)) != 0 {
-      result is some(margin) and margin <= margin_of(@readings, position)
+      result is some(margin) and margin <= margin_of(@amended, position)
     }
   }
 
   claim if result is some(margin) {
     any position in at * 8..at * 8 + 8 {
-      (mask & mask_of(position)) != 0 and margin == margin_of(@readings, position)
+      (mask & mask_of(position)) != 0 and margin == margin_of(@amended, position)
     }
   }
 
   // Most bytes are agreed on, and then their bits all have one margin unless their weights differ.
   if mask == 0xff and @disputed_bits(at) == 0 and not @has_bit_weights {
     prove every position in at * 8..at * 8 + 8 {
-      margin_of(@readings, position) == margin_of(@readings, at * 8)
+      margin_of(@amended, position) == margin_of(@amended, at * 8)
     } by {
-      agreed_bits_tie(@readings, at * 8, position)
+      agreed_bits_tie(@amended, at * 8, position)
     }
 
     return @tally(at * 8).margin
@@ -267,6 +336,16 @@ pub fn Panel.narrowest_margin(self, at: Size, mask: u8) -> Size? {
   }
 
   narrowest
+}
+
+pub spec fn Panel.leaves_header(self, vote: Vote) -> Bool {
+  every dispute in vote.disputes { dispute.position >= @header.size * 8 }
+}
+
+// Whether a bit was seen only one way, and the header has it the other.
+spec fn clashes(header: [u8], seen_one: [u8], seen_zero: [u8], position: Int) -> Bool {
+  bit(seen_one, position) != bit(seen_zero, position)
+    and bit(header, position) != bit(seen_one, position)
 }
 
 // Whether no two disputes have the same position, and each is before `end`.

@@ -29,6 +29,19 @@ proof fn bits_are_alike(a: [Reading], b: [Reading], size: Int) {
   }
 }
 
+proof fn headers_are_alike(a: [Reading], b: [Reading], header: [u8], size: Int) {
+  require a.size > 0 and read_alike(a, b, size)
+  claim can_merge(a, header) == can_merge(b, header) by { bits_are_alike(a, b, size) }
+  claim read_alike(amend(a, header), amend(b, header), size)
+
+  if header.size <= size {
+    header_is_read_by_all(a, header, size)
+    header_is_read_by_all(b, header, size)
+  } else {
+    prove amend(a, header) == a and amend(b, header) == b
+  }
+}
+
 spec fn is_vote_of(ballot: Vote, readings: [Reading], size: Int) -> Bool {
   ballot.message.size == size
     and keeps_agreed_bits(readings, ballot.message)
@@ -57,10 +70,10 @@ proof fn weakest_is_alike(
   claim weakest(a, start, end, only_agreed) == weakest(b, start, end, only_agreed)
 }
 
-proof fn worries_are_alike(a: [Reading], b: [Reading], size: Int) {
+proof fn worries_are_alike(a: [Reading], b: [Reading], start: Int, size: Int) {
   require vote_alike(a, b, size)
-  claim worries_if_cut_short(a, size) == worries_if_cut_short(b, size)
-  claim worries_if_exhausted(a, size) == worries_if_exhausted(b, size)
+  claim worries_if_cut_short(a, start, size) == worries_if_cut_short(b, start, size)
+  claim worries_if_exhausted(a, start, size) == worries_if_exhausted(b, start, size)
 
   prove every at in 0..size {
     worry_if_cut_short(a, size, at) == worry_if_cut_short(b, size, at)
@@ -276,14 +289,21 @@ spec fn end_alike(first: Outcome, second: Outcome) -> Bool {
   }
 }
 
-spec fn has_true_details(outcome: Outcome, readings: [Reading], gap: Size?, size: Int) -> Bool {
+spec fn has_true_details(
+  outcome: Outcome,
+  readings: [Reading],
+  gap: Size?,
+  start: Int,
+  size: Int,
+) -> Bool {
   match outcome {
     :recovered(recovery) => recovery.message.size == size
       and names_sources(recovery.disputed, readings, recovery.message)
       and describes_votes(recovery.disputed, readings)
       and describes_stretches(recovery.stretches, readings, gap, recovery.message)
-    :out_of_budget(advice) => ranks_bytes(advice.rereads, worries_if_cut_short(readings, size))
-    :exhausted(advice) => ranks_bytes(advice.rereads, worries_if_exhausted(readings, size))
+    :out_of_budget(advice) =>
+      ranks_bytes(advice.rereads, worries_if_cut_short(readings, start, size))
+    :exhausted(advice) => ranks_bytes(advice.rereads, worries_if_exhausted(readings, start, size))
   }
 }
 
@@ -293,27 +313,30 @@ proof fn outcomes_are_alike(
   a: [Reading],
   b: [Reading],
   gap: Size?,
+  start: Int,
   size: Int,
 ) {
   require read_alike(a, b, size) and vote_alike(a, b, size)
   require (first is none) == (second is none)
   require if first is some(x) and second is some(y) {
-    end_alike(x, y) and has_true_details(x, a, gap, size) and has_true_details(y, b, gap, size)
+    end_alike(x, y)
+      and has_true_details(x, a, gap, start, size)
+      and has_true_details(y, b, gap, start, size)
   }
 
   claim first == second
 
-  worries_are_alike(a, b, size)
+  worries_are_alike(a, b, start, size)
   if first is some(:recovered(x)) and second is some(:recovered(y)) {
     disputed_bits_are_alike(x.disputed, y.disputed, a, b, x.message)
     stretches_are_alike(x.stretches, y.stretches, a, b, gap, x.message)
   }
 
   if first is some(:out_of_budget(x)) and second is some(:out_of_budget(y)) {
-    ranking_is_unique(x.rereads, y.rereads, worries_if_cut_short(a, size))
+    ranking_is_unique(x.rereads, y.rereads, worries_if_cut_short(a, start, size))
   }
 
   if first is some(:exhausted(x)) and second is some(:exhausted(y)) {
-    ranking_is_unique(x.rereads, y.rereads, worries_if_exhausted(a, size))
+    ranking_is_unique(x.rereads, y.rereads, worries_if_exhausted(a, start, size))
   }
 }

@@ -68,9 +68,9 @@ spec fn is_widest(widest: Int, readings: [Reading], size: Int) -> Bool {
 }
 
 proof fn worry_follows_widest(panel: Panel, at: Size, margin: Int, widest: Int) {
-  require at < panel.size and is_widest(widest, panel.readings, panel.size)
-  require weakest(panel.readings, at * 8, at * 8 + 8, false) == margin
-  claim worry_if_cut_short(panel.readings, panel.size, at)
+  require at < panel.size and is_widest(widest, panel.amended, panel.size)
+  require weakest(panel.amended, at * 8, at * 8 + 8, false) == margin
+  claim worry_if_cut_short(panel.amended, panel.size, at)
     == if margin <= widest {
       Worry { margin, is_disputed: panel.disputed_bits(at) != 0, is_hole: panel.is_hole(at) }
     } else {
@@ -80,8 +80,9 @@ proof fn worry_follows_widest(panel: Panel, at: Size, margin: Int, widest: Int) 
   masks_cover_a_byte(panel.disputed_bits(at), at)
 }
 
-proof fn holes_come_first(rereads: [Reread], readings: [Reading], size: Int) {
-  require ranks_bytes(rereads, worries_if_cut_short(readings, size))
+proof fn holes_come_first(rereads: [Reread], readings: [Reading], start: Int, size: Int) {
+  require ranks_bytes(rereads, worries_if_cut_short(readings, start, size))
+  require every position in 0..start * 8 { not reading.is_disputed(readings, position) }
   claim lists_holes_first(rereads, readings, size) and marks_holes(rereads, readings)
 
   prove marks_holes(rereads, readings)
@@ -92,4 +93,38 @@ proof fn holes_come_first(rereads: [Reread], readings: [Reading], size: Int) {
   } by {
     prove reading.is_disputed(readings, at * 8)
   }
+}
+
+proof fn disputed_bits_are_covered(rereads: [Reread], panel: Panel) {
+  require ranks_bytes(rereads, worries_if_cut_short(panel.amended, panel.header.size, panel.size))
+  claim covers_past_header(rereads, panel.readings, panel.header.size, true)
+
+  worries = worries_if_cut_short(panel.amended, panel.header.size, panel.size)
+  prove every listed in rereads { worries[listed.span.start] is not none }
+  prove every listed in rereads { listed.span.start >= panel.header.size }
+  prove every position in panel.header.size * 8..panel.size * 8 {
+    if reading.is_disputed(panel.amended, position) { covers(rereads, position / 8) }
+  } by {
+    prove worry_if_cut_short(panel.amended, panel.size, position / 8) is not none
+    prove worries[position / 8] is not none
+  }
+
+  bits_are_read(panel.amended, panel.readings, panel.header, panel.size)
+}
+
+proof fn agreed_bits_are_covered(rereads: [Reread], panel: Panel) {
+  require ranks_bytes(rereads, worries_if_exhausted(panel.amended, panel.header.size, panel.size))
+  claim covers_past_header(rereads, panel.readings, panel.header.size, false)
+
+  worries = worries_if_exhausted(panel.amended, panel.header.size, panel.size)
+  prove every listed in rereads { worries[listed.span.start] is not none }
+  prove every listed in rereads { listed.span.start >= panel.header.size }
+  prove every position in panel.header.size * 8..panel.size * 8 {
+    if not reading.is_disputed(panel.amended, position) { covers(rereads, position / 8) }
+  } by {
+    prove worry_if_exhausted(panel.amended, position / 8) is not none
+    prove worries[position / 8] is not none
+  }
+
+  bits_are_read(panel.amended, panel.readings, panel.header, panel.size)
 }
