@@ -1,5 +1,5 @@
 # mergecopies
-Rebuilds a message from several damaged copies, such as three bad reads of one disk block or three receptions of one packet. The copies vote on each bit. If the result fails your integrity check, the closest votes are overruled, singly and in combination, until a message passes or the budget runs out. If the damage comes in bursts, it can splice whole runs of bytes from different copies first. You get the message and the source of each disputed bit, or else the ranges that are most worth rereading.
+Rebuilds a message from several damaged copies, such as three bad reads of one disk block or three receptions of one packet. The copies vote on each bit. If the result fails your integrity check, the closest votes are overruled, singly and in combination, until a message passes or the budget runs out. If the damage comes in bursts, it can splice whole runs of bytes from different copies first. If you know how the message begins, you can give that header, and no tries go on guessing it. You get the message and the source of each disputed bit, or else the ranges that are most worth rereading.
 
 Add it to a Stet project with `stet add DIR local/mergecopies`, where DIR is this folder.
 
@@ -39,6 +39,7 @@ demo/main.stet goes on to reread the suggested ranges and merge again.
 - **A check,** which is given each candidate. It may use ports, and if it fails, `merge` stops and passes that failure on, so it can also enforce a deadline.
 - **A budget,** which is the most times that the check is called. It's 65,536 by default.
 - **A gap,** of 0 or more bytes, if you expect the damage to come in bursts. There's none by default. See [Splicing](#splicing).
+- **A header,** if you know the bytes that the message begins with. It's empty by default. See [A known header](#a-known-header).
 
 **Use a CRC or a hash as the check, and keep the budget far below 2^n if it has n bits.** Each wrong candidate then has about one chance in 2^n of passing, and `merge` can't tell when one does. Of searches that would use up the default budget, about one in 65,000 fools a CRC-32, but most fool a CRC-16.
 
@@ -106,10 +107,55 @@ A recovery's `stretches` lists every stretch in order of position, even if the m
 - A stretch in which every version is wrong can't be mended by a splice, as when the bursts of two copies overlap or touch. That's left to the other candidates, which seldom reach a whole burst within the budget, so reread it.
 - A gap can make scattered damage harder to mend. If one stretch needs bits from different copies, and the vote has it wrong, then every splice is tried in vain first, and they may use up the budget. Each byte of a hole multiplies their number by 256. If you can't tell which kind of damage you have, merge once with a gap and once without.
 
+## A known header
+If you know how the message begins, such as with a sync word, a magic number or an address, give those bytes as the `header`. This is demo/header.stet:
+
+```stet
+import crc
+import local/mergecopies { Reading, Span, merge }
+
+const checksum = crc.crc32(0, "SYNC:hello")
+
+fn main() {
+  readings = [
+    Reading { bytes: "????:jello".bytes, unreadable: [Span { start: 0, end: 4 }] },
+    Reading { bytes: "???C:hallo".bytes, unreadable: [Span { start: 0, end: 3 }] },
+  ]
+
+  match merge(readings, message => crc.crc32(0, message) == checksum, header: "SYNC") {
+    :recovered(recovery) => {
+      Console.print("try {recovery.tries}: {recovery.message.utf8_lossy()}")
+      for bit in recovery.disputed { Console.print("bit {bit.position} is from {bit.sources}") }
+    }
+    :out_of_budget(advice) | :exhausted(advice) => Console.print("reread {advice.rereads}")
+  }
+}
+```
+```text
+try 3: SYNC:hello
+bit 46 is from [1]
+bit 53 is from [0]
+```
+
+- The header's bits aren't put to the vote. They take your values whatever the weights, and even where no copy could read them. Every candidate begins with the header, including each copy's own, so a copy that begins otherwise is never tried as it stands.
+- Those bits add no doubt, and aren't disputed. The header's bytes aren't holes, and are in no stretch and no range to reread.
+- The rest is merged just as if the copies began after the header. Positions still count from the start of the whole message, your check sees all of it, and a recovery holds all of it.
+
+If the copies fit together, `merge` may still refuse the header, before it calls your check:
+
+| `InputError` | Why |
+|-|-|
+| `:header_too_long(header_size, message_size)` | The header is longer than the copies. It may be just as long. |
+| `:header_changes_agreed_bit(at)` | All the copies that could read byte `at` agree on one of its bits, and the header has the other value. `merge` never changes an agreed bit, even if only one copy read it. |
+
+**If the start of every copy may be damaged, mark the header's bytes unreadable in each.** Even copies of pure noise agree on some bits by chance, so the header would often be refused. Adding `Span { start: 0, end: header.size }` to each copy's `unreadable` prevents that, and changes nothing else.
+
 ## Cost
 On one core, three lightly damaged copies of 64 MiB are merged in under a second, and a try takes about 0.5 µs with a CRC-32 of 512 bytes. If the first try fails, finding the copies' own candidates takes a few nanoseconds for each copy and disputed bit, once. test/large.stet has the timed cases.
 
 With a gap, time and memory grow with the copies and the tries made, and not with the number of splices that exist. Trying a splice costs about as much as any other try, plus copying the stretches that it changes.
+
+A header costs one pass over its own bytes. It needs no more memory, and adds nothing to a try.
 
 Memory can be many times the size of the copies, so merge a large file a block at a time if it's badly damaged or has uneven weights.
 
@@ -131,22 +177,23 @@ With a gap, once the first try has failed, it also needs about:
 | bit that a copy read and the vote went against | 8 to 16 bytes for each such copy, once every splice has been refused |
 
 ## What's proved
-These hold for any readings, budget and gap, and any check whose answer depends only on the message. The claims are at the top of `merge` and in proved.stet. With a gap, "less doubtful" puts every splice ahead of every other candidate, and otherwise goes by the sum of margins.
+These hold for any readings, budget, gap and header, and any check whose answer depends only on the message. The claims are at the top of `merge` and in proved.stet. With a gap, "less doubtful" puts every splice ahead of every other candidate, and otherwise goes by the sum of margins. With a header, the candidates are the ones that begin with it, and votes, disputed bits, holes and stretches are those past it.
+- Every message that the check sees begins with the header, and so does one that's returned. No disputed bit, stretch or range to reread is in the header.
 - A message is returned only if it passed the check, and a candidate that passes when it's tried is returned, even on the last try. It's the least doubtful one that passes.
-- No candidate changes a bit on which all the readable copies agree.
+- No candidate changes a bit on which all the readable copies agree, even in the header.
 - No candidate is checked twice, or before a less doubtful one, going by the copies' own weights. The check isn't called again once it has passed a message or failed.
 - The voted message is the first try. After that, a copy's own candidate is tried before every other that's as doubtful, except for an earlier copy's.
-- With just two fully readable copies of equal weight, one of which passes, a budget of 2 or more recovers a message, whichever is listed first, unless the check itself fails with an error.
+- With just two fully readable copies of equal weight, one of which begins with the header and passes, a budget of 2 or more recovers a message, whichever is listed first, unless the check itself fails with an error.
 - With a gap, if any splice passes, a budget of the number of splices recovers a message, unless the check itself fails with an error. No splice with a smaller sum passes.
-- The check is called no more often than the budget allows. `:out_of_budget` means that the whole budget was used, every try was refused and a candidate was left. `:exhausted` means that the check refused every message that keeps the agreed bits.
+- The check is called no more often than the budget allows. `:out_of_budget` means that the whole budget was used, every try was refused and a candidate was left. `:exhausted` means that the check refused every message that begins with the header and keeps the agreed bits.
 - A recovery lists every disputed bit and no others, in order. Its sources are exactly the copies that read the bit as the message has it. `tries`, `doubt`, `margin` and `is_overruled` are true, and a tied vote goes to the first copy that read the bit.
 - A recovery lists every stretch and nothing else, in order, and none without a gap. Its sources are exactly the copies that could read all of it and read it as the message has it, in increasing order, and `is_overruled` says truly whether it differs from the vote.
-- The ranges to reread cover every disputed bit when the budget runs out, and every agreed bit when the candidates do. They have just the bytes that the table above says, with their true margins, holes first and then narrowest first. When the budget runs out, every hole is listed ahead of every byte that some copy could read, and `is_hole` marks just the holes.
+- Past the header, the ranges to reread cover every disputed bit when the budget runs out, and every agreed bit when the candidates do. They have just the bytes that the table above says, with their true margins, holes first and then narrowest first. When the budget runs out, every hole is listed ahead of every byte that some copy could read, and `is_hole` marks just the holes.
 - The bytes and weights in an unreadable range make no difference to any part of the outcome, including the stretches.
-- If the check fails, `merge` passes that same failure on. Otherwise it fails just for readings that don't fit together, and its error then names the first reading at fault, and says truly what's wrong with it.
+- If the check fails, `merge` passes that same failure on. Otherwise it fails just for readings that don't fit together, a header that's longer than they are, or a header that would change an agreed bit, in that order, and before it calls the check. Its error then says truly what's wrong, and names the first reading at fault, both sizes, or the first such byte.
 - `merge` comes to an end, and doesn't panic if the copies hold at most 1 TiB between them. Your check may still panic, and memory may run out. `stet add` reports three loops that may not terminate, because it takes the claims to show that they do.
 - `Reading.partial` takes any spans that are inside its bytes, and never returns if one is outside them. It keeps its bytes and weights, and is readable in just those spans.
 
 **Checked at run time:** that sums of weights don't overflow, which is the one call of `panic` that `stet add` reports, and that the spans given to `Reading.partial` are inside its bytes. Every other index and sum is proved to be in range. Your own `stet add` and `stet release` prove those again, which takes some seconds the first time.
 
-**Only tested:** the order of equally doubtful splices or other candidates that are no copy's own, against a slow model in tests/model.tests; the size of the default budget and of the default weights; the words of an error; and checks that keep state or use ports, such as one that counts its calls, waits or enforces a deadline. The times under Cost are printed by a script, and nothing holds the package to them or to the sizes there.
+**Only tested:** the order of equally doubtful splices or other candidates that are no copy's own, against a slow model in tests/model.tests; that a merge with a header has just the tries and outcome of one whose copies begin after it; the size of the default budget and of the default weights; the words of an error; and checks that keep state or use ports, such as one that counts its calls, waits or enforces a deadline. The times under Cost are printed by a script, and nothing holds the package to them or to the sizes there.

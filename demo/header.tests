@@ -1,0 +1,9 @@
+import system { FakeLog, FakeStdout }
+
+test "the README's example of a header prints what it says" {
+  var stdout = FakeStdout.new()
+  code = with Console = edit stdout, Log = FakeLog.new() { main() }
+  expect code == 0
+  expect stdout.out.utf8_lossy().lines()
+    == ["try 3: SYNC:hello", "bit 46 is from [1]", "bit 53 is from [0]"]
+}
