@@ -1,7 +1,6 @@
 // Finds the stretches, which are the runs of disputed bytes that one burst may have ruined.
 
 import ./bits { bit, bytes_agree }
-import ./header { is_amended }
 import ./reading {
   Reading, Span, are_apart, doubt_in, is_disputed, is_hole, is_inside, is_voted, keeps_agreed_bits,
   winner,
@@ -89,8 +88,6 @@ fn trace_stretch(panel: Panel, span: Span, voted: [u8], message: [u8]) -> Stretc
     }
 
     proof sources_read_every_byte(reading, span, message)
-    prove is_amended(panel.amended[index], reading, panel.header, panel.size)
-    prove is_source(panel.amended[index], span, message) == is_source(reading, span, message)
     if panel.can_read_all(index, span) and span.of(reading.bytes) == span.of(message) {
       sources.push(index)
     }

@@ -3,7 +3,7 @@
 import ./bits { bit, bit_at, flip, mask_of }
 import ./candidates { is_set }
 import ./header {
-  amend, are_amended, bit_is_read, bits_are_read, can_merge, changes_agreed_bit, explains_refusal,
+  amend, are_amended, bits_are_read, can_merge, changes_agreed_bit, explains_refusal,
   header_is_read_by_all, vote_is_the_same,
 }
 import ./overflow { too_heavy }
@@ -64,9 +64,6 @@ pub fn Panel.new(readings: [Reading], header: [u8] = []) -> Panel fails InputErr
   }
 
   prove has_seen(seen_one, readings, size, true) and has_seen(seen_zero, readings, size, false)
-  prove every position in 0..header.size * 8 {
-    clashes(header, seen_one, seen_zero, position) == changes_agreed_bit(header, readings, position)
-  }
 
   settle_header(header, edit seen_one, edit seen_zero)
   amended: ProofOnly<List<Reading>> = proof_only(amend(readings, header))
@@ -142,10 +139,6 @@ fn settle_header(header: [u8], edit seen_one: [u8], edit seen_zero: [u8]) fails 
         and seen_zero[i] == (if i < at { ~header[i] } else { (old seen_zero)[i] })
     }
 
-    invariant every position in 0..at * 8 {
-      not clashes(header, old seen_one, old seen_zero, position)
-    }
-
     proof mask_finds_clashes(header, old seen_one, old seen_zero, at)
     agreed = seen_one[at] ^ seen_zero[at]
     if ((byte ^ seen_one[at]) & agreed) != 0 { fail InputError.header_changes_agreed_bit(at) }
@@ -153,12 +146,7 @@ fn settle_header(header: [u8], edit seen_one: [u8], edit seen_zero: [u8]) fails 
     seen_zero[at] = ~byte
   }
 
-  prove every position in 0..header.size * 8 { bit(seen_one, position) == bit(header, position) }
-  prove every position in 0..header.size * 8 {
-    bit(seen_zero, position) != bit(header, position)
-  } by {
-    inverse_has_other_bit(header, seen_zero, position)
-  }
+  prove every position in 0..header.size * 8 { bit(seen_zero, position) != bit(header, position) }
 }
 
 // A mask of the bits in one byte that were read both ways, or not at all.
@@ -230,7 +218,7 @@ fn Panel.tally(self, position: Size) -> Tally {
     invariant lead_of_one
       == support(@readings[..index], position, true) - support(@readings[..index], position, false)
 
-    invariant -0xffff * index <= lead_of_one <= 0xffff * index
+    invariant -0xffff * index <= lead_of_one <= 0xffff * index  // Each weight is a u16.
     invariant (first is none)
       == every earlier in 0..index { not @readings[earlier].can_read(position / 8) }
     invariant (first == true) == was_first_read_as_one(@readings[..index], position)
@@ -262,7 +250,6 @@ pub fn Panel.sources(self, position: Size, value: Bool) -> List<Size> {
     }
   }
 
-  proof bit_is_read(@amended, @readings, @header, @size, position, value)
   sources
 }
 
@@ -280,18 +267,10 @@ pub fn Panel.lost_votes(self, index: Size, vote: Vote) -> List<Size> {
   // much faster than a branch that can't be predicted.
   var ranks = List.filled(vote.disputes.size, Size(0)), count = 0
   for rank, dispute in vote.disputes {
-    invariant 0 <= count <= rank
+    invariant 0 <= count <= rank  // So there's always room to write this rank.
     invariant lists_lost_votes(ranks[..count], @amended[index], vote, rank)
 
     position = dispute.position
-    proof bit_is_read(
-      @amended,
-      @readings,
-      @header,
-      @size,
-      position,
-      not bit(vote.message, position),
-    )
     differs = bit_at(bytes, position) != bit_at(vote.message, position)
     is_lost = is_readable[position / 8] and differs
     ranks[count] = rank

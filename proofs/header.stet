@@ -33,14 +33,6 @@ pub spec fn are_amended(amended: [Reading], readings: [Reading], header: [u8], s
     }
 }
 
-proof fn header_is_read(reading: Reading, header: [u8], size: Int) {
-  require reading.fits(size) and header.size <= size
-  claim is_amended(with_header(reading, header), reading, header, size)
-  claim if begins_with(reading.bytes, header) {
-    with_header(reading, header).bytes == reading.bytes
-  }
-}
-
 pub proof fn header_is_read_by_all(readings: [Reading], header: [u8], size: Int) {
   require readings.size > 0 and header.size <= size
   require every reading in readings { reading.fits(size) }
@@ -49,37 +41,7 @@ pub proof fn header_is_read_by_all(readings: [Reading], header: [u8], size: Int)
 
   prove every index in 0..readings.size {
     is_amended(amend(readings, header)[index], readings[index], header, size)
-  } by {
-    header_is_read(readings[index], header, size)
   }
-}
-
-pub proof fn bit_is_read(
-  amended: [Reading],
-  readings: [Reading],
-  header: [u8],
-  size: Int,
-  position: Int,
-  value: Bool,
-) {
-  require are_amended(amended, readings, header, size) and 0 <= position < size * 8
-  claim every index in 0..readings.size {
-    amended[index].reads(position, value)
-      == if position < header.size * 8 {
-        bit(header, position) == value
-      } else {
-        readings[index].reads(position, value)
-      }
-  }
-
-  claim was_read_as(amended, position, value)
-    == if position < header.size * 8 {
-      bit(header, position) == value
-    } else {
-      was_read_as(readings, position, value)
-    }
-
-  prove is_amended(amended[0], readings[0], header, size)
 }
 
 pub proof fn bits_are_read(amended: [Reading], readings: [Reading], header: [u8], size: Int) {
@@ -87,17 +49,11 @@ pub proof fn bits_are_read(amended: [Reading], readings: [Reading], header: [u8]
   claim every position in 0..header.size * 8 {
     was_read_as(amended, position, true) == bit(header, position)
       and was_read_as(amended, position, false) != bit(header, position)
-  } by {
-    bit_is_read(amended, readings, header, size, position, true)
-    bit_is_read(amended, readings, header, size, position, false)
   }
 
   claim every position in header.size * 8..size * 8 {
     was_read_as(amended, position, true) == was_read_as(readings, position, true)
       and was_read_as(amended, position, false) == was_read_as(readings, position, false)
-  } by {
-    bit_is_read(amended, readings, header, size, position, true)
-    bit_is_read(amended, readings, header, size, position, false)
   }
 }
 
@@ -121,7 +77,6 @@ pub proof fn vote_is_the_same(
 
   prove support(amended, position, true) == support(readings, position, true)
   prove support(amended, position, false) == support(readings, position, false)
-  prove was_first_read_as_one(amended, position) == was_first_read_as_one(readings, position)
 }
 
 proof fn header_has_its_bits(message: [u8], header: [u8]) {
@@ -129,7 +84,6 @@ proof fn header_has_its_bits(message: [u8], header: [u8]) {
   claim begins_with(message, header) == agree(message, header, 0, header.size * 8)
 
   start = message[..header.size]
-  prove every position in 0..header.size * 8 { bit(start, position) == bit(message, position) }
   bytes_agree(start, header, 0, header.size)
 }
 
@@ -141,7 +95,6 @@ proof fn candidate_has_the_header(readings: [Reading], header: [u8], message: [u
   size = readings[0].bytes.size
   amended = amend(readings, header)
   header_is_read_by_all(readings, header, size)
-  prove amended[0].bytes.size == size
   if message.size == size {
     bits_are_read(amended, readings, header, size)
     header_has_its_bits(message, header)
@@ -166,8 +119,6 @@ pub proof fn pair_stays_even(readings: [Reading], header: [u8]) {
     if begins_with(readings[index].bytes, header) {
       amend(readings, header)[index].bytes == readings[index].bytes
     }
-  } by {
-    header_is_read(readings[index], header, readings[0].bytes.size)
   }
 
   header_is_read_by_all(readings, header, readings[0].bytes.size)

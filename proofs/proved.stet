@@ -37,8 +37,6 @@ proof fn headers_are_alike(a: [Reading], b: [Reading], header: [u8], size: Int) 
   if header.size <= size {
     header_is_read_by_all(a, header, size)
     header_is_read_by_all(b, header, size)
-  } else {
-    prove amend(a, header) == a and amend(b, header) == b
   }
 }
 

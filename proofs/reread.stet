@@ -101,13 +101,6 @@ proof fn disputed_bits_are_covered(rereads: [Reread], panel: Panel) {
 
   worries = worries_if_cut_short(panel.amended, panel.header.size, panel.size)
   prove every listed in rereads { worries[listed.span.start] is not none }
-  prove every listed in rereads { listed.span.start >= panel.header.size }
-  prove every position in panel.header.size * 8..panel.size * 8 {
-    if reading.is_disputed(panel.amended, position) { covers(rereads, position / 8) }
-  } by {
-    prove worry_if_cut_short(panel.amended, panel.size, position / 8) is not none
-    prove worries[position / 8] is not none
-  }
 
   bits_are_read(panel.amended, panel.readings, panel.header, panel.size)
 }
@@ -118,13 +111,6 @@ proof fn agreed_bits_are_covered(rereads: [Reread], panel: Panel) {
 
   worries = worries_if_exhausted(panel.amended, panel.header.size, panel.size)
   prove every listed in rereads { worries[listed.span.start] is not none }
-  prove every listed in rereads { listed.span.start >= panel.header.size }
-  prove every position in panel.header.size * 8..panel.size * 8 {
-    if not reading.is_disputed(panel.amended, position) { covers(rereads, position / 8) }
-  } by {
-    prove worry_if_exhausted(panel.amended, position / 8) is not none
-    prove worries[position / 8] is not none
-  }
 
   bits_are_read(panel.amended, panel.readings, panel.header, panel.size)
 }

@@ -32,9 +32,3 @@ proof fn mask_finds_clashes(header: [u8], seen_one: [u8], seen_zero: [u8], at: I
 
   prove (mask != 0) == any i in 0..8 { (mask >> (7 - i)) % 2 == 1 }
 }
-
-proof fn inverse_has_other_bit(bytes: [u8], inverse: [u8], position: Int) {
-  require 0 <= position < bytes.size * 8 and bytes.size <= inverse.size
-  require inverse[position / 8] == ~bytes[position / 8]
-  claim bit(inverse, position) != bit(bytes, position) by { cases position % 8 }
-}
