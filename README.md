@@ -56,7 +56,7 @@ The voted message is tried first, and then the other candidates, least doubtful 
 |-|-|-|
 | `:recovered` | This is the least doubtful message that passes. | `message`, `tries`, `doubt`, and for each bit in `disputed`, its `position`, `value`, `sources`, `margin` and `is_overruled`. A bit with no sources was guessed, and the first guess is 0, so beware of a check that a block of zeros passes. `stretches` is empty unless you give a gap. |
 | `:out_of_budget` | Candidates were left untried. | `tries`, and `rereads` for the disputed bytes and any others with as narrow a margin. |
-| `:exhausted` | Every candidate failed, so either the copies agree on a wrong bit or the check is wrong. | `tries`, and `rereads` for the bytes with agreed bits, which is often the whole message. |
+| `:exhausted` | Every candidate failed, so the copies agree on a wrong bit, or else the check or the header is wrong. | `tries`, and `rereads` for the bytes with agreed bits, which is often the whole message. |
 
 A *hole* is a byte that's unreadable in every copy. When the budget runs out, `rereads` begins with the holes, in order of position and marked by `is_hole`. The other ranges have the narrowest margin first, so take as many as you can afford.
 
@@ -148,7 +148,7 @@ If the copies fit together, `merge` may still refuse the header, before it calls
 | `:header_too_long(header_size, message_size)` | The header is longer than the copies. It may be just as long. |
 | `:header_changes_agreed_bit(at)` | All the copies that could read byte `at` agree on one of its bits, and the header has the other value. `merge` never changes an agreed bit, even if only one copy read it. |
 
-**If the start of every copy may be damaged, mark the header's bytes unreadable in each.** Even copies of pure noise agree on some bits by chance, so the header would often be refused. Adding `Span { start: 0, end: header.size }` to each copy's `unreadable` prevents that, and changes nothing else.
+**If the start of every copy may be damaged, mark the header's bytes unreadable in each.** Even copies of pure noise agree on some bits by chance, so the header would often be refused. Adding `Span { start: 0, end: header.size }` to each copy's `unreadable` prevents that, and changes nothing past the header. But a wrong header then isn't refused either.
 
 ## Cost
 On one core, three lightly damaged copies of 64 MiB are merged in under a second, and a try takes about 0.5 µs with a CRC-32 of 512 bytes. If the first try fails, finding the copies' own candidates takes a few nanoseconds for each copy and disputed bit, once. test/large.stet has the timed cases.
@@ -162,7 +162,7 @@ Memory can be many times the size of the copies, so merge a large file a block a
 | For each | `merge` needs about |
 |-|-|
 | byte of the message | 3 bytes, and 1 more for each copy |
-| try | up to 100 bytes |
+| try | 100 bytes, or 200 with uneven weights |
 | disputed bit | 25 bytes. In a recovery it's 80, and 8 to 16 more for each source, so over 1,000 with 100 copies. |
 | bit that a copy read and the vote went against | 8 bytes for each such copy, once the first try has failed, and up to 16 more once that copy's own candidate is tried |
 | range to reread | 60 bytes. With weights for each byte or bit, every byte may be a range of its own. |
@@ -177,23 +177,49 @@ With a gap, once the first try has failed, it also needs about:
 | bit that a copy read and the vote went against | 8 to 16 bytes for each such copy, once every splice has been refused |
 
 ## What's proved
-These hold for any readings, budget, gap and header, and any check whose answer depends only on the message. The claims are at the top of `merge` and in proved.stet. With a gap, "less doubtful" puts every splice ahead of every other candidate, and otherwise goes by the sum of margins. With a header, the candidates are the ones that begin with it, and votes, disputed bits, holes and stretches are those past it.
-- Every message that the check sees begins with the header, and so does one that's returned. No disputed bit, stretch or range to reread is in the header.
-- A message is returned only if it passed the check, and a candidate that passes when it's tried is returned, even on the last try. It's the least doubtful one that passes.
-- No candidate changes a bit on which all the readable copies agree, even in the header.
-- No candidate is checked twice, or before a less doubtful one, going by the copies' own weights. The check isn't called again once it has passed a message or failed.
-- The voted message is the first try. After that, a copy's own candidate is tried before every other that's as doubtful, except for an earlier copy's.
-- With just two fully readable copies of equal weight, one of which begins with the header and passes, a budget of 2 or more recovers a message, whichever is listed first, unless the check itself fails with an error.
-- With a gap, if any splice passes, a budget of the number of splices recovers a message, unless the check itself fails with an error. No splice with a smaller sum passes.
-- The check is called no more often than the budget allows. `:out_of_budget` means that the whole budget was used, every try was refused and a candidate was left. `:exhausted` means that the check refused every message that begins with the header and keeps the agreed bits.
-- A recovery lists every disputed bit and no others, in order. Its sources are exactly the copies that read the bit as the message has it. `tries`, `doubt`, `margin` and `is_overruled` are true, and a tied vote goes to the first copy that read the bit.
-- A recovery lists every stretch and nothing else, in order, and none without a gap. Its sources are exactly the copies that could read all of it and read it as the message has it, in increasing order, and `is_overruled` says truly whether it differs from the vote.
-- Past the header, the ranges to reread cover every disputed bit when the budget runs out, and every agreed bit when the candidates do. They have just the bytes that the table above says, with their true margins, holes first and then narrowest first. When the budget runs out, every hole is listed ahead of every byte that some copy could read, and `is_hole` marks just the holes.
-- The bytes and weights in an unreadable range make no difference to any part of the outcome, including the stretches.
-- If the check fails, `merge` passes that same failure on. Otherwise it fails just for readings that don't fit together, a header that's longer than they are, or a header that would change an agreed bit, in that order, and before it calls the check. Its error then says truly what's wrong, and names the first reading at fault, both sizes, or the first such byte.
-- `merge` comes to an end, and doesn't panic if the copies hold at most 1 TiB between them. Your check may still panic, and memory may run out. `stet add` reports three loops that may not terminate, because it takes the claims to show that they do.
-- `Reading.partial` takes any spans that are inside its bytes, and never returns if one is outside them. It keeps its bytes and weights, and is readable in just those spans.
+These hold for any readings, budget, gap and header, and any check whose answer depends only on the message. The claims are at the top of `merge` and in proved.stet. They don't show that a recovered message is the original, since a wrong one may pass your check.
 
-**Checked at run time:** that sums of weights don't overflow, which is the one call of `panic` that `stet add` reports, and that the spans given to `Reading.partial` are inside its bytes. Every other index and sum is proved to be in range. Your own `stet add` and `stet release` prove those again, which takes some seconds the first time.
+With a header, the candidates are the ones that begin with it, and votes, disputed bits, holes and stretches are those past it. With a gap, every splice counts as less doubtful than any other candidate.
 
-**Only tested:** the order of equally doubtful splices or other candidates that are no copy's own, against a slow model in tests/model.tests; that a merge with a header has just the tries and outcome of one whose copies begin after it; the size of the default budget and of the default weights; the words of an error; and checks that keep state or use ports, such as one that counts its calls, waits or enforces a deadline. The times under Cost are printed by a script, and nothing holds the package to them or to the sizes there.
+**Failures**
+- `merge` refuses just three things, in this order: readings that are missing or don't fit together, a header that's longer than they are, and a header that would change an agreed bit. It refuses them before it calls the check, even if a message with that header would pass.
+- The error says truly what's wrong, and names the first reading at fault, both sizes, or the first such byte of the header.
+- Otherwise `merge` fails only if the check fails with an error, and it passes that same error on.
+- `merge` comes to an end, and doesn't panic if the copies hold at most 1 TiB between them. Your check may still panic or hang, and memory may run out.
+
+**What your check sees**
+- Every candidate begins with the header, and none changes a bit on which all the readable copies agree.
+- No candidate is checked twice, or before a less doubtful one.
+- The voted message is the first try. After that, the copies' own candidates go first among equals, in the order of the copies.
+- The check is called no more often than the budget allows, and never again once it has passed a message or failed with an error.
+
+**The outcome, unless `merge` fails**
+- A message is returned only if it passed the check, and it's the least doubtful candidate that does. A candidate that passes is returned even on the last try.
+- `:out_of_budget` means that the whole budget was used, no try passed and a candidate was left.
+- `:exhausted` means that the check refused every message that begins with the header and keeps the agreed bits.
+- With just two fully readable copies of equal weight, a budget of 2 recovers a message if either copy begins with the header and passes.
+- With a gap, a budget of the number of splices recovers a message if any splice passes.
+
+**A recovery**
+- It lists every disputed bit and no others, in order. A bit's sources are exactly the copies that read it as the message has it.
+- It lists every stretch and nothing else, in order. A stretch's sources are exactly the copies that could read all of it, and read it as the message has it.
+- `tries`, `doubt`, each `margin` and each `is_overruled` are true. A tied vote goes to the first copy that read the bit.
+
+**The ranges to reread**
+- When the budget runs out, they have just the bytes past the header that have a disputed bit, or a bit whose margin is no wider than some disputed bit's.
+- When the candidates run out, they have just the bytes past the header that have an agreed bit.
+- Their margins are true, and `is_hole` marks just the holes. Any holes come first, and then the narrowest margins.
+
+**Unreadable ranges**
+- The bytes and weights in an unreadable range make no difference to any part of the outcome.
+- `Reading.partial` takes any spans that are inside its bytes. It keeps its bytes and weights, and is readable in just those spans.
+
+**Checked at run time:** that sums of weights don't overflow, which is the one call of `panic` that `stet add` reports, and that the spans given to `Reading.partial` are inside its bytes. Every other index and sum is proved to be in range. Your own `stet add` and `stet release` prove those again, which can take each a minute or two the first time. `stet add` also reports three loops that may not terminate, but the claims prove that they end.
+
+**Only tested:**
+- the order of equally doubtful candidates that are no copy's own, against a slow model in tests/model.tests
+- that a merge with a header has just the tries and outcome of one whose copies begin after it
+- the default budget, the default weights and the words of an error
+- checks that keep state or use ports, such as one that counts its calls, waits or enforces a deadline
+
+The times under Cost are printed by a script, and nothing holds the package to them or to the sizes there.
