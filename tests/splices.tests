@@ -1,7 +1,7 @@
 // Merges that are given a gap. Bytes are written in hex.
 
 import codec
-import mergecopies { Advice, Outcome, Reading, Span, default_budget, merge }
+import mergecopies { Advice, Outcome, Reading, Span, Weights, default_budget, merge }
 
 fn read_as(hex: Str, weight: u16 = 1) -> Reading {
   Reading { bytes: codec.from_hex(hex) else panic("that isn't hex"), weights: :uniform(weight) }
@@ -144,4 +144,15 @@ test "a gap can make scattered damage harder to mend" {
   readings = [read_as("01000000000000"), read_as("02000100010001")]
   expect run(readings, ["00000000000000"], none).seen.size == 4
   expect run(readings, ["00000000000000"], 0).seen.size == 18
+}
+
+fn two_bursts_and_junk(weights: Weights) -> List<Reading> {
+  junk = Reading { ..read_as("ffffffffffffff"), weights }
+  [read_as("ffffff00000000"), read_as("00000000ffffff"), junk]
+}
+
+test "a useless copy of weight 0 doesn't lose a message that the others would recover" {
+  Run { seen, summary } = run(two_bursts_and_junk(:uniform(0)), ["00000000000000"], 0)
+  expect summary == "try 3, doubt 0: 0..3 overruled [1], 3..4 kept [0, 1], 4..7 kept [0]"
+  expect seen == ["ffffff00000000", "00000000ffffff", "00000000000000"]
 }
