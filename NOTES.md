@@ -18,6 +18,7 @@
 12. With a gap, if any splice passes my check, a budget of the number of splices recovers a message, and no splice with a smaller sum of margins passes.
 13. With a gap, a recovery lists every stretch. A copy is named as the source of one exactly when it could read all of it, and read it as the message has it.
 14. Every message that my check sees begins with the header that I gave, and so does any that I get back.
+15. If my copies leave no hole and all their weights are above 0, then listing copies of weight 0 after them keeps every stretch's range as it was, and every splice is still a splice. They can still get my header refused, but only in a byte that none of my other copies could read (rule 2).
 
 ## Other rules that a user would notice
 - The header's bits aren't put to the vote, add no doubt and aren't disputed. Its bytes aren't holes, and are in no stretch and no range to reread. The rest is merged as if the copies began after it, and the lines below are about that rest. Positions count from the start of the whole message.

@@ -167,6 +167,37 @@ pub fn unreadable_ranges_are_ignored(
   first == second
 }
 
+// If some copies leave no hole and all their weights are above 0, then listing copies of weight 0
+// after them keeps every stretch and every splice, whatever those hold. merge's claims say that it
+// lists just these stretches, and tries these splices first.
+pub proof fn weight_0_spoils_no_splice(
+  trusted: [Reading],
+  useless: [Reading],
+  size: Size,
+  gap: Size?,
+  header: [u8],
+) {
+  require can_merge(trusted, header) and every reading in trusted + useless { reading.fits(size) }
+  require every at in header.size..size { not is_hole(trusted, at) }
+  require every position in header.size * 8..size * 8 {
+    (every reading in trusted { reading.weight(position) > 0 })
+      and every reading in useless { reading.weight(position) == 0 }
+  }
+
+  spec few = amend(trusted, header)
+  spec all = amend(trusted + useless, header)
+  claim every span: Span {
+    if is_stretch(few, gap, size, span) { is_stretch(all, gap, size, span) }
+  }
+
+  claim every message: List<u8> {
+    if is_splice(few, gap, message) { is_splice(all, gap, message) }
+  }
+
+  // They can only get the header refused in a byte that none of the others could read.
+  claim can_merge(trusted + useless, header) or any at in 0..header.size { is_hole(trusted, at) }
+}
+
 // `Reading.partial`'s own claims would let it refuse good spans too. This shows that it doesn't.
 pub fn partial_takes_any_spans_inside(bytes: List<u8>, spans: [Span], weights: Weights) -> Reading {
   proved require every span in spans { 0 <= span.start <= span.end <= bytes.size }

@@ -156,3 +156,29 @@ test "a useless copy of weight 0 doesn't lose a message that the others would re
   expect summary == "try 3, doubt 0: 0..3 overruled [1], 3..4 kept [0, 1], 4..7 kept [0]"
   expect seen == ["ffffff00000000", "00000000ffffff", "00000000000000"]
 }
+
+type Block = [u8; 16]
+type Junk = List<Block> where 1 <= it.size <= 3
+type Offset = Int where 0 <= it <= 3
+type Noise = u8 where it > 0
+data Scratch { offset: Offset, noise: [Noise; 4] }
+
+test "a scratch in each of two copies is mended, whatever the copies of weight 0 hold" (
+  original: Block,
+  scratches: [Scratch; 2],
+  junk: Junk,
+) {
+  var readings = List<Reading>()
+  for index, scratch in scratches {
+    // At least two bytes lie between the scratches.
+    var bytes = original
+    for at, noise in scratch.noise { bytes[index * 9 + scratch.offset + at] ^= noise }
+    readings.push(Reading { bytes })
+  }
+
+  for bytes in junk { readings.push(Reading { bytes, weights: :uniform(0) }) }
+
+  // The original has no doubt, so it's enough to try each copy's version of each scratch.
+  expect merge(readings, message => message == original, readings.size * readings.size, gap: 1)
+    is :recovered(_)
+}
