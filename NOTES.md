@@ -1,7 +1,7 @@
 # Notes
 
 ## Open questions about the spec
-- **Should a header overrule a bit on which all the readable copies agree?** The header's ticket says that its bits take the values given. SPEC.md says that an agreed bit is never changed (rule 2), and neither the ticket nor its cases mention that. So the rule stands, and such a header is refused before the check is called, which keeps rule 14 too. The caller can get past that by marking the header's bytes unreadable in every copy. If the header should win, rule 2 and SPEC.md need an exception for it.
+None.
 
 ## Rules that must always hold
 1. I only get a message back if it passed my check, and if my check passes one, that's the one I get.
@@ -19,6 +19,7 @@
 13. With a gap, a recovery lists every stretch. A copy is named as the source of one exactly when it could read all of it, and read it as the message has it.
 14. Every message that my check sees begins with the header that I gave, and so does any that I get back.
 15. If my copies leave no hole and all their weights are above 0, then listing copies of weight 0 after them keeps every stretch's range as it was, and every splice is still a splice. They can still get my header refused, but only in a byte that none of my other copies could read (rule 2).
+16. With a gap, every disputed byte that isn't a hole is in exactly one stretch. The rules above cover the stretches of contested bytes and those of the other disputed bytes alike.
 
 ## Other rules that a user would notice
 - The header's bits aren't put to the vote, add no doubt and aren't disputed. Its bytes aren't holes, and are in no stretch and no range to reread. The rest is merged as if the copies began after it, and the lines below are about that rest. Positions count from the start of the whole message.
@@ -33,7 +34,7 @@
 - A change's position is that of its stretch, whichever bits it overrules there, or else that of the bit of a hole that it guesses.
 - Of two other equally doubtful candidates, the one that overrules fewer votes is tried first. After that, the one whose narrowest vote is narrower or earlier in the message goes first, and so on through their votes.
 - Once every splice is refused, the other candidates follow in the order that they'd have without a gap. No splice is tried again, and passing over one uses none of the budget.
-- A copy of weight 0 can't swing a vote that isn't tied, but it still makes a bit disputed by disagreeing.
+- A copy of weight 0 can't swing a vote that isn't tied, but it still makes a bit disputed by disagreeing, gives versions and is named as a source. It never makes a byte contested, which goes by each copy's weight for the very bit that was read both ways.
 - A budget of 0 is allowed, and calls the check no times. A budget that just covers every candidate ends as "exhausted".
 - A hole is a byte that's unreadable in every copy. A byte that only a copy of weight 0 could read isn't one. A hole has margin 0 and is disputed, and isn't listed after "exhausted".
 - Holes are listed first, in order of position. Neighboring holes are joined into one range, and a hole is never joined to a byte that isn't one.

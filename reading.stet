@@ -319,6 +319,21 @@ pub spec fn is_disputed(readings: [Reading], position: Int) -> Bool {
   was_read_as(readings, position, true) == was_read_as(readings, position, false)
 }
 
+// Whether a byte has a bit that was read both ways by copies whose weight for it is above 0.
+pub spec fn is_contested(readings: [Reading], at: Int) -> Bool {
+  opaque
+
+  any position in at * 8..at * 8 + 8 {
+    is_backed(readings, position, true) and is_backed(readings, position, false)
+  }
+}
+
+pub spec fn is_backed(readings: [Reading], position: Int, value: Bool) -> Bool {
+  any reading in readings {
+    reading.reads(position, value) and reading.weight(position) > 0
+  }
+}
+
 // Whether a message is as long as the copies, and has each bit that the readable ones agree on.
 pub spec fn keeps_agreed_bits(readings: [Reading], message: [u8]) -> Bool {
   (every reading in readings { reading.bytes.size == message.size })

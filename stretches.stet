@@ -1,9 +1,12 @@
 // Finds the stretches, which are the runs of disputed bytes that one burst may have ruined.
+//
+// The contested bytes form theirs first, so that a copy of weight 0 can't join two bursts. The
+// disputed bytes that those leave out then form stretches of their own, between them.
 
 import ./bits { bit, bytes_agree }
 import ./reading {
-  Reading, Span, are_apart, doubt_in, is_disputed, is_hole, is_inside, is_voted, keeps_agreed_bits,
-  winner,
+  Reading, Span, are_apart, doubt_in, is_contested, is_disputed, is_hole, is_inside, is_voted,
+  keeps_agreed_bits, winner,
 }
 import ./reread { masks_cover_a_byte }
 import ./vote { Panel }
@@ -27,33 +30,39 @@ pub fn find_stretches(panel: Panel, gap: Size?) -> List<Span> {
 
   widest = gap else return []
 
-  // A disputed byte joins the last stretch if it's before `reach`.
-  var spans = List<Span>(), reach = 0
+  // A contested byte before `contested_reach` joins the last contested stretch, which is the last
+  // of the first `settled` spans. Any other disputed byte before `reach` joins the last span.
+  var spans = List<Span>(), settled = 0, contested_reach = 0, reach = 0
   for at in 0..panel.size {
-    invariant is_done_up_to(spans, panel.amended, widest, panel.size, at)
-    invariant reach == reach_after(spans, panel.amended, widest, at)
-
-    proof masks_cover_a_byte(panel.disputed_bits(at), at)
-    prove has_conflict(panel.amended, at)
-      == (panel.disputed_bits(at) != 0 and not panel.is_hole(at))
-    prove if is_hole(panel.amended, at) { is_disputed(panel.amended, at * 8) }
     if panel.disputed_bits(at) == 0 { continue }
     if panel.is_hole(at) {
+      contested_reach = 0
       reach = 0
-      continue
-    }
-
-    if at < reach {
-      spans[spans.size - 1].end = at + 1
+    } else if panel.is_contested(at) {
+      // The stretch takes in the disputed bytes on the way, so they aren't left out after all.
+      if at < contested_reach { spans.truncate(settled) }
+      add_byte(edit spans, at, joins_last: at < contested_reach)
+      settled = spans.size
+      contested_reach = at + widest + 2
+      reach = 0
     } else {
-      spans.push(Span { start: at, end: at + 1 })
+      add_byte(edit spans, at, joins_last: at < reach)
+      reach = at + widest + 2
     }
-
-    reach = at + widest + 2
   }
 
   proof all_stretches_are_found(spans, panel.amended, widest, panel.size)
   spans
+}
+
+fn add_byte(edit spans: List<Span>, at: Size, joins_last: Bool) {
+  proved require if joins_last { spans.size > 0 }
+
+  if joins_last {
+    spans[spans.size - 1].end = at + 1
+  } else {
+    spans.push(Span { start: at, end: at + 1 })
+  }
 }
 
 pub fn trace_stretches(panel: Panel, spans: [Span], voted: [u8], message: [u8]) -> List<Stretch> {
@@ -113,12 +122,30 @@ pub spec fn covers_conflicts(spans: [Span], readings: [Reading], end: Int) -> Bo
   }
 }
 
-// Whether two bytes have conflicts, with at most `gap` bytes between them and no hole.
-pub spec fn are_linked(readings: [Reading], gap: Size, a: Int, b: Int) -> Bool {
-  has_conflict(readings, a)
-    and has_conflict(readings, b)
-    and b - a - 1 <= gap
-    and every at in a + 1..b { not is_hole(readings, at) }
+// Whether at most `gap` bytes lie between two others, and none is a hole.
+pub spec fn are_near(readings: [Reading], gap: Size, a: Int, b: Int) -> Bool {
+  b - a - 1 <= gap and every at in a + 1..b { not is_hole(readings, at) }
+}
+
+// Whether a byte has a conflict, but is in none of the stretches that the contested bytes form.
+pub spec fn is_left_out(readings: [Reading], gap: Size, size: Int, at: Int) -> Bool {
+  opaque
+
+  has_conflict(readings, at) and not is_contested(readings, at) and not any a in 0..at {
+    any b in at + 1..size {
+      is_contested(readings, a) and is_contested(readings, b) and are_near(readings, gap, a, b)
+    }
+  }
+}
+
+// Whether two bytes are near, and are both contested, or both left out with no contested byte
+// between them.
+pub spec fn are_linked(readings: [Reading], gap: Size, size: Int, a: Int, b: Int) -> Bool {
+  are_near(readings, gap, a, b)
+    and ((is_contested(readings, a) and is_contested(readings, b))
+      or (is_left_out(readings, gap, size, a)
+        and is_left_out(readings, gap, size, b)
+        and every at in a + 1..b { not is_contested(readings, at) }))
 }
 
 // Whether a byte is in the same stretch as the one before it.
@@ -126,7 +153,7 @@ pub spec fn is_joined(readings: [Reading], gap: Size, size: Int, at: Int) -> Boo
   opaque
 
   any a in 0..at {
-    any b in at..size { are_linked(readings, gap, a, b) }
+    any b in at..size { are_linked(readings, gap, size, a, b) }
   }
 }
 

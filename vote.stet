@@ -8,8 +8,8 @@ import ./header {
 }
 import ./overflow { too_heavy }
 import ./reading {
-  InputError, Reading, Span, is_disputed, is_hole, keeps_agreed_bits, margin_of,
-  was_first_read_as_one, winner, support, validate, was_read_as,
+  InputError, Reading, Span, is_backed, is_contested, is_disputed, is_hole, keeps_agreed_bits,
+  margin_of, was_first_read_as_one, winner, support, validate, was_read_as,
 }
 
 part proofs/vote
@@ -166,6 +166,35 @@ pub fn Panel.is_hole(self, at: Size) -> Bool {
 
   // A copy reads all of a byte or none of it, so one bit is enough to tell.
   not bit_at(@seen_one, at * 8) and not bit_at(@seen_zero, at * 8)
+}
+
+// Whether a byte has a bit that was read both ways by copies whose weight for it is above 0.
+pub fn Panel.is_contested(self, at: Size) -> Bool {
+  require at < @size
+  proved require at >= @header.size
+  claim result == is_contested(@amended, at)
+
+  disputed = @disputed_bits(at)
+  for position in at * 8..at * 8 + 8 {
+    if (disputed & mask_of(position)) == 0 { continue }
+    if @is_backed(position, true) and @is_backed(position, false) { return true }
+  }
+
+  false
+}
+
+// Whether some copy read this value for a bit, and has a weight above 0 for it.
+fn Panel.is_backed(self, position: Size, value: Bool) -> Bool {
+  require position < @size * 8
+  proved require position >= @header.size * 8
+  claim result == is_backed(@amended, position, value)
+
+  for index, reading in @readings {
+    if not @is_readable[index][position / 8] { continue }
+    if bit_at(reading.bytes, position) == value and reading.weight_at(position) > 0 { return true }
+  }
+
+  false
 }
 
 // Whether one copy could read every byte of a range.

@@ -164,14 +164,13 @@ fn model_holes(readings: [Reading]) -> List<Int> {
   bytes_in(0, readings[0].bytes.size).filter(at => not readings.any(r => can_read(r, at)))
 }
 
-fn model_stretches(readings: [Reading], gap: Size) -> List<Span> {
-  holes = model_holes(readings)
-  disputed = model_bits(readings).filter(b => b.is_disputed).map(b => b.position / 8)
+// Joins bytes that have at most `gap` others between them, none of which is a barrier.
+fn joined(bytes: [Int], gap: Size, barriers: [Int]) -> List<Span> {
   var stretches = List<Span>()
-  for at in disputed.filter(at => not holes.has(at)) {
+  for at in bytes {
     if edit stretches.last() is some(last)
         and at - last.end <= gap
-        and not holes.any(hole => last.end <= hole < at) {
+        and not barriers.any(barrier => last.end <= barrier < at) {
       last.end = at + 1
     } else {
       stretches.push(Span { start: at, end: at + 1 })
@@ -179,6 +178,19 @@ fn model_stretches(readings: [Reading], gap: Size) -> List<Span> {
   }
 
   stretches
+}
+
+fn model_stretches(readings: [Reading], gap: Size) -> List<Span> {
+  holes = model_holes(readings)
+  contested = positions_of(readings[0].bytes)
+    .filter(p => support(readings, p, true) > 0 and support(readings, p, false) > 0)
+    .map(p => p / 8)
+  first = joined(contested, gap, holes)
+
+  taken = holes + first.flat_map(span => bytes_in(span.start, span.end))
+  disputed = model_bits(readings).filter(b => b.is_disputed).map(b => b.position / 8)
+  second = joined(disputed.filter(at => not taken.has(at)), gap, taken)
+  (first + second).sorted_by(span => span.start)
 }
 
 // A change's doubt, its position, and the first copy that has its version.
