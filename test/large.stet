@@ -136,6 +136,30 @@ fn scratched_blocks() {
   })
 }
 
+// Two copies have a burst each, and a third is a failed read.
+fn mends_despite_zeros(size: Size, block: Size) -> Bool {
+  original = noise(size, u64(block))
+  readings = [
+    scratched(original, [block], 16),
+    scratched(original, [size - 16 - block], 16),
+    Reading { bytes: List.filled(size, u8(0)), weights: :uniform(0) },
+  ]
+
+  // Each burst has three versions, and every other change adds doubt.
+  merge(readings, message => message == original, budget: 9, gap: 2) is :recovered(_)
+}
+
+fn failed_reads() {
+  timed("200 scratched blocks, with zeros at weight 0", () => {
+    List.filled_by(200, block => block).all(block => mends_despite_zeros(512, block))
+  })
+
+  timed(
+    "a scratched block of 1 MiB, with zeros at weight 0",
+    () => mends_despite_zeros(mebibyte, 0),
+  )
+}
+
 // The second copy is right in all but the first stretch, which makes the original the last splice.
 fn splices_last(size: Size, stretches: Size, length: Size) -> Bool {
   original = noise(size, 9)
@@ -226,6 +250,7 @@ fn main() {
   many_noisy_copies()
   uneven_weights()
   scratched_blocks()
+  failed_reads()
   long_searches_of_splices()
   large_copies_with_a_gap()
   many_changes()

@@ -35,13 +35,19 @@ test "a copy isn't the source of a stretch that it read in part, even if it hold
 // `seen` is what the check was given, and `summary` says how the merge ended.
 data Run { seen: List<Text>, summary: Text }
 
-fn run(readings: [Reading], passing: [Str], gap: Size?, budget: Size = default_budget) -> Run {
+fn run(
+  readings: [Reading],
+  passing: [Str],
+  gap: Size?,
+  budget: Size = default_budget,
+  header: [u8] = [],
+) -> Run {
   var seen = List<Text>()
   outcome = merge(readings, message => {
     hex = codec.hex(message)
     seen.push(hex)
     passing.has(hex)
-  }, budget, gap)
+  }, budget, gap, header)
 
   Run { seen, summary: summary_of(outcome) }
 }
@@ -155,6 +161,65 @@ test "a useless copy of weight 0 doesn't lose a message that the others would re
   Run { seen, summary } = run(two_bursts_and_junk(:uniform(0)), ["00000000000000"], 0)
   expect summary == "try 3, doubt 0: 0..3 overruled [1], 3..4 kept [0, 1], 4..7 kept [0]"
   expect seen == ["ffffff00000000", "00000000ffffff", "00000000000000"]
+}
+
+test "a copy of weight 0 still has its own candidate among the splices, and is a source" {
+  expect run(two_bursts_and_junk(:uniform(0)), ["ffffffffffffff"], 0).summary
+    == "try 5, doubt 16: 0..3 kept [0, 2], 3..4 overruled [2], 4..7 overruled [1, 2]"
+}
+
+test "a useless copy joins two bursts unless its weight between them is 0" {
+  set_time_limit(120s)
+  expect run(two_bursts_and_junk(:per_byte([1, 1, 1, 0, 1, 1, 1])), ["00000000000000"], 0).summary
+    == "try 7, doubt 48: 0..3 overruled [1], 3..4 kept [0, 1], 4..7 overruled [0]"
+
+  weights: Weights = each(:uniform(1), :per_byte([1, 1, 1, 1, 1, 1, 1]))
+  expect merge(two_bursts_and_junk(weights), message => message == [0; 7], gap: 0)
+    is :out_of_budget(_)
+}
+
+fn third_disputes_the_middle(weights: Weights) -> List<Reading> {
+  [read_as("010000"), read_as("000001"), Reading { ..read_as("000100"), weights }]
+}
+
+test "a byte that isn't contested is a stretch of its own, unless the gap reaches across it" {
+  readings = third_disputes_the_middle(:uniform(0))
+  Run { seen, summary } = run(readings, [], 0)
+  expect seen == ["010000", "000001", "000000", "010001", "000100", "010100", "010101", "000101"]
+  expect summary == "exhausted after 8"
+  expect run(readings, ["000000"], 1).summary == "try 4, doubt 0: 0..3 overruled []"
+}
+
+test "whether a byte is contested goes by the weights for the bit that was read both ways" {
+  all_but_bit_15 = Weights.per_bit(List.filled_by(24, position => u16(position != 15)))
+  expect run(third_disputes_the_middle(all_but_bit_15), ["010000"], 0).summary
+    == "try 2, doubt 1: 0..1 overruled [0], 1..2 kept [0, 1], 2..3 kept [0, 2]"
+
+  only_bit_15 = Weights.per_bit(List.filled_by(24, position => u16(position == 15)))
+  expect run(third_disputes_the_middle(only_bit_15), ["010000"], 0).summary
+    == "try 1, doubt 0: 0..3 kept [0]"
+}
+
+test "no stretch reaches across a contested one, however wide the gap" {
+  readings = [
+    read_as("00000000000000"),
+    read_as("00000001000000"),
+    read_as("01000100000001", weight: 0),
+  ]
+  expect run(readings, ["01000101000000"], 9).summary
+    == "try 6, doubt 4: 0..3 overruled [2], 3..4 overruled [1], 6..7 kept [0, 1]"
+}
+
+test "disputed bytes form stretches even if none is contested" {
+  expect run([read_as("000000"), read_as("ff00ff", weight: 0)], ["ff00ff"], 1).summary
+    == "try 2, doubt 16: 0..3 overruled [1]"
+}
+
+test "a header's bytes are never contested" {
+  readings = [read_as("01000000"), read_as("00000100"), read_as("00010001", weight: 0)]
+  Run { seen, summary } = run(readings, ["00010000"], 1, header: [0])
+  expect seen == ["00000000", "00000100", "00010000"]
+  expect summary == "try 3, doubt 2: 1..2 overruled [2], 2..3 kept [0, 2], 3..4 kept [0, 1]"
 }
 
 type Block = [u8; 16]
