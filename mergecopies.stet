@@ -16,8 +16,8 @@ import ./header {
 import ./overflow { too_heavy }
 import ./overrules { doubt_against, is_candidate }
 import ./reading {
-  are_even_pair, doubt_at, doubt_in, goes_ahead, is_disputed, is_voted, keeps_agreed_bits,
-  margin_of, support, was_read_as, winner,
+  are_apart, are_even_pair, doubt_at, doubt_in, goes_ahead, is_disputed, is_voted,
+  keeps_agreed_bits, margin_of, support, was_read_as, winner,
 }
 import ./reread
 import ./search {
@@ -25,8 +25,8 @@ import ./search {
   try_candidate, was_refused, were_all_refused,
 }
 import ./stretches {
-  describes_stretches, find_stretches, has_few_splices, is_less_doubtful, is_splice,
-  trace_stretches,
+  covers_conflicts, describes_stretches, find_stretches, has_few_splices, is_less_doubtful,
+  is_splice, trace_stretches,
 }
 import ./vote { Dispute, Panel, Vote, has_true_margins, lists_disputes }
 
@@ -145,6 +145,13 @@ pub fn merge<E>(
   // It comes with each stretch too, and just the copies that read all of it as it has it.
   claim if succeeds and result is :recovered(recovery) {
     describes_stretches(recovery.stretches, amended, gap, recovery.message)
+  }
+
+  // With a gap, every disputed byte that isn't a hole is in a stretch, and no two of those overlap.
+  claim if succeeds and result is :recovered(recovery) and gap is not none {
+    listed = recovery.stretches.map(stretch => stretch.span)
+    covers_conflicts(listed, amended, recovery.message.size)
+      and are_apart(listed, recovery.message.size)
   }
 
   // Its other details are true too.

@@ -7,16 +7,18 @@
 import ./bits { bit }
 import ./candidates { same_ranks }
 import ./header {
-  amend, begins_with, can_merge, header_is_read_by_all, is_amended, pair_stays_even,
+  amend, amend_keeps_places, begins_with, bits_are_read, can_merge, header_is_read_by_all,
+  is_amended, pair_stays_even,
 }
 import ./mergecopies {
-  DisputedBit, Outcome, Reading, Reread, Span, Weights, describes_votes, merge, names_sources,
+  DisputedBit, Outcome, Reading, Reread, Span, Weights, agreed_bit_wins, describes_votes, merge,
+  names_sources,
 }
 import ./overflow { too_heavy }
 import ./overrules { same_bits }
 import ./reading {
-  are_even_pair, doubt_in, is_disputed, is_hole, keeps_agreed_bits, margin_of, read_alike, support,
-  was_first_read_as_one, was_read_as, winner,
+  are_even_pair, doubt_in, is_backed, is_contested, is_disputed, is_hole, keeps_agreed_bits,
+  margin_of, read_alike, support, was_first_read_as_one, was_read_as, winner,
 }
 import ./reread {
   Worry, is_more_urgent, ranks_bytes, weakest, worries_if_cut_short, worries_if_exhausted,
@@ -24,12 +26,13 @@ import ./reread {
 }
 import ./search { lists_own_ranks, try_candidate }
 import ./stretches {
-  Stretch, are_linked, describes_stretches, has_conflict, has_few_splices, has_voted_version,
-  is_joined, is_less_doubtful, is_source, is_splice, is_stretch, is_traced, lists_stretches,
+  Stretch, are_linked, contested_bytes_have_conflicts, describes_stretches, has_conflict,
+  has_few_splices, has_own_version, has_voted_version, is_bridged, is_joined, is_less_doubtful,
+  is_source, is_splice, is_stretch, is_traced, lists_stretches,
 }
 import ./vote { Panel, Vote, has_true_margins, is_narrower, lists_disputes, lists_lost_votes }
 
-part proofs/proved
+part proofs/proved, proofs/weightless
 
 pub data CheckFailed { message: List<u8> }
 
@@ -196,6 +199,14 @@ pub proof fn weight_0_spoils_no_splice(
 
   // They can only get the header refused in a byte that none of the others could read.
   claim can_merge(trusted + useless, header) or any at in 0..header.size { is_hole(trusted, at) }
+
+  amended_copies_stay_weightless(trusted, useless, header, size)
+  stretches_are_kept(few, all, gap, size)
+  prove every message: List<u8> {
+    if is_splice(few, gap, message) { is_splice(all, gap, message) }
+  } by {
+    splice_is_kept(few, all, gap, size, message)
+  }
 }
 
 // `Reading.partial`'s own claims would let it refuse good spans too. This shows that it doesn't.

@@ -34,11 +34,22 @@ pub fn find_stretches(panel: Panel, gap: Size?) -> List<Span> {
   // of the first `settled` spans. Any other disputed byte before `reach` joins the last span.
   var spans = List<Span>(), settled = 0, contested_reach = 0, reach = 0
   for at in 0..panel.size {
+    invariant is_done_up_to(spans, settled, panel.amended, widest, panel.size, at)
+    invariant contested_reach == reach_after(spans[..settled], panel.amended, widest, at)
+    invariant reach == reach_after(spans[settled..], panel.amended, widest, at)
+
+    proof masks_cover_a_byte(panel.disputed_bits(at), at)
+    prove has_conflict(panel.amended, at)
+      == (panel.disputed_bits(at) != 0 and not panel.is_hole(at))
+    prove if is_hole(panel.amended, at) { is_disputed(panel.amended, at * 8) }
+    proof byte_is_passed_over(spans, settled, panel.amended, widest, panel.size, at)
     if panel.disputed_bits(at) == 0 { continue }
     if panel.is_hole(at) {
       contested_reach = 0
       reach = 0
     } else if panel.is_contested(at) {
+      proof contested_byte_is_taken(spans, settled, panel.amended, widest, panel.size, at)
+
       // The stretch takes in the disputed bytes on the way, so they aren't left out after all.
       if at < contested_reach { spans.truncate(settled) }
       add_byte(edit spans, at, joins_last: at < contested_reach)
@@ -46,17 +57,19 @@ pub fn find_stretches(panel: Panel, gap: Size?) -> List<Span> {
       contested_reach = at + widest + 2
       reach = 0
     } else {
+      proof other_conflict_is_taken(spans, settled, panel.amended, widest, panel.size, at)
       add_byte(edit spans, at, joins_last: at < reach)
       reach = at + widest + 2
     }
   }
 
-  proof all_stretches_are_found(spans, panel.amended, widest, panel.size)
+  proof all_stretches_are_found(spans, settled, panel.amended, widest, panel.size)
   spans
 }
 
 fn add_byte(edit spans: List<Span>, at: Size, joins_last: Bool) {
   proved require if joins_last { spans.size > 0 }
+  claim spans == with_byte(old spans, at, joins_last)
 
   if joins_last {
     spans[spans.size - 1].end = at + 1
@@ -71,6 +84,7 @@ pub fn trace_stretches(panel: Panel, spans: [Span], voted: [u8], message: [u8]) 
     and message.size == panel.size
   proved require every span in spans { span.start >= panel.header.size }
   claim every stretch in result { stretch.span.start >= panel.header.size }
+  claim result.map(stretch => stretch.span) == spans
   claim every gap: Size? {
     if is_voted(panel.amended, voted) and lists_stretches(spans, panel.amended, gap, panel.size) {
       describes_stretches(result, panel.amended, gap, message)
@@ -127,15 +141,22 @@ pub spec fn are_near(readings: [Reading], gap: Size, a: Int, b: Int) -> Bool {
   b - a - 1 <= gap and every at in a + 1..b { not is_hole(readings, at) }
 }
 
-// Whether a byte has a conflict, but is in none of the stretches that the contested bytes form.
-pub spec fn is_left_out(readings: [Reading], gap: Size, size: Int, at: Int) -> Bool {
+// Whether a byte and the one before it are in the same stretch of those that contested bytes form.
+pub spec fn is_bridged(readings: [Reading], gap: Size, size: Int, at: Int) -> Bool {
   opaque
 
-  has_conflict(readings, at) and not is_contested(readings, at) and not any a in 0..at {
-    any b in at + 1..size {
+  any a in 0..at {
+    any b in at..size {
       is_contested(readings, a) and is_contested(readings, b) and are_near(readings, gap, a, b)
     }
   }
+}
+
+// Whether a byte has a conflict, but is in none of the stretches that contested bytes form.
+pub spec fn is_left_out(readings: [Reading], gap: Size, size: Int, at: Int) -> Bool {
+  has_conflict(readings, at)
+    and not is_contested(readings, at)
+    and not is_bridged(readings, gap, size, at)
 }
 
 // Whether two bytes are near, and are both contested, or both left out with no contested byte

@@ -44,6 +44,12 @@ pub proof fn header_is_read_by_all(readings: [Reading], header: [u8], size: Int)
   }
 }
 
+pub proof fn amend_keeps_places(first: [Reading], rest: [Reading], header: [u8]) {
+  claim every index in 0..first.size {
+    amend(first + rest, header)[index] == amend(first, header)[index]
+  }
+}
+
 pub proof fn bits_are_read(amended: [Reading], readings: [Reading], header: [u8], size: Int) {
   require are_amended(amended, readings, header, size)
   claim every position in 0..header.size * 8 {

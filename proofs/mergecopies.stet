@@ -39,7 +39,7 @@ proof fn sum_by_position(disputes: [Dispute], readings: [Reading], message: [u8]
   }
 }
 
-proof fn agreed_bit_wins(readings: [Reading], position: Int, value: Bool) {
+internal proof fn agreed_bit_wins(readings: [Reading], position: Int, value: Bool) {
   require was_read_as(readings, position, value) and not was_read_as(readings, position, not value)
   claim winner(readings, position) == value
 }

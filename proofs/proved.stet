@@ -192,6 +192,28 @@ proof fn all_own_ranks_are_alike(a: [Reading], b: [Reading], size: Int) {
   }
 }
 
+proof fn contests_are_alike(a: [Reading], b: [Reading], size: Int) {
+  require read_alike(a, b, size)
+  claim every at in 0..size { is_contested(a, at) == is_contested(b, at) }
+
+  prove every position in 0..size * 8 {
+    is_backed(a, position, true) == is_backed(b, position, true)
+      and is_backed(a, position, false) == is_backed(b, position, false)
+  }
+}
+
+proof fn joins_are_alike(a: [Reading], b: [Reading], gap: Size, size: Int) {
+  require every at in 0..size {
+    is_hole(a, at) == is_hole(b, at)
+      and has_conflict(a, at) == has_conflict(b, at)
+      and is_contested(a, at) == is_contested(b, at)
+  }
+
+  claim every at in 0..=size { is_joined(a, gap, size, at) == is_joined(b, gap, size, at) }
+
+  prove every at in 0..=size { is_bridged(a, gap, size, at) == is_bridged(b, gap, size, at) }
+}
+
 proof fn spans_are_alike(
   a: [Reading],
   b: [Reading],
@@ -200,7 +222,7 @@ proof fn spans_are_alike(
   first: [Span],
   second: [Span],
 ) {
-  require vote_alike(a, b, size)
+  require read_alike(a, b, size) and vote_alike(a, b, size)
   require lists_stretches(first, a, gap, size) and lists_stretches(second, b, gap, size)
   claim first == second
 
@@ -210,15 +232,12 @@ proof fn spans_are_alike(
     prove is_hole(a, at) != (was_read_as(a, at * 8, true) or was_read_as(a, at * 8, false))
   }
 
-  if gap is some(widest) {
-    prove every at in 0..=size {
-      is_joined(a, widest, size, at) == is_joined(b, widest, size, at)
-    }
-  }
+  contests_are_alike(a, b, size)
+  if gap is some(widest) { joins_are_alike(a, b, widest, size) }
 }
 
 proof fn all_spans_are_alike(a: [Reading], b: [Reading], gap: Size?, size: Int) {
-  require vote_alike(a, b, size)
+  require read_alike(a, b, size) and vote_alike(a, b, size)
   claim every first: List<Span> {
     every second: List<Span> {
       if lists_stretches(first, a, gap, size) and lists_stretches(second, b, gap, size) {
