@@ -39,8 +39,6 @@ pub fn find_stretches(panel: Panel, gap: Size?) -> List<Span> {
     invariant reach == reach_after(spans[settled..], panel.amended, widest, at)
 
     proof masks_cover_a_byte(panel.disputed_bits(at), at)
-    prove has_conflict(panel.amended, at)
-      == (panel.disputed_bits(at) != 0 and not panel.is_hole(at))
     prove if is_hole(panel.amended, at) { is_disputed(panel.amended, at * 8) }
     proof byte_is_passed_over(spans, settled, panel.amended, widest, panel.size, at)
     if panel.disputed_bits(at) == 0 { continue }
@@ -91,9 +89,7 @@ pub fn trace_stretches(panel: Panel, spans: [Span], voted: [u8], message: [u8]) 
     }
   }
 
-  traced = spans.map(span => trace_stretch(panel, span, voted, message))
-  prove traced.map(stretch => stretch.span) == spans
-  traced
+  spans.map(span => trace_stretch(panel, span, voted, message))
 }
 
 fn trace_stretch(panel: Panel, span: Span, voted: [u8], message: [u8]) -> Stretch {

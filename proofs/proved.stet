@@ -195,11 +195,6 @@ proof fn all_own_ranks_are_alike(a: [Reading], b: [Reading], size: Int) {
 proof fn contests_are_alike(a: [Reading], b: [Reading], size: Int) {
   require read_alike(a, b, size)
   claim every at in 0..size { is_contested(a, at) == is_contested(b, at) }
-
-  prove every position in 0..size * 8 {
-    is_backed(a, position, true) == is_backed(b, position, true)
-      and is_backed(a, position, false) == is_backed(b, position, false)
-  }
 }
 
 proof fn joins_are_alike(a: [Reading], b: [Reading], gap: Size, size: Int) {

@@ -63,70 +63,6 @@ pub proof fn contested_bytes_have_conflicts(readings: [Reading], size: Int) {
   }
 }
 
-proof fn byte_is_added(spans: [Span], at: Size, joins_last: Bool) {
-  require are_apart(spans, at) and if joins_last { spans.size > 0 }
-
-  spec after = with_byte(spans, at, joins_last)
-  claim are_apart(after, at + 1) and end_of(after) == at + 1
-  claim after.size == if joins_last { spans.size } else { spans.size + 1 }
-  claim every index in 0..after.size - 1 { after[index] == spans[index] }
-  claim every other in 0..=at {
-    if is_inside(other, spans) or other == at or (joins_last and other >= end_of(spans)) {
-      is_inside(other, after)
-    }
-  }
-}
-
-proof fn stretches_still_begin(
-  spans: [Span],
-  readings: [Reading],
-  gap: Size,
-  size: Int,
-  at: Size,
-  joins_last: Bool,
-) {
-  require are_apart(spans, at) and begin_stretches(spans, readings, gap, size)
-  require has_conflict(readings, at) and joins_last == is_joined(readings, gap, size, at)
-  require if joins_last {
-    spans.size > 0
-      and every between in end_of(spans)..=at { is_joined(readings, gap, size, between) }
-  }
-
-  claim begin_stretches(with_byte(spans, at, joins_last), readings, gap, size)
-}
-
-// `end` is just past the contested byte before `at`, or is 0 if there's none.
-proof fn contested_byte_joins(readings: [Reading], gap: Size, size: Int, end: Int, at: Int) {
-  require 0 <= end <= at < size and is_contested(readings, at)
-  require end == 0 or is_contested(readings, end - 1)
-  require every between in end..at { not is_contested(readings, between) }
-  claim if end > 0 and are_near(readings, gap, end - 1, at) {
-    every between in end..=at { is_joined(readings, gap, size, between) }
-  } else {
-    not is_bridged(readings, gap, size, at) and not is_joined(readings, gap, size, at)
-  }
-}
-
-// `end` is just past the conflict before `at`, or is 0 if there's none.
-proof fn left_out_byte_joins(readings: [Reading], gap: Size, size: Int, end: Int, at: Int) {
-  require 0 <= end <= at < size and is_left_out(readings, gap, size, at)
-  require end == 0 or has_conflict(readings, end - 1)
-  require every between in end..at { not has_conflict(readings, between) }
-  claim if end > 0
-      and not is_contested(readings, end - 1)
-      and are_near(readings, gap, end - 1, at) {
-    every between in end..=at { is_joined(readings, gap, size, between) }
-  } else {
-    not is_joined(readings, gap, size, at)
-  }
-
-  contested_bytes_have_conflicts(readings, size)
-  if end > 0 and not is_contested(readings, end - 1) and are_near(readings, gap, end - 1, at) {
-    prove not is_bridged(readings, gap, size, end - 1)
-    prove are_linked(readings, gap, size, end - 1, at)
-  }
-}
-
 proof fn contested_byte_is_taken(
   spans: [Span],
   settled: Int,
@@ -144,14 +80,6 @@ proof fn contested_byte_is_taken(
   spec before = if joins_last { kept } else { spans }
   spec after = with_byte(before, at, joins_last)
   claim is_done_up_to(after, after.size, readings, gap, size, at + 1)
-
-  contested_bytes_have_conflicts(readings, size)
-  prove are_apart(kept, at)
-  prove joins_last == (end_of(kept) > 0 and are_near(readings, gap, end_of(kept) - 1, at))
-  contested_byte_joins(readings, gap, size, end_of(kept), at)
-  byte_is_added(before, at, joins_last)
-  stretches_still_begin(before, readings, gap, size, at, joins_last)
-  prove covers_conflicts(after, readings, at + 1)
 }
 
 proof fn other_conflict_is_taken(
@@ -169,15 +97,11 @@ proof fn other_conflict_is_taken(
   spec after = with_byte(spans, at, joins_last)
   claim is_done_up_to(after, settled, readings, gap, size, at + 1)
 
-  byte_is_added(spans, at, joins_last)
-  prove after[..settled] == spans[..settled]
-  prove is_bridged(readings, gap, size, at + 1) == is_bridged(readings, gap, size, at)
+  // A byte that's left out joins the conflict before it, if that's near and is left out too.
   if not is_bridged(readings, gap, size, at) {
     end = end_of(spans)
     prove joins_last
       == (end > 0 and not is_contested(readings, end - 1) and are_near(readings, gap, end - 1, at))
-    left_out_byte_joins(readings, gap, size, end, at)
-    stretches_still_begin(spans, readings, gap, size, at, joins_last)
   }
 }
 
@@ -191,8 +115,6 @@ proof fn byte_is_passed_over(
 ) {
   require at < size and is_done_up_to(spans, settled, readings, gap, size, at)
   claim has_conflict(readings, at) or is_done_up_to(spans, settled, readings, gap, size, at + 1)
-
-  contested_bytes_have_conflicts(readings, size)
 }
 
 proof fn all_stretches_are_found(
@@ -206,10 +128,6 @@ proof fn all_stretches_are_found(
   claim lists_stretches(spans, readings, gap, size) and covers_conflicts(spans, readings, size)
   claim every span in spans { span.start >= 0 and has_conflict(readings, span.start) }
 
-  contested_bytes_have_conflicts(readings, size)
-  prove are_apart(spans, size)
-    and covers_conflicts(spans, readings, size)
-    and begin_stretches(spans, readings, gap, size)
   prove every span in spans { not is_joined(readings, gap, size, span.end) }
 }
 

@@ -47,11 +47,6 @@ proof fn winner_is_kept(few: [Reading], all: [Reading], size: Int, position: Int
 
   rest = all[few.size..]
   prove all == few + rest
-  prove support(rest, position, true) == 0 and support(rest, position, false) == 0
-  prove support(all, position, true) == support(few, position, true)
-  prove support(all, position, false) == support(few, position, false)
-  prove not is_hole(few, position / 8)
-  prove was_first_read_as_one(all, position) == was_first_read_as_one(few, position)
 }
 
 proof fn conflicts_become_contests(few: [Reading], all: [Reading], size: Int) {
@@ -61,15 +56,8 @@ proof fn conflicts_become_contests(few: [Reading], all: [Reading], size: Int) {
   claim every at in 0..size { is_contested(all, at) == is_contested(few, at) }
 
   prove every position in 0..size * 8 {
-    is_backed(all, position, true) == is_backed(few, position, true)
-      and is_backed(all, position, false) == is_backed(few, position, false)
-  }
-
-  prove every position in 0..size * 8 {
     is_disputed(few, position)
       == (is_backed(few, position, true) and is_backed(few, position, false))
-  } by {
-    prove not is_hole(few, position / 8)
   }
 }
 
@@ -93,19 +81,12 @@ proof fn stretches_are_kept(few: [Reading], all: [Reading], gap: Size?, size: In
     if is_stretch(few, gap, size, span) { is_stretch(all, gap, size, span) }
   }
 
-  conflicts_become_contests(few, all, size)
   contested_bytes_have_conflicts(all, size)
   if gap is some(widest) { joins_are_kept(few, all, widest, size) }
 }
 
 spec fn is_in_contested_stretch(readings: [Reading], gap: Size, size: Int, at: Int) -> Bool {
   is_contested(readings, at) or is_bridged(readings, gap, size, at)
-}
-
-proof fn joined_bytes_are_of_one_kind(readings: [Reading], gap: Size, size: Int, at: Int) {
-  require 0 < at < size and is_joined(readings, gap, size, at)
-  claim is_bridged(readings, gap, size, at) == is_in_contested_stretch(readings, gap, size, at)
-  claim is_bridged(readings, gap, size, at) == is_in_contested_stretch(readings, gap, size, at - 1)
 }
 
 proof fn stretch_is_of_one_kind(readings: [Reading], gap: Size, size: Int, start: Int, end: Int) {
@@ -119,10 +100,7 @@ proof fn stretch_is_of_one_kind(readings: [Reading], gap: Size, size: Int, start
 
   decreases end - start
 
-  if start + 1 < end {
-    stretch_is_of_one_kind(readings, gap, size, start, end - 1)
-    joined_bytes_are_of_one_kind(readings, gap, size, end - 1)
-  }
+  if start + 1 < end { stretch_is_of_one_kind(readings, gap, size, start, end - 1) }
 }
 
 proof fn new_stretch_was_agreed(few: [Reading], all: [Reading], gap: Size?, size: Int, span: Span) {
@@ -139,7 +117,6 @@ proof fn new_stretch_was_agreed(few: [Reading], all: [Reading], gap: Size?, size
 
     prove not is_bridged(all, widest, size, span.start)
       and not is_bridged(all, widest, size, span.end)
-    prove if is_bridged(all, widest, size, span.end - 1) { is_contested(all, span.end - 1) }
     stretch_is_of_one_kind(all, widest, size, span.start, span.end)
   }
 }
@@ -150,14 +127,7 @@ proof fn candidate_is_kept(few: [Reading], all: [Reading], size: Int, message: [
   claim every position in 0..size * 8 {
     if not has_conflict(few, position / 8) { bit(message, position) == winner(few, position) }
   } by {
-    prove not is_hole(few, position / 8)
-    prove not is_disputed(few, position)
     agreed_bit_wins(few, position, bit(message, position))
-  }
-
-  prove all[0] == few[0] and message.size == size
-  prove every position in 0..size * 8 { was_read_as(few, position, bit(message, position)) } by {
-    prove not is_hole(few, position / 8)
   }
 }
 
@@ -170,7 +140,6 @@ proof fn splice_is_kept(few: [Reading], all: [Reading], gap: Size?, size: Int, m
     winner_is_kept(few, all, size, position)
   }
 
-  prove every reading in few { all.has(reading) }
   prove every span: Span {
     if is_stretch(all, gap, size, span) {
       has_voted_version(all, span, message)
