@@ -1,7 +1,7 @@
 # Notes
 
 ## Open questions about the spec
-None.
+- **Should the changes that only a copy of weight 0 gives wait until the other splices have been tried?** They're ranked by doubt like any others, as the owner asked, so many cheap ones can still use up the budget ahead of the right splice. That takes a right splice with some doubt, and a useless copy that's close to the data, as zeros are to a sparse block. The README says that leaving the copy out is safer.
 
 ## Rules that must always hold
 1. I only get a message back if it passed my check, and if my check passes one, that's the one I get.

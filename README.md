@@ -92,7 +92,9 @@ bytes 5..10 are from [1]
 bytes 24..31 are from [0]
 ```
 
-- A *stretch* is a range that begins and ends with a byte that has a disputed bit. Two such bytes are in the same stretch if at most `gap` bytes lie between them, and none is a hole. A hole is in no stretch.
+- A byte is *contested* if one of its bits was read both ways by copies whose weight for that bit is above 0.
+- *Stretches* are first formed from the contested bytes alone. Each begins and ends with one. Two are in the same stretch if at most `gap` bytes lie between them, and none is a hole.
+- The bytes with a disputed bit that this leaves out then form stretches of their own in the same way, except that none reaches across one of the first. So stretches may touch. A hole is in no stretch.
 - A stretch's *versions* are what the voted message and each copy's own candidate hold there.
 - A *change* puts a version other than the vote's into a stretch, or guesses 1 for one bit of a hole.
 - A *splice* is the voted message with any set of changes, at most one for each stretch.
@@ -106,6 +108,8 @@ A recovery's `stretches` lists every stretch in order of position, even if the m
 **Splicing has limits.**
 - A stretch in which every version is wrong can't be mended by a splice, as when the bursts of two copies overlap or touch. That's left to the other candidates, which seldom reach a whole burst within the budget, so reread it.
 - A gap can make scattered damage harder to mend. If one stretch needs bits from different copies, and the vote has it wrong, then every splice is tried in vain first, and they may use up the budget. Each byte of a hole multiplies their number by 256. If you can't tell which kind of damage you have, merge once with a gap and once without.
+- A useless copy, such as a failed read that came back as zeros, joins stretches if it has any weight above 0, and no smaller gap can part them. **Leave such a copy out, or give it weight 0** and list it last, so that it wins no ties. If the other copies leave no hole and all their weights are above 0, their stretches and splices are then kept.
+- Leaving it out is the safer of the two. At weight 0 it still adds versions and stretches, and so more splices. If the right splice has some doubt, as when your copies' weights differ, the new ones with less may use up the budget first. And where no other copy could read a byte, its bits count as agreed, so they aren't guessed, and a header that differs there is refused.
 
 ## A known header
 If you know how the message begins, such as with a sync word, a magic number or an address, give those bytes as the `header`. This is demo/header.stet:
@@ -138,7 +142,7 @@ bit 53 is from [0]
 ```
 
 - The header's bits aren't put to the vote. They take your values whatever the weights, and even where no copy could read them. Every candidate begins with the header, including each copy's own, so a copy that begins otherwise is never tried as it stands.
-- Those bits add no doubt, and aren't disputed. The header's bytes aren't holes, and are in no stretch and no range to reread.
+- Those bits add no doubt, and aren't disputed. The header's bytes aren't holes or contested, and are in no stretch and no range to reread.
 - The rest is merged just as if the copies began after the header. Positions still count from the start of the whole message, your check sees all of it, and a recovery holds all of it.
 
 If the copies fit together, `merge` may still refuse the header, before it calls your check:
@@ -203,12 +207,17 @@ With a header, the candidates are the ones that begin with it, and votes, disput
 **A recovery**
 - It lists every disputed bit and no others, in order. A bit's sources are exactly the copies that read it as the message has it.
 - It lists every stretch and nothing else, in order. A stretch's sources are exactly the copies that could read all of it, and read it as the message has it.
+- With a gap, every byte that has a disputed bit and isn't a hole is in exactly one of those stretches.
 - `tries`, `doubt`, each `margin` and each `is_overruled` are true. A tied vote goes to the first copy that read the bit.
 
 **The ranges to reread**
 - When the budget runs out, they have just the bytes past the header that have a disputed bit, or a bit whose margin is no wider than some disputed bit's.
 - When the candidates run out, they have just the bytes past the header that have an agreed bit.
 - Their margins are true, and `is_hole` marks just the holes. Any holes come first, and then the narrowest margins.
+
+**Copies of weight 0**
+- If some copies leave no hole and all their weights are above 0, then listing copies of weight 0 after them keeps every stretch's range, and every splice is still a splice. It may take a larger budget to reach it.
+- Adding them can only get a header refused if it has a byte that none of the others could read.
 
 **Unreadable ranges**
 - The bytes and weights in an unreadable range make no difference to any part of the outcome.

@@ -83,7 +83,8 @@ pub data Advice { tries: Size, rereads: List<Reread> }
 //
 // Give a `gap` if the damage comes in bursts. Disputed bytes with at most that many bytes between
 // them then form a stretch, and the splices, which take each stretch whole from the vote or from
-// one copy, count as less doubtful than every other candidate.
+// one copy, count as less doubtful than every other candidate. The bytes that copies of weight
+// above 0 disagree on form their stretches first, so a copy of weight 0 never joins those.
 //
 // Give a `header` if you know how the message begins. Every candidate then begins with it, and the
 // rest is merged as if the copies began after it, though positions still count from the start. It's

@@ -222,6 +222,15 @@ test "a header's bytes are never contested" {
   expect summary == "try 3, doubt 2: 1..2 overruled [2], 2..3 kept [0, 2], 3..4 kept [0, 1]"
 }
 
+test "a copy of weight 0 adds splices, which may use up the budget ahead of one with more doubt" {
+  set_time_limit(120s)
+  rest = "0000".repeat(40)
+  trusted = [read_as("ffffff0000{rest}", weight: 2), read_as("00000000ff{rest}")]
+  useless = read_as("0000000000{"0001".repeat(40)}", weight: 0)
+  expect merge(trusted, message => message == [0; 85], 3, gap: 0) is :recovered(_)
+  expect merge(trusted + [useless], message => message == [0; 85], gap: 0) is :out_of_budget(_)
+}
+
 type Block = [u8; 16]
 type Junk = List<Block> where 1 <= it.size <= 3
 type Offset = Int where 0 <= it <= 3
