@@ -47,6 +47,12 @@ demo/main.stet goes on to reread the suggested ranges and merge again.
 
 **If a copy may be intact but outvoted, check it yourself first.** `merge` tries it only after every less doubtful candidate, so it may lie beyond the budget.
 
+**Two bytes that no copy could read use up the default budget, with or without a gap.** Without one, every guess at them comes before any vote with a margin above 0 is overruled, and each such byte multiplies the guesses by 256. Take the copies `01 00 00` with weight 2 and `00 00 00`, both unreadable in their last two bytes. If zeros pass, that takes 65,537 tries. Reread those bytes, or raise the budget if your check is strong enough.
+
+**Keep a budget even if your check has a deadline.** A deadline doesn't limit memory, which grows with the tries, or the work before the first try and after the last. Two copies of just 64 bytes, with uneven weights, took 615 MiB for 4 million tries. See [Cost](#cost).
+
+**Weight 0 doesn't put a bit in doubt.** Only a disputed bit is ever tried both ways. One copy `01`, whose last bit has weight 0, is `:exhausted` after 1 try, even if `00` would pass. To have a byte guessed, mark it unreadable in every copy.
+
 ## What you get
 A bit is *disputed* if the readable copies disagree on it, or if none could read it. Its *margin* is the weight by which its vote was won. A candidate's *doubt* is the sum of the margins of the votes that it overrules. Bit 0 is the most significant bit of the first byte.
 

@@ -134,6 +134,24 @@ test "an intact copy that's outvoted may lie beyond the budget" {
   expect merge([plain("hello"), bad, bad], is_hello) is :out_of_budget(_)
 }
 
+test "every guess at a hole comes before a vote with a margin is overruled" {
+  set_time_limit(120s)
+  readings = [
+    Reading { bytes: [1, 0, 0], weights: :uniform(2), unreadable: [span(1, 3)] },
+    Reading { bytes: [0, 0, 0], unreadable: [span(1, 3)] },
+  ]
+
+  expect recovery_of(merge(readings, message => message == [0, 0, 0], 100_000)).tries == 65_537
+}
+
+test "weight 0 doesn't put a bit in doubt, but marking its byte unreadable does" {
+  unsure = Reading { bytes: [1], weights: :per_bit([1, 1, 1, 1, 1, 1, 1, 0]) }
+  expect merge([unsure], message => message == [0]) is :exhausted(Advice { tries: 1, .. })
+
+  unread = Reading { ..unsure, unreadable: [span(0, 1)] }
+  expect merge([unread], message => message == [0]) is :recovered(_)
+}
+
 test "the last try in the budget can succeed" {
   expect recovery_of(merge([one_byte(0), one_byte(3)], message => message == [1], 4)).tries == 4
 }
