@@ -1,23 +1,18 @@
-import codec
 import crc
+import ./tests/helpers { copy_of, hole, recovery_of, run, span, tie }
 
-fn plain(text: Str) -> Reading { Reading { bytes: text.bytes } }
-fn span(start: Int, end: Int) -> Span { Span { start, end } }
 fn is_hello(message: [u8]) -> Bool { crc.crc32(0, message) == 0x3610_a686 }
 fn sum_of(message: [u8]) -> Int { message.sum(byte => Int(byte)) }
 
-fn recovery_of(outcome: Outcome) -> Recovery {
-  :recovered(recovery) = outcome else panic("nothing was recovered")
-  recovery
-}
-
 test "three bad copies give a good one by the vote alone" {
-  recovery = recovery_of(merge([plain("jello"), plain("hallo"), plain("hellO")], is_hello))
+  readings = [copy_of("jello"), copy_of("hallo"), copy_of("hellO")]
+  recovery = recovery_of(merge(readings, is_hello))
   expect recovery.message == "hello".bytes and recovery.tries == 1 and recovery.doubt == 0
 }
 
 test "a majority that's wrong is overruled" {
-  recovery = recovery_of(merge([plain("jello"), plain("hallo"), plain("hallo")], is_hello))
+  readings = [copy_of("jello"), copy_of("hallo"), copy_of("hallo")]
+  recovery = recovery_of(merge(readings, is_hello))
   expect recovery.message == "hello".bytes and recovery.tries == 3 and recovery.doubt == 1
 }
 
@@ -34,18 +29,19 @@ test "a block that no copy could read is first guessed to be zeros" {
 }
 
 test "a bit that's wrong in every copy is left alone" {
-  expect merge([plain("jello"), plain("jallo")], is_hello) is :exhausted(Advice { tries: 2, .. })
+  expect merge([copy_of("jello"), copy_of("jallo")], is_hello)
+    is :exhausted(Advice { tries: 2, .. })
 }
 
 test "a sum passes a message whose wrong bits cancel out, where a CRC doesn't" {
-  readings = [plain("hdllO"), plain("iello")]
+  readings = [copy_of("hdllO"), copy_of("iello")]
   by_sum = recovery_of(merge(readings, message => sum_of(message) == sum_of("hello")))
   expect by_sum.message == "idllo".bytes
   expect recovery_of(merge(readings, is_hello)).message == "hello".bytes
 }
 
 test "running out of budget is told apart from running out of candidates" {
-  readings = [plain("a"), plain("b")]  // They differ in two bits, so there are four candidates.
+  readings = [copy_of("a"), copy_of("b")]  // They differ in two bits, so there are four candidates.
   expect merge(readings, _ => false, 0) is :out_of_budget(Advice { tries: 0, .. })
   expect merge(readings, _ => false, 3) is :out_of_budget(Advice { tries: 3, .. })
   expect merge(readings, _ => false, each(4, 5)) is :exhausted(Advice { tries: 4, .. })
@@ -84,54 +80,41 @@ test "a copy's own candidate has the vote's bits where it's unreadable" {
   expect recovery.tries == 2 and recovery.doubt == 0
 }
 
-fn one_byte(byte: u8, weight: u16 = 1) -> Reading {
-  Reading { bytes: [byte], weights: :uniform(weight) }
-}
-
-// What a check that passes nothing sees, in hex, and how the merge ends.
-fn refuse_all(readings: [Reading], budget: Size = default_budget) -> Text {
-  var seen = List<Text>()
-  outcome = merge(readings, message => {
-    seen.push(codec.hex(message))
-    false
-  }, budget)
-
-  match outcome {
-    :recovered(_) => panic("a message that was refused was returned")
-    :out_of_budget(advice) => "{seen.join(" ")}, out of budget after {advice.tries}"
-    :exhausted(advice) => "{seen.join(" ")}, exhausted after {advice.tries}"
-  }
-}
-
 test "passing over a copy that has been tried uses none of the budget" {
-  readings = [one_byte(0), one_byte(3)]
-  expect refuse_all(readings, 4) == "00 03 02 01, exhausted after 4"
-  expect refuse_all(readings, 3) == "00 03 02, out of budget after 3"
+  readings = [copy_of([0]), copy_of([3])]
+  whole = run(readings, budget: 4)
+  expect whole.seen_in_hex() == "00 03 02 01" and whole.summary() == "exhausted after 4"
+
+  short = run(readings, budget: 3)
+  expect short.seen_in_hex() == "00 03 02" and short.summary() == "out of budget after 3: 0..1"
 }
 
 test "equal copies are tried once, and no copy goes ahead of a less doubtful candidate" {
-  expect refuse_all([one_byte(0x80), one_byte(3), one_byte(3), one_byte(0x40)])
-    == "00 03 02 01 80 40 82 42 81 41 83 43 c0 c2 c1 c3, exhausted after 16"
+  refused = run([copy_of([0x80]), copy_of([3]), copy_of([3]), copy_of([0x40])])
+  expect refused.seen_in_hex() == "00 03 02 01 80 40 82 42 81 41 83 43 c0 c2 c1 c3"
+  expect refused.summary() == "exhausted after 16"
 }
 
 test "copies that are outvoted go first among their equals, in the order given" {
-  readings = [one_byte(0, weight: 3), one_byte(3), one_byte(0x0c)]
-  expect refuse_all(readings)
-    == "00 08 04 02 01 03 0c 0a 09 06 05 0e 0d 0b 07 0f, exhausted after 16"
+  readings = [copy_of([0], weight: 3), copy_of([3]), copy_of([0x0c])]
+  refused = run(readings)
+  expect refused.seen_in_hex() == "00 08 04 02 01 03 0c 0a 09 06 05 0e 0d 0b 07 0f"
+  expect refused.summary() == "exhausted after 16"
 
   recovery = recovery_of(merge(readings, message => message == [0x0c]))
   expect recovery.tries == 7 and recovery.doubt == 6
 }
 
 test "a copy of weight 0 has its own candidate too" {
-  expect refuse_all([one_byte(0), one_byte(7), one_byte(3, weight: 0)], 4)
-    == "00 07 03 04, out of budget after 4"
+  refused = run([copy_of([0]), copy_of([7]), copy_of([3], weight: 0)], budget: 4)
+  expect refused.seen_in_hex() == "00 07 03 04"
+  expect refused.summary() == "out of budget after 4: 0..1"
 }
 
 test "an intact copy that's outvoted may lie beyond the budget" {
   set_time_limit(120s)
-  bad = plain("\0\0\0\0\0")
-  expect merge([plain("hello"), bad, bad], is_hello) is :out_of_budget(_)
+  bad = copy_of("\0\0\0\0\0")
+  expect merge([copy_of("hello"), bad, bad], is_hello) is :out_of_budget(_)
 }
 
 test "every guess at a hole comes before a vote with a margin is overruled" {
@@ -153,17 +136,17 @@ test "weight 0 doesn't put a bit in doubt, but marking its byte unreadable does"
 }
 
 test "the last try in the budget can succeed" {
-  expect recovery_of(merge([one_byte(0), one_byte(3)], message => message == [1], 4)).tries == 4
+  expect recovery_of(merge([copy_of([0]), copy_of([3])], message => message == [1], 4)).tries == 4
 }
 
 test "an empty message has to pass the check too" {
-  expect recovery_of(merge([plain("")], _ => true)).message.is_empty()
-  expect merge([plain("")], _ => false) is :exhausted(Advice { tries: 1, .. })
+  expect recovery_of(merge([copy_of("")], _ => true)).message.is_empty()
+  expect merge([copy_of("")], _ => false) is :exhausted(Advice { tries: 1, .. })
 }
 
 test "copies that don't fit together are refused before the check is called" {
   var calls = 0
-  readings = [plain("ab"), plain("abc")]
+  readings = [copy_of("ab"), copy_of("abc")]
   expect merge(readings, _ => {
     calls += 1
     true
@@ -176,7 +159,7 @@ data Canceled {}
 
 test "a check that fails stops the search" {
   var calls = 0
-  expect merge([plain("a"), plain("z")], _ => {
+  expect merge([copy_of("a"), copy_of("z")], _ => {
     calls += 1
     if calls == 2 { fail Canceled {} }
     false
@@ -187,7 +170,8 @@ test "a check that fails stops the search" {
 
 test "each disputed bit names the copies that it came from" {
   trusted = Reading { bytes: "hallo".bytes, weights: :uniform(2) }
-  recovery = recovery_of(merge([plain("jello"), trusted, plain("hallo")], is_hello))
+  readings = [copy_of("jello"), trusted, copy_of("hallo")]
+  recovery = recovery_of(merge(readings, is_hello))
   expect recovery.disputed == [
     DisputedBit { position: 6, value: false, sources: [1, 2], margin: 2, is_overruled: false },
     DisputedBit { position: 13, value: true, sources: [0], margin: 2, is_overruled: true },
@@ -196,7 +180,7 @@ test "each disputed bit names the copies that it came from" {
 
 test "a copy isn't the source of a bit that it couldn't read, even if it holds the right value" {
   torn = Reading { bytes: "hello".bytes, unreadable: [span(1, 2)] }
-  recovery = recovery_of(merge([torn, plain("hallo"), plain("hello")], is_hello))
+  recovery = recovery_of(merge([torn, copy_of("hallo"), copy_of("hello")], is_hello))
   expect recovery.disputed.map(bit => (bit.position, bit.sources)) == [(13, [2])]
 
   guessed = recovery_of(merge([torn], is_hello)).disputed
@@ -204,7 +188,7 @@ test "a copy isn't the source of a bit that it couldn't read, even if it holds t
 }
 
 test "what to reread depends on why the search ended" {
-  readings = [plain("jello"), plain("jallo")]
+  readings = [copy_of("jello"), copy_of("jallo")]
   disputed = Reread { span: span(1, 2), margin: 0, is_disputed: true }
   expect merge(readings, is_hello, 1) == :out_of_budget(Advice { tries: 1, rereads: [disputed] })
 
@@ -212,21 +196,10 @@ test "what to reread depends on why the search ended" {
   expect merge(readings, is_hello) == :exhausted(Advice { tries: 2, rereads: [agreed] })
 }
 
-fn rereads_after(readings: [Reading], budget: Size) -> List<Reread> {
-  :out_of_budget(advice) = merge(readings, _ => false, budget) else panic("no candidate was left")
-  advice.rereads
-}
-
-fn hole(start: Int, end: Int) -> Reread {
-  Reread { span: span(start, end), margin: 0, is_disputed: true, is_hole: true }
-}
-
-fn tie(start: Int, end: Int) -> Reread { Reread { ..hole(start, end), is_hole: false } }
-
 test "holes are more urgent to reread than a tie, and are in order of position" {
   unreadable = [span(4, 5), span(3, 4), span(1, 2)]
   readings = ["jello", "hello"].map(text => Reading { bytes: text.bytes, unreadable })
-  expect rereads_after(readings, each(0, 10)) == [hole(1, 2), hole(3, 5), tie(0, 1)]
+  expect run(readings, budget: each(0, 10)).rereads() == [hole(1, 2), hole(3, 5), tie(0, 1)]
 }
 
 test "a hole isn't joined to a tie beside it" {
@@ -236,13 +209,13 @@ test "a hole isn't joined to a tie beside it" {
     Reading { bytes: [0, 0, 0, 0, 0, 0], unreadable },
   ]
 
-  expect rereads_after(readings, 1) == [hole(3, 5), tie(0, 1), tie(2, 3)]
+  expect run(readings, budget: 1).rereads() == [hole(3, 5), tie(0, 1), tie(2, 3)]
 }
 
 test "a byte that only a copy of weight 0 could read isn't a hole" {
   readings = [Reading { bytes: [0x41, 0x42], weights: :uniform(0), unreadable: [span(1, 2)] }]
   weightless = Reread { span: span(0, 1), margin: 0, is_disputed: false, is_hole: false }
-  expect rereads_after(readings, 1) == [hole(1, 2), weightless]
+  expect run(readings, budget: 1).rereads() == [hole(1, 2), weightless]
   expect merge(readings, _ => false, 256)
     == :exhausted(Advice { tries: 256, rereads: [weightless] })
 }

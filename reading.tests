@@ -1,7 +1,6 @@
 import sim
 import tasks
-
-fn span(start: Int, end: Int) -> Span { Span { start, end } }
+import ./tests/helpers { span }
 
 test "readings must be of one size" {
   expect validate([]) fails :no_readings
@@ -56,6 +55,10 @@ test "an error says what's wrong with a header" {
   expect message_of(:header_too_long(2, 1)) == "the header has 2 bytes, but each reading has 1"
   expect message_of(:header_changes_agreed_bit(3))
     == "byte 3 of the header would change a bit on which all the readable copies agree"
+}
+
+test "by default, a copy has weight 1 and is readable throughout" {
+  expect Reading { bytes: [8] } == Reading { bytes: [8], weights: :uniform(1), unreadable: [] }
 }
 
 test "a bit takes the weight of its copy, of its byte or of its own" {

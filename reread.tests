@@ -1,9 +1,11 @@
-import ./reading { Reading }
+import ./tests/helpers { copy_of, span }
 
-fn plain(text: Str) -> Reading { Reading { bytes: text.bytes } }
-
-fn torn(text: Str, start: Int, end: Int) -> Reading {
-  Reading { bytes: text.bytes, unreadable: [Span { start, end }] }
+fn torn_copies() -> List<Reading> {
+  [
+    copy_of("aaaaaa", unreadable: [span(4, 6)]),
+    copy_of("aaaaaa", unreadable: [span(3, 6)]),
+    copy_of("acaaaa", unreadable: [span(5, 6)]),
+  ]
 }
 
 // Writes each range with its margin, and a ? if it's disputed.
@@ -21,17 +23,15 @@ fn cut_short(readings: [Reading]) -> Text {
 fn tried_all(readings: [Reading]) -> Text { describe(after_exhausted(Panel(readings))) }
 
 test "a search that was cut short asks for the disputed bytes, with neighbors joined" {
-  expect cut_short([plain("aaaaaa"), plain("abbaaa"), plain("aaaaac")]) == "1..3=1? 5..6=1?"
+  expect cut_short([copy_of("aaaaaa"), copy_of("abbaaa"), copy_of("aaaaac")]) == "1..3=1? 5..6=1?"
 }
 
 test "a hole comes before a dispute, and that before a part that one copy read" {
-  readings = [torn("aaaaaa", 4, 6), torn("aaaaaa", 3, 6), torn("acaaaa", 5, 6)]
-  expect cut_short(readings) == "5..6=0? 1..2=1? 4..5=1"
+  expect cut_short(torn_copies()) == "5..6=0? 1..2=1? 4..5=1"
 }
 
 test "a search that tried everything asks for what the fewest copies agreed on" {
-  readings = [torn("aaaaaa", 4, 6), torn("aaaaaa", 3, 6), torn("acaaaa", 5, 6)]
-  expect tried_all(readings) == "4..5=1 3..4=2 0..3=3"
+  expect tried_all(torn_copies()) == "4..5=1 3..4=2 0..3=3"
 }
 
 test "one weak bit is enough to make its byte worth rereading" {
@@ -42,5 +42,5 @@ test "one weak bit is enough to make its byte worth rereading" {
 }
 
 test "nothing is worth rereading if every message of that size was tried" {
-  expect tried_all([torn("a", 0, 1)]) == ""
+  expect tried_all([copy_of("a", unreadable: [span(0, 1)])]) == ""
 }

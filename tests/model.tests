@@ -4,6 +4,7 @@
 import mergecopies {
   Advice, DisputedBit, Outcome, Reading, Recovery, Reread, Span, Stretch, Weights, merge,
 }
+import ./helpers { Run, recovery_of, run }
 
 const size = 3
 
@@ -255,12 +256,7 @@ test "candidates are tried in the model's order, until the budget ends" (
 ) {
   readings = case.readings()
   expected = model_attempts(readings).map(attempt => attempt.message)
-  var seen = List<List<u8>>()
-  outcome = merge(readings, message => {
-    seen.push(message)
-    false
-  }, budget)
-
+  Run { seen, outcome } = run(readings, budget: budget)
   expect seen == expected.first_items(budget)
   expect Set.of(seen).size == seen.size
   expect match outcome {
@@ -277,7 +273,7 @@ test "the first message that passes is returned, with its sources" (case: Case, 
   passing = picks.map(pick => Int(pick) % attempts.size)
   first = min(passing[0], passing[1])
   outcome = merge(readings, message => passing.any(index => attempts[index].message == message))
-  :recovered(recovery) = outcome else panic("nothing was recovered")
+  recovery = recovery_of(outcome)
 
   expect recovery.message == attempts[first].message
   expect recovery.tries == first + 1 and recovery.doubt == attempts[first].doubt
@@ -317,22 +313,6 @@ test "the original is found unless all the copies that read a bit have it wrong"
   }
 }
 
-// The check passes one try, whatever the message, or none if there aren't that many.
-fn everything_seen(
-  readings: [Reading],
-  passing_try: Int,
-  gap: Size? = none,
-  header: [u8] = [],
-) -> (List<List<u8>>, Outcome) {
-  var seen = List<List<u8>>()
-  outcome = merge(readings, message => {
-    seen.push(message)
-    seen.size == passing_try
-  }, gap: gap, header: header)
-
-  (seen, outcome)
-}
-
 test "what an unreadable range holds makes no difference" (case: Case, junk: u8) {
   var scribbled = case.readings()
   for edit reading in scribbled {
@@ -340,7 +320,7 @@ test "what an unreadable range holds makes no difference" (case: Case, junk: u8)
   }
 
   passing_try = each(20, 513)
-  expect everything_seen(scribbled, passing_try) == everything_seen(case.readings(), passing_try)
+  expect run(scribbled, passing_try: passing_try) == run(case.readings(), passing_try: passing_try)
 }
 
 // Whether some copy read a byte, its margin, whether it's agreed, and its position.
@@ -381,7 +361,7 @@ test "the bytes to reread are ranked by their weakest bit" (case: Case) {
 // Compares a whole search, one that the budget cuts short, and one that ends at a picked candidate.
 fn expect_model_with_gap(readings: [Reading], gap: Size, pick: u16) {
   attempts = model_attempts_with_gap(readings, gap)
-  (seen, outcome) = everything_seen(readings, 0, gap)
+  Run { seen, outcome } = run(readings, gap: gap)
   expect seen == attempts.map(attempt => attempt.message)
   expect outcome == merge(readings, _ => false)
 
@@ -400,8 +380,7 @@ fn expect_model_with_gap(readings: [Reading], gap: Size, pick: u16) {
     Stretch { span, is_overruled: wanted[start..end] != seen[0][start..end], sources }
   })
 
-  :recovered(without_gap) =
-    merge(readings, message => message == wanted) else panic("nothing was recovered")
+  without_gap = recovery_of(merge(readings, message => message == wanted))
   expect merge(readings, message => message == wanted, earlier + 1, gap)
     == :recovered(Recovery { ..without_gap, tries: earlier + 1, doubt, stretches })
 }
@@ -434,8 +413,8 @@ test "with a gap, what an unreadable range holds makes no difference" (
     for span in reading.unreadable { reading.bytes[span.start..span.end].fill(junk) }
   }
 
-  expect everything_seen(scribbled, passing_try, gap)
-    == everything_seen(case.readings(), passing_try, gap)
+  expect run(scribbled, gap: gap, passing_try: passing_try)
+    == run(case.readings(), gap: gap, passing_try: passing_try)
 }
 
 // A copy as it would be if it began after its first bytes.
@@ -497,7 +476,7 @@ fn expect_model_with_header(readings: [Reading], header: [u8], gap: Size?, pick:
     none => model_attempts(rest)
   }
 
-  (seen, outcome) = everything_seen(readings, 0, gap, header)
+  Run { seen, outcome } = run(readings, gap: gap, header: header)
   expect seen == attempts.map(attempt => concat([header, attempt.message]))
   expect outcome == behind(header, merge(rest, _ => false, gap: gap))
 
