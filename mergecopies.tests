@@ -1,3 +1,4 @@
+import codec
 import crc
 import ./tests/helpers { copy_of, hole, recovery_of, run, span, tie }
 
@@ -14,6 +15,18 @@ test "a majority that's wrong is overruled" {
   readings = [copy_of("jello"), copy_of("hallo"), copy_of("hallo")]
   recovery = recovery_of(merge(readings, is_hello))
   expect recovery.message == "hello".bytes and recovery.tries == 3 and recovery.doubt == 1
+}
+
+test "the README's first example overrules one vote, on its third try" {
+  readings = [
+    copy_of("jello"),
+    copy_of("hallo", weight: 2),
+    copy_of("hal??", unreadable: [span(3, 5)]),
+  ]
+
+  merged = run(readings, [codec.hex("hello")], budget: 1000)
+  expect merged.seen.map(message => message.utf8_lossy()) == ["hallo", "jallo", "hello"]
+  expect merged.recovery().doubt == 2
 }
 
 test "a byte that no copy could read is guessed" {
@@ -103,6 +116,19 @@ test "copies that are outvoted go first among their equals, in the order given" 
 
   recovery = recovery_of(merge(readings, message => message == [0x0c]))
   expect recovery.tries == 7 and recovery.doubt == 6
+}
+
+test "margins go beyond the largest weight" {
+  readings = [copy_of([0], weight: 65_535), copy_of([0], weight: 65_535), copy_of([3])]
+  merged = run(readings, ["03"])
+  expect merged.seen_in_hex() == "00 02 01 03"
+
+  recovery = merged.recovery()
+  expect recovery.disputed.map(bit => (bit.position, bit.margin)) == [(6, 131_069), (7, 131_069)]
+  expect recovery.doubt == 262_138
+
+  with_gap = run(readings, ["03"], gap: 0).recovery()
+  expect with_gap.tries == 2 and with_gap.doubt == 262_138
 }
 
 test "a copy of weight 0 has its own candidate too" {

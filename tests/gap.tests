@@ -1,7 +1,7 @@
 // Merges that are given a gap. Bytes are written in hex.
 
-import mergecopies { Advice, Reading, Weights, default_budget, merge }
-import ./helpers { hex_copy, run, span, stretches_in }
+import mergecopies { Advice, Reading, Reread, Weights, default_budget, merge }
+import ./helpers { from_hex, hex_copy, run, span, stretches_in, tie }
 
 test "the stretches are listed even if the voted message passes, but only with a gap" {
   readings = [hex_copy("01000007"), hex_copy("02000000"), hex_copy("00040000")]
@@ -72,6 +72,31 @@ test "a hole parts two stretches, and its bits are guessed among the splices" {
     == "000000 0300c0 030000 008000 004000 002000 001000 000800 000400 000200 000100 0000c0 038000"
 
   expect merged.summary() == "try 13, doubt 0: 0..1 overruled [1], 2..3 kept [0]"
+}
+
+test "a reread that fills a hole joins the stretches beside it" {
+  readings = ["010000", "000001"].map(hex => hex_copy(hex, unreadable: [span(1, 2)]))
+  expect run(readings, ["004200"], gap: 1).summary()
+    == "try 69, doubt 0: 0..1 overruled [1], 2..3 kept [0]"
+
+  reread = Reading.partial(from_hex("ff42ff"), [span(1, 2)])
+  merged = run(readings + [reread], ["004200"], gap: 1)
+  expect merged.seen_in_hex() == "014200 004201 004200"
+  expect merged.summary() == "try 3, doubt 0: 0..3 overruled []"
+}
+
+data CheckFailed { message: List<u8> }
+
+test "a check that fails among the splices, or just after them, stops the search" {
+  (fatal, expected_calls) = each((from_hex("030000"), 3), (from_hex("020000"), 5))
+  var calls = 0
+  expect merge([hex_copy("000000"), hex_copy("0300c0")], message => {
+    calls += 1
+    if message == fatal { fail CheckFailed { message } }
+    false
+  }, gap: 0) fails CheckFailed(failure) and failure.message == fatal
+
+  expect calls == expected_calls
 }
 
 test "a copy that read part of a stretch gives it a version, but isn't its source" {
@@ -173,6 +198,24 @@ test "no stretch reaches across a contested one, however wide the gap" {
 test "disputed bytes form stretches even if none is contested" {
   expect run([hex_copy("000000"), hex_copy("ff00ff", weight: 0)], ["ff00ff"], gap: 1).summary()
     == "try 2, doubt 16: 0..3 overruled [1]"
+}
+
+test "a copy of weight 0 wins ties if it's listed first" {
+  weightless = hex_copy("000000", weight: 0)
+  others: List<Reading> = [hex_copy("030000"), hex_copy("000003")]
+  merged = run([weightless] + others, ["030000"], gap: 0)
+  expect merged.seen_in_hex() == "000000 030000" and merged.recovery().doubt == 0
+  expect run(others + [weightless], ["030000"], gap: 0).recovery().tries == 1
+}
+
+test "copies are spliced and have ranges to reread even if every weight is 0" {
+  readings = ["010001", "000000", "000000"].map(hex => hex_copy(hex, weight: 0))
+  merged = run(readings, ["000000"], gap: 1)
+  expect merged.seen_in_hex() == "010001 000000"
+  expect merged.summary() == "try 2, doubt 0: 0..3 overruled [1, 2]"
+
+  agreed = Reread { span: span(1, 2), margin: 0, is_disputed: false, is_hole: false }
+  expect run(readings, ["000000"], budget: 1, gap: 1).rereads() == [tie(0, 1), tie(2, 3), agreed]
 }
 
 test "a header's bytes are never contested" {

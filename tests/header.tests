@@ -58,6 +58,23 @@ test "the header is in no stretch" {
   ]
 }
 
+test "a header, a hole and a gap work together" {
+  unreadable = [span(2, 3)]
+  readings = [
+    hex_copy("7e03000000", weight: 2, unreadable: unreadable),
+    hex_copy("0000000001", unreadable: unreadable),
+  ]
+
+  expect run(readings, ["7e00000000"], gap: 9, header: [0x7e]).summary()
+    == "try 513, doubt 2: 1..2 overruled [1], 4..5 kept [0]"
+
+  expect run(readings, ["7e00000000"], budget: 512, gap: 9, header: [0x7e]).rereads() == [
+    hole(2, 3),
+    Reread { span: span(1, 2), margin: 1, is_disputed: true },
+    Reread { span: span(4, 5), margin: 1, is_disputed: true },
+  ]
+}
+
 test "a disagreement in the header doesn't make other bytes worth rereading" {
   readings = [
     hex_copy("000000", weight: 3, unreadable: [span(1, 3)]),
