@@ -25,18 +25,31 @@ fn timed(title: Str, is_right: fn() -> Bool fails mergecopies.InputError) {
   Console.print("{title}: {(Clock.monotonic() - start).ms()} ms")
 }
 
-fn recovers(readings: [Reading], original: [u8], disputed: Size, budget: Size) -> Bool {
+// Whether a CRC recovers the original on the last of some tries, with so many disputed bits.
+fn recovers(
+  readings: [Reading],
+  original: [u8],
+  disputed: Size,
+  tries: Size,
+  gap: Size? = none,
+) -> Bool {
   checksum = crc.crc32(0, original)
-  merge(readings, message => crc.crc32(0, message) == checksum, budget) is :recovered(recovery)
+  merge(readings, message => crc.crc32(0, message) == checksum, tries, gap) is :recovered(recovery)
     and recovery.message == original
-    and recovery.tries == budget
+    and recovery.tries == tries
     and recovery.disputed.size == disputed
 }
 
-fn large_copies() {
+// A message of 64 MiB, and three copies that each have 1,000 wrong bits.
+fn three_large_copies() -> (List<u8>, List<Reading>) {
   original = noise(64 * mebibyte, 1)
-  readings = [damaged(original, 1000, 0), damaged(original, 1000, 1), damaged(original, 1000, 2)]
-  timed("three copies of 64 MiB, recovered", () => recovers(readings, original, 3000, 1))
+  readings = List.filled_by(3, offset => damaged(original, 1000, offset))
+  (original, readings)
+}
+
+fn large_copies() {
+  (original, readings) = three_large_copies()
+  timed("three copies of 64 MiB, recovered", () => recovers(readings, original, 3000, tries: 1))
   timed("three copies of 64 MiB, out of budget", () => {
     merge(readings, _ => false) is :out_of_budget(advice) and advice.rereads.size == 1000
   })
@@ -48,13 +61,16 @@ fn long_search() {
   original = noise(512, 2)
   var readings = [damaged(original, 20, 0), damaged(original, 1, 0)]
   readings[0].bytes[0] = original[0]
-  timed("2^20 tries on 512 bytes", () => recovers(readings, original, 20, 1 << 20))
+  timed("2^20 tries on 512 bytes", () => recovers(readings, original, 20, tries: 1 << 20))
 }
 
 fn second_copy_is_intact() {
   original = noise(mebibyte, 8)
   readings = [Reading { bytes: original.map(byte => byte ^ 0x5a) }, Reading { bytes: original }]
-  timed("2^22 tied bits, second copy intact", () => recovers(readings, original, 4 * mebibyte, 2))
+  timed(
+    "2^22 tied bits, second copy intact",
+    () => recovers(readings, original, 4 * mebibyte, tries: 2),
+  )
 }
 
 fn every_candidate_is_a_copy() {
@@ -69,21 +85,21 @@ fn one_copy_is_junk() {
   original = noise(mebibyte, 3)
   junk = Reading { bytes: original.map(byte => byte ^ 0x5a) }
   readings = [junk, Reading { bytes: original }, Reading { bytes: original }]
-  timed("2^22 disputed bits", () => recovers(readings, original, 4 * mebibyte, 1))
+  timed("2^22 disputed bits", () => recovers(readings, original, 4 * mebibyte, tries: 1))
 }
 
-fn many_overlapping_holes() {
+fn many_overlapping_unreadable_ranges() {
   original = noise(mebibyte, 4)
   unreadable = List.filled_by(mebibyte, start => Span { start, end: mebibyte })
   readings = [Reading { bytes: noise(mebibyte, 5), unreadable }, Reading { bytes: original }]
-  timed("2^20 overlapping unreadable ranges", () => recovers(readings, original, 0, 1))
+  timed("2^20 overlapping unreadable ranges", () => recovers(readings, original, 0, tries: 1))
 }
 
 fn many_copies() {
   original = noise(64 * 1024, 6)
   junk = Reading { bytes: original.map(byte => byte ^ 0x5a) }
   readings = [junk] + List.filled(99, Reading { bytes: original })
-  timed("100 copies, 2^18 disputed bits", () => recovers(readings, original, 1 << 18, 1))
+  timed("100 copies, 2^18 disputed bits", () => recovers(readings, original, 1 << 18, tries: 1))
 }
 
 fn many_noisy_copies() {
@@ -115,13 +131,6 @@ fn scratched(original: [u8], starts: [Int], length: Size) -> Reading {
   Reading { bytes }
 }
 
-fn splices(readings: [Reading], original: [u8], gap: Size, tries: Size) -> Bool {
-  checksum = crc.crc32(0, original)
-  merge(readings, message => crc.crc32(0, message) == checksum, tries, gap) is :recovered(recovery)
-    and recovery.message == original
-    and recovery.tries == tries
-}
-
 fn runs_out(readings: [Reading], gap: Size) -> Bool {
   merge(readings, _ => false, gap: gap) is :out_of_budget(_)
 }
@@ -131,7 +140,7 @@ fn scratched_blocks() {
     List.filled_by(100, block => block).all(block => {
       original = noise(512, u64(block))
       readings = [scratched(original, [block], 4), scratched(original, [508 - 3 * block], 4)]
-      splices(readings, original, gap: 2, tries: 3)
+      recovers(readings, original, 64, tries: 3, gap: 2)
     })
   })
 }
@@ -165,7 +174,7 @@ fn splices_last(size: Size, stretches: Size, length: Size) -> Bool {
   original = noise(size, 9)
   starts = List.filled_by(stretches, index => index * (size / stretches))
   readings = [scratched(original, starts[1..], length), scratched(original, starts[..1], length)]
-  splices(readings, original, gap: 0, tries: 1 << stretches)
+  recovers(readings, original, stretches * length * 8, tries: 1 << stretches, gap: 0)
 }
 
 fn long_searches_of_splices() {
@@ -174,8 +183,7 @@ fn long_searches_of_splices() {
 }
 
 fn large_copies_with_a_gap() {
-  original = noise(64 * mebibyte, 1)
-  readings = [damaged(original, 1000, 0), damaged(original, 1000, 1), damaged(original, 1000, 2)]
+  (_, readings) = three_large_copies()
   timed("three copies of 64 MiB, 1,000 stretches", () => runs_out(readings, 0))
   timed("three copies of 64 MiB, one stretch", () => runs_out(readings, Size.largest()))
 }
@@ -209,8 +217,7 @@ fn many_versions() {
 }
 
 fn long_headers() {
-  original = noise(64 * mebibyte, 1)
-  readings = [damaged(original, 1000, 0), damaged(original, 1000, 1), damaged(original, 1000, 2)]
+  (original, readings) = three_large_copies()
 
   // This would take minutes if each try copied the header or the rest.
   timed("three copies of 64 MiB, a header of nearly half, out of budget", () => {
@@ -245,7 +252,7 @@ fn main() {
   second_copy_is_intact()
   every_candidate_is_a_copy()
   one_copy_is_junk()
-  many_overlapping_holes()
+  many_overlapping_unreadable_ranges()
   many_copies()
   many_noisy_copies()
   uneven_weights()
