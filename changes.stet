@@ -1,6 +1,6 @@
 // The changes that splices are made of.
 
-import ./bits { agree, bit, bit_at, bytes_agree }
+import ./bits { bit_at }
 import ./candidates { Doubt }
 import ./overflow { too_heavy }
 import ./overrules { is_overruled, is_too_heavy }

@@ -5,8 +5,8 @@
 
 import ./bits { agree, bit, bytes_agree }
 import ./reading {
-  InputError, Reading, Span, are_even_pair, is_disputed, is_hole, keeps_agreed_bits, margin_of,
-  names_first_fault, read_alike, support, was_first_read_as_one, was_read_as, winner,
+  InputError, Reading, Span, are_even_pair, is_disputed, keeps_agreed_bits, margin_of,
+  names_first_fault, support, was_read_as, winner,
 }
 
 part proofs/header

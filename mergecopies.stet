@@ -17,12 +17,12 @@ import ./overflow { too_heavy }
 import ./overrules { doubt_against, is_candidate }
 import ./reading {
   are_apart, are_even_pair, doubt_at, doubt_in, goes_ahead, is_disputed, is_voted,
-  keeps_agreed_bits, margin_of, support, was_read_as, winner,
+  keeps_agreed_bits, margin_of, was_read_as, winner,
 }
 import ./reread
 import ./search {
-  Report, has_passed, is_true_to, lost_votes_are_in_stretches, search, splices_are_true,
-  try_candidate, was_refused, were_all_refused,
+  Report, has_passed, lost_votes_are_in_stretches, search, splices_are_true, try_candidate,
+  was_refused, were_all_refused,
 }
 import ./stretches {
   covers_conflicts, describes_stretches, find_stretches, has_few_splices, is_less_doubtful,

@@ -8,7 +8,6 @@ import ./bits { bit }
 import ./candidates { same_ranks }
 import ./header {
   amend, amend_keeps_places, begins_with, bits_are_read, can_merge, header_is_read_by_all,
-  is_amended, pair_stays_even,
 }
 import ./mergecopies {
   DisputedBit, Outcome, Reading, Reread, Span, Weights, agreed_bit_wins, describes_votes, merge,
@@ -18,19 +17,19 @@ import ./overflow { too_heavy }
 import ./overrules { same_bits }
 import ./reading {
   are_even_pair, doubt_in, is_backed, is_contested, is_disputed, is_hole, keeps_agreed_bits,
-  margin_of, read_alike, support, was_first_read_as_one, was_read_as, winner,
+  margin_of, read_alike, was_first_read_as_one, was_read_as, winner,
 }
 import ./reread {
-  Worry, is_more_urgent, ranks_bytes, weakest, worries_if_cut_short, worries_if_exhausted,
-  worry_if_cut_short, worry_if_exhausted,
+  Worry, ranks_bytes, weakest, worries_if_cut_short, worries_if_exhausted, worry_if_cut_short,
+  worry_if_exhausted,
 }
 import ./search { lists_own_ranks, try_candidate }
 import ./stretches {
-  Stretch, are_linked, contested_bytes_have_conflicts, describes_stretches, has_conflict,
-  has_few_splices, has_own_version, has_voted_version, is_bridged, is_joined, is_less_doubtful,
-  is_source, is_splice, is_stretch, is_traced, lists_stretches,
+  Stretch, contested_bytes_have_conflicts, describes_stretches, has_conflict, has_few_splices,
+  has_own_version, has_voted_version, is_bridged, is_joined, is_less_doubtful, is_source, is_splice,
+  is_stretch, is_traced, lists_stretches,
 }
-import ./vote { Panel, Vote, has_true_margins, is_narrower, lists_disputes, lists_lost_votes }
+import ./vote { Vote, has_true_margins, is_narrower, lists_disputes }
 
 part proofs/proved, proofs/weightless
 

@@ -1,22 +1,21 @@
 // Tries candidate messages against the user's check, least doubtful first.
 
 import ./bits { agree, bit }
-import ./candidates { Candidates, Doubt, doubt_of, is_set, same_ranks }
+import ./candidates { is_set, same_ranks }
 import ./overflow { too_heavy }
 import ./overrules {
   doubt_against, has_priority, is_among, is_candidate, is_overruled, is_own, is_too_heavy, ranks_of,
   ranks_tell_apart, same_bits,
 }
 import ./reading {
-  Reading, Span, are_even_pair, doubt_in, goes_ahead, is_inside, is_own_candidate, is_voted,
-  keeps_agreed_bits,
+  Reading, Span, are_even_pair, doubt_in, goes_ahead, is_own_candidate, is_voted, keeps_agreed_bits,
 }
 import ./stretches {
   covers_conflicts, has_conflict, has_few_splices, has_own_version, has_voted_version,
   is_less_doubtful, is_splice, lists_stretches,
 }
 import ./versions { can_splice, follows, is_spliced }
-import ./vote { Dispute, Panel, Vote, lists_disputes, lists_lost_votes }
+import ./vote { Panel, Vote, lists_disputes, lists_lost_votes }
 import ./walk { Walk, has_less_doubt }
 
 part proofs/search

@@ -4,8 +4,7 @@
 import ./bits { agree, bit, bytes_agree, flip }
 import ./candidates { Candidates, Doubt, can_overflow, doubt_of, is_allowed, is_set, same_ranks }
 import ./changes {
-  Change, disputes_in, first_copy, has_version, is_guess, is_version, lists_changes, margins_lost,
-  rank_changes, version_in,
+  Change, first_copy, has_version, is_version, lists_changes, rank_changes, version_in,
 }
 import ./order { Order }
 import ./overflow { too_heavy }

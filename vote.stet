@@ -3,13 +3,13 @@
 import ./bits { bit, bit_at, flip, mask_of }
 import ./candidates { is_set }
 import ./header {
-  amend, are_amended, bits_are_read, can_merge, changes_agreed_bit, explains_refusal,
-  header_is_read_by_all, vote_is_the_same,
+  amend, are_amended, bits_are_read, can_merge, explains_refusal, header_is_read_by_all,
+  vote_is_the_same,
 }
 import ./overflow { too_heavy }
 import ./reading {
   InputError, Reading, Span, is_backed, is_contested, is_disputed, is_hole, keeps_agreed_bits,
-  margin_of, was_first_read_as_one, winner, support, validate, was_read_as,
+  margin_of, support, validate, was_first_read_as_one, was_read_as, winner,
 }
 
 part proofs/vote

@@ -1,8 +1,6 @@
 // Compares the package with the slow model in model.tests, on small generated cases.
 
-import mergecopies {
-  Advice, DisputedBit, Outcome, Reading, Recovery, Reread, Span, Stretch, Weights, merge,
-}
+import mergecopies { DisputedBit, Reading, Recovery, Reread, Span, Weights, merge }
 import ./helpers { Run, recovery_of, run }
 import ./model {
   Attempt, BitModel, RankedByte, behind, bit, clashes, model_attempts, model_attempts_with_gap,
