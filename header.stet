@@ -4,9 +4,9 @@
 // read that header. So most claims are about such amended copies, though the code never makes them.
 
 import ./bits { agree, bit, bytes_agree }
-import ./reading {
-  InputError, Reading, Span, are_even_pair, is_disputed, keeps_agreed_bits, margin_of,
-  names_first_fault, support, was_read_as, winner,
+import ./reading { InputError, Reading, Span, names_first_fault }
+import ./terms {
+  are_even_pair, is_disputed, keeps_agreed_bits, margin_of, support, was_read_as, winner,
 }
 
 part proofs/header

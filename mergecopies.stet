@@ -15,10 +15,7 @@ import ./header {
 }
 import ./overflow { too_heavy }
 import ./overrules { doubt_against, is_candidate }
-import ./reading {
-  are_apart, are_even_pair, doubt_at, doubt_in, goes_ahead, is_disputed, is_voted,
-  keeps_agreed_bits, margin_of, was_read_as, winner,
-}
+import ./reading { are_apart }
 import ./reread
 import ./search {
   Report, has_passed, lost_votes_are_in_stretches, search, splices_are_true, try_candidate,
@@ -27,6 +24,10 @@ import ./search {
 import ./stretches {
   covers_conflicts, describes_stretches, find_stretches, has_few_splices, is_less_doubtful,
   is_splice, trace_stretches,
+}
+import ./terms {
+  agreed_bit_wins, are_even_pair, doubt_at, doubt_in, goes_ahead, is_disputed, is_voted,
+  keeps_agreed_bits, margin_of, winner,
 }
 import ./vote { Dispute, Panel, Vote, has_true_margins, lists_disputes }
 

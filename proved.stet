@@ -10,15 +10,10 @@ import ./header {
   amend, amend_keeps_places, begins_with, bits_are_read, can_merge, header_is_read_by_all,
 }
 import ./mergecopies {
-  DisputedBit, Outcome, Reading, Reread, Span, Weights, agreed_bit_wins, describes_votes, merge,
-  names_sources,
+  DisputedBit, Outcome, Reading, Reread, Span, Weights, describes_votes, merge, names_sources,
 }
 import ./overflow { too_heavy }
 import ./overrules { same_bits }
-import ./reading {
-  are_even_pair, doubt_in, is_backed, is_contested, is_disputed, is_hole, keeps_agreed_bits,
-  margin_of, read_alike, was_first_read_as_one, was_read_as, winner,
-}
 import ./reread {
   Worry, ranks_bytes, weakest, worries_if_cut_short, worries_if_exhausted, worry_if_cut_short,
   worry_if_exhausted,
@@ -28,6 +23,10 @@ import ./stretches {
   Stretch, contested_bytes_have_conflicts, describes_stretches, has_conflict, has_few_splices,
   has_own_version, has_voted_version, is_bridged, is_joined, is_less_doubtful, is_source, is_splice,
   is_stretch, is_traced, lists_stretches,
+}
+import ./terms {
+  agreed_bit_wins, are_even_pair, doubt_in, is_backed, is_contested, is_disputed, is_hole,
+  keeps_agreed_bits, margin_of, read_alike, was_first_read_as_one, was_read_as, winner,
 }
 import ./vote { Vote, has_true_margins, is_narrower, lists_disputes }
 

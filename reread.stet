@@ -3,7 +3,8 @@
 import ./bits { mask_of }
 import ./header { bits_are_read }
 import ./overflow { too_heavy }
-import ./reading { Reading, Span, margin_of }
+import ./reading { Reading, Span }
+import ./terms { margin_of }
 import ./vote { Dispute, Panel, lists_disputes }
 
 part proofs/reread
@@ -124,12 +125,12 @@ pub spec fn worries_if_exhausted(readings: [Reading], start: Int, size: Int) -> 
 pub spec fn worry_if_cut_short(readings: [Reading], size: Int, at: Int) -> Worry? {
   margin = try weakest(readings, at * 8, at * 8 + 8, false)
   is_narrow = any position in 0..size * 8 {
-    reading.is_disputed(readings, position) and margin <= margin_of(readings, position)
+    terms.is_disputed(readings, position) and margin <= margin_of(readings, position)
   }
 
-  is_disputed = any position in at * 8..at * 8 + 8 { reading.is_disputed(readings, position) }
+  is_disputed = any position in at * 8..at * 8 + 8 { terms.is_disputed(readings, position) }
   if is_narrow {
-    Worry { margin, is_disputed, is_hole: reading.is_hole(readings, at) }
+    Worry { margin, is_disputed, is_hole: terms.is_hole(readings, at) }
   } else {
     none
   }
@@ -144,14 +145,14 @@ pub spec fn worry_if_exhausted(readings: [Reading], at: Int) -> Worry? {
 // The narrowest margin among some bits, or among just those of them that are agreed.
 pub spec fn weakest(readings: [Reading], start: Int, end: Int, only_agreed: Bool) -> Int? {
   claim every position in start..end {
-    if not (only_agreed and reading.is_disputed(readings, position)) {
+    if not (only_agreed and terms.is_disputed(readings, position)) {
       result is some(margin) and margin <= margin_of(readings, position)
     }
   }
 
   claim if result is some(margin) {
     any position in start..end {
-      not (only_agreed and reading.is_disputed(readings, position))
+      not (only_agreed and terms.is_disputed(readings, position))
         and margin == margin_of(readings, position)
     }
   }
@@ -160,7 +161,7 @@ pub spec fn weakest(readings: [Reading], start: Int, end: Int, only_agreed: Bool
 
   if end <= start { return none }
   earlier = weakest(readings, start, end - 1, only_agreed)
-  if only_agreed and reading.is_disputed(readings, end - 1) { return earlier }
+  if only_agreed and terms.is_disputed(readings, end - 1) { return earlier }
   last = margin_of(readings, end - 1)
   min(last, earlier else last)
 }
@@ -182,18 +183,18 @@ pub spec fn covers_past_header(
   readings.size > 0
     and (every listed in rereads { listed.span.start >= header_size })
     and every position in header_size * 8..readings[0].bytes.size * 8 {
-      if reading.is_disputed(readings, position) == is_disputed { covers(rereads, position / 8) }
+      if terms.is_disputed(readings, position) == is_disputed { covers(rereads, position / 8) }
     }
 }
 
 // Whether every hole is listed, and ahead of every byte that some copy could read.
 pub spec fn lists_holes_first(rereads: [Reread], readings: [Reading], size: Int) -> Bool {
   every hole in 0..size {
-    if reading.is_hole(readings, hole) {
+    if terms.is_hole(readings, hole) {
       any index, listed in rereads {
         listed.span.start <= hole < listed.span.end and every earlier in 0..=index {
           every at in rereads[earlier].span.start..rereads[earlier].span.end {
-            reading.is_hole(readings, at)
+            terms.is_hole(readings, at)
           }
         }
       }
@@ -204,9 +205,7 @@ pub spec fn lists_holes_first(rereads: [Reread], readings: [Reading], size: Int)
 // Whether each range says truly of all its bytes whether they're holes.
 pub spec fn marks_holes(rereads: [Reread], readings: [Reading]) -> Bool {
   every listed in rereads {
-    every at in listed.span.start..listed.span.end {
-      listed.is_hole == reading.is_hole(readings, at)
-    }
+    every at in listed.span.start..listed.span.end { listed.is_hole == terms.is_hole(readings, at) }
   }
 }
 

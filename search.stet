@@ -7,12 +7,14 @@ import ./overrules {
   doubt_against, has_priority, is_among, is_candidate, is_overruled, is_own, is_too_heavy, ranks_of,
   ranks_tell_apart, same_bits,
 }
-import ./reading {
-  Reading, Span, are_even_pair, doubt_in, goes_ahead, is_own_candidate, is_voted, keeps_agreed_bits,
-}
+import ./reading { Reading, Span }
 import ./stretches {
   covers_conflicts, has_conflict, has_few_splices, has_own_version, has_voted_version,
   is_less_doubtful, is_splice, lists_stretches,
+}
+import ./terms {
+  are_even_pair, doubt_at, doubt_in, goes_ahead, is_disputed, is_hole, is_own_candidate, is_voted,
+  keeps_agreed_bits, winner,
 }
 import ./versions { can_splice, follows, is_spliced }
 import ./vote { Panel, Vote, lists_disputes, lists_lost_votes }

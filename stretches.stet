@@ -4,11 +4,9 @@
 // disputed bytes that those leave out then form stretches of their own, between them.
 
 import ./bits { bit, bytes_agree }
-import ./reading {
-  Reading, Span, are_apart, doubt_in, is_contested, is_disputed, is_hole, is_inside, is_voted,
-  keeps_agreed_bits, winner,
-}
+import ./reading { Reading, Span, are_apart, is_inside }
 import ./reread { masks_cover_a_byte }
+import ./terms { doubt_in, is_contested, is_disputed, is_hole, is_voted, keeps_agreed_bits, winner }
 import ./vote { Panel }
 
 part proofs/stretches

@@ -7,9 +7,10 @@ import ./header {
   vote_is_the_same,
 }
 import ./overflow { too_heavy }
-import ./reading {
-  InputError, Reading, Span, is_backed, is_contested, is_disputed, is_hole, keeps_agreed_bits,
-  margin_of, support, validate, was_first_read_as_one, was_read_as, winner,
+import ./reading { InputError, Reading, Span, validate }
+import ./terms {
+  is_backed, is_contested, is_disputed, is_hole, keeps_agreed_bits, margin_of, support,
+  was_first_read_as_one, was_read_as, winner,
 }
 
 part proofs/vote

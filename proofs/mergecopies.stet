@@ -39,11 +39,6 @@ proof fn sum_by_position(disputes: [Dispute], readings: [Reading], message: [u8]
   }
 }
 
-internal proof fn agreed_bit_wins(readings: [Reading], position: Int, value: Bool) {
-  require was_read_as(readings, position, value) and not was_read_as(readings, position, not value)
-  claim winner(readings, position) == value
-}
-
 proof fn vote_has_the_winners(ballot: Vote, readings: [Reading]) {
   require keeps_agreed_bits(readings, ballot.message)
   require lists_disputes(ballot.disputes, readings, ballot.message.size * 8)

@@ -60,10 +60,10 @@ spec fn are_true_disputes(disputes: [Dispute], readings: [Reading], size: Int) -
 
 spec fn is_widest(widest: Int, readings: [Reading], size: Int) -> Bool {
   (any position in 0..size * 8 {
-    reading.is_disputed(readings, position) and margin_of(readings, position) == widest
+    terms.is_disputed(readings, position) and margin_of(readings, position) == widest
   })
     and every position in 0..size * 8 {
-      if reading.is_disputed(readings, position) { margin_of(readings, position) <= widest }
+      if terms.is_disputed(readings, position) { margin_of(readings, position) <= widest }
     }
 }
 
@@ -82,16 +82,16 @@ proof fn worry_follows_widest(panel: Panel, at: Size, margin: Int, widest: Int) 
 
 proof fn holes_come_first(rereads: [Reread], readings: [Reading], start: Int, size: Int) {
   require ranks_bytes(rereads, worries_if_cut_short(readings, start, size))
-  require every position in 0..start * 8 { not reading.is_disputed(readings, position) }
+  require every position in 0..start * 8 { not terms.is_disputed(readings, position) }
   claim lists_holes_first(rereads, readings, size) and marks_holes(rereads, readings)
 
   prove marks_holes(rereads, readings)
 
   // A hole's bits are disputed, so it's always listed.
   prove every at in 0..size {
-    if reading.is_hole(readings, at) { covers(rereads, at) }
+    if terms.is_hole(readings, at) { covers(rereads, at) }
   } by {
-    prove reading.is_disputed(readings, at * 8)
+    prove terms.is_disputed(readings, at * 8)
   }
 }
 

@@ -51,7 +51,7 @@ proof fn ranks_give_own_candidate(
 
   prove every position in 0..message.size * 8 {
     if readings[index].reads(position, not bit(vote.message, position)) {
-      reading.is_disputed(readings, position)
+      is_disputed(readings, position)
     }
   }
 }
@@ -94,8 +94,8 @@ spec fn is_second(vote: Vote, own: [List<Size>], other: [u8]) -> Bool {
 
 proof fn pair_ties(readings: [Reading], position: Int) {
   require are_even_pair(readings) and 0 <= position < readings[0].bytes.size * 8
-  claim reading.winner(readings, position) == bit(readings[0].bytes, position)
-  claim reading.doubt_at(readings, readings[1].bytes, position) == 0
+  claim winner(readings, position) == bit(readings[0].bytes, position)
+  claim doubt_at(readings, readings[1].bytes, position) == 0
 }
 
 // Every dispute is a tie, so the first copy wins the vote, and the second has no doubt.
@@ -109,7 +109,7 @@ proof fn pair_comes_first(vote: Vote, readings: [Reading], own: [List<Size>]) {
   second = readings[1].bytes
   prove every position in 0..second.size * 8 {
     bit(readings[0].bytes, position) == bit(vote.message, position)
-      and reading.doubt_at(readings, second, position) == 0
+      and doubt_at(readings, second, position) == 0
   } by {
     pair_ties(readings, position)
   }
@@ -154,7 +154,7 @@ pub proof fn lost_votes_are_in_stretches(
   claim hold_lost_votes(stretches, vote, readings)
 
   prove every dispute in vote.disputes {
-    reading.is_hole(readings, dispute.position / 8) or has_conflict(readings, dispute.position / 8)
+    is_hole(readings, dispute.position / 8) or has_conflict(readings, dispute.position / 8)
   }
 }
 
@@ -230,7 +230,7 @@ proof fn own_version_has_its_ranks(
 
   prove every position in 0..vote.message.size * 8 {
     if readings[index].reads(position, not bit(vote.message, position)) {
-      reading.is_disputed(readings, position)
+      is_disputed(readings, position)
     }
   }
 
