@@ -1,5 +1,7 @@
 // Bits are numbered as they're written, so bit 0 is the most significant bit of the first byte.
 
+part proofs/bits
+
 pub spec fn bit(bytes: [u8], position: Int) -> Bool {
   0 <= position < bytes.size * 8 and (bytes[position / 8] >> (7 - position % 8)) % 2 == 1
 }
@@ -7,17 +9,6 @@ pub spec fn bit(bytes: [u8], position: Int) -> Bool {
 // Whether two messages have the same bits from `start` up to `end`.
 pub spec fn agree(a: [u8], b: [u8], start: Int, end: Int) -> Bool {
   every position in start..end { bit(a, position) == bit(b, position) }
-}
-
-pub proof fn bytes_agree(a: [u8], b: [u8], start: Int, end: Int) {
-  require 0 <= start <= end <= a.size and a.size == b.size
-  claim agree(a, b, start * 8, end * 8) == (a[start..end] == b[start..end])
-
-  if agree(a, b, start * 8, end * 8) {
-    prove every at in start..end { a[at] == b[at] } by {
-      prove every i in 0..8 { bit(a, at * 8 + i) == bit(b, at * 8 + i) }
-    }
-  }
 }
 
 pub fn bit_at(bytes: [u8], position: Size) -> Bool {

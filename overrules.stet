@@ -1,6 +1,6 @@
 // Makes each candidate in turn by overruling single votes, in the order that `Order` gives.
 
-import ./bits { bit, flip }
+import ./bits { bit, flip, same_bits }
 import ./candidates { Candidates, Doubt, can_overflow, doubt_of, is_set }
 import ./order { Order }
 import ./overflow { too_heavy }

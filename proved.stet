@@ -4,7 +4,7 @@
 // check here passes any one list of messages and fails on any other, so it can stand for every
 // check that depends only on the message.
 
-import ./bits { bit }
+import ./bits { bit, same_bits }
 import ./candidates { same_ranks }
 import ./header {
   amend, amend_keeps_places, begins_with, bits_are_read, can_merge, header_is_read_by_all,
@@ -13,7 +13,6 @@ import ./mergecopies {
   DisputedBit, Outcome, Reading, Reread, Span, Weights, describes_votes, merge, names_sources,
 }
 import ./overflow { too_heavy }
-import ./overrules { same_bits }
 import ./reread {
   Worry, ranks_bytes, weakest, worries_if_cut_short, worries_if_exhausted, worry_if_cut_short,
   worry_if_exhausted,

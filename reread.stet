@@ -1,6 +1,6 @@
 // Chooses the ranges that are most worth reading again, when no candidate has passed.
 
-import ./bits { mask_of }
+import ./bits { masks_cover_a_byte }
 import ./header { bits_are_read }
 import ./overflow { too_heavy }
 import ./reading { Reading, Span }

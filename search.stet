@@ -1,11 +1,11 @@
 // Tries candidate messages against the user's check, least doubtful first.
 
-import ./bits { agree, bit }
+import ./bits { agree, bit, same_bits }
 import ./candidates { is_set, same_ranks }
 import ./overflow { too_heavy }
 import ./overrules {
   doubt_against, has_priority, is_among, is_candidate, is_overruled, is_own, is_too_heavy, ranks_of,
-  ranks_tell_apart, same_bits,
+  ranks_tell_apart,
 }
 import ./reading { Reading, Span }
 import ./stretches {

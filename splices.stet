@@ -1,7 +1,7 @@
 // Makes each splice in turn, smallest sum of margins first. A splice is a set of changes, so
 // `Order` lists them just as it lists sets of votes, with the versions of one stretch as rivals.
 
-import ./bits { agree, bit, bytes_agree, flip }
+import ./bits { agree, bit, bytes_agree, flip, same_bits }
 import ./candidates { Candidates, Doubt, can_overflow, doubt_of, is_allowed, is_set, same_ranks }
 import ./changes {
   Change, first_copy, has_version, is_version, lists_changes, rank_changes, version_in,
@@ -10,7 +10,7 @@ import ./order { Order }
 import ./overflow { too_heavy }
 import ./overrules {
   differs_at, doubt_against, has_priority, is_candidate, is_overruled, is_own, is_too_heavy,
-  overrule, same_bits, set_names_one_candidate,
+  overrule, set_names_one_candidate,
 }
 import ./reading { Span, are_apart, is_inside }
 import ./versions { can_splice, follows, is_spliced }

@@ -3,9 +3,8 @@
 // The contested bytes form theirs first, so that a copy of weight 0 can't join two bursts. The
 // disputed bytes that those leave out then form stretches of their own, between them.
 
-import ./bits { bit, bytes_agree }
+import ./bits { bit, bytes_agree, masks_cover_a_byte }
 import ./reading { Reading, Span, are_apart, is_inside }
-import ./reread { masks_cover_a_byte }
 import ./terms { doubt_in, is_contested, is_disputed, is_hole, is_voted, keeps_agreed_bits, winner }
 import ./vote { Panel }
 

@@ -101,13 +101,3 @@ pub proof fn ranks_tell_apart(vote: Vote, a: [u8], b: [u8]) {
 
   if ranks_of(vote, a) == ranks_of(vote, b) { same_bits(a, b) }
 }
-
-pub proof fn same_bits(a: [u8], b: [u8]) {
-  require a.size == b.size
-    and every position in 0..a.size * 8 { bit(a, position) == bit(b, position) }
-  claim a == b
-
-  prove every at in 0..a.size { a[at] == b[at] } by {
-    prove every i in 0..8 { bit(a, at * 8 + i) == bit(b, at * 8 + i) }
-  }
-}

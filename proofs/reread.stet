@@ -42,17 +42,6 @@ proof fn byte_is_done(before: [Reread], after: [Reread], worries: [Worry?], at: 
   claim is_done_up_to(after, worries, at + 1)
 }
 
-pub proof fn masks_cover_a_byte(byte: u8, at: Size) {
-  require at <= Size.max_items()
-  claim (byte != 0) == any position in at * 8..at * 8 + 8 { (byte & mask_of(position)) != 0 }
-  claim every position in at * 8..at * 8 + 8 {
-    ((~byte & mask_of(position)) != 0) == ((byte & mask_of(position)) == 0)
-  }
-
-  prove every i in 0..8 { mask_of(at * 8 + i) == mask_of(i) }
-  prove (byte != 0) == any i in 0..8 { (byte & mask_of(i)) != 0 }
-}
-
 spec fn are_true_disputes(disputes: [Dispute], readings: [Reading], size: Int) -> Bool {
   lists_disputes(disputes, readings, size * 8)
     and every dispute in disputes { dispute.margin == margin_of(readings, dispute.position) }
