@@ -1,7 +1,4 @@
-// What a header means for the claims. Nothing here is compiled.
-//
-// A merge with a header has the vote, candidates and stretches that it would have if every copy had
-// read that header. So most claims are about such amended copies, though the code never makes them.
+// Checks a known header against the copies, and takes its bits out of the vote.
 
 import ./bits { agree, bit, bytes_agree }
 import ./reading { InputError, Reading, Span, names_first_fault }
@@ -10,6 +7,58 @@ import ./terms {
 }
 
 part proofs/header
+
+pub fn validate_header_size(header: [u8], message_size: Size) fails InputError {
+  if header.size > message_size { fail InputError.header_too_long(header.size, message_size) }
+}
+
+// Makes the header's bits agreed, so that they're never weighed or overruled. It may settle a
+// dispute or fill a hole, but a bit that the copies already agree on is never changed.
+// `seen_one` has the bits that some copy read as 1, and likewise for `seen_zero`.
+pub fn settle_header(header: [u8], edit seen_one: [u8], edit seen_zero: [u8]) fails InputError {
+  require header.size <= seen_one.size and seen_zero.size == seen_one.size
+  claim if succeeds {
+    every position in 0..header.size * 8 {
+      not clashes(header, old seen_one, old seen_zero, position)
+        and bit(seen_one, position) == bit(header, position)
+        and bit(seen_zero, position) != bit(header, position)
+    }
+  }
+
+  claim every position in header.size * 8..seen_one.size * 8 {
+    bit(seen_one, position) == bit(old seen_one, position)
+      and bit(seen_zero, position) == bit(old seen_zero, position)
+  }
+
+  claim if fails error {
+    error is :header_changes_agreed_bit(at)
+      and at < header.size
+      and (any position in at * 8..at * 8 + 8 {
+        clashes(header, old seen_one, old seen_zero, position)
+      })
+      and every position in 0..at * 8 { not clashes(header, old seen_one, old seen_zero, position) }
+  }
+
+  for at, byte in header {
+    invariant every i in 0..seen_one.size {
+      seen_one[i] == (if i < at { header[i] } else { (old seen_one)[i] })
+        and seen_zero[i] == (if i < at { ~header[i] } else { (old seen_zero)[i] })
+    }
+
+    proof mask_finds_clashes(header, old seen_one, old seen_zero, at)
+    agreed = seen_one[at] ^ seen_zero[at]
+    if ((byte ^ seen_one[at]) & agreed) != 0 { fail InputError.header_changes_agreed_bit(at) }
+    seen_one[at] = byte
+    seen_zero[at] = ~byte
+  }
+
+  prove every position in 0..header.size * 8 { bit(seen_zero, position) != bit(header, position) }
+}
+
+// The terms below are for claims, and are never compiled.
+//
+// A merge with a header has the vote, candidates and stretches that it would have if every copy had
+// read that header. So most claims are about such amended copies, though the code never makes them.
 
 // The copies as they'd be if each had read the header.
 pub spec fn amend(readings: [Reading], header: [u8]) -> [Reading] {
@@ -52,6 +101,12 @@ pub spec fn begins_with(message: [u8], header: [u8]) -> Bool {
 // Whether the readable copies agree on a bit, and the header has the other value.
 pub spec fn changes_agreed_bit(header: [u8], readings: [Reading], position: Int) -> Bool {
   not is_disputed(readings, position) and not was_read_as(readings, position, bit(header, position))
+}
+
+// Whether a bit was seen only one way, and the header has it the other.
+spec fn clashes(header: [u8], seen_one: [u8], seen_zero: [u8], position: Int) -> Bool {
+  bit(seen_one, position) != bit(seen_zero, position)
+    and bit(header, position) != bit(seen_one, position)
 }
 
 spec fn fit_together(readings: [Reading]) -> Bool {

@@ -4,7 +4,7 @@ import ./bits { bit, bit_at, flip, mask_of }
 import ./candidates { is_set }
 import ./header {
   amend, are_amended, bits_are_read, can_merge, explains_refusal, header_is_read_by_all,
-  vote_is_the_same,
+  settle_header, validate_header_size, vote_is_the_same,
 }
 import ./overflow { too_heavy }
 import ./reading { InputError, Reading, Span, validate }
@@ -55,7 +55,7 @@ pub fn Panel.new(readings: [Reading], header: [u8] = []) -> Panel fails InputErr
   claim if fails error { explains_refusal(error, readings, header) }
 
   size = validate(readings)
-  if header.size > size { fail InputError.header_too_long(header.size, size) }
+  validate_header_size(header, size)
 
   is_readable = readings.map(reading => reading.readable_bytes())
   var seen_one = List.filled(size, u8(0)), seen_zero = List.filled(size, u8(0))
@@ -106,48 +106,6 @@ simd fn note_bits(bytes: [u8], is_readable: [Bool], edit seen_one: [u8], edit se
     seen_one[at] |= byte & mask
     seen_zero[at] |= ~byte & mask
   }
-}
-
-// Makes the header's bits agreed, so that they're never weighed or overruled. It may settle a
-// dispute or fill a hole, but a bit that the copies already agree on is never changed.
-fn settle_header(header: [u8], edit seen_one: [u8], edit seen_zero: [u8]) fails InputError {
-  require header.size <= seen_one.size and seen_zero.size == seen_one.size
-  claim if succeeds {
-    every position in 0..header.size * 8 {
-      not clashes(header, old seen_one, old seen_zero, position)
-        and bit(seen_one, position) == bit(header, position)
-        and bit(seen_zero, position) != bit(header, position)
-    }
-  }
-
-  claim every position in header.size * 8..seen_one.size * 8 {
-    bit(seen_one, position) == bit(old seen_one, position)
-      and bit(seen_zero, position) == bit(old seen_zero, position)
-  }
-
-  claim if fails error {
-    error is :header_changes_agreed_bit(at)
-      and at < header.size
-      and (any position in at * 8..at * 8 + 8 {
-        clashes(header, old seen_one, old seen_zero, position)
-      })
-      and every position in 0..at * 8 { not clashes(header, old seen_one, old seen_zero, position) }
-  }
-
-  for at, byte in header {
-    invariant every i in 0..seen_one.size {
-      seen_one[i] == (if i < at { header[i] } else { (old seen_one)[i] })
-        and seen_zero[i] == (if i < at { ~header[i] } else { (old seen_zero)[i] })
-    }
-
-    proof mask_finds_clashes(header, old seen_one, old seen_zero, at)
-    agreed = seen_one[at] ^ seen_zero[at]
-    if ((byte ^ seen_one[at]) & agreed) != 0 { fail InputError.header_changes_agreed_bit(at) }
-    seen_one[at] = byte
-    seen_zero[at] = ~byte
-  }
-
-  prove every position in 0..header.size * 8 { bit(seen_zero, position) != bit(header, position) }
 }
 
 // A mask of the bits in one byte that were read both ways, or not at all.
@@ -349,12 +307,6 @@ pub fn Panel.narrowest_margin(self, at: Size, mask: u8) -> Size? {
 
 pub spec fn Panel.leaves_header(self, vote: Vote) -> Bool {
   every dispute in vote.disputes { dispute.position >= @header.size * 8 }
-}
-
-// Whether a bit was seen only one way, and the header has it the other.
-spec fn clashes(header: [u8], seen_one: [u8], seen_zero: [u8], position: Int) -> Bool {
-  bit(seen_one, position) != bit(seen_zero, position)
-    and bit(header, position) != bit(seen_one, position)
 }
 
 // Whether no two disputes have the same position, and each is before `end`.
