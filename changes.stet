@@ -1,9 +1,9 @@
 // The changes that splices are made of.
 
 import ./bits { bit_at }
-import ./candidates { Doubt }
 import ./overflow { too_heavy }
 import ./overrules { is_overruled, is_too_heavy }
+import ./rank_sets { Doubt }
 import ./reading { Span, are_apart, is_inside }
 import ./vote { Dispute, Vote }
 

@@ -1,8 +1,8 @@
-// The order of the tries that follow the voted message. It's that of `Candidates`, except that the
+// The order of the tries that follow the voted message. It's that of `RankSets`, except that the
 // copies' own candidates go ahead of the others that are as doubtful, in the order of the copies.
 
-import ./candidates { Candidate, Candidates, Doubt, can_overflow, doubt_of }
 import ./overflow { too_heavy }
+import ./rank_sets { Doubt, RankSet, RankSets, can_overflow, doubt_of }
 
 part proofs/order
 
@@ -14,28 +14,28 @@ data Turn { doubt: Int, index: Size }
 // them, until it does.
 pub type Order {
   pub readonly own: List<List<Size>>,
-  pub readonly rest: Candidates,
+  pub readonly rest: RankSets,
   turns: List<Turn>,
   early: Set<List<Size>>,
 }
   claim every ranks in @own { @rest.allows(ranks) }
-  claim are_true_turns(@turns, @own, @rest.margins) and @turns.strictly_sorted(is_later)
+  claim are_true_turns(@turns, @own, @rest.doubts) and @turns.strictly_sorted(is_later)
   claim are_ahead_of(@turns, @own, @rest.given)
   claim every index, ranks in @own {
     is_waiting(@turns, index) or @rest.given.has(ranks) or @early.has(ranks)
   }
 
-pub fn Order.new(take rest: Candidates, take own: List<List<Size>>) -> Order {
+pub fn Order.new(take rest: RankSets, take own: List<List<Size>>) -> Order {
   proved require rest.given.size == 0 and every ranks in own { rest.allows(ranks) }
-  claim result.own == old own and result.rest.margins == old rest.margins
+  claim result.own == old own and result.rest.doubts == old rest.doubts
   claim result.rest.rivals.groups == old rest.rivals.groups
   claim every ranks: List<Size> { result.has_given(ranks) == (ranks.size == 0) }
-  claim before too_heavy() { can_overflow(old rest.margins, old rest.rivals.groups) }
+  claim before too_heavy() { can_overflow(old rest.doubts, old rest.rivals.groups) }
 
   var turns = List<Turn>()
   for index, ranks in own {
     invariant turns.size == index and every i in 0..index { turns[i].index == i }
-    invariant are_true_turns(turns, own, rest.margins)
+    invariant are_true_turns(turns, own, rest.doubts)
 
     turns.push(Turn { doubt: rest.doubt(ranks), index })
   }
@@ -49,15 +49,15 @@ pub fn Order.new(take rest: Candidates, take own: List<List<Size>>) -> Order {
   Order { own, rest, turns, early }
 }
 
-pub fn Order.next(edit self) -> Candidate? {
-  claim @own == old @own and @rest.margins == old @rest.margins
+pub fn Order.next(edit self) -> RankSet? {
+  claim @own == old @own and @rest.doubts == old @rest.doubts
   claim @rest.rivals.groups == old @rest.rivals.groups
-  claim before too_heavy() { can_overflow(old @rest.margins, old @rest.rivals.groups) }
+  claim before too_heavy() { can_overflow(old @rest.doubts, old @rest.rivals.groups) }
 
   // Each set is given out once, with its true doubt.
   claim if result is some(next) {
     @rest.allows(next.ranks)
-      and next.doubt == doubt_of(next.ranks, @rest.margins)
+      and next.doubt == doubt_of(next.ranks, @rest.doubts)
       and not (old self).has_given(next.ranks)
   }
 
@@ -69,14 +69,14 @@ pub fn Order.next(edit self) -> Candidate? {
   // While any set is left, one is given out, and it's no more doubtful than that set.
   claim every ranks: List<Size> {
     if @rest.allows(ranks) and not (old self).has_given(ranks) {
-      result is some(next) and next.doubt <= doubt_of(ranks, @rest.margins)
+      result is some(next) and next.doubt <= doubt_of(ranks, @rest.doubts)
     }
   }
 
   // Of the sets that are as doubtful as a copy's own, only an earlier copy's goes ahead of it.
   claim if result is some(next) {
     every index, ranks in @own {
-      if not (old self).has_given(ranks) and doubt_of(ranks, @rest.margins) <= next.doubt {
+      if not (old self).has_given(ranks) and doubt_of(ranks, @rest.doubts) <= next.doubt {
         any earlier in 0..=index { @own[earlier] == next.ranks }
       }
     }
@@ -84,13 +84,13 @@ pub fn Order.next(edit self) -> Candidate? {
 
   loop {
     decreases (@turns.size, @early.size)
-    invariant @own == old @own and @rest.margins == old @rest.margins
+    invariant @own == old @own and @rest.doubts == old @rest.doubts
     invariant @rest.rivals.groups == old @rest.rivals.groups
     invariant every ranks: List<Size> {
       (@rest.given.has(ranks) or @early.has(ranks)) == (old self).has_given(ranks)
     }
 
-    invariant are_true_turns(@turns, @own, @rest.margins) and @turns.strictly_sorted(is_later)
+    invariant are_true_turns(@turns, @own, @rest.doubts) and @turns.strictly_sorted(is_later)
     invariant are_ahead_of(@turns, @own, @rest.given)
     invariant every index, ranks in @own {
       is_waiting(@turns, index) or (old self).has_given(ranks)
@@ -99,10 +99,10 @@ pub fn Order.next(edit self) -> Candidate? {
     if @turns.last() is some(turn) and not @rest.has_less_doubtful(turn.doubt) {
       _ = @turns.pop()
       ranks = @own[turn.index]
-      if @early.add(ranks) { return Candidate { doubt: turn.doubt, ranks } }
+      if @early.add(ranks) { return RankSet { doubt: turn.doubt, ranks } }
     } else {
-      candidate = try @rest.next()
-      if not @early.swap_remove(candidate.ranks) { return candidate }
+      set = try @rest.next()
+      if not @early.swap_remove(set.ranks) { return set }
     }
   }
 }

@@ -1,6 +1,6 @@
-fn order_of(margins: [Doubt], own: [List<Size>]) -> Text {
-  var order = Order(Candidates(margins), own), sets = List<Text>()
-  while order.next() is some(candidate) { sets.push("{candidate.ranks}={candidate.doubt}") }
+fn order_of(doubts: [Doubt], own: [List<Size>]) -> Text {
+  var order = Order(RankSets(doubts), own), sets = List<Text>()
+  while order.next() is some(set) { sets.push("{set.ranks}={set.doubt}") }
   sets.join(" ")
 }
 

@@ -1,9 +1,9 @@
 // Makes each candidate in turn by overruling single votes, in the order that `Order` gives.
 
 import ./bits { bit, flip, same_bits }
-import ./candidates { Candidates, Doubt, can_overflow, doubt_of, is_set }
 import ./order { Order }
 import ./overflow { too_heavy }
+import ./rank_sets { Doubt, RankSets, can_overflow, doubt_of, is_set }
 import ./vote { Dispute, Vote }
 
 part proofs/overrules
@@ -15,7 +15,7 @@ pub type Overrules {
   pub readonly message: List<u8>,
   pub readonly ranks: List<Size>,
 }
-  claim are_margins_of(@order.rest.margins, @vote) and @order.rest.rivals.groups.size == 0
+  claim are_margins_of(@order.rest.doubts, @vote) and @order.rest.rivals.groups.size == 0
   claim is_set(@ranks, @vote.disputes.size) and differs_at(@message, @vote.message, @vote, @ranks)
 
 // Begins at the voted message. `own` has the ranks that each copy's own candidate overrules.
@@ -26,8 +26,8 @@ pub fn Overrules.new(vote: Vote, take own: List<List<Size>>) -> Overrules {
   claim before too_heavy() { is_too_heavy(vote) }
 
   proof set_names_one_candidate(vote, [], vote.message)
-  sets = candidates_of(vote)
-  proof only_heavy_votes_overflow(vote, sets.margins, sets.rivals.groups)
+  sets = sets_of_votes(vote)
+  proof only_heavy_votes_overflow(vote, sets.doubts, sets.rivals.groups)
   Overrules { vote, order: Order(sets, own), message: vote.message, ranks: [] }
 }
 
@@ -56,21 +56,21 @@ pub fn Overrules.next(edit self) -> Int? {
     }
   }
 
-  proof candidates_are_sets(@vote, @order.rest.margins)
-  proof only_heavy_votes_overflow(@vote, @order.rest.margins, @order.rest.rivals.groups)
-  candidate = try @order.next()
+  proof candidates_are_sets(@vote, @order.rest.doubts)
+  proof only_heavy_votes_overflow(@vote, @order.rest.doubts, @order.rest.rivals.groups)
+  set = try @order.next()
   overrule(edit @message, @vote, @ranks)
-  overrule(edit @message, @vote, candidate.ranks)
-  proof set_names_one_candidate(@vote, candidate.ranks, @message)
-  @ranks = take candidate.ranks
-  candidate.doubt
+  overrule(edit @message, @vote, set.ranks)
+  proof set_names_one_candidate(@vote, set.ranks, @message)
+  @ranks = take set.ranks
+  set.doubt
 }
 
-fn candidates_of(vote: Vote) -> Candidates {
+fn sets_of_votes(vote: Vote) -> RankSets {
   claim result.rivals.groups.size == 0
-  claim are_margins_of(result.margins, vote) and result.given.size == 0
+  claim are_margins_of(result.doubts, vote) and result.given.size == 0
 
-  Candidates(vote.disputes.map(dispute => Doubt(dispute.margin)))
+  RankSets(vote.disputes.map(dispute => Doubt(dispute.margin)))
 }
 
 // Overrules some votes, or restores them. Working in place keeps the cost of a try, apart from the

@@ -5,7 +5,6 @@
 // check that depends only on the message.
 
 import ./bits { bit, same_bits }
-import ./candidates { same_ranks }
 import ./header {
   amend, amend_keeps_places, begins_with, bits_are_read, can_merge, header_is_read_by_all,
 }
@@ -13,6 +12,7 @@ import ./mergecopies {
   DisputedBit, Outcome, Reading, Reread, Span, Weights, describes_votes, merge, names_sources,
 }
 import ./overflow { too_heavy }
+import ./rank_sets { same_ranks }
 import ./reread {
   Worry, ranks_bytes, weakest, worries_if_cut_short, worries_if_exhausted, worry_if_cut_short,
   worry_if_exhausted,

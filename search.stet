@@ -1,12 +1,12 @@
 // Tries candidate messages against the user's check, least doubtful first.
 
 import ./bits { agree, bit, same_bits }
-import ./candidates { is_set, same_ranks }
 import ./overflow { too_heavy }
 import ./overrules {
   doubt_against, has_priority, is_among, is_candidate, is_overruled, is_own, is_too_heavy, ranks_of,
   ranks_tell_apart,
 }
+import ./rank_sets { is_set, same_ranks }
 import ./reading { Reading, Span }
 import ./stretches {
   covers_conflicts, has_conflict, has_few_splices, has_own_version, has_voted_version,

@@ -2,7 +2,6 @@
 // `Order` lists them just as it lists sets of votes, with the versions of one stretch as rivals.
 
 import ./bits { agree, bit, bytes_agree, flip, same_bits }
-import ./candidates { Candidates, Doubt, can_overflow, doubt_of, is_allowed, is_set, same_ranks }
 import ./changes {
   Change, first_copy, has_version, is_version, lists_changes, rank_changes, version_in,
 }
@@ -12,6 +11,7 @@ import ./overrules {
   differs_at, doubt_against, has_priority, is_candidate, is_overruled, is_own, is_too_heavy,
   overrule, set_names_one_candidate,
 }
+import ./rank_sets { Doubt, RankSets, can_overflow, doubt_of, is_allowed, is_set, same_ranks }
 import ./reading { Span, are_apart, is_inside }
 import ./versions { can_splice, follows, is_spliced }
 import ./vote { Vote }
@@ -33,7 +33,7 @@ pub type Splices {
   ranks: List<Size>,
 }
   claim @pieces.come_from(@lost) and @pieces.have_own_sets(@order.own)
-  claim @pieces.are_ranked_by(@order.rest.margins, @order.rest.rivals.groups)
+  claim @pieces.are_ranked_by(@order.rest.doubts, @order.rest.rivals.groups)
   claim @pieces.fit(@ranks) and @pieces.make(@ranks, @message)
 
 // Begins at the voted message. `lost` has the ranks of the votes that each copy lost.
@@ -47,10 +47,10 @@ pub fn Splices.new(vote: Vote, lost: [List<Size>], stretches: [Span]) -> Splices
   own = lost.map(ranks => own_candidate(vote, ranks))
   proof own_candidates_stay_inside(vote, lost, own, stretches)
   ranked = rank_changes(vote, own, stretches)
-  sets = Candidates(ranked.map(change => change.doubt), ranked.map(change => change.start))
+  sets = RankSets(ranked.map(change => change.doubt), ranked.map(change => change.start))
   pieces = Pieces { vote, stretches, own, changes: ranked }
-  proof only_heavy_splices_overflow(pieces, sets.margins, sets.rivals.groups)
-  proof splices_are_sets(pieces, sets.margins, sets.rivals.groups)
+  proof only_heavy_splices_overflow(pieces, sets.doubts, sets.rivals.groups)
+  proof splices_are_sets(pieces, sets.doubts, sets.rivals.groups)
   proof set_names_one_splice(pieces, [], vote.message)
   order = Order(sets, pieces.own_sets())
   Splices { pieces, lost: proof_only(lost), order, message: vote.message, ranks: [] }
@@ -83,8 +83,8 @@ pub fn Splices.next(edit self) -> Int? {
     }
   }
 
-  proof only_heavy_splices_overflow(@pieces, @order.rest.margins, @order.rest.rivals.groups)
-  proof splices_are_sets(@pieces, @order.rest.margins, @order.rest.rivals.groups)
+  proof only_heavy_splices_overflow(@pieces, @order.rest.doubts, @order.rest.rivals.groups)
+  proof splices_are_sets(@pieces, @order.rest.doubts, @order.rest.rivals.groups)
   proof bytes_and_ranks_agree(@pieces, @lost)
   splice = try @order.next()
   @pieces.undo(edit @message, @ranks)

@@ -2,8 +2,8 @@
 // bytes, so that a long stretch doesn't slow down every try.
 
 import ./bits { agree, bit }
-import ./candidates { is_set, same_ranks }
 import ./overrules { differs_at, has_priority, is_among, is_candidate, is_own, ranks_of }
+import ./rank_sets { is_set, same_ranks }
 import ./reading { Span, are_apart, is_inside }
 import ./vote { Vote }
 

@@ -1,12 +1,12 @@
 // The weighted vote on each bit of the message.
 
 import ./bits { bit, bit_at, flip, mask_of }
-import ./candidates { is_set }
 import ./header {
   amend, are_amended, bits_are_read, can_merge, explains_refusal, header_is_read_by_all,
   settle_header, validate_header_size, vote_is_the_same,
 }
 import ./overflow { too_heavy }
+import ./rank_sets { is_set }
 import ./reading { InputError, Reading, Span, validate }
 import ./terms {
   is_backed, is_contested, is_disputed, is_hole, keeps_agreed_bits, margin_of, support,

@@ -2,9 +2,9 @@
 
 part of order
 
-spec fn are_true_turns(turns: [Turn], own: [List<Size>], margins: [Doubt]) -> Bool {
+spec fn are_true_turns(turns: [Turn], own: [List<Size>], doubts: [Doubt]) -> Bool {
   every turn in turns {
-    turn.index < own.size and turn.doubt == doubt_of(own[turn.index], margins)
+    turn.index < own.size and turn.doubt == doubt_of(own[turn.index], doubts)
   }
 }
 

@@ -2,9 +2,9 @@
 
 part of overrules
 
-spec fn are_margins_of(margins: [Doubt], vote: Vote) -> Bool {
-  margins.size == vote.disputes.size
-    and every rank, dispute in vote.disputes { margins[rank] == dispute.margin }
+spec fn are_margins_of(doubts: [Doubt], vote: Vote) -> Bool {
+  doubts.size == vote.disputes.size
+    and every rank, dispute in vote.disputes { doubts[rank] == dispute.margin }
 }
 
 // The ranks of the votes that a message overrules.
@@ -30,9 +30,9 @@ spec fn ranks_below(vote: Vote, message: [u8], count: Int) -> [Size] {
   }
 }
 
-proof fn doubts_agree(vote: Vote, margins: [Doubt], message: [u8], count: Int) {
-  require are_margins_of(margins, vote) and 0 <= count <= vote.disputes.size
-  claim doubt_of(ranks_below(vote, message, count), margins)
+proof fn doubts_agree(vote: Vote, doubts: [Doubt], message: [u8], count: Int) {
+  require are_margins_of(doubts, vote) and 0 <= count <= vote.disputes.size
+  claim doubt_of(ranks_below(vote, message, count), doubts)
     == vote.disputes[..count].sum(dispute => if is_overruled(vote, message, dispute) {
       dispute.margin
     } else {
@@ -41,17 +41,17 @@ proof fn doubts_agree(vote: Vote, margins: [Doubt], message: [u8], count: Int) {
 
   decreases count
 
-  if count > 0 { doubts_agree(vote, margins, message, count - 1) }
+  if count > 0 { doubts_agree(vote, doubts, message, count - 1) }
 }
 
-proof fn candidates_are_sets(vote: Vote, margins: [Doubt]) {
-  require are_margins_of(margins, vote)
+proof fn candidates_are_sets(vote: Vote, doubts: [Doubt]) {
+  require are_margins_of(doubts, vote)
   claim every message: List<u8> {
-    is_set(ranks_of(vote, message), margins.size)
-      and ranks_of(vote, message).size <= margins.size
-      and doubt_of(ranks_of(vote, message), margins) == doubt_against(vote, message)
+    is_set(ranks_of(vote, message), doubts.size)
+      and ranks_of(vote, message).size <= doubts.size
+      and doubt_of(ranks_of(vote, message), doubts) == doubt_against(vote, message)
   } by {
-    doubts_agree(vote, margins, message, margins.size)
+    doubts_agree(vote, doubts, message, doubts.size)
   }
 }
 
@@ -72,26 +72,26 @@ pub proof fn set_names_one_candidate(vote: Vote, ranks: [Size], message: [u8]) {
   same_members_sorted(ranks_of(vote, message), ranks, (a, b) => a < b)
 }
 
-proof fn doubt_is_within_total(vote: Vote, margins: [Doubt], ranks: [Size], count: Int) {
-  require are_margins_of(margins, vote) and is_set(ranks, count) and 0 <= count <= margins.size
-  claim doubt_of(ranks, margins) <= vote.disputes[..count].sum(dispute => dispute.margin)
+proof fn doubt_is_within_total(vote: Vote, doubts: [Doubt], ranks: [Size], count: Int) {
+  require are_margins_of(doubts, vote) and is_set(ranks, count) and 0 <= count <= doubts.size
+  claim doubt_of(ranks, doubts) <= vote.disputes[..count].sum(dispute => dispute.margin)
   decreases ranks.size
 
   if ranks.last() is some(highest) {
-    doubt_is_within_total(vote, margins, ranks[..ranks.size - 1], highest)
+    doubt_is_within_total(vote, doubts, ranks[..ranks.size - 1], highest)
   }
 }
 
-proof fn only_heavy_votes_overflow(vote: Vote, margins: [Doubt], groups: [Size]) {
-  require are_margins_of(margins, vote)
-  claim is_too_heavy(vote) or not can_overflow(margins, groups)
+proof fn only_heavy_votes_overflow(vote: Vote, doubts: [Doubt], groups: [Size]) {
+  require are_margins_of(doubts, vote)
+  claim is_too_heavy(vote) or not can_overflow(doubts, groups)
 
   prove every ranks: List<Size> {
-    if is_set(ranks, margins.size) {
-      doubt_of(ranks, margins) <= vote.disputes.sum(dispute => dispute.margin)
+    if is_set(ranks, doubts.size) {
+      doubt_of(ranks, doubts) <= vote.disputes.sum(dispute => dispute.margin)
     }
   } by {
-    doubt_is_within_total(vote, margins, ranks, margins.size)
+    doubt_is_within_total(vote, doubts, ranks, doubts.size)
   }
 }
 

@@ -33,12 +33,10 @@ spec fn Pieces.list_by_copy(self, sets: [List<Size>], count: Int) -> Bool {
   }
 }
 
-spec fn Pieces.are_ranked_by(self, margins: [Doubt], groups: [Size]) -> Bool {
-  margins.size == @changes.size
-    and groups.size == @changes.size
-    and every rank, change in @changes {
-      margins[rank] == change.doubt and groups[rank] == change.start
-    }
+spec fn Pieces.are_ranked_by(self, doubts: [Doubt], groups: [Size]) -> Bool {
+  doubts.size == @changes.size and groups.size == @changes.size and every rank, change in @changes {
+    doubts[rank] == change.doubt and groups[rank] == change.start
+  }
 }
 
 // Whether these changes can be made together.
@@ -247,33 +245,33 @@ proof fn change_stands_alone(pieces: Pieces, ranks: [Size], at: Size) {
 
 proof fn doubts_add_up(
   pieces: Pieces,
-  margins: [Doubt],
+  doubts: [Doubt],
   groups: [Size],
   ranks: [Size],
   count: Size,
 ) {
-  require pieces.are_ranked_by(margins, groups) and pieces.fit(ranks) and count <= ranks.size
-  claim doubt_of(ranks[..count], margins) == pieces.doubt_of_set(ranks[..count])
+  require pieces.are_ranked_by(doubts, groups) and pieces.fit(ranks) and count <= ranks.size
+  claim doubt_of(ranks[..count], doubts) == pieces.doubt_of_set(ranks[..count])
   decreases count
 
   if count > 0 {
-    doubts_add_up(pieces, margins, groups, ranks, count - 1)
+    doubts_add_up(pieces, doubts, groups, ranks, count - 1)
     change_stands_alone(pieces, ranks, count - 1)
     change = pieces.changes[ranks[count - 1]]
     prove change.doubt == pieces.doubt_of_change(change) by { changes_are_sound(pieces) }
   }
 }
 
-proof fn only_heavy_splices_overflow(pieces: Pieces, margins: [Doubt], groups: [Size]) {
-  require pieces.are_ranked_by(margins, groups)
-  claim is_too_heavy(pieces.vote) or not can_overflow(margins, groups)
+proof fn only_heavy_splices_overflow(pieces: Pieces, doubts: [Doubt], groups: [Size]) {
+  require pieces.are_ranked_by(doubts, groups)
+  claim is_too_heavy(pieces.vote) or not can_overflow(doubts, groups)
 
   prove every ranks: List<Size> {
-    if is_allowed(ranks, margins.size, groups) {
-      doubt_of(ranks, margins) <= pieces.vote.disputes.sum(dispute => dispute.margin)
+    if is_allowed(ranks, doubts.size, groups) {
+      doubt_of(ranks, doubts) <= pieces.vote.disputes.sum(dispute => dispute.margin)
     }
   } by {
-    doubts_add_up(pieces, margins, groups, ranks, ranks.size)
+    doubts_add_up(pieces, doubts, groups, ranks, ranks.size)
   }
 }
 
@@ -400,18 +398,18 @@ proof fn set_names_one_splice(pieces: Pieces, ranks: [Size], message: [u8]) {
   set_makes_a_splice(pieces, ranks, message)
 }
 
-proof fn splices_are_sets(pieces: Pieces, margins: [Doubt], groups: [Size]) {
-  require pieces.are_ranked_by(margins, groups)
-  claim every ranks: List<Size> { pieces.fit(ranks) == is_allowed(ranks, margins.size, groups) }
+proof fn splices_are_sets(pieces: Pieces, doubts: [Doubt], groups: [Size]) {
+  require pieces.are_ranked_by(doubts, groups)
+  claim every ranks: List<Size> { pieces.fit(ranks) == is_allowed(ranks, doubts.size, groups) }
   claim every message: List<u8> {
     if pieces.can_make(message) {
-      is_allowed(pieces.found_in(message), margins.size, groups)
-        and doubt_of(pieces.found_in(message), margins) == doubt_against(pieces.vote, message)
+      is_allowed(pieces.found_in(message), doubts.size, groups)
+        and doubt_of(pieces.found_in(message), doubts) == doubt_against(pieces.vote, message)
     }
   } by {
     ranks = pieces.found_in(message)
     splice_is_a_set(pieces, message)
-    doubts_add_up(pieces, margins, groups, ranks, ranks.size)
+    doubts_add_up(pieces, doubts, groups, ranks, ranks.size)
   }
 }
 

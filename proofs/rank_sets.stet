@@ -1,10 +1,10 @@
 // Why the queue gives out each set once, and in order.
 
-part of candidates
+part of rank_sets
 
-spec fn is_rising(margins: [Doubt]) -> Bool {
-  every j in 0..margins.size {
-    every i in 0..j { margins[i] <= margins[j] }
+spec fn is_rising(doubts: [Doubt]) -> Bool {
+  every j in 0..doubts.size {
+    every i in 0..j { doubts[i] <= doubts[j] }
   }
 }
 
@@ -46,13 +46,13 @@ spec fn is_ready(ranks: [Size], count: Int, groups: [Size], given: [List<Size>])
   is_allowed(ranks, count, groups) and is_reached(ranks, groups, given) and not given.has(ranks)
 }
 
-spec fn times_queued(queue: [Candidate], ranks: [Size]) -> Int {
+spec fn times_queued(queue: [RankSet], ranks: [Size]) -> Int {
   queue.count(queued => queued.ranks == ranks)
 }
 
 // The queue has each ready set once, and nothing else.
 spec fn holds_ready_sets(
-  queue: [Candidate],
+  queue: [RankSet],
   count: Int,
   groups: [Size],
   given: [List<Size>],
@@ -62,19 +62,19 @@ spec fn holds_ready_sets(
   }
 }
 
-spec fn has_true_doubts(queue: [Candidate], margins: [Doubt]) -> Bool {
-  every queued in queue { queued.doubt == doubt_of(queued.ranks, margins) }
+spec fn has_true_doubts(queue: [RankSet], doubts: [Doubt]) -> Bool {
+  every queued in queue { queued.doubt == doubt_of(queued.ranks, doubts) }
 }
 
-spec fn adds_one(before: [Candidate], after: [Candidate], added: [Size]) -> Bool {
+spec fn adds_one(before: [RankSet], after: [RankSet], added: [Size]) -> Bool {
   every ranks: List<Size> {
     times_queued(after, ranks) == times_queued(before, ranks) + Int(ranks == added)
   }
 }
 
 spec fn adds_children(
-  before: [Candidate],
-  after: [Candidate],
+  before: [RankSet],
+  after: [RankSet],
   parent: [Size],
   count: Int,
   groups: [Size],
@@ -85,12 +85,12 @@ spec fn adds_children(
   }
 }
 
-proof fn is_ordering(queue: [Candidate]) { claim is_strict_weak_order(queue, comes_before) }
+proof fn is_ordering(queue: [RankSet]) { claim is_strict_weak_order(queue, comes_before) }
 
 proof fn children_become_ready(
-  before: [Candidate],
-  rest: [Candidate],
-  after: [Candidate],
+  before: [RankSet],
+  rest: [RankSet],
+  after: [RankSet],
   parent: List<Size>,
   count: Int,
   groups: [Size],
@@ -129,57 +129,57 @@ proof fn one_child_moves(parent: [Size], moved: Size, count: Int, groups: [Size]
 }
 
 // A parent has no rivals either, and is no more doubtful than its child.
-proof fn parent_comes_first(ranks: [Size], margins: [Doubt], groups: [Size]) {
-  require is_rising(margins) and is_allowed(ranks, margins.size, groups) and ranks.size > 0
+proof fn parent_comes_first(ranks: [Size], doubts: [Doubt], groups: [Size]) {
+  require is_rising(doubts) and is_allowed(ranks, doubts.size, groups) and ranks.size > 0
 
   spec parent = parent_of(ranks, groups)
-  claim is_allowed(parent, margins.size, groups) and parent.size <= ranks.size
-  claim above(parent) < above(ranks) and doubt_of(parent, margins) <= doubt_of(ranks, margins)
+  claim is_allowed(parent, doubts.size, groups) and parent.size <= ranks.size
+  claim above(parent) < above(ranks) and doubt_of(parent, doubts) <= doubt_of(ranks, doubts)
 }
 
 // A set that hasn't been given out is in the queue, or else one of its ancestors is.
 proof fn has_queued_ancestor(
   ranks: List<Size>,
-  queue: [Candidate],
-  margins: [Doubt],
+  queue: [RankSet],
+  doubts: [Doubt],
   groups: [Size],
   given: [List<Size>],
 ) {
   require ranks.size <= Size.max_items()
-  require is_rising(margins) and is_allowed(ranks, margins.size, groups) and not given.has(ranks)
-  require has_true_doubts(queue, margins) and holds_ready_sets(queue, margins.size, groups, given)
-  claim any queued in queue { queued.doubt <= doubt_of(ranks, margins) }
+  require is_rising(doubts) and is_allowed(ranks, doubts.size, groups) and not given.has(ranks)
+  require has_true_doubts(queue, doubts) and holds_ready_sets(queue, doubts.size, groups, given)
+  claim any queued in queue { queued.doubt <= doubt_of(ranks, doubts) }
   decreases above(ranks)
 
   if not is_reached(ranks, groups, given) {
     // So whatever covers the parent covers this set too.
-    parent_comes_first(ranks, margins, groups)
-    has_queued_ancestor(parent_of(ranks, groups), queue, margins, groups, given)
+    parent_comes_first(ranks, doubts, groups)
+    has_queued_ancestor(parent_of(ranks, groups), queue, doubts, groups, given)
   }
 }
 
 proof fn queue_covers_the_rest(
-  queue: [Candidate],
-  margins: [Doubt],
+  queue: [RankSet],
+  doubts: [Doubt],
   groups: [Size],
   given: [List<Size>],
 ) {
-  require is_rising(margins)
-  require has_true_doubts(queue, margins) and holds_ready_sets(queue, margins.size, groups, given)
+  require is_rising(doubts)
+  require has_true_doubts(queue, doubts) and holds_ready_sets(queue, doubts.size, groups, given)
   claim every ranks: List<Size> {
-    if is_allowed(ranks, margins.size, groups) and not given.has(ranks) {
-      any queued in queue { queued.doubt <= doubt_of(ranks, margins) }
+    if is_allowed(ranks, doubts.size, groups) and not given.has(ranks) {
+      any queued in queue { queued.doubt <= doubt_of(ranks, doubts) }
     }
   } by {
-    has_queued_ancestor(ranks, queue, margins, groups, given)
+    has_queued_ancestor(ranks, queue, doubts, groups, given)
   }
 }
 
-proof fn may_overflow(ranks: List<Size>, margins: [Doubt], groups: [Size]) {
-  require is_allowed(ranks, margins.size, groups) and margins.size <= Size.max_items()
-  claim doubt_of(ranks, margins) <= Int.max_value() or can_overflow(margins, groups)
+proof fn may_overflow(ranks: List<Size>, doubts: [Doubt], groups: [Size]) {
+  require is_allowed(ranks, doubts.size, groups) and doubts.size <= Size.max_items()
+  claim doubt_of(ranks, doubts) <= Int.max_value() or can_overflow(doubts, groups)
 
-  pigeonhole_in_range(ranks, rank => rank, 0, margins.size)
+  pigeonhole_in_range(ranks, rank => rank, 0, doubts.size)
 }
 
 pub proof fn same_ranks(first: [Size], second: [Size], count: Size) {
