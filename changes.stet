@@ -13,28 +13,28 @@ part proofs/changes
 // `copies` have in their own candidates. If there are no copies, it's a guess at one bit of a hole.
 pub data Change { doubt: Doubt, start: Size, end: Size, copies: List<Size> }
 
-// Every change, ranked by doubt, then by position, and then by the first copy that has it. `own`
-// has each copy's own candidate.
-pub fn rank_changes(vote: Vote, own: [List<u8>], stretches: [Span]) -> List<Change> {
+// Every change, ranked by doubt, then by position, and then by the first copy that has it.
+// `own_candidates` has each copy's own candidate.
+pub fn rank_changes(vote: Vote, own_candidates: [List<u8>], stretches: [Span]) -> List<Change> {
   proved require are_apart(stretches, vote.message.size)
-  proved require every message in own { message.size == vote.message.size }
-  claim lists_changes(result, vote, own, stretches, stretches.size)
+  proved require every message in own_candidates { message.size == vote.message.size }
+  claim lists_changes(result, vote, own_candidates, stretches, stretches.size)
   claim result.map(change => change.doubt).is_sorted()
   claim before too_heavy() { is_too_heavy(vote) }
 
   disputes = sort_into(stretches, vote.disputes)
   var changes = disputes[stretches.size].map(dispute => guess(dispute))
-  proof guesses_are_listed(changes, disputes[stretches.size], vote, own, stretches)
+  proof guesses_are_listed(changes, disputes[stretches.size], vote, own_candidates, stretches)
   for index, span in stretches {
-    invariant lists_changes(changes, vote, own, stretches, index)
+    invariant lists_changes(changes, vote, own_candidates, stretches, index)
 
-    changes.append(versions_of(span, disputes[index], vote, own))
+    changes.append(versions_of(span, disputes[index], vote, own_candidates))
   }
 
   // The sort is stable, so versions that tie stay in the order of their first copies.
   spec unsorted = changes
   changes.sort_by(change => (change.doubt, change.start))
-  proof order_is_ignored(unsorted, changes, vote, own, stretches)
+  proof order_is_ignored(unsorted, changes, vote, own_candidates, stretches)
   changes
 }
 
@@ -80,29 +80,34 @@ fn guess(dispute: Dispute) -> Change {
 }
 
 // A change for each version of a stretch but the vote's, in the order of their first copies.
-fn versions_of(span: Span, disputes: [Dispute], vote: Vote, own: [List<u8>]) -> List<Change> {
+fn versions_of(
+  span: Span,
+  disputes: [Dispute],
+  vote: Vote,
+  own_candidates: [List<u8>],
+) -> List<Change> {
   proved require 0 <= span.start < span.end <= vote.message.size
-  proved require every message in own { message.size == vote.message.size }
+  proved require every message in own_candidates { message.size == vote.message.size }
   proved require disputes == disputes_in(vote.disputes, span)
-  claim lists_versions(result, span, vote, own, own.size)
+  claim lists_versions(result, span, vote, own_candidates, own_candidates.size)
   claim before too_heavy() { is_too_heavy(vote) }
 
   var changes = List<Change>(), places = Map<List<u8>, Size>()
-  for index, message in own {
-    invariant lists_versions(changes, span, vote, own, index)
-    invariant finds_versions(places, changes, span, own)
+  for index, message in own_candidates {
+    invariant lists_versions(changes, span, vote, own_candidates, index)
+    invariant finds_versions(places, changes, span, own_candidates)
 
     spec before = changes
     version = span.of(message)
     if version == span.of(vote.message) { continue }
     if places.get(version) is some(place) {
       changes[place].copies.push(index)
-      proof copy_is_added(before, changes, place, span, vote, own, index)
+      proof copy_is_added(before, changes, place, span, vote, own_candidates, index)
     } else {
       places[version] = changes.size
       doubt = doubt_among(disputes, vote, message)
       changes.push(Change { doubt, start: span.start * 8, end: span.end * 8, copies: [index] })
-      proof version_is_added(before, changes[before.size], span, vote, own, index)
+      proof version_is_added(before, changes[before.size], span, vote, own_candidates, index)
     }
   }
 
@@ -133,7 +138,7 @@ fn doubt_among(disputes: [Dispute], vote: Vote, message: [u8]) -> Doubt {
 pub spec fn lists_changes(
   changes: [Change],
   vote: Vote,
-  own: [List<u8>],
+  own_candidates: [List<u8>],
   stretches: [Span],
   count: Int,
 ) -> Bool {
@@ -141,8 +146,9 @@ pub spec fn lists_changes(
 
   0 <= count <= stretches.size
     and (every change in changes {
-      is_guess(change, vote, stretches)
-        or any index in 0..count { is_version(change, stretches[index], vote, own, own.size) }
+      is_guess(change, vote, stretches) or any index in 0..count {
+        is_version(change, stretches[index], vote, own_candidates, own_candidates.size)
+      }
     })
     and changes.all_distinct(change => (change.start, first_copy(change)))
     and (every dispute in vote.disputes {
@@ -150,7 +156,9 @@ pub spec fn lists_changes(
         or any change in changes { change.start == dispute.position }
     })
     and every place in 0..count {
-      every index in 0..own.size { has_version(changes, stretches[place], vote, own, index) }
+      every index in 0..own_candidates.size {
+        has_version(changes, stretches[place], vote, own_candidates, index)
+      }
     }
 }
 
@@ -173,19 +181,20 @@ pub spec fn is_version(
   change: Change,
   span: Span,
   vote: Vote,
-  own: [List<u8>],
+  own_candidates: [List<u8>],
   count: Int,
 ) -> Bool {
   first = first_copy(change)
   change.start == span.start * 8
     and change.end == span.end * 8
-    and 0 <= first < count <= own.size
-    and version_in(own[first], span) != version_in(vote.message, span)
-    and change.doubt == margins_lost(disputes_in(vote.disputes, span), vote, own[first])
+    and 0 <= first < count <= own_candidates.size
+    and version_in(own_candidates[first], span) != version_in(vote.message, span)
+    and change.doubt == margins_lost(disputes_in(vote.disputes, span), vote, own_candidates[first])
     and change.copies.strictly_sorted((a, b) => a < b)
     and (every index in change.copies { index < count })
     and every index in 0..count {
-      change.copies.has(index) == (version_in(own[index], span) == version_in(own[first], span))
+      change.copies.has(index)
+        == (version_in(own_candidates[index], span) == version_in(own_candidates[first], span))
     }
 }
 
@@ -194,11 +203,11 @@ pub spec fn has_version(
   changes: [Change],
   span: Span,
   vote: Vote,
-  own: [List<u8>],
+  own_candidates: [List<u8>],
   index: Int,
 ) -> Bool {
-  0 <= index < own.size
-    and (version_in(own[index], span) == version_in(vote.message, span)
+  0 <= index < own_candidates.size
+    and (version_in(own_candidates[index], span) == version_in(vote.message, span)
       or any change in changes { change.start == span.start * 8 and change.copies.has(index) })
 }
 

@@ -5,8 +5,8 @@ import ./vote { Panel }
 // These readings hold zeros in their holes, so each is its own candidate.
 fn changes_of(readings: [Reading]) -> List<Text> {
   panel = Panel(readings)
-  own = readings.map(reading => reading.bytes)
-  rank_changes(panel.vote(), own, find_stretches(panel, 0))
+  own_candidates = readings.map(reading => reading.bytes)
+  rank_changes(panel.vote(), own_candidates, find_stretches(panel, 0))
     .map(change => "{change.start}..{change.end} {change.copies} doubt {change.doubt}")
 }
 

@@ -1,5 +1,5 @@
-fn order_of(doubts: [Doubt], own: [List<Size>]) -> Text {
-  var order = Order(RankSets(doubts), own), sets = List<Text>()
+fn order_of(doubts: [Doubt], own_sets: [List<Size>]) -> Text {
+  var order = Order(RankSets(doubts), own_sets), sets = List<Text>()
   while order.next() is some(set) { sets.push("{set.ranks}={set.doubt}") }
   sets.join(" ")
 }

@@ -18,22 +18,22 @@ pub type Overrules {
   claim are_margins_of(@order.rest.doubts, @vote) and @order.rest.rivals.groups.size == 0
   claim is_set(@ranks, @vote.disputes.size) and differs_at(@message, @vote.message, @vote, @ranks)
 
-// Begins at the voted message. `own` has the ranks that each copy's own candidate overrules.
-pub fn Overrules.new(vote: Vote, take own: List<List<Size>>) -> Overrules {
-  proved require every ranks in own { is_set(ranks, vote.disputes.size) }
-  claim result.vote == vote and result.order.own == old own
+// Begins at the voted message. `lost_votes` has the ranks of the votes that each copy lost.
+pub fn Overrules.new(vote: Vote, take lost_votes: List<List<Size>>) -> Overrules {
+  proved require every ranks in lost_votes { is_set(ranks, vote.disputes.size) }
+  claim result.vote == vote and result.order.own_sets == old lost_votes
   claim every other: List<u8> { result.has_given(other) == (other == vote.message) }
   claim before too_heavy() { is_too_heavy(vote) }
 
   proof set_names_one_candidate(vote, [], vote.message)
   sets = sets_of_votes(vote)
   proof only_heavy_votes_overflow(vote, sets.doubts, sets.rivals.groups)
-  Overrules { vote, order: Order(sets, own), message: vote.message, ranks: [] }
+  Overrules { vote, order: Order(sets, lost_votes), message: vote.message, ranks: [] }
 }
 
 // Moves on to the next candidate, and returns its doubt.
 pub fn Overrules.next(edit self) -> Int? {
-  claim @vote == old @vote and @order.own == old @order.own
+  claim @vote == old @vote and @order.own_sets == old @order.own_sets
   claim before too_heavy() { is_too_heavy(old @vote) }
 
   // Each candidate is given once, with its true doubt.
@@ -52,7 +52,7 @@ pub fn Overrules.next(edit self) -> Int? {
     if is_candidate(@vote, other) and not (old self).has_given(other) {
       result is some(doubt)
         and doubt <= doubt_against(@vote, other)
-        and not has_priority(@vote, @order.own, other, @message)
+        and not has_priority(@vote, @order.own_sets, other, @message)
     }
   }
 
@@ -122,17 +122,19 @@ pub spec fn is_among(vote: Vote, ranks: [Size], position: Int) -> Bool {
   }
 }
 
-pub spec fn is_own(vote: Vote, own: [List<Size>], index: Int, message: [u8]) -> Bool {
-  0 <= index < own.size and is_candidate(vote, message) and ranks_of(vote, message) == own[index]
+pub spec fn is_own(vote: Vote, lost_votes: [List<Size>], index: Int, message: [u8]) -> Bool {
+  0 <= index < lost_votes.size
+    and is_candidate(vote, message)
+    and ranks_of(vote, message) == lost_votes[index]
 }
 
 // This is `goes_ahead`, in terms of ranks.
-pub spec fn has_priority(vote: Vote, own: [List<Size>], other: [u8], message: [u8]) -> Bool {
+pub spec fn has_priority(vote: Vote, lost_votes: [List<Size>], other: [u8], message: [u8]) -> Bool {
   opaque
 
-  doubt_against(vote, other) <= doubt_against(vote, message) and any index in 0..own.size {
-    is_own(vote, own, index, other)
-      and every earlier in 0..=index { not is_own(vote, own, earlier, message) }
+  doubt_against(vote, other) <= doubt_against(vote, message) and any index in 0..lost_votes.size {
+    is_own(vote, lost_votes, index, other)
+      and every earlier in 0..=index { not is_own(vote, lost_votes, earlier, message) }
   }
 }
 

@@ -17,7 +17,7 @@ import ./reread {
   Worry, ranks_bytes, weakest, worries_if_cut_short, worries_if_exhausted, worry_if_cut_short,
   worry_if_exhausted,
 }
-import ./search { lists_own_ranks, try_candidate }
+import ./search { lists_all_lost_votes, try_candidate }
 import ./stretches {
   Stretch, contested_bytes_have_conflicts, describes_stretches, has_conflict, has_few_splices,
   has_own_version, has_voted_version, is_bridged, is_joined, is_less_doubtful, is_source, is_splice,
@@ -155,7 +155,7 @@ pub fn unreadable_ranges_are_ignored(
   proof headers_are_alike(a, b, header, size)
   proof bits_are_alike(amended_a, amended_b, size)
   proof all_votes_are_alike(amended_a, amended_b, size)
-  proof all_own_ranks_are_alike(amended_a, amended_b, size)
+  proof all_lost_votes_are_alike(amended_a, amended_b, size)
   proof all_spans_are_alike(amended_a, amended_b, gap, size)
   first: Outcome? = merge_with_any_check(a, passing, failing, budget, gap, header) catch _ { none }
   second: Outcome? = merge_with_any_check(b, passing, failing, budget, gap, header) catch _ { none }

@@ -42,19 +42,19 @@ pub fn search<E>(
     return Report { ending: :found(vote.message, 0), tries: 1 }
   }
 
-  search_further(vote, own_ranks(panel, vote), stretches, check, budget)
+  search_further(vote, all_lost_votes(panel, vote), stretches, check, budget)
 }
 
 // Tries the candidates other than the voted message. The budget and the report count that try too.
 fn search_further<E>(
   vote: Vote,
-  take own: List<List<Size>>,
+  take lost_votes: List<List<Size>>,
   stretches: [Span],
   check: fn([u8]) -> Bool fails E,
   budget: Size,
 ) -> Report fails E {
   require budget > 0
-  proved require can_splice(vote, own, stretches)
+  proved require can_splice(vote, lost_votes, stretches)
 
   // The check only sees candidates, and never the same one twice.
   claim before try_candidate(message, _) { is_alternative(vote, message) }
@@ -65,7 +65,8 @@ fn search_further<E>(
   // A candidate is tried only after all that are less doubtful.
   claim before try_candidate(message, _) {
     every other: List<u8> {
-      if is_alternative(vote, other) and has_less_doubt(vote, old own, stretches, other, message) {
+      if is_alternative(vote, other)
+          and has_less_doubt(vote, old lost_votes, stretches, other, message) {
         was_refused(other)
       }
     }
@@ -74,7 +75,7 @@ fn search_further<E>(
   // Among equals, the copies' own candidates come first, in order.
   claim before try_candidate(message, _) {
     every other: List<u8> {
-      if other != vote.message and has_priority(vote, old own, other, message) {
+      if other != vote.message and has_priority(vote, old lost_votes, other, message) {
         was_refused(other)
       }
     }
@@ -82,16 +83,16 @@ fn search_further<E>(
 
   claim if succeeds and result.ending is not :found(_, _) and budget >= 2 {
     every other: List<u8> {
-      if is_second(vote, old own, other) { was_refused(other) }
+      if is_second(vote, old lost_votes, other) { was_refused(other) }
     }
   }
 
   // A budget of the number of splices is enough to try them all.
   claim if succeeds
       and result.ending is :out_of_budget
-      and splices_fit(vote, old own, stretches, budget) {
+      and splices_fit(vote, old lost_votes, stretches, budget) {
     every other: List<u8> {
-      if other != vote.message and is_spliced(vote, old own, stretches, other) {
+      if other != vote.message and is_spliced(vote, old lost_votes, stretches, other) {
         was_refused(other)
       }
     }
@@ -119,7 +120,8 @@ fn search_further<E>(
 
   claim if succeeds and result.ending is :found(message, _) {
     every other: List<u8> {
-      if is_alternative(vote, other) and has_less_doubt(vote, old own, stretches, other, message) {
+      if is_alternative(vote, other)
+          and has_less_doubt(vote, old lost_votes, stretches, other, message) {
         was_refused(other)
       }
     }
@@ -138,22 +140,24 @@ fn search_further<E>(
 
   claim before too_heavy() { is_too_heavy(vote) }
 
-  var walk = Walk(vote, own, stretches), tries: Size = 1
+  var walk = Walk(vote, lost_votes, stretches), tries: Size = 1
   loop {
     decreases budget - tries
     invariant tries == 1 + try_candidate.calls.size and tries <= budget and tries == walk.given.size
-    invariant walk.vote() == vote and walk.own() == old own and walk.stretches == stretches
+    invariant walk.vote() == vote
+      and walk.lost_votes() == old lost_votes
+      and walk.stretches == stretches
     invariant walk.given.has(vote.message)
     invariant every try_candidate(earlier, _) returned _ { walk.given.has(earlier) }
     invariant every other: List<u8> {
       if other != vote.message and walk.given.has(other) { was_refused(other) }
     }
 
-    invariant has_splices_first(walk.given, vote, old own, stretches)
+    invariant has_splices_first(walk.given, vote, old lost_votes, stretches)
 
     spec given = walk.given
     doubt = walk.next() else return Report { ending: :exhausted, tries }
-    proof splices_stay_first(given, walk.message(), vote, old own, stretches)
+    proof splices_stay_first(given, walk.message(), vote, old lost_votes, stretches)
     if tries == budget { return Report { ending: :out_of_budget, tries } }
 
     tries += 1
@@ -163,10 +167,10 @@ fn search_further<E>(
   }
 }
 
-// For each copy, the ranks that its own candidate overrules.
-fn own_ranks(panel: Panel, vote: Vote) -> List<List<Size>> {
+// For each copy, the ranks of the votes that it lost, which its own candidate overrules.
+fn all_lost_votes(panel: Panel, vote: Vote) -> List<List<Size>> {
   proved require vote.message.size == panel.size and panel.leaves_header(vote)
-  claim lists_own_ranks(result, panel.amended, vote)
+  claim lists_all_lost_votes(result, panel.amended, vote)
   claim every ranks in result { is_set(ranks, vote.disputes.size) }
   claim every other: List<u8> {
     every message: List<u8> {
@@ -214,10 +218,14 @@ pub spec fn passed_only(message: [u8]) -> Bool {
   every try_candidate(tried, _) returned is_good { is_good == (tried == message) }
 }
 
-pub spec fn lists_own_ranks(own: [List<Size>], readings: [Reading], vote: Vote) -> Bool {
+pub spec fn lists_all_lost_votes(
+  lost_votes: [List<Size>],
+  readings: [Reading],
+  vote: Vote,
+) -> Bool {
   opaque
 
-  own.size == readings.size and every index, ranks in own {
+  lost_votes.size == readings.size and every index, ranks in lost_votes {
     lists_lost_votes(ranks, readings[index], vote, vote.disputes.size)
   }
 }

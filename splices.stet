@@ -18,54 +18,61 @@ import ./vote { Vote }
 
 part proofs/splices
 
-// What splices are made from. `own` has each copy's own candidate.
-type Pieces { vote: read Vote, stretches: [Span], own: List<List<u8>>, changes: List<Change> }
+// What splices are made from. `own_candidates` has each copy's own candidate.
+type Pieces {
+  vote: read Vote,
+  stretches: [Span],
+  own_candidates: List<List<u8>>,
+  changes: List<Change>,
+}
   claim are_apart(@stretches, @vote.message.size)
-  claim every message in @own { stays_inside(message, @vote, @stretches) }
-  claim lists_changes(@changes, @vote, @own, @stretches, @stretches.size)
+  claim every message in @own_candidates { stays_inside(message, @vote, @stretches) }
+  claim lists_changes(@changes, @vote, @own_candidates, @stretches, @stretches.size)
 
 // `message` is the latest splice, and `ranks` has its changes.
 pub type Splices {
   pieces: Pieces,
-  lost: ProofOnly<List<List<Size>>>,
+  pub readonly lost_votes: ProofOnly<List<List<Size>>>,
   order: Order,
   pub readonly message: List<u8>,
   ranks: List<Size>,
 }
-  claim @pieces.come_from(@lost) and @pieces.have_own_sets(@order.own)
+  claim @pieces.come_from(@lost_votes) and @pieces.have_own_sets(@order.own_sets)
   claim @pieces.are_ranked_by(@order.rest.doubts, @order.rest.rivals.groups)
   claim @pieces.fit(@ranks) and @pieces.make(@ranks, @message)
 
-// Begins at the voted message. `lost` has the ranks of the votes that each copy lost.
-pub fn Splices.new(vote: Vote, lost: [List<Size>], stretches: [Span]) -> Splices {
+// Begins at the voted message. `lost_votes` has the ranks of the votes that each copy lost.
+pub fn Splices.new(vote: Vote, lost_votes: [List<Size>], stretches: [Span]) -> Splices {
   from vote, stretches
-  proved require stretches.size > 0 and can_splice(vote, lost, stretches)
-  claim result.vote() == vote and result.own() == lost and result.stretches() == stretches
+  proved require stretches.size > 0 and can_splice(vote, lost_votes, stretches)
+  claim result.vote() == vote
+    and result.lost_votes == lost_votes
+    and result.stretches() == stretches
   claim every other: List<u8> { result.has_given(other) == (other == vote.message) }
   claim before too_heavy() { is_too_heavy(vote) }
 
-  own = lost.map(ranks => own_candidate(vote, ranks))
-  proof own_candidates_stay_inside(vote, lost, own, stretches)
-  ranked = rank_changes(vote, own, stretches)
+  own_candidates = lost_votes.map(ranks => own_candidate(vote, ranks))
+  proof own_candidates_stay_inside(vote, lost_votes, own_candidates, stretches)
+  ranked = rank_changes(vote, own_candidates, stretches)
   sets = RankSets(ranked.map(change => change.doubt), ranked.map(change => change.start))
-  pieces = Pieces { vote, stretches, own, changes: ranked }
+  pieces = Pieces { vote, stretches, own_candidates, changes: ranked }
   proof only_heavy_splices_overflow(pieces, sets.doubts, sets.rivals.groups)
   proof splices_are_sets(pieces, sets.doubts, sets.rivals.groups)
   proof set_names_one_splice(pieces, [], vote.message)
   order = Order(sets, pieces.own_sets())
-  Splices { pieces, lost: proof_only(lost), order, message: vote.message, ranks: [] }
+  Splices { pieces, lost_votes: proof_only(lost_votes), order, message: vote.message, ranks: [] }
 }
 
 // Moves on to the next splice, and returns its doubt.
 pub fn Splices.next(edit self) -> Int? {
   claim @vote() == (old self).vote()
-    and @own() == (old self).own()
+    and @lost_votes == old @lost_votes
     and @stretches() == (old self).stretches()
   claim before too_heavy() { is_too_heavy((old self).vote()) }
 
   // Each splice is given once, with its true doubt.
   claim if result is some(doubt) {
-    is_spliced(@vote(), @own(), @stretches(), @message)
+    is_spliced(@vote(), @lost_votes, @stretches(), @message)
       and doubt == doubt_against(@vote(), @message)
       and not (old self).has_given(@message)
   }
@@ -76,31 +83,31 @@ pub fn Splices.next(edit self) -> Int? {
 
   // While any splice is left, one is given, and that splice shouldn't have gone first.
   claim every other: List<u8> {
-    if is_spliced(@vote(), @own(), @stretches(), other) and not (old self).has_given(other) {
+    if is_spliced(@vote(), @lost_votes, @stretches(), other) and not (old self).has_given(other) {
       result is some(doubt)
         and doubt <= doubt_against(@vote(), other)
-        and not has_priority(@vote(), @own(), other, @message)
+        and not has_priority(@vote(), @lost_votes, other, @message)
     }
   }
 
   proof only_heavy_splices_overflow(@pieces, @order.rest.doubts, @order.rest.rivals.groups)
   proof splices_are_sets(@pieces, @order.rest.doubts, @order.rest.rivals.groups)
-  proof bytes_and_ranks_agree(@pieces, @lost)
+  proof bytes_and_ranks_agree(@pieces, @lost_votes)
   splice = try @order.next()
   @pieces.undo(edit @message, @ranks)
   @pieces.apply(edit @message, splice.ranks)
   proof set_names_one_splice(@pieces, splice.ranks, @message)
-  proof own_sets_go_first(@pieces, @lost, @order.own, @message)
+  proof own_sets_go_first(@pieces, @lost_votes, @order.own_sets, @message)
   @ranks = take splice.ranks
   splice.doubt
 }
 
-fn own_candidate(vote: Vote, lost: [Size]) -> List<u8> {
-  proved require is_set(lost, vote.disputes.size)
-  claim differs_at(result, vote.message, vote, lost)
+fn own_candidate(vote: Vote, ranks: [Size]) -> List<u8> {
+  proved require is_set(ranks, vote.disputes.size)
+  claim differs_at(result, vote.message, vote, ranks)
 
   var message = copy vote.message
-  overrule(edit message, vote, lost)
+  overrule(edit message, vote, ranks)
   message
 }
 
@@ -108,7 +115,7 @@ fn own_candidate(vote: Vote, lost: [Size]) -> List<u8> {
 fn Pieces.own_sets(self) -> List<List<Size>> {
   claim @have_own_sets(result) and every ranks in result { @fit(ranks) }
 
-  var sets = List.filled(@own.size, List<Size>())
+  var sets = List.filled(@own_candidates.size, List<Size>())
   for rank, change in @changes {
     invariant @list_by_copy(sets, rank)
 
@@ -140,7 +147,7 @@ fn Pieces.apply(self, edit message: [u8], ranks: [Size]) {
     proof change_stands_alone(self, ranks, done)
     change = @changes[rank]
     if change.copies.first() is some(index) {
-      copy_stretch(edit message, @own[index], change)
+      copy_stretch(edit message, @own_candidates[index], change)
     } else {
       flip(edit message, change.start)
     }
@@ -181,7 +188,6 @@ fn copy_stretch(edit message: [u8], source: [u8], change: Change) {
 
 // These are what it was made from.
 pub spec fn Splices.vote(self) -> Vote { @pieces.vote }
-pub spec fn Splices.own(self) -> [List<Size>] { @lost }
 pub spec fn Splices.stretches(self) -> [Span] { @pieces.stretches }
 
 // Whether a message is the voted one, or one that `next` has moved to.

@@ -7,8 +7,8 @@ import ./vote { Panel }
 fn splices_of(readings: [Reading]) -> List<Text> {
   panel = Panel(readings)
   ballot = panel.vote()
-  lost = List.filled_by(readings.size, index => panel.lost_votes(index, ballot))
-  var splices = Splices(ballot, lost, find_stretches(panel, 0)), seen = List<Text>()
+  lost_votes = List.filled_by(readings.size, index => panel.lost_votes(index, ballot))
+  var splices = Splices(ballot, lost_votes, find_stretches(panel, 0)), seen = List<Text>()
   while splices.next() is some(doubt) { seen.push("{codec.hex(splices.message)}={doubt}") }
   seen
 }

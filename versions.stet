@@ -9,25 +9,25 @@ import ./vote { Vote }
 
 part proofs/versions
 
-// For each stretch, `lost` has the sets of votes that the copies lost in it.
+// For each stretch, `own_parts` has the sets of votes that the copies lost in it.
 pub type Versions {
   pub readonly vote: read Vote,
-  pub readonly own: ProofOnly<List<List<Size>>>,
+  pub readonly lost_votes: ProofOnly<List<List<Size>>>,
   pub readonly stretches: [Span],
-  lost: List<Set<List<Size>>>,
+  own_parts: List<Set<List<Size>>>,
 }
-  claim can_splice(@vote, @own, @stretches) and @lost.size == @stretches.size
-  claim every index, span in @stretches { has_parts(@lost[index], @vote, @own, span) }
+  claim can_splice(@vote, @lost_votes, @stretches) and @own_parts.size == @stretches.size
+  claim every index, span in @stretches { has_parts(@own_parts[index], @vote, @lost_votes, span) }
 
-// This reads all of `own` for each stretch. It's only needed once every splice has been tried, and
-// n stretches make at least 2^n splices, so there can't be many.
-pub fn Versions.new(vote: Vote, own: [List<Size>], stretches: [Span]) -> Versions {
+// This reads all of `lost_votes` for each stretch. It's only needed once every splice has been
+// tried, and n stretches make at least 2^n splices, so there can't be many.
+pub fn Versions.new(vote: Vote, lost_votes: [List<Size>], stretches: [Span]) -> Versions {
   from vote, stretches
-  proved require can_splice(vote, own, stretches)
-  claim result.vote == vote and result.own == own and result.stretches == stretches
+  proved require can_splice(vote, lost_votes, stretches)
+  claim result.vote == vote and result.lost_votes == lost_votes and result.stretches == stretches
 
-  lost = stretches.map(span => lost_within(vote, own, span))
-  Versions { vote, own: proof_only(own), stretches, lost }
+  own_parts = stretches.map(span => parts_within(vote, lost_votes, span))
+  Versions { vote, lost_votes: proof_only(lost_votes), stretches, own_parts }
 }
 
 // Whether overruling these votes gives a splice.
@@ -35,29 +35,30 @@ pub fn Versions.is_splice(self, ranks: [Size]) -> Bool {
   proved require is_set(ranks, @vote.disputes.size)
   claim every message: List<u8> {
     if differs_at(message, @vote.message, @vote, ranks) {
-      result == is_spliced(@vote, @own, @stretches, message)
+      result == is_spliced(@vote, @lost_votes, @stretches, message)
     }
   } by {
-    parts_tell_splices(@vote, @own, @stretches, ranks, message)
+    parts_tell_splices(@vote, @lost_votes, @stretches, ranks, message)
   }
 
   for index, span in @stretches {
-    invariant every done in 0..index { is_known_part(@vote, @own, ranks, @stretches[done]) }
+    invariant every done in 0..index { is_known_part(@vote, @lost_votes, ranks, @stretches[done]) }
 
     inside = ranks_within(@vote, ranks, span)
-    prove (inside.size == 0 or @lost[index].has(inside)) == is_known_part(@vote, @own, ranks, span)
-    if not inside.is_empty() and not @lost[index].has(inside) { return false }
+    prove (inside.size == 0 or @own_parts[index].has(inside))
+      == is_known_part(@vote, @lost_votes, ranks, span)
+    if not inside.is_empty() and not @own_parts[index].has(inside) { return false }
   }
 
   true
 }
 
-fn lost_within(vote: Vote, own: [List<Size>], span: Span) -> Set<List<Size>> {
-  proved require every ranks in own { is_set(ranks, vote.disputes.size) }
-  claim has_parts(result, vote, own, span)
+fn parts_within(vote: Vote, lost_votes: [List<Size>], span: Span) -> Set<List<Size>> {
+  proved require every ranks in lost_votes { is_set(ranks, vote.disputes.size) }
+  claim has_parts(result, vote, lost_votes, span)
 
   var parts = Set<List<Size>>()
-  for ranks in own { parts.add(ranks_within(vote, ranks, span)) }
+  for ranks in lost_votes { parts.add(ranks_within(vote, ranks, span)) }
   parts
 }
 
@@ -68,11 +69,11 @@ fn ranks_within(vote: Vote, ranks: [Size], span: Span) -> List<Size> {
   ranks.filter(rank => span.start <= vote.disputes[rank].position / 8 < span.end)
 }
 
-// Whether `own` has sets of votes, and each of those votes is in a stretch if there are any.
-pub spec fn can_splice(vote: Vote, own: [List<Size>], stretches: [Span]) -> Bool {
+// Whether `lost_votes` has sets of votes, and each of those votes is in a stretch if there are any.
+pub spec fn can_splice(vote: Vote, lost_votes: [List<Size>], stretches: [Span]) -> Bool {
   opaque
 
-  are_apart(stretches, vote.message.size) and every ranks in own {
+  are_apart(stretches, vote.message.size) and every ranks in lost_votes {
     is_set(ranks, vote.disputes.size) and every rank in ranks {
       stretches.size == 0 or is_inside(vote.disputes[rank].position / 8, stretches)
     }
@@ -80,7 +81,12 @@ pub spec fn can_splice(vote: Vote, own: [List<Size>], stretches: [Span]) -> Bool
 }
 
 // Whether a candidate has the vote's version or a copy's in every stretch.
-pub spec fn is_spliced(vote: Vote, own: [List<Size>], stretches: [Span], message: [u8]) -> Bool {
+pub spec fn is_spliced(
+  vote: Vote,
+  lost_votes: [List<Size>],
+  stretches: [Span],
+  message: [u8],
+) -> Bool {
   opaque
 
   claim if result { is_candidate(vote, message) }
@@ -88,7 +94,7 @@ pub spec fn is_spliced(vote: Vote, own: [List<Size>], stretches: [Span], message
 
   is_candidate(vote, message) and every span in stretches {
     agree(message, vote.message, span.start * 8, span.end * 8)
-      or any ranks in own { follows(vote, ranks, message, span) }
+      or any ranks in lost_votes { follows(vote, ranks, message, span) }
   }
 }
 

@@ -17,8 +17,8 @@ pub type Walk {
   stage: Stage,
   rest: Overrules,
 }
-  claim can_splice(@rest.vote, @rest.order.own, @stretches)
-    and @stage.suits(@rest.vote, @rest.order.own, @stretches)
+  claim can_splice(@rest.vote, @rest.order.own_sets, @stretches)
+    and @stage.suits(@rest.vote, @rest.order.own_sets, @stretches)
   claim every other: List<u8> {
     @given.has(other) == (@stage.has_given(other) or @rest.has_given(other))
   }
@@ -28,20 +28,22 @@ pub type Walk {
     }
   }
 
-// `own` has the ranks that each copy's own candidate overrules.
-pub fn Walk.new(vote: Vote, take own: List<List<Size>>, stretches: [Span]) -> Walk {
-  proved require can_splice(vote, own, stretches)
-  claim result.vote() == vote and result.own() == old own and result.stretches == stretches
+// `lost_votes` has the ranks of the votes that each copy lost.
+pub fn Walk.new(vote: Vote, take lost_votes: List<List<Size>>, stretches: [Span]) -> Walk {
+  proved require can_splice(vote, lost_votes, stretches)
+  claim result.vote() == vote
+    and result.lost_votes() == old lost_votes
+    and result.stretches == stretches
   claim result.given == [vote.message]
   claim before too_heavy() { is_too_heavy(vote) }
 
   stage: Stage = if stretches.is_empty() {
     :plain
   } else {
-    :splicing(Splices(vote, own, stretches))
+    :splicing(Splices(vote, lost_votes, stretches))
   }
 
-  Walk { stretches, given: proof_only([vote.message]), stage, rest: Overrules(vote, own) }
+  Walk { stretches, given: proof_only([vote.message]), stage, rest: Overrules(vote, lost_votes) }
 }
 
 pub fn Walk.message(self) -> [u8] {
@@ -50,7 +52,9 @@ pub fn Walk.message(self) -> [u8] {
 
 // Moves on to the next candidate, and returns its doubt.
 pub fn Walk.next(edit self) -> Int? {
-  claim @vote() == (old self).vote() and @own() == (old self).own() and @stretches == old @stretches
+  claim @vote() == (old self).vote()
+    and @lost_votes() == (old self).lost_votes()
+    and @stretches == old @stretches
   claim before too_heavy() { is_too_heavy((old self).vote()) }
 
   // Each candidate is given once, with its true doubt.
@@ -67,19 +71,19 @@ pub fn Walk.next(edit self) -> Int? {
   claim every other: List<u8> {
     if is_candidate(@vote(), other) and not (old @given).has(other) {
       result is not none
-        and not has_less_doubt(@vote(), @own(), @stretches, other, @message())
-        and not has_priority(@vote(), @own(), other, @message())
+        and not has_less_doubt(@vote(), @lost_votes(), @stretches, other, @message())
+        and not has_priority(@vote(), @lost_votes(), other, @message())
     }
   }
 
-  proof own_candidates_are_splices(@rest.vote, @rest.order.own, @stretches)
+  proof own_candidates_are_splices(@rest.vote, @rest.order.own_sets, @stretches)
   if edit @stage is :splicing(splices) {
     if splices.next() is some(doubt) {
       @given = proof_only(@given + [splices.message])
       return doubt
     }
 
-    @stage = :after_splices(Versions(@rest.vote, @rest.order.own, @stretches))
+    @stage = :after_splices(Versions(@rest.vote, @rest.order.own_sets, @stretches))
   }
 
   doubt = try next_untried(edit @rest, @stage, @given)
@@ -96,7 +100,7 @@ fn next_untried(edit rest: Overrules, stage: Stage, given: ProofOnly<List<List<u
     if stage.has_given(other) { given.has(other) }
   }
 
-  claim rest.vote == old rest.vote and rest.order.own == old rest.order.own
+  claim rest.vote == old rest.vote and rest.order.own_sets == old rest.order.own_sets
   claim before too_heavy() { is_too_heavy(old rest.vote) }
   claim if result is some(doubt) {
     is_candidate(rest.vote, rest.message)
@@ -117,14 +121,14 @@ fn next_untried(edit rest: Overrules, stage: Stage, given: ProofOnly<List<List<u
         and not stage.has_given(other) {
       result is some(doubt)
         and doubt <= doubt_against(rest.vote, other)
-        and not has_priority(rest.vote, rest.order.own, other, rest.message)
+        and not has_priority(rest.vote, rest.order.own_sets, other, rest.message)
     }
   }
 
   spec var ahead = given[..]
   loop {
     decreases ahead.size
-    invariant rest.vote == old rest.vote and rest.order.own == old rest.order.own
+    invariant rest.vote == old rest.vote and rest.order.own_sets == old rest.order.own_sets
     invariant every other: List<u8> {
       if stage.has_given(other) {
         rest.has_given(other) or ahead.has(other)
@@ -143,30 +147,32 @@ fn next_untried(edit rest: Overrules, stage: Stage, given: ProofOnly<List<List<u
 
 // These are what it was made from.
 pub spec fn Walk.vote(self) -> Vote { @rest.vote }
-pub spec fn Walk.own(self) -> [List<Size>] { @rest.order.own }
+pub spec fn Walk.lost_votes(self) -> [List<Size>] { @rest.order.own_sets }
 
 // Whether `a` is a splice and `b` isn't, or else they're of one kind and `a` has the smaller sum.
 pub spec fn has_less_doubt(
   vote: Vote,
-  own: [List<Size>],
+  lost_votes: [List<Size>],
   stretches: [Span],
   a: [u8],
   b: [u8],
 ) -> Bool {
-  if is_spliced(vote, own, stretches, a) == is_spliced(vote, own, stretches, b) {
+  if is_spliced(vote, lost_votes, stretches, a) == is_spliced(vote, lost_votes, stretches, b) {
     doubt_against(vote, a) < doubt_against(vote, b)
   } else {
-    is_spliced(vote, own, stretches, a)
+    is_spliced(vote, lost_votes, stretches, a)
   }
 }
 
-spec fn Stage.suits(self, vote: Vote, own: [List<Size>], stretches: [Span]) -> Bool {
+spec fn Stage.suits(self, vote: Vote, lost_votes: [List<Size>], stretches: [Span]) -> Bool {
   match self {
     :plain => stretches.size == 0
-    :splicing(splices) =>
-      splices.vote() == vote and splices.own() == own and splices.stretches() == stretches
-    :after_splices(versions) =>
-      versions.vote == vote and versions.own == own and versions.stretches == stretches
+    :splicing(splices) => splices.vote() == vote
+      and splices.lost_votes == lost_votes
+      and splices.stretches() == stretches
+    :after_splices(versions) => versions.vote == vote
+      and versions.lost_votes == lost_votes
+      and versions.stretches == stretches
   }
 }
 
@@ -175,6 +181,7 @@ spec fn Stage.has_given(self, message: [u8]) -> Bool {
   match self {
     :plain => false
     :splicing(splices) => splices.has_given(message)
-    :after_splices(versions) => is_spliced(versions.vote, versions.own, versions.stretches, message)
+    :after_splices(versions) =>
+      is_spliced(versions.vote, versions.lost_votes, versions.stretches, message)
   }
 }

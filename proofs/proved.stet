@@ -159,7 +159,7 @@ proof fn all_votes_are_alike(a: [Reading], b: [Reading], size: Int) {
   }
 }
 
-proof fn own_ranks_are_alike(
+proof fn lost_votes_are_alike(
   a: [Reading],
   b: [Reading],
   ballot: Vote,
@@ -167,7 +167,7 @@ proof fn own_ranks_are_alike(
   second: [List<Size>],
 ) {
   require read_alike(a, b, ballot.message.size)
-  require lists_own_ranks(first, a, ballot) and lists_own_ranks(second, b, ballot)
+  require lists_all_lost_votes(first, a, ballot) and lists_all_lost_votes(second, b, ballot)
   claim first == second
 
   prove every index in 0..a.size { first[index] == second[index] } by {
@@ -175,20 +175,20 @@ proof fn own_ranks_are_alike(
   }
 }
 
-proof fn all_own_ranks_are_alike(a: [Reading], b: [Reading], size: Int) {
+proof fn all_lost_votes_are_alike(a: [Reading], b: [Reading], size: Int) {
   require read_alike(a, b, size)
   claim every ballot: Vote {
     every first: List<List<Size>> {
       every second: List<List<Size>> {
         if ballot.message.size == size
-            and lists_own_ranks(first, a, ballot)
-            and lists_own_ranks(second, b, ballot) {
+            and lists_all_lost_votes(first, a, ballot)
+            and lists_all_lost_votes(second, b, ballot) {
           first == second
         }
       }
     }
   } by {
-    own_ranks_are_alike(a, b, ballot, first, second)
+    lost_votes_are_alike(a, b, ballot, first, second)
   }
 }
 

@@ -20,33 +20,33 @@ pub spec fn is_true_to(vote: Vote, readings: [Reading]) -> Bool {
 proof fn own_candidate_has_its_ranks(
   vote: Vote,
   readings: [Reading],
-  own: [List<Size>],
+  lost_votes: [List<Size>],
   index: Int,
   message: List<u8>,
 ) {
   require message.size <= Size.max_items()
-  require is_true_to(vote, readings) and lists_own_ranks(own, readings, vote)
+  require is_true_to(vote, readings) and lists_all_lost_votes(lost_votes, readings, vote)
   require is_own_candidate(readings, index, message)
-  claim is_own(vote, own, index, message)
+  claim is_own(vote, lost_votes, index, message)
 
   prove is_candidate(vote, message)
 
-  same_ranks(ranks_of(vote, message), own[index], vote.disputes.size)
+  same_ranks(ranks_of(vote, message), lost_votes[index], vote.disputes.size)
 }
 
 proof fn ranks_give_own_candidate(
   vote: Vote,
   readings: [Reading],
-  own: [List<Size>],
+  lost_votes: [List<Size>],
   index: Int,
   message: List<u8>,
 ) {
-  require is_true_to(vote, readings) and lists_own_ranks(own, readings, vote)
-  require is_own(vote, own, index, message)
+  require is_true_to(vote, readings) and lists_all_lost_votes(lost_votes, readings, vote)
+  require is_own(vote, lost_votes, index, message)
   claim is_own_candidate(readings, index, message)
 
   prove every rank, dispute in vote.disputes {
-    own[index].has(rank) == is_overruled(vote, message, dispute)
+    lost_votes[index].has(rank) == is_overruled(vote, message, dispute)
   }
 
   prove every position in 0..message.size * 8 {
@@ -59,35 +59,35 @@ proof fn ranks_give_own_candidate(
 proof fn priority_is_true(
   vote: Vote,
   readings: [Reading],
-  own: [List<Size>],
+  lost_votes: [List<Size>],
   other: List<u8>,
   message: List<u8>,
 ) {
   require other.size <= Size.max_items() and message.size <= Size.max_items()
-  require is_true_to(vote, readings) and lists_own_ranks(own, readings, vote)
+  require is_true_to(vote, readings) and lists_all_lost_votes(lost_votes, readings, vote)
   require is_candidate(vote, message) and goes_ahead(readings, other, message)
-  claim has_priority(vote, own, other, message)
+  claim has_priority(vote, lost_votes, other, message)
 
-  prove every index in 0..own.size {
-    if is_own_candidate(readings, index, other) { is_own(vote, own, index, other) }
+  prove every index in 0..lost_votes.size {
+    if is_own_candidate(readings, index, other) { is_own(vote, lost_votes, index, other) }
   } by {
-    own_candidate_has_its_ranks(vote, readings, own, index, other)
+    own_candidate_has_its_ranks(vote, readings, lost_votes, index, other)
   }
 
-  prove every index in 0..own.size {
-    if is_own(vote, own, index, message) { is_own_candidate(readings, index, message) }
+  prove every index in 0..lost_votes.size {
+    if is_own(vote, lost_votes, index, message) { is_own_candidate(readings, index, message) }
   } by {
-    ranks_give_own_candidate(vote, readings, own, index, message)
+    ranks_give_own_candidate(vote, readings, lost_votes, index, message)
   }
 }
 
 // Whether a candidate goes ahead of every other, apart from the voted message.
-spec fn is_second(vote: Vote, own: [List<Size>], other: [u8]) -> Bool {
+spec fn is_second(vote: Vote, lost_votes: [List<Size>], other: [u8]) -> Bool {
   opaque
 
   is_alternative(vote, other) and every message: List<u8> {
     if is_alternative(vote, message) and message != other {
-      has_priority(vote, own, other, message)
+      has_priority(vote, lost_votes, other, message)
     }
   }
 }
@@ -99,12 +99,12 @@ proof fn pair_ties(readings: [Reading], position: Int) {
 }
 
 // Every dispute is a tie, so the first copy wins the vote, and the second has no doubt.
-proof fn pair_comes_first(vote: Vote, readings: [Reading], own: [List<Size>]) {
+proof fn pair_comes_first(vote: Vote, readings: [Reading], lost_votes: [List<Size>]) {
   require vote.message.size <= Size.max_items()
-  require is_true_to(vote, readings) and lists_own_ranks(own, readings, vote)
+  require is_true_to(vote, readings) and lists_all_lost_votes(lost_votes, readings, vote)
   require are_even_pair(readings)
   claim readings[0].bytes == vote.message
-  claim readings[1].bytes == vote.message or is_second(vote, own, readings[1].bytes)
+  claim readings[1].bytes == vote.message or is_second(vote, lost_votes, readings[1].bytes)
 
   second = readings[1].bytes
   prove every position in 0..second.size * 8 {
@@ -115,18 +115,18 @@ proof fn pair_comes_first(vote: Vote, readings: [Reading], own: [List<Size>]) {
   }
 
   same_bits(readings[0].bytes, vote.message)
-  own_candidate_has_its_ranks(vote, readings, own, 1, second)
-  if second != vote.message { second_copy_is_second(vote, own, second) }
+  own_candidate_has_its_ranks(vote, readings, lost_votes, 1, second)
+  if second != vote.message { second_copy_is_second(vote, lost_votes, second) }
 }
 
-proof fn second_copy_is_second(vote: Vote, own: [List<Size>], second: List<u8>) {
-  require is_own(vote, own, 0, vote.message) and is_own(vote, own, 1, second)
+proof fn second_copy_is_second(vote: Vote, lost_votes: [List<Size>], second: List<u8>) {
+  require is_own(vote, lost_votes, 0, vote.message) and is_own(vote, lost_votes, 1, second)
   require second != vote.message and doubt_against(vote, second) == 0
-  claim is_second(vote, own, second)
+  claim is_second(vote, lost_votes, second)
 
   prove every message: List<u8> {
     if is_alternative(vote, message) and message != second {
-      has_priority(vote, own, second, message)
+      has_priority(vote, lost_votes, second, message)
     }
   } by {
     ranks_tell_apart(vote, message, vote.message)
@@ -137,8 +137,8 @@ proof fn second_copy_is_second(vote: Vote, own: [List<Size>], second: List<u8>) 
 pub spec fn hold_lost_votes(stretches: [Span], vote: Vote, readings: [Reading]) -> Bool {
   opaque
 
-  every own: List<List<Size>> {
-    if lists_own_ranks(own, readings, vote) { can_splice(vote, own, stretches) }
+  every lost_votes: List<List<Size>> {
+    if lists_all_lost_votes(lost_votes, readings, vote) { can_splice(vote, lost_votes, stretches) }
   }
 }
 
@@ -159,22 +159,27 @@ pub proof fn lost_votes_are_in_stretches(
 }
 
 // This is `has_few_splices`, in terms of ranks.
-pub spec fn splices_fit(vote: Vote, own: [List<Size>], stretches: [Span], most: Int) -> Bool {
+pub spec fn splices_fit(
+  vote: Vote,
+  lost_votes: [List<Size>],
+  stretches: [Span],
+  most: Int,
+) -> Bool {
   opaque
 
   any listed: List<List<u8>> {
-    listed.size <= most and has_every_splice(listed, vote, own, stretches)
+    listed.size <= most and has_every_splice(listed, vote, lost_votes, stretches)
   }
 }
 
 spec fn has_every_splice(
   listed: [List<u8>],
   vote: Vote,
-  own: [List<Size>],
+  lost_votes: [List<Size>],
   stretches: [Span],
 ) -> Bool {
   every message: List<u8> {
-    if is_spliced(vote, own, stretches, message) { listed.has(message) }
+    if is_spliced(vote, lost_votes, stretches, message) { listed.has(message) }
   }
 }
 
@@ -182,33 +187,34 @@ spec fn has_every_splice(
 spec fn has_splices_first(
   given: [List<u8>],
   vote: Vote,
-  own: [List<Size>],
+  lost_votes: [List<Size>],
   stretches: [Span],
 ) -> Bool {
   opaque
 
-  has_every_splice(given, vote, own, stretches)
+  has_every_splice(given, vote, lost_votes, stretches)
     or (given.all_distinct(message => message)
-      and every message in given { is_spliced(vote, own, stretches, message) })
+      and every message in given { is_spliced(vote, lost_votes, stretches, message) })
 }
 
 proof fn splices_stay_first(
   given: [List<u8>],
   next: List<u8>,
   vote: Vote,
-  own: [List<Size>],
+  lost_votes: [List<Size>],
   stretches: [Span],
 ) {
-  require has_splices_first(given, vote, own, stretches) and not given.has(next)
-  require is_spliced(vote, own, stretches, next) or has_every_splice(given, vote, own, stretches)
-  claim has_splices_first(given + [next], vote, own, stretches)
-  claim if splices_fit(vote, own, stretches, given.size) {
-    has_every_splice(given, vote, own, stretches)
+  require has_splices_first(given, vote, lost_votes, stretches) and not given.has(next)
+  require is_spliced(vote, lost_votes, stretches, next)
+    or has_every_splice(given, vote, lost_votes, stretches)
+  claim has_splices_first(given + [next], vote, lost_votes, stretches)
+  claim if splices_fit(vote, lost_votes, stretches, given.size) {
+    has_every_splice(given, vote, lost_votes, stretches)
   }
 
-  if not has_every_splice(given, vote, own, stretches) {
+  if not has_every_splice(given, vote, lost_votes, stretches) {
     prove every listed: List<List<u8>> {
-      if has_every_splice(listed, vote, own, stretches) { listed.size > given.size }
+      if has_every_splice(listed, vote, lost_votes, stretches) { listed.size > given.size }
     } by {
       pigeonhole(given + [next], message => message, listed)
     }
@@ -218,14 +224,14 @@ proof fn splices_stay_first(
 proof fn own_version_has_its_ranks(
   vote: Vote,
   readings: [Reading],
-  own: [List<Size>],
+  lost_votes: [List<Size>],
   index: Size,
   span: Span,
   message: [u8],
 ) {
-  require is_true_to(vote, readings) and lists_own_ranks(own, readings, vote)
+  require is_true_to(vote, readings) and lists_all_lost_votes(lost_votes, readings, vote)
   require index < readings.size and 0 <= span.start <= span.end <= vote.message.size
-  claim follows(vote, own[index], message, span)
+  claim follows(vote, lost_votes[index], message, span)
     == has_own_version(readings, readings[index], span, message)
 
   prove every position in 0..vote.message.size * 8 {
@@ -235,7 +241,7 @@ proof fn own_version_has_its_ranks(
   }
 
   prove every position in 0..vote.message.size * 8 {
-    is_among(vote, own[index], position)
+    is_among(vote, lost_votes[index], position)
       == readings[index].reads(position, not bit(vote.message, position))
   }
 }
@@ -243,15 +249,15 @@ proof fn own_version_has_its_ranks(
 proof fn splice_is_true(
   vote: Vote,
   readings: [Reading],
-  own: [List<Size>],
+  lost_votes: [List<Size>],
   gap: Size?,
   stretches: [Span],
   message: List<u8>,
 ) {
   require message.size <= Size.max_items()
-  require is_true_to(vote, readings) and lists_own_ranks(own, readings, vote)
+  require is_true_to(vote, readings) and lists_all_lost_votes(lost_votes, readings, vote)
   require lists_stretches(stretches, readings, gap, vote.message.size)
-  claim is_spliced(vote, own, stretches, message) == is_splice(readings, gap, message)
+  claim is_spliced(vote, lost_votes, stretches, message) == is_splice(readings, gap, message)
 
   prove is_candidate(vote, message) == keeps_agreed_bits(readings, message)
   prove every span in stretches {
@@ -260,12 +266,12 @@ proof fn splice_is_true(
   }
 
   prove every span in stretches {
-    every index, ranks in own {
+    every index, ranks in lost_votes {
       follows(vote, ranks, message, span)
         == has_own_version(readings, readings[index], span, message)
     }
   } by {
-    own_version_has_its_ranks(vote, readings, own, index, span, message)
+    own_version_has_its_ranks(vote, readings, lost_votes, index, span, message)
   }
 }
 
@@ -273,21 +279,23 @@ proof fn splice_is_true(
 pub spec fn has_true_splices(
   vote: Vote,
   readings: [Reading],
-  own: [List<Size>],
+  lost_votes: [List<Size>],
   gap: Size?,
   stretches: [Span],
   budget: Size,
 ) -> Bool {
   (every message: List<u8> {
-    is_spliced(vote, own, stretches, message) == is_splice(readings, gap, message)
+    is_spliced(vote, lost_votes, stretches, message) == is_splice(readings, gap, message)
   })
-    and (if has_few_splices(readings, gap, budget) { splices_fit(vote, own, stretches, budget) })
+    and (if has_few_splices(readings, gap, budget) {
+      splices_fit(vote, lost_votes, stretches, budget)
+    })
     and every a: List<u8> {
       every b: List<u8> {
         if is_candidate(vote, a)
             and is_candidate(vote, b)
             and is_less_doubtful(readings, gap, a, b) {
-          has_less_doubt(vote, own, stretches, a, b)
+          has_less_doubt(vote, lost_votes, stretches, a, b)
         }
       }
     }
@@ -306,15 +314,15 @@ pub proof fn splices_are_true(
     prove is_splice(readings, gap, vote.message) and doubt_in(readings, vote.message) == 0
   }
 
-  claim every own: List<List<Size>> {
-    if lists_own_ranks(own, readings, vote) {
-      has_true_splices(vote, readings, own, gap, stretches, budget)
+  claim every lost_votes: List<List<Size>> {
+    if lists_all_lost_votes(lost_votes, readings, vote) {
+      has_true_splices(vote, readings, lost_votes, gap, stretches, budget)
     }
   } by {
     prove every message: List<u8> {
-      is_spliced(vote, own, stretches, message) == is_splice(readings, gap, message)
+      is_spliced(vote, lost_votes, stretches, message) == is_splice(readings, gap, message)
     } by {
-      splice_is_true(vote, readings, own, gap, stretches, message)
+      splice_is_true(vote, readings, lost_votes, gap, stretches, message)
     }
   }
 }

@@ -13,21 +13,23 @@ spec fn stays_inside(message: [u8], vote: Vote, stretches: [Span]) -> Bool {
   }
 }
 
-spec fn Pieces.come_from(self, lost: [List<Size>]) -> Bool {
+spec fn Pieces.come_from(self, lost_votes: [List<Size>]) -> Bool {
   opaque
 
-  lost.size == @own.size and every index, ranks in lost {
-    is_set(ranks, @vote.disputes.size) and differs_at(@own[index], @vote.message, @vote, ranks)
+  lost_votes.size == @own_candidates.size and every index, ranks in lost_votes {
+    is_set(ranks, @vote.disputes.size)
+      and differs_at(@own_candidates[index], @vote.message, @vote, ranks)
   }
 }
 
 spec fn Pieces.have_own_sets(self, sets: [List<Size>]) -> Bool {
-  sets.size == @own.size
-    and every index, message in @own { @can_make(message) and sets[index] == @found_in(message) }
+  sets.size == @own_candidates.size and every index, message in @own_candidates {
+    @can_make(message) and sets[index] == @found_in(message)
+  }
 }
 
 spec fn Pieces.list_by_copy(self, sets: [List<Size>], count: Int) -> Bool {
-  count <= @changes.size and sets.size == @own.size and every index, ranks in sets {
+  count <= @changes.size and sets.size == @own_candidates.size and every index, ranks in sets {
     is_set(ranks, count)
       and every rank in 0..count { ranks.has(rank) == @changes[rank].copies.has(index) }
   }
@@ -53,7 +55,8 @@ spec fn Pieces.flips(self, change: Change, position: Int) -> Bool {
   first = first_copy(change)
   change.start <= position < change.end
     and (first < 0
-      or (first < @own.size and bit(@own[first], position) != bit(@vote.message, position)))
+      or (first < @own_candidates.size
+        and bit(@own_candidates[first], position) != bit(@vote.message, position)))
 }
 
 spec fn Pieces.any_flips(self, ranks: [Size], position: Int) -> Bool {
@@ -83,7 +86,7 @@ spec fn Pieces.can_make(self, message: [u8]) -> Bool {
 
 spec fn Pieces.can_fill(self, span: Span, message: [u8]) -> Bool {
   agree(message, @vote.message, span.start * 8, span.end * 8)
-    or any source in @own { agree(message, source, span.start * 8, span.end * 8) }
+    or any source in @own_candidates { agree(message, source, span.start * 8, span.end * 8) }
 }
 
 // The ranks of the changes that a message has.
@@ -110,7 +113,7 @@ spec fn Pieces.found_below(self, message: [u8], count: Int) -> [Size] {
 // Whether a change is inside the message, and is either one bit or some copies' whole bytes.
 spec fn Pieces.has_shape(self, change: Change) -> Bool {
   change.start < change.end <= @vote.message.size * 8
-    and is_set(change.copies, @own.size)
+    and is_set(change.copies, @own_candidates.size)
     and if change.copies.size == 0 {
       change.end == change.start + 1
     } else {
@@ -129,7 +132,9 @@ spec fn Pieces.is_sound(self, change: Change) -> Bool {
       }
     })
     and change.doubt == @doubt_of_change(change)
-    and every index, message in @own { change.copies.has(index) == @is_made(change, message) }
+    and every index, message in @own_candidates {
+      change.copies.has(index) == @is_made(change, message)
+    }
 }
 
 spec fn Pieces.doubt_of_change(self, change: Change) -> Int {
@@ -146,14 +151,19 @@ spec fn Pieces.doubt_of_set(self, ranks: [Size]) -> Int {
 
 proof fn own_candidates_stay_inside(
   vote: Vote,
-  lost: [List<Size>],
-  own: [List<u8>],
+  lost_votes: [List<Size>],
+  own_candidates: [List<u8>],
   stretches: [Span],
 ) {
-  require stretches.size > 0 and can_splice(vote, lost, stretches) and own.size == lost.size
-  require every index, ranks in lost { differs_at(own[index], vote.message, vote, ranks) }
-  claim every index, message in own { stays_inside(message, vote, stretches) } by {
-    prove differs_at(message, vote.message, vote, lost[index])
+  require stretches.size > 0
+    and can_splice(vote, lost_votes, stretches)
+    and own_candidates.size == lost_votes.size
+  require every index, ranks in lost_votes {
+    differs_at(own_candidates[index], vote.message, vote, ranks)
+  }
+
+  claim every index, message in own_candidates { stays_inside(message, vote, stretches) } by {
+    prove differs_at(message, vote.message, vote, lost_votes[index])
   }
 }
 
@@ -166,14 +176,14 @@ proof fn versions_agree(a: [u8], b: [u8], span: Span) {
 
 proof fn version_is_sound(pieces: Pieces, change: Change, span: Span) {
   require pieces.stretches.has(span)
-    and is_version(change, span, pieces.vote, pieces.own, pieces.own.size)
+    and is_version(change, span, pieces.vote, pieces.own_candidates, pieces.own_candidates.size)
   claim pieces.has_shape(change) and pieces.is_sound(change)
 
   vote = pieces.vote
-  source = pieces.own[first_copy(change)]
+  source = pieces.own_candidates[first_copy(change)]
   versions_agree(source, vote.message, span)
   prove is_candidate(vote, source)
-  prove every index, message in pieces.own {
+  prove every index, message in pieces.own_candidates {
     change.copies.has(index) == pieces.is_made(change, message)
   } by {
     versions_agree(message, source, span)
@@ -191,7 +201,9 @@ proof fn version_is_sound(pieces: Pieces, change: Change, span: Span) {
 proof fn changes_are_sound(pieces: Pieces) {
   claim every change in pieces.changes { pieces.has_shape(change) and pieces.is_sound(change) } by {
     if pieces.stretches.first_where(
-      span => is_version(change, span, pieces.vote, pieces.own, pieces.own.size)
+      span => is_version(
+        change, span, pieces.vote, pieces.own_candidates, pieces.own_candidates.size,
+      )
     ) is some(stretch) {
       version_is_sound(pieces, change, stretch)
     }
@@ -221,8 +233,8 @@ proof fn rivals_exclude(pieces: Pieces, i: Size, j: Size, message: [u8]) {
     changes_are_sound(pieces)
     prove first_copy(a) != first_copy(b)
     prove first_copy(a) >= 0 and first_copy(b) >= 0 and a.end == b.end
-    prove pieces.is_made(a, pieces.own[first_copy(b)])
-      and pieces.is_made(b, pieces.own[first_copy(a)])
+    prove pieces.is_made(a, pieces.own_candidates[first_copy(b)])
+      and pieces.is_made(b, pieces.own_candidates[first_copy(a)])
   }
 }
 
@@ -329,20 +341,20 @@ proof fn set_makes_a_splice(pieces: Pieces, ranks: [Size], message: [u8]) {
 
 proof fn version_is_found(pieces: Pieces, span: Span, index: Size, message: [u8], position: Int) {
   require pieces.stretches.has(span)
-    and index < pieces.own.size
+    and index < pieces.own_candidates.size
     and span.start * 8 <= position < span.end * 8
-  require agree(message, pieces.own[index], span.start * 8, span.end * 8)
+  require agree(message, pieces.own_candidates[index], span.start * 8, span.end * 8)
   require bit(message, position) != bit(pieces.vote.message, position)
   claim any change in pieces.changes {
     change.start <= position < change.end and pieces.is_made(change, message)
   }
 
-  prove has_version(pieces.changes, span, pieces.vote, pieces.own, index)
+  prove has_version(pieces.changes, span, pieces.vote, pieces.own_candidates, index)
 
   if pieces.changes.first_where(
     change => change.start == span.start * 8 and change.copies.has(index)
   ) is some(found) {
-    prove pieces.is_made(found, pieces.own[index]) by { changes_are_sound(pieces) }
+    prove pieces.is_made(found, pieces.own_candidates[index]) by { changes_are_sound(pieces) }
   }
 }
 
@@ -354,8 +366,9 @@ proof fn flip_is_found(pieces: Pieces, message: [u8], position: Int) {
   }
 
   if pieces.stretches.first_where(span => span.start <= position / 8 < span.end) is some(stretch) {
-    if pieces.own.find_where(source => agree(message, source, stretch.start * 8, stretch.end * 8))
-        is some(index) {
+    if pieces.own_candidates.find_where(
+      source => agree(message, source, stretch.start * 8, stretch.end * 8)
+    ) is some(index) {
       version_is_found(pieces, stretch, index, message, position)
     }
   }
@@ -413,26 +426,26 @@ proof fn splices_are_sets(pieces: Pieces, doubts: [Doubt], groups: [Size]) {
   }
 }
 
-proof fn bytes_and_ranks_agree(pieces: Pieces, lost: [List<Size>]) {
-  require pieces.come_from(lost)
-  claim lost.size == pieces.own.size
+proof fn bytes_and_ranks_agree(pieces: Pieces, lost_votes: [List<Size>]) {
+  require pieces.come_from(lost_votes)
+  claim lost_votes.size == pieces.own_candidates.size
   claim every message: List<u8> {
-    pieces.can_make(message) == is_spliced(pieces.vote, lost, pieces.stretches, message)
+    pieces.can_make(message) == is_spliced(pieces.vote, lost_votes, pieces.stretches, message)
   } by {
     prove every span in pieces.stretches {
-      every index in 0..lost.size {
-        follows(pieces.vote, lost[index], message, span)
-          == agree(message, pieces.own[index], span.start * 8, span.end * 8)
+      every index in 0..lost_votes.size {
+        follows(pieces.vote, lost_votes[index], message, span)
+          == agree(message, pieces.own_candidates[index], span.start * 8, span.end * 8)
       }
     }
   }
 
-  claim every index, source in pieces.own {
+  claim every index, source in pieces.own_candidates {
     every message: List<u8> {
-      is_own(pieces.vote, lost, index, message) == (message == source)
+      is_own(pieces.vote, lost_votes, index, message) == (message == source)
     }
   } by {
-    set_names_one_candidate(pieces.vote, lost[index], source)
+    set_names_one_candidate(pieces.vote, lost_votes[index], source)
   }
 }
 
@@ -440,7 +453,7 @@ proof fn copies_have_their_changes(pieces: Pieces, sets: [List<Size>]) {
   require pieces.list_by_copy(sets, pieces.changes.size)
   claim pieces.have_own_sets(sets) and every ranks in sets { pieces.fit(ranks) }
 
-  prove every index, message in pieces.own {
+  prove every index, message in pieces.own_candidates {
     pieces.can_make(message) and sets[index] == pieces.found_in(message) and pieces.fit(sets[index])
   } by {
     splice_is_a_set(pieces, message)
@@ -451,14 +464,14 @@ proof fn copies_have_their_changes(pieces: Pieces, sets: [List<Size>]) {
 
 proof fn own_sets_go_first(
   pieces: Pieces,
-  lost: [List<Size>],
+  lost_votes: [List<Size>],
   sets: [List<Size>],
   message: List<u8>,
 ) {
   require message.size <= Size.max_items()
-  require pieces.come_from(lost) and pieces.have_own_sets(sets) and pieces.can_make(message)
+  require pieces.come_from(lost_votes) and pieces.have_own_sets(sets) and pieces.can_make(message)
   claim every other: List<u8> {
-    if has_priority(pieces.vote, lost, other, message) {
+    if has_priority(pieces.vote, lost_votes, other, message) {
       doubt_against(pieces.vote, other) <= doubt_against(pieces.vote, message)
         and any index, ranks in sets {
           ranks == pieces.found_in(other)
@@ -467,8 +480,8 @@ proof fn own_sets_go_first(
     }
   }
 
-  bytes_and_ranks_agree(pieces, lost)
-  prove every index, source in pieces.own {
+  bytes_and_ranks_agree(pieces, lost_votes)
+  prove every index, source in pieces.own_candidates {
     source == message or sets[index] != pieces.found_in(message)
   } by {
     splice_is_a_set(pieces, message)

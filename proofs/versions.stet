@@ -10,17 +10,22 @@ spec fn part_of(vote: Vote, ranks: [Size], span: Span) -> [Size] {
   ranks.filter(rank => is_within(vote, rank, span))
 }
 
-spec fn has_parts(parts: Set<List<Size>>, vote: Vote, own: [List<Size>], span: Span) -> Bool {
+spec fn has_parts(
+  parts: Set<List<Size>>,
+  vote: Vote,
+  lost_votes: [List<Size>],
+  span: Span,
+) -> Bool {
   every inside: List<Size> {
-    parts.has(inside) == any ranks in own { part_of(vote, ranks, span) == inside }
+    parts.has(inside) == any ranks in lost_votes { part_of(vote, ranks, span) == inside }
   }
 }
 
-spec fn is_known_part(vote: Vote, own: [List<Size>], ranks: [Size], span: Span) -> Bool {
+spec fn is_known_part(vote: Vote, lost_votes: [List<Size>], ranks: [Size], span: Span) -> Bool {
   opaque
 
   part_of(vote, ranks, span).size == 0
-    or any lost in own { part_of(vote, lost, span) == part_of(vote, ranks, span) }
+    or any lost in lost_votes { part_of(vote, lost, span) == part_of(vote, ranks, span) }
 }
 
 proof fn part_has_its_ranks(vote: Vote, ranks: [Size], span: Span) {
@@ -47,20 +52,20 @@ proof fn parts_tell_versions(vote: Vote, lost: [Size], ranks: [Size], message: [
 
 proof fn parts_tell_splices(
   vote: Vote,
-  own: [List<Size>],
+  lost_votes: [List<Size>],
   stretches: [Span],
   ranks: [Size],
   message: [u8],
 ) {
-  require can_splice(vote, own, stretches) and is_set(ranks, vote.disputes.size)
+  require can_splice(vote, lost_votes, stretches) and is_set(ranks, vote.disputes.size)
   require differs_at(message, vote.message, vote, ranks)
-  claim is_spliced(vote, own, stretches, message)
-    == every span in stretches { is_known_part(vote, own, ranks, span) }
+  claim is_spliced(vote, lost_votes, stretches, message)
+    == every span in stretches { is_known_part(vote, lost_votes, ranks, span) }
 
   prove every span in stretches {
-    is_known_part(vote, own, ranks, span)
+    is_known_part(vote, lost_votes, ranks, span)
       == (agree(message, vote.message, span.start * 8, span.end * 8)
-        or any lost in own { follows(vote, lost, message, span) })
+        or any lost in lost_votes { follows(vote, lost, message, span) })
   } by {
     parts_tell_versions(vote, [], ranks, message, span)
   }
@@ -68,27 +73,29 @@ proof fn parts_tell_splices(
 
 proof fn own_candidate_is_a_splice(
   vote: Vote,
-  own: [List<Size>],
+  lost_votes: [List<Size>],
   stretches: [Span],
   index: Int,
   message: [u8],
 ) {
-  require is_own(vote, own, index, message)
-  claim is_spliced(vote, own, stretches, message)
+  require is_own(vote, lost_votes, index, message)
+  claim is_spliced(vote, lost_votes, stretches, message)
 
   prove differs_at(message, vote.message, vote, ranks_of(vote, message))
 }
 
-pub proof fn own_candidates_are_splices(vote: Vote, own: [List<Size>], stretches: [Span]) {
+pub proof fn own_candidates_are_splices(vote: Vote, lost_votes: [List<Size>], stretches: [Span]) {
   claim every other: List<u8> {
     every message: List<u8> {
-      if has_priority(vote, own, other, message) { is_spliced(vote, own, stretches, other) }
+      if has_priority(vote, lost_votes, other, message) {
+        is_spliced(vote, lost_votes, stretches, other)
+      }
     }
   } by {
-    prove every index in 0..own.size {
-      if is_own(vote, own, index, other) { is_spliced(vote, own, stretches, other) }
+    prove every index in 0..lost_votes.size {
+      if is_own(vote, lost_votes, index, other) { is_spliced(vote, lost_votes, stretches, other) }
     } by {
-      own_candidate_is_a_splice(vote, own, stretches, index, other)
+      own_candidate_is_a_splice(vote, lost_votes, stretches, index, other)
     }
   }
 }
