@@ -52,7 +52,7 @@ pub fn Overrules.next(edit self) -> Int? {
     if is_candidate(@vote, other) and not (old self).has_given(other) {
       result is some(doubt)
         and doubt <= doubt_against(@vote, other)
-        and not has_priority(@vote, @order.own_sets, other, @message)
+        and not goes_ahead_by_ranks(@vote, @order.own_sets, other, @message)
     }
   }
 
@@ -122,19 +122,30 @@ pub spec fn is_among(vote: Vote, ranks: [Size], position: Int) -> Bool {
   }
 }
 
-pub spec fn is_own(vote: Vote, lost_votes: [List<Size>], index: Int, message: [u8]) -> Bool {
+pub spec fn is_own_candidate_by_ranks(
+  vote: Vote,
+  lost_votes: [List<Size>],
+  index: Int,
+  message: [u8],
+) -> Bool {
   0 <= index < lost_votes.size
     and is_candidate(vote, message)
     and ranks_of(vote, message) == lost_votes[index]
 }
 
 // This is `goes_ahead`, in terms of ranks.
-pub spec fn has_priority(vote: Vote, lost_votes: [List<Size>], other: [u8], message: [u8]) -> Bool {
+pub spec fn goes_ahead_by_ranks(
+  vote: Vote,
+  lost_votes: [List<Size>],
+  other: [u8],
+  message: [u8],
+) -> Bool {
   opaque
 
   doubt_against(vote, other) <= doubt_against(vote, message) and any index in 0..lost_votes.size {
-    is_own(vote, lost_votes, index, other)
-      and every earlier in 0..=index { not is_own(vote, lost_votes, earlier, message) }
+    is_own_candidate_by_ranks(vote, lost_votes, index, other) and every earlier in 0..=index {
+      not is_own_candidate_by_ranks(vote, lost_votes, earlier, message)
+    }
   }
 }
 

@@ -1,10 +1,26 @@
 // Tries candidate messages against the user's check, least doubtful first.
+//
+// The search works from the `Vote`, and not from the readings. It knows a dispute by its rank,
+// which is its place in the order of margins, and a copy by the ranks of the votes that it lost.
+// Those are its `lost_votes`, and overruling them gives its own candidate. Changes have ranks too,
+// in a separate list.
+//
+//   search.stet     calls the check, and keeps to the budget
+//   walk.stet       gives each candidate once, first from splices.stet and then overrules.stet
+//   splices.stet    makes a message from a set of the changes that changes.stet ranks
+//   overrules.stet  makes a message from a set of votes
+//   versions.stet   tells the walk which sets of votes it has already given as splices
+//   order.stet      orders either kind of set, with the copies' own first among equals
+//   rank_sets.stet  lists sets for that order by doubt, except those that rivals.stet forbids
+//
+// merge's claims are about the readings. A term that ends in `_by_ranks` says the same as its
+// namesake there, but of a `Vote` and its ranks, and proofs/search.stet connects the two.
 
 import ./bits { agree, bit, same_bits }
 import ./overflow { too_heavy }
 import ./overrules {
-  doubt_against, has_priority, is_among, is_candidate, is_overruled, is_own, is_too_heavy, ranks_of,
-  ranks_tell_apart,
+  doubt_against, goes_ahead_by_ranks, is_among, is_candidate, is_overruled,
+  is_own_candidate_by_ranks, is_too_heavy, ranks_of, ranks_tell_apart,
 }
 import ./rank_sets { is_set, same_ranks }
 import ./reading { Reading, Span }
@@ -16,9 +32,9 @@ import ./terms {
   are_even_pair, doubt_at, doubt_in, goes_ahead, is_disputed, is_hole, is_own_candidate, is_voted,
   keeps_agreed_bits, winner,
 }
-import ./versions { can_splice, follows, is_spliced }
+import ./versions { can_splice, follows, is_splice_by_ranks }
 import ./vote { Panel, Vote, lists_disputes, lists_lost_votes }
-import ./walk { Walk, has_less_doubt }
+import ./walk { Walk, is_less_doubtful_by_ranks }
 
 part proofs/search
 
@@ -66,7 +82,7 @@ fn search_further<E>(
   claim before try_candidate(message, _) {
     every other: List<u8> {
       if is_alternative(vote, other)
-          and has_less_doubt(vote, old lost_votes, stretches, other, message) {
+          and is_less_doubtful_by_ranks(vote, old lost_votes, stretches, other, message) {
         was_refused(other)
       }
     }
@@ -75,7 +91,7 @@ fn search_further<E>(
   // Among equals, the copies' own candidates come first, in order.
   claim before try_candidate(message, _) {
     every other: List<u8> {
-      if other != vote.message and has_priority(vote, old lost_votes, other, message) {
+      if other != vote.message and goes_ahead_by_ranks(vote, old lost_votes, other, message) {
         was_refused(other)
       }
     }
@@ -90,9 +106,9 @@ fn search_further<E>(
   // A budget of the number of splices is enough to try them all.
   claim if succeeds
       and result.ending is :out_of_budget
-      and splices_fit(vote, old lost_votes, stretches, budget) {
+      and has_few_splices_by_ranks(vote, old lost_votes, stretches, budget) {
     every other: List<u8> {
-      if other != vote.message and is_spliced(vote, old lost_votes, stretches, other) {
+      if other != vote.message and is_splice_by_ranks(vote, old lost_votes, stretches, other) {
         was_refused(other)
       }
     }
@@ -121,7 +137,7 @@ fn search_further<E>(
   claim if succeeds and result.ending is :found(message, _) {
     every other: List<u8> {
       if is_alternative(vote, other)
-          and has_less_doubt(vote, old lost_votes, stretches, other, message) {
+          and is_less_doubtful_by_ranks(vote, old lost_votes, stretches, other, message) {
         was_refused(other)
       }
     }
@@ -177,7 +193,7 @@ fn all_lost_votes(panel: Panel, vote: Vote) -> List<List<Size>> {
       if is_true_to(vote, panel.amended)
           and is_candidate(vote, message)
           and goes_ahead(panel.amended, other, message) {
-        has_priority(vote, result, other, message)
+        goes_ahead_by_ranks(vote, result, other, message)
       }
     }
   } by {

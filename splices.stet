@@ -8,12 +8,12 @@ import ./changes {
 import ./order { Order }
 import ./overflow { too_heavy }
 import ./overrules {
-  differs_at, doubt_against, has_priority, is_candidate, is_overruled, is_own, is_too_heavy,
-  overrule, set_names_one_candidate,
+  differs_at, doubt_against, goes_ahead_by_ranks, is_candidate, is_overruled,
+  is_own_candidate_by_ranks, is_too_heavy, overrule, set_names_one_candidate,
 }
 import ./rank_sets { Doubt, RankSets, can_overflow, doubt_of, is_allowed, is_set, same_ranks }
 import ./reading { Span, are_apart, is_inside }
-import ./versions { can_splice, follows, is_spliced }
+import ./versions { can_splice, follows, is_splice_by_ranks }
 import ./vote { Vote }
 
 part proofs/splices
@@ -72,7 +72,7 @@ pub fn Splices.next(edit self) -> Int? {
 
   // Each splice is given once, with its true doubt.
   claim if result is some(doubt) {
-    is_spliced(@vote(), @lost_votes, @stretches(), @message)
+    is_splice_by_ranks(@vote(), @lost_votes, @stretches(), @message)
       and doubt == doubt_against(@vote(), @message)
       and not (old self).has_given(@message)
   }
@@ -83,10 +83,11 @@ pub fn Splices.next(edit self) -> Int? {
 
   // While any splice is left, one is given, and that splice shouldn't have gone first.
   claim every other: List<u8> {
-    if is_spliced(@vote(), @lost_votes, @stretches(), other) and not (old self).has_given(other) {
+    if is_splice_by_ranks(@vote(), @lost_votes, @stretches(), other)
+        and not (old self).has_given(other) {
       result is some(doubt)
         and doubt <= doubt_against(@vote(), other)
-        and not has_priority(@vote(), @lost_votes, other, @message)
+        and not goes_ahead_by_ranks(@vote(), @lost_votes, other, @message)
     }
   }
 

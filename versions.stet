@@ -2,7 +2,9 @@
 // bytes, so that a long stretch doesn't slow down every try.
 
 import ./bits { agree, bit }
-import ./overrules { differs_at, has_priority, is_among, is_candidate, is_own, ranks_of }
+import ./overrules {
+  differs_at, goes_ahead_by_ranks, is_among, is_candidate, is_own_candidate_by_ranks, ranks_of,
+}
 import ./rank_sets { is_set, same_ranks }
 import ./reading { Span, are_apart, is_inside }
 import ./vote { Vote }
@@ -35,7 +37,7 @@ pub fn Versions.is_splice(self, ranks: [Size]) -> Bool {
   proved require is_set(ranks, @vote.disputes.size)
   claim every message: List<u8> {
     if differs_at(message, @vote.message, @vote, ranks) {
-      result == is_spliced(@vote, @lost_votes, @stretches, message)
+      result == is_splice_by_ranks(@vote, @lost_votes, @stretches, message)
     }
   } by {
     parts_tell_splices(@vote, @lost_votes, @stretches, ranks, message)
@@ -81,7 +83,7 @@ pub spec fn can_splice(vote: Vote, lost_votes: [List<Size>], stretches: [Span]) 
 }
 
 // Whether a candidate has the vote's version or a copy's in every stretch.
-pub spec fn is_spliced(
+pub spec fn is_splice_by_ranks(
   vote: Vote,
   lost_votes: [List<Size>],
   stretches: [Span],

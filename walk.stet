@@ -1,10 +1,10 @@
 // Visits each candidate after the voted message once: first the splices, and then the others.
 
 import ./overflow { too_heavy }
-import ./overrules { Overrules, doubt_against, has_priority, is_candidate, is_too_heavy }
+import ./overrules { Overrules, doubt_against, goes_ahead_by_ranks, is_candidate, is_too_heavy }
 import ./reading { Span }
 import ./splices { Splices }
-import ./versions { Versions, can_splice, is_spliced, own_candidates_are_splices }
+import ./versions { Versions, can_splice, is_splice_by_ranks, own_candidates_are_splices }
 import ./vote { Vote }
 
 // With no stretches, the walk is `plain`, since there's no version to splice.
@@ -71,8 +71,8 @@ pub fn Walk.next(edit self) -> Int? {
   claim every other: List<u8> {
     if is_candidate(@vote(), other) and not (old @given).has(other) {
       result is not none
-        and not has_less_doubt(@vote(), @lost_votes(), @stretches, other, @message())
-        and not has_priority(@vote(), @lost_votes(), other, @message())
+        and not is_less_doubtful_by_ranks(@vote(), @lost_votes(), @stretches, other, @message())
+        and not goes_ahead_by_ranks(@vote(), @lost_votes(), other, @message())
     }
   }
 
@@ -121,7 +121,7 @@ fn next_untried(edit rest: Overrules, stage: Stage, given: ProofOnly<List<List<u
         and not stage.has_given(other) {
       result is some(doubt)
         and doubt <= doubt_against(rest.vote, other)
-        and not has_priority(rest.vote, rest.order.own_sets, other, rest.message)
+        and not goes_ahead_by_ranks(rest.vote, rest.order.own_sets, other, rest.message)
     }
   }
 
@@ -150,17 +150,18 @@ pub spec fn Walk.vote(self) -> Vote { @rest.vote }
 pub spec fn Walk.lost_votes(self) -> [List<Size>] { @rest.order.own_sets }
 
 // Whether `a` is a splice and `b` isn't, or else they're of one kind and `a` has the smaller sum.
-pub spec fn has_less_doubt(
+pub spec fn is_less_doubtful_by_ranks(
   vote: Vote,
   lost_votes: [List<Size>],
   stretches: [Span],
   a: [u8],
   b: [u8],
 ) -> Bool {
-  if is_spliced(vote, lost_votes, stretches, a) == is_spliced(vote, lost_votes, stretches, b) {
+  if is_splice_by_ranks(vote, lost_votes, stretches, a)
+      == is_splice_by_ranks(vote, lost_votes, stretches, b) {
     doubt_against(vote, a) < doubt_against(vote, b)
   } else {
-    is_spliced(vote, lost_votes, stretches, a)
+    is_splice_by_ranks(vote, lost_votes, stretches, a)
   }
 }
 
@@ -182,6 +183,6 @@ spec fn Stage.has_given(self, message: [u8]) -> Bool {
     :plain => false
     :splicing(splices) => splices.has_given(message)
     :after_splices(versions) =>
-      is_spliced(versions.vote, versions.lost_votes, versions.stretches, message)
+      is_splice_by_ranks(versions.vote, versions.lost_votes, versions.stretches, message)
   }
 }

@@ -27,7 +27,7 @@ proof fn own_candidate_has_its_ranks(
   require message.size <= Size.max_items()
   require is_true_to(vote, readings) and lists_all_lost_votes(lost_votes, readings, vote)
   require is_own_candidate(readings, index, message)
-  claim is_own(vote, lost_votes, index, message)
+  claim is_own_candidate_by_ranks(vote, lost_votes, index, message)
 
   prove is_candidate(vote, message)
 
@@ -42,7 +42,7 @@ proof fn ranks_give_own_candidate(
   message: List<u8>,
 ) {
   require is_true_to(vote, readings) and lists_all_lost_votes(lost_votes, readings, vote)
-  require is_own(vote, lost_votes, index, message)
+  require is_own_candidate_by_ranks(vote, lost_votes, index, message)
   claim is_own_candidate(readings, index, message)
 
   prove every rank, dispute in vote.disputes {
@@ -66,16 +66,20 @@ proof fn priority_is_true(
   require other.size <= Size.max_items() and message.size <= Size.max_items()
   require is_true_to(vote, readings) and lists_all_lost_votes(lost_votes, readings, vote)
   require is_candidate(vote, message) and goes_ahead(readings, other, message)
-  claim has_priority(vote, lost_votes, other, message)
+  claim goes_ahead_by_ranks(vote, lost_votes, other, message)
 
   prove every index in 0..lost_votes.size {
-    if is_own_candidate(readings, index, other) { is_own(vote, lost_votes, index, other) }
+    if is_own_candidate(readings, index, other) {
+      is_own_candidate_by_ranks(vote, lost_votes, index, other)
+    }
   } by {
     own_candidate_has_its_ranks(vote, readings, lost_votes, index, other)
   }
 
   prove every index in 0..lost_votes.size {
-    if is_own(vote, lost_votes, index, message) { is_own_candidate(readings, index, message) }
+    if is_own_candidate_by_ranks(vote, lost_votes, index, message) {
+      is_own_candidate(readings, index, message)
+    }
   } by {
     ranks_give_own_candidate(vote, readings, lost_votes, index, message)
   }
@@ -87,7 +91,7 @@ spec fn is_second(vote: Vote, lost_votes: [List<Size>], other: [u8]) -> Bool {
 
   is_alternative(vote, other) and every message: List<u8> {
     if is_alternative(vote, message) and message != other {
-      has_priority(vote, lost_votes, other, message)
+      goes_ahead_by_ranks(vote, lost_votes, other, message)
     }
   }
 }
@@ -120,13 +124,14 @@ proof fn pair_comes_first(vote: Vote, readings: [Reading], lost_votes: [List<Siz
 }
 
 proof fn second_copy_is_second(vote: Vote, lost_votes: [List<Size>], second: List<u8>) {
-  require is_own(vote, lost_votes, 0, vote.message) and is_own(vote, lost_votes, 1, second)
+  require is_own_candidate_by_ranks(vote, lost_votes, 0, vote.message)
+    and is_own_candidate_by_ranks(vote, lost_votes, 1, second)
   require second != vote.message and doubt_against(vote, second) == 0
   claim is_second(vote, lost_votes, second)
 
   prove every message: List<u8> {
     if is_alternative(vote, message) and message != second {
-      has_priority(vote, lost_votes, second, message)
+      goes_ahead_by_ranks(vote, lost_votes, second, message)
     }
   } by {
     ranks_tell_apart(vote, message, vote.message)
@@ -159,7 +164,7 @@ pub proof fn lost_votes_are_in_stretches(
 }
 
 // This is `has_few_splices`, in terms of ranks.
-pub spec fn splices_fit(
+pub spec fn has_few_splices_by_ranks(
   vote: Vote,
   lost_votes: [List<Size>],
   stretches: [Span],
@@ -179,7 +184,7 @@ spec fn has_every_splice(
   stretches: [Span],
 ) -> Bool {
   every message: List<u8> {
-    if is_spliced(vote, lost_votes, stretches, message) { listed.has(message) }
+    if is_splice_by_ranks(vote, lost_votes, stretches, message) { listed.has(message) }
   }
 }
 
@@ -194,7 +199,7 @@ spec fn has_splices_first(
 
   has_every_splice(given, vote, lost_votes, stretches)
     or (given.all_distinct(message => message)
-      and every message in given { is_spliced(vote, lost_votes, stretches, message) })
+      and every message in given { is_splice_by_ranks(vote, lost_votes, stretches, message) })
 }
 
 proof fn splices_stay_first(
@@ -205,10 +210,10 @@ proof fn splices_stay_first(
   stretches: [Span],
 ) {
   require has_splices_first(given, vote, lost_votes, stretches) and not given.has(next)
-  require is_spliced(vote, lost_votes, stretches, next)
+  require is_splice_by_ranks(vote, lost_votes, stretches, next)
     or has_every_splice(given, vote, lost_votes, stretches)
   claim has_splices_first(given + [next], vote, lost_votes, stretches)
-  claim if splices_fit(vote, lost_votes, stretches, given.size) {
+  claim if has_few_splices_by_ranks(vote, lost_votes, stretches, given.size) {
     has_every_splice(given, vote, lost_votes, stretches)
   }
 
@@ -257,7 +262,8 @@ proof fn splice_is_true(
   require message.size <= Size.max_items()
   require is_true_to(vote, readings) and lists_all_lost_votes(lost_votes, readings, vote)
   require lists_stretches(stretches, readings, gap, vote.message.size)
-  claim is_spliced(vote, lost_votes, stretches, message) == is_splice(readings, gap, message)
+  claim is_splice_by_ranks(vote, lost_votes, stretches, message)
+    == is_splice(readings, gap, message)
 
   prove is_candidate(vote, message) == keeps_agreed_bits(readings, message)
   prove every span in stretches {
@@ -285,17 +291,17 @@ pub spec fn has_true_splices(
   budget: Size,
 ) -> Bool {
   (every message: List<u8> {
-    is_spliced(vote, lost_votes, stretches, message) == is_splice(readings, gap, message)
+    is_splice_by_ranks(vote, lost_votes, stretches, message) == is_splice(readings, gap, message)
   })
     and (if has_few_splices(readings, gap, budget) {
-      splices_fit(vote, lost_votes, stretches, budget)
+      has_few_splices_by_ranks(vote, lost_votes, stretches, budget)
     })
     and every a: List<u8> {
       every b: List<u8> {
         if is_candidate(vote, a)
             and is_candidate(vote, b)
             and is_less_doubtful(readings, gap, a, b) {
-          has_less_doubt(vote, lost_votes, stretches, a, b)
+          is_less_doubtful_by_ranks(vote, lost_votes, stretches, a, b)
         }
       }
     }
@@ -320,7 +326,7 @@ pub proof fn splices_are_true(
     }
   } by {
     prove every message: List<u8> {
-      is_spliced(vote, lost_votes, stretches, message) == is_splice(readings, gap, message)
+      is_splice_by_ranks(vote, lost_votes, stretches, message) == is_splice(readings, gap, message)
     } by {
       splice_is_true(vote, readings, lost_votes, gap, stretches, message)
     }

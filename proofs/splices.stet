@@ -77,7 +77,7 @@ spec fn Pieces.is_made(self, change: Change, message: [u8]) -> Bool {
   }
 }
 
-// This is `is_spliced`, in terms of bytes.
+// This is `is_splice_by_ranks`, in terms of bytes.
 spec fn Pieces.can_make(self, message: [u8]) -> Bool {
   opaque
 
@@ -430,7 +430,8 @@ proof fn bytes_and_ranks_agree(pieces: Pieces, lost_votes: [List<Size>]) {
   require pieces.come_from(lost_votes)
   claim lost_votes.size == pieces.own_candidates.size
   claim every message: List<u8> {
-    pieces.can_make(message) == is_spliced(pieces.vote, lost_votes, pieces.stretches, message)
+    pieces.can_make(message)
+      == is_splice_by_ranks(pieces.vote, lost_votes, pieces.stretches, message)
   } by {
     prove every span in pieces.stretches {
       every index in 0..lost_votes.size {
@@ -442,7 +443,7 @@ proof fn bytes_and_ranks_agree(pieces: Pieces, lost_votes: [List<Size>]) {
 
   claim every index, source in pieces.own_candidates {
     every message: List<u8> {
-      is_own(pieces.vote, lost_votes, index, message) == (message == source)
+      is_own_candidate_by_ranks(pieces.vote, lost_votes, index, message) == (message == source)
     }
   } by {
     set_names_one_candidate(pieces.vote, lost_votes[index], source)
@@ -471,7 +472,7 @@ proof fn own_sets_go_first(
   require message.size <= Size.max_items()
   require pieces.come_from(lost_votes) and pieces.have_own_sets(sets) and pieces.can_make(message)
   claim every other: List<u8> {
-    if has_priority(pieces.vote, lost_votes, other, message) {
+    if goes_ahead_by_ranks(pieces.vote, lost_votes, other, message) {
       doubt_against(pieces.vote, other) <= doubt_against(pieces.vote, message)
         and any index, ranks in sets {
           ranks == pieces.found_in(other)

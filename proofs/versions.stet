@@ -59,7 +59,7 @@ proof fn parts_tell_splices(
 ) {
   require can_splice(vote, lost_votes, stretches) and is_set(ranks, vote.disputes.size)
   require differs_at(message, vote.message, vote, ranks)
-  claim is_spliced(vote, lost_votes, stretches, message)
+  claim is_splice_by_ranks(vote, lost_votes, stretches, message)
     == every span in stretches { is_known_part(vote, lost_votes, ranks, span) }
 
   prove every span in stretches {
@@ -78,8 +78,8 @@ proof fn own_candidate_is_a_splice(
   index: Int,
   message: [u8],
 ) {
-  require is_own(vote, lost_votes, index, message)
-  claim is_spliced(vote, lost_votes, stretches, message)
+  require is_own_candidate_by_ranks(vote, lost_votes, index, message)
+  claim is_splice_by_ranks(vote, lost_votes, stretches, message)
 
   prove differs_at(message, vote.message, vote, ranks_of(vote, message))
 }
@@ -87,13 +87,15 @@ proof fn own_candidate_is_a_splice(
 pub proof fn own_candidates_are_splices(vote: Vote, lost_votes: [List<Size>], stretches: [Span]) {
   claim every other: List<u8> {
     every message: List<u8> {
-      if has_priority(vote, lost_votes, other, message) {
-        is_spliced(vote, lost_votes, stretches, other)
+      if goes_ahead_by_ranks(vote, lost_votes, other, message) {
+        is_splice_by_ranks(vote, lost_votes, stretches, other)
       }
     }
   } by {
     prove every index in 0..lost_votes.size {
-      if is_own(vote, lost_votes, index, other) { is_spliced(vote, lost_votes, stretches, other) }
+      if is_own_candidate_by_ranks(vote, lost_votes, index, other) {
+        is_splice_by_ranks(vote, lost_votes, stretches, other)
+      }
     } by {
       own_candidate_is_a_splice(vote, lost_votes, stretches, index, other)
     }
