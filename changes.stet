@@ -22,13 +22,13 @@ pub fn rank_changes(vote: Vote, own_candidates: [List<u8>], stretches: [Span]) -
   claim result.map(change => change.doubt).is_sorted()
   claim before too_heavy() { is_too_heavy(vote) }
 
-  disputes = sort_into(stretches, vote.disputes)
-  var changes = disputes[stretches.size].map(dispute => guess(dispute))
-  proof guesses_are_listed(changes, disputes[stretches.size], vote, own_candidates, stretches)
+  disputes = group_disputes(vote.disputes, stretches)
+  var changes = disputes.in_holes.map(dispute => guess(dispute))
+  proof guesses_are_listed(changes, disputes.in_holes, vote, own_candidates, stretches)
   for index, span in stretches {
     invariant lists_changes(changes, vote, own_candidates, stretches, index)
 
-    changes.append(versions_of(span, disputes[index], vote, own_candidates))
+    changes.append(versions_of(span, disputes.by_stretch[index], vote, own_candidates))
   }
 
   // The sort is stable, so versions that tie stay in the order of their first copies.
@@ -38,39 +38,40 @@ pub fn rank_changes(vote: Vote, own_candidates: [List<u8>], stretches: [Span]) -
   changes
 }
 
-// The disputes of each stretch, and then those that are in none, which are the bits of the holes.
-fn sort_into(stretches: [Span], disputes: [Dispute]) -> List<List<Dispute>> {
-  proved require are_apart(stretches, Size.max_items())
-  claim result.size == stretches.size + 1
-  claim every index, span in stretches { result[index] == disputes_in(disputes, span) }
-  claim result[stretches.size] == disputes_outside(disputes, stretches)
+// A dispute that's in no stretch is a bit of a hole.
+data GroupedDisputes { by_stretch: List<List<Dispute>>, in_holes: List<Dispute> }
 
-  var groups = List.filled(stretches.size + 1, List<Dispute>())
+fn group_disputes(disputes: [Dispute], stretches: [Span]) -> GroupedDisputes {
+  proved require are_apart(stretches, Size.max_items())
+  claim result.by_stretch.size == stretches.size
+  claim every index, span in stretches { result.by_stretch[index] == disputes_in(disputes, span) }
+  claim result.in_holes == disputes_outside(disputes, stretches)
+
+  var by_stretch = List.filled(stretches.size, List<Dispute>()), in_holes = List<Dispute>()
   for done, dispute in disputes {
     invariant every index, span in stretches {
-      groups[index] == disputes_in(disputes[..done], span)
+      by_stretch[index] == disputes_in(disputes[..done], span)
     }
 
-    groups[stretch_at(stretches, dispute.position)].push(dispute)
+    match stretch_at(stretches, dispute.position) {
+      some(index) => by_stretch[index].push(dispute)
+      none => in_holes.push(dispute)
+    }
   }
 
-  groups
+  GroupedDisputes { by_stretch, in_holes }
 }
 
-// The index of the stretch that a bit is in, or else the number of stretches.
-fn stretch_at(stretches: [Span], position: Size) -> Size {
+// The index of the stretch that a bit is in.
+fn stretch_at(stretches: [Span], position: Size) -> Size? {
   proved require are_apart(stretches, Size.max_items())
-  claim result <= stretches.size
+  claim if result is some(place) { place < stretches.size }
   claim every place, span in stretches {
-    (place == result) == (span.start <= position / 8 < span.end)
+    (result == place) == (span.start <= position / 8 < span.end)
   }
 
   index = stretches.partition_point(span => span.end <= position / 8)
-  if index < stretches.size and stretches[index].start <= position / 8 {
-    index
-  } else {
-    stretches.size
-  }
+  if index < stretches.size and stretches[index].start <= position / 8 { index } else { none }
 }
 
 fn guess(dispute: Dispute) -> Change {
