@@ -59,8 +59,10 @@ pub fn Overrules.next(edit self) -> Int? {
   proof candidates_are_sets(@vote, @order.rest.doubts)
   proof only_heavy_votes_overflow(@vote, @order.rest.doubts, @order.rest.rivals.groups)
   set = try @order.next()
-  overrule(edit @message, @vote, @ranks)
-  overrule(edit @message, @vote, set.ranks)
+
+  // The first call undoes the last candidate, which leaves the voted message for the second.
+  flip_votes(edit @message, @vote, @ranks)
+  flip_votes(edit @message, @vote, set.ranks)
   proof set_names_one_candidate(@vote, set.ranks, @message)
   @ranks = take set.ranks
   set.doubt
@@ -73,9 +75,9 @@ fn sets_of_votes(vote: Vote) -> RankSets {
   RankSets(vote.disputes.map(dispute => Doubt(dispute.margin)))
 }
 
-// Overrules some votes, or restores them. Working in place keeps the cost of a try, apart from the
-// check itself, independent of the message's size.
-pub fn overrule(edit message: [u8], vote: Vote, ranks: [Size]) {
+// Overrules some votes, or restores them if they're overruled already. Working in place keeps the
+// cost of a try, apart from the check itself, independent of the message's size.
+pub fn flip_votes(edit message: [u8], vote: Vote, ranks: [Size]) {
   require message.size == vote.message.size
   proved require ranks.all(rank => rank < vote.disputes.size)
   claim if is_set(ranks, vote.disputes.size) { differs_at(message, old message, vote, ranks) }

@@ -8,8 +8,8 @@ import ./changes {
 import ./order { Order }
 import ./overflow { too_heavy }
 import ./overrules {
-  differs_at, doubt_against, goes_ahead_by_ranks, is_candidate, is_overruled,
-  is_own_candidate_by_ranks, is_too_heavy, overrule, set_names_one_candidate,
+  differs_at, doubt_against, flip_votes, goes_ahead_by_ranks, is_candidate, is_overruled,
+  is_own_candidate_by_ranks, is_too_heavy, set_names_one_candidate,
 }
 import ./rank_sets { Doubt, RankSets, can_overflow, doubt_of, is_allowed, is_set, same_ranks }
 import ./reading { Span, are_apart, is_inside }
@@ -108,7 +108,7 @@ fn own_candidate(vote: Vote, ranks: [Size]) -> List<u8> {
   claim differs_at(result, vote.message, vote, ranks)
 
   var message = copy vote.message
-  overrule(edit message, vote, ranks)
+  flip_votes(edit message, vote, ranks)
   message
 }
 
