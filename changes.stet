@@ -9,33 +9,61 @@ import ./vote { Dispute, Vote }
 
 part proofs/changes
 
-// New contents for the bits from `start` up to `end`. In a stretch, they're the version that
-// `copies` have in their own candidates. If there are no copies, it's a guess at one bit of a hole.
-pub data Change { doubt: Doubt, start: Size, end: Size, copies: List<Size> }
+// A change puts a version into its stretch, or guesses 1 for one bit of a hole.
+pub type Change = version(Version) | guess(Dispute)
+
+// What some copies' own candidates hold in a stretch, where the voted message holds something else.
+pub data Version { doubt: Doubt, span: Span, copies: List<Size> } where copies.size > 0
+
+pub fn Version.first_copy(self) -> Size { @copies[0] }
+
+pub fn Change.doubt(self) -> Doubt {
+  match self {
+    :version(version) => version.doubt
+    :guess(dispute) => dispute.margin
+  }
+}
+
+// The position of the first bit of its stretch, or of the bit that it guesses.
+pub fn Change.position(self) -> Size {
+  proved require 0 <= @start_bit() <= Size.max_items() * 8
+  claim result == @start_bit()
+
+  match self {
+    :version(version) => version.span.start * 8
+    :guess(dispute) => dispute.position
+  }
+}
 
 // Every change, ranked by doubt, then by position, and then by the first copy that has it.
-// `own_candidates` has each copy's own candidate.
 pub fn rank_changes(vote: Vote, own_candidates: [List<u8>], stretches: [Span]) -> List<Change> {
   proved require are_apart(stretches, vote.message.size)
   proved require every message in own_candidates { message.size == vote.message.size }
   claim lists_changes(result, vote, own_candidates, stretches, stretches.size)
-  claim result.map(change => change.doubt).is_sorted()
+  claim result.map(change => change.doubt()).is_sorted()
   claim before too_heavy() { is_too_heavy(vote) }
 
   disputes = group_disputes(vote.disputes, stretches)
-  var changes = disputes.in_holes.map(dispute => guess(dispute))
+  var changes = disputes.in_holes.map(dispute => Change.guess(dispute))
   proof guesses_are_listed(changes, disputes.in_holes, vote, own_candidates, stretches)
   for index, span in stretches {
     invariant lists_changes(changes, vote, own_candidates, stretches, index)
 
-    changes.append(versions_of(span, disputes.by_stretch[index], vote, own_candidates))
+    versions = versions_of(span, disputes.by_stretch[index], vote, own_candidates)
+    add_versions(edit changes, versions)
   }
 
   // The sort is stable, so versions that tie stay in the order of their first copies.
   spec unsorted = changes
-  changes.sort_by(change => (change.doubt, change.start))
+  changes.sort_by(change => (change.doubt(), change.position()))
   proof order_is_ignored(unsorted, changes, vote, own_candidates, stretches)
   changes
+}
+
+fn add_versions(edit changes: List<Change>, take versions: List<Version>) {
+  claim changes == old changes + (old versions).map(version => Change.version(version))
+
+  for version in take versions { changes.push(:version(version)) }
 }
 
 // A dispute that's in no stretch is a bit of a hole.
@@ -74,45 +102,39 @@ fn stretch_at(stretches: [Span], position: Size) -> Size? {
   if index < stretches.size and stretches[index].start <= position / 8 { index } else { none }
 }
 
-fn guess(dispute: Dispute) -> Change {
-  proved require dispute.position < Size.max_items() * 8
-
-  Change { doubt: dispute.margin, start: dispute.position, end: dispute.position + 1, copies: [] }
-}
-
-// A change for each version of a stretch but the vote's, in the order of their first copies.
+// Each version of a stretch but the vote's, in the order of their first copies.
 fn versions_of(
   span: Span,
   disputes: [Dispute],
   vote: Vote,
   own_candidates: [List<u8>],
-) -> List<Change> {
+) -> List<Version> {
   proved require 0 <= span.start < span.end <= vote.message.size
   proved require every message in own_candidates { message.size == vote.message.size }
   proved require disputes == disputes_in(vote.disputes, span)
   claim lists_versions(result, span, vote, own_candidates, own_candidates.size)
   claim before too_heavy() { is_too_heavy(vote) }
 
-  var changes = List<Change>(), places = Map<List<u8>, Size>()
+  var versions = List<Version>(), places = Map<List<u8>, Size>()
   for index, message in own_candidates {
-    invariant lists_versions(changes, span, vote, own_candidates, index)
-    invariant finds_versions(places, changes, span, own_candidates)
+    invariant lists_versions(versions, span, vote, own_candidates, index)
+    invariant finds_versions(places, versions, span, own_candidates)
 
-    spec before = changes
-    version = span.of(message)
-    if version == span.of(vote.message) { continue }
-    if places.get(version) is some(place) {
-      changes[place].copies.push(index)
-      proof copy_is_added(before, changes, place, span, vote, own_candidates, index)
+    spec before = versions
+    bytes = span.of(message)
+    if bytes == span.of(vote.message) { continue }
+    if places.get(bytes) is some(place) {
+      versions[place].copies.push(index)
+      proof copy_is_added(before, versions, place, span, vote, own_candidates, index)
     } else {
-      places[version] = changes.size
+      places[bytes] = versions.size
       doubt = doubt_among(disputes, vote, message)
-      changes.push(Change { doubt, start: span.start * 8, end: span.end * 8, copies: [index] })
-      proof version_is_added(before, changes[before.size], span, vote, own_candidates, index)
+      versions.push(Version { doubt, span, copies: [index] })
+      proof version_is_added(before, versions[before.size], span, vote, own_candidates, index)
     }
   }
 
-  changes
+  versions
 }
 
 // The sum of the margins that a message overrules among some of the disputes.
@@ -135,6 +157,26 @@ fn doubt_among(disputes: [Dispute], vote: Vote, message: [u8]) -> Doubt {
 
 // The terms below are for claims, and are never compiled.
 
+// A change covers the bits from `start_bit` up to `end_bit`.
+pub spec fn Change.start_bit(self) -> Int {
+  match self {
+    :version(version) => version.span.start * 8
+    :guess(dispute) => dispute.position
+  }
+}
+
+pub spec fn Change.end_bit(self) -> Int {
+  match self {
+    :version(version) => version.span.end * 8
+    :guess(dispute) => dispute.position + 1
+  }
+}
+
+// Whether a change is one copy's version of a stretch.
+pub spec fn Change.is_from(self, index: Int) -> Bool {
+  self is :version(version) and version.copies.has(index)
+}
+
 // Whether these are the guesses and the versions of the first `count` stretches, once each.
 pub spec fn lists_changes(
   changes: [Change],
@@ -147,14 +189,17 @@ pub spec fn lists_changes(
 
   0 <= count <= stretches.size
     and (every change in changes {
-      is_guess(change, vote, stretches) or any index in 0..count {
-        is_version(change, stretches[index], vote, own_candidates, own_candidates.size)
+      match change {
+        :version(version) => any index in 0..count {
+          is_version(version, stretches[index], vote, own_candidates, own_candidates.size)
+        }
+        :guess(dispute) =>
+          vote.disputes.has(dispute) and not is_inside(dispute.position / 8, stretches)
       }
     })
-    and changes.all_distinct(change => (change.start, first_copy(change)))
+    and changes.all_distinct(change => change)
     and (every dispute in vote.disputes {
-      is_inside(dispute.position / 8, stretches)
-        or any change in changes { change.start == dispute.position }
+      is_inside(dispute.position / 8, stretches) or changes.has(:guess(dispute))
     })
     and every place in 0..count {
       every index in 0..own_candidates.size {
@@ -163,38 +208,24 @@ pub spec fn lists_changes(
     }
 }
 
-pub spec fn first_copy(change: Change) -> Int {
-  if change.copies.size == 0 { -1 } else { change.copies[0] }
-}
-
-pub spec fn is_guess(change: Change, vote: Vote, stretches: [Span]) -> Bool {
-  change.copies.size == 0
-    and change.end == change.start + 1
-    and not is_inside(change.start / 8, stretches)
-    and any dispute in vote.disputes {
-      dispute.position == change.start and dispute.margin == change.doubt
-    }
-}
-
-// Whether a change is a version other than the vote's, and lists those of the first `count` copies
-// that have it.
+// Whether a version differs from the vote's, has its true doubt, and lists those of the first
+// `count` copies that have it.
 pub spec fn is_version(
-  change: Change,
+  version: Version,
   span: Span,
   vote: Vote,
   own_candidates: [List<u8>],
   count: Int,
 ) -> Bool {
-  first = first_copy(change)
-  change.start == span.start * 8
-    and change.end == span.end * 8
-    and 0 <= first < count <= own_candidates.size
+  first = version.first_copy()
+  version.span == span
+    and first < count <= own_candidates.size
     and version_in(own_candidates[first], span) != version_in(vote.message, span)
-    and change.doubt == margins_lost(disputes_in(vote.disputes, span), vote, own_candidates[first])
-    and change.copies.strictly_sorted((a, b) => a < b)
-    and (every index in change.copies { index < count })
+    and version.doubt == margins_lost(disputes_in(vote.disputes, span), vote, own_candidates[first])
+    and version.copies.strictly_sorted((a, b) => a < b)
+    and (every index in version.copies { index < count })
     and every index in 0..count {
-      change.copies.has(index)
+      version.copies.has(index)
         == (version_in(own_candidates[index], span) == version_in(own_candidates[first], span))
     }
 }
@@ -209,7 +240,9 @@ pub spec fn has_version(
 ) -> Bool {
   0 <= index < own_candidates.size
     and (version_in(own_candidates[index], span) == version_in(vote.message, span)
-      or any change in changes { change.start == span.start * 8 and change.copies.has(index) })
+      or any change in changes {
+        change.start_bit() == span.start * 8 and change.is_from(index)
+      })
 }
 
 pub spec fn version_in(message: [u8], span: Span) -> [u8] {

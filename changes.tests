@@ -6,8 +6,14 @@ import ./vote { Panel }
 fn changes_of(readings: [Reading]) -> List<Text> {
   panel = Panel(readings)
   own_candidates = readings.map(reading => reading.bytes)
-  rank_changes(panel.vote(), own_candidates, find_stretches(panel, 0))
-    .map(change => "{change.start}..{change.end} {change.copies} doubt {change.doubt}")
+  rank_changes(panel.vote(), own_candidates, find_stretches(panel, 0)).map(describe)
+}
+
+fn describe(change: Change) -> Text {
+  match change {
+    :version(Version { doubt, span, copies }) => "{span.start}..{span.end} {copies} doubt {doubt}"
+    :guess(dispute) => "bit {dispute.position} doubt {dispute.margin}"
+  }
 }
 
 test "changes are ranked by doubt, position and first copy, and equal versions count as one" {
@@ -19,12 +25,12 @@ test "changes are ranked by doubt, position and first copy, and equal versions c
   ]
 
   expect changes_of(readings)
-    == ["0..8 [2] doubt 2", "16..24 [1, 3] doubt 2", "16..24 [2] doubt 2", "0..8 [1] doubt 4"]
+    == ["0..1 [2] doubt 2", "2..3 [1, 3] doubt 2", "2..3 [2] doubt 2", "0..1 [1] doubt 4"]
 }
 
 test "each bit of a hole is a change of its own, and is ranked among the versions" {
   unreadable = [Span { start: 1, end: 2 }]
   readings = [Reading { bytes: [0, 0, 0], unreadable }, Reading { bytes: [3, 0, 3], unreadable }]
-  guesses = List.filled_by(8, bit => "{8 + bit}..{9 + bit} [] doubt 0")
-  expect changes_of(readings) == ["0..8 [1] doubt 0"] + guesses + ["16..24 [1] doubt 0"]
+  guesses = List.filled_by(8, bit => "bit {8 + bit} doubt 0")
+  expect changes_of(readings) == ["0..1 [1] doubt 0"] + guesses + ["2..3 [1] doubt 0"]
 }

@@ -3,7 +3,7 @@
 
 import ./bits { agree, bit, bytes_agree, flip, same_bits }
 import ./changes {
-  Change, first_copy, has_version, is_version, lists_changes, rank_changes, version_in,
+  Change, Version, has_version, is_version, lists_changes, rank_changes, version_in,
 }
 import ./order { Order }
 import ./overflow { too_heavy }
@@ -18,7 +18,7 @@ import ./vote { Vote }
 
 part proofs/splices
 
-// What splices are made from. `own_candidates` has each copy's own candidate.
+// What splices are made from.
 type Pieces {
   vote: read Vote,
   stretches: [Span],
@@ -54,7 +54,10 @@ pub fn Splices.new(vote: Vote, lost_votes: [List<Size>], stretches: [Span]) -> S
   own_candidates = lost_votes.map(ranks => own_candidate(vote, ranks))
   proof own_candidates_stay_inside(vote, lost_votes, own_candidates, stretches)
   ranked = rank_changes(vote, own_candidates, stretches)
-  sets = RankSets(ranked.map(change => change.doubt), ranked.map(change => change.start))
+
+  // Only versions of the same stretch share a position, so it can name their group of rivals.
+  groups = ranked.map(change => change.position())
+  sets = RankSets(ranked.map(change => change.doubt()), groups)
   pieces = Pieces { vote, stretches, own_candidates, changes: ranked }
   proof only_heavy_splices_overflow(pieces, sets.doubts, sets.rivals.groups)
   proof splices_are_sets(pieces, sets.doubts, sets.rivals.groups)
@@ -120,7 +123,7 @@ fn Pieces.own_sets(self) -> List<List<Size>> {
   for rank, change in @changes {
     invariant @list_by_copy(sets, rank)
 
-    add_to_each(edit sets, change.copies, rank)
+    if change is :version(version) { add_to_each(edit sets, version.copies, rank) }
   }
 
   proof copies_have_their_changes(self, sets)
@@ -146,11 +149,10 @@ fn Pieces.apply(self, edit message: [u8], ranks: [Size]) {
     invariant @make(ranks[..done], message)
 
     proof change_stands_alone(self, ranks, done)
-    change = @changes[rank]
-    if change.copies.first() is some(index) {
-      copy_stretch(edit message, @own_candidates[index], change)
-    } else {
-      flip(edit message, change.start)
+    match @changes[rank] {
+      :version(version) =>
+        copy_stretch(edit message, @own_candidates[version.first_copy()], version.span)
+      :guess(dispute) => flip(edit message, dispute.position)
     }
   }
 }
@@ -163,28 +165,25 @@ fn Pieces.undo(self, edit message: [u8], ranks: [Size]) {
     invariant @make(ranks[..left], message)
 
     proof change_stands_alone(self, ranks, left)
-    change = @changes[ranks[left]]
-    if change.copies.is_empty() {
-      flip(edit message, change.start)
-    } else {
-      copy_stretch(edit message, @vote.message, change)
+    match @changes[ranks[left]] {
+      :version(version) => copy_stretch(edit message, @vote.message, version.span)
+      :guess(dispute) => flip(edit message, dispute.position)
     }
   }
 }
 
-fn copy_stretch(edit message: [u8], source: [u8], change: Change) {
-  proved require source.size == message.size and change.start < change.end <= message.size * 8
-  proved require change.start % 8 == 0 and change.end % 8 == 0
+fn copy_stretch(edit message: [u8], source: [u8], span: Span) {
+  proved require source.size == message.size and 0 <= span.start < span.end <= message.size
   claim every position in 0..message.size * 8 {
     bit(message, position)
-      == if change.start <= position < change.end {
+      == if span.start * 8 <= position < span.end * 8 {
         bit(source, position)
       } else {
         bit(old message, position)
       }
   }
 
-  message[change.start / 8..change.end / 8].copy_from(source[change.start / 8..change.end / 8])
+  message[span.start..span.end].copy_from(span.of(source))
 }
 
 // These are what it was made from.

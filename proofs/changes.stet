@@ -4,20 +4,24 @@ part of changes
 
 // Whether these are the versions that the first `count` copies have of one stretch, once each.
 spec fn lists_versions(
-  changes: [Change],
+  versions: [Version],
   span: Span,
   vote: Vote,
   own_candidates: [List<u8>],
   count: Int,
 ) -> Bool {
-  (every change in changes { is_version(change, span, vote, own_candidates, count) })
-    and changes.all_distinct(first_copy)
-    and every index in 0..count { has_version(changes, span, vote, own_candidates, index) }
+  (every version in versions { is_version(version, span, vote, own_candidates, count) })
+    and versions.all_distinct(version => version.first_copy())
+    and count <= own_candidates.size
+    and every index in 0..count {
+      version_in(own_candidates[index], span) == version_in(vote.message, span)
+        or any version in versions { version.copies.has(index) }
+    }
 }
 
-spec fn version_of(change: Change, span: Span, own_candidates: [List<u8>]) -> [u8] {
-  if 0 <= first_copy(change) < own_candidates.size {
-    version_in(own_candidates[first_copy(change)], span)
+spec fn bytes_of(version: Version, span: Span, own_candidates: [List<u8>]) -> [u8] {
+  if version.first_copy() < own_candidates.size {
+    version_in(own_candidates[version.first_copy()], span)
   } else {
     []
   }
@@ -25,21 +29,21 @@ spec fn version_of(change: Change, span: Span, own_candidates: [List<u8>]) -> [u
 
 spec fn finds_versions(
   places: Map<List<u8>, Size>,
-  changes: [Change],
+  versions: [Version],
   span: Span,
   own_candidates: [List<u8>],
 ) -> Bool {
-  (every place, change in changes {
-    places.get(version_of(change, span, own_candidates)) == place
+  (every place, version in versions {
+    places.get(bytes_of(version, span, own_candidates)) == place
   })
-    and every version, place in places {
-      place < changes.size and version_of(changes[place], span, own_candidates) == version
+    and every bytes, place in places {
+      place < versions.size and bytes_of(versions[place], span, own_candidates) == bytes
     }
 }
 
 proof fn copy_is_added(
-  before: [Change],
-  after: [Change],
+  before: [Version],
+  after: [Version],
   place: Size,
   span: Span,
   vote: Vote,
@@ -48,22 +52,22 @@ proof fn copy_is_added(
 ) {
   require lists_versions(before, span, vote, own_candidates, index) and index < own_candidates.size
   require place < before.size and after.size == before.size
-  require every other, change in before {
+  require every other, version in before {
     (other == place)
-        == (version_of(change, span, own_candidates) == version_in(own_candidates[index], span))
-      and (other == place or after[other] == change)
+        == (bytes_of(version, span, own_candidates) == version_in(own_candidates[index], span))
+      and (other == place or after[other] == version)
   }
 
   require after[place].copies == before[place].copies + [index]
     and after[place].doubt == before[place].doubt
-  require after[place].start == before[place].start and after[place].end == before[place].end
+  require after[place].span == before[place].span
   claim lists_versions(after, span, vote, own_candidates, index + 1)
-  claim every other, change in before { first_copy(after[other]) == first_copy(change) }
+  claim every other, version in before { after[other].first_copy() == version.first_copy() }
 }
 
 proof fn version_is_added(
-  before: [Change],
-  added: Change,
+  before: [Version],
+  added: Version,
   span: Span,
   vote: Vote,
   own_candidates: [List<u8>],
@@ -71,11 +75,11 @@ proof fn version_is_added(
 ) {
   require lists_versions(before, span, vote, own_candidates, index) and index < own_candidates.size
   require version_in(own_candidates[index], span) != version_in(vote.message, span)
-  require every change in before {
-    version_of(change, span, own_candidates) != version_in(own_candidates[index], span)
+  require every version in before {
+    bytes_of(version, span, own_candidates) != version_in(own_candidates[index], span)
   }
 
-  require added.copies == [index] and added.start == span.start * 8 and added.end == span.end * 8
+  require added.copies == [index] and added.span == span
   require added.doubt == margins_lost(disputes_in(vote.disputes, span), vote, own_candidates[index])
   claim lists_versions(before + [added], span, vote, own_candidates, index + 1)
 }
@@ -88,13 +92,7 @@ proof fn guesses_are_listed(
   stretches: [Span],
 ) {
   require outside == disputes_outside(vote.disputes, stretches) and guesses.size == outside.size
-  require every index, change in guesses {
-    change.start == outside[index].position
-      and change.end == change.start + 1
-      and change.doubt == outside[index].margin
-      and change.copies.size == 0
-  }
-
+  require every index, change in guesses { change == :guess(outside[index]) }
   claim lists_changes(guesses, vote, own_candidates, stretches, 0)
 }
 

@@ -31,13 +31,13 @@ spec fn Pieces.have_own_sets(self, sets: [List<Size>]) -> Bool {
 spec fn Pieces.list_by_copy(self, sets: [List<Size>], count: Int) -> Bool {
   count <= @changes.size and sets.size == @own_candidates.size and every index, ranks in sets {
     is_set(ranks, count)
-      and every rank in 0..count { ranks.has(rank) == @changes[rank].copies.has(index) }
+      and every rank in 0..count { ranks.has(rank) == @changes[rank].is_from(index) }
   }
 }
 
 spec fn Pieces.are_ranked_by(self, doubts: [Doubt], groups: [Size]) -> Bool {
   doubts.size == @changes.size and groups.size == @changes.size and every rank, change in @changes {
-    doubts[rank] == change.doubt and groups[rank] == change.start
+    doubts[rank] == change.doubt() and groups[rank] == change.start_bit()
   }
 }
 
@@ -46,17 +46,19 @@ spec fn Pieces.fit(self, ranks: [Size]) -> Bool {
   opaque
 
   is_set(ranks, @changes.size) and every j in 0..ranks.size {
-    every i in 0..j { @changes[ranks[i]].start != @changes[ranks[j]].start }
+    every i in 0..j {
+      @changes[ranks[i]].start_bit() != @changes[ranks[j]].start_bit()
+    }
   }
 }
 
 // Whether a change overrules the vote on one bit.
 spec fn Pieces.flips(self, change: Change, position: Int) -> Bool {
-  first = first_copy(change)
-  change.start <= position < change.end
-    and (first < 0
-      or (first < @own_candidates.size
-        and bit(@own_candidates[first], position) != bit(@vote.message, position)))
+  change.start_bit() <= position < change.end_bit() and match change {
+    :version(version) => version.first_copy() < @own_candidates.size
+      and bit(@own_candidates[version.first_copy()], position) != bit(@vote.message, position)
+    :guess(_) => true
+  }
 }
 
 spec fn Pieces.any_flips(self, ranks: [Size], position: Int) -> Bool {
@@ -72,7 +74,7 @@ spec fn Pieces.make(self, ranks: [Size], message: [u8]) -> Bool {
 
 // Whether a message has a change, whatever it has elsewhere.
 spec fn Pieces.is_made(self, change: Change, message: [u8]) -> Bool {
-  every position in change.start..change.end {
+  every position in change.start_bit()..change.end_bit() {
     (bit(message, position) != bit(@vote.message, position)) == @flips(change, position)
   }
 }
@@ -110,15 +112,10 @@ spec fn Pieces.found_below(self, message: [u8], count: Int) -> [Size] {
   if @is_made(@changes[count - 1], message) { lower + [Size(count - 1)] } else { lower }
 }
 
-// Whether a change is inside the message, and is either one bit or some copies' whole bytes.
+// Whether a change is inside the message, and any copies that it names exist.
 spec fn Pieces.has_shape(self, change: Change) -> Bool {
-  change.start < change.end <= @vote.message.size * 8
-    and is_set(change.copies, @own_candidates.size)
-    and if change.copies.size == 0 {
-      change.end == change.start + 1
-    } else {
-      change.start % 8 == 0 and change.end % 8 == 0
-    }
+  0 <= change.start_bit() < change.end_bit() <= @vote.message.size * 8
+    and if change is :version(version) { is_set(version.copies, @own_candidates.size) }
 }
 
 // Whether a change overrules some votes and nothing else, and has their doubt and its true copies.
@@ -126,14 +123,14 @@ spec fn Pieces.is_sound(self, change: Change) -> Bool {
   opaque
 
   not @is_made(change, @vote.message)
-    and (every position in change.start..change.end {
+    and (every position in change.start_bit()..change.end_bit() {
       if @flips(change, position) {
         any dispute in @vote.disputes { dispute.position == position }
       }
     })
-    and change.doubt == @doubt_of_change(change)
+    and change.doubt() == @doubt_of_change(change)
     and every index, message in @own_candidates {
-      change.copies.has(index) == @is_made(change, message)
+      change.is_from(index) == @is_made(change, message)
     }
 }
 
@@ -174,22 +171,26 @@ proof fn versions_agree(a: [u8], b: [u8], span: Span) {
   bytes_agree(a, b, span.start, span.end)
 }
 
-proof fn version_is_sound(pieces: Pieces, change: Change, span: Span) {
+proof fn version_is_sound(pieces: Pieces, version: Version) {
+  spec span = version.span
+  spec change = Change.version(version)
+
   require pieces.stretches.has(span)
-    and is_version(change, span, pieces.vote, pieces.own_candidates, pieces.own_candidates.size)
+    and is_version(version, span, pieces.vote, pieces.own_candidates, pieces.own_candidates.size)
+
   claim pieces.has_shape(change) and pieces.is_sound(change)
 
   vote = pieces.vote
-  source = pieces.own_candidates[first_copy(change)]
+  source = pieces.own_candidates[version.first_copy()]
   versions_agree(source, vote.message, span)
   prove is_candidate(vote, source)
   prove every index, message in pieces.own_candidates {
-    change.copies.has(index) == pieces.is_made(change, message)
+    change.is_from(index) == pieces.is_made(change, message)
   } by {
     versions_agree(message, source, span)
   }
 
-  prove change.doubt == pieces.doubt_of_change(change) by {
+  prove change.doubt() == pieces.doubt_of_change(change) by {
     filter_sum(
       vote.disputes,
       dispute => span.start <= dispute.position / 8 < span.end,
@@ -200,13 +201,7 @@ proof fn version_is_sound(pieces: Pieces, change: Change, span: Span) {
 
 proof fn changes_are_sound(pieces: Pieces) {
   claim every change in pieces.changes { pieces.has_shape(change) and pieces.is_sound(change) } by {
-    if pieces.stretches.first_where(
-      span => is_version(
-        change, span, pieces.vote, pieces.own_candidates, pieces.own_candidates.size,
-      )
-    ) is some(stretch) {
-      version_is_sound(pieces, change, stretch)
-    }
+    if change is :version(version) { version_is_sound(pieces, version) }
   }
 }
 
@@ -214,7 +209,9 @@ proof fn changes_are_sound(pieces: Pieces) {
 proof fn changes_are_apart(pieces: Pieces) {
   claim every a in pieces.changes {
     every b in pieces.changes {
-      a.end <= b.start or b.end <= a.start or (a.start == b.start and a.end == b.end)
+      a.end_bit() <= b.start_bit()
+        or b.end_bit() <= a.start_bit()
+        or (a.start_bit() == b.start_bit() and a.end_bit() == b.end_bit())
     }
   }
 }
@@ -227,14 +224,22 @@ proof fn rivals_exclude(pieces: Pieces, i: Size, j: Size, message: [u8]) {
 
   require pieces.is_made(a, message) and pieces.is_made(b, message)
 
-  claim a.start != b.start
+  claim a.start_bit() != b.start_bit()
 
-  if a.start == b.start {
+  if a.start_bit() == b.start_bit() {
     changes_are_sound(pieces)
-    prove first_copy(a) != first_copy(b)
-    prove first_copy(a) >= 0 and first_copy(b) >= 0 and a.end == b.end
-    prove pieces.is_made(a, pieces.own_candidates[first_copy(b)])
-      and pieces.is_made(b, pieces.own_candidates[first_copy(a)])
+    prove a is :version(_) and b is :version(_)
+    if a is :version(first) and b is :version(second) {
+      // They'd have the same copies, and so be the same change.
+      prove first.span == second.span
+      prove every index, source in pieces.own_candidates {
+        pieces.is_made(a, source) == pieces.is_made(b, source)
+          and a.is_from(index) == b.is_from(index)
+      }
+
+      same_ranks(first.copies, second.copies, pieces.own_candidates.size)
+      prove a == b
+    }
   }
 }
 
@@ -243,7 +248,7 @@ proof fn change_stands_alone(pieces: Pieces, ranks: [Size], at: Size) {
   claim ranks[at] < pieces.changes.size and pieces.has_shape(pieces.changes[ranks[at]])
   claim every position in 0..pieces.vote.message.size * 8 {
     change = pieces.changes[ranks[at]]
-    if change.start <= position < change.end {
+    if change.start_bit() <= position < change.end_bit() {
       not pieces.any_flips(ranks[..at], position)
         and pieces.any_flips(ranks[..at + 1], position) == pieces.flips(change, position)
         and pieces.any_flips(ranks, position) == pieces.flips(change, position)
@@ -270,7 +275,7 @@ proof fn doubts_add_up(
     doubts_add_up(pieces, doubts, groups, ranks, count - 1)
     change_stands_alone(pieces, ranks, count - 1)
     change = pieces.changes[ranks[count - 1]]
-    prove change.doubt == pieces.doubt_of_change(change) by { changes_are_sound(pieces) }
+    prove change.doubt() == pieces.doubt_of_change(change) by { changes_are_sound(pieces) }
   }
 }
 
@@ -302,12 +307,12 @@ proof fn set_is_found(pieces: Pieces, ranks: [Size], message: [u8]) {
       changes_are_sound(pieces)
     }
 
-    prove any other in ranks { pieces.changes[other].start == change.start } by {
+    prove any other in ranks { pieces.changes[other].start_bit() == change.start_bit() } by {
       changes_are_apart(pieces)
     }
 
     prove every other in ranks {
-      if other != rank { pieces.changes[other].start != change.start }
+      if other != rank { pieces.changes[other].start_bit() != change.start_bit() }
     } by {
       rivals_exclude(pieces, min(rank, other), max(rank, other), message)
     }
@@ -320,7 +325,7 @@ proof fn change_fills_its_stretch(pieces: Pieces, change: Change, span: Span, me
   require pieces.changes.has(change)
     and pieces.stretches.has(span)
     and pieces.is_made(change, message)
-  require change.start < span.end * 8 and span.start * 8 < change.end
+  require change.start_bit() < span.end * 8 and span.start * 8 < change.end_bit()
   claim pieces.can_fill(span, message)
 }
 
@@ -330,7 +335,8 @@ proof fn set_makes_a_splice(pieces: Pieces, ranks: [Size], message: [u8]) {
 
   prove every span in pieces.stretches { pieces.can_fill(span, message) } by {
     prove every rank in ranks {
-      if pieces.changes[rank].start < span.end * 8 and span.start * 8 < pieces.changes[rank].end {
+      if pieces.changes[rank].start_bit() < span.end * 8
+          and span.start * 8 < pieces.changes[rank].end_bit() {
         pieces.can_fill(span, message)
       }
     } by {
@@ -346,13 +352,13 @@ proof fn version_is_found(pieces: Pieces, span: Span, index: Size, message: [u8]
   require agree(message, pieces.own_candidates[index], span.start * 8, span.end * 8)
   require bit(message, position) != bit(pieces.vote.message, position)
   claim any change in pieces.changes {
-    change.start <= position < change.end and pieces.is_made(change, message)
+    change.start_bit() <= position < change.end_bit() and pieces.is_made(change, message)
   }
 
   prove has_version(pieces.changes, span, pieces.vote, pieces.own_candidates, index)
 
   if pieces.changes.first_where(
-    change => change.start == span.start * 8 and change.copies.has(index)
+    change => change.start_bit() == span.start * 8 and change.is_from(index)
   ) is some(found) {
     prove pieces.is_made(found, pieces.own_candidates[index]) by { changes_are_sound(pieces) }
   }
@@ -362,7 +368,7 @@ proof fn flip_is_found(pieces: Pieces, message: [u8], position: Int) {
   require pieces.can_make(message) and 0 <= position < message.size * 8
   require bit(message, position) != bit(pieces.vote.message, position)
   claim any change in pieces.changes {
-    change.start <= position < change.end and pieces.is_made(change, message)
+    change.start_bit() <= position < change.end_bit() and pieces.is_made(change, message)
   }
 
   if pieces.stretches.first_where(span => span.start <= position / 8 < span.end) is some(stretch) {
@@ -382,7 +388,7 @@ proof fn splice_is_a_set(pieces: Pieces, message: [u8]) {
 
   prove every j in 0..ranks.size {
     every i in 0..j {
-      pieces.changes[ranks[i]].start != pieces.changes[ranks[j]].start
+      pieces.changes[ranks[i]].start_bit() != pieces.changes[ranks[j]].start_bit()
     }
   } by {
     rivals_exclude(pieces, ranks[i], ranks[j], message)
