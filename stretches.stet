@@ -25,41 +25,53 @@ pub fn find_stretches(panel: Panel, gap: Size?) -> List<Span> {
     covers_conflicts(result, panel.amended, panel.size)
   }
 
-  widest = gap else return []
+  match gap {
+    some(gap_size) => form_stretches(panel, gap_size)
+    none => []
+  }
+}
 
-  // A contested byte before `contested_reach` joins the last contested stretch, which is the last
-  // of the first `settled` spans. Any other disputed byte before `reach` joins the last span.
-  var spans = List<Span>(), settled = 0, contested_reach = 0, reach = 0
+fn form_stretches(panel: Panel, gap: Size) -> List<Span> {
+  claim lists_stretches(result, panel.amended, gap, panel.size)
+  claim every span in result { span.start >= panel.header.size }
+  claim covers_conflicts(result, panel.amended, panel.size)
+
+  // `found` ends with the latest stretch of contested bytes. The stretches after that one are only
+  // `pending`, since it takes them in if it reaches another contested byte.
+  var found = List<Span>(), pending = List<Span>(), last_hole: Size? = none
   for at in 0..panel.size {
-    invariant is_done_up_to(spans, settled, panel.amended, widest, panel.size, at)
-    invariant contested_reach == reach_after(spans[..settled], panel.amended, widest, at)
-    invariant reach == reach_after(spans[settled..], panel.amended, widest, at)
+    invariant is_done_up_to(found + pending, found.size, panel.amended, gap, panel.size, at)
+    invariant is_last_hole(last_hole, panel.amended, at)
 
+    spec spans = found + pending
     proof masks_cover_a_byte(panel.disputed_bits(at), at)
     prove if is_hole(panel.amended, at) { is_disputed(panel.amended, at * 8) }
-    proof byte_is_passed_over(spans, settled, panel.amended, widest, panel.size, at)
+    proof byte_is_passed_over(spans, found.size, panel.amended, gap, panel.size, at)
     if panel.disputed_bits(at) == 0 { continue }
     if panel.is_hole(at) {
-      contested_reach = 0
-      reach = 0
+      last_hole = at
     } else if panel.is_contested(at) {
-      proof contested_byte_is_taken(spans, settled, panel.amended, widest, panel.size, at)
-
-      // The stretch takes in the disputed bytes on the way, so they aren't left out after all.
-      if at < contested_reach { spans.truncate(settled) }
-      add_byte(edit spans, at, joins_last: at < contested_reach)
-      settled = spans.size
-      contested_reach = at + widest + 2
-      reach = 0
+      proof contested_byte_is_taken(spans, found.size, panel.amended, gap, panel.size, at)
+      joins_last = last_can_reach(found, at, gap, last_hole)
+      if not joins_last { found.extend(pending) }
+      pending.clear()
+      add_byte(edit found, at, joins_last)
     } else {
-      proof other_conflict_is_taken(spans, settled, panel.amended, widest, panel.size, at)
-      add_byte(edit spans, at, joins_last: at < reach)
-      reach = at + widest + 2
+      proof other_conflict_is_taken(spans, found.size, panel.amended, gap, panel.size, at)
+      joins_last = last_can_reach(pending, at, gap, last_hole)
+      add_byte(edit pending, at, joins_last)
     }
   }
 
-  proof all_stretches_are_found(spans, settled, panel.amended, widest, panel.size)
-  spans
+  proof all_stretches_are_found(found + pending, found.size, panel.amended, gap, panel.size)
+  found.append(pending)
+  found
+}
+
+// Whether at most `gap` bytes lie between the last span and this byte, and none is a hole.
+fn last_can_reach(spans: [Span], at: Size, gap: Size, last_hole: Size?) -> Bool {
+  last = spans.last() else return false
+  at - gap <= last.end and not (last_hole is some(hole) and hole >= last.end)
 }
 
 fn add_byte(edit spans: List<Span>, at: Size, joins_last: Bool) {
@@ -174,13 +186,13 @@ pub spec fn is_joined(readings: [Reading], gap: Size, size: Int, at: Int) -> Boo
 pub spec fn is_stretch(readings: [Reading], gap: Size?, size: Int, span: Span) -> Bool {
   opaque
 
-  gap is some(widest)
+  gap is some(gap_size)
     and 0 <= span.start < span.end <= size
     and has_conflict(readings, span.start)
     and has_conflict(readings, span.end - 1)
-    and not is_joined(readings, widest, size, span.start)
-    and not is_joined(readings, widest, size, span.end)
-    and every at in span.start + 1..span.end { is_joined(readings, widest, size, at) }
+    and not is_joined(readings, gap_size, size, span.start)
+    and not is_joined(readings, gap_size, size, span.end)
+    and every at in span.start + 1..span.end { is_joined(readings, gap_size, size, at) }
 }
 
 // Whether these are all the stretches and nothing else, in order.

@@ -228,7 +228,7 @@ proof fn spans_are_alike(
   }
 
   contests_are_alike(a, b, size)
-  if gap is some(widest) { joins_are_alike(a, b, widest, size) }
+  if gap is some(gap_size) { joins_are_alike(a, b, gap_size, size) }
 }
 
 proof fn all_spans_are_alike(a: [Reading], b: [Reading], gap: Size?, size: Int) {

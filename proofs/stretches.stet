@@ -41,10 +41,17 @@ spec fn is_done_up_to(
     and (is_bridged(readings, gap, size, at) or begin_stretches(spans, readings, gap, size))
 }
 
-spec fn reach_after(spans: [Span], readings: [Reading], gap: Size, at: Int) -> Int {
-  last = spans.last() else return 0
-  has_hole = any between in last.end..at { is_hole(readings, between) }
-  if has_hole { 0 } else { last.end + gap + 1 }
+spec fn is_last_hole(last_hole: Size?, readings: [Reading], end: Int) -> Bool {
+  match last_hole {
+    some(hole) => hole < end
+      and is_hole(readings, hole)
+      and every at in hole + 1..end { not is_hole(readings, at) }
+    none => every at in 0..end { not is_hole(readings, at) }
+  }
+}
+
+spec fn is_near_last(spans: [Span], readings: [Reading], gap: Size, at: Int) -> Bool {
+  spans.last() is some(last) and are_near(readings, gap, last.end - 1, at)
 }
 
 spec fn with_byte(spans: [Span], at: Size, joins_last: Bool) -> [Span] {
@@ -76,7 +83,7 @@ proof fn contested_byte_is_taken(
     and is_contested(readings, at)
 
   spec kept = spans[..settled]
-  spec joins_last = at < reach_after(kept, readings, gap, at)
+  spec joins_last = is_near_last(kept, readings, gap, at)
   spec before = if joins_last { kept } else { spans }
   spec after = with_byte(before, at, joins_last)
   claim is_done_up_to(after, after.size, readings, gap, size, at + 1)
@@ -93,7 +100,7 @@ proof fn other_conflict_is_taken(
   require at < size and is_done_up_to(spans, settled, readings, gap, size, at)
   require has_conflict(readings, at) and not is_contested(readings, at)
 
-  spec joins_last = at < reach_after(spans[settled..], readings, gap, at)
+  spec joins_last = is_near_last(spans[settled..], readings, gap, at)
   spec after = with_byte(spans, at, joins_last)
   claim is_done_up_to(after, settled, readings, gap, size, at + 1)
 

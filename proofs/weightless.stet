@@ -82,7 +82,7 @@ proof fn stretches_are_kept(few: [Reading], all: [Reading], gap: Size?, size: In
   }
 
   contested_bytes_have_conflicts(all, size)
-  if gap is some(widest) { joins_are_kept(few, all, widest, size) }
+  if gap is some(gap_size) { joins_are_kept(few, all, gap_size, size) }
 }
 
 spec fn is_in_contested_stretch(readings: [Reading], gap: Size, size: Int, at: Int) -> Bool {
@@ -110,14 +110,14 @@ proof fn new_stretch_was_agreed(few: [Reading], all: [Reading], gap: Size?, size
     or every at in span.start..span.end { not has_conflict(few, at) }
 
   conflicts_become_contests(few, all, size)
-  if gap is some(widest) {
+  if gap is some(gap_size) {
     prove every at in 0..=size {
-      is_joined(few, widest, size, at) == is_bridged(all, widest, size, at)
+      is_joined(few, gap_size, size, at) == is_bridged(all, gap_size, size, at)
     }
 
-    prove not is_bridged(all, widest, size, span.start)
-      and not is_bridged(all, widest, size, span.end)
-    stretch_is_of_one_kind(all, widest, size, span.start, span.end)
+    prove not is_bridged(all, gap_size, size, span.start)
+      and not is_bridged(all, gap_size, size, span.end)
+    stretch_is_of_one_kind(all, gap_size, size, span.start, span.end)
   }
 }
 
