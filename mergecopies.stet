@@ -82,10 +82,12 @@ pub data Advice { tries: Size, rereads: List<Reread> }
 // The voted message is tried first, and each copy goes ahead of other candidates that are as
 // doubtful. If `check` fails, the search stops, and its failure is passed on.
 //
-// Give a `gap` if the damage comes in bursts. Disputed bytes with at most that many bytes between
-// them then form a stretch, and the splices, which take each stretch whole from the vote or from
-// one copy, count as less doubtful than every other candidate. The bytes that copies of weight
-// above 0 disagree on form their stretches first, so a copy of weight 0 never joins those.
+// Give a `gap` if the damage comes in bursts. The splices, which take each stretch of damage whole
+// from the vote or from one copy, then count as less doubtful than every other candidate. Stretches
+// are formed first from the bytes on which copies of weight above 0 disagree, and then from any
+// other bytes on which copies disagree. Two such bytes are joined if at most `gap` bytes lie
+// between them, and none of those is unreadable in every copy or in a stretch that was formed
+// first.
 //
 // Give a `header` if you know how the message begins. Every candidate then begins with it, and the
 // rest is merged as if the copies began after it, though positions still count from the start. It's
@@ -100,6 +102,8 @@ pub fn merge<E>(
   // The copies as they'd be if each had read the header. Without one, they're just `readings`.
   spec amended = amend(readings, header)
 
+  // --- Failures ---
+
   // Unless the check fails, the only failure is for readings or a header that don't fit together.
   claim if try_candidate never failed { succeeds == can_merge(readings, header) }
 
@@ -108,24 +112,76 @@ pub fn merge<E>(
     explains_refusal(error, readings, header) and try_candidate never called
   }
 
+  // If the check fails, merge does.
+  claim if succeeds { try_candidate never failed }
+
+  // The weights can only overflow if the copies hold more than 1 TiB between them.
+  claim before too_heavy() {
+    readings.size > 0 and readings.size * readings[0].bytes.size > 1 << 40
+  }
+
+  // --- What your check sees ---
+
   // The calls of `try_candidate` that these claims name are calls of the user's check.
   claim every try_candidate(message, _) returned is_good {
     check(message) returns answer and answer == is_good
   }
+
+  // Every message that the check sees begins with the header.
+  claim before try_candidate(message, _) { begins_with(message, header) }
+
+  // The check only sees messages that keep the agreed bits, and never the same one twice.
+  claim before try_candidate(message, _) { keeps_agreed_bits(readings, message) }
+  claim before try_candidate(message, _) {
+    every try_candidate(earlier, _) returned _ { earlier != message }
+  }
+
+  // A candidate is only tried once all that are less doubtful have been refused. Without a gap,
+  // those are the ones with a smaller sum of margins.
+  claim before try_candidate(message, _) {
+    every other: List<u8> {
+      if keeps_agreed_bits(amended, other) and is_less_doubtful(amended, gap, other, message) {
+        was_refused(other)
+      }
+    }
+  }
+
+  // The voted message is the first try. After that, of the candidates that are as doubtful as a
+  // copy's own, only an earlier copy's is tried before it.
+  claim before try_candidate(message, _) {
+    try_candidate.calls.size > 0 or is_voted(amended, message)
+  }
+
+  claim before try_candidate(message, _) {
+    every other: List<u8> {
+      if try_candidate.calls.size > 0 and goes_ahead(amended, other, message) { was_refused(other) }
+    }
+  }
+
+  // The budget is never exceeded.
+  claim try_candidate.calls.size <= budget
+
+  // Once the check has passed a message or failed, it isn't called again.
+  claim before try_candidate(_, _) { were_all_refused() }
+
+  // --- The outcome ---
 
   // A message is only returned if it passed the check, and it keeps every agreed bit.
   claim if succeeds and result is :recovered(recovery) {
     has_passed(recovery.message) and keeps_agreed_bits(readings, recovery.message)
   }
 
-  // Every message that the check sees begins with the header, and so does one that's returned.
-  claim before try_candidate(message, _) { begins_with(message, header) }
+  // It begins with the header.
   claim if succeeds and result is :recovered(recovery) { begins_with(recovery.message, header) }
 
-  // The header has no disputed bit, and is in no stretch.
+  // The message that's returned is the least doubtful one that passes.
   claim if succeeds and result is :recovered(recovery) {
-    (every listed in recovery.disputed { listed.position >= header.size * 8 })
-      and every stretch in recovery.stretches { stretch.span.start >= header.size }
+    every other: List<u8> {
+      if keeps_agreed_bits(amended, other)
+          and is_less_doubtful(amended, gap, other, recovery.message) {
+        was_refused(other)
+      }
+    }
   }
 
   // A message that passes the check is returned, even on the last try that the budget allows.
@@ -135,9 +191,35 @@ pub fn merge<E>(
     }
   }
 
-  // Once the check has passed a message or failed, it isn't called again. If it fails, merge does.
-  claim before try_candidate(_, _) { were_all_refused() }
-  claim if succeeds { try_candidate never failed }
+  // Running out of budget means that all of it was used, and a candidate was left.
+  claim if succeeds and result is :out_of_budget(advice) {
+    advice.tries == budget and try_candidate.calls.size == budget and any message: List<u8> {
+      keeps_agreed_bits(amended, message) and not was_refused(message)
+    }
+  }
+
+  // It never says "exhausted" unless the check has refused every message that keeps the agreed
+  // bits.
+  claim if succeeds and result is :exhausted(advice) {
+    advice.tries == try_candidate.calls.size and every message: List<u8> {
+      if keeps_agreed_bits(amended, message) { was_refused(message) }
+    }
+  }
+
+  // A budget of 2 is enough to try both of two fully readable copies of equal weight, each with the
+  // header.
+  claim if succeeds and result is not :recovered(_) and budget >= 2 and are_even_pair(readings) {
+    was_refused(amended[0].bytes) and was_refused(amended[1].bytes)
+  }
+
+  // A budget of the number of splices is enough to try them all.
+  claim if succeeds and result is :out_of_budget(_) and has_few_splices(amended, gap, budget) {
+    every message: List<u8> {
+      if is_splice(amended, gap, message) { was_refused(message) }
+    }
+  }
+
+  // --- A recovery ---
 
   // A message comes with each disputed bit, and just the copies that read that bit as it has it.
   claim if succeeds and result is :recovered(recovery) {
@@ -156,79 +238,20 @@ pub fn merge<E>(
       and are_apart(listed, recovery.message.size)
   }
 
-  // Its other details are true too.
+  // The header has no disputed bit, and is in no stretch.
+  claim if succeeds and result is :recovered(recovery) {
+    (every listed in recovery.disputed { listed.position >= header.size * 8 })
+      and every stretch in recovery.stretches { stretch.span.start >= header.size }
+  }
+
+  // A recovery's other details are true too.
   claim if succeeds and result is :recovered(recovery) {
     recovery.tries == try_candidate.calls.size
       and recovery.doubt == doubt_in(amended, recovery.message)
       and describes_votes(recovery.disputed, amended)
   }
 
-  // The check only sees messages that keep the agreed bits, and never the same one twice.
-  claim before try_candidate(message, _) { keeps_agreed_bits(readings, message) }
-  claim before try_candidate(message, _) {
-    every try_candidate(earlier, _) returned _ { earlier != message }
-  }
-
-  // A candidate is only tried once all that are less doubtful have been refused. Without a gap,
-  // those are the ones with a smaller sum of margins.
-  claim before try_candidate(message, _) {
-    every other: List<u8> {
-      if keeps_agreed_bits(amended, other) and is_less_doubtful(amended, gap, other, message) {
-        was_refused(other)
-      }
-    }
-  }
-
-  // So the message that's returned is the least doubtful one that passes.
-  claim if succeeds and result is :recovered(recovery) {
-    every other: List<u8> {
-      if keeps_agreed_bits(amended, other)
-          and is_less_doubtful(amended, gap, other, recovery.message) {
-        was_refused(other)
-      }
-    }
-  }
-
-  // The voted message is the first try. After that, of the candidates that are as doubtful as a
-  // copy's own, only an earlier copy's is tried before it.
-  claim before try_candidate(message, _) {
-    try_candidate.calls.size > 0 or is_voted(amended, message)
-  }
-
-  claim before try_candidate(message, _) {
-    every other: List<u8> {
-      if try_candidate.calls.size > 0 and goes_ahead(amended, other, message) { was_refused(other) }
-    }
-  }
-
-  // So a budget of 2 is enough to try both of two fully readable copies of equal weight, each with
-  // the header.
-  claim if succeeds and result is not :recovered(_) and budget >= 2 and are_even_pair(readings) {
-    was_refused(amended[0].bytes) and was_refused(amended[1].bytes)
-  }
-
-  // A budget of the number of splices is enough to try them all.
-  claim if succeeds and result is :out_of_budget(_) and has_few_splices(amended, gap, budget) {
-    every message: List<u8> {
-      if is_splice(amended, gap, message) { was_refused(message) }
-    }
-  }
-
-  // The budget is never exceeded, and running out of it means that a candidate was left.
-  claim try_candidate.calls.size <= budget
-  claim if succeeds and result is :out_of_budget(advice) {
-    advice.tries == budget and try_candidate.calls.size == budget and any message: List<u8> {
-      keeps_agreed_bits(amended, message) and not was_refused(message)
-    }
-  }
-
-  // It never says "exhausted" unless the check has refused every message that keeps the agreed
-  // bits.
-  claim if succeeds and result is :exhausted(advice) {
-    advice.tries == try_candidate.calls.size and every message: List<u8> {
-      if keeps_agreed_bits(amended, message) { was_refused(message) }
-    }
-  }
+  // --- The ranges to reread ---
 
   // Out of budget, the ranges to reread cover every disputed bit past the header. Once exhausted,
   // they cover every agreed bit past it. They never include the header.
@@ -261,11 +284,6 @@ pub fn merge<E>(
       advice.rereads,
       reread.worries_if_exhausted(amended, header.size, readings[0].bytes.size),
     )
-  }
-
-  // The weights can only overflow if the copies hold more than 1 TiB between them.
-  claim before too_heavy() {
-    readings.size > 0 and readings.size * readings[0].bytes.size > 1 << 40
   }
 
   panel = Panel(readings, header)
