@@ -13,7 +13,8 @@ part proofs/changes
 pub type Change = version(Version) | guess(Dispute)
 
 // What some copies' own candidates hold in a stretch, where the voted message holds something else.
-pub data Version { doubt: Doubt, span: Span, copies: List<Size> } where copies.size > 0
+pub data Version { doubt: Doubt, span: Span, copies: List<Size> }
+  where 0 <= span.start < span.end <= Size.max_items() and copies.size > 0
 
 pub fn Version.first_copy(self) -> Size { @copies[0] }
 
@@ -26,7 +27,6 @@ pub fn Change.doubt(self) -> Doubt {
 
 // The position of the first bit of its stretch, or of the bit that it guesses.
 pub fn Change.position(self) -> Size {
-  proved require 0 <= @start_bit() <= Size.max_items() * 8
   claim result == @start_bit()
 
   match self {
