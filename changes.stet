@@ -115,7 +115,7 @@ fn versions_of(
   claim lists_versions(result, span, vote, own_candidates, own_candidates.size)
   claim before too_heavy() { is_too_heavy(vote) }
 
-  var versions = List<Version>(), places = Map<List<u8>, Size>()
+  var versions = List<Version>(), places = Map<[u8], Size>()
   for index, message in own_candidates {
     invariant lists_versions(versions, span, vote, own_candidates, index)
     invariant finds_versions(places, versions, span, own_candidates)

@@ -25,53 +25,45 @@ pub fn find_stretches(panel: Panel, gap: Size?) -> List<Span> {
     covers_conflicts(result, panel.amended, panel.size)
   }
 
-  match gap {
-    some(gap_size) => form_stretches(panel, gap_size)
-    none => []
-  }
-}
-
-fn form_stretches(panel: Panel, gap: Size) -> List<Span> {
-  claim lists_stretches(result, panel.amended, gap, panel.size)
-  claim every span in result { span.start >= panel.header.size }
-  claim covers_conflicts(result, panel.amended, panel.size)
+  gap_size = gap else return []
 
   // `found` ends with the latest stretch of contested bytes. The stretches after that one are only
   // `pending`, since it takes them in if it reaches another contested byte.
-  var found = List<Span>(), pending = List<Span>(), last_hole: Size? = none
+  var found = List<Span>(), pending = List<Span>(), after_holes = 0
   for at in 0..panel.size {
-    invariant is_done_up_to(found + pending, found.size, panel.amended, gap, panel.size, at)
-    invariant is_last_hole(last_hole, panel.amended, at)
+    invariant is_done_up_to(found + pending, found.size, panel.amended, gap_size, panel.size, at)
+    invariant is_after_holes(after_holes, panel.amended, at)
 
     spec spans = found + pending
     proof masks_cover_a_byte(panel.disputed_bits(at), at)
     prove if is_hole(panel.amended, at) { is_disputed(panel.amended, at * 8) }
-    proof byte_is_passed_over(spans, found.size, panel.amended, gap, panel.size, at)
+    proof byte_is_passed_over(spans, found.size, panel.amended, gap_size, panel.size, at)
     if panel.disputed_bits(at) == 0 { continue }
     if panel.is_hole(at) {
-      last_hole = at
+      after_holes = at + 1
     } else if panel.is_contested(at) {
-      proof contested_byte_is_taken(spans, found.size, panel.amended, gap, panel.size, at)
-      joins_last = last_can_reach(found, at, gap, last_hole)
-      if not joins_last { found.extend(pending) }
+      proof contested_byte_is_taken(spans, found.size, panel.amended, gap_size, panel.size, at)
+      joins_last = last_can_reach(found, at, gap_size, after_holes)
+      if not joins_last and not pending.is_empty() { found.extend(pending) }
       pending.clear()
       add_byte(edit found, at, joins_last)
     } else {
-      proof other_conflict_is_taken(spans, found.size, panel.amended, gap, panel.size, at)
-      joins_last = last_can_reach(pending, at, gap, last_hole)
+      proof other_conflict_is_taken(spans, found.size, panel.amended, gap_size, panel.size, at)
+      joins_last = last_can_reach(pending, at, gap_size, after_holes)
       add_byte(edit pending, at, joins_last)
     }
   }
 
-  proof all_stretches_are_found(found + pending, found.size, panel.amended, gap, panel.size)
+  proof all_stretches_are_found(found + pending, found.size, panel.amended, gap_size, panel.size)
   found.append(pending)
   found
 }
 
 // Whether at most `gap` bytes lie between the last span and this byte, and none is a hole.
-fn last_can_reach(spans: [Span], at: Size, gap: Size, last_hole: Size?) -> Bool {
+// `after_holes` is where the holes before this byte end.
+fn last_can_reach(spans: [Span], at: Size, gap: Size, after_holes: Size) -> Bool {
   last = spans.last() else return false
-  at - gap <= last.end and not (last_hole is some(hole) and hole >= last.end)
+  at - gap <= last.end and after_holes <= last.end
 }
 
 fn add_byte(edit spans: List<Span>, at: Size, joins_last: Bool) {

@@ -28,7 +28,7 @@ spec fn bytes_of(version: Version, span: Span, own_candidates: [List<u8>]) -> [u
 }
 
 spec fn finds_versions(
-  places: Map<List<u8>, Size>,
+  places: Map<[u8], Size>,
   versions: [Version],
   span: Span,
   own_candidates: [List<u8>],

@@ -41,13 +41,11 @@ spec fn is_done_up_to(
     and (is_bridged(readings, gap, size, at) or begin_stretches(spans, readings, gap, size))
 }
 
-spec fn is_last_hole(last_hole: Size?, readings: [Reading], end: Int) -> Bool {
-  match last_hole {
-    some(hole) => hole < end
-      and is_hole(readings, hole)
-      and every at in hole + 1..end { not is_hole(readings, at) }
-    none => every at in 0..end { not is_hole(readings, at) }
-  }
+// Whether `start` is just past the last hole before `end`, or is 0 if there's none.
+spec fn is_after_holes(start: Int, readings: [Reading], end: Int) -> Bool {
+  0 <= start <= end
+    and (start == 0 or is_hole(readings, start - 1))
+    and every at in start..end { not is_hole(readings, at) }
 }
 
 spec fn is_near_last(spans: [Span], readings: [Reading], gap: Size, at: Int) -> Bool {
