@@ -19,7 +19,7 @@ type SmallDoubt = Int where 0 <= it <= 6
 type SmallDoubts = List<SmallDoubt> where it.size <= 8
 
 test "the order is that of listing every set and sorting them" (unsorted: SmallDoubts) {
-  doubts = unsorted.sorted().map(margin => Doubt(margin))
+  doubts = unsorted.sorted().map(doubt => Doubt(doubt))
   var every_set = List.filled_by(1 << doubts.size, set => {
     ranks = List.filled_by(doubts.size, rank => Size(rank)).filter(rank => (set >> rank) % 2 == 1)
     RankSet { doubt: ranks.sum(rank => doubts[rank]), ranks }
@@ -35,7 +35,7 @@ test "rivals remove the sets that have two of a group, and leave the rest in ord
   unsorted: SmallDoubts,
   drawn: [Group; 8],
 ) {
-  doubts = unsorted.sorted().map(margin => Doubt(margin))
+  doubts = unsorted.sorted().map(doubt => Doubt(doubt))
   groups = drawn[..doubts.size].map(group => Size(group))
   expect all_sets(doubts, groups) == all_sets(doubts).filter(set => {
     Set.of(set.ranks.map(rank => groups[rank])).size == set.ranks.size

@@ -106,13 +106,13 @@ pub spec fn doubt_at(readings: [Reading], message: [u8], position: Int) -> Int {
   }
 }
 
-// Whether `own` is a copy's own candidate, and is no more doubtful than `message`, which is neither
-// that copy's nor an earlier one's.
-pub spec fn goes_ahead(readings: [Reading], own: [u8], message: [u8]) -> Bool {
+// Whether `other` is a copy's own candidate, and is no more doubtful than `message`, which is
+// neither that copy's nor an earlier one's.
+pub spec fn goes_ahead(readings: [Reading], other: [u8], message: [u8]) -> Bool {
   opaque
 
-  doubt_in(readings, own) <= doubt_in(readings, message) and any index in 0..readings.size {
-    is_own_candidate(readings, index, own)
+  doubt_in(readings, other) <= doubt_in(readings, message) and any index in 0..readings.size {
+    is_own_candidate(readings, index, other)
       and every earlier in 0..=index { not is_own_candidate(readings, earlier, message) }
   }
 }
