@@ -1,6 +1,6 @@
 import system { FakeLog, FakeStdout }
 
-test "the README's example of a header prints what it says" {
+test "the packet is mended with its header" {
   var stdout = FakeStdout.new()
   code = with Console = edit stdout, Log = FakeLog.new() { main() }
   expect code == 0

@@ -1,6 +1,6 @@
 import system { FakeLog, FakeStdout }
 
-test "the README's example of a splice prints what it says" {
+test "the two bursts are mended on the third try, as the README says" {
   var stdout = FakeStdout.new()
   code = with Console = edit stdout, Log = FakeLog.new() { main() }
   expect code == 0

@@ -36,6 +36,13 @@ test "an intact copy that's outvoted is a splice, and goes ahead of smaller sums
   expect merge(readings, message => message == [0, 0, 0]) is :out_of_budget(_)
 }
 
+test "the README's intact copy that's outvoted is only reached with a gap" {
+  set_time_limit(120s)
+  readings = [hex_copy("000000", weight: 2), hex_copy("ffffff")]
+  expect merge(readings, message => message == [0xff; 3]) is :out_of_budget(_)
+  expect run(readings, ["ffffff"], gap: 0).recovery().tries == 2
+}
+
 test "the other candidates follow the splices, and passing over a splice uses no budget" {
   readings = [hex_copy("000000"), hex_copy("0300c0")]
   merged = run(readings, budget: each(16, default_budget), gap: 0)
