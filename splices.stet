@@ -2,9 +2,7 @@
 // `Order` lists them just as it lists sets of votes, with the versions of one stretch as rivals.
 
 import ./bits { agree, bit, bytes_agree, flip, same_bits }
-import ./changes {
-  Change, Version, has_version, is_version, lists_changes, rank_changes, version_in,
-}
+import ./changes { Change, Version, is_version, lists_changes, rank_changes, version_in }
 import ./order { Order }
 import ./overflow { too_heavy }
 import ./overrules {
@@ -145,9 +143,10 @@ fn Pieces.apply(self, edit message: [u8], ranks: [Size]) {
   claim @make(ranks, message)
 
   for done, rank in ranks {
-    // The changes don't overlap, so making one leaves the earlier ones as they are.
+    // The message has just the changes that are done.
     invariant @make(ranks[..done], message)
 
+    // The changes don't overlap, so making one leaves the earlier ones as they are.
     proof change_stands_alone(self, ranks, done)
     match @changes[rank] {
       :version(version) =>

@@ -265,7 +265,7 @@ proof fn splice_is_true(
   claim is_splice_by_ranks(vote, lost_votes, stretches, message)
     == is_splice(readings, gap, message)
 
-  prove is_candidate(vote, message) == keeps_agreed_bits(readings, message)
+  // The two terms agree on the vote's version of each stretch, and then on each copy's.
   prove every span in stretches {
     agree(message, vote.message, span.start * 8, span.end * 8)
       == has_voted_version(readings, span, message)

@@ -183,7 +183,6 @@ proof fn version_is_sound(pieces: Pieces, version: Version) {
   vote = pieces.vote
   source = pieces.own_candidates[version.first_copy()]
   versions_agree(source, vote.message, span)
-  prove is_candidate(vote, source)
   prove every index, message in pieces.own_candidates {
     change.is_from(index) == pieces.is_made(change, message)
   } by {
@@ -228,6 +227,8 @@ proof fn rivals_exclude(pieces: Pieces, i: Size, j: Size, message: [u8]) {
 
   if a.start_bit() == b.start_bit() {
     changes_are_sound(pieces)
+
+    // A guess shares its position with no other change.
     prove a is :version(_) and b is :version(_)
     if a is :version(first) and b is :version(second) {
       // They'd have the same copies, and so be the same change.
@@ -354,8 +355,6 @@ proof fn version_is_found(pieces: Pieces, span: Span, index: Size, message: [u8]
   claim any change in pieces.changes {
     change.start_bit() <= position < change.end_bit() and pieces.is_made(change, message)
   }
-
-  prove has_version(pieces.changes, span, pieces.vote, pieces.own_candidates, index)
 
   if pieces.changes.first_where(
     change => change.start_bit() == span.start * 8 and change.is_from(index)

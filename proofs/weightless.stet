@@ -55,6 +55,7 @@ proof fn conflicts_become_contests(few: [Reading], all: [Reading], size: Int) {
   claim every at in 0..size { is_contested(few, at) == has_conflict(few, at) }
   claim every at in 0..size { is_contested(all, at) == is_contested(few, at) }
 
+  // With no hole and no weight of 0, a disputed bit was read both ways by copies that count.
   prove every position in 0..size * 8 {
     is_disputed(few, position)
       == (is_backed(few, position, true) and is_backed(few, position, false))
@@ -81,6 +82,7 @@ proof fn stretches_are_kept(few: [Reading], all: [Reading], gap: Size?, size: In
     if is_stretch(few, gap, size, span) { is_stretch(all, gap, size, span) }
   }
 
+  // The ends of an old stretch are contested, so they can still end one.
   contested_bytes_have_conflicts(all, size)
   if gap is some(gap_size) { joins_are_kept(few, all, gap_size, size) }
 }
